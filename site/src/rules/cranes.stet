@@ -1,0 +1,31 @@
+// A crane for hire, and what it charges.
+import json { Json }
+import ./jobs { Job }
+import ./lifting { LiftingTable }
+import ./units { Euros, Name, Price }
+
+pub type LiftsPerDay = Int where 1 <= it <= 50, "Enter from 1 to 50 lifts."
+
+pub data Crane is Json {
+  key id: Int,
+  name: Name,
+  operator: Text = "",
+  lifting: LiftingTable,
+  minimum_fee: Price,
+  lift_price: Price,
+  lifts_per_day: LiftsPerDay,
+}
+
+pub fn Crane.can_lift(self, job: Job) -> Bool { @lifting.allows(job.weight, job.reach) }
+
+// Each lift is charged for, but a day never costs less than the minimum fee.
+pub fn Crane.cost(self, lifts: Int) -> Euros { max(@minimum_fee, @lift_price * lifts) }
+
+// What the job would cost with the cheapest crane to itself, or none if no crane can lift it.
+pub fn price_alone(job: Job, cranes: [Crane]) -> Price? {
+  claim (result is none) == cranes.all(crane => not crane.can_lift(job))
+
+  able = cranes.filter(crane => crane.can_lift(job))
+  cheapest = try able.min_by(crane => crane.cost(1))
+  cheapest.cost(1)
+}

@@ -1,0 +1,62 @@
+// Jobs and cranes with round numbers, for tests whose answers are worked out by hand.
+import time { Date }
+import ./cranes { Crane }
+import ./jobs { Job }
+import ./lifting { LiftingTable, Row }
+import ./towns { Town }
+import ./units { Kilograms, Reach }
+
+// In March 2027 the 1st is a Monday, and the 7th, 14th, 21st and 28th are Sundays.
+pub fn march(day: Int) -> Date { Date.of(2027, 3, day) else panic("March has 31 days") }
+
+pub fn table_of(rows: [(Reach, Kilograms)]) -> LiftingTable {
+  LiftingTable(rows.map(((reach, capacity)) => Row { reach, capacity })) catch _ {
+    panic("a test's table contradicts itself")
+  }
+}
+
+// Its minimum fee pays for three lifts.
+pub fn small_crane() -> Crane {
+  Crane {
+    id: 101,
+    name: "Small",
+    operator: "Sam",
+    lifting: table_of([(10, 400), (14, 200)]),
+    minimum_fee: 180,
+    lift_price: 60,
+    lifts_per_day: 4,
+  }
+}
+
+// Its minimum fee pays for four lifts.
+pub fn big_crane() -> Crane {
+  Crane {
+    id: 102,
+    name: "Big",
+    lifting: table_of([(10, 2000), (30, 300)]),
+    minimum_fee: 400,
+    lift_price: 100,
+    lifts_per_day: 5,
+  }
+}
+
+// A job that has been ready since March 1st. By default, either crane can lift it.
+pub fn ready_job(
+  id: Int,
+  town: Town = :limassol,
+  weight: Kilograms = 100,
+  reach: Reach = 10,
+  promised: Int = 31,
+  has_hot_water: Bool = true,
+) -> Job {
+  Job {
+    id,
+    customer: "Home {id}",
+    town,
+    weight,
+    reach,
+    promised: march(promised),
+    readiness: :ready(march(1)),
+    has_hot_water,
+  }
+}

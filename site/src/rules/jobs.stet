@@ -1,0 +1,33 @@
+// What's written on a job card.
+import json { Json }
+import time { Date }
+import ./towns { Town }
+import ./units { Kilograms, Name, Reach }
+
+// A surveyed job may have a day on which the fitter expects it to be ready.
+pub type Readiness = surveyed(expected: Date?) | ready(since: Date)
+
+pub Readiness is Json
+
+pub data Job is Json {
+  key id: Int,
+  customer: Name,
+  town: Town,
+  weight: Kilograms,
+  reach: Reach,
+  promised: Date,
+  readiness: Readiness,
+  has_hot_water: Bool = true,
+  // The address, and anything else that the crane's operator should know.
+  site_notes: Text = "",
+}
+
+pub fn Job.is_ready(self) -> Bool { @readiness is :ready(_) }
+
+// Homes without hot water come first, and then the earliest promises.
+pub fn by_urgency(jobs: [Job]) -> List<Job> {
+  claim is_permutation(result, jobs)
+  claim every i in 1..result.size { result[i].has_hot_water or not result[i - 1].has_hot_water }
+
+  jobs.sorted_by(job => (job.has_hot_water, job.promised.day_number(), job.id))
+}
