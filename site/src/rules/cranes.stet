@@ -21,11 +21,13 @@ pub fn Crane.can_lift(self, job: Job) -> Bool { @lifting.allows(job.weight, job.
 // Each lift is charged for, but a day never costs less than the minimum fee.
 pub fn Crane.cost(self, lifts: Int) -> Euros { max(@minimum_fee, @lift_price * lifts) }
 
+pub fn Crane.price_for_one(self) -> Price { max(@minimum_fee, @lift_price) }
+
 // What the job would cost with the cheapest crane to itself, or none if no crane can lift it.
 pub fn price_alone(job: Job, cranes: [Crane]) -> Price? {
   claim (result is none) == cranes.all(crane => not crane.can_lift(job))
 
   able = cranes.filter(crane => crane.can_lift(job))
-  cheapest = try able.min_by(crane => crane.cost(1))
-  cheapest.cost(1)
+  cheapest = try able.min_by(crane => crane.price_for_one())
+  cheapest.price_for_one()
 }

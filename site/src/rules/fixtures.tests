@@ -1,6 +1,7 @@
 // Jobs and cranes with round numbers, for tests whose answers are worked out by hand.
 import time { Date }
 import ./cranes { Crane }
+import ./groups { Group }
 import ./jobs { Job }
 import ./lifting { LiftingTable, Row }
 import ./towns { Town }
@@ -59,4 +60,8 @@ pub fn ready_job(
     readiness: :ready(march(1)),
     has_hot_water,
   }
+}
+
+pub fn group_under(crane: Crane, jobs: [Job]) -> Group {
+  Group.of(crane, jobs, [small_crane(), big_crane()]) else panic("a test's crane is too small")
 }
