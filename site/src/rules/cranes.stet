@@ -21,6 +21,11 @@ pub fn Crane.can_lift(self, job: Job) -> Bool { @lifting.allows(job.weight, job.
 // Each lift is charged for, but a day never costs less than the minimum fee.
 pub fn Crane.cost(self, lifts: Int) -> Euros { max(@minimum_fee, @lift_price * lifts) }
 
+// Whether there's room for another lift, and the minimum fee would pay for some of it.
+pub fn Crane.has_fee_to_spare(self, lifts: Int) -> Bool {
+  lifts < @lifts_per_day and @lift_price * lifts < @minimum_fee
+}
+
 pub fn Crane.price_for_one(self) -> Price { max(@minimum_fee, @lift_price) }
 
 // What the job would cost with the cheapest crane to itself, or none if no crane can lift it.

@@ -1,0 +1,139 @@
+// Compares booking a group now with waiting for another customer to share the fee.
+import time { Date }
+import ./groups { Group }
+import ./jobs { Job }
+import ./settings { Settings }
+import ./units { Euros, Price }
+
+// A surveyed job that could join a group once it's ready.
+pub data Lead { job: Job, expected: Date, alone: Price }
+
+// What a group's homes stand to save and to lose, if their lift is put off until `day`.
+pub data Outlook { day: Date, joiners: List<Lead>, saving: Euros, waiting_cost: Euros }
+
+pub fn Outlook.gain(self) -> Euros { @saving - @waiting_cost }
+
+pub type Reason = no_hot_water | promise_due | fee_used_up | not_worth_it
+pub type Verdict = book_now(Reason) | wait(Outlook)
+
+// `soonest` is the lift's day if it's booked now. The outlooks are the later days that were
+// weighed.
+pub data Advice { soonest: Date, outlooks: List<Outlook>, verdict: Verdict }
+
+pub fn Advice.day(self) -> Date {
+  if @verdict is :wait(outlook) { outlook.day } else { @soonest }
+}
+
+// Of two days that gain the same, the earlier is better.
+pub fn best_outlook(outlooks: [Outlook]) -> Outlook? {
+  outlooks.min_by(outlook => -outlook.gain().units)
+}
+
+// `later_days` are those after `soonest` on which the group's crane is free, in order.
+pub fn advise(
+  group: Group,
+  leads: [Lead],
+  soonest: Date,
+  later_days: [Date],
+  settings: Settings,
+) -> Advice {
+  claim result.soonest == soonest
+
+  // No day past a promise is even weighed, and a home without hot water is never kept waiting.
+  claim every outlook in result.outlooks { group.jobs.all(job => outlook.day <= job.promised) }
+  claim if result.verdict is :wait(chosen) {
+    group.jobs.all(job => chosen.day <= job.promised and job.has_hot_water)
+  }
+
+  // Otherwise the advice is to wait just when that gains something, and for the day that gains
+  // most.
+  claim (result.verdict is :wait(_))
+    == (group.jobs.all(job => job.has_hot_water)
+      and result.outlooks.any(outlook => outlook.saving > outlook.waiting_cost))
+  claim if result.verdict is :wait(chosen) {
+    result.outlooks.all(other => other.gain() <= chosen.gain())
+  }
+
+  outlooks = later_days
+    .filter(day => group.jobs.all(job => day <= job.promised))
+    .map(day => outlook_for(group, leads, soonest, day, settings))
+  Advice { soonest, outlooks, verdict: verdict_on(group, outlooks) }
+}
+
+fn verdict_on(group: Group, outlooks: [Outlook]) -> Verdict {
+  if group.lacks_hot_water() { return :book_now(:no_hot_water) }
+  best = best_outlook(outlooks) else return :book_now(:promise_due)
+  if best.gain() > 0 { return :wait(best) }
+  :book_now(
+    if group.crane.has_fee_to_spare(group.jobs.size) { :not_worth_it } else { :fee_used_up }
+  )
+}
+
+fn outlook_for(
+  group: Group,
+  leads: [Lead],
+  soonest: Date,
+  day: Date,
+  settings: Settings,
+) -> Outlook {
+  claim result.day == day
+
+  joiners = joiners_by(day, group, leads, settings)
+  days = time.days_between(soonest, day)
+  Outlook {
+    day,
+    joiners,
+    saving: likely_saving(group, joiners, days, settings),
+    waiting_cost: settings.daily_waiting_cost
+      * group.jobs.sum(job => weighted_days(job, soonest, days)),
+  }
+}
+
+// The leads that will be ready in time to book for `day`, and whose own promises allow it. Once the
+// minimum fee is used up, more of them would save nothing.
+fn joiners_by(day: Date, group: Group, leads: [Lead], settings: Settings) -> List<Lead> {
+  book_by = settings.last_day_to_book(day)
+  var joiners = List<Lead>()
+  for lead in leads {
+    if not group.crane.has_fee_to_spare(group.jobs.size + joiners.size) { break }
+    if lead.expected <= book_by and day <= lead.job.promised { joiners.push(lead) }
+  }
+
+  joiners
+}
+
+// The joiners count in full. One unknown customer counts in part: if one turns up every ten days,
+// a wait of three days is worth three tenths of what that customer would save.
+fn likely_saving(group: Group, joiners: [Lead], days: Int, settings: Settings) -> Euros {
+  lifts = group.jobs.size + joiners.size
+  apart = group.cost_apart() + joiners.sum(lead => lead.alone)
+  known = saving_among(group, lifts, apart)
+  if not group.crane.has_fee_to_spare(lifts) { return known }
+
+  // The unknown customer is taken to be an average one.
+  further = saving_among(group, lifts + 1, apart + apart.div(lifts, :half_up)) - known
+  gap = settings.days_between_customers
+  known + (further * min(days, gap)).div(gap, :half_up)
+}
+
+// How much less the group's homes pay as part of `lifts` jobs, which would cost `apart` one by one.
+fn saving_among(group: Group, lifts: Int, apart: Euros) -> Euros {
+  their_part = group.crane.cost(lifts).mul_div_decimal(group.cost_apart(), apart, :half_up)
+    else panic("a part is no more than the whole")
+  group.cost() - their_part
+}
+
+// Patience wears thin, so a day counts once in a home's first week of being ready, twice in its
+// second, and so on. If every day counted the same, tomorrow's advice would be to wait just as long
+// again, and the day to stop would never come.
+fn weighted_days(job: Job, soonest: Date, days: Int) -> Int {
+  waited = if job.readiness is :ready(since) {
+    max(0, time.days_between(since, soonest))
+  } else {
+    0
+  }
+
+  var total = 0
+  for day in waited..waited + days { total += day / 7 + 1 }
+  total
+}
