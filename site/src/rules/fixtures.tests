@@ -1,5 +1,6 @@
 // Jobs and cranes with round numbers, for tests whose answers are worked out by hand.
 import time { Date }
+import ./board { Board }
 import ./cranes { Crane }
 import ./groups { Group }
 import ./jobs { Job }
@@ -64,4 +65,14 @@ pub fn ready_job(
 
 pub fn group_under(crane: Crane, jobs: [Job]) -> Group {
   Group.of(crane, jobs, [small_crane(), big_crane()]) else panic("a test's crane is too small")
+}
+
+// A board with both cranes and these jobs. Its own ids begin after any that a test chooses.
+pub fn board_with(jobs: [Job]) -> Board {
+  var board = Board()
+  for _ in 0..200 { _ = board.new_id() }
+  board.save_crane(small_crane())
+  board.save_crane(big_crane())
+  for job in jobs { board.save_job(job) }
+  board
 }

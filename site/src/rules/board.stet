@@ -1,0 +1,203 @@
+// All that the fitter has entered, and the ways that it can change.
+import json { Json }
+import time { Date }
+import ./bookings { Booking }
+import ./cranes { Crane }
+import ./groups { Group }
+import ./jobs { Job, Readiness }
+import ./settings { Settings }
+import ./units { Price }
+
+// A job is either among the unbooked ones or inside a booking, so its stage can't disagree with
+// where it is. A finished booking is history, and keeps its crane as it was on the day.
+pub type Board {
+  pub readonly unbooked: List<Job> = [],
+  pub readonly bookings: List<Booking> = [],
+  pub readonly cranes: Map<Int, Crane> = Map(),
+  pub settings: Settings = Settings {},
+  last_id: Int = 0,
+}
+  // Lifts that are still to come go by their crane's latest table, and never by an old copy.
+  claim every booking in @bookings {
+    booking.is_finished() or @cranes.get(booking.group.crane.id) == booking.group.crane
+  }
+  claim every id, crane in @cranes { crane.id == id }
+
+pub Board is Json
+
+// `gone` means that the job, crane or booking isn't where it was, as after a change in another tab.
+pub type Refusal =
+  | gone
+  | no_jobs
+  | not_ready(Job)
+  | cannot_lift(Crane, Job)
+  | day_full(Crane)
+  | crane_taken(Crane)
+  | crane_in_use(Crane)
+  | not_due(Date)
+
+pub fn Board.new() -> Board { Board {} }
+
+pub fn Board.new_id(edit self) -> Int {
+  @last_id += 1
+  @last_id
+}
+
+pub fn Board.fleet(self) -> List<Crane> { @cranes.values() }
+
+pub fn Board.is_free(self, crane_id: Int, day: Date) -> Bool {
+  not @bookings.any(booking => booking.hires(crane_id, day))
+}
+
+fn Board.position_of(self, booking_id: Int) -> Size {
+  @bookings.find_where(booking => booking.id == booking_id) else fail Refusal.gone
+}
+
+fn Board.position_holding(self, job_id: Int) -> Size? {
+  @bookings.find_where(booking => booking.group.has(job_id))
+}
+
+fn group_or_refuse(crane_id: Int, jobs: [Job], cranes: Map<Int, Crane>) -> Group {
+  claim if succeeds { cranes.get(crane_id) == result.crane and result.jobs == jobs }
+
+  crane = cranes.get(crane_id) else fail Refusal.gone
+  if jobs.first_where(job => not crane.can_lift(job)) is some(job) {
+    fail Refusal.cannot_lift(crane, job)
+  }
+
+  if jobs.size > crane.lifts_per_day { fail Refusal.day_full(crane) }
+  Group.of(crane, jobs, cranes.values()) else fail Refusal.no_jobs
+}
+
+// The booking with these jobs, under its crane as that stands in `cranes`.
+fn regrouped(booking: Booking, jobs: [Job], cranes: Map<Int, Crane>) -> Booking {
+  booking.with_group(group_or_refuse(booking.group.crane.id, jobs, cranes))
+}
+
+// Adds the job, or replaces the one with its id. A booked job has to stay within its crane's table.
+pub fn Board.save_job(edit self, job: Job) {
+  if @position_holding(job.id) is some(at) {
+    jobs = @bookings[at].group.jobs.map(other => if other.id == job.id { job } else { other })
+    @bookings[at] = regrouped(@bookings[at], jobs, @cranes)
+  } else if @unbooked.find_where(other => other.id == job.id) is some(at) {
+    @unbooked[at] = job
+  } else {
+    @unbooked.push(job)
+  }
+}
+
+pub fn Board.set_readiness(edit self, job_id: Int, readiness: Readiness) {
+  at = @unbooked.find_where(job => job.id == job_id) else fail Refusal.gone
+  @unbooked[at].readiness = readiness
+}
+
+pub fn Board.remove_job(edit self, job_id: Int) {
+  at = @unbooked.find_where(job => job.id == job_id) else fail Refusal.gone
+  _ = @unbooked.remove(at)
+}
+
+// Books ready jobs, and returns their booking. If the crane is already coming that day, they join
+// it.
+pub fn Board.book(edit self, job_ids: [Int], crane_id: Int, day: Date) -> ignorable Booking {
+  claim if fails { identical(self, old self) }
+
+  jobs = @unbooked.filter(job => job_ids.has(job.id))
+  if jobs.size != job_ids.size { fail Refusal.gone }
+  if jobs.is_empty() { fail Refusal.no_jobs }
+  if jobs.first_where(job => not job.is_ready()) is some(job) { fail Refusal.not_ready(job) }
+
+  booking = if @bookings.first_where(other => other.hires(crane_id, day)) is some(earlier) {
+    regrouped(earlier, earlier.group.jobs + jobs, @cranes)
+  } else {
+    group = group_or_refuse(crane_id, jobs, @cranes)
+    Booking { id: @new_id(), day, group }
+  }
+
+  @unbooked.retain(job => not job_ids.has(job.id))
+  @bookings.retain(other => other.id != booking.id)
+  @bookings.push(booking)
+  booking
+}
+
+// Makes a booked job ready again. A booking goes with its last job.
+pub fn Board.unbook(edit self, job_id: Int) {
+  at = @position_holding(job_id) else fail Refusal.gone
+  leaving = @bookings[at].group.jobs.filter(job => job.id == job_id)
+  staying = @bookings[at].group.jobs.filter(job => job.id != job_id)
+  if staying.is_empty() {
+    _ = @bookings.remove(at)
+  } else {
+    var booking = regrouped(@bookings[at], staying, @cranes)
+    booking.installed_ids.retain(id => id != job_id)
+    @bookings[at] = booking
+  }
+
+  @unbooked.append(leaving)
+}
+
+// Takes off every job that hasn't been installed.
+pub fn Board.cancel(edit self, booking_id: Int) {
+  booking = copy @bookings[@position_of(booking_id)]
+  for job in booking.group.jobs {
+    if not booking.is_installed(job) { @unbook(job.id) }
+  }
+}
+
+pub fn Board.move_booking(edit self, booking_id: Int, day: Date) {
+  at = @position_of(booking_id)
+  booking = @bookings[at]
+  if booking.day == day { return }
+  if not @is_free(booking.group.crane.id, day) { fail Refusal.crane_taken(booking.group.crane) }
+  @bookings[at].day = day
+  @bookings[at].is_confirmed = false
+}
+
+pub fn Board.set_confirmed(edit self, booking_id: Int, is_confirmed: Bool) {
+  @bookings[@position_of(booking_id)].is_confirmed = is_confirmed
+}
+
+pub fn Board.set_invoice(edit self, booking_id: Int, invoice: Price?) {
+  @bookings[@position_of(booking_id)].invoice = invoice
+}
+
+pub fn Board.install(edit self, job_id: Int, today: Date) {
+  at = @position_holding(job_id) else fail Refusal.gone
+  edit booking = @bookings[at]
+  if booking.day > today { fail Refusal.not_due(booking.day) }
+  if not booking.installed_ids.has(job_id) { booking.installed_ids.push(job_id) }
+}
+
+// The lift is to come again, so it's checked against the crane's table as that is now.
+pub fn Board.uninstall(edit self, job_id: Int) {
+  at = @position_holding(job_id) else fail Refusal.gone
+  var booking = regrouped(@bookings[at], @bookings[at].group.jobs, @cranes)
+  booking.installed_ids.retain(id => id != job_id)
+  @bookings[at] = booking
+}
+
+// Adds the crane, or replaces the one with its id, unless it could no longer do what it's booked
+// for.
+pub fn Board.save_crane(edit self, crane: Crane) {
+  claim if fails { identical(self, old self) } else { @cranes.get(crane.id) == crane }
+
+  var cranes = @cranes
+  cranes[crane.id] = crane
+  var bookings = List<Booking>()
+  for booking in @bookings {
+    is_affected = booking.group.crane.id == crane.id and not booking.is_finished()
+    bookings.push(
+      if is_affected { regrouped(booking, booking.group.jobs, cranes) } else { booking }
+    )
+  }
+
+  (@cranes, @bookings) = (cranes, bookings)
+}
+
+pub fn Board.remove_crane(edit self, crane_id: Int) {
+  crane = @cranes.get(crane_id) else fail Refusal.gone
+  if @bookings.any(booking => booking.group.crane.id == crane_id and not booking.is_finished()) {
+    fail Refusal.crane_in_use(crane)
+  }
+
+  @cranes.retain((id, _) => id != crane_id)
+}

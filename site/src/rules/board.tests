@@ -1,0 +1,91 @@
+import ./fixtures { big_crane, board_with, march, ready_job, small_crane, table_of }
+
+const small = 101
+
+// Jobs 1 and 2 have the small crane on the 3rd, which its operator has confirmed. Job 3 is ready.
+fn booked_board() -> Board {
+  var board = board_with([ready_job(1), ready_job(2), ready_job(3)])
+  board.set_confirmed(board.book([1, 2], small, march(3)).id, true)
+  board
+}
+
+fn weakened_crane() -> Crane { Crane { ..small_crane(), lifting: table_of([(10, 99)]) } }
+
+test "a job joins a crane that's already coming, and the operator has to confirm again" {
+  var board = booked_board()
+  booking = board.book([3], small, march(3))
+  expect board.bookings == [booking] and board.unbooked.is_empty() and not booking.is_confirmed
+  expect booking.shares().map(share => share.amount) == [60, 60, 60]
+}
+
+test "only ready jobs are booked, once, under a crane that covers them and has the time" {
+  var board = booked_board()
+  board.save_job(Job { ..ready_job(4), readiness: :surveyed(none) })
+  for job in [ready_job(5, reach: 15), ready_job(6), ready_job(7)] { board.save_job(job) }
+  expect board.book([4], small, march(4)) fails :not_ready(_)
+  expect board.book([1, 3], small, march(4)) fails :gone
+  expect board.book([], small, march(3)) fails :no_jobs
+  expect board.book([5], small, march(3)) fails :cannot_lift(_, _)
+  expect board.book([3, 6, 7], small, march(3)) fails :day_full(_)
+}
+
+test "neither a booked job nor its crane can be edited into an overload" {
+  var board = booked_board()
+  expect board.save_job(ready_job(1, weight: 401)) fails :cannot_lift(_, _)
+  expect board.save_crane(weakened_crane()) fails :cannot_lift(_, _)
+  expect board.remove_crane(small) fails :crane_in_use(_)
+  expect board == booked_board()
+}
+
+test "a confirmation outlasts only a save that changes nothing" {
+  var board = booked_board()
+  board.save_job(ready_job(1))
+  board.save_crane(small_crane())
+  board.move_booking(board.bookings[0].id, march(3))
+  expect board.bookings[0].is_confirmed
+
+  match each(0..3) {
+    0 => board.save_job(ready_job(1, weight: 400))
+    1 => board.save_crane(Crane { ..small_crane(), minimum_fee: 200 })
+    else => board.move_booking(board.bookings[0].id, march(4))
+  }
+
+  expect not board.bookings[0].is_confirmed
+}
+
+test "a booking can't move to a day when its crane is taken" {
+  var board = booked_board()
+  other = board.book([3], small, march(4))
+  expect board.move_booking(other.id, march(3)) fails :crane_taken(_)
+}
+
+test "canceling frees the jobs that weren't installed" {
+  var board = booked_board()
+  expect board.install(1, march(2)) fails :not_due(_)
+  board.install(1, march(3))
+  board.cancel(board.bookings[0].id)
+  expect board.unbooked.map(job => job.id) == [3, 2]
+  expect board.bookings[0].shares().map(share => share.amount) == [180]
+  board.unbook(1)
+  expect board.bookings.is_empty()
+}
+
+test "a finished booking keeps its price, and can't be reopened under a weaker table" {
+  var board = booked_board()
+  for id in [1, 2] { board.install(id, march(3)) }
+  board.save_crane(Crane { ..weakened_crane(), minimum_fee: 500 })
+  expect board.bookings[0].cost() == 180
+  expect board.uninstall(1) fails :cannot_lift(_, _)
+  board.remove_crane(small)
+  expect board.fleet() == [big_crane()]
+}
+
+test "an invoice is shared in place of the tariff" {
+  var board = booked_board()
+  board.set_invoice(board.bookings[0].id, 200.01)
+  expect board.bookings[0].shares().map(share => share.amount) == [100.01, 100]
+}
+
+test "a board reads back as it was saved" {
+  expect json.try_decode<Board>(json.encode(booked_board())) == booked_board()
+}

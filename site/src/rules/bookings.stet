@@ -1,0 +1,44 @@
+// A crane that has been hired for a day.
+import json { Json }
+import time { Date }
+import ./groups { Group, Share }
+import ./jobs { Job }
+import ./units { Euros, Price }
+
+pub data Booking is Json {
+  key id: Int,
+  day: Date,
+  group: Group,
+  installed_ids: List<Int> = [],
+  is_confirmed: Bool = false,
+  // What the operator charged in the end, if that has been entered.
+  invoice: Price? = none,
+}
+
+pub fn Booking.cost(self) -> Euros {
+  if @invoice is some(charged) { charged } else { @group.cost() }
+}
+
+pub fn Booking.shares(self) -> List<Share> {
+  // Each job has one share, and they add up to the cost exactly.
+  claim result.map(share => share.job) == @group.jobs
+  claim result.sum(share => share.amount.units) == @cost().units
+
+  @group.split(@cost())
+}
+
+pub fn Booking.is_installed(self, job: Job) -> Bool { @installed_ids.has(job.id) }
+
+pub fn Booking.is_finished(self) -> Bool { @group.jobs.all(job => @is_installed(job)) }
+
+pub fn Booking.hires(self, crane_id: Int, day: Date) -> Bool {
+  @group.crane.id == crane_id and @day == day
+}
+
+// The operator confirmed one list, so any other list has to be confirmed again.
+pub fn Booking.with_group(self, group: Group) -> Booking {
+  claim if result.is_confirmed { group.jobs == @group.jobs and group.crane == @group.crane }
+
+  is_same = group.jobs == @group.jobs and group.crane == @group.crane
+  Booking { ..self, group, is_confirmed: @is_confirmed and is_same }
+}
