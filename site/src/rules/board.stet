@@ -4,7 +4,7 @@ import time { Date }
 import ./bookings { Booking }
 import ./cranes { Crane }
 import ./groups { Group }
-import ./jobs { Job, Readiness }
+import ./jobs { Job, Readiness, by_urgency }
 import ./settings { Settings }
 import ./units { Price }
 
@@ -101,7 +101,8 @@ pub fn Board.remove_job(edit self, job_id: Int) {
 pub fn Board.book(edit self, job_ids: [Int], crane_id: Int, day: Date) -> ignorable Booking {
   claim if fails { identical(self, old self) }
 
-  jobs = @unbooked.filter(job => job_ids.has(job.id))
+  // The planner lists jobs in this order too, so an odd cent falls where the plan showed it.
+  jobs = by_urgency(@unbooked.filter(job => job_ids.has(job.id)))
   if jobs.size != job_ids.size { fail Refusal.gone }
   if jobs.is_empty() { fail Refusal.no_jobs }
   if jobs.first_where(job => not job.is_ready()) is some(job) { fail Refusal.not_ready(job) }

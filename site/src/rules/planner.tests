@@ -1,0 +1,138 @@
+import ./fixtures { board_with, march, ready_job }
+import ./towns { Town }
+
+const small = 101
+
+// Each proposal's crane, jobs and soonest day in March, as planned on Monday the 1st.
+fn outline(board: Board) -> List<(Text, List<Int>, Int)> {
+  make_plan(board, march(1)).proposals
+    .map(it => (it.group.crane.name, it.group.jobs.map(job => job.id), it.advice.soonest.day))
+}
+
+fn surveyed(job: Job, expected: Int) -> Job { Job { ..job, readiness: :surveyed(march(expected)) } }
+
+test "an empty board has an empty plan" {
+  expect make_plan(Board(), march(1)) == Plan { joins: [], proposals: [], unliftable: [] }
+}
+
+test "neighbours share the cheapest crane, and a distant job gets another day" {
+  board = board_with([
+    ready_job(1, promised: 2),
+    ready_job(2, town: :paphos),
+    ready_job(3, town: :ypsonas),
+  ])
+  expect outline(board) == [("Small", [1, 3], 2), ("Small", [2], 3)]
+  expect make_plan(board, march(1)).saving() == 180
+}
+
+test "a group that waits leaves the first day to the next" {
+  board = board_with([ready_job(1), ready_job(2, town: :paphos)])
+  expect outline(board) == [("Small", [1], 2), ("Small", [2], 2)]
+}
+
+test "a chain of neighbours isn't a group, since every two have to be near" {
+  board = board_with([
+    ready_job(1, promised: 2),
+    ready_job(2, town: :episkopi),
+    ready_job(3, town: :parekklisia),
+  ])
+  expect outline(board) == [("Small", [1, 2], 2), ("Small", [3], 3)]
+}
+
+test "one long reach moves the group to a crane that covers them all" {
+  expect outline(board_with([ready_job(1), ready_job(2, reach: 14.1)])) == [("Big", [1, 2], 2)]
+}
+
+test "a fifth job isn't worth moving four to the big crane" {
+  board = board_with(List.filled_by(5, id => ready_job(id)))
+  expect outline(board) == [("Small", [0, 1, 2, 3], 2), ("Small", [4], 3)]
+}
+
+test "a home without hot water gets the first day, and a promise that's due gets another crane" {
+  board = board_with([ready_job(1, promised: 2), ready_job(2, town: :paphos, has_hot_water: false)])
+  expect outline(board) == [("Small", [2], 2), ("Big", [1], 2)]
+}
+
+test "a job that no crane covers is set aside" {
+  plan = make_plan(board_with([ready_job(1, reach: 31)]), march(1))
+  expect plan.proposals.is_empty() and plan.unliftable == [ready_job(1, reach: 31)]
+}
+
+test "a booking is joined only by neighbours that it covers and that can wait for it" {
+  var board = board_with([
+    ready_job(1),
+    ready_job(2, promised: 5),
+    ready_job(3, promised: 4),
+    ready_job(4, has_hot_water: false),
+    ready_job(5, reach: 20),
+    ready_job(6, town: :paphos),
+  ])
+  board.book([1], small, march(5))
+  [join] = make_plan(board, march(1)).joins else panic("there should be one")
+  expect join.jobs() == [ready_job(2, promised: 5)] and join.extra_cost() == 0
+}
+
+test "a lead is waited for by one group, and not once its date has slipped" {
+  board = board_with([
+    ready_job(1, town: :episkopi),
+    ready_job(2, town: :parekklisia),
+    surveyed(ready_job(3), 4),
+  ])
+  (today, expected) = each((1, [1, 0]), (5, [0, 0]))
+  awaited = make_plan(board, march(today)).proposals.map(proposal => {
+    if proposal.advice.verdict is :wait(outlook) { outlook.joiners.size } else { 0 }
+  })
+
+  expect awaited == expected
+}
+
+test "a promise at either end of the calendar is planned for" {
+  promised = Date.of(each(0, 9999), 12, 31) else panic("that's a date")
+  expect outline(board_with([Job { ..ready_job(1), promised }])) == [("Small", [1], 2)]
+}
+
+const few_towns: List<Town> = [:limassol, :ypsonas, :episkopi, :parekklisia, :paphos]
+
+data Sketch { town: u8, weight: u8, reach: u8, promised: u8, has_hot_water: Bool, booked_on: u8? }
+
+fn sketched_board(sketches: [Sketch]) -> Board {
+  var board = board_with([])
+  for sketch in sketches {
+    job = ready_job(
+      board.new_id(),
+      town: few_towns[sketch.town % 5],
+      weight: 100 + Int(sketch.weight),
+      reach: if sketch.reach % 3 == 0 { 20 } else { 12 },
+      promised: 1 + sketch.promised % 31,
+      has_hot_water: sketch.has_hot_water,
+    )
+    board.save_job(job)
+    if sketch.booked_on is some(day) {
+      _ = board.book([job.id], small, march(1 + day % 10)) catch _ { continue }
+    }
+  }
+
+  board
+}
+
+test "any plan can be followed as it's given, and places every job once" (sketches: List<Sketch>) {
+  var board = sketched_board(sketches)
+  plan = make_plan(board, march(1))
+  for join in plan.joins {
+    booking =
+      board.book(join.jobs().map(job => job.id), join.before.group.crane.id, join.before.day)
+    expect booking.cost() == join.after.cost()
+  }
+
+  for proposal in plan.proposals {
+    (group, day) = (proposal.group, proposal.advice.day())
+    expect day >= march(2) and day.weekday() != 7 and board.is_free(group.crane.id, day)
+    expect group.jobs.all(a => group.jobs.all(b => a.town.is_within(20, b.town)))
+    booking = board.book(group.jobs.map(job => job.id), group.crane.id, day)
+    expect booking.shares() == group.split(group.cost())
+  }
+
+  expect board.unbooked == plan.unliftable
+  expect board.unbooked.size + board.bookings.sum(booking => booking.group.jobs.size)
+    == sketches.size
+}
