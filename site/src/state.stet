@@ -1,0 +1,64 @@
+// The board as this browser has saved it. Every change goes through here, so each can be undone.
+import json { Json }
+import locale
+import storage
+import time { Date }
+import extra/undo
+import ./rules/board { Board, Refusal }
+import ./rules/cards { cards_on }
+import ./rules/sample { sample_board }
+
+data Saved is Json { board: Board, is_sample: Bool }
+
+pub var today = local_today()
+
+var history = undo.History<Saved>.new(max_steps: 50)
+
+live store = storage.slot(
+  "crane-board",
+  Saved { board: sample_board(@today), is_sample: true },
+  on.outside_change: @history.clear(),
+)
+
+pub live current = @store.value.board
+pub live is_sample = @store.value.is_sample
+pub live is_unreadable = @store.is_unreadable
+pub live job_cards = cards_on(@current)
+pub live can_undo = @history.can_undo()
+pub live can_redo = @history.can_redo()
+
+fn local_today() -> Date {
+  now = Clock.now()
+  locale.local_date(now) else time.date(now)
+}
+
+// A board that's left open overnight mustn't go on giving yesterday's advice.
+task follow_the_date {
+  loop {
+    await sleep(1m)
+    @today = local_today()
+  }
+}
+
+// A change that's refused leaves the board as it was.
+pub fn change(make_change: fn(edit Board) fails Refusal) fails Refusal {
+  var changed = copy @store.value
+  make_change(edit changed.board)
+  save(changed)
+}
+
+fn save(changed: Saved) {
+  if changed == @store.value { return }
+  @history.record(@store.value)
+  @store.set(changed)
+}
+
+pub fn undo_change() {
+  var saved = copy @store.value
+  if @history.undo(edit saved) { @store.set(saved) }
+}
+
+pub fn redo_change() {
+  var saved = copy @store.value
+  if @history.redo(edit saved) { @store.set(saved) }
+}

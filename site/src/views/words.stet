@@ -1,0 +1,54 @@
+// How the page writes its figures, days and refusals.
+import time { Date }
+import zone
+import ../rules/board { Refusal }
+import ../rules/cranes { Crane }
+import ../rules/jobs { Job }
+import ../rules/units { Euros, Metres }
+
+pub fn euros(amount: Euros) -> Text {
+  sign = if amount < 0 { "−" } else { "" }
+  cents = amount.units.abs()
+  "{sign}€{(cents / 100).with_commas()}.{(cents % 100).zero_pad(2)}"
+}
+
+pub fn kilograms(weight: Int) -> Text { "{weight.with_commas()} kg" }
+
+pub fn metres(length: Metres) -> Text {
+  if length.units % 10 == 0 { "{length.units / 10} m" } else { "{length} m" }
+}
+
+pub fn load(job: Job) -> Text { "{kilograms(job.weight)} at {metres(job.reach)}" }
+
+pub fn short_day(day: Date) -> Text { zone.format("%a %-d %b", day.start_of_day()) }
+
+pub fn long_day(day: Date) -> Text { zone.format("%A %-d %B %Y", day.start_of_day()) }
+
+// Says why a crane can't lift a job.
+pub fn shortfall(crane: Crane, job: Job) -> Text {
+  limit = if crane.lifting.row_for(job.reach) is some(row) {
+    "lifts only {kilograms(row.capacity)} there"
+  } else {
+    "reaches only {metres(crane.lifting.longest_reach())}"
+  }
+
+  "{job.customer} needs {load(job)}, and {crane.name} {limit}."
+}
+
+pub fn refusal(reason: Refusal) -> Text {
+  match reason {
+    :gone => "That has been changed or removed in the meantime."
+    :no_jobs => "Choose at least one job."
+    :not_ready(job) => "{job.customer} isn't ready yet."
+    :cannot_lift(crane, job) => shortfall(crane, job)
+    :day_full(crane) =>
+      "{crane.name} does at most {crane.lifts_per_day.with_noun("lift", "lifts")} a day."
+    :crane_taken(crane) => "{crane.name} already has a booking that day."
+    :crane_in_use(crane) => "{crane.name} still has lifts booked."
+    :not_due(day) =>
+      "The crane isn't due until {short_day(day)}. If it came early, change the booking's day."
+  }
+}
+
+expect euros(1234.05) == "€1,234.05" and euros(-0.5) == "−€0.50"
+expect metres(12) == "12 m" and metres(0.5) == "0.5 m"
