@@ -14,3 +14,14 @@
 .shell > header { background: var(--navy); }
 main.flow { max-width: 84rem; }
 h1 { font-size: 1.75rem; letter-spacing: -0.02em; }
+
+/* Forms */
+dialog.form-dialog { width: min(38rem, 100vw - 1.5rem); max-width: none; }
+form footer .apart { margin-inline-end: auto; }
+
+.field-pair {
+  display: grid;
+  grid-template-columns: repeat(auto-fill, minmax(min(13rem, 100%), 1fr));
+  gap: 1rem;
+  align-items: start;
+}

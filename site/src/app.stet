@@ -2,9 +2,11 @@
 import calls { CallError }
 import icons { Icon }
 import router
+import widgets/dialog
 import widgets/toasts
 import widgets/tooltips
 import ./state
+import ./views/job_form { JobDialog }
 import ./views/jobs_screen { JobsScreen }
 
 view Jobs() at "/jobs" in Layout { <JobsScreen/> }
@@ -47,6 +49,8 @@ view Layout(children: view()) {
       </div>
     </header>
     <main class="flow">children()</main>
+    <JobDialog/>
+    <dialog.ConfirmDialog/>
     <toasts.ToastList/>
     <tooltips.Tooltips/>
   </div>

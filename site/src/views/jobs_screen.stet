@@ -1,12 +1,17 @@
 // The job cards, in a column for each stage.
+import icons { Icon }
 import ../rules/cards { Card, Stage, column }
 import ../state
-import ./words
+import ./job_card { JobCard }
+import ./job_form
 
 pub view JobsScreen() {
   <title>"Jobs · Crane Day Board"</title>
   <header>
     <hgroup><h1>"Jobs"</h1><p>"Every roof, from the survey to the hot tap."</p></hgroup>
+    <button class="primary" on.click={job_form.open(none)}>
+      <Icon name={icons.plus}/>"New job"
+    </button>
   </header>
   <div class="stages">
     for stage in Stage.all {
@@ -17,14 +22,4 @@ pub view JobsScreen() {
       </section>
     }
   </div>
-}
-
-view JobCard(card: Card) {
-  job = card.job
-
-  <article class="job-card">
-    <h3>{job.customer}</h3>
-    <p class="muted">"{job.town.label} · {words.load(job)}"</p>
-    <p>"Promised by {words.short_day(job.promised)}"</p>
-  </article>
 }

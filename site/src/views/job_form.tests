@@ -1,0 +1,83 @@
+import test_tabs { BrowserTab, css, open_tab, wait }
+
+with test_tabs
+
+fn filled_form() -> BrowserTab {
+  tab = open_tab("/jobs")
+  tab.click("New job")
+  tab.type("Customer", "Zoe")
+  tab.type("Town, or the nearest", "Zygi")
+  tab.type("Tank weight (kg)", "211")
+  tab.type("Reach (m)", "12.5")
+  tab.type("Promised by", "2027-03-05")
+  tab
+}
+
+test "a new job is surveyed, and is still there after a reload" {
+  tab = filled_form()
+  expect tab.texts(css(".coverage")) == ["Covered by Long boom."]
+  tab.type("Expected to be ready", "2027-03-03")
+  tab.click("Save job")
+  tab.reload()
+  expect tab.texts(css("[data-stage=surveyed] .job-card p"))[..3]
+    == ["Zygi · 211 kg at 12.5 m", "Promised by Fri 5 Mar", "Should be ready Wed 3 Mar"]
+}
+
+test "a weight of nothing is refused, and one that no crane covers is flagged" {
+  tab = filled_form()
+  tab.type("Tank weight (kg)", "0")
+  tab.click("Save job")
+  expect tab.texts(css(".field-error")) == ["Enter a weight from 1 to 1,000,000 kg."]
+  tab.type("Tank weight (kg)", "621")
+  expect tab.texts(css(".coverage")) == ["None of your cranes can lift this."]
+  tab.click("Save job")
+  expect tab.is_visible("No crane covers it")
+}
+
+test "Escape asks before it loses a half-filled form" {
+  tab = filled_form()
+  tab.press("escape")
+  tab.click("Keep editing")
+  expect tab.value("Customer") == "Zoe"
+  tab.press("escape")
+  tab.click("Discard")
+  tab.click("New job")
+  expect tab.value("Customer") == ""
+}
+
+test "saving a job as it was changes nothing, not even how long it has waited" {
+  tab = open_tab("/jobs")
+  tab.click(
+    each("Edit Eleni Georgiou", "Edit Kostas Michael", "Edit Rami Haddad", "Edit Anna Loizou")
+  )
+  tab.click("Save job")
+  expect tab.is_disabled("Undo") and not tab.is_visible("Save job")
+}
+
+test "a booked tank can't be made too heavy for its crane" {
+  tab = open_tab("/jobs")
+  tab.click("Edit Rami Haddad")
+  tab.type("Tank weight (kg)", "211")
+  tab.click("Save job")
+  expect tab.texts(css(".form-error")) == [
+    "Rami Haddad needs 211 kg at 14 m, and Lorry crane lifts only 210 kg there. Take the job off its booking first.",
+  ]
+}
+
+test "a deletion can be undone and redone" {
+  tab = open_tab("/jobs")
+  tab.click("Edit Irina Orlova")
+  tab.click("Delete")
+  tab.click("Undo")
+  expect tab.is_visible("Edit Irina Orlova")
+  tab.click("Redo")
+  expect not tab.is_visible("Edit Irina Orlova")
+}
+
+test "Undo can't erase what another tab has done since" {
+  (first, second) = (filled_form(), filled_form())
+  first.click("Save job")
+  second.click("Save job")
+  wait(1s)
+  expect first.count(css("h3", text: "Zoe")) == 2 and first.is_disabled("Undo")
+}
