@@ -25,3 +25,13 @@ form footer .apart { margin-inline-end: auto; }
   gap: 1rem;
   align-items: start;
 }
+
+fieldset.choices {
+  display: grid;
+  grid-template-columns: repeat(auto-fill, minmax(min(15rem, 100%), 1fr));
+  gap: 0.4rem 1rem;
+}
+
+/* Tables */
+.two-lines { display: grid; padding-block: 0.3rem; line-height: 1.35; white-space: normal; }
+.total { margin: 0; padding-inline: 0.75rem; text-align: end; }

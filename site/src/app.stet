@@ -6,6 +6,7 @@ import widgets/dialog
 import widgets/toasts
 import widgets/tooltips
 import ./state
+import ./views/booking_form { BookingDialog }
 import ./views/job_form { JobDialog }
 import ./views/jobs_screen { JobsScreen }
 
@@ -50,6 +51,7 @@ view Layout(children: view()) {
     </header>
     <main class="flow">children()</main>
     <JobDialog/>
+    <BookingDialog/>
     <dialog.ConfirmDialog/>
     <toasts.ToastList/>
     <tooltips.Tooltips/>

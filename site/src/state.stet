@@ -6,6 +6,7 @@ import time { Date }
 import extra/undo
 import ./rules/board { Board, Refusal }
 import ./rules/cards { cards_on }
+import ./rules/planner { make_plan }
 import ./rules/sample { sample_board }
 
 data Saved is Json { board: Board, is_sample: Bool }
@@ -24,6 +25,7 @@ pub live current = @store.value.board
 pub live is_sample = @store.value.is_sample
 pub live is_unreadable = @store.is_unreadable
 pub live job_cards = cards_on(@current)
+pub live plan = make_plan(@current, @today)
 pub live can_undo = @history.can_undo()
 pub live can_redo = @history.can_redo()
 

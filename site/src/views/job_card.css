@@ -3,3 +3,4 @@
 h3 { margin: 0; font-size: 1rem; }
 p { margin: 0; font-size: 0.85rem; }
 .warnings { display: flex; flex-wrap: wrap; gap: 0.25rem; }
+.next { justify-self: start; margin-top: 0.4rem; }

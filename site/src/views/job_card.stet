@@ -1,10 +1,18 @@
 // One job's card, on the Jobs screen.
 import icons { Icon }
-import ../rules/cards { Card }
+import ../rules/cards { Card, Stage }
 import ../rules/cranes { price_alone }
 import ../state
 import ./job_form
+import ./moves
 import ./words
+
+table next_step(stage: Stage) -> (Stage, Str)? {
+  :surveyed  => (:ready, "Mark ready")
+  :ready     => (:booked, "Book a crane")
+  :booked    => (:installed, "Mark installed")
+  :installed => none
+}
 
 pub view JobCard(card: Card) {
   job = card.job
@@ -25,6 +33,15 @@ pub view JobCard(card: Card) {
     <p class="muted">"Promised by {words.short_day(job.promised)}"</p>
     <p class="muted">{progress(card)}</p>
     if card.stage != :installed { <Warnings card={card}/> }
+    if next_step(card.stage) is some((stage, label)) {
+      <button
+        class="next small"
+        aria-label="{label}: {job.customer}"
+        on.click={moves.move_card(card, stage)}
+      >
+        {label} <Icon name={icons.arrow_right}/>
+      </button>
+    }
   </article>
 }
 

@@ -20,3 +20,7 @@
 [data-stage=ready] { --stage-color: var(--crane-yellow); }
 [data-stage=booked] { --stage-color: var(--chart-1); }
 [data-stage=installed] { --stage-color: var(--success-mark); }
+
+.stage :global(ul) { flex: 1; align-content: start; min-height: 3rem; }
+.stage :global(li) { align-items: start; background: var(--card); }
+input[type=search] { width: 12rem; }

@@ -1,0 +1,45 @@
+import test_tabs { BrowserTab, css, open_tab, wait }
+
+with test_tabs
+
+fn limassol_booking() -> BrowserTab {
+  tab = open_tab("/jobs")
+  tab.click("Book a crane: Eleni Georgiou")
+  tab
+}
+
+fn alerts(tab: BrowserTab) -> List<Text> { tab.texts(css("dialog .alert")) }
+
+// €340 is split as 180 to 180 to 340.
+test "the shares follow the jobs and the crane that are chosen" {
+  tab = limassol_booking()
+  expect tab.texts(css(".share")) == ["€87.43", "€87.43", "€165.14"]
+  expect tab.texts(css(".alone")) == ["€180.00", "€180.00", "€340.00"]
+  expect tab.texts(css(".total")) == ["In all €340.00"]
+
+  tab.type("Crane", "Lorry crane")
+  expect alerts(tab)
+    == ["Olive Court flats needs 310 kg at 19 m, and Lorry crane reaches only 16 m."]
+  expect tab.is_disabled("Book the crane")
+
+  tab.click("Olive Court flats, Germasogeia")
+  expect tab.texts(css(".share")) == ["€90.00", "€90.00"] and alerts(tab).is_empty()
+}
+
+test "a broken promise, a Sunday and a long drive are each pointed out" {
+  tab = limassol_booking()
+  tab.type("Lift day", "2027-03-07")
+  tab.click("Joan Whitfield, Peyia")
+  expect alerts(tab) == [
+    "Eleni Georgiou was promised Thu 4 Mar, which is earlier.",
+    "That isn't a working day.",
+    "Some of these jobs are more than 20 km apart.",
+  ]
+}
+
+test "jobs that another tab has just booked can't be booked twice" {
+  (first, second) = (limassol_booking(), limassol_booking())
+  first.click("Book the crane")
+  wait(1s)
+  expect second.is_disabled("Book the crane")
+}
