@@ -15,6 +15,9 @@
 main.flow { max-width: 84rem; }
 h1 { font-size: 1.75rem; letter-spacing: -0.02em; }
 
+/* The cards' buttons are on the right, so toasts keep to the left, and clear of a phone's nav. */
+.toasts { --toasts-inset: auto auto 5rem 1rem; }
+
 /* Forms */
 dialog.form-dialog { width: min(38rem, 100vw - 1.5rem); max-width: none; }
 form footer .apart { margin-inline-end: auto; }
@@ -35,3 +38,9 @@ fieldset.choices {
 /* Tables */
 .two-lines { display: grid; padding-block: 0.3rem; line-height: 1.35; white-space: normal; }
 .total { margin: 0; padding-inline: 0.75rem; text-align: end; }
+
+/* Each kind of advice has one colour, on its card and on the map. */
+.tone-urgent { --advice: var(--destructive); --advice-soft: var(--destructive-soft); }
+.tone-go { --advice: var(--success); --advice-soft: var(--success-soft); }
+.tone-wait { --advice: var(--warning); --advice-soft: var(--warning-soft); }
+.tone-booked { --advice: var(--primary-text); --advice-soft: var(--selected); }

@@ -9,7 +9,9 @@ import ./state
 import ./views/booking_form { BookingDialog }
 import ./views/job_form { JobDialog }
 import ./views/jobs_screen { JobsScreen }
+import ./views/plan_screen { PlanScreen }
 
+view Home() at "/" in Layout { <PlanScreen/> }
 view Jobs() at "/jobs" in Layout { <JobsScreen/> }
 
 view Missing(error: CallError) at else in Layout {
@@ -24,6 +26,9 @@ view Layout(children: view()) {
         <img src="/logo.svg" alt="" width="28" height="28"/>"Crane Day Board"
       </a>
       <nav>
+        <a href="/" aria-current={if is_at("") { "page" }}>
+          <Icon name={icons.map}/>"Plan"
+        </a>
         <a href="/jobs" aria-current={if is_at("jobs") { "page" }}>
           <Icon name={icons.square_kanban}/>"Jobs"
         </a>

@@ -4,7 +4,9 @@ import ./jobs { Job }
 import ./lifting { LiftingTable }
 import ./units { Euros, Name, Price }
 
-pub type LiftsPerDay = Int where 1 <= it <= 50, "Enter from 1 to 50 lifts."
+pub const most_lifts_per_day = 50
+
+pub type LiftsPerDay = Int where 1 <= it <= most_lifts_per_day, "Enter from 1 to 50 lifts."
 
 pub data Crane is Json {
   key id: Int,

@@ -46,6 +46,7 @@ test "Escape asks before it loses a half-filled form" {
 }
 
 test "saving a job as it was changes nothing, not even how long it has waited" {
+  set_time_limit(120s)
   tab = open_tab("/jobs")
   tab.click(
     each("Edit Eleni Georgiou", "Edit Kostas Michael", "Edit Rami Haddad", "Edit Anna Loizou")

@@ -1,10 +1,14 @@
 // What each job pays, beside what it would pay alone.
 import fields
 import extra/data_table
+import ../rules/cranes { most_lifts_per_day }
 import ../rules/groups { Share }
 import ../rules/units { Euros }
 import ./job_card { NoHotWater }
 import ./words
+
+// One page holds the most lifts that a crane can do in a day.
+pub const whole_day = data_table.Query { page_size: most_lifts_per_day }
 
 data Line {
   id: Int,
@@ -38,12 +42,8 @@ pub view SharesTable(shares: [Share]) {
     data_table.column("alone", "Alone", sortable: false),
     data_table.column("share", "Share", sortable: false),
   ]
-  live table = data_table.table(
-    shares.map(share => Line.of(share)),
-    line => "{line.id}",
-    @columns,
-    is_paged: false,
-  )
+  live table =
+    data_table.table(shares.map(share => Line.of(share)), line => "{line.id}", @columns, whole_day)
 
   <data_table.Table table={@table} label="Shares of the cost" class="shares">
     view cell(line, field) {

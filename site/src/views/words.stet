@@ -20,6 +20,19 @@ pub fn metres(length: Metres) -> Text {
 
 pub fn load(job: Job) -> Text { "{kilograms(job.weight)} at {metres(job.reach)}" }
 
+fn listed(names: [Text]) -> Text {
+  if names.size < 2 { return names.join("") }
+  "{names[..names.size - 1].join(", ")} and {names[names.size - 1]}"
+}
+
+pub fn customers(jobs: [Job]) -> Text { listed(jobs.map(job => "{job.customer}")) }
+
+pub fn places(jobs: [Job]) -> Text {
+  var names = List<Text>()
+  for town in Set.of(jobs.map(job => job.town)) { names.push(town.label) }
+  listed(names)
+}
+
 pub fn short_day(day: Date) -> Text { zone.format("%a %-d %b", day.start_of_day()) }
 
 pub fn long_day(day: Date) -> Text { zone.format("%A %-d %B %Y", day.start_of_day()) }
@@ -52,3 +65,4 @@ pub fn refusal(reason: Refusal) -> Text {
 
 expect euros(1234.05) == "€1,234.05" and euros(-0.5) == "−€0.50"
 expect metres(12) == "12 m" and metres(0.5) == "0.5 m"
+expect listed(["a"]) == "a" and listed(["a", "b", "c"]) == "a, b and c"

@@ -1,0 +1,67 @@
+// Puts a proposal's advice into sentences.
+import ../rules/cranes { Crane }
+import ../rules/groups { Group }
+import ../rules/planner { Proposal }
+import ../rules/settings { Settings }
+import ../rules/waiting { Outlook }
+import ./words { euros, short_day }
+
+pub fn headline(proposal: Proposal, settings: Settings) -> Text {
+  match proposal.advice.verdict {
+    :wait(outlook) => "Wait until {short_day(settings.last_day_to_book(outlook.day))}"
+    :book_now(_) => "Book now"
+  }
+}
+
+// The class that colours a proposal's card and its place on the map.
+pub fn tone(proposal: Proposal) -> Literal {
+  match proposal.advice.verdict {
+    :wait(_) => "tone-wait"
+    :book_now(:no_hot_water) => "tone-urgent"
+    :book_now(_) => "tone-go"
+  }
+}
+
+pub fn explanation(proposal: Proposal) -> Text {
+  group = proposal.group
+  match proposal.advice.verdict {
+    :wait(outlook) => why_wait(outlook)
+    :book_now(:no_hot_water) => {
+      cold = group.jobs.filter(job => not job.has_hot_water)
+      "{words.customers(cold)} {if cold.size == 1 { "has" } else { "have" }} no hot water, so this doesn't wait for any saving."
+    }
+    :book_now(:promise_due) => {
+      job = group.first_promised()
+      outcome = if job.promised < proposal.advice.soonest {
+        "even the first free crane is late"
+      } else {
+        "there's no later day that keeps the promise"
+      }
+
+      "{job.customer} was promised {short_day(job.promised)}, and {outcome}."
+    }
+    :book_now(:fee_used_up) if group.jobs.size == group.crane.lifts_per_day =>
+      "The crane's day is full, so there's no room for another customer."
+    :book_now(:fee_used_up) =>
+      "These lifts use up the minimum fee, so another customer would save nothing."
+    :book_now(:not_worth_it) => "Waiting is no longer worthwhile. The delay would cost more than another customer is likely to save."
+  }
+}
+
+fn why_wait(outlook: Outlook) -> Text {
+  hope = if outlook.joiners.last() is some(last) {
+    "{words.customers(outlook.joiners.map(lead => lead.job))} should be ready by {short_day(last.expected)}, and could share the fee."
+  } else {
+    "A new customer nearby could share the fee."
+  }
+
+  "{hope} Waiting comes out about {euros(outlook.gain())} ahead, and waiting longer gains no more."
+}
+
+// Says so if a cheaper crane covers the group, since the planner passes one over only for time.
+pub fn crane_note(group: Group, fleet: [Crane]) -> Text? {
+  cheapest =
+    try fleet.filter_map(crane => Group.of(crane, group.jobs, fleet)).min_by(it => it.cost())
+  if cheapest.cost() >= group.cost() { return none }
+  "{cheapest.crane.name} would cost {euros(cheapest.cost())}, but isn't free soon enough."
+}

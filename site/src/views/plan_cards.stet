@@ -1,0 +1,108 @@
+// The cards on the Plan screen: one for each new booking, and one for each booking to add to.
+import time { Date }
+import ../rules/cranes { Crane }
+import ../rules/jobs { Job }
+import ../rules/planner { Join, Proposal }
+import ../rules/units { Euros }
+import ../rules/waiting { best_outlook }
+import ../state
+import ./advice_words
+import ./booking_form
+import ./shares_table { SharesTable }
+import ./words { euros, short_day }
+
+pub view ProposalCard(number: Int, proposal: Proposal) {
+  (group, advice) = (proposal.group, proposal.advice)
+  should_wait = advice.verdict is :wait(_)
+
+  <article id="group-{number}" class="card plan-card {advice_words.tone(proposal)}">
+    <Heading
+      number={number}
+      jobs={group.jobs}
+      crane={group.crane}
+      verdict={advice_words.headline(proposal, state.current.settings)}
+    />
+    <p class="why">{advice_words.explanation(proposal)}</p>
+    <div class="options">
+      <Choice
+        title="Book now"
+        day={advice.soonest}
+        cost={group.cost()}
+        is_advised={not should_wait}
+      >
+        if group.jobs.size == 1 {
+          "all on one customer"
+        } else {
+          "against {euros(group.cost_apart())} one by one"
+        }
+      </Choice>
+      if best_outlook(advice.outlooks) is some(best) {
+        <Choice
+          title="Wait"
+          day={best.day}
+          cost={group.cost() - best.saving}
+          is_advised={should_wait}
+        >
+          "likely, and the delay counts as {euros(best.waiting_cost)} more"
+        </Choice>
+      } else {
+        <div class="option">
+          <span>"Wait"</span><small>"No later day keeps every promise."</small>
+        </div>
+      }
+    </div>
+    <SharesTable shares={group.split(group.cost())}/>
+    <footer>
+      <small class="muted">{advice_words.crane_note(group, state.current.fleet()) else ""}</small>
+      <button
+        class.primary={not should_wait}
+        on.click={booking_form.open(group.jobs, group.crane, advice.soonest)}
+      >
+        if should_wait { "Book anyway…" } else { "Book for {short_day(advice.soonest)}…" }
+      </button>
+    </footer>
+  </article>
+}
+
+pub view JoinCard(number: Int, join: Join) {
+  (crane, day) = (join.before.group.crane, join.before.day)
+
+  <article id="group-{number}" class="card plan-card tone-booked">
+    <Heading
+      number={number}
+      jobs={join.after.group.jobs}
+      crane={crane}
+      verdict="Add to {short_day(day)}"
+    />
+    <p class="why">
+      "A crane is already coming nearby. Adding {words.customers(join.jobs())} costs "
+      if join.extra_cost() == 0 { "nothing" } else { {euros(join.extra_cost())} }
+      " more, against {euros(join.cost_apart())} alone."
+    </p>
+    <SharesTable shares={join.after.shares()}/>
+    <footer>
+      <button class="primary" on.click={booking_form.open(join.jobs(), crane, day)}>
+        "Add to the booking…"
+      </button>
+    </footer>
+  </article>
+}
+
+view Heading(number: Int, jobs: [Job], crane: Crane, verdict: Str) {
+  <header>
+    <span class="pin">"{number}"</span>
+    <div class="titles">
+      <h2>{words.places(jobs)}</h2>
+      <small class="muted">"{crane.name} · {jobs.size.with_noun("lift", "lifts")}"</small>
+    </div>
+    <strong class="verdict">{verdict}</strong>
+  </header>
+}
+
+view Choice(title: Str, day: Date, cost: Euros, is_advised: Bool, children: view()) {
+  <div class="option" class.advised={is_advised}>
+    <span>"{title}, lift on {short_day(day)}"</span>
+    <b>{euros(cost)}</b>
+    <small>children()</small>
+  </div>
+}

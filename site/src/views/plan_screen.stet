@@ -1,0 +1,64 @@
+// What to book today, and what to wait for.
+import icons { Icon }
+import ../state
+import ./job_form
+import ./plan_cards { JoinCard, ProposalCard }
+import ./words
+
+pub view PlanScreen() {
+  plan = state.plan
+
+  <title>"Crane Day Board"</title>
+  <header>
+    <hgroup><h1>"Book or wait?"</h1><p>{words.long_day(state.today)}</p></hgroup>
+    <button on.click={job_form.open(none)}><Icon name={icons.plus}/>"New job"</button>
+  </header>
+  <div class="plan">
+    <aside>
+      <Figures/>
+    </aside>
+    <div class="suggestions">
+      for job in plan.unliftable {
+        <p class="alert warning">
+          <span>
+            "No crane covers {job.customer}: {words.load(job)}. "
+            <a href="/cranes">"Add one that does."</a>
+          </span>
+        </p>
+      }
+      for i, proposal in plan.proposals key proposal.group.jobs[0].id {
+        <ProposalCard number={i + 1} proposal={proposal}/>
+      }
+      for i, join in plan.joins key join.before.id {
+        <JoinCard number={plan.proposals.size + i + 1} join={join}/>
+      }
+      if plan.proposals.is_empty() and plan.joins.is_empty() { <NothingToBook/> }
+    </div>
+  </div>
+}
+
+view Figures() {
+  cold = state.job_cards.count(card => not card.job.has_hot_water and card.stage != :installed)
+
+  <dl class="figures">
+    <div>
+      <dt>"Ready for a crane"</dt><dd>"{state.job_cards.count(card => card.stage == :ready)}"</dd>
+    </div>
+    <div><dt>"Without hot water"</dt><dd class.danger={cold > 0}>"{cold}"</dd></div>
+    <div><dt>"Sharing now saves"</dt><dd>{words.euros(state.plan.saving())}</dd></div>
+  </dl>
+}
+
+view NothingToBook() {
+  <div class="card empty">
+    <Icon name={icons.sun}/>
+    <h2>"Nothing to book"</h2>
+    if state.current.cranes.is_empty() {
+      <p>"Begin with a crane that you hire, and the lifting table that its operator supplies."</p>
+      <a class="button primary" href="/cranes">"Go to the cranes"</a>
+    } else {
+      <p>"Once a job is marked ready, it's grouped with its neighbours here."</p>
+      <a class="button" href="/jobs">"Go to the jobs"</a>
+    }
+  </div>
+}

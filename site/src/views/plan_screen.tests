@@ -1,0 +1,78 @@
+import test_tabs { BrowserTab, css, open_tab, wait }
+
+with test_tabs
+
+test "the sample's groups come most urgent first, each with its verdict" {
+  tab = open_tab("/")
+  expect tab.texts(css(".plan-card h2")) == [
+    "Limassol, Ypsonas and Germasogeia",
+    "Strovolos and Lakatamia",
+    "Peyia",
+    "Aradippou, Larnaca and Oroklini",
+  ]
+  expect tab.texts(css(".verdict"))
+    == ["Book now", "Book now", "Wait until Tue 9 Mar", "Add to Wed 3 Mar"]
+  expect tab.has_text(css("#group-1 .why"), "Eleni Georgiou has no hot water")
+  expect tab.has_text(css("#group-2 .why"), "no longer worthwhile")
+
+  // Sharing saves €360 in Limassol, €180 in Strovolos and €180 in Oroklini.
+  expect tab.texts(css(".figures dd")) == ["7", "1", "€720.00"]
+}
+
+// With two neighbours, Joan pays a third of €180, and a fourth customer would save her €5 more, of
+// which six tenths count. The lorry is first free on the 4th, when she'll
+// have been ready for five days. Two more cost €2 each, and the next four €4 each.
+test "booking now is compared with the best day to wait for" {
+  tab = open_tab("/")
+  expect tab.texts(css("#group-3 .option:not(.advised) > *"))
+    == ["Book now, lift on Thu 4 Mar", "€180.00", "all on one customer"]
+  expect tab.texts(css("#group-3 .advised > *"))
+    == ["Wait, lift on Wed 10 Mar", "€57.00", "likely, and the delay counts as €20.00 more"]
+  expect tab.has_text(css("#group-3 .why"), "about €103.00 ahead")
+}
+
+fn promise_joan(tab: BrowserTab, day: Str) {
+  tab.visit("/jobs")
+  tab.press_in("Edit Joan Whitfield", "enter")
+  tab.type("Promised by", day)
+  tab.click("Save job")
+  tab.click("Plan")
+}
+
+test "a nearer promise cuts the wait short, and then rules it out" {
+  tab = open_tab("/")
+  promise_joan(tab, "2027-03-05")
+  expect tab.texts(css("#group-2 .advised span")) == ["Wait, lift on Fri 5 Mar"]
+  promise_joan(tab, "2027-03-02")
+  expect tab.texts(css("#group-2 .advised span")) == ["Book now, lift on Tue 2 Mar"]
+  expect tab.is_visible("No later day keeps every promise.")
+  promise_joan(tab, "2027-03-01")
+  expect tab.has_text(css("#group-2 .why"), "even the first free crane is late")
+}
+
+test "a board that's left open stops advising a wait as the promise arrives" {
+  tab = open_tab("/")
+  promise_joan(tab, "2027-03-05")
+  expect tab.texts(css("#group-2 .verdict")) == ["Wait until Thu 4 Mar"]
+  wait(72h)
+  expect tab.is_visible("Thursday 4 March 2027")
+  expect tab.texts(css("#group-2 h2, #group-2 .verdict")) == ["Peyia", "Book now"]
+}
+
+test "adding a job to a crane that's coming makes each share smaller" {
+  tab = open_tab("/")
+  expect tab.texts(css("#group-4 .share")) == ["€60.00", "€60.00", "€60.00"]
+  tab.click("Add to the booking…")
+  tab.click("Book the crane")
+  expect tab.texts(css(".figures dd")) == ["6", "1", "€540.00"]
+}
+
+test "once every group is booked there's nothing to book" {
+  tab = open_tab("/")
+  for _ in 0..4 {
+    tab.click(css("#group-1 footer button"))
+    tab.click("Book the crane")
+  }
+
+  expect tab.is_visible("Nothing to book")
+}
