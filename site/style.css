@@ -11,7 +11,13 @@
   --crane-yellow: #ffc233;
 }
 
-.shell > header { background: var(--navy); }
+.shell > header {
+  --accent: #ffffff24;
+  --secondary: #ffffff24;
+  padding-inline: max(1rem, min(3.5vw, 3rem), 50% - 39rem);
+  background: var(--navy);
+}
+
 main.flow { max-width: 84rem; }
 h1 { font-size: 1.75rem; letter-spacing: -0.02em; }
 

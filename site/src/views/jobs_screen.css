@@ -23,4 +23,4 @@
 
 .stage :global(ul) { flex: 1; align-content: start; min-height: 3rem; }
 .stage :global(li) { align-items: start; background: var(--card); }
-input[type=search] { width: 12rem; }
+input[type=search] { flex: none; width: 12rem; }

@@ -48,3 +48,4 @@ h2 { margin: 0; font-size: 1.15rem; }
   background: var(--advice-soft);
   color: var(--foreground);
 }
+.plan-card > * { margin-block: 0; }

@@ -9,13 +9,14 @@ import ../state
 import ./advice_words
 import ./booking_form
 import ./shares_table { SharesTable }
+import ./wait_chart { WaitChart }
 import ./words { euros, short_day }
 
 pub view ProposalCard(number: Int, proposal: Proposal) {
   (group, advice) = (proposal.group, proposal.advice)
   should_wait = advice.verdict is :wait(_)
 
-  <article id="group-{number}" class="card plan-card {advice_words.tone(proposal)}">
+  <article id="group-{number}" tabindex="-1" class="card plan-card {advice_words.tone(proposal)}">
     <Heading
       number={number}
       jobs={group.jobs}
@@ -51,6 +52,7 @@ pub view ProposalCard(number: Int, proposal: Proposal) {
         </div>
       }
     </div>
+    if not group.lacks_hot_water() { <WaitChart advice={advice}/> }
     <SharesTable shares={group.split(group.cost())}/>
     <footer>
       <small class="muted">{advice_words.crane_note(group, state.current.fleet()) else ""}</small>
@@ -67,7 +69,7 @@ pub view ProposalCard(number: Int, proposal: Proposal) {
 pub view JoinCard(number: Int, join: Join) {
   (crane, day) = (join.before.group.crane, join.before.day)
 
-  <article id="group-{number}" class="card plan-card tone-booked">
+  <article id="group-{number}" tabindex="-1" class="card plan-card tone-booked">
     <Heading
       number={number}
       jobs={join.after.group.jobs}

@@ -1,6 +1,7 @@
 // What to book today, and what to wait for.
 import icons { Icon }
 import ../state
+import ./island_map { IslandMap }
 import ./job_form
 import ./plan_cards { JoinCard, ProposalCard }
 import ./words
@@ -15,6 +16,7 @@ pub view PlanScreen() {
   </header>
   <div class="plan">
     <aside>
+      <IslandMap/>
       <Figures/>
     </aside>
     <div class="suggestions">

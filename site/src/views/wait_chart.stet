@@ -1,0 +1,39 @@
+// A bar for each day that a group could wait until, showing how far ahead or behind that leaves it.
+import ../rules/waiting { Advice }
+import ./words
+
+pub view WaitChart(advice: Advice) {
+  gains = advice.outlooks.map(outlook => outlook.gain().units)
+
+  if gains.is_empty() { return }
+
+  highest = max(0, gains.max() else 0)
+  lowest = min(0, gains.min() else 0)
+  span = max(1, highest - lowest)
+
+  <figure class="wait-chart">
+    <figcaption>"What waiting gains or loses, by the day of the lift"</figcaption>
+    <ol>
+      for outlook in advice.outlooks key outlook.day {
+        gain = outlook.gain().units
+        label = "{words.short_day(outlook.day)}: {words.euros(outlook.gain())}"
+        <li
+          class.best={outlook.day == advice.day()}
+          class.loss={gain < 0}
+          aria-label={label}
+          data-tip={label}
+        >
+          <div class="track">
+            <i class="zero" style.top="{highest * 100 / span}%"></i>
+            <i
+              class="bar"
+              style.top="{(highest - max(gain, 0)) * 100 / span}%"
+              style.bottom="{100 - (highest - min(gain, 0)) * 100 / span}%"
+            ></i>
+          </div>
+          <span>"{outlook.day.day}"</span>
+        </li>
+      }
+    </ol>
+  </figure>
+}
