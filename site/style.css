@@ -50,3 +50,7 @@ fieldset.choices {
 .tone-go { --advice: var(--success); --advice-soft: var(--success-soft); }
 .tone-wait { --advice: var(--warning); --advice-soft: var(--warning-soft); }
 .tone-booked { --advice: var(--primary-text); --advice-soft: var(--selected); }
+
+@media print {
+  .screen-only, .shell > header { display: none !important; }
+}

@@ -9,10 +9,12 @@ import ./state
 import ./views/booking_form { BookingDialog }
 import ./views/job_form { JobDialog }
 import ./views/jobs_screen { JobsScreen }
+import ./views/lifts_screen { LiftsScreen }
 import ./views/plan_screen { PlanScreen }
 
 view Home() at "/" in Layout { <PlanScreen/> }
 view Jobs() at "/jobs" in Layout { <JobsScreen/> }
+view Lifts() at "/lifts" in Layout { <LiftsScreen/> }
 
 view Missing(error: CallError) at else in Layout {
   <h1>{error.message}</h1>
@@ -31,6 +33,9 @@ view Layout(children: view()) {
         </a>
         <a href="/jobs" aria-current={if is_at("jobs") { "page" }}>
           <Icon name={icons.square_kanban}/>"Jobs"
+        </a>
+        <a href="/lifts" aria-current={if is_at("lifts") { "page" }}>
+          <Icon name={icons.clipboard_check}/>"Lift lists"
         </a>
       </nav>
       <div class="row">

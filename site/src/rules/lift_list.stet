@@ -1,0 +1,21 @@
+// The list that a crane's operator works from.
+import ./groups { Group }
+import ./jobs { Job }
+import ./lifting { Row }
+
+// `row` is the one in the crane's table that the lift was checked against.
+pub data Lift { job: Job, row: Row }
+
+// Homes without hot water are first, in case the day is cut short. Otherwise it runs west to east.
+pub fn lift_list(group: Group) -> List<Lift> {
+  claim result.size == group.jobs.size
+  claim every lift in result {
+    lift.row.reach >= lift.job.reach and lift.row.capacity >= lift.job.weight
+  }
+
+  in_order = group.jobs.sorted_by(job => (job.has_hot_water, job.town.longitude))
+  in_order.map(job => {
+    row = group.crane.lifting.row_for(job.reach) else panic("a group's crane reaches all its jobs")
+    Lift { job, row }
+  })
+}

@@ -1,0 +1,56 @@
+import test_tabs { css, open_tab }
+
+with test_tabs
+
+test "each lift is shown and copied with the row that it was checked against" {
+  tab = open_tab("/lifts")
+  expect tab.texts(css(".figure"))
+    == ["140 kg at 11 m", "300 kg at 12 m", "160 kg", "180 kg at 14 m", "210 kg at 14 m", "30 kg"]
+  tab.click("Copy as a message")
+  expect tab.copied() == """
+    Lorry crane, Wednesday 3 March 2027
+    1. Niki Kyriakou, Aradippou: 140 kg at 11 m (table: 300 kg at 12 m). 8 Acropoleos. Wires over the gate.
+    2. Rami Haddad, Larnaca: 180 kg at 14 m (table: 210 kg at 14 m). 21 Faneromenis. Lift from the car park.
+    Please confirm that you can do these lifts.
+    """
+}
+
+test "the home without hot water is lifted first" {
+  tab = open_tab("/")
+  tab.click(css("#group-1 footer button"))
+  tab.click("Book the crane")
+  tab.click("Lift lists")
+  expect tab.texts(css(".lifts strong"))[..2]
+    == ["1. Eleni Georgiou, Limassol", "2. Marios Ioannou, Ypsonas"]
+}
+
+test "taking a job off withdraws the confirmation, and leaves the fee to the rest" {
+  tab = open_tab("/lifts")
+  tab.click("The operator has confirmed this list")
+  expect tab.texts(css(".day .badge")) == ["Confirmed", "Done"]
+  tab.click("Take off Rami Haddad")
+  expect tab.texts(css(".day .badge")) == ["To confirm", "Done"]
+  expect tab.texts(css(".share")) == ["€180.00"]
+}
+
+test "a crane comes early, its lifts are ticked off, and its invoice is shared to the cent" {
+  tab = open_tab("/lifts")
+  tab.click("Rami Haddad is installed")
+  expect not tab.is_checked("Rami Haddad is installed")
+  tab.type("Day", "2027-02-24")
+  tab.type("Invoice, if it differs (€)", "205.55")
+  tab.click("Update booking")
+  tab.click("Rami Haddad is installed")
+  tab.click("Niki Kyriakou is installed")
+  expect tab.texts(css(".day .badge")) == ["Done", "Done"]
+  expect tab.texts(css(".share, .total")) == ["€102.78", "€102.77", "In all €205.55"]
+}
+
+test "canceling a booking makes its jobs ready again" {
+  tab = open_tab("/lifts")
+  tab.click("Cancel booking")
+  tab.click("Cancel it")
+  expect tab.texts(css(".day strong")) == ["Thu 25 Feb"]
+  tab.click("Plan")
+  expect tab.texts(css(".figures dd"))[0] == "9"
+}
