@@ -21,6 +21,13 @@
 main.flow { max-width: 84rem; }
 h1 { font-size: 1.75rem; letter-spacing: -0.02em; }
 
+.card-grid {
+  display: grid;
+  grid-template-columns: repeat(auto-fill, minmax(min(26rem, 100%), 1fr));
+  gap: 1.25rem;
+  align-items: start;
+}
+
 /* The cards' buttons are on the right, so toasts keep to the left, and clear of a phone's nav. */
 .toasts { --toasts-inset: auto auto 5rem 1rem; }
 
@@ -40,6 +47,8 @@ fieldset.choices {
   grid-template-columns: repeat(auto-fill, minmax(min(15rem, 100%), 1fr));
   gap: 0.4rem 1rem;
 }
+
+.table-entry { display: grid; grid-template-columns: repeat(2, minmax(0, 1fr)) auto; gap: 0.5rem; }
 
 /* Tables */
 .two-lines { display: grid; padding-block: 0.3rem; line-height: 1.35; white-space: normal; }

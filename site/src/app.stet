@@ -7,6 +7,7 @@ import widgets/toasts
 import widgets/tooltips
 import ./state
 import ./views/booking_form { BookingDialog }
+import ./views/cranes_screen { CranesScreen }
 import ./views/job_form { JobDialog }
 import ./views/jobs_screen { JobsScreen }
 import ./views/lifts_screen { LiftsScreen }
@@ -15,6 +16,7 @@ import ./views/plan_screen { PlanScreen }
 view Home() at "/" in Layout { <PlanScreen/> }
 view Jobs() at "/jobs" in Layout { <JobsScreen/> }
 view Lifts() at "/lifts" in Layout { <LiftsScreen/> }
+view Cranes() at "/cranes" in Layout { <CranesScreen/> }
 
 view Missing(error: CallError) at else in Layout {
   <h1>{error.message}</h1>
@@ -36,6 +38,9 @@ view Layout(children: view()) {
         </a>
         <a href="/lifts" aria-current={if is_at("lifts") { "page" }}>
           <Icon name={icons.clipboard_check}/>"Lift lists"
+        </a>
+        <a href="/cranes" aria-current={if is_at("cranes") { "page" }}>
+          <Icon name={icons.truck}/>"Cranes"
         </a>
       </nav>
       <div class="row">
