@@ -21,6 +21,13 @@
 main.flow { max-width: 84rem; }
 h1 { font-size: 1.75rem; letter-spacing: -0.02em; }
 
+.sample-notice {
+  max-width: none;
+  padding: 0.5rem 0.9rem;
+  border-radius: var(--radius);
+  background: var(--well);
+}
+
 .card-grid {
   display: grid;
   grid-template-columns: repeat(auto-fill, minmax(min(26rem, 100%), 1fr));

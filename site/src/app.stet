@@ -12,11 +12,13 @@ import ./views/job_form { JobDialog }
 import ./views/jobs_screen { JobsScreen }
 import ./views/lifts_screen { LiftsScreen }
 import ./views/plan_screen { PlanScreen }
+import ./views/settings_screen { SampleNotice, SettingsScreen }
 
 view Home() at "/" in Layout { <PlanScreen/> }
 view Jobs() at "/jobs" in Layout { <JobsScreen/> }
 view Lifts() at "/lifts" in Layout { <LiftsScreen/> }
 view Cranes() at "/cranes" in Layout { <CranesScreen/> }
+view Settings() at "/settings" in Layout { <SettingsScreen/> }
 
 view Missing(error: CallError) at else in Layout {
   <h1>{error.message}</h1>
@@ -42,6 +44,9 @@ view Layout(children: view()) {
         <a href="/cranes" aria-current={if is_at("cranes") { "page" }}>
           <Icon name={icons.truck}/>"Cranes"
         </a>
+        <a href="/settings" aria-current={if is_at("settings") { "page" }}>
+          <Icon name={icons.settings}/>"Settings"
+        </a>
       </nav>
       <div class="row">
         <button
@@ -64,7 +69,7 @@ view Layout(children: view()) {
         </button>
       </div>
     </header>
-    <main class="flow">children()</main>
+    <main class="flow"><SampleNotice/> children()</main>
     <JobDialog/>
     <BookingDialog/>
     <dialog.ConfirmDialog/>

@@ -64,3 +64,15 @@ pub fn redo_change() {
   var saved = copy @store.value
   if @history.redo(edit saved) { @store.set(saved) }
 }
+
+pub fn start_empty() { save(Saved { board: Board(), is_sample: false }) }
+
+pub fn show_sample() { save(Saved { board: sample_board(@today), is_sample: true }) }
+
+pub fn backup() -> Text { json.encode(@store.value) }
+
+// Returns false if the text isn't a backup, or breaks one of the board's rules.
+pub fn restore(text: Str) -> Bool {
+  save(json.try_decode<Saved>(text) else return false)
+  true
+}

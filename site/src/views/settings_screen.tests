@@ -1,0 +1,54 @@
+import test_tabs { BrowserTab, css, open_tab }
+
+with test_tabs
+
+test "a dearer day of waiting turns Wait into Book now, and a shorter distance splits the groups" {
+  tab = open_tab("/settings")
+  tab.type("Cost of keeping one home waiting a day (€)", "93")
+  tab.type("Jobs are nearby within (km, in a straight line)", "0")
+  tab.click("Save settings")
+  tab.click("Plan")
+  expect tab.texts(css(".verdict")) == List.filled(7, "Book now")
+}
+
+fn restore_from(tab: BrowserTab, name: Str, text: Str) {
+  tab.add_file(name, "application/json", text.bytes)
+  tab.type(css("input[type=file]"), name)
+  tab.click("Replace the board")
+}
+
+test "a backup brings the board back, unless it has been edited into an overload" {
+  tab = open_tab("/settings")
+  tab.click("Lifts can be on Saturdays")
+  tab.click("Save settings")
+  tab.click("Download a backup")
+  text = tab.downloads()[0].body.utf8_lossy()
+  tab.click("Empty the board")
+  tab.click("Replace the board")
+  restore_from(tab, "edited.json", text.replace(`"weight":180`, `"weight":211`))
+  expect tab.has_text(css("body"), "isn't a sound backup")
+    and tab.is_checked("Lifts can be on Saturdays")
+  restore_from(tab, "sound.json", text)
+  expect not tab.is_checked("Lifts can be on Saturdays")
+}
+
+test "each screen of an empty board says what to do" {
+  tab = open_tab("/")
+  tab.click("Start your own")
+  tab.click("Replace the board")
+  expect tab.texts(css(".figures dd")) == ["0", "0", "€0.00"]
+    and not tab.is_visible("Start your own")
+  tab.click("Go to the cranes")
+  expect tab.has_text(css(".empty"), "no cranes yet")
+  tab.click("Jobs")
+  expect tab.is_visible("New jobs begin here.")
+  tab.click("Lift lists")
+  expect tab.is_visible("No crane is booked")
+}
+
+test "a saved board that can't be read is reported" {
+  tab = open_tab("/")
+  tab.store(:local, "crane-board", "nonsense")
+  tab.reload()
+  expect tab.has_text(css(".alert"), "can't be read")
+}
