@@ -74,11 +74,21 @@ fn regrouped(booking: Booking, jobs: [Job], cranes: Map<Int, Crane>) -> Booking 
   booking.with_group(group_or_refuse(booking.group.crane.id, jobs, cranes))
 }
 
+// Correcting a card after the work is done mustn't charge it again at today's prices.
+fn with_edited_job(booking: Booking, job: Job, cranes: Map<Int, Crane>) -> Booking {
+  if booking.is_finished() {
+    group = booking.group.corrected(job) else fail Refusal.cannot_lift(booking.group.crane, job)
+    return Booking { ..booking, group }
+  }
+
+  jobs = booking.group.jobs.map(other => if other.id == job.id { job } else { other })
+  regrouped(booking, jobs, cranes)
+}
+
 // Adds the job, or replaces the one with its id. A booked job has to stay within its crane's table.
 pub fn Board.save_job(edit self, job: Job) {
   if @position_holding(job.id) is some(at) {
-    jobs = @bookings[at].group.jobs.map(other => if other.id == job.id { job } else { other })
-    @bookings[at] = regrouped(@bookings[at], jobs, @cranes)
+    @bookings[at] = with_edited_job(@bookings[at], job, @cranes)
   } else if @unbooked.find_where(other => other.id == job.id) is some(at) {
     @unbooked[at] = job
   } else {

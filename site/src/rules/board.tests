@@ -74,6 +74,8 @@ test "a finished booking keeps its price, and can't be reopened under a weaker t
   var board = booked_board()
   for id in [1, 2] { board.install(id, march(3)) }
   board.save_crane(Crane { ..weakened_crane(), minimum_fee: 500 })
+  board.save_job(Job { ..ready_job(1), customer: "Renamed" })
+  expect board.bookings[0].group.jobs[0].customer == "Renamed"
   expect board.bookings[0].cost() == 180
   expect board.uninstall(1) fails :cannot_lift(_, _)
   board.remove_crane(small)

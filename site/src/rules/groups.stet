@@ -33,6 +33,12 @@ pub fn Group.of(crane: Crane, jobs: [Job], fleet: [Crane]) -> Group? {
   }
 }
 
+// Replaces one job's card, and leaves the crane and every share as they were.
+pub fn Group.corrected(self, job: Job) -> Group? {
+  if not @crane.can_lift(job) { return none }
+  Group { ..self, jobs: @jobs.map(other => if other.id == job.id { job } else { other }) }
+}
+
 pub fn Group.cost(self) -> Euros { @crane.cost(@jobs.size) }
 
 pub fn Group.cost_apart(self) -> Euros { @prices_alone.sum(price => price) }

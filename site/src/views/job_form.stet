@@ -64,6 +64,10 @@ var edited: Card? = none
 pub fn open(card: Card?) { (@is_open, @edited) = (true, card) }
 
 fn save(entry: Entry) {
+  if @edited is some(card) and not state.job_cards.has(card) {
+    fail calls.invalid(words.refusal(:gone))
+  }
+
   id = @edited?.job.id
   readiness = entry.readiness(@edited?.job.readiness)
   state.change(board => {
@@ -98,6 +102,7 @@ pub view JobDialog() {
 }
 
 view JobForm(card: Card?) {
+  // allow(unchecked-edit): `save` refuses a card that another tab has changed since this opened.
   var draft = Draft.of(card.map(it => Entry.of(it.job)))
   live is_unbooked = card?.lift_day is none
 

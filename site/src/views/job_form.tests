@@ -82,3 +82,12 @@ test "Undo can't erase what another tab has done since" {
   wait(1s)
   expect first.count(css("h3", text: "Zoe")) == 2 and first.is_disabled("Undo")
 }
+
+test "a form that's left open can't overwrite another tab's change" {
+  (first, second) = (open_tab("/jobs"), open_tab("/jobs"))
+  first.click("Edit Irina Orlova")
+  second.click("Mark ready: Irina Orlova")
+  wait(1s)
+  first.click("Save job")
+  expect first.has_text(css(".form-error"), "changed or removed in the meantime")
+}
