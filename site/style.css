@@ -6,12 +6,14 @@
   --radius: 10px;
   --background: light-dark(#faf7f1, #14181b);
   --card: light-dark(#fff, #1c2226);
+  --popover: light-dark(#fff, #222a2f);
   --well: light-dark(#f1ece1, #101417);
   --navy: #0d2c3d;
   --crane-yellow: #ffc233;
 }
 
 .shell > header {
+  --muted-foreground: #c3d2da;
   --accent: #ffffff24;
   --secondary: #ffffff24;
   padding-inline: max(1rem, min(3.5vw, 3rem), 50% - 39rem);
@@ -55,11 +57,12 @@ fieldset.choices {
   gap: 0.4rem 1rem;
 }
 
+.table-entry .input { padding-inline-end: 0.7rem; }
 .table-entry { display: grid; grid-template-columns: repeat(2, minmax(0, 1fr)) auto; gap: 0.5rem; }
 
 /* Tables */
 .two-lines { display: grid; padding-block: 0.3rem; line-height: 1.35; white-space: normal; }
-.total { margin: 0; padding-inline: 0.75rem; text-align: end; }
+.total { max-width: none; margin: 0; text-align: end; }
 
 /* Each kind of advice has one colour, on its card and on the map. */
 .tone-urgent { --advice: var(--destructive); --advice-soft: var(--destructive-soft); }

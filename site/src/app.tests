@@ -11,3 +11,26 @@ test "a first visit shows the sample's jobs by stage, most urgent first" {
 test "an unknown address offers a way back" {
   expect open_tab("/nowhere").is_visible("Back to the plan")
 }
+
+test "every screen fits a phone" {
+  set_time_limit(120s)
+  tab = open_tab("/")
+  tab.resize(390, 800)
+  for screen in ["Plan", "Jobs", "Lift lists", "Cranes", "Settings"] {
+    tab.click(css("nav a", text: screen))
+    expect not tab.overflows_horizontally(css("html"))
+  }
+}
+
+test "the operator's printout has a line to sign, and none of the customers' shares" {
+  set_time_limit(120s)
+  tab = open_tab("/lifts")
+  expect tab.is_visible(css(".costs")) and not tab.is_visible(css(".signature"))
+  tab.set_printing(true)
+  expect tab.is_visible(css(".signature")) and not tab.is_visible(css(".costs"))
+}
+
+test "random use never breaks the page" {
+  set_time_limit(240s)
+  open_tab(each("/", "/jobs", "/lifts", "/cranes")).run_random_steps(30)
+}

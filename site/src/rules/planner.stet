@@ -100,7 +100,7 @@ fn fill(before: Booking, left: [Candidate], board: Board) -> Join {
       continue
     }
 
-    larger = Group.of(group.crane, group.jobs + [candidate.job], board.fleet()) else continue
+    larger = Group.of(group.crane, (copy group.jobs) + [candidate.job], board.fleet()) else continue
     if larger.cost() - group.cost() > candidate.alone { continue }
     group = larger
     joiners.push(candidate)
@@ -142,7 +142,7 @@ fn gather(left: [Candidate], diary: Diary, board: Board) -> Group {
     cheapest_group(members, fleet, diary) else panic("a candidate has a crane on its soonest day")
   for candidate in left[1..] {
     if not is_near_all(candidate.job, group.jobs, board) { continue }
-    larger = cheapest_group(members + [candidate], fleet, diary) else continue
+    larger = cheapest_group((copy members) + [candidate], fleet, diary) else continue
     if larger.cost() - group.cost() > candidate.alone { continue }
     group = larger
     members.push(candidate)
@@ -160,10 +160,11 @@ fn cheapest_group(members: [Candidate], fleet: [Crane], diary: Diary) -> Group? 
 }
 
 fn leads_for(group: Group, leads: [Lead], board: Board) -> List<Lead> {
-  var found = List<Lead>()
+  var found = List<Lead>(), party = copy group.jobs
   for lead in leads {
-    party = group.jobs + found.map(other => other.job)
-    if group.crane.can_lift(lead.job) and is_near_all(lead.job, party, board) { found.push(lead) }
+    if not group.crane.can_lift(lead.job) or not is_near_all(lead.job, party, board) { continue }
+    found.push(lead)
+    party.push(lead.job)
   }
 
   found

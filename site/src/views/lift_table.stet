@@ -1,6 +1,5 @@
 // A booking's lifts, as a table and as a message for the operator.
 import fields
-import icons { Icon }
 import extra/data_table
 import ../rules/bookings { Booking }
 import ../rules/lift_list { Lift, lift_list }
@@ -92,12 +91,12 @@ view Progress(line: Line, is_installed: Bool) {
     />
     if not is_installed {
       <button
-        class="ghost icon small screen-only"
+        class="ghost small end screen-only"
         aria-label="Take off {line.customer}"
-        data-tip="Take off this booking"
+        data-tip="Send the job back to Ready"
         on.click={attempt(board => board.unbook(line.id))}
       >
-        <Icon name={icons.x}/>
+        "Take off"
       </button>
     }
   </div>

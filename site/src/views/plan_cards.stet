@@ -81,6 +81,7 @@ pub view JoinCard(number: Int, join: Join) {
       if join.extra_cost() == 0 { "nothing" } else { {euros(join.extra_cost())} }
       " more, against {euros(join.cost_apart())} alone."
     </p>
+    <booking_form.Cautions booking={join.after}/>
     <SharesTable shares={join.after.shares()}/>
     <footer>
       <button class="primary" on.click={booking_form.open(join.jobs(), crane, day)}>
