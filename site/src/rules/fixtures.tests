@@ -5,6 +5,7 @@ import ./cranes { Crane }
 import ./groups { Group }
 import ./jobs { Job }
 import ./lifting { LiftingTable, Row }
+import ./sample { sample_board }
 import ./towns { Town }
 import ./units { Kilograms, Reach }
 
@@ -74,5 +75,23 @@ pub fn board_with(jobs: [Job]) -> Board {
   board.save_crane(small_crane())
   board.save_crane(big_crane())
   for job in jobs { board.save_job(job) }
+  board
+}
+
+// A home with a 150 kg tank at 10 m, which is ready on March 1st unless it's `expected` later.
+pub fn home(town: Town, promised: Int, expected: Int = 1, has_hot_water: Bool = true) -> Job {
+  job = ready_job(0, town: town, weight: 150, promised: promised, has_hot_water: has_hot_water)
+  Job {
+    ..job,
+    customer: "{town.label} home",
+    readiness: if expected > 1 { :surveyed(march(expected)) } else { job.readiness },
+  }
+}
+
+// A board whose only crane is the sample's lorry. The homes are given ids as they're entered.
+pub fn lorry_board(homes: [Job]) -> Board {
+  var board = Board()
+  board.save_crane(Crane { ..sample_board(march(1)).fleet()[0], id: board.new_id() })
+  for job in homes { board.save_job(Job { ..job, id: board.new_id() }) }
   board
 }
