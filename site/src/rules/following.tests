@@ -1,37 +1,58 @@
 // Follows the plan day by day from Monday March 1st, as the fitter would, and sees how it ends.
+import random
 import time { Date }
 import ./board { Board }
 import ./cards { cards_on }
-import ./fixtures { home, lorry_board, march }
+import ./cranes { price_alone }
+import ./fixtures { big_crane, home, lorry_board, march }
+import ./jobs { Job }
 import ./planner { make_plan }
 import ./settings { days_after }
+import ./towns { Town }
 
-// Books the plan's top card that isn't a wait. Returns false if there's none.
-fn book_next(edit board: Board, today: Date) -> Bool {
-  plan = make_plan(board, today)
-  due = plan.proposals.filter(it => it.advice.verdict is :book_now(_))
-  cards = due.map(it => (it.group.jobs, it.group.crane, it.advice.soonest))
-    + plan.joins.map(it => (it.jobs(), it.before.group.crane, it.before.day))
-  (jobs, crane, day) = cards.first() else return false
-  board.book(jobs.map(job => job.id), crane.id, day)
-  true
+// The page plans afresh after each booking, but he may ring for every crane before he looks again.
+type Habit = card_by_card | all_at_a_glance
+
+fn do_as_planned(edit board: Board, today: Date, habit: Habit) {
+  loop {
+    plan = make_plan(board, today)
+    due = plan.proposals.filter(it => it.advice.verdict is :book_now(_))
+    cards = due.map(it => (it.group.jobs, it.group.crane, it.advice.soonest))
+      + plan.joins.map(it => (it.jobs(), it.before.group.crane, it.before.day))
+    for (jobs, crane, day) in cards {
+      board.book(jobs.map(job => job.id), crane.id, day)
+      if habit == :card_by_card { break }
+    }
+
+    if cards.is_empty() or habit == :all_at_a_glance { return }
+  }
 }
 
-fn followed(take board: Board) -> Board {
+fn followed(take board: Board, habit: Habit = :card_by_card) -> Board {
   var today = march(1)
-  while board.unbooked.size > make_plan(board, today).unliftable.size {
+  while board.unbooked.any(job => price_alone(job, board.fleet()) is not none) {
     for job in copy board.unbooked {
       if job.readiness == :surveyed(today) { board.set_readiness(job.id, :ready(today)) }
     }
 
-    if board.settings.is_working_day(today) {
-      while book_next(edit board, today) {}
-    }
-
+    if board.settings.is_working_day(today) { do_as_planned(edit board, today, habit) }
     today = days_after(today, 1)
   }
 
   board
+}
+
+fn kept_promises(board: Board) -> Set<Int> {
+  on_time = cards_on(board).filter(card => card.lift_day is some(day) and day <= card.job.promised)
+  Set.of(on_time.map(card => card.job.id))
+}
+
+// The jobs that are late if the plan is followed, but wouldn't be if nothing ever waited.
+fn lost_by_waiting(board: Board, habit: Habit) -> List<Int> {
+  var impatient = copy board
+  impatient.settings.daily_waiting_cost = 1000
+  kept = kept_promises(followed(board, habit: habit))
+  kept_promises(followed(impatient, habit: habit)).difference(kept).into_list()
 }
 
 // Each home's town and the day in March of its lift, soonest first.
@@ -59,4 +80,43 @@ test "a surveyed neighbour shares the day that's waited for" {
   [booking] = followed(lorry_board([home(:paphos, 8), home(:geroskipou, 8, expected: 6)])).bookings
     else panic("they should share a crane")
   expect booking.day == march(8) and booking.shares().map(share => share.amount) == [90, 90]
+}
+
+const few_towns: List<Town> = [
+  :limassol, :episkopi, :parekklisia, :paphos, :geroskipou, :larnaca, :nicosia, :paralimni,
+]
+
+// Half of the homes are ready, and the rest soon will be. Their promises are close, so that they
+// compete for days.
+fn busy_board(seed: u64) -> Board {
+  var rng = random.new(seed), board = lorry_board([])
+  if rng.below(2) == 0 { board.save_crane(big_crane()) }
+  board.settings.notice_days = [0, 1, 1, 1, 2, 3][rng.below(6)]
+  board.settings.works_saturdays = rng.below(3) > 0
+  for _ in 0..3 + rng.below(6) {
+    expected = if rng.below(2) == 0 { 1 } else { 2 + rng.below(7) }
+    promised = if rng.below(5) == 0 { 20 } else { max(expected + 1, 5) + rng.below(4) }
+    job = Job {
+      ..home(
+        few_towns[rng.below(8)],
+        promised,
+        expected: expected,
+        has_hot_water: rng.below(7) > 0,
+      ),
+      id: board.new_id(),
+      reach: if rng.below(6) == 0 { 20 } else { 10 },
+    }
+
+    board.save_job(job)
+    if rng.below(8) == 0 {
+      _ = board.book([job.id], board.fleet()[0].id, march(2 + rng.below(5))) catch _ { continue }
+    }
+  }
+
+  board
+}
+
+test "waiting never loses a promise that booking at once would keep" (seed: u64, habit: Habit) {
+  set_time_limit(120s)
+  expect lost_by_waiting(busy_board(seed), habit) == []
 }
