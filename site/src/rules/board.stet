@@ -49,6 +49,10 @@ pub fn Board.is_free(self, crane_id: Int, day: Date) -> Bool {
   not @bookings.any(booking => booking.hires(crane_id, day))
 }
 
+pub fn Board.without_bookings_before(self, day: Date) -> Board {
+  Board { ..self, bookings: @bookings.filter(booking => booking.day >= day) }
+}
+
 fn Board.position_of(self, booking_id: Int) -> Size {
   @bookings.find_where(booking => booking.id == booking_id) else fail Refusal.gone
 }

@@ -50,15 +50,40 @@ pub fn Plan.saving(self) -> Euros {
 }
 
 pub fn make_plan(board: Board, today: Date) -> Plan {
-  ready = by_urgency(board.unbooked.filter(job => job.is_ready()))
-  diary = Diary(board, today)
-  var left = candidates(ready, board.fleet(), diary)
-  joins = join_bookings(edit left, board, today)
+  var proposals = List<Proposal>(), leads = leads_on(board, today)
+  joins = arrange(board, today, (group, diary) => {
+    soonest = diary.first_free(group.crane)
+    later_days = diary.free_after(group.crane, soonest)
+    advice = advise(group, leads_for(group, leads, board), soonest, later_days, board.settings)
+
+    // A lead is waited for by one group only.
+    if advice.verdict is :wait(outlook) { leads.retain(lead => not outlook.joiners.has(lead)) }
+    proposals.push(Proposal { group, advice })
+    advice.day()
+  })
+
   Plan {
     joins,
-    proposals: propose(left, leads_on(board, today), diary, board),
+    proposals,
     unliftable: board.unbooked.filter(job => price_alone(job, board.fleet()) is none),
   }
+}
+
+// Returns the joins, and groups the other ready jobs, most urgent first. Each group reserves its
+// crane for the day that `choose_day` gives it, so that they can all be booked.
+pub fn arrange(board: Board, today: Date, choose_day: fn(Group, Diary) -> Date) -> List<Join> {
+  ready = by_urgency(board.unbooked.filter(job => job.is_ready()))
+  var diary = Diary(board, today)
+  var left = candidates(ready, board.fleet(), diary)
+  joins = join_bookings(edit left, board, today)
+  while not left.is_empty() {
+    group = gather(left, diary, board)
+    diary.reserve(group.crane, choose_day(group, diary))
+    others = left.map(candidate => candidate.job).filter(job => not group.has(job.id))
+    left = candidates(others, board.fleet(), diary)
+  }
+
+  joins
 }
 
 // Leaves out the jobs that no crane can lift.
@@ -71,7 +96,7 @@ fn candidates(jobs: [Job], fleet: [Crane], diary: Diary) -> List<Candidate> {
 }
 
 // A job that should have been ready by now isn't counted on until it's given a new date.
-fn leads_on(board: Board, today: Date) -> List<Lead> {
+pub fn leads_on(board: Board, today: Date) -> List<Lead> {
   leads = board.unbooked.filter_map(job => {
     :surveyed(some(expected)) = job.readiness else return none
     Lead { job, expected, alone: try price_alone(job, board.fleet()) }
@@ -107,30 +132,6 @@ fn fill(before: Booking, left: [Candidate], board: Board) -> Join {
   }
 
   Join { joiners, before, after: before.with_group(group) }
-}
-
-// Each group reserves its crane's day and its leads, so that the proposals can all be followed.
-fn propose(
-  take left: List<Candidate>,
-  take leads: List<Lead>,
-  take diary: Diary,
-  board: Board,
-) -> List<Proposal> {
-  var proposals = List<Proposal>()
-  while not left.is_empty() {
-    group = gather(left, diary, board)
-    soonest = diary.first_free(group.crane)
-    later_days = diary.free_after(group.crane, soonest)
-    advice = advise(group, leads_for(group, leads, board), soonest, later_days, board.settings)
-
-    diary.reserve(group.crane, advice.day())
-    if advice.verdict is :wait(outlook) { leads.retain(lead => not outlook.joiners.has(lead)) }
-    others = left.map(candidate => candidate.job).filter(job => not group.has(job.id))
-    left = candidates(others, board.fleet(), diary)
-    proposals.push(Proposal { group, advice })
-  }
-
-  proposals
 }
 
 // Begins with the most urgent job, and adds each neighbour that costs no more to bring along than

@@ -1,0 +1,97 @@
+// Plays the coming days on a copy of the board, with the planner's own grouping. Nothing is added
+// or edited, and each surveyed card becomes ready on its expected day.
+import time { Date }
+import ./board { Board }
+import ./cranes { Crane }
+import ./diary { Diary }
+import ./groups { Group }
+import ./jobs { Job }
+import ./planner { Join, arrange, leads_on }
+import ./settings { days_after }
+import ./waiting { Lead }
+
+// `arrivals` are the cards that are still to become ready, soonest first.
+pub type Rehearsal { pub readonly board: Board, pub readonly day: Date, arrivals: List<Lead> }
+
+// Past bookings can't affect a plan, and would slow every step. A card that's expected in the
+// calendar's last year is left out, since there may be no day left to lift it on.
+pub fn Rehearsal.new(board: Board, today: Date) -> Rehearsal {
+  Rehearsal {
+    board: board.without_bookings_before(today),
+    day: today,
+    arrivals: leads_on(board, today).filter(lead => lead.expected.plus_days(365) is not none),
+  }
+}
+
+// Goes on to `day`, unless a card becomes ready sooner. A day off runs on to the next working day.
+fn Rehearsal.advance(edit self, day: Date) {
+  next = min(day, @arrivals.first()?.expected else day)
+  if next > @day {
+    @day = @board.settings.next_working_day(days_after(next, -1))
+  }
+
+  while @arrivals.first() is some(lead) and lead.expected <= @day {
+    @board.set_readiness(lead.job.id, :ready(lead.expected)) catch _ {
+      panic("a surveyed job is never booked")
+    }
+
+    _ = @arrivals.remove(0)
+  }
+}
+
+// A call to a crane's operator.
+data Order { jobs: List<Job>, crane: Crane, day: Date }
+
+fn Order.for_group(group: Group, day: Date) -> Order {
+  Order { jobs: group.jobs, crane: group.crane, day }
+}
+
+fn Order.for_join(join: Join) -> Order {
+  Order { jobs: join.jobs(), crane: join.before.group.crane, day: join.before.day }
+}
+
+fn Rehearsal.book(edit self, orders: [Order]) {
+  for order in orders {
+    _ = @board.book(order.jobs.map(job => job.id), order.crane.id, order.day) catch _ {
+      panic("a plan can be booked as it's given")
+    }
+  }
+}
+
+// The lift day that each waiting job, by its id, is being held for.
+pub type Holds = Map<Int, Date>
+
+// A wait ends early if its day has been taken, or if the group has gained a job that can't wait.
+fn day_held_for(group: Group, holds: Holds, diary: Diary) -> Date? {
+  day = try group.jobs.filter_map(job => holds.get(job.id)).min()
+  if day <= diary.first_free(group.crane) or not diary.is_free(group.crane, day) { return none }
+  if group.jobs.all(job => job.has_hot_water and day <= job.promised) { day } else { none }
+}
+
+// The orders are in the order of the plan's cards. `next_call` is when the first wait ends.
+data Agenda { orders: List<Order>, next_call: Date? }
+
+fn Rehearsal.agenda(self, holds: Holds) -> Agenda {
+  var orders = List<Order>(), held_days = List<Date>()
+  joins = arrange(@board, @day, (group, diary) => {
+    held = day_held_for(group, holds, diary)
+    day = held else diary.first_free(group.crane)
+    if held is none { orders.push(Order.for_group(group, day)) } else { held_days.push(day) }
+    day
+  })
+
+  Agenda {
+    orders: orders + joins.map(Order.for_join),
+    next_call: held_days.min().map(day => @board.settings.last_day_to_book(day)),
+  }
+}
+
+// The board at the end, if each job is booked as soon as it's ready unless it's held.
+pub fn Rehearsal.play_out(self, holds: Holds) -> Board {
+  var now = copy self
+  loop {
+    agenda = now.agenda(holds)
+    now.book(agenda.orders)
+    now.advance(agenda.next_call else now.arrivals.first()?.expected else return now.board)
+  }
+}

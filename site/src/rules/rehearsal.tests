@@ -1,0 +1,41 @@
+import ./fixtures { home, lorry_board, march }
+
+// The first home on a lorry board.
+const first = 2
+
+// Each booking's day in March and its number of jobs, when the first home is held for a day.
+fn bookings(homes: [Job], held_for: Int = 1, today: Int = 1) -> List<(Int, Int)> {
+  holds = Map.of([first], id => (id, march(held_for)))
+  ending = Rehearsal(lorry_board(homes), march(today)).play_out(holds)
+  ending.bookings.map(booking => (Int(booking.day.day), booking.group.jobs.size)).sorted()
+}
+
+test "each job is booked once it's ready, and no crane is rung on a Sunday" {
+  homes = [home(:paphos, 20), home(:larnaca, 20, expected: 3), home(:polis, 20, expected: 7)]
+  expect bookings(homes) == [(2, 1), (4, 1), (9, 1)]
+}
+
+test "a held job is lifted on its day, with a neighbour that has become ready" {
+  expect bookings([home(:paphos, 20), home(:tala, 20, expected: 3)], held_for: 8) == [(8, 2)]
+}
+
+test "a neighbour that can't wait ends the hold" {
+  neighbour = each(home(:tala, 6, expected: 3), home(:tala, 20, expected: 3, has_hot_water: false))
+  expect bookings([home(:paphos, 20), neighbour], held_for: 8) == [(4, 2)]
+}
+
+test "a more urgent job takes the day that was held" {
+  homes = [home(:paphos, 20), home(:larnaca, 8, expected: 6)]
+  expect bookings(homes, held_for: 8) == [(8, 1), (9, 1)]
+}
+
+test "a card that's expected today still comes, but not one whose date has slipped" {
+  homes = [home(:paphos, 20, expected: 3), home(:larnaca, 20, expected: 2)]
+  expect bookings(homes, today: 3) == [(4, 1)]
+}
+
+test "a card may be expected centuries ahead, or on the calendar's last day" {
+  (year, count) = each((2400, 1), (9999, 0))
+  far_off = Job { ..home(:paphos, 20), readiness: :surveyed(Date.of(year, 12, 31)) }
+  expect bookings([far_off]).size == count
+}
