@@ -6,7 +6,7 @@ import ./cards { cards_on }
 import ./cranes { price_alone }
 import ./fixtures { big_crane, home, lorry_board, march }
 import ./jobs { Job }
-import ./planner { make_plan }
+import ./promises { make_plan }
 import ./settings { days_after }
 import ./towns { Town }
 

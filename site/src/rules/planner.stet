@@ -8,7 +8,7 @@ import ./diary { Diary }
 import ./groups { Group }
 import ./jobs { Job, by_urgency }
 import ./units { Euros, Price }
-import ./waiting { Advice, Lead, advise }
+import ./waiting { Advice, Clash, Lead, advise }
 
 // A ready job, with what a crane of its own would cost and the first day that one could come.
 pub data Candidate { job: Job, alone: Price, soonest: Date }
@@ -22,6 +22,8 @@ pub type Proposal { pub readonly group: Group, pub readonly advice: Advice }
   claim if @advice.verdict is :wait(outlook) {
     every job in @group.jobs { outlook.day <= job.promised and job.has_hot_water }
   }
+
+pub fn Proposal.is_waiting(self) -> Bool { @advice.verdict is :wait(_) }
 
 // Jobs to add to a crane that's already coming. `after` is the booking once they've joined.
 pub type Join {
@@ -49,12 +51,19 @@ pub fn Plan.saving(self) -> Euros {
   by_joining + @proposals.sum(proposal => proposal.group.cost_apart() - proposal.group.cost())
 }
 
-pub fn make_plan(board: Board, today: Date) -> Plan {
+// `find_clashes` is given a group, the days that it could wait for, and the proposals before it.
+pub fn plan_around(
+  board: Board,
+  today: Date,
+  find_clashes: fn(Group, [Date], [Proposal]) -> List<Clash>,
+) -> Plan {
   var proposals = List<Proposal>(), leads = leads_on(board, today)
   joins = arrange(board, today, (group, diary) => {
     soonest = diary.first_free(group.crane)
     later_days = diary.free_after(group.crane, soonest)
-    advice = advise(group, leads_for(group, leads, board), soonest, later_days, board.settings)
+    clashes = find_clashes(group, later_days, proposals)
+    neighbours = leads_for(group, leads, board)
+    advice = advise(group, neighbours, soonest, later_days, board.settings, clashes: clashes)
 
     // A lead is waited for by one group only.
     if advice.verdict is :wait(outlook) { leads.retain(lead => not outlook.joiners.has(lead)) }

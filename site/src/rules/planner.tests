@@ -1,4 +1,5 @@
 import ./fixtures { board_with, march, ready_job }
+import ./promises { make_plan }
 import ./towns { Town }
 
 const small = 101

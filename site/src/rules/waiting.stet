@@ -16,9 +16,12 @@ pub fn Outlook.gain(self) -> Euros { @saving - @waiting_cost }
 pub type Reason = no_hot_water | promise_due | fee_used_up | not_worth_it
 pub type Verdict = book_now(Reason) | wait(Outlook)
 
+// Waiting for a lift on `day` would lose a promise, because `rival` needs the crane too.
+pub data Clash { day: Date, rival: Job }
+
 // `soonest` is the lift's day if it's booked now. The outlooks are the later days that were
-// weighed.
-pub data Advice { soonest: Date, outlooks: List<Outlook>, verdict: Verdict }
+// weighed. `clash` is there if one ruled out the day that would otherwise have been advised.
+pub data Advice { soonest: Date, outlooks: List<Outlook>, verdict: Verdict, clash: Clash? }
 
 pub fn Advice.day(self) -> Date {
   if @verdict is :wait(outlook) { outlook.day } else { @soonest }
@@ -36,6 +39,7 @@ pub fn advise(
   soonest: Date,
   later_days: [Date],
   settings: Settings,
+  clashes: [Clash] = [],
 ) -> Advice {
   claim result.soonest == soonest
 
@@ -44,6 +48,10 @@ pub fn advise(
   claim if result.verdict is :wait(chosen) {
     group.jobs.all(job => chosen.day <= job.promised and job.has_hot_water)
   }
+
+  // Nor is a day that clashes ever shown or advised.
+  claim every outlook in result.outlooks { clashes.all(clash => clash.day != outlook.day) }
+  claim if result.verdict is :wait(chosen) { clashes.all(clash => clash.day != chosen.day) }
 
   // Otherwise the advice is to wait just when that gains something, and for the day that gains
   // most.
@@ -54,10 +62,16 @@ pub fn advise(
     result.outlooks.all(other => other.gain() <= chosen.gain())
   }
 
-  outlooks = later_days
+  in_time = later_days
     .filter(day => group.jobs.all(job => day <= job.promised))
     .map(day => outlook_for(group, leads, soonest, day, settings))
-  Advice { soonest, outlooks, verdict: verdict_on(group, outlooks) }
+  outlooks = in_time.filter(outlook => clashes.all(clash => clash.day != outlook.day))
+  preferred = verdict_on(group, in_time)
+  if preferred is :wait(best) and clashes.first_where(it => it.day == best.day) is some(clash) {
+    return Advice { soonest, outlooks, verdict: verdict_on(group, outlooks), clash }
+  }
+
+  Advice { soonest, outlooks, verdict: preferred, clash: none }
 }
 
 fn verdict_on(group: Group, outlooks: [Outlook]) -> Verdict {

@@ -1,0 +1,84 @@
+import ./fixtures { big_crane, home, lorry_board, march }
+import ./units { Euros }
+
+// Each group's lift day in March, and the customer who changed that, as planned on Monday the 1st.
+fn outline(board: Board) -> List<Text> {
+  make_plan(board, march(1)).proposals.map(it => {
+    verdict = "{if it.is_waiting() { "wait for" } else { "book" }} {it.advice.day().day}"
+    if it.advice.clash is some(clash) { "{verdict}, for {clash.rival.customer}" } else { verdict }
+  })
+}
+
+// The days that the first group is shown, and what the advised one gains.
+fn weighed(homes: [Job]) -> (Text, Euros?) {
+  advice = make_plan(lorry_board(homes), march(1)).proposals[0].advice
+  gain = advice.outlooks.first_where(it => it.day == advice.day()).map(it => it.gain())
+  (advice.outlooks.map(it => "{it.day.day}").join(" "), gain)
+}
+
+test "a day that another card needs is neither advised nor shown" {
+  entered: List<Job> = [home(:paphos, 8), home(:parekklisia, 8, expected: 6)]
+  homes = each(entered, entered.reversed())
+  expect outline(lorry_board(homes)) == ["wait for 6, for Parekklisia home"]
+  expect weighed(homes) == ("3 4 5 6", some(28))
+}
+
+test "a home without hot water shortens a wait, or rules it out, however distant its promise" {
+  (promised, expected, verdict) = each((4, 3, "wait for 3"), (3, 2, "book 2"))
+  cold = home(:larnaca, 12, expected: expected, has_hot_water: false)
+  expect outline(lorry_board([home(:limassol, promised), cold])) == ["{verdict}, for Larnaca home"]
+}
+
+test "two surveyed homes take two days off a wait" {
+  homes = [home(:paphos, 8), home(:parekklisia, 8, expected: 6), home(:larnaca, 8, expected: 5)]
+  expect outline(lorry_board(homes)) == ["wait for 5, for Parekklisia home"]
+}
+
+test "a card with time to spare, no date, a slipped date or no crane holds no day" {
+  rival = home(:parekklisia, 8, expected: 6)
+  harmless = each(
+    Job { ..rival, promised: march(12) },
+    Job { ..rival, readiness: :surveyed(none) },
+    Job { ..rival, readiness: :surveyed(Date.of(2027, 2, 28)) },
+    Job { ..rival, reach: 17 },
+  )
+  expect outline(lorry_board([home(:paphos, 8), harmless])) == ["wait for 8"]
+  expect weighed([home(:paphos, 8), harmless]) == ("3 4 5 6 8", some(42))
+}
+
+test "a neighbour who can share the day doesn't shorten the wait" {
+  expect outline(lorry_board([home(:paphos, 8), home(:geroskipou, 8, expected: 6)]))
+    == ["wait for 8"]
+}
+
+test "a home that would be late anyway doesn't shorten the wait" {
+  expect outline(lorry_board([home(:paphos, 9), home(:larnaca, 6, expected: 6)])) == ["wait for 9"]
+}
+
+test "a second crane leaves room for both" {
+  var board = lorry_board([home(:paphos, 8), home(:parekklisia, 8, expected: 6)])
+  board.save_crane(big_crane())
+  expect outline(board) == ["wait for 8"]
+}
+
+test "two waiting groups both give way, and both say so" {
+  homes = [home(:paphos, 8), home(:nicosia, 8), home(:parekklisia, 8, expected: 6)]
+  expect outline(lorry_board(homes))
+    == ["wait for 6, for Parekklisia home", "wait for 5, for Parekklisia home"]
+}
+
+// Booking all three on Tuesday would take Larnaca's Friday, but none of them means to.
+test "long waits aren't cut short for a card that will be lifted well before they end" {
+  waiting = [home(:paphos, 31), home(:nicosia, 31), home(:limassol, 31)]
+  expect outline(lorry_board(waiting + [home(:larnaca, 5, expected: 4)]))
+    == outline(lorry_board(waiting))
+}
+
+test "a group that wouldn't wait anyway keeps its reason when every later day clashes" {
+  cold = home(:larnaca, 12, expected: 2, has_hot_water: false)
+  var board = lorry_board([home(:limassol, 3), cold])
+  board.settings.daily_waiting_cost = 50
+  advice = make_plan(board, march(1)).proposals[0].advice
+  expect advice.verdict == :book_now(:not_worth_it) and advice.clash is none
+  expect advice.outlooks.is_empty()
+}
