@@ -3,7 +3,7 @@ import ../rules/cranes { Crane }
 import ../rules/groups { Group }
 import ../rules/planner { Proposal }
 import ../rules/settings { Settings }
-import ../rules/waiting { Outlook }
+import ../rules/waiting { Clash, Outlook }
 import ./words { euros, short_day }
 
 pub fn headline(proposal: Proposal, settings: Settings) -> Text {
@@ -25,7 +25,8 @@ pub fn tone(proposal: Proposal) -> Literal {
 pub fn explanation(proposal: Proposal) -> Text {
   group = proposal.group
   match proposal.advice.verdict {
-    :wait(outlook) => why_wait(outlook)
+    :wait(outlook) => why_wait(outlook, proposal.advice.clash)
+    :book_now(_) if proposal.advice.clash is some(clash) => "Waiting is ruled out: {who_needs_it(clash)}."
     :book_now(:no_hot_water) => {
       cold = group.jobs.filter(job => not job.has_hot_water)
       "{words.customers(cold)} {if cold.size == 1 { "has" } else { "have" }} no hot water, so this doesn't wait for any saving."
@@ -48,14 +49,21 @@ pub fn explanation(proposal: Proposal) -> Text {
   }
 }
 
-fn why_wait(outlook: Outlook) -> Text {
+fn why_wait(outlook: Outlook, clash: Clash?) -> Text {
   hope = if outlook.joiners.last() is some(last) {
     "{words.customers(outlook.joiners.map(lead => lead.job))} should be ready by {short_day(last.expected)}, and could share the fee."
   } else {
     "A new customer nearby could share the fee."
   }
 
-  "{hope} Waiting comes out about {euros(outlook.gain())} ahead, and waiting longer gains no more."
+  gain = "Waiting comes out about {euros(outlook.gain())} ahead"
+  found = clash else return "{hope} {gain}, and waiting longer gains no more."
+  change = if outlook.day < found.day { "cut short" } else { "made longer" }
+  "{hope} {gain}. The wait has been {change}: {who_needs_it(found)}."
+}
+
+fn who_needs_it(clash: Clash) -> Text {
+  "{clash.rival.customer} needs the crane too, and a promise would otherwise be missed"
 }
 
 // Says so if a cheaper crane covers the group, since the planner passes one over only for time.

@@ -1,4 +1,7 @@
+import json
 import test_tabs { BrowserTab, css, open_tab, wait }
+import ../rules/fixtures { home, lorry_board }
+import ../rules/jobs { Job }
 
 with test_tabs
 
@@ -76,4 +79,43 @@ test "once every group is booked there's nothing to book" {
   }
 
   expect tab.is_visible("Nothing to book")
+}
+
+fn plan_for(homes: [Job]) -> BrowserTab {
+  tab = open_tab("/")
+  saved = `{"is_sample":false,"board":` + json.encode(lorry_board(homes)) + `}`
+  tab.store(:local, "crane-board", saved)
+  tab.reload()
+  tab
+}
+
+test "a wait that's cut short says who needs the crane, and ends in time for both" {
+  set_time_limit(120s)
+  tab = plan_for([home(:paphos, 8), home(:parekklisia, 8, expected: 6)])
+  expect tab.texts(css(".verdict, .advised span"))
+    == ["Wait until Fri 5 Mar", "Wait, lift on Sat 6 Mar"]
+  expect tab.texts(css(".why")) == [
+    "A new customer nearby could share the fee. Waiting comes out about €28.00 ahead. The wait has been cut short: Parekklisia home needs the crane too, and a promise would otherwise be missed.",
+  ]
+  expect tab.texts(css(".wait-chart li")) == ["3", "4", "5", "6"]
+  wait(96h)
+  expect tab.texts(css(".verdict, .advised span")) == ["Book now", "Book now, lift on Sat 6 Mar"]
+}
+
+test "a wait that's ruled out says who needs the crane, and shows no day to wait for" {
+  tab = plan_for([home(:limassol, 3), home(:larnaca, 12, expected: 2, has_hot_water: false)])
+  expect tab.texts(css(".verdict, .advised span")) == ["Book now", "Book now, lift on Tue 2 Mar"]
+  expect tab.texts(css(".why")) == [
+    "Waiting is ruled out: Larnaca home needs the crane too, and a promise would otherwise be missed.",
+  ]
+  expect tab.is_visible("No later day keeps every promise.") and tab.count(css(".wait-chart")) == 0
+}
+
+// Paphos would like the 12th, but would then be booked for it a day before Nicosia is ready. The
+// 13th gains €58, and the 10th only €52.
+test "the chart skips the days that clash, and a wait may go past them" {
+  others = [home(:larnaca, 11, expected: 10), home(:nicosia, 12, expected: 11)]
+  tab = plan_for([home(:paphos, 16)] + others)
+  expect tab.texts(css(".wait-chart li")).join(" ") == "3 4 5 6 8 9 10 13 15 16"
+  expect tab.has_text(css(".why"), "€58.00 ahead. The wait has been made longer: Nicosia home")
 }
