@@ -120,3 +120,41 @@ test "waiting never loses a promise that booking at once would keep" (seed: u64,
   set_time_limit(120s)
   expect lost_by_waiting(busy_board(seed), habit) == []
 }
+
+// On these boards, every day that's advised would be safe if the fitter held to it. But the advice
+// is worked out afresh each day, and a wait that ends early takes a day too.
+test "a promise isn't lost when later advice departs from today's" {
+  homes: List<Job> = match each(0..3) {
+    0 => [
+      home(:larnaca, 6),
+      home(:episkopi, 7),
+      home(:limassol, 6, expected: 5),
+      home(:paralimni, 5, expected: 4),
+    ]
+    1 => [
+      home(:larnaca, 20),
+      home(:larnaca, 20, expected: 3),
+      home(:geroskipou, 7, expected: 3),
+      home(:episkopi, 8, expected: 6),
+    ]
+    else => [
+      home(:paphos, 6, expected: 4),
+      home(:limassol, 7, expected: 5),
+      home(:parekklisia, 7),
+      home(:larnaca, 6),
+    ]
+  }
+
+  expect lost_by_waiting(lorry_board(homes), each(Habit.card_by_card, :all_at_a_glance)) == []
+}
+
+test "nor when booking one card changes the advice on another" {
+  var board = lorry_board([
+    home(:larnaca, 7),
+    home(:limassol, 5),
+    home(:parekklisia, 5, expected: 3),
+    home(:episkopi, 7),
+  ])
+  board.settings.notice_days = 2
+  expect lost_by_waiting(board, :card_by_card) == []
+}

@@ -45,6 +45,8 @@ pub fn Join.cost_apart(self) -> Euros { @joiners.sum(joiner => joiner.alone) }
 // The most urgent proposal is first.
 pub data Plan { joins: List<Join>, proposals: List<Proposal>, unliftable: List<Job> }
 
+pub fn Plan.has_wait(self) -> Bool { @proposals.any(proposal => proposal.is_waiting()) }
+
 // What booking it all now would save, beside a crane for each job.
 pub fn Plan.saving(self) -> Euros {
   by_joining = @joins.sum(join => join.cost_apart() - join.extra_cost())

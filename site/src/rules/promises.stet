@@ -8,16 +8,60 @@ import ./planner { Plan, Proposal, plan_around }
 import ./rehearsal { Holds, Rehearsal }
 import ./waiting { Clash }
 
-pub fn make_plan(board: Board, today: Date) -> Plan { draft(Rehearsal(board, today)) }
+// If the draft is unsafe to follow, one group gives up its wait, or failing that they all do.
+pub fn make_plan(board: Board, today: Date) -> Plan {
+  now = Rehearsal(board, today)
+  plan = draft(now, _ => none)
+  loss = loss_in_following(now, plan) else return plan
 
-// A plan without the days that clash.
-fn draft(now: Rehearsal) -> Plan {
+  for waiting in plan.proposals.filter(it => it.is_waiting()) {
+    hurried =
+      draft(now, group => if group == waiting.group { loss.rival_of(group, board) } else { none })
+    if loss_in_following(now, hurried) is none { return hurried }
+  }
+
+  draft(now, group => loss.rival_of(group, board))
+}
+
+// A plan without the days that clash. If `gives_way_to` names a job for a group, every day does.
+fn draft(now: Rehearsal, gives_way_to: fn(Group) -> Job?) -> Plan {
   late_anyway = late_ids(now.play_out(Holds()))
   wishes = plan_around(now.board, now.day, (_, _, _) => [])
-  plan_around(now.board, now.day, (group, days, earlier) => {
-    clashes(now, group, days, earlier, wishes, late_anyway)
+  plan_around(now.board, now.day, (group, days, earlier) => match gives_way_to(group) {
+    some(rival) => days.map(day => Clash { day, rival })
+    none => clashes(now, group, days, earlier, wishes, late_anyway)
   })
 }
+
+// A day that doesn't clash is safe to hold to, but later plans may not hold to it. So this follows
+// the plan, and the drafts after it, to a point where booking at once still keeps all that it would
+// have kept at any point on the way. Each of those drafts will pass this same check when its turn
+// comes, so they're the plans that the fitter will really see. From there on, no plan does worse
+// than booking at once. The point is usually one step away.
+fn loss_in_following(start: Rehearsal, plan: Plan) -> Loss? {
+  if not plan.has_wait() { return none }
+
+  late_anyway = late_ids(start.book_at_once())
+  var steps = start.after_following(plan).map(now => Step { now, excused: late_anyway })
+  var seen = List<Step>()
+  while steps.pop() is some(step) {
+    if seen.any(it => it.now == step.now and step.excused.has_all(it.excused)) { continue }
+    loss = loss_in(step.now.book_at_once(), step.excused) else continue
+    if not step.excused.has_all(late_ids(step.now.board)) { return loss }
+
+    // Only more waiting can save those promises now.
+    next_plan = draft(step.now, _ => none)
+    if not next_plan.has_wait() { return loss }
+    excused = step.excused.intersection(late_ids(loss.ending))
+    steps.append(step.now.after_following(next_plan).map(now => Step { now, excused }))
+    seen.push(step)
+  }
+
+  none
+}
+
+// A point on the way, and the ids of the jobs that booking at once has never been able to save.
+data Step { now: Rehearsal, excused: Set<Int> }
 
 // The days on which this group's lift would lose a promise, given the advice to the groups before
 // it. Those after it may wait as they'd wish to, or may give way and book at once, so a day only

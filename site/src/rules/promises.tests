@@ -82,3 +82,15 @@ test "a group that wouldn't wait anyway keeps its reason when every later day cl
   expect advice.verdict == :book_now(:not_worth_it) and advice.clash is none
   expect advice.outlooks.is_empty()
 }
+
+// The 3rd is safe for Limassol in itself, but the plans that would follow it lose Paphos's promise.
+test "when the plan as a whole is unsafe, a group that isn't the cause goes on waiting" {
+  homes = [
+    home(:limassol, 4),
+    home(:paphos, 5, expected: 4),
+    home(:larnaca, 7, expected: 3),
+    home(:larnaca, 5, expected: 4),
+    home(:nicosia, 31),
+  ]
+  expect outline(lorry_board(homes)) == ["book 2, for Paphos home", "wait for 13"]
+}

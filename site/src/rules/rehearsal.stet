@@ -6,7 +6,7 @@ import ./cranes { Crane }
 import ./diary { Diary }
 import ./groups { Group }
 import ./jobs { Job }
-import ./planner { Join, arrange, leads_on }
+import ./planner { Join, Plan, arrange, leads_on }
 import ./settings { days_after }
 import ./waiting { Lead }
 
@@ -94,4 +94,34 @@ pub fn Rehearsal.play_out(self, holds: Holds) -> Board {
     now.book(agenda.orders)
     now.advance(agenda.next_call else now.arrivals.first()?.expected else return now.board)
   }
+}
+
+// The board at the end, if nothing waits, and the plan is read again after each booking as it is on
+// the page. On a crowded board that can end differently from `play_out`, which is much quicker.
+pub fn Rehearsal.book_at_once(self) -> Board {
+  var now = copy self
+  loop {
+    if now.agenda(Holds()).orders.first() is some(order) {
+      now.book([order])
+    } else {
+      now.advance(now.arrivals.first()?.expected else return now.board)
+    }
+  }
+}
+
+// Where the fitter may be when he next reads the plan. He books its top card or all that are due,
+// and looks again. Or he books them all and calls it a day.
+pub fn Rehearsal.after_following(self, plan: Plan) -> List<Rehearsal> {
+  due = plan.proposals.filter(it => not it.is_waiting())
+  orders = due.map(it => Order.for_group(it.group, it.advice.soonest)) + plan.joins.map(Order.for_join)
+
+  var all_booked = copy self
+  all_booked.book(orders)
+  var next_day = copy all_booked
+  next_day.advance(days_after(@day, 1))
+  if orders.is_empty() { return [next_day] }
+
+  var top_booked = copy self
+  top_booked.book(orders[..1])
+  [next_day, all_booked, top_booked]
 }
