@@ -1,4 +1,4 @@
-import test_tabs { css, open_tab }
+import test_tabs { css, open_tab, wait }
 
 with test_tabs
 
@@ -53,4 +53,26 @@ test "canceling a booking makes its jobs ready again" {
   expect tab.texts(css(".day strong")) == ["Thu 25 Feb"]
   tab.click("Plan")
   expect tab.texts(css(".figures dd"))[0] == "9"
+}
+
+test "once a tank is up, its booking can move to an earlier day but not to a future one" {
+  set_time_limit(120s)
+  tab = open_tab("/lifts")
+
+  // Any change saves the sample, whose days would otherwise move along with today.
+  tab.click("The operator has confirmed this list")
+  wait(48h)
+  tab.click("Niki Kyriakou is installed")
+  tab.type("Day", "2027-03-09")
+  tab.type("Invoice, if it differs (€)", "200")
+  tab.click("Update booking")
+  expect tab.texts(css(".day strong, .total")) == ["Wed 3 Mar", "Thu 25 Feb", "In all €180.00"]
+  expect tab.texts(css(".day .badge")) == ["Confirmed", "Done"]
+  expect tab.is_visible(
+    "Niki Kyriakou is already installed, so this booking can't move to a day after today. Take the remaining jobs off, and book them again."
+  )
+
+  tab.type("Day", "2027-03-02")
+  tab.click("Update booking")
+  expect tab.texts(css(".day strong")) == ["Tue 2 Mar", "Thu 25 Feb"]
 }
