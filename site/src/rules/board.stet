@@ -158,7 +158,18 @@ pub fn Board.cancel(edit self, booking_id: Int) {
   }
 }
 
-pub fn Board.move_booking(edit self, booking_id: Int, day: Date) {
+pub fn Board.move_booking(edit self, booking_id: Int, day: Date, today: Date) {
+  claim if fails { identical(self, old self) }
+
+  // No change of day puts an installed job's lift in the future. A board that was saved with one
+  // there still has to open, so this can't be a claim on the type.
+  claim @bookings.size == (old @bookings).size
+  claim every i, after in @bookings {
+    if after.day > today and after.day != (old @bookings)[i].day {
+      every job in after.group.jobs { not after.installed_ids.has(job.id) }
+    }
+  }
+
   at = @position_of(booking_id)
   booking = @bookings[at]
   if booking.day == day { return }

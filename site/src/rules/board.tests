@@ -1,4 +1,6 @@
+import ./cards { cards_on }
 import ./fixtures { big_crane, board_with, march, ready_job, small_crane, table_of }
+import ./settings { days_after }
 
 const small = 101
 
@@ -41,13 +43,13 @@ test "a confirmation outlasts only a save that changes nothing" {
   var board = booked_board()
   board.save_job(ready_job(1))
   board.save_crane(small_crane())
-  board.move_booking(board.bookings[0].id, march(3))
+  board.move_booking(board.bookings[0].id, march(3), march(1))
   expect board.bookings[0].is_confirmed
 
   match each(0..3) {
     0 => board.save_job(ready_job(1, weight: 400))
     1 => board.save_crane(Crane { ..small_crane(), minimum_fee: 200 })
-    else => board.move_booking(board.bookings[0].id, march(4))
+    else => board.move_booking(board.bookings[0].id, march(4), march(1))
   }
 
   expect not board.bookings[0].is_confirmed
@@ -56,7 +58,7 @@ test "a confirmation outlasts only a save that changes nothing" {
 test "a booking can't move to a day when its crane is taken" {
   var board = booked_board()
   other = board.book([3], small, march(4))
-  expect board.move_booking(other.id, march(3)) fails :crane_taken(_)
+  expect board.move_booking(other.id, march(3), march(1)) fails :crane_taken(_)
 }
 
 test "canceling frees the jobs that weren't installed" {
@@ -90,4 +92,41 @@ test "an invoice is shared in place of the tariff" {
 
 test "a board reads back as it was saved" {
   expect json.try_decode<Board>(json.encode(booked_board())) == booked_board()
+}
+
+type Few = Int where 1 <= it <= 3
+
+// A step names a job by its id, and a day by 1, 2 or 3 for yesterday, today or tomorrow.
+type Step =
+  | book(Few, Few)
+  | unbook(Few)
+  | install(Few)
+  | uninstall(Few)
+  | move(Few, Few)
+  | cancel(Few)
+  | sleep
+
+fn take_step(edit board: Board, edit today: Date, step: Step) {
+  match step {
+    :book(id, day) => board.book([id], small, days_after(today, day - 2))
+    :unbook(id) => board.unbook(id)
+    :install(id) => board.install(id, today)
+    :uninstall(id) => board.uninstall(id)
+    :move(id, day) => board.move_booking(booking_of(board, id), days_after(today, day - 2), today)
+    :cancel(id) => board.cancel(booking_of(board, id))
+    :sleep => today = days_after(today, 1)
+  }
+}
+
+fn booking_of(board: Board, job_id: Int) -> Int {
+  board.bookings.first_where(booking => booking.group.has(job_id))?.id else fail Refusal.gone
+}
+
+test "whatever is done, no card says that it was lifted on a day to come" (steps: List<Step>) {
+  var board = booked_board(), today = march(3)
+  for step in steps {
+    take_step(edit board, edit today, step) catch _ { continue }
+    lifted_on = cards_on(board).filter(it => it.stage == :installed).filter_map(it => it.lift_day)
+    expect lifted_on.all(day => day <= today)
+  }
 }

@@ -126,7 +126,7 @@ action cancel(booking_id: Int) {
 
 fn amend(booking_id: Int, day: Date, invoice: Price?) {
   state.change(board => {
-    board.move_booking(booking_id, day)
+    board.move_booking(booking_id, day, state.today)
     board.set_invoice(booking_id, invoice)
   }) catch reason {
     fail calls.invalid(words.refusal(reason))
