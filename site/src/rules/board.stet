@@ -35,6 +35,7 @@ pub type Refusal =
   | crane_taken(Crane)
   | crane_in_use(Crane)
   | not_due(Date)
+  | already_installed(Job)
 
 pub fn Board.new() -> Board { Board {} }
 
@@ -173,6 +174,10 @@ pub fn Board.move_booking(edit self, booking_id: Int, day: Date, today: Date) {
   at = @position_of(booking_id)
   booking = @bookings[at]
   if booking.day == day { return }
+  if day > today and booking.group.jobs.first_where(job => booking.is_installed(job)) is some(job) {
+    fail Refusal.already_installed(job)
+  }
+
   if not @is_free(booking.group.crane.id, day) { fail Refusal.crane_taken(booking.group.crane) }
   @bookings[at].day = day
   @bookings[at].is_confirmed = false

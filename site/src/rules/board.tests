@@ -61,6 +61,30 @@ test "a booking can't move to a day when its crane is taken" {
   expect board.move_booking(other.id, march(3), march(1)) fails :crane_taken(_)
 }
 
+test "a booking with an installed job moves only to today or earlier" {
+  var board = booked_board()
+  id = board.bookings[0].id
+  board.install(2, march(4))
+  expect board.move_booking(id, march(5), march(4)) fails :already_installed(Job { id: 2, .. })
+  day = march(each(2, 4))
+  board.move_booking(id, day, march(4))
+  expect board.bookings[0].day == day
+}
+
+test "a board that was saved with a lift in the future opens, and can be put right" {
+  var wrong = booked_board()
+  wrong.install(1, march(3))
+  wrong.bookings[0].day = march(9)
+  var board = json.try_decode<Board>(json.encode(wrong)) else panic("it should open")
+  id = board.bookings[0].id
+
+  // The form sends the day even when only the invoice was changed.
+  expect board.move_booking(id, march(9), march(3)) succeeds
+  expect board.move_booking(id, march(8), march(3)) fails :already_installed(_)
+  board.move_booking(id, march(3), march(3))
+  expect board.bookings[0].day == march(3)
+}
+
 test "canceling frees the jobs that weren't installed" {
   var board = booked_board()
   expect board.install(1, march(2)) fails :not_due(_)
