@@ -1,4 +1,5 @@
 // Jobs and cranes with round numbers, for tests whose answers are worked out by hand.
+import random
 import time { Date }
 import ./board { Board }
 import ./cranes { Crane }
@@ -93,5 +94,39 @@ pub fn lorry_board(homes: [Job]) -> Board {
   var board = Board()
   board.save_crane(Crane { ..sample_board(march(1)).fleet()[0], id: board.new_id() })
   for job in homes { board.save_job(Job { ..job, id: board.new_id() }) }
+  board
+}
+
+const few_towns: List<Town> = [
+  :limassol, :episkopi, :parekklisia, :paphos, :geroskipou, :larnaca, :nicosia, :paralimni,
+]
+
+// Half of the homes are ready, and the rest soon will be. Their promises are close, so that they
+// compete for days.
+pub fn busy_board(seed: u64) -> Board {
+  var rng = random.new(seed), board = lorry_board([])
+  if rng.below(2) == 0 { board.save_crane(big_crane()) }
+  board.settings.notice_days = [0, 1, 1, 1, 2, 3][rng.below(6)]
+  board.settings.works_saturdays = rng.below(3) > 0
+  for _ in 0..3 + rng.below(6) {
+    expected = if rng.below(2) == 0 { 1 } else { 2 + rng.below(7) }
+    promised = if rng.below(5) == 0 { 20 } else { max(expected + 1, 5) + rng.below(4) }
+    job = Job {
+      ..home(
+        few_towns[rng.below(8)],
+        promised,
+        expected: expected,
+        has_hot_water: rng.below(7) > 0,
+      ),
+      id: board.new_id(),
+      reach: if rng.below(6) == 0 { 20 } else { 10 },
+    }
+
+    board.save_job(job)
+    if rng.below(8) == 0 {
+      _ = board.book([job.id], board.fleet()[0].id, march(2 + rng.below(5))) catch _ { continue }
+    }
+  }
+
   board
 }

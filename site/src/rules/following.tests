@@ -1,14 +1,12 @@
 // Follows the plan day by day from Monday March 1st, as the fitter would, and sees how it ends.
-import random
 import time { Date }
 import ./board { Board }
 import ./cards { cards_on }
 import ./cranes { price_alone }
-import ./fixtures { big_crane, home, lorry_board, march }
+import ./fixtures { busy_board, home, lorry_board, march }
 import ./jobs { Job }
 import ./promises { make_plan }
 import ./settings { days_after }
-import ./towns { Town }
 
 // The page plans afresh after each booking, but he may ring for every crane before he looks again.
 type Habit = card_by_card | all_at_a_glance
@@ -80,40 +78,6 @@ test "a surveyed neighbour shares the day that's waited for" {
   [booking] = followed(lorry_board([home(:paphos, 8), home(:geroskipou, 8, expected: 6)])).bookings
     else panic("they should share a crane")
   expect booking.day == march(8) and booking.shares().map(share => share.amount) == [90, 90]
-}
-
-const few_towns: List<Town> = [
-  :limassol, :episkopi, :parekklisia, :paphos, :geroskipou, :larnaca, :nicosia, :paralimni,
-]
-
-// Half of the homes are ready, and the rest soon will be. Their promises are close, so that they
-// compete for days.
-fn busy_board(seed: u64) -> Board {
-  var rng = random.new(seed), board = lorry_board([])
-  if rng.below(2) == 0 { board.save_crane(big_crane()) }
-  board.settings.notice_days = [0, 1, 1, 1, 2, 3][rng.below(6)]
-  board.settings.works_saturdays = rng.below(3) > 0
-  for _ in 0..3 + rng.below(6) {
-    expected = if rng.below(2) == 0 { 1 } else { 2 + rng.below(7) }
-    promised = if rng.below(5) == 0 { 20 } else { max(expected + 1, 5) + rng.below(4) }
-    job = Job {
-      ..home(
-        few_towns[rng.below(8)],
-        promised,
-        expected: expected,
-        has_hot_water: rng.below(7) > 0,
-      ),
-      id: board.new_id(),
-      reach: if rng.below(6) == 0 { 20 } else { 10 },
-    }
-
-    board.save_job(job)
-    if rng.below(8) == 0 {
-      _ = board.book([job.id], board.fleet()[0].id, march(2 + rng.below(5))) catch _ { continue }
-    }
-  }
-
-  board
 }
 
 test "waiting never loses a promise that booking at once would keep" (seed: u64, habit: Habit) {

@@ -53,18 +53,24 @@ pub fn Plan.saving(self) -> Euros {
   by_joining + @proposals.sum(proposal => proposal.group.cost_apart() - proposal.group.cost())
 }
 
-// `find_clashes` is given a group, the days that it could wait for, and the proposals before it.
+// `find_clashes` is given what a group would be told if no day clashed, and the proposals before
+// it.
 pub fn plan_around(
   board: Board,
   today: Date,
-  find_clashes: fn(Group, [Date], [Proposal]) -> List<Clash>,
+  find_clashes: fn(Proposal, [Proposal]) -> List<Clash>,
 ) -> Plan {
   var proposals = List<Proposal>(), leads = leads_on(board, today)
   joins = arrange(board, today, (group, diary) => {
     soonest = diary.first_free(group.crane)
     later_days = diary.free_after(group.crane, soonest)
-    clashes = find_clashes(group, later_days, proposals)
     neighbours = leads_for(group, leads, board)
+    wish = Proposal {
+      group,
+      advice: advise(group, neighbours, soonest, later_days, board.settings),
+    }
+
+    clashes = find_clashes(wish, proposals)
     advice = advise(group, neighbours, soonest, later_days, board.settings, clashes: clashes)
 
     // A lead is waited for by one group only.

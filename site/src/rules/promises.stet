@@ -11,25 +11,28 @@ import ./waiting { Clash }
 // If the draft is unsafe to follow, one group gives up its wait, or failing that they all do.
 pub fn make_plan(board: Board, today: Date) -> Plan {
   now = Rehearsal(board, today)
-  plan = draft(now, _ => none)
+  plan = draft(now, :every_day, _ => none)
   loss = loss_in_following(now, plan) else return plan
 
   for waiting in plan.proposals.filter(it => it.is_waiting()) {
-    hurried =
-      draft(now, group => if group == waiting.group { loss.rival_of(group, board) } else { none })
+    rival = loss.rival_of(waiting.group, board)
+    hurried = draft(now, :every_day, group => if group == waiting.group { rival } else { none })
     if loss_in_following(now, hurried) is none { return hurried }
   }
 
-  draft(now, group => loss.rival_of(group, board))
+  draft(now, :every_day, group => loss.rival_of(group, board))
 }
 
+// A plan that's shown has every day checked. One that's only followed needs just its advised days.
+type Checking = every_day | advised_days
+
 // A plan without the days that clash. If `gives_way_to` names a job for a group, every day does.
-fn draft(now: Rehearsal, gives_way_to: fn(Group) -> Job?) -> Plan {
+fn draft(now: Rehearsal, checking: Checking, gives_way_to: fn(Group) -> Job?) -> Plan {
   late_anyway = late_ids(now.play_out(Holds()))
-  wishes = plan_around(now.board, now.day, (_, _, _) => [])
-  plan_around(now.board, now.day, (group, days, earlier) => match gives_way_to(group) {
-    some(rival) => days.map(day => Clash { day, rival })
-    none => clashes(now, group, days, earlier, wishes, late_anyway)
+  wished = holds_of(plan_around(now.board, now.day, (_, _) => []).proposals)
+  plan_around(now.board, now.day, (wish, earlier) => match gives_way_to(wish.group) {
+    some(rival) => wish.advice.outlooks.map(outlook => Clash { day: outlook.day, rival })
+    none => clashes(now, checking, wish, earlier, wished, late_anyway)
   })
 }
 
@@ -50,7 +53,7 @@ fn loss_in_following(start: Rehearsal, plan: Plan) -> Loss? {
     if not step.excused.has_all(late_ids(step.now.board)) { return loss }
 
     // Only more waiting can save those promises now.
-    next_plan = draft(step.now, _ => none)
+    next_plan = draft(step.now, :advised_days, _ => none)
     if not next_plan.has_wait() { return loss }
     excused = step.excused.intersection(late_ids(loss.ending))
     steps.append(step.now.after_following(next_plan).map(now => Step { now, excused }))
@@ -68,28 +71,34 @@ data Step { now: Rehearsal, excused: Set<Int> }
 // clashes if it loses a promise both ways.
 fn clashes(
   now: Rehearsal,
-  group: Group,
-  later_days: [Date],
+  checking: Checking,
+  wish: Proposal,
   earlier: [Proposal],
-  wishes: Plan,
+  wished: Holds,
   late_anyway: Set<Int>,
 ) -> List<Clash> {
-  days = later_days.filter(day => day <= group.first_promised().promised)
-  if days.is_empty() { return [] }
+  if checking == :advised_days and not wish.is_waiting() { return [] }
 
-  settled = holds_of(earlier)
+  (group, settled) = (wish.group, holds_of(earlier))
   var hoped = copy settled
-  for id, day in holds_of(wishes.proposals) {
+  for id, day in wished {
     if not group.has(id) and not earlier.any(it => it.group.has(id)) { hoped[id] = day }
   }
 
   // A promise that the other groups' waits would save is worth keeping too.
   excused = late_anyway.intersection(late_ids(now.play_out(hoped)))
-  days.filter_map(day => {
-    if loss_in(now.play_out(holding(copy hoped, group, day)), excused) is none { return none }
-    loss = try loss_in(now.play_out(holding(copy settled, group, day)), excused)
-    Clash { day, rival: loss.rival_of(group, now.board) }
-  })
+  var found = List<Clash>()
+  for outlook in wish.advice.outlooks.sorted_by(it => -it.gain().units) {
+    day = outlook.day
+    if loss_in(now.play_out(holding(copy hoped, group, day)), excused) is not none
+        and loss_in(now.play_out(holding(copy settled, group, day)), excused) is some(loss) {
+      found.push(Clash { day, rival: loss.rival_of(group, now.board) })
+    } else if checking == :advised_days {
+      break
+    }
+  }
+
+  found
 }
 
 fn holds_of(proposals: [Proposal]) -> Holds {

@@ -1,4 +1,5 @@
-import ./fixtures { big_crane, home, lorry_board, march }
+import ./fixtures { big_crane, busy_board, home, lorry_board, march }
+import ./settings { days_after }
 import ./units { Euros }
 
 // Each group's lift day in March, and the customer who changed that, as planned on Monday the 1st.
@@ -93,4 +94,23 @@ test "when the plan as a whole is unsafe, a group that isn't the cause goes on w
     home(:nicosia, 31),
   ]
   expect outline(lorry_board(homes)) == ["book 2, for Paphos home", "wait for 13"]
+}
+
+fn advised_days(plan: Plan) -> List<(Group, Date)> {
+  plan.proposals.map(it => (it.group, it.advice.day()))
+}
+
+test "a draft that's only followed advises what the one that's shown would" (seed: u64) {
+  now = Rehearsal(busy_board(seed), march(1))
+  expect advised_days(draft(now, :advised_days, _ => none))
+    == advised_days(draft(now, :every_day, _ => none))
+}
+
+test "where no promise is near, the plan is just what it would be without rehearsing" (seed: u64) {
+  var board = busy_board(seed)
+  for job in copy board.unbooked {
+    board.save_job(Job { ..job, promised: days_after(job.promised, 60) })
+  }
+
+  expect make_plan(board, march(1)) == plan_around(board, march(1), (_, _) => [])
 }
