@@ -113,7 +113,8 @@ pub fn Rehearsal.book_at_once(self) -> Board {
 // and looks again. Or he books them all and calls it a day.
 pub fn Rehearsal.after_following(self, plan: Plan) -> List<Rehearsal> {
   due = plan.proposals.filter(it => not it.is_waiting())
-  orders = due.map(it => Order.for_group(it.group, it.advice.soonest)) + plan.joins.map(Order.for_join)
+  orders =
+    due.map(it => Order.for_group(it.group, it.advice.soonest)) + plan.joins.map(Order.for_join)
 
   var all_booked = copy self
   all_booked.book(orders)

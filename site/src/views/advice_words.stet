@@ -26,7 +26,8 @@ pub fn explanation(proposal: Proposal) -> Text {
   group = proposal.group
   match proposal.advice.verdict {
     :wait(outlook) => why_wait(outlook, proposal.advice.clash)
-    :book_now(_) if proposal.advice.clash is some(clash) => "Waiting is ruled out: {who_needs_it(clash)}."
+    :book_now(_) if proposal.advice.clash is some(clash) =>
+      "Waiting is ruled out: {who_needs_it(clash)}."
     :book_now(:no_hot_water) => {
       cold = group.jobs.filter(job => not job.has_hot_water)
       "{words.customers(cold)} {if cold.size == 1 { "has" } else { "have" }} no hot water, so this doesn't wait for any saving."

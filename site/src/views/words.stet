@@ -60,8 +60,7 @@ pub fn refusal(reason: Refusal) -> Text {
     :crane_in_use(crane) => "{crane.name} still has lifts booked."
     :not_due(day) =>
       "The crane isn't due until {short_day(day)}. If it came early, change the booking's day."
-    :already_installed(job) =>
-      "{job.customer} is already installed, so this booking can't move to a day after today. Take the remaining jobs off, and book them again."
+    :already_installed(job) => "{job.customer} is already installed, so this booking can't move to a day after today. Take the remaining jobs off, and book them again."
   }
 }
 
