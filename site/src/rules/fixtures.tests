@@ -4,11 +4,12 @@ import time { Date }
 import ./board { Board }
 import ./cranes { Crane }
 import ./groups { Group }
-import ./jobs { Job }
+import ./jobs { Job, Readiness }
 import ./lifting { LiftingTable, Row }
 import ./sample { sample_board }
+import ./settings { Settings, days_after }
 import ./towns { Town }
-import ./units { Kilograms, Reach }
+import ./units { Euros, Kilograms, Reach }
 
 // In March 2027 the 1st is a Monday, and the 7th, 14th, 21st and 28th are Sundays.
 pub fn march(day: Int) -> Date { Date.of(2027, 3, day) else panic("March has 31 days") }
@@ -129,4 +130,55 @@ pub fn busy_board(seed: u64) -> Board {
   }
 
   board
+}
+
+// A board of up to 24 cards, and the day that it's read on, which may be any in 2027 or 2028. Every
+// setting varies, and some cards are undated, slipped, overdue, booked or beyond any crane.
+pub fn varied_board(seed: u64) -> (Board, Date) {
+  var rng = random.new(seed), board = board_with([])
+  today = days_after(march(1), rng.below(731) - 59)
+  board.settings = Settings {
+    nearby: [0, 8, 20, 20, 45, 70, 250][rng.below(7)],
+    notice_days: [0, 1, 1, 2, 3, 6][rng.below(6)],
+    works_saturdays: rng.below(2) == 0,
+    days_between_customers: [1, 3, 5, 10, 10, 30][rng.below(6)],
+    daily_waiting_cost: Euros.units([0, 50, 200, 200, 500, 1500][rng.below(6)]),
+  }
+
+  board.save_crane(Crane { ..small_crane(), lifts_per_day: [1, 2, 4, 4, 8][rng.below(5)] })
+  if rng.below(2) == 0 { board.remove_crane(big_crane().id) }
+  if rng.below(4) == 0 { board.save_crane(Crane { ..small_crane(), id: board.new_id() }) }
+
+  // The more cards there are, the more days they're spread over, so that most can just be in time.
+  cards = 2 + rng.below(23)
+  spread = 3 + rng.below(cards + 4)
+  for _ in 0..cards {
+    job = varied_job(edit rng, board.new_id(), today, spread, board.settings)
+    board.save_job(job)
+    if rng.below(6) == 0 {
+      crane_id = board.fleet()[rng.below(board.cranes.size)].id
+      _ = board.book([job.id], crane_id, days_after(today, rng.below(spread) - 2)) catch _ { continue }
+      if rng.below(2) == 0 { board.install(job.id, today) catch _ { continue } }
+    }
+  }
+
+  (board, today)
+}
+
+fn varied_job(edit rng: random.Rng, id: Int, today: Date, spread: Int, settings: Settings) -> Job {
+  due = days_after(today, rng.below(spread))
+  readiness: Readiness = match rng.below(12) {
+    0 => :surveyed(none)
+    1 => :surveyed(days_after(today, -1 - rng.below(5)))
+    2..=6 => :surveyed(due)
+    else => :ready(days_after(today, -rng.below(15)))
+  }
+
+  slack = [-8, 0, 0, 1, 1, 2, 2, 3, 5, 8, 15, 40][rng.below(12)]
+  Job {
+    ..ready_job(id, town: few_towns[rng.below(8)], has_hot_water: rng.below(7) > 0),
+    reach: match rng.below(20) { 0 => 40; 1..=3 => 20; else => 10 },
+    promised: days_after(settings.first_lift_day(due), slack),
+    readiness,
+  }
 }

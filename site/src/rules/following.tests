@@ -1,9 +1,9 @@
-// Follows the plan day by day from Monday March 1st, as the fitter would, and sees how it ends.
+// Follows the plan day by day, as the fitter would, and sees how it ends.
 import time { Date }
 import ./board { Board }
 import ./cards { cards_on }
 import ./cranes { price_alone }
-import ./fixtures { busy_board, home, lorry_board, march }
+import ./fixtures { busy_board, home, lorry_board, march, varied_board }
 import ./jobs { Job }
 import ./promises { make_plan }
 import ./settings { days_after }
@@ -26,14 +26,28 @@ fn do_as_planned(edit board: Board, today: Date, habit: Habit) {
   }
 }
 
-fn followed(take board: Board, habit: Habit = :card_by_card) -> Board {
-  var today = march(1)
-  while board.unbooked.any(job => price_alone(job, board.fleet()) is not none) {
-    for job in copy board.unbooked {
-      if job.readiness == :surveyed(today) { board.set_readiness(job.id, :ready(today)) }
+// A card with no date, or one that had slipped by `start`, never becomes ready.
+fn is_to_come(job: Job, start: Date) -> Bool {
+  job.is_ready() or (job.readiness is :surveyed(some(expected)) and expected >= start)
+}
+
+// He doesn't open the page on a day off, so a card that's due then is marked on the next working
+// day.
+fn followed(take board: Board, habit: Habit = :card_by_card, start: Date = march(1)) -> Board {
+  var today = start
+  while board.unbooked.any(
+    job => is_to_come(job, start) and price_alone(job, board.fleet()) is not none
+  ) {
+    if board.settings.is_working_day(today) {
+      for job in copy board.unbooked {
+        if job.readiness is :surveyed(some(expected)) and start <= expected <= today {
+          board.set_readiness(job.id, :ready(today))
+        }
+      }
+
+      do_as_planned(edit board, today, habit)
     }
 
-    if board.settings.is_working_day(today) { do_as_planned(edit board, today, habit) }
     today = days_after(today, 1)
   }
 
@@ -46,11 +60,11 @@ fn kept_promises(board: Board) -> Set<Int> {
 }
 
 // The jobs that are late if the plan is followed, but wouldn't be if nothing ever waited.
-fn lost_by_waiting(board: Board, habit: Habit) -> List<Int> {
+fn lost_by_waiting(board: Board, habit: Habit, start: Date = march(1)) -> List<Int> {
   var impatient = copy board
   impatient.settings.daily_waiting_cost = 1000
-  kept = kept_promises(followed(board, habit: habit))
-  kept_promises(followed(impatient, habit: habit)).difference(kept).into_list()
+  kept = kept_promises(followed(board, habit: habit, start: start))
+  kept_promises(followed(impatient, habit: habit, start: start)).difference(kept).into_list()
 }
 
 // Each home's town and the day in March of its lift, soonest first.
@@ -83,6 +97,15 @@ test "a surveyed neighbour shares the day that's waited for" {
 test "waiting never loses a promise that booking at once would keep" (seed: u64, habit: Habit) {
   set_time_limit(120s)
   expect lost_by_waiting(busy_board(seed), habit) == []
+}
+
+test "nor on a larger board, from any day of the week, with any settings" (
+  seed: u64,
+  habit: Habit,
+) {
+  set_time_limit(240s)
+  (board, start) = varied_board(seed)
+  expect lost_by_waiting(board, habit, start: start) == []
 }
 
 // On these boards, every day that's advised would be safe if the fitter held to it. But the advice
