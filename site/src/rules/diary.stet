@@ -7,9 +7,27 @@ import ./settings { Settings, days_after }
 // Waiting is only weighed this far ahead, however distant the promise.
 const days_weighed = 21
 
+// Whether the fitter could ring today and hire the crane for that day.
+pub spec fn is_for_hire(board: Board, today: Date, crane_id: Int, day: Date) -> Bool {
+  board.settings.can_come(today, day)
+    and every booking in board.bookings { booking.group.crane.id != crane_id or booking.day != day }
+}
+
 pub type Diary { taken: Set<(Int, Date)>, first_day: Date, settings: Settings }
+  claim @settings.is_working_day(@first_day)
+
+// A diary offers the days that are for hire, less those that have been reserved since.
+pub spec fn Diary.offers(self, crane_id: Int, day: Date) -> Bool {
+  day >= @first_day and @settings.is_working_day(day) and not @taken.has((crane_id, day))
+}
 
 pub fn Diary.new(board: Board, today: Date) -> Diary {
+  claim every crane_id: Int {
+    every day: Date {
+      result.offers(crane_id, day) == is_for_hire(board, today, crane_id, day)
+    }
+  }
+
   Diary {
     taken: Set.of(board.bookings.map(booking => (booking.group.crane.id, booking.day))),
     first_day: board.settings.first_lift_day(today),
@@ -17,17 +35,36 @@ pub fn Diary.new(board: Board, today: Date) -> Diary {
   }
 }
 
-pub fn Diary.reserve(edit self, crane: Crane, day: Date) { @taken.add((crane.id, day)) }
+pub fn Diary.reserve(edit self, crane: Crane, day: Date) {
+  claim every crane_id: Int {
+    every other: Date {
+      @offers(crane_id, other)
+        == ((old self).offers(crane_id, other) and (crane_id != crane.id or other != day))
+    }
+  }
+
+  @taken.add((crane.id, day))
+}
 
 pub fn Diary.is_free(self, crane: Crane, day: Date) -> Bool { not @taken.has((crane.id, day)) }
 
 pub fn Diary.first_free(self, crane: Crane) -> Date {
+  claim @offers(crane.id, result)
+  claim every other: Date {
+    if @offers(crane.id, other) { result <= other }
+  }
+
   var day = @first_day
   while not @is_free(crane, day) { day = @settings.next_working_day(day) }
   day
 }
 
 pub fn Diary.free_after(self, crane: Crane, start: Date) -> List<Date> {
+  proved require @offers(crane.id, start)
+  claim every day: Date {
+    result.has(day) == (@offers(crane.id, day) and 0 < time.days_between(start, day) <= 21)
+  }
+
   days = days_after(start, 1).through(days_after(start, days_weighed))
   days.filter(day => @settings.is_working_day(day) and @is_free(crane, day))
 }

@@ -147,7 +147,9 @@ pub fn varied_board(seed: u64) -> (Board, Date) {
 
   board.save_crane(Crane { ..small_crane(), lifts_per_day: [1, 2, 4, 4, 8][rng.below(5)] })
   if rng.below(2) == 0 { board.remove_crane(big_crane().id) }
-  if rng.below(4) == 0 { board.save_crane(Crane { ..small_crane(), id: board.new_id() }) }
+  if rng.below(4) == 0 {
+    board.save_crane(Crane { ..small_crane(), id: board.new_id() })
+  }
 
   // The more cards there are, the more days they're spread over, so that most can just be in time.
   cards = 2 + rng.below(23)
@@ -157,8 +159,13 @@ pub fn varied_board(seed: u64) -> (Board, Date) {
     board.save_job(job)
     if rng.below(6) == 0 {
       crane_id = board.fleet()[rng.below(board.cranes.size)].id
-      _ = board.book([job.id], crane_id, days_after(today, rng.below(spread) - 2)) catch _ { continue }
-      if rng.below(2) == 0 { board.install(job.id, today) catch _ { continue } }
+      _ = board.book([job.id], crane_id, days_after(today, rng.below(spread) - 2)) catch _ {
+        continue
+      }
+
+      if rng.below(2) == 0 {
+        board.install(job.id, today) catch _ { continue }
+      }
     }
   }
 
@@ -177,7 +184,11 @@ fn varied_job(edit rng: random.Rng, id: Int, today: Date, spread: Int, settings:
   slack = [-8, 0, 0, 1, 1, 2, 2, 3, 5, 8, 15, 40][rng.below(12)]
   Job {
     ..ready_job(id, town: few_towns[rng.below(8)], has_hot_water: rng.below(7) > 0),
-    reach: match rng.below(20) { 0 => 40; 1..=3 => 20; else => 10 },
+    reach: match rng.below(20) {
+      0 => 40
+      1..=3 => 20
+      else => 10
+    },
     promised: days_after(settings.first_lift_day(due), slack),
     readiness,
   }

@@ -4,6 +4,8 @@ import time { Date }
 import ./towns { Kilometres }
 import ./units { Euros }
 
+part proofs/settings
+
 pub type NoticeDays = Int where 0 <= it <= 30, "Enter from 0 to 30 days."
 pub type DaysBetween = Int where 1 <= it <= 365, "Enter from 1 to 365 days."
 pub type DailyCost = Euros where 0 <= it <= 1000, "Enter from €0 to €1,000."
@@ -20,32 +22,112 @@ pub data Settings is Json {
 
 // The calendar only steps a few weeks from today, so it can't run out of years.
 pub fn days_after(day: Date, count: Int) -> Date {
+  claim result.day_number() == day.day_number() + count
+
   day.plus_days(count) else panic("the day is outside the calendar")
 }
 
 pub fn Settings.is_working_day(self, day: Date) -> Bool {
+  claim result == @works_on(day.day_number())
+
   day.weekday() <= if @works_saturdays { 6 } else { 5 }
+}
+
+// Days are numbered from January 1st 1970, so day 2 was a Saturday and day 3 a Sunday.
+pub spec fn Settings.works_on(self, day_number: Int) -> Bool {
+  day_number.floor_mod(7) != 3 and (@works_saturdays or day_number.floor_mod(7) != 2)
+}
+
+// The working days after `rung`, up to and including `lift_day`.
+pub spec fn Settings.notice_given(self, rung: Date, lift_day: Date) -> Int {
+  range_list(rung.day_number() + 1, lift_day.day_number() + 1).count(day => @works_on(day))
+}
+
+// Whether a crane that's rung on one day can come on the other.
+pub spec fn Settings.can_come(self, rung: Date, lift_day: Date) -> Bool {
+  rung <= lift_day and @is_working_day(lift_day) and @notice_given(rung, lift_day) >= @notice_days
+}
+
+// Whether `rung` is a working day that's in time to ring, and the last such day.
+pub spec fn Settings.is_last_call(self, rung: Date, lift_day: Date) -> Bool {
+  @is_working_day(rung) and @can_come(rung, lift_day) and every later: Date {
+    if later > rung and @is_working_day(later) { not @can_come(later, lift_day) }
+  }
 }
 
 // The nearest working day after this one, or before it if `step` is -1.
 fn Settings.working_day_beside(self, day: Date, step: Int) -> Date {
+  proved require step == 1 or step == -1
+  claim @is_working_day(result)
+  claim if step == 1 {
+    result > day and @is_off_between(day, result)
+  } else {
+    result < day and @is_off_between(result, day)
+  }
+
   var found = days_after(day, step)
   while not @is_working_day(found) { found = days_after(found, step) }
   found
 }
 
-pub fn Settings.next_working_day(self, day: Date) -> Date { @working_day_beside(day, 1) }
+pub fn Settings.next_working_day(self, day: Date) -> Date {
+  claim result > day and @is_working_day(result) and @notice_given(day, result) == 1
+  claim every other: Date {
+    if day < other < result { not @is_working_day(other) }
+  }
+
+  next = @working_day_beside(day, 1)
+  proof one_day_of_notice(self, day, next)
+  next
+}
 
 // The first day that a crane can come, if it's rung today.
 pub fn Settings.first_lift_day(self, today: Date) -> Date {
+  claim @can_come(today, result)
+  claim every other: Date {
+    @can_come(today, other) == (other >= result and @is_working_day(other))
+  } by {
+    notice_adds_up(self, today, result, other)
+    notice_adds_up(self, today, other, result)
+  }
+
   var day = today
-  for _ in 0..@notice_days { day = @next_working_day(day) }
+  for counted in 0..@notice_days {
+    invariant today <= day and @notice_given(today, day) == counted
+    invariant if counted == 0 { day == today } else { @is_working_day(day) }
+
+    spec before = day
+    day = @next_working_day(day)
+    proof notice_adds_up(self, today, before, day)
+  }
+
   if @is_working_day(day) { day } else { @next_working_day(day) }
 }
 
 // The last day to ring for a crane that's to come on `lift_day`.
 pub fn Settings.last_day_to_book(self, lift_day: Date) -> Date {
+  claim if @is_working_day(lift_day) { @is_last_call(result, lift_day) }
+
   var day = lift_day
-  for _ in 0..@notice_days { day = @working_day_beside(day, -1) }
+  for counted in 0..@notice_days {
+    invariant day <= lift_day
+    invariant if @is_working_day(lift_day) {
+      @is_working_day(day) and @notice_given(day, lift_day) == counted
+    }
+
+    spec after = day
+    day = @working_day_beside(day, -1)
+    proof one_day_of_notice(self, day, after)
+    proof notice_adds_up(self, day, after, lift_day)
+  }
+
+  prove every later: Date {
+    if @is_working_day(lift_day) and later > day and @is_working_day(later) {
+      not @can_come(later, lift_day)
+    }
+  } by {
+    notice_adds_up(self, day, later, lift_day)
+  }
+
   day
 }

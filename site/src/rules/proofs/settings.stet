@@ -1,0 +1,32 @@
+// Lemmas on counting working days.
+part of settings
+
+spec fn Settings.is_off_between(self, from: Date, to: Date) -> Bool {
+  every day in from.day_number() + 1..to.day_number() { not @works_on(day) }
+}
+
+proof fn one_day_of_notice(settings: Settings, from: Date, to: Date) {
+  require from < to and settings.is_off_between(from, to)
+  claim if settings.is_working_day(to) { settings.notice_given(from, to) == 1 }
+
+  count_range(range_list(from.day_number() + 1, to.day_number()), day => settings.works_on(day))
+}
+
+proof fn notice_adds_up(settings: Settings, first: Date, middle: Date, last: Date) {
+  claim if first <= middle <= last {
+    settings.notice_given(first, last)
+      == settings.notice_given(first, middle) + settings.notice_given(middle, last)
+  }
+
+  claim if middle < last and settings.is_working_day(last) {
+    settings.notice_given(middle, last) >= 1
+  }
+
+  claim if first < middle and settings.is_working_day(middle) {
+    settings.notice_given(first, middle) >= 1
+  }
+
+  if first <= middle <= last {
+    range_list_join(first.day_number() + 1, middle.day_number() + 1, last.day_number() + 1)
+  }
+}
