@@ -4,7 +4,7 @@ import time { Date }
 import ./bookings { Booking }
 import ./cranes { Crane }
 import ./groups { Group }
-import ./jobs { Job, Readiness, by_urgency }
+import ./jobs { Job, Readiness, by_urgency, have_own_ids, share_no_id }
 import ./settings { Settings }
 import ./units { Price }
 
@@ -23,6 +23,33 @@ pub type Board {
   }
   claim every id, crane in @cranes { crane.id == id }
 
+  // No two cards share an id, so a job is in one place.
+  // allow(slow-guard): With 1,000 bookings, some years' work, these claims add 0.03 s to a read.
+  claim have_own_ids(@unbooked) and every i, booking in @bookings {
+    have_own_ids(booking.group.jobs)
+      and share_no_id(booking.group.jobs, @unbooked)
+      and every j in 0..i { share_no_id(booking.group.jobs, @bookings[j].group.jobs) }
+  }
+
+  // Nor do two bookings share an id, and a crane has one booking a day.
+  // allow(slow-guard): The time above includes this claim's.
+  claim every i, booking in @bookings {
+    every j in 0..i {
+      booking.id != @bookings[j].id
+        and (booking.group.crane.id != @bookings[j].group.crane.id
+          or booking.day != @bookings[j].day)
+    }
+  }
+
+  // Every id on the board has been given out, and the count never goes back, so the next is new.
+  claim every job in @unbooked { job.id <= @last_id }
+  claim every id, _ in @cranes { id <= @last_id }
+  claim every booking in @bookings {
+    max(booking.id, booking.group.crane.id) <= @last_id
+      and every job in booking.group.jobs { job.id <= @last_id }
+  }
+  claim every method { @last_id >= old @last_id }
+
 pub Board is Json
 
 // `gone` means that the job, crane or booking isn't where it was, as after a change in another tab.
@@ -40,6 +67,8 @@ pub type Refusal =
 pub fn Board.new() -> Board { Board {} }
 
 pub fn Board.new_id(edit self) -> Int {
+  claim result > old @last_id and result == @last_id
+
   @last_id += 1
   @last_id
 }
@@ -98,6 +127,7 @@ pub fn Board.save_job(edit self, job: Job) {
     @unbooked[at] = job
   } else {
     @unbooked.push(job)
+    @last_id = max(@last_id, job.id)
   }
 }
 
@@ -122,13 +152,18 @@ pub fn Board.book(edit self, job_ids: [Int], crane_id: Int, day: Date) -> ignora
   if jobs.is_empty() { fail Refusal.no_jobs }
   if jobs.first_where(job => not job.is_ready()) is some(job) { fail Refusal.not_ready(job) }
 
+  prove have_own_ids(jobs)
+  prove every job in jobs { @unbooked.has(job) and job_ids.has(job.id) }
   booking = if @bookings.first_where(other => other.hires(crane_id, day)) is some(earlier) {
+    prove share_no_id(earlier.group.jobs, jobs)
+    prove have_own_ids(earlier.group.jobs + jobs)
     regrouped(earlier, earlier.group.jobs + jobs, @cranes)
   } else {
     group = group_or_refuse(crane_id, jobs, @cranes)
     Booking { id: @new_id(), day, group }
   }
 
+  prove have_own_ids(booking.group.jobs)
   @unbooked.retain(job => not job_ids.has(job.id))
   @bookings.retain(other => other.id != booking.id)
   @bookings.push(booking)
@@ -214,7 +249,15 @@ pub fn Board.save_crane(edit self, crane: Crane) {
   var cranes = @cranes
   cranes[crane.id] = crane
   var bookings = List<Booking>()
-  for booking in @bookings {
+  for at, booking in @bookings {
+    invariant bookings.size == at
+    invariant every i, done in bookings {
+      done.id == @bookings[i].id
+        and done.day == @bookings[i].day
+        and done.group.jobs == @bookings[i].group.jobs
+        and done.group.crane.id == @bookings[i].group.crane.id
+    }
+
     is_affected = booking.group.crane.id == crane.id and not booking.is_finished()
     bookings.push(
       if is_affected { regrouped(booking, booking.group.jobs, cranes) } else { booking }
@@ -222,6 +265,7 @@ pub fn Board.save_crane(edit self, crane: Crane) {
   }
 
   (@cranes, @bookings) = (cranes, bookings)
+  @last_id = max(@last_id, crane.id)
 }
 
 pub fn Board.remove_crane(edit self, crane_id: Int) {

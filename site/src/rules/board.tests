@@ -154,3 +154,37 @@ test "whatever is done, no card says that it was lifted on a day to come" (steps
     expect lifted_on.all(day => day <= today)
   }
 }
+
+// The text of a board with one part replaced. Its cranes are 101 and 102. Jobs 1 and 2 are in
+// booking 201 on the 3rd, job 3 is in booking 202 on the 4th, and jobs 4 and 5 are ready.
+fn edited_save(part: Str, replacement: Str) -> Text {
+  var board = booked_board()
+  board.book([3], small, march(4))
+  for id in [4, 5] { board.save_job(ready_job(id)) }
+  json.encode(board).replace(part, replacement)
+}
+
+test "a saved board isn't read if a job is in two places, or two cards share an id" {
+  (id, clashing) = each((5, 4), (5, 1), (3, 1), (2, 1))
+  expect json.try_decode<Board>(edited_save("\"id\":{id},", "\"id\":9,")) is not none
+  expect json.try_decode<Board>(edited_save("\"id\":{id},", "\"id\":{clashing},")) is none
+}
+
+test "nor if two bookings share an id, or a crane and a day" {
+  (part, harmless, clashing) =
+    each((`"id":202`, `"id":200`, `"id":201`), ("03-04", "03-05", "03-03"))
+  expect json.try_decode<Board>(edited_save(part, harmless)) is not none
+  expect json.try_decode<Board>(edited_save(part, clashing)) is none
+}
+
+test "nor if it would give out the id of a job, a booking or a crane again" {
+  (part, replacement) = each(
+    (`"id":5,`, `"id":203,`),
+    (`"id":1,`, `"id":203,`),
+    (`"id":202`, `"id":203`),
+    ("102", "203"),
+  )
+  saved = edited_save(part, replacement)
+  expect json.try_decode<Board>(saved) is none
+  expect json.try_decode<Board>(saved.replace(`"last_id":202`, `"last_id":203`)) is not none
+}

@@ -24,9 +24,22 @@ pub data Job is Json {
 
 pub fn Job.is_ready(self) -> Bool { @readiness is :ready(_) }
 
+pub spec fn have_own_ids(jobs: [Job]) -> Bool {
+  every i, a in jobs {
+    every j, b in jobs { i == j or a.id != b.id }
+  }
+}
+
+pub spec fn share_no_id(these: [Job], those: [Job]) -> Bool {
+  every a in these {
+    every b in those { a.id != b.id }
+  }
+}
+
 // Homes without hot water come first, and then the earliest promises.
 pub fn by_urgency(jobs: [Job]) -> List<Job> {
   claim is_permutation(result, jobs)
+  claim if have_own_ids(jobs) { have_own_ids(result) }
   claim every i in 1..result.size { result[i].has_hot_water or not result[i - 1].has_hot_water }
 
   jobs.sorted_by(job => (job.has_hot_water, job.promised.day_number(), job.id))

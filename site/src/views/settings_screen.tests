@@ -1,4 +1,6 @@
+import json
 import test_tabs { BrowserTab, css, open_tab }
+import ../rules/fixtures { board_with, march, ready_job }
 
 with test_tabs
 
@@ -51,4 +53,24 @@ test "a saved board that can't be read is reported" {
   tab.store(:local, "crane-board", "nonsense")
   tab.reload()
   expect tab.has_text(css(".alert"), "can't be read")
+}
+
+test "a saved board that has a card twice is reported, and so is such a backup" {
+  var board = board_with([ready_job(1), ready_job(2), ready_job(3)])
+  board.book([1], 101, march(3))
+  sound = `{"is_sample":false,"board":` + json.encode(board) + `}`
+
+  // The third card takes the id of the booked one, or of the other ready one.
+  broken = sound.replace(`"id":3,`, each(`"id":1,`, `"id":2,`))
+  tab = open_tab("/")
+  tab.store(:local, "crane-board", broken)
+  tab.reload()
+  expect tab.has_text(css(".alert.danger"), "can't be read")
+  tab.click("Settings")
+  restore_from(tab, "broken.json", broken)
+  expect tab.has_text(css("body"), "isn't a sound backup")
+  restore_from(tab, "sound.json", sound)
+  tab.click("Plan")
+  expect tab.texts(css(".verdict")) == ["Add to Wed 3 Mar"] and tab.count(css(".alert.danger")) == 0
+  expect tab.stored(:local, "crane-board.unread") == broken
 }
