@@ -2,11 +2,11 @@
 import time { Date }
 import ./board { Board }
 import ./cards { cards_on }
-import ./cranes { price_alone }
-import ./fixtures { busy_board, home, lorry_board, march, varied_board }
+import ./cranes { Crane, price_alone }
+import ./fixtures { board_with, busy_board, home, lorry_board, march, small_crane, varied_board }
 import ./jobs { Job }
 import ./promises { make_plan }
-import ./settings { days_after }
+import ./settings { Settings, days_after }
 
 // The page plans afresh after each booking, but he may ring for every crane before he looks again.
 type Habit = card_by_card | all_at_a_glance
@@ -144,4 +144,35 @@ test "nor when booking one card changes the advice on another" {
   ])
   board.settings.notice_days = 2
   expect lost_by_waiting(board, :card_by_card) == []
+}
+
+// Booked at once, either way, Parekklisia is in time. After a wait, it's in time only if the plan
+// is read again between bookings.
+test "nor when he rings for every crane without reading the plan again" {
+  var board = board_with([])
+  board.save_crane(Crane { ..small_crane(), lifts_per_day: 1 })
+  board.settings = Settings {
+    nearby: 45,
+    notice_days: 6,
+    works_saturdays: false,
+    daily_waiting_cost: 0.5,
+  }
+
+  homes = [
+    home(:larnaca, 24),
+    home(:nicosia, 27),
+    home(:parekklisia, 17, expected: 9),
+    home(:limassol, 16, expected: 8, has_hot_water: false),
+    home(:geroskipou, 23, expected: 6, has_hot_water: false),
+    Job { ..home(:paphos, 31), reach: 20, promised: days_after(march(31), 38) },
+    home(:paphos, 22),
+  ]
+  for job in homes { board.save_job(Job { ..job, id: board.new_id() }) }
+  expect lost_by_waiting(board, :all_at_a_glance, start: march(5)) == []
+}
+
+test "nor on the generated boards that once lost one in that way" {
+  (board, start) =
+    varied_board(each(166_637, 188_191, 237_535, 328_484, 503_896, 528_949, 575_927, 589_377))
+  expect lost_by_waiting(board, :all_at_a_glance, start: start) == []
 }

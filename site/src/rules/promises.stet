@@ -44,18 +44,19 @@ fn draft(now: Rehearsal, checking: Checking, gives_way_to: fn(Group) -> Job?) ->
 fn loss_in_following(start: Rehearsal, plan: Plan) -> Loss? {
   if not plan.has_wait() { return none }
 
-  late_anyway = late_ids(start.book_at_once())
+  late_anyway = AtOnce(start).late()
   var steps = start.after_following(plan).map(now => Step { now, excused: late_anyway })
   var seen = List<Step>()
   while steps.pop() is some(step) {
     if seen.any(it => it.now == step.now and step.excused.has_all(it.excused)) { continue }
-    loss = loss_in(step.now.book_at_once(), step.excused) else continue
-    if not step.excused.has_all(late_ids(step.now.board)) { return loss }
+    at_once = AtOnce(step.now)
+    loss = at_once.loss(step.excused) else continue
+    if not step.excused.has_both_ways(late_ids(step.now.board)) { return loss }
 
     // Only more waiting can save those promises now.
     next_plan = draft(step.now, :advised_days, _ => none)
     if not next_plan.has_wait() { return loss }
-    excused = step.excused.intersection(late_ids(loss.ending))
+    excused = step.excused.intersection(at_once.late())
     steps.append(step.now.after_following(next_plan).map(now => Step { now, excused }))
     seen.push(step)
   }
@@ -63,8 +64,43 @@ fn loss_in_following(start: Rehearsal, plan: Plan) -> Loss? {
   none
 }
 
-// A point on the way, and the ids of the jobs that booking at once has never been able to save.
-data Step { now: Rehearsal, excused: Set<Int> }
+// A point on the way, and the jobs that booking at once has never been able to save.
+data Step { now: Rehearsal, excused: Late }
+
+// How the board ends if nothing waits. The fitter may read the plan again after each booking, or
+// ring for every crane at a glance. On a crowded board, each can keep a promise that the other
+// loses.
+data AtOnce { card_by_card: Board, at_a_glance: Board }
+
+fn AtOnce.new(now: Rehearsal) -> AtOnce {
+  AtOnce { card_by_card: now.book_at_once(), at_a_glance: now.play_out(Holds()) }
+}
+
+fn AtOnce.late(self) -> Late {
+  Late { card_by_card: late_ids(@card_by_card), at_a_glance: late_ids(@at_a_glance) }
+}
+
+fn AtOnce.loss(self, excused: Late) -> Loss? {
+  loss_in(@card_by_card, excused.card_by_card) else loss_in(@at_a_glance, excused.at_a_glance)
+}
+
+// The ids of the jobs that are late, for each way of booking at once.
+data Late { card_by_card: Set<Int>, at_a_glance: Set<Int> }
+
+fn Late.has_all(self, other: Late) -> Bool {
+  @card_by_card.has_all(other.card_by_card) and @at_a_glance.has_all(other.at_a_glance)
+}
+
+fn Late.has_both_ways(self, ids: Set<Int>) -> Bool {
+  @card_by_card.has_all(ids) and @at_a_glance.has_all(ids)
+}
+
+fn Late.intersection(self, other: Late) -> Late {
+  Late {
+    card_by_card: @card_by_card.intersection(other.card_by_card),
+    at_a_glance: @at_a_glance.intersection(other.at_a_glance),
+  }
+}
 
 // The days on which this group's lift would lose a promise, given the advice to the groups before
 // it. Those after it may wait as they'd wish to, or may give way and book at once, so a day only
