@@ -1,5 +1,5 @@
 // Plays the coming days on a copy of the board, with the planner's own grouping. Nothing is added
-// or edited, and each surveyed card becomes ready on its expected day.
+// or edited, and each surveyed card is marked ready on its expected day, or the next working one.
 import time { Date }
 import ./board { Board }
 import ./cranes { Crane }
@@ -31,7 +31,7 @@ fn Rehearsal.advance(edit self, day: Date) {
   }
 
   while @arrivals.first() is some(lead) and lead.expected <= @day {
-    @board.set_readiness(lead.job.id, :ready(lead.expected)) catch _ {
+    @board.set_readiness(lead.job.id, :ready(@day)) catch _ {
       panic("a surveyed job is never booked")
     }
 

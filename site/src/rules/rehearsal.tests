@@ -39,3 +39,8 @@ test "a card may be expected centuries ahead, or on the calendar's last day" {
   far_off = Job { ..home(:paphos, 20), readiness: :surveyed(Date.of(year, 12, 31)) }
   expect bookings([far_off]).size == count
 }
+
+test "a card that's due on a Sunday is ready from the Monday, when the fitter marks it" {
+  ending = Rehearsal(lorry_board([home(:paphos, 20, expected: 7)]), march(1)).play_out(Holds())
+  expect ending.bookings[0].group.jobs[0].readiness == :ready(march(8))
+}
