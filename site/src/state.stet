@@ -52,17 +52,23 @@ pub fn change(make_change: fn(edit Board) fails Refusal) fails Refusal {
 fn save(changed: Saved) {
   if changed == @store.value { return }
   @history.record(@store.value)
-  @store.set(changed)
+  put(changed)
+}
+
+// The count of ids never goes back, even when the rest of the board does.
+fn put(take saved: Saved) {
+  saved.board.skip_ids_of(@current)
+  @store.set(saved)
 }
 
 pub fn undo_change() {
   var saved = copy @store.value
-  if @history.undo(edit saved) { @store.set(saved) }
+  if @history.undo(edit saved) { put(saved) }
 }
 
 pub fn redo_change() {
   var saved = copy @store.value
-  if @history.redo(edit saved) { @store.set(saved) }
+  if @history.redo(edit saved) { put(saved) }
 }
 
 pub fn start_empty() { save(Saved { board: Board(), is_sample: false }) }

@@ -73,6 +73,13 @@ pub fn Board.new_id(edit self) -> Int {
   @last_id
 }
 
+// For a board that takes another's place, as after Undo. A dialog may still hold the other's ids.
+pub fn Board.skip_ids_of(edit self, other: Board) {
+  claim identical(self, Board { ..old self, last_id: max(old @last_id, other.last_id) })
+
+  @last_id = max(@last_id, other.last_id)
+}
+
 pub fn Board.fleet(self) -> List<Crane> { @cranes.values() }
 
 pub fn Board.is_free(self, crane_id: Int, day: Date) -> Bool {

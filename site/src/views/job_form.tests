@@ -2,14 +2,18 @@ import test_tabs { BrowserTab, css, open_tab, wait }
 
 with test_tabs
 
-fn filled_form() -> BrowserTab {
-  tab = open_tab("/jobs")
+fn fill_form(tab: BrowserTab, customer: Str) {
   tab.click("New job")
-  tab.type("Customer", "Zoe")
+  tab.type("Customer", customer)
   tab.type("Town, or the nearest", "Zygi")
   tab.type("Tank weight (kg)", "211")
   tab.type("Reach (m)", "12.5")
   tab.type("Promised by", "2027-03-05")
+}
+
+fn filled_form() -> BrowserTab {
+  tab = open_tab("/jobs")
+  fill_form(tab, "Zoe")
   tab
 }
 
@@ -90,4 +94,20 @@ test "a form that's left open can't overwrite another tab's change" {
   wait(1s)
   first.click("Save job")
   expect first.has_text(css(".form-error"), "changed or removed in the meantime")
+}
+
+// The other tab's dialog knows its jobs by their ids.
+test "an id isn't given out again after Undo, so another tab can't book the wrong customer" {
+  tab = filled_form()
+  tab.click("Ready for the crane")
+  tab.click("Save job")
+  other = open_tab("/jobs")
+  other.click("Book a crane: Zoe")
+  expect not other.is_disabled("Book the crane")
+
+  tab.click("Undo")
+  fill_form(tab, "Yiannis")
+  tab.click("Ready for the crane")
+  tab.click("Save job")
+  expect not other.is_checked("Yiannis, Zygi") and other.is_disabled("Book the crane")
 }
