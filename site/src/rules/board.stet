@@ -4,7 +4,7 @@ import time { Date }
 import ./bookings { Booking }
 import ./cranes { Crane }
 import ./groups { Group }
-import ./jobs { Job, Readiness, by_urgency, have_own_ids, share_no_id }
+import ./jobs { Job, Readiness, by_urgency, has_id, have_own_ids, share_no_id }
 import ./settings { Settings }
 import ./units { Price }
 
@@ -50,6 +50,13 @@ pub type Board {
   }
   claim every method { @last_id >= old @last_id }
 
+  // A card comes or goes only by being saved or deleted.
+  claim every method except [save_job, remove_job] {
+    every id: Int {
+      has_card(@unbooked, @bookings, id) == has_card(old @unbooked, old @bookings, id)
+    }
+  }
+
 pub Board is Json
 
 // `gone` means that the job, crane or booking isn't where it was, as after a change in another tab.
@@ -63,6 +70,10 @@ pub type Refusal =
   | crane_in_use(Crane)
   | not_due(Date)
   | already_installed(Job)
+
+spec fn has_card(unbooked: [Job], bookings: [Booking], id: Int) -> Bool {
+  has_id(unbooked, id) or any booking in bookings { has_id(booking.group.jobs, id) }
+}
 
 pub fn Board.new() -> Board { Board {} }
 
@@ -128,6 +139,11 @@ fn with_edited_job(booking: Booking, job: Job, cranes: Map<Int, Crane>) -> Booki
 
 // Adds the job, or replaces the one with its id. A booked job has to stay within its crane's table.
 pub fn Board.save_job(edit self, job: Job) {
+  claim every id: Int {
+    has_card(@unbooked, @bookings, id)
+      == (has_card(old @unbooked, old @bookings, id) or id == job.id)
+  }
+
   if @position_holding(job.id) is some(at) {
     @bookings[at] = with_edited_job(@bookings[at], job, @cranes)
   } else if @unbooked.find_where(other => other.id == job.id) is some(at) {
@@ -144,6 +160,14 @@ pub fn Board.set_readiness(edit self, job_id: Int, readiness: Readiness) {
 }
 
 pub fn Board.remove_job(edit self, job_id: Int) {
+  claim if fails { identical(self, old self) }
+  claim if succeeds {
+    every id: Int {
+      has_card(@unbooked, @bookings, id)
+        == (has_card(old @unbooked, old @bookings, id) and id != job_id)
+    }
+  }
+
   at = @unbooked.find_where(job => job.id == job_id) else fail Refusal.gone
   _ = @unbooked.remove(at)
 }

@@ -24,6 +24,10 @@ pub data Job is Json {
 
 pub fn Job.is_ready(self) -> Bool { @readiness is :ready(_) }
 
+pub spec fn has_id(jobs: [Job], id: Int) -> Bool {
+  any job in jobs { job.id == id }
+}
+
 pub spec fn have_own_ids(jobs: [Job]) -> Bool {
   every i, a in jobs {
     every j, b in jobs { i == j or a.id != b.id }
