@@ -8,6 +8,8 @@ import ./jobs { Job, Readiness, by_urgency, has_id, have_own_ids, share_no_id }
 import ./settings { Settings }
 import ./units { Price }
 
+part proofs/board
+
 // A job is either among the unbooked ones or inside a booking, so its stage can't disagree with
 // where it is. A finished booking is history, and keeps its crane as it was on the day.
 pub type Board {
@@ -172,10 +174,43 @@ pub fn Board.remove_job(edit self, job_id: Int) {
   _ = @unbooked.remove(at)
 }
 
+// Whether the crane, as it's entered now, has time for that many more lifts on the day.
+pub spec fn Board.has_room(self, crane: Crane, day: Date, lifts: Int) -> Bool {
+  @cranes.get(crane.id) == crane
+    and 1 <= lifts <= crane.lifts_per_day
+    and every booking in @bookings {
+      if booking.hires(crane.id, day) {
+        booking.group.crane == crane and booking.group.jobs.size + lifts <= crane.lifts_per_day
+      }
+    }
+}
+
+spec fn Board.can_book(self, job_ids: [Int], crane_id: Int, day: Date) -> Bool {
+  @cranes.get(crane_id) is some(crane)
+    and @has_room(crane, day, job_ids.size)
+    and job_ids.all_distinct(id => id)
+    and every id in job_ids {
+      any job in @unbooked { job.id == id and job.is_ready() and crane.can_lift(job) }
+    }
+}
+
 // Books ready jobs, and returns their booking. If the crane is already coming that day, they join
 // it.
 pub fn Board.book(edit self, job_ids: [Int], crane_id: Int, day: Date) -> ignorable Booking {
   claim if fails { identical(self, old self) }
+  claim if (old self).can_book(job_ids, crane_id, day) { succeeds }
+  claim if succeeds {
+    @bookings.has(result)
+      and result.hires(crane_id, day)
+      and every job in old @unbooked { job_ids.has(job.id) == result.group.jobs.has(job) }
+  }
+
+  // The cranes, the other jobs and the other days are left alone.
+  claim identical(@cranes, old @cranes)
+  claim every job in old @unbooked { job_ids.has(job.id) or @unbooked.has(job) }
+  claim every other in @bookings { other.hires(crane_id, day) or (old @bookings).has(other) }
+
+  proof if @can_book(job_ids, crane_id, day) { one_job_for_each_id(@unbooked, job_ids) }
 
   // The planner lists jobs in this order too, so an odd cent falls where the plan showed it.
   jobs = by_urgency(@unbooked.filter(job => job_ids.has(job.id)))
@@ -195,6 +230,14 @@ pub fn Board.book(edit self, job_ids: [Int], crane_id: Int, day: Date) -> ignora
   }
 
   prove have_own_ids(booking.group.jobs)
+  prove every job in @unbooked { job_ids.has(job.id) == booking.group.jobs.has(job) }
+  prove every other in @bookings {
+    if other.id == booking.id {
+      every job in other.group.jobs { booking.group.jobs.has(job) }
+    }
+  }
+
+  prove every job in booking.group.jobs { has_card(@unbooked, @bookings, job.id) }
   @unbooked.retain(job => not job_ids.has(job.id))
   @bookings.retain(other => other.id != booking.id)
   @bookings.push(booking)

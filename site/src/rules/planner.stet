@@ -7,6 +7,7 @@ import ./cranes { Crane, price_alone }
 import ./diary { Diary }
 import ./groups { Group }
 import ./jobs { Job, by_urgency }
+import ./orders { Order }
 import ./units { Euros, Price }
 import ./waiting { Advice, Clash, Lead, advise }
 
@@ -41,6 +42,10 @@ pub type Join {
 pub fn Join.jobs(self) -> List<Job> { @joiners.map(joiner => joiner.job) }
 pub fn Join.extra_cost(self) -> Euros { @after.cost() - @before.cost() }
 pub fn Join.cost_apart(self) -> Euros { @joiners.sum(joiner => joiner.alone) }
+
+pub fn Join.order(self) -> Order {
+  Order { jobs: @jobs(), crane: @before.group.crane, day: @before.day }
+}
 
 // The most urgent proposal is first.
 pub data Plan { joins: List<Join>, proposals: List<Proposal>, unliftable: List<Job> }

@@ -2,10 +2,9 @@
 // or edited, and each surveyed card is marked ready on its expected day, or the next working one.
 import time { Date }
 import ./board { Board }
-import ./cranes { Crane }
 import ./diary { Diary }
 import ./groups { Group }
-import ./jobs { Job }
+import ./orders { Order, book_all }
 import ./planner { Join, Plan, arrange, leads_on }
 import ./settings { days_after }
 import ./waiting { Lead }
@@ -39,23 +38,8 @@ fn Rehearsal.advance(edit self, day: Date) {
   }
 }
 
-// A call to a crane's operator.
-data Order { jobs: List<Job>, crane: Crane, day: Date }
-
-fn Order.for_group(group: Group, day: Date) -> Order {
-  Order { jobs: group.jobs, crane: group.crane, day }
-}
-
-fn Order.for_join(join: Join) -> Order {
-  Order { jobs: join.jobs(), crane: join.before.group.crane, day: join.before.day }
-}
-
 fn Rehearsal.book(edit self, orders: [Order]) {
-  for order in orders {
-    _ = @board.book(order.jobs.map(job => job.id), order.crane.id, order.day) catch _ {
-      panic("a plan can be booked as it's given")
-    }
-  }
+  book_all(edit @board, orders) catch _ { panic("a plan can be booked as it's given") }
 }
 
 // The lift day that each waiting job, by its id, is being held for.
@@ -81,7 +65,7 @@ fn Rehearsal.agenda(self, holds: Holds) -> Agenda {
   })
 
   Agenda {
-    orders: orders + joins.map(Order.for_join),
+    orders: orders + joins.map(Join.order),
     next_call: held_days.min().map(day => @board.settings.last_day_to_book(day)),
   }
 }
@@ -113,8 +97,7 @@ pub fn Rehearsal.book_at_once(self) -> Board {
 // and looks again. Or he books them all and calls it a day.
 pub fn Rehearsal.after_following(self, plan: Plan) -> List<Rehearsal> {
   due = plan.proposals.filter(it => not it.is_waiting())
-  orders =
-    due.map(it => Order.for_group(it.group, it.advice.soonest)) + plan.joins.map(Order.for_join)
+  orders = due.map(it => Order.for_group(it.group, it.advice.soonest)) + plan.joins.map(Join.order)
 
   var all_booked = copy self
   all_booked.book(orders)

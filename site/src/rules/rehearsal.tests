@@ -1,4 +1,5 @@
 import ./fixtures { home, lorry_board, march }
+import ./jobs { Job }
 
 // The first home on a lorry board.
 const first = 2
