@@ -1,11 +1,12 @@
 // Plays the coming days on a copy of the board, with the planner's own grouping. Nothing is added
 // or edited, and each surveyed card is marked ready on its expected day, or the next working one.
 import time { Date }
+import ./arrangement { Arrangement, Join }
 import ./board { Board }
 import ./diary { Diary }
 import ./groups { Group }
 import ./orders { Order, book_all }
-import ./planner { Join, Plan, arrange, leads_on }
+import ./planner { Plan, leads_on }
 import ./settings { days_after }
 import ./waiting { Lead }
 
@@ -57,15 +58,16 @@ data Agenda { orders: List<Order>, next_call: Date? }
 
 fn Rehearsal.agenda(self, holds: Holds) -> Agenda {
   var orders = List<Order>(), held_days = List<Date>()
-  joins = arrange(@board, @day, (group, diary) => {
-    held = day_held_for(group, holds, diary)
-    day = held else diary.first_free(group.crane)
+  var arranged = Arrangement(@board, @day)
+  while arranged.next_group() is some(group) {
+    held = day_held_for(group, holds, arranged.diary)
+    day = held else arranged.diary.first_free(group.crane)
     if held is none { orders.push(Order.for_group(group, day)) } else { held_days.push(day) }
-    day
-  })
+    arranged.place(group, day)
+  }
 
   Agenda {
-    orders: orders + joins.map(Join.order),
+    orders: orders + arranged.joins.map(Join.order),
     next_call: held_days.min().map(day => @board.settings.last_day_to_book(day)),
   }
 }

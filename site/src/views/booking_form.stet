@@ -3,12 +3,12 @@ import calls
 import time { Date }
 import widgets/dialog
 import widgets/toasts
+import ../rules/arrangement { is_near_all }
 import ../rules/board { Board, Refusal }
 import ../rules/bookings { Booking }
 import ../rules/cards { column }
 import ../rules/cranes { Crane }
 import ../rules/jobs { Job }
-import ../rules/planner { is_near_all }
 import ../state
 import ./shares_table { SharesTable }
 import ./words

@@ -1,8 +1,9 @@
 // The cards on the Plan screen: one for each new booking, and one for each booking to add to.
 import time { Date }
+import ../rules/arrangement { Join }
 import ../rules/cranes { Crane }
 import ../rules/jobs { Job }
-import ../rules/planner { Join, Proposal }
+import ../rules/planner { Proposal }
 import ../rules/units { Euros }
 import ../rules/waiting { best_outlook }
 import ../state

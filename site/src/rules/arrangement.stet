@@ -1,0 +1,134 @@
+// Gathers the ready jobs into crane days. The search is greedy, and may miss a cheaper arrangement.
+import time { Date }
+import ./board { Board }
+import ./bookings { Booking }
+import ./cranes { Crane, price_alone }
+import ./diary { Diary }
+import ./groups { Group }
+import ./jobs { Job, by_urgency }
+import ./orders { Order }
+import ./units { Euros, Price }
+
+// A ready job, with what a crane of its own would cost and the first day that one could come.
+pub data Candidate { job: Job, alone: Price, soonest: Date }
+
+fn Candidate.accepts(self, day: Date) -> Bool {
+  day <= @soonest or (@job.has_hot_water and day <= @job.promised)
+}
+
+// Jobs to add to a crane that's already coming. `after` is the booking once they've joined.
+pub type Join {
+  pub readonly joiners: List<Candidate>,
+  pub readonly before: Booking,
+  pub readonly after: Booking,
+}
+  // Holding a job back for a later booking is waiting too, so the same rule applies.
+  claim every joiner in @joiners {
+    if @before.day > joiner.soonest {
+      @before.day <= joiner.job.promised and joiner.job.has_hot_water
+    }
+  }
+
+pub fn Join.jobs(self) -> List<Job> { @joiners.map(joiner => joiner.job) }
+pub fn Join.extra_cost(self) -> Euros { @after.cost() - @before.cost() }
+pub fn Join.cost_apart(self) -> Euros { @joiners.sum(joiner => joiner.alone) }
+
+pub fn Join.order(self) -> Order {
+  Order { jobs: @jobs(), crane: @before.group.crane, day: @before.day }
+}
+
+// The joins are found first. The jobs that are left are then taken a group at a time, most urgent
+// first, and the caller chooses each group's day.
+pub type Arrangement {
+  pub readonly board: read Board,
+  pub readonly joins: List<Join>,
+  pub readonly diary: Diary,
+  left: List<Candidate>,
+}
+
+pub fn Arrangement.new(board: Board, today: Date) -> Arrangement {
+  ready = by_urgency(board.unbooked.filter(job => job.is_ready()))
+  diary = Diary(board, today)
+  var left = candidates(ready, board.fleet(), diary)
+  joins = join_bookings(edit left, board, today)
+  Arrangement { board, joins, diary, left }
+}
+
+pub fn Arrangement.next_group(self) -> Group? {
+  if @left.is_empty() { none } else { gather(@left, @diary, @board) }
+}
+
+// Reserves the group's crane for the day, so that all the groups can be booked.
+pub fn Arrangement.place(edit self, group: Group, day: Date) {
+  @diary.reserve(group.crane, day)
+  others = @left.map(candidate => candidate.job).filter(job => not group.has(job.id))
+  @left = candidates(others, @board.fleet(), @diary)
+}
+
+// Leaves out the jobs that no crane can lift.
+fn candidates(jobs: [Job], fleet: [Crane], diary: Diary) -> List<Candidate> {
+  jobs.filter_map(job => {
+    able = fleet.filter(crane => crane.can_lift(job))
+    soonest = try able.map(crane => diary.first_free(crane)).min()
+    Candidate { job, alone: try price_alone(job, able), soonest }
+  })
+}
+
+fn join_bookings(edit left: List<Candidate>, board: Board, today: Date) -> List<Join> {
+  first_day = board.settings.first_lift_day(today)
+  var joins = List<Join>()
+  for booking in board.bookings.sorted_by(it => it.day) {
+    if booking.day < first_day or booking.is_finished() or booking.invoice is not none { continue }
+    join = fill(booking, left, board)
+    left.retain(candidate => not join.after.group.has(candidate.job.id))
+    if not join.joiners.is_empty() { joins.push(join) }
+  }
+
+  joins
+}
+
+fn fill(before: Booking, left: [Candidate], board: Board) -> Join {
+  var group = before.group, joiners = List<Candidate>()
+  for candidate in left {
+    if not candidate.accepts(before.day) or not is_near_all(candidate.job, group.jobs, board) {
+      continue
+    }
+
+    larger = Group.of(group.crane, (copy group.jobs) + [candidate.job], board.fleet()) else continue
+    if larger.cost() - group.cost() > candidate.alone { continue }
+    group = larger
+    joiners.push(candidate)
+  }
+
+  Join { joiners, before, after: before.with_group(group) }
+}
+
+// Begins with the most urgent job, and adds each neighbour that costs no more to bring along than
+// to lift alone.
+fn gather(left: [Candidate], diary: Diary, board: Board) -> Group {
+  fleet = board.fleet()
+  var members: List<Candidate> = [left[0]]
+  var group =
+    cheapest_group(members, fleet, diary) else panic("a candidate has a crane on its soonest day")
+  for candidate in left[1..] {
+    if not is_near_all(candidate.job, group.jobs, board) { continue }
+    larger = cheapest_group((copy members) + [candidate], fleet, diary) else continue
+    if larger.cost() - group.cost() > candidate.alone { continue }
+    group = larger
+    members.push(candidate)
+  }
+
+  group
+}
+
+// The cheapest crane that covers them all, among those that are free soon enough for each.
+fn cheapest_group(members: [Candidate], fleet: [Crane], diary: Diary) -> Group? {
+  jobs = members.map(member => member.job)
+  in_time = fleet.filter(crane => members.all(member => member.accepts(diary.first_free(crane))))
+  groups = in_time.filter_map(crane => Group.of(crane, jobs, fleet))
+  groups.min_by(group => (group.cost(), diary.first_free(group.crane)))
+}
+
+pub fn is_near_all(job: Job, others: [Job], board: Board) -> Bool {
+  others.all(other => job.town.is_within(board.settings.nearby, other.town))
+}
