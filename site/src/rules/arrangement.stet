@@ -6,11 +6,21 @@ import ./cranes { Crane, price_alone }
 import ./diary { Diary }
 import ./groups { Group }
 import ./jobs { Job, by_urgency }
-import ./orders { Order }
+import ./orders { Order, is_open }
 import ./units { Euros, Price }
 
 // A ready job, with what a crane of its own would cost and the first day that one could come.
 pub data Candidate { job: Job, alone: Price, soonest: Date }
+
+// Some crane that can lift the job is free on its soonest day, and none is free before.
+spec fn Candidate.is_dated_by(self, fleet: [Crane], diary: Diary) -> Bool {
+  (any crane in fleet { crane.can_lift(@job) and diary.offers(crane.id, @soonest) })
+    and every crane in fleet {
+      every day: Date {
+        if crane.can_lift(@job) and diary.offers(crane.id, day) { @soonest <= day }
+      }
+    }
+}
 
 fn Candidate.accepts(self, day: Date) -> Bool {
   day <= @soonest or (@job.has_hot_water and day <= @job.promised)
@@ -44,22 +54,45 @@ pub type Arrangement {
   pub readonly joins: List<Join>,
   pub readonly diary: Diary,
   left: List<Candidate>,
+  pub readonly today: Date,
+  // The groups that have been given a day.
+  pub readonly placed: ProofOnly<List<Order>>,
 }
+  claim every crane_id: Int {
+    every day: Date {
+      @diary.offers(crane_id, day) == is_open(@board, @today, @placed, crane_id, day)
+    }
+  }
+  claim every candidate in @left { candidate.is_dated_by(@board.fleet(), @diary) }
+  claim every join in @joins {
+    @board.settings.first_lift_day(@today) <= join.before.day
+      and join.order().is_timely(@board, @today, [])
+  }
 
 pub fn Arrangement.new(board: Board, today: Date) -> Arrangement {
+  claim identical(result.board, board) and result.today == today and result.placed.size == 0
+
   ready = by_urgency(board.unbooked.filter(job => job.is_ready()))
   diary = Diary(board, today)
   var left = candidates(ready, board.fleet(), diary)
   joins = join_bookings(edit left, board, today)
-  Arrangement { board, joins, diary, left }
+  Arrangement { board, joins, diary, left, today, placed: proof_only([]) }
 }
 
 pub fn Arrangement.next_group(self) -> Group? {
+  claim if result is some(group) {
+    Order.for_group(group, @diary.first_free(group.crane)).is_timely(@board, @today, @placed)
+  }
+
   if @left.is_empty() { none } else { gather(@left, @diary, @board) }
 }
 
 // Reserves the group's crane for the day, so that all the groups can be booked.
 pub fn Arrangement.place(edit self, group: Group, day: Date) {
+  claim identical(@board, old @board) and @today == old @today and @joins == old @joins
+  claim @placed == old @placed + [Order.for_group(group, day)]
+
+  @placed = proof_only(@placed + [Order.for_group(group, day)])
   @diary.reserve(group.crane, day)
   others = @left.map(candidate => candidate.job).filter(job => not group.has(job.id))
   @left = candidates(others, @board.fleet(), @diary)
@@ -67,6 +100,8 @@ pub fn Arrangement.place(edit self, group: Group, day: Date) {
 
 // Leaves out the jobs that no crane can lift.
 fn candidates(jobs: [Job], fleet: [Crane], diary: Diary) -> List<Candidate> {
+  claim every candidate in result { candidate.is_dated_by(fleet, diary) }
+
   jobs.filter_map(job => {
     able = fleet.filter(crane => crane.can_lift(job))
     soonest = try able.map(crane => diary.first_free(crane)).min()
@@ -75,6 +110,12 @@ fn candidates(jobs: [Job], fleet: [Crane], diary: Diary) -> List<Candidate> {
 }
 
 fn join_bookings(edit left: List<Candidate>, board: Board, today: Date) -> List<Join> {
+  claim every candidate in left { (old left).has(candidate) }
+  claim every join in result {
+    board.settings.first_lift_day(today) <= join.before.day
+      and every joiner in join.joiners { (old left).has(joiner) }
+  }
+
   first_day = board.settings.first_lift_day(today)
   var joins = List<Join>()
   for booking in board.bookings.sorted_by(it => it.day) {
@@ -88,6 +129,8 @@ fn join_bookings(edit left: List<Candidate>, board: Board, today: Date) -> List<
 }
 
 fn fill(before: Booking, left: [Candidate], board: Board) -> Join {
+  claim result.before == before and every joiner in result.joiners { left.has(joiner) }
+
   var group = before.group, joiners = List<Candidate>()
   for candidate in left {
     if not candidate.accepts(before.day) or not is_near_all(candidate.job, group.jobs, board) {
@@ -106,11 +149,22 @@ fn fill(before: Booking, left: [Candidate], board: Board) -> Join {
 // Begins with the most urgent job, and adds each neighbour that costs no more to bring along than
 // to lift alone.
 fn gather(left: [Candidate], diary: Diary, board: Board) -> Group {
+  claim every job in result.jobs {
+    any candidate in left {
+      candidate.job == job and candidate.accepts(diary.first_free(result.crane))
+    }
+  }
+
   fleet = board.fleet()
   var members: List<Candidate> = [left[0]]
   var group =
     cheapest_group(members, fleet, diary) else panic("a candidate has a crane on its soonest day")
   for candidate in left[1..] {
+    invariant group.jobs == members.map(member => member.job)
+    invariant every member in members {
+      left.has(member) and member.accepts(diary.first_free(group.crane))
+    }
+
     if not is_near_all(candidate.job, group.jobs, board) { continue }
     larger = cheapest_group((copy members) + [candidate], fleet, diary) else continue
     if larger.cost() - group.cost() > candidate.alone { continue }
@@ -123,6 +177,12 @@ fn gather(left: [Candidate], diary: Diary, board: Board) -> Group {
 
 // The cheapest crane that covers them all, among those that are free soon enough for each.
 fn cheapest_group(members: [Candidate], fleet: [Crane], diary: Diary) -> Group? {
+  claim if result is some(group) {
+    fleet.has(group.crane)
+      and group.jobs == members.map(member => member.job)
+      and every member in members { member.accepts(diary.first_free(group.crane)) }
+  }
+
   jobs = members.map(member => member.job)
   in_time = fleet.filter(crane => members.all(member => member.accepts(diary.first_free(crane))))
   groups = in_time.filter_map(crane => Group.of(crane, jobs, fleet))

@@ -99,7 +99,18 @@ pub fn Board.is_free(self, crane_id: Int, day: Date) -> Bool {
   not @bookings.any(booking => booking.hires(crane_id, day))
 }
 
+// Whether the two have the same cards to book, cranes and settings, and bookings from `day` on.
+pub spec fn Board.is_same_from(self, day: Date, other: Board) -> Bool {
+  @unbooked == other.unbooked
+    and identical(@cranes, other.cranes)
+    and @settings == other.settings
+    and (every booking in @bookings { booking.day < day or other.bookings.has(booking) })
+    and every booking in other.bookings { booking.day < day or @bookings.has(booking) }
+}
+
 pub fn Board.without_bookings_before(self, day: Date) -> Board {
+  claim result.is_same_from(day, self)
+
   Board { ..self, bookings: @bookings.filter(booking => booking.day >= day) }
 }
 

@@ -2,6 +2,7 @@
 import time { Date }
 import ./board { Board }
 import ./cranes { Crane }
+import ./diary { is_for_hire }
 import ./groups { Group }
 import ./jobs { Job, have_own_ids, share_no_id }
 
@@ -39,5 +40,34 @@ pub fn book_all(edit board: Board, orders: [Order]) {
     }
 
     board.book(order.jobs.map(job => job.id), order.crane.id, order.day)
+  }
+}
+
+// Whether the crane is for hire that day, and none of the earlier orders has taken it.
+pub spec fn is_open(board: Board, today: Date, earlier: [Order], crane_id: Int, day: Date) -> Bool {
+  is_for_hire(board, today, crane_id, day)
+    and every order in earlier { order.crane.id != crane_id or order.day != day }
+}
+
+// Whether no crane that can lift the job is open before `day`.
+pub spec fn has_no_sooner_crane(
+  job: Job,
+  day: Date,
+  board: Board,
+  today: Date,
+  earlier: [Order],
+) -> Bool {
+  every crane in board.fleet() {
+    every other: Date {
+      if crane.can_lift(job) and is_open(board, today, earlier, crane.id, other) { day <= other }
+    }
+  }
+}
+
+// A job is lifted late, or a home kept without hot water, only until the first crane that's open.
+pub spec fn Order.is_timely(self, board: Board, today: Date, earlier: [Order]) -> Bool {
+  every job in @jobs {
+    (job.has_hot_water and @day <= job.promised)
+      or has_no_sooner_crane(job, @day, board, today, earlier)
   }
 }

@@ -5,6 +5,7 @@ import ./board { Board }
 import ./cranes { price_alone }
 import ./groups { Group }
 import ./jobs { Job }
+import ./orders { Order, is_open }
 import ./units { Euros }
 import ./waiting { Advice, Clash, Lead, advise }
 
@@ -16,8 +17,31 @@ pub type Proposal { pub readonly group: Group, pub readonly advice: Advice }
 
 pub fn Proposal.is_waiting(self) -> Bool { @advice.verdict is :wait(_) }
 
+pub fn Proposal.order(self) -> Order { Order.for_group(@group, @advice.day()) }
+
+// "Book now" is for the crane's first open day, and the day that's advised is open too.
+pub spec fn Proposal.has_right_days(self, board: Board, today: Date, earlier: [Order]) -> Bool {
+  is_open(board, today, earlier, @group.crane.id, @advice.soonest)
+    and (every day: Date {
+      if is_open(board, today, earlier, @group.crane.id, day) { @advice.soonest <= day }
+    })
+    and is_open(board, today, earlier, @group.crane.id, @advice.day())
+    and @order().is_timely(board, today, earlier)
+}
+
 // The most urgent proposal is first.
 pub data Plan { joins: List<Join>, proposals: List<Proposal>, unliftable: List<Job> }
+
+// A proposal has the days that those above it have left. A join is weighed against every free day.
+pub spec fn Plan.has_right_days(self, board: Board, today: Date) -> Bool {
+  (every i, proposal in @proposals {
+    proposal.has_right_days(board, today, @proposals.map(Proposal.order)[..i])
+  })
+    and every join in @joins {
+      board.settings.first_lift_day(today) <= join.before.day
+        and join.order().is_timely(board, today, [])
+    }
+}
 
 pub fn Plan.has_wait(self) -> Bool { @proposals.any(proposal => proposal.is_waiting()) }
 
@@ -34,9 +58,17 @@ pub fn plan_around(
   today: Date,
   find_clashes: fn(Proposal, [Proposal]) -> List<Clash>,
 ) -> Plan {
+  claim result.has_right_days(board, today)
+
   var proposals = List<Proposal>(), leads = leads_on(board, today)
   var arranged = Arrangement(board, today)
   while arranged.next_group() is some(group) {
+    invariant identical(arranged.board, board) and arranged.today == today
+    invariant arranged.placed == proposals.map(Proposal.order)
+    invariant every i, proposal in proposals {
+      proposal.has_right_days(board, today, arranged.placed[..i])
+    }
+
     soonest = arranged.diary.first_free(group.crane)
     later_days = arranged.diary.free_after(group.crane, soonest)
     neighbours = leads_for(group, leads, board)
@@ -50,6 +82,7 @@ pub fn plan_around(
 
     // A lead is waited for by one group only.
     if advice.verdict is :wait(outlook) { leads.retain(lead => not outlook.joiners.has(lead)) }
+    prove Proposal { group, advice }.has_right_days(board, today, arranged.placed)
     arranged.place(group, advice.day())
     proposals.push(Proposal { group, advice })
   }

@@ -2,25 +2,39 @@
 // gets which day depends on the planner's grouping and priorities, so each wait is rehearsed.
 import time { Date }
 import ./board { Board }
+import ./diary { is_for_hire }
 import ./groups { Group }
 import ./jobs { Job }
+import ./orders { Order }
 import ./planner { Plan, Proposal, plan_around }
 import ./rehearsal { Holds, Rehearsal }
 import ./waiting { Clash }
 
-// If the draft is unsafe to follow, one group gives up its wait, or failing that they all do.
+part proofs/promises
+
 pub fn make_plan(board: Board, today: Date) -> Plan {
+  claim result.has_right_days(board, today)
+
   now = Rehearsal(board, today)
+  plan = safe_plan(now)
+  proof past_bookings_are_harmless(plan, board, now)
+  plan
+}
+
+// If the draft is unsafe to follow, one group gives up its wait, or failing that they all do.
+fn safe_plan(now: Rehearsal) -> Plan {
+  claim result.has_right_days(now.board, now.day)
+
   plan = draft(now, :every_day, _ => none)
   loss = loss_in_following(now, plan) else return plan
 
   for waiting in plan.proposals.filter(it => it.is_waiting()) {
-    rival = loss.rival_of(waiting.group, board)
+    rival = loss.rival_of(waiting.group, now.board)
     hurried = draft(now, :every_day, group => if group == waiting.group { rival } else { none })
     if loss_in_following(now, hurried) is none { return hurried }
   }
 
-  draft(now, :every_day, group => loss.rival_of(group, board))
+  draft(now, :every_day, group => loss.rival_of(group, now.board))
 }
 
 // A plan that's shown has every day checked. One that's only followed needs just its advised days.
@@ -28,6 +42,8 @@ type Checking = every_day | advised_days
 
 // A plan without the days that clash. If `gives_way_to` names a job for a group, every day does.
 fn draft(now: Rehearsal, checking: Checking, gives_way_to: fn(Group) -> Job?) -> Plan {
+  claim result.has_right_days(now.board, now.day)
+
   late_anyway = late_ids(now.play_out(Holds()))
   wished = holds_of(plan_around(now.board, now.day, (_, _) => []).proposals)
   plan_around(now.board, now.day, (wish, earlier) => match gives_way_to(wish.group) {

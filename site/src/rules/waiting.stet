@@ -42,6 +42,8 @@ pub fn advise(
   clashes: [Clash] = [],
 ) -> Advice {
   claim result.soonest == soonest
+  claim every outlook in result.outlooks { later_days.has(outlook.day) }
+  claim if result.verdict is :wait(chosen) { result.outlooks.has(chosen) }
 
   // No day past a promise is even weighed, and a home without hot water is never kept waiting.
   claim every outlook in result.outlooks { group.jobs.all(job => outlook.day <= job.promised) }
