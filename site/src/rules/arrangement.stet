@@ -5,8 +5,8 @@ import ./bookings { Booking }
 import ./cranes { Crane, price_alone }
 import ./diary { Diary }
 import ./groups { Group }
-import ./jobs { Job, by_urgency }
-import ./orders { Order, is_open }
+import ./jobs { Job, by_urgency, have_own_ids }
+import ./orders { Order, all_fit, is_open }
 import ./units { Euros, Price }
 
 // A ready job, with what a crane of its own would cost and the first day that one could come.
@@ -26,6 +26,32 @@ fn Candidate.accepts(self, day: Date) -> Bool {
   day <= @soonest or (@job.has_hot_water and day <= @job.promised)
 }
 
+pub spec fn needs_a_day(job: Job, board: Board) -> Bool {
+  job.is_ready() and any crane in board.fleet() { crane.can_lift(job) }
+}
+
+spec fn are_distinct(candidates: [Candidate]) -> Bool {
+  every i, a in candidates {
+    every j, b in candidates { i == j or a.job.id != b.job.id }
+  }
+}
+
+spec fn are_ready_on(candidates: [Candidate], board: Board) -> Bool {
+  are_distinct(candidates) and every candidate in candidates {
+    board.unbooked.has(candidate.job) and candidate.job.is_ready()
+  }
+}
+
+spec fn has_job(candidates: [Candidate], job: Job) -> Bool {
+  any candidate in candidates { candidate.job == job }
+}
+
+spec fn has_none_of(candidates: [Candidate], jobs: [Job]) -> Bool {
+  every candidate in candidates {
+    every job in jobs { candidate.job.id != job.id }
+  }
+}
+
 // Jobs to add to a crane that's already coming. `after` is the booking once they've joined.
 pub type Join {
   pub readonly joiners: List<Candidate>,
@@ -38,6 +64,8 @@ pub type Join {
       @before.day <= joiner.job.promised and joiner.job.has_hot_water
     }
   }
+  claim @after.group.crane == @before.group.crane
+    and @after.group.jobs == @before.group.jobs + @joiners.map(joiner => joiner.job)
 
 pub fn Join.jobs(self) -> List<Job> { @joiners.map(joiner => joiner.job) }
 pub fn Join.extra_cost(self) -> Euros { @after.cost() - @before.cost() }
@@ -65,9 +93,35 @@ pub type Arrangement {
   }
   claim every candidate in @left { candidate.is_dated_by(@board.fleet(), @diary) }
   claim every join in @joins {
-    @board.settings.first_lift_day(@today) <= join.before.day
+    @board.settings.is_enough_notice(@today, join.before.day)
       and join.order().is_timely(@board, @today, [])
   }
+
+  // What has been arranged can all be booked.
+  claim all_fit(@placed, @board) and all_fit(@joins.map(Join.order), @board)
+  claim every order in @placed {
+    every join in @joins { order.is_apart_from(join.order()) }
+  }
+  claim every join in @joins { @board.bookings.has(join.before) }
+
+  // Each job that needs a day is either left or arranged, and never both.
+  claim are_ready_on(@left, @board)
+  claim every order in @placed { has_none_of(@left, order.jobs) }
+  claim every join in @joins { has_none_of(@left, join.jobs()) }
+  claim every job in @board.unbooked {
+    if needs_a_day(job, @board) { has_job(@left, job) or is_arranged(job, @placed, @joins) }
+  }
+
+pub spec fn is_arranged(job: Job, placed: [Order], joins: [Join]) -> Bool {
+  (any order in placed { order.jobs.has(job) }) or any join in joins { join.jobs().has(job) }
+}
+
+// Whether the group is made of jobs that are left, under one of the board's cranes.
+pub spec fn Arrangement.can_place(self, group: Group) -> Bool {
+  @board.fleet().has(group.crane)
+    and have_own_ids(group.jobs)
+    and every job in group.jobs { has_job(@left, job) }
+}
 
 pub fn Arrangement.new(board: Board, today: Date) -> Arrangement {
   claim identical(result.board, board) and result.today == today and result.placed.size == 0
@@ -80,6 +134,13 @@ pub fn Arrangement.new(board: Board, today: Date) -> Arrangement {
 }
 
 pub fn Arrangement.next_group(self) -> Group? {
+  claim if result is none {
+    every job in @board.unbooked {
+      if needs_a_day(job, @board) { is_arranged(job, @placed, @joins) }
+    }
+  }
+
+  claim if result is some(group) { @can_place(group) }
   claim if result is some(group) {
     Order.for_group(group, @diary.first_free(group.crane)).is_timely(@board, @today, @placed)
   }
@@ -89,6 +150,7 @@ pub fn Arrangement.next_group(self) -> Group? {
 
 // Reserves the group's crane for the day, so that all the groups can be booked.
 pub fn Arrangement.place(edit self, group: Group, day: Date) {
+  proved require @can_place(group) and @diary.offers(group.crane.id, day)
   claim identical(@board, old @board) and @today == old @today and @joins == old @joins
   claim @placed == old @placed + [Order.for_group(group, day)]
 
@@ -100,6 +162,12 @@ pub fn Arrangement.place(edit self, group: Group, day: Date) {
 
 // Leaves out the jobs that no crane can lift.
 fn candidates(jobs: [Job], fleet: [Crane], diary: Diary) -> List<Candidate> {
+  claim if have_own_ids(jobs) { are_distinct(result) }
+  claim every candidate in result { jobs.has(candidate.job) }
+  claim every job in jobs {
+    if fleet.any(crane => crane.can_lift(job)) { has_job(result, job) }
+  }
+
   claim every candidate in result { candidate.is_dated_by(fleet, diary) }
 
   jobs.filter_map(job => {
@@ -110,17 +178,51 @@ fn candidates(jobs: [Job], fleet: [Crane], diary: Diary) -> List<Candidate> {
 }
 
 fn join_bookings(edit left: List<Candidate>, board: Board, today: Date) -> List<Join> {
+  proved require are_ready_on(left, board)
+  claim are_distinct(left) and all_fit(result.map(Join.order), board)
+  claim every join in result {
+    board.bookings.has(join.before) and has_none_of(left, join.jobs())
+  }
+
+  claim every candidate in old left {
+    left.has(candidate) or any join in result { join.jobs().has(candidate.job) }
+  }
+
   claim every candidate in left { (old left).has(candidate) }
   claim every join in result {
-    board.settings.first_lift_day(today) <= join.before.day
+    board.settings.is_enough_notice(today, join.before.day)
       and every joiner in join.joiners { (old left).has(joiner) }
   }
 
   first_day = board.settings.first_lift_day(today)
   var joins = List<Join>()
-  for booking in board.bookings.sorted_by(it => it.day) {
+  bookings = board.bookings.sorted_by(it => it.day)
+  prove every i, a in bookings {
+    every j, b in bookings { i == j or not a.hires(b.group.crane.id, b.day) }
+  }
+
+  for at, booking in bookings {
+    invariant are_distinct(left) and every candidate in left { (old left).has(candidate) }
+    invariant all_fit(joins.map(Join.order), board)
+    invariant every join in joins {
+      bookings[..at].has(join.before) and has_none_of(left, join.jobs())
+    }
+
+    invariant every join in joins {
+      first_day <= join.before.day and every joiner in join.joiners { (old left).has(joiner) }
+    }
+
+    invariant every candidate in old left {
+      left.has(candidate) or any join in joins { join.jobs().has(candidate.job) }
+    }
+
     if booking.day < first_day or booking.is_finished() or booking.invoice is not none { continue }
     join = fill(booking, left, board)
+    prove has_none_of(left, booking.group.jobs)
+    prove every candidate in left {
+      join.after.group.has(candidate.job.id) == join.jobs().has(candidate.job)
+    }
+
     left.retain(candidate => not join.after.group.has(candidate.job.id))
     if not join.joiners.is_empty() { joins.push(join) }
   }
@@ -129,10 +231,17 @@ fn join_bookings(edit left: List<Candidate>, board: Board, today: Date) -> List<
 }
 
 fn fill(before: Booking, left: [Candidate], board: Board) -> Join {
+  proved require are_distinct(left)
+  claim have_own_ids(result.jobs())
   claim result.before == before and every joiner in result.joiners { left.has(joiner) }
 
   var group = before.group, joiners = List<Candidate>()
-  for candidate in left {
+  for at, candidate in left {
+    invariant group.crane == before.group.crane
+      and group.jobs == before.group.jobs + joiners.map(joiner => joiner.job)
+    invariant are_distinct(joiners)
+      and every joiner in joiners { left[..at].has(joiner) and joiner.accepts(before.day) }
+
     if not candidate.accepts(before.day) or not is_near_all(candidate.job, group.jobs, board) {
       continue
     }
@@ -149,6 +258,8 @@ fn fill(before: Booking, left: [Candidate], board: Board) -> Join {
 // Begins with the most urgent job, and adds each neighbour that costs no more to bring along than
 // to lift alone.
 fn gather(left: [Candidate], diary: Diary, board: Board) -> Group {
+  proved require are_distinct(left)
+  claim board.fleet().has(result.crane) and have_own_ids(result.jobs)
   claim every job in result.jobs {
     any candidate in left {
       candidate.job == job and candidate.accepts(diary.first_free(result.crane))
@@ -159,10 +270,11 @@ fn gather(left: [Candidate], diary: Diary, board: Board) -> Group {
   var members: List<Candidate> = [left[0]]
   var group =
     cheapest_group(members, fleet, diary) else panic("a candidate has a crane on its soonest day")
-  for candidate in left[1..] {
+  for at, candidate in left[1..] {
+    invariant fleet.has(group.crane) and are_distinct(members)
     invariant group.jobs == members.map(member => member.job)
     invariant every member in members {
-      left.has(member) and member.accepts(diary.first_free(group.crane))
+      left[..at + 1].has(member) and member.accepts(diary.first_free(group.crane))
     }
 
     if not is_near_all(candidate.job, group.jobs, board) { continue }

@@ -46,7 +46,9 @@ pub fn Diary.reserve(edit self, crane: Crane, day: Date) {
   @taken.add((crane.id, day))
 }
 
-pub fn Diary.is_free(self, crane: Crane, day: Date) -> Bool { not @taken.has((crane.id, day)) }
+pub fn Diary.is_free(self, crane: Crane, day: Date) -> Bool {
+  @settings.is_working_day(day) and not @taken.has((crane.id, day))
+}
 
 pub fn Diary.first_free(self, crane: Crane) -> Date {
   claim @offers(crane.id, result)
@@ -55,7 +57,7 @@ pub fn Diary.first_free(self, crane: Crane) -> Date {
   }
 
   var day = @first_day
-  while not @is_free(crane, day) { day = @settings.next_working_day(day) }
+  while @taken.has((crane.id, day)) { day = @settings.next_working_day(day) }
   day
 }
 
@@ -66,5 +68,5 @@ pub fn Diary.free_after(self, crane: Crane, start: Date) -> List<Date> {
   }
 
   days = days_after(start, 1).through(days_after(start, days_weighed))
-  days.filter(day => @settings.is_working_day(day) and @is_free(crane, day))
+  days.filter(day => @is_free(crane, day))
 }

@@ -6,6 +6,8 @@ import ./diary { is_for_hire }
 import ./groups { Group }
 import ./jobs { Job, have_own_ids, share_no_id }
 
+part proofs/orders
+
 pub data Order { jobs: List<Job>, crane: Crane, day: Date }
 
 pub fn Order.for_group(group: Group, day: Date) -> Order {
@@ -32,12 +34,11 @@ pub spec fn all_fit(orders: [Order], board: Board) -> Bool {
 }
 
 pub fn book_all(edit board: Board, orders: [Order]) {
-  claim if all_fit(orders, old board) { succeeds }
+  proved require all_fit(orders, board)
+  claim succeeds
 
   for at, order in orders {
-    invariant if all_fit(orders, old board) {
-      every i in at..orders.size { orders[i].fits(board) }
-    }
+    invariant every i in at..orders.size { orders[i].fits(board) }
 
     board.book(order.jobs.map(job => job.id), order.crane.id, order.day)
   }

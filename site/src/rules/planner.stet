@@ -1,11 +1,11 @@
 // Advises each group of ready jobs to book now or to wait.
 import time { Date }
-import ./arrangement { Arrangement, Join, is_near_all }
+import ./arrangement { Arrangement, Join, is_arranged, is_near_all, needs_a_day }
 import ./board { Board }
 import ./cranes { price_alone }
 import ./groups { Group }
 import ./jobs { Job }
-import ./orders { Order, is_open }
+import ./orders { Order, all_fit, fit_together, is_open }
 import ./units { Euros }
 import ./waiting { Advice, Clash, Lead, advise }
 
@@ -32,13 +32,29 @@ pub spec fn Proposal.has_right_days(self, board: Board, today: Date, earlier: [O
 // The most urgent proposal is first.
 pub data Plan { joins: List<Join>, proposals: List<Proposal>, unliftable: List<Job> }
 
+// What the plan says to book, now or after a wait.
+pub spec fn Plan.orders(self) -> [Order] { @proposals.map(Proposal.order) + @joins.map(Join.order) }
+
+// The board will take any of its orders, in any order (`book_all`). No job is in two of them.
+pub spec fn Plan.can_be_booked(self, board: Board) -> Bool { all_fit(@orders(), board) }
+
+// A ready job is in one of the orders, unless no crane can lift it, and then the plan says so.
+pub spec fn Plan.leaves_nobody_out(self, board: Board) -> Bool {
+  every job in board.unbooked {
+    @unliftable.has(job) == board.fleet().all(crane => not crane.can_lift(job))
+      and (not job.is_ready()
+        or @unliftable.has(job)
+        or any order in @orders() { order.jobs.has(job) })
+  }
+}
+
 // A proposal has the days that those above it have left. A join is weighed against every free day.
 pub spec fn Plan.has_right_days(self, board: Board, today: Date) -> Bool {
   (every i, proposal in @proposals {
     proposal.has_right_days(board, today, @proposals.map(Proposal.order)[..i])
   })
     and every join in @joins {
-      board.settings.first_lift_day(today) <= join.before.day
+      board.settings.is_enough_notice(today, join.before.day)
         and join.order().is_timely(board, today, [])
     }
 }
@@ -58,6 +74,7 @@ pub fn plan_around(
   today: Date,
   find_clashes: fn(Proposal, [Proposal]) -> List<Clash>,
 ) -> Plan {
+  claim result.can_be_booked(board), result.leaves_nobody_out(board)
   claim result.has_right_days(board, today)
 
   var proposals = List<Proposal>(), leads = leads_on(board, today)
@@ -87,6 +104,7 @@ pub fn plan_around(
     proposals.push(Proposal { group, advice })
   }
 
+  proof fit_together(arranged.placed, arranged.joins.map(Join.order), board)
   Plan {
     joins: arranged.joins,
     proposals,

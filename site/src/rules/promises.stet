@@ -13,6 +13,7 @@ import ./waiting { Clash }
 part proofs/promises
 
 pub fn make_plan(board: Board, today: Date) -> Plan {
+  claim result.can_be_booked(board), result.leaves_nobody_out(board)
   claim result.has_right_days(board, today)
 
   now = Rehearsal(board, today)
@@ -23,6 +24,7 @@ pub fn make_plan(board: Board, today: Date) -> Plan {
 
 // If the draft is unsafe to follow, one group gives up its wait, or failing that they all do.
 fn safe_plan(now: Rehearsal) -> Plan {
+  claim result.can_be_booked(now.board), result.leaves_nobody_out(now.board)
   claim result.has_right_days(now.board, now.day)
 
   plan = draft(now, :every_day, _ => none)
@@ -42,6 +44,7 @@ type Checking = every_day | advised_days
 
 // A plan without the days that clash. If `gives_way_to` names a job for a group, every day does.
 fn draft(now: Rehearsal, checking: Checking, gives_way_to: fn(Group) -> Job?) -> Plan {
+  claim result.can_be_booked(now.board), result.leaves_nobody_out(now.board)
   claim result.has_right_days(now.board, now.day)
 
   late_anyway = late_ids(now.play_out(Holds()))
@@ -58,6 +61,8 @@ fn draft(now: Rehearsal, checking: Checking, gives_way_to: fn(Group) -> Job?) ->
 // comes, so they're the plans that the fitter will really see. From there on, no plan does worse
 // than booking at once. The point is usually one step away.
 fn loss_in_following(start: Rehearsal, plan: Plan) -> Loss? {
+  proved require plan.can_be_booked(start.board)
+
   if not plan.has_wait() { return none }
 
   late_anyway = AtOnce(start).late()

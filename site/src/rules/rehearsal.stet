@@ -5,8 +5,8 @@ import ./arrangement { Arrangement, Join }
 import ./board { Board }
 import ./diary { Diary }
 import ./groups { Group }
-import ./orders { Order, book_all }
-import ./planner { Plan, leads_on }
+import ./orders { Order, all_fit, book_all, fit_together }
+import ./planner { Plan, Proposal, leads_on }
 import ./settings { days_after }
 import ./waiting { Lead }
 
@@ -40,7 +40,9 @@ fn Rehearsal.advance(edit self, day: Date) {
 }
 
 fn Rehearsal.book(edit self, orders: [Order]) {
-  book_all(edit @board, orders) catch _ { panic("a plan can be booked as it's given") }
+  proved require all_fit(orders, @board)
+
+  book_all(edit @board, orders) catch _ { panic("orders that fit are proved never to be refused") }
 }
 
 // The lift day that each waiting job, by its id, is being held for.
@@ -57,15 +59,21 @@ fn day_held_for(group: Group, holds: Holds, diary: Diary) -> Date? {
 data Agenda { orders: List<Order>, next_call: Date? }
 
 fn Rehearsal.agenda(self, holds: Holds) -> Agenda {
+  claim all_fit(result.orders, @board)
+
   var orders = List<Order>(), held_days = List<Date>()
   var arranged = Arrangement(@board, @day)
   while arranged.next_group() is some(group) {
+    invariant identical(arranged.board, @board)
+    invariant all_fit(orders, @board) and every order in orders { arranged.placed.has(order) }
+
     held = day_held_for(group, holds, arranged.diary)
     day = held else arranged.diary.first_free(group.crane)
     if held is none { orders.push(Order.for_group(group, day)) } else { held_days.push(day) }
     arranged.place(group, day)
   }
 
+  proof fit_together(orders, arranged.joins.map(Join.order), @board)
   Agenda {
     orders: orders + arranged.joins.map(Join.order),
     next_call: held_days.min().map(day => @board.settings.last_day_to_book(day)),
@@ -98,8 +106,10 @@ pub fn Rehearsal.book_at_once(self) -> Board {
 // Where the fitter may be when he next reads the plan. He books its top card or all that are due,
 // and looks again. Or he books them all and calls it a day.
 pub fn Rehearsal.after_following(self, plan: Plan) -> List<Rehearsal> {
+  proved require plan.can_be_booked(@board)
+
   due = plan.proposals.filter(it => not it.is_waiting())
-  orders = due.map(it => Order.for_group(it.group, it.advice.soonest)) + plan.joins.map(Join.order)
+  orders = due.map(Proposal.order) + plan.joins.map(Join.order)
 
   var all_booked = copy self
   all_booked.book(orders)

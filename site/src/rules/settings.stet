@@ -43,9 +43,13 @@ pub spec fn Settings.notice_given(self, rung: Date, lift_day: Date) -> Int {
   range_list(rung.day_number() + 1, lift_day.day_number() + 1).count(day => @works_on(day))
 }
 
+pub spec fn Settings.is_enough_notice(self, rung: Date, lift_day: Date) -> Bool {
+  rung <= lift_day and @notice_given(rung, lift_day) >= @notice_days
+}
+
 // Whether a crane that's rung on one day can come on the other.
 pub spec fn Settings.can_come(self, rung: Date, lift_day: Date) -> Bool {
-  rung <= lift_day and @is_working_day(lift_day) and @notice_given(rung, lift_day) >= @notice_days
+  @is_working_day(lift_day) and @is_enough_notice(rung, lift_day)
 }
 
 // Whether `rung` is a working day that's in time to ring, and the last such day.
@@ -86,6 +90,7 @@ pub fn Settings.first_lift_day(self, today: Date) -> Date {
   claim @can_come(today, result)
   claim every other: Date {
     @can_come(today, other) == (other >= result and @is_working_day(other))
+      and (other < result or @is_enough_notice(today, other))
   } by {
     notice_adds_up(self, today, result, other)
     notice_adds_up(self, today, other, result)

@@ -4,9 +4,12 @@ part of promises
 proof fn past_bookings_are_harmless(plan: Plan, board: Board, now: Rehearsal) {
   require now.board.is_same_from(now.day, board)
   require plan.has_right_days(now.board, now.day)
+  require plan.can_be_booked(now.board), plan.leaves_nobody_out(now.board)
   claim plan.has_right_days(board, now.day)
+  claim plan.can_be_booked(board), plan.leaves_nobody_out(board)
 
   same_days_for_hire(board, now)
+  prove every order in plan.orders() { order.day >= now.day }
   prove every i, proposal in plan.proposals {
     proposal.has_right_days(board, now.day, plan.proposals.map(Proposal.order)[..i])
   } by {
