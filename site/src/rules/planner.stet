@@ -6,6 +6,7 @@ import ./cranes { price_alone }
 import ./groups { Group }
 import ./jobs { Job }
 import ./orders { Order, all_fit, fit_together, is_open }
+import ./settings { last_call_is_ahead }
 import ./units { Euros }
 import ./waiting { Advice, Clash, Lead, advise }
 
@@ -27,6 +28,24 @@ pub spec fn Proposal.has_right_days(self, board: Board, today: Date, earlier: [O
     })
     and is_open(board, today, earlier, @group.crane.id, @advice.day())
     and @order().is_timely(board, today, earlier)
+}
+
+// The day in "Wait until" is still to come, and is the last on which the crane can be rung for the
+// lift. Whoever is waited for is a surveyed card that could really share that lift.
+spec fn Proposal.waits_safely(self, board: Board, today: Date) -> Bool {
+  :wait(outlook) = @advice.verdict else return true
+  today < outlook.ring_by
+    and board.settings.is_last_call(outlook.ring_by, outlook.day)
+    and outlook.suits_joiners(@group)
+    and every lead in outlook.joiners {
+      is_expected(lead, board, today) and @group.crane.can_lift(lead.job)
+    }
+}
+
+spec fn is_expected(lead: Lead, board: Board, today: Date) -> Bool {
+  board.unbooked.has(lead.job)
+    and lead.job.readiness == :surveyed(lead.expected)
+    and lead.expected >= today
 }
 
 // The most urgent proposal is first.
@@ -59,6 +78,10 @@ pub spec fn Plan.has_right_days(self, board: Board, today: Date) -> Bool {
     }
 }
 
+pub spec fn Plan.waits_safely(self, board: Board, today: Date) -> Bool {
+  every proposal in @proposals { proposal.waits_safely(board, today) }
+}
+
 pub fn Plan.has_wait(self) -> Bool { @proposals.any(proposal => proposal.is_waiting()) }
 
 // What booking it all now would save, beside a crane for each job.
@@ -75,13 +98,15 @@ pub fn plan_around(
   find_clashes: fn(Proposal, [Proposal]) -> List<Clash>,
 ) -> Plan {
   claim result.can_be_booked(board), result.leaves_nobody_out(board)
-  claim result.has_right_days(board, today)
+  claim result.has_right_days(board, today), result.waits_safely(board, today)
 
   var proposals = List<Proposal>(), leads = leads_on(board, today)
   var arranged = Arrangement(board, today)
   while arranged.next_group() is some(group) {
     invariant identical(arranged.board, board) and arranged.today == today
     invariant arranged.placed == proposals.map(Proposal.order)
+    invariant every lead in leads { is_expected(lead, board, today) }
+    invariant every proposal in proposals { proposal.waits_safely(board, today) }
     invariant every i, proposal in proposals {
       proposal.has_right_days(board, today, arranged.placed[..i])
     }
@@ -96,6 +121,13 @@ pub fn plan_around(
 
     clashes = find_clashes(wish, proposals)
     advice = advise(group, neighbours, soonest, later_days, board.settings, clashes: clashes)
+
+    proof if advice.verdict is :wait(outlook) {
+      last_call_is_ahead(board.settings, today, soonest, outlook.ring_by, outlook.day)
+      prove every lead in outlook.joiners { neighbours.has(lead) }
+    }
+
+    prove Proposal { group, advice }.waits_safely(board, today)
 
     // A lead is waited for by one group only.
     if advice.verdict is :wait(outlook) { leads.retain(lead => not outlook.joiners.has(lead)) }
@@ -114,6 +146,8 @@ pub fn plan_around(
 
 // A job that should have been ready by now isn't counted on until it's given a new date.
 pub fn leads_on(board: Board, today: Date) -> List<Lead> {
+  claim every lead in result { is_expected(lead, board, today) }
+
   leads = board.unbooked.filter_map(job => {
     :surveyed(some(expected)) = job.readiness else return none
     Lead { job, expected, alone: try price_alone(job, board.fleet()) }
@@ -123,6 +157,8 @@ pub fn leads_on(board: Board, today: Date) -> List<Lead> {
 }
 
 fn leads_for(group: Group, leads: [Lead], board: Board) -> List<Lead> {
+  claim every lead in result { leads.has(lead) and group.crane.can_lift(lead.job) }
+
   var found = List<Lead>(), party = copy group.jobs
   for lead in leads {
     if not group.crane.can_lift(lead.job) or not is_near_all(lead.job, party, board) { continue }

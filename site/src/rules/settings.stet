@@ -54,9 +54,12 @@ pub spec fn Settings.can_come(self, rung: Date, lift_day: Date) -> Bool {
 
 // Whether `rung` is a working day that's in time to ring, and the last such day.
 pub spec fn Settings.is_last_call(self, rung: Date, lift_day: Date) -> Bool {
-  @is_working_day(rung) and @can_come(rung, lift_day) and every later: Date {
-    if later > rung and @is_working_day(later) { not @can_come(later, lift_day) }
-  }
+  @is_working_day(rung)
+    and @can_come(rung, lift_day)
+    and @notice_given(rung, lift_day) == @notice_days
+    and every later: Date {
+      if later > rung and @is_working_day(later) { not @can_come(later, lift_day) }
+    }
 }
 
 // The nearest working day after this one, or before it if `step` is -1.

@@ -8,10 +8,24 @@ import ./units { Euros, Price }
 // A surveyed job that could join a group once it's ready.
 pub data Lead { job: Job, expected: Date, alone: Price }
 
-// What a group's homes stand to save and to lose, if their lift is put off until `day`.
-pub data Outlook { day: Date, joiners: List<Lead>, saving: Euros, waiting_cost: Euros }
+// What a group's homes stand to save and to lose, if their lift is put off until `day`. The crane
+// would have to be booked on `ring_by`, so that's the day that the fitter is told to wait until.
+pub data Outlook {
+  day: Date,
+  ring_by: Date,
+  joiners: List<Lead>,
+  saving: Euros,
+  waiting_cost: Euros,
+}
 
 pub fn Outlook.gain(self) -> Euros { @saving - @waiting_cost }
+
+// Each surveyed job that's counted on is due by the day to ring, keeps its promise, and has a
+// place.
+pub spec fn Outlook.suits_joiners(self, group: Group) -> Bool {
+  group.jobs.size + @joiners.size <= group.crane.lifts_per_day
+    and every lead in @joiners { lead.expected <= @ring_by and @day <= lead.job.promised }
+}
 
 pub type Reason = no_hot_water | promise_due | fee_used_up | not_worth_it
 pub type Verdict = book_now(Reason) | wait(Outlook)
@@ -43,12 +57,23 @@ pub fn advise(
 ) -> Advice {
   claim result.soonest == soonest
   claim every outlook in result.outlooks { later_days.has(outlook.day) }
-  claim if result.verdict is :wait(chosen) { result.outlooks.has(chosen) }
+  claim if result.verdict is :wait(chosen) {
+    result.outlooks.has(chosen) and every lead in chosen.joiners { leads.has(lead) }
+  }
+
+  claim every outlook in result.outlooks {
+    if settings.is_working_day(outlook.day) { settings.is_last_call(outlook.ring_by, outlook.day) }
+  }
 
   // No day past a promise is even weighed, and a home without hot water is never kept waiting.
   claim every outlook in result.outlooks { group.jobs.all(job => outlook.day <= job.promised) }
   claim if result.verdict is :wait(chosen) {
     group.jobs.all(job => chosen.day <= job.promised and job.has_hot_water)
+  }
+
+  // Nor is a surveyed job waited for past its own promise.
+  claim every outlook in result.outlooks {
+    outlook.suits_joiners(group) and every lead in outlook.joiners { leads.has(lead) }
   }
 
   // Nor is a day that clashes ever shown or advised.
@@ -93,11 +118,15 @@ fn outlook_for(
   settings: Settings,
 ) -> Outlook {
   claim result.day == day
+  claim if settings.is_working_day(day) { settings.is_last_call(result.ring_by, day) }
+  claim result.suits_joiners(group) and every lead in result.joiners { leads.has(lead) }
 
-  joiners = joiners_by(day, group, leads, settings)
+  ring_by = settings.last_day_to_book(day)
+  joiners = joiners_by(day, ring_by, group, leads)
   days = time.days_between(soonest, day)
   Outlook {
     day,
+    ring_by,
     joiners,
     saving: likely_saving(group, joiners, days, settings),
     waiting_cost: settings.daily_waiting_cost
@@ -107,12 +136,11 @@ fn outlook_for(
 
 // The leads that will be ready in time to book for `day`, and whose own promises allow it. Once the
 // minimum fee is used up, more of them would save nothing.
-fn joiners_by(day: Date, group: Group, leads: [Lead], settings: Settings) -> List<Lead> {
-  book_by = settings.last_day_to_book(day)
+fn joiners_by(day: Date, ring_by: Date, group: Group, leads: [Lead]) -> List<Lead> {
   var joiners = List<Lead>()
   for lead in leads {
     if not group.crane.has_fee_to_spare(group.jobs.size + joiners.size) { break }
-    if lead.expected <= book_by and day <= lead.job.promised { joiners.push(lead) }
+    if lead.expected <= ring_by and day <= lead.job.promised { joiners.push(lead) }
   }
 
   joiners

@@ -45,7 +45,13 @@ test "the day to stop waiting stays put as it draws near" {
 test "a surveyed neighbour is waited for, with notice for the crane" {
   pair = small_group([ready_job(1), ready_job(2)])
   :wait(outlook) = advice_on(pair, [lead(4)]).verdict else panic("it should wait")
-  expect outlook == Outlook { day: march(5), joiners: [lead(4)], saving: 60, waiting_cost: 12 }
+  expect outlook == Outlook {
+    day: march(5),
+    ring_by: march(4),
+    joiners: [lead(4)],
+    saving: 60,
+    waiting_cost: 12,
+  }
 }
 
 test "a neighbour isn't counted on for a day past its own promise" {

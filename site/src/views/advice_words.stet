@@ -2,13 +2,12 @@
 import ../rules/cranes { Crane }
 import ../rules/groups { Group }
 import ../rules/planner { Proposal }
-import ../rules/settings { Settings }
 import ../rules/waiting { Clash, Outlook }
 import ./words { euros, short_day }
 
-pub fn headline(proposal: Proposal, settings: Settings) -> Text {
+pub fn headline(proposal: Proposal) -> Text {
   match proposal.advice.verdict {
-    :wait(outlook) => "Wait until {short_day(settings.last_day_to_book(outlook.day))}"
+    :wait(outlook) => "Wait until {short_day(outlook.ring_by)}"
     :book_now(_) => "Book now"
   }
 }

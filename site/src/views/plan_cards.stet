@@ -22,7 +22,7 @@ pub view ProposalCard(number: Int, proposal: Proposal) {
       number={number}
       jobs={group.jobs}
       crane={group.crane}
-      verdict={advice_words.headline(proposal, state.current.settings)}
+      verdict={advice_words.headline(proposal)}
     />
     <p class="why">{advice_words.explanation(proposal)}</p>
     <div class="options">

@@ -2,6 +2,7 @@ import json
 import test_tabs { BrowserTab, css, open_tab, wait }
 import ../rules/fixtures { home, lorry_board }
 import ../rules/jobs { Job }
+import ../rules/settings { Settings }
 
 with test_tabs
 
@@ -81,12 +82,20 @@ test "once every group is booked there's nothing to book" {
   expect tab.is_visible("Nothing to book")
 }
 
-fn plan_for(homes: [Job]) -> BrowserTab {
+fn plan_for(homes: [Job], settings: Settings = Settings {}) -> BrowserTab {
+  var board = lorry_board(homes)
+  board.settings = settings
   tab = open_tab("/")
-  saved = `{"is_sample":false,"board":` + json.encode(lorry_board(homes)) + `}`
+  saved = `{"is_sample":false,"board":` + json.encode(board) + `}`
   tab.store(:local, "crane-board", saved)
   tab.reload()
   tab
+}
+
+test "the day to wait until leaves the notice in working days, across a weekend" {
+  tab = plan_for([home(:paphos, 9)], settings: Settings { notice_days: 2, works_saturdays: false })
+  expect tab.texts(css(".verdict, .option span"))
+    == ["Wait until Fri 5 Mar", "Book now, lift on Wed 3 Mar", "Wait, lift on Tue 9 Mar"]
 }
 
 test "a wait that's cut short says who needs the crane, and ends in time for both" {

@@ -5,6 +5,21 @@ spec fn Settings.is_off_between(self, from: Date, to: Date) -> Bool {
   every day in from.day_number() + 1..to.day_number() { not @works_on(day) }
 }
 
+// If a crane could come sooner, the last day to ring for a later lift is still to come.
+pub proof fn last_call_is_ahead(
+  settings: Settings,
+  today: Date,
+  sooner: Date,
+  rung: Date,
+  lift_day: Date,
+) {
+  require settings.can_come(today, sooner), sooner < lift_day, settings.is_last_call(rung, lift_day)
+  claim today < rung
+
+  notice_adds_up(settings, today, sooner, lift_day)
+  notice_adds_up(settings, rung, today, lift_day)
+}
+
 proof fn one_day_of_notice(settings: Settings, from: Date, to: Date) {
   require from < to and settings.is_off_between(from, to)
   claim if settings.is_working_day(to) { settings.notice_given(from, to) == 1 }
