@@ -59,6 +59,15 @@ pub type Board {
     }
   }
 
+  // A confirmation stands only for the jobs, the crane and the day that the operator confirmed.
+  claim every method except [set_confirmed] {
+    every booking in @bookings {
+      if booking.is_confirmed {
+        any before in old @bookings { before.is_confirmed and booking.has_same_list(before) }
+      }
+    }
+  }
+
 pub Board is Json
 
 // `gone` means that the job, crane or booking isn't where it was, as after a change in another tab.
@@ -143,7 +152,7 @@ fn regrouped(booking: Booking, jobs: [Job], cranes: Map<Int, Crane>) -> Booking 
 fn with_edited_job(booking: Booking, job: Job, cranes: Map<Int, Crane>) -> Booking {
   if booking.is_finished() {
     group = booking.group.corrected(job) else fail Refusal.cannot_lift(booking.group.crane, job)
-    return Booking { ..booking, group }
+    return booking.with_group(group)
   }
 
   jobs = booking.group.jobs.map(other => if other.id == job.id { job } else { other })

@@ -188,3 +188,11 @@ test "nor if it would give out the id of a job, a booking or a crane again" {
   expect json.try_decode<Board>(saved) is none
   expect json.try_decode<Board>(saved.replace(`"last_id":202`, `"last_id":203`)) is not none
 }
+
+test "a card that's corrected after its lift isn't confirmed when the lift is reopened" {
+  var board = booked_board()
+  for id in [1, 2] { board.install(id, march(3)) }
+  board.save_job(ready_job(1, weight: 400))
+  board.uninstall(1)
+  expect not board.bookings[0].is_confirmed
+}

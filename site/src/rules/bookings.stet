@@ -35,6 +35,10 @@ pub fn Booking.hires(self, crane_id: Int, day: Date) -> Bool {
   @group.crane.id == crane_id and @day == day
 }
 
+pub spec fn Booking.has_same_list(self, other: Booking) -> Bool {
+  @day == other.day and @group.crane == other.group.crane and @group.jobs == other.group.jobs
+}
+
 // The operator confirmed one list, so any other list has to be confirmed again.
 pub fn Booking.with_group(self, group: Group) -> Booking {
   claim if result.is_confirmed { group.jobs == @group.jobs and group.crane == @group.crane }
