@@ -140,7 +140,7 @@ pub fn Arrangement.next_group(self) -> Group? {
     }
   }
 
-  claim if result is some(group) { @can_place(group) }
+  claim if result is some(group) { @can_place(group) and are_nearby(group.jobs, @board) }
   claim if result is some(group) {
     Order.for_group(group, @diary.first_free(group.crane)).is_timely(@board, @today, @placed)
   }
@@ -259,7 +259,9 @@ fn fill(before: Booking, left: [Candidate], board: Board) -> Join {
 // to lift alone.
 fn gather(left: [Candidate], diary: Diary, board: Board) -> Group {
   proved require are_distinct(left)
-  claim board.fleet().has(result.crane) and have_own_ids(result.jobs)
+  claim board.fleet().has(result.crane)
+    and have_own_ids(result.jobs)
+    and are_nearby(result.jobs, board)
   claim every job in result.jobs {
     any candidate in left {
       candidate.job == job and candidate.accepts(diary.first_free(result.crane))
@@ -271,7 +273,7 @@ fn gather(left: [Candidate], diary: Diary, board: Board) -> Group {
   var group =
     cheapest_group(members, fleet, diary) else panic("a candidate has a crane on its soonest day")
   for at, candidate in left[1..] {
-    invariant fleet.has(group.crane) and are_distinct(members)
+    invariant fleet.has(group.crane) and are_distinct(members) and are_nearby(group.jobs, board)
     invariant group.jobs == members.map(member => member.job)
     invariant every member in members {
       left[..at + 1].has(member) and member.accepts(diary.first_free(group.crane))
@@ -299,6 +301,13 @@ fn cheapest_group(members: [Candidate], fleet: [Crane], diary: Diary) -> Group? 
   in_time = fleet.filter(crane => members.all(member => member.accepts(diary.first_free(crane))))
   groups = in_time.filter_map(crane => Group.of(crane, jobs, fleet))
   groups.min_by(group => (group.cost(), diary.first_free(group.crane)))
+}
+
+// Every two of the jobs are within the distance in the settings.
+pub spec fn are_nearby(jobs: [Job], board: Board) -> Bool {
+  every a in jobs {
+    every b in jobs { a.town.is_within(board.settings.nearby, b.town) }
+  }
 }
 
 pub fn is_near_all(job: Job, others: [Job], board: Board) -> Bool {

@@ -321,6 +321,9 @@ pub fn Board.set_invoice(edit self, booking_id: Int, invoice: Price?) {
 }
 
 pub fn Board.install(edit self, job_id: Int, today: Date) {
+  // A booking whose day is still to come is left alone.
+  claim every booking in @bookings { booking.day <= today or (old @bookings).has(booking) }
+
   at = @position_holding(job_id) else fail Refusal.gone
   edit booking = @bookings[at]
   if booking.day > today { fail Refusal.not_due(booking.day) }

@@ -21,7 +21,12 @@ pub data Crane is Json {
 pub fn Crane.can_lift(self, job: Job) -> Bool { @lifting.allows(job.weight, job.reach) }
 
 // Each lift is charged for, but a day never costs less than the minimum fee.
-pub fn Crane.cost(self, lifts: Int) -> Euros { max(@minimum_fee, @lift_price * lifts) }
+pub fn Crane.cost(self, lifts: Int) -> Euros {
+  claim result >= @minimum_fee and result.units >= @lift_price.units * lifts
+  claim result == @minimum_fee or result.units == @lift_price.units * lifts
+
+  max(@minimum_fee, @lift_price * lifts)
+}
 
 // Whether there's room for another lift, and the minimum fee would pay for some of it.
 pub fn Crane.has_fee_to_spare(self, lifts: Int) -> Bool {
@@ -33,6 +38,10 @@ pub fn Crane.price_for_one(self) -> Price { max(@minimum_fee, @lift_price) }
 // What the job would cost with the cheapest crane to itself, or none if no crane can lift it.
 pub fn price_alone(job: Job, cranes: [Crane]) -> Price? {
   claim (result is none) == cranes.all(crane => not crane.can_lift(job))
+  claim if result is some(price) {
+    (any crane in cranes { crane.can_lift(job) and crane.cost(1) == price })
+      and every crane in cranes { not crane.can_lift(job) or price <= crane.cost(1) }
+  }
 
   able = cranes.filter(crane => crane.can_lift(job))
   cheapest = try able.min_by(crane => crane.price_for_one())

@@ -23,6 +23,9 @@ pub fn Group.of(crane: Crane, jobs: [Job], fleet: [Crane]) -> Group? {
   claim (result is not none)
     == (1 <= jobs.size <= crane.lifts_per_day and jobs.all(job => crane.can_lift(job)))
   claim if result is some(group) { group.crane == crane and group.jobs == jobs }
+  claim if result is some(group) and fleet.has(crane) {
+    every i, job in jobs { price_alone(job, fleet) == group.prices_alone[i] }
+  }
 
   if jobs.is_empty() or jobs.size > crane.lifts_per_day { return none }
   if not jobs.all(job => crane.can_lift(job)) { return none }
@@ -58,6 +61,10 @@ pub data Share { job: Job, alone: Price, amount: Euros }
 pub fn Group.split(self, cost: Euros) -> List<Share> {
   claim result.sum(share => share.amount.units) == cost.units
   claim result.map(share => share.job) == @jobs
+  claim result.map(share => share.alone) == @prices_alone
+  claim if cost >= 0 {
+    every share in result { share.amount >= 0 }
+  }
 
   // Where sharing is no dearer in all, nobody pays more than they would alone, or is paid to come.
   claim if 0 <= cost.units <= @prices_alone.sum(price => price.units) {

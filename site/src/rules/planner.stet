@@ -1,6 +1,6 @@
 // Advises each group of ready jobs to book now or to wait.
 import time { Date }
-import ./arrangement { Arrangement, Join, is_arranged, is_near_all, needs_a_day }
+import ./arrangement { Arrangement, Join, are_nearby, is_arranged, is_near_all, needs_a_day }
 import ./board { Board }
 import ./cranes { price_alone }
 import ./groups { Group }
@@ -51,6 +51,15 @@ spec fn is_expected(lead: Lead, board: Board, today: Date) -> Bool {
 // The most urgent proposal is first.
 pub data Plan { joins: List<Join>, proposals: List<Proposal>, unliftable: List<Job> }
 
+// All that's proved of a plan.
+pub spec fn Plan.is_sound(self, board: Board, today: Date) -> Bool {
+  @can_be_booked(board)
+    and @leaves_nobody_out(board)
+    and @groups_neighbours(board)
+    and @has_right_days(board, today)
+    and @waits_safely(board, today)
+}
+
 // What the plan says to book, now or after a wait.
 pub spec fn Plan.orders(self) -> [Order] { @proposals.map(Proposal.order) + @joins.map(Join.order) }
 
@@ -58,7 +67,7 @@ pub spec fn Plan.orders(self) -> [Order] { @proposals.map(Proposal.order) + @joi
 pub spec fn Plan.can_be_booked(self, board: Board) -> Bool { all_fit(@orders(), board) }
 
 // A ready job is in one of the orders, unless no crane can lift it, and then the plan says so.
-pub spec fn Plan.leaves_nobody_out(self, board: Board) -> Bool {
+spec fn Plan.leaves_nobody_out(self, board: Board) -> Bool {
   every job in board.unbooked {
     @unliftable.has(job) == board.fleet().all(crane => not crane.can_lift(job))
       and (not job.is_ready()
@@ -68,7 +77,7 @@ pub spec fn Plan.leaves_nobody_out(self, board: Board) -> Bool {
 }
 
 // A proposal has the days that those above it have left. A join is weighed against every free day.
-pub spec fn Plan.has_right_days(self, board: Board, today: Date) -> Bool {
+spec fn Plan.has_right_days(self, board: Board, today: Date) -> Bool {
   (every i, proposal in @proposals {
     proposal.has_right_days(board, today, @proposals.map(Proposal.order)[..i])
   })
@@ -78,8 +87,12 @@ pub spec fn Plan.has_right_days(self, board: Board, today: Date) -> Bool {
     }
 }
 
-pub spec fn Plan.waits_safely(self, board: Board, today: Date) -> Bool {
+spec fn Plan.waits_safely(self, board: Board, today: Date) -> Bool {
   every proposal in @proposals { proposal.waits_safely(board, today) }
+}
+
+spec fn Plan.groups_neighbours(self, board: Board) -> Bool {
+  every proposal in @proposals { are_nearby(proposal.group.jobs, board) }
 }
 
 pub fn Plan.has_wait(self) -> Bool { @proposals.any(proposal => proposal.is_waiting()) }
@@ -97,14 +110,14 @@ pub fn plan_around(
   today: Date,
   find_clashes: fn(Proposal, [Proposal]) -> List<Clash>,
 ) -> Plan {
-  claim result.can_be_booked(board), result.leaves_nobody_out(board)
-  claim result.has_right_days(board, today), result.waits_safely(board, today)
+  claim result.is_sound(board, today)
 
   var proposals = List<Proposal>(), leads = leads_on(board, today)
   var arranged = Arrangement(board, today)
   while arranged.next_group() is some(group) {
     invariant identical(arranged.board, board) and arranged.today == today
     invariant arranged.placed == proposals.map(Proposal.order)
+    invariant every proposal in proposals { are_nearby(proposal.group.jobs, board) }
     invariant every lead in leads { is_expected(lead, board, today) }
     invariant every proposal in proposals { proposal.waits_safely(board, today) }
     invariant every i, proposal in proposals {

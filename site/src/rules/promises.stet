@@ -13,8 +13,7 @@ import ./waiting { Clash }
 part proofs/promises
 
 pub fn make_plan(board: Board, today: Date) -> Plan {
-  claim result.can_be_booked(board), result.leaves_nobody_out(board)
-  claim result.has_right_days(board, today), result.waits_safely(board, today)
+  claim result.is_sound(board, today)
 
   now = Rehearsal(board, today)
   plan = safe_plan(now)
@@ -24,8 +23,7 @@ pub fn make_plan(board: Board, today: Date) -> Plan {
 
 // If the draft is unsafe to follow, one group gives up its wait, or failing that they all do.
 fn safe_plan(now: Rehearsal) -> Plan {
-  claim result.can_be_booked(now.board), result.leaves_nobody_out(now.board)
-  claim result.has_right_days(now.board, now.day), result.waits_safely(now.board, now.day)
+  claim result.is_sound(now.board, now.day)
 
   plan = draft(now, :every_day, _ => none)
   loss = loss_in_following(now, plan) else return plan
@@ -44,8 +42,7 @@ type Checking = every_day | advised_days
 
 // A plan without the days that clash. If `gives_way_to` names a job for a group, every day does.
 fn draft(now: Rehearsal, checking: Checking, gives_way_to: fn(Group) -> Job?) -> Plan {
-  claim result.can_be_booked(now.board), result.leaves_nobody_out(now.board)
-  claim result.has_right_days(now.board, now.day), result.waits_safely(now.board, now.day)
+  claim result.is_sound(now.board, now.day)
 
   late_anyway = late_ids(now.play_out(Holds()))
   wished = holds_of(plan_around(now.board, now.day, (_, _) => []).proposals)

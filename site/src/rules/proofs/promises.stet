@@ -3,10 +3,8 @@ part of promises
 
 proof fn past_bookings_are_harmless(plan: Plan, board: Board, now: Rehearsal) {
   require now.board.is_same_from(now.day, board)
-  require plan.has_right_days(now.board, now.day)
-  require plan.can_be_booked(now.board), plan.leaves_nobody_out(now.board)
-  claim plan.has_right_days(board, now.day)
-  claim plan.can_be_booked(board), plan.leaves_nobody_out(board)
+  require plan.is_sound(now.board, now.day)
+  claim plan.is_sound(board, now.day)
 
   same_days_for_hire(board, now)
   prove every order in plan.orders() { order.day >= now.day }
