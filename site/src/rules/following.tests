@@ -63,6 +63,7 @@ fn kept_promises(board: Board) -> Set<Int> {
 fn lost_by_waiting(board: Board, habit: Habit, start: Date = march(1)) -> List<Int> {
   var impatient = copy board
   impatient.settings.daily_waiting_cost = 1000
+  expect not make_plan(impatient, start).has_wait()
   kept = kept_promises(followed(board, habit: habit, start: start))
   kept_promises(followed(impatient, habit: habit, start: start)).difference(kept).into_list()
 }
@@ -106,6 +107,19 @@ test "nor on a larger board, from any day of the week, with any settings" (
   set_time_limit(240s)
   (board, start) = varied_board(seed)
   expect lost_by_waiting(board, habit, start: start) == []
+}
+
+// Without this, the test above would pass on boards that never wait, or never have a day to lose.
+test "many of those boards have a wait, and some have one that another card changes" {
+  var waits = 0, clashes = 0
+  for seed in 0..100 {
+    (board, start) = varied_board(u64(seed))
+    plan = make_plan(board, start)
+    if plan.has_wait() { waits += 1 }
+    if plan.proposals.any(it => it.advice.clash is not none) { clashes += 1 }
+  }
+
+  expect waits >= 40 and clashes >= 3
 }
 
 // On these boards, every day that's advised would be safe if the fitter held to it. But the advice

@@ -1,4 +1,4 @@
-import ./fixtures { big_crane, busy_board, home, lorry_board, march }
+import ./fixtures { big_crane, busy_board, home, lorry_board, march, varied_board }
 import ./settings { days_after }
 import ./units { Euros }
 
@@ -101,7 +101,9 @@ fn advised_days(plan: Plan) -> List<(Group, Date)> {
 }
 
 test "a draft that's only followed advises what the one that's shown would" (seed: u64) {
-  now = Rehearsal(busy_board(seed), march(1))
+  set_time_limit(120s)
+  (board, today) = each((busy_board(seed), march(1)), varied_board(seed))
+  now = Rehearsal(board, today)
   expect advised_days(draft(now, :advised_days, _ => none))
     == advised_days(draft(now, :every_day, _ => none))
 }
