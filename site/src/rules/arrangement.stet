@@ -9,47 +9,13 @@ import ./jobs { Job, by_urgency, have_own_ids }
 import ./orders { Order, all_fit, is_open }
 import ./units { Euros, Price }
 
+part proofs/arrangement
+
 // A ready job, with what a crane of its own would cost and the first day that one could come.
 pub data Candidate { job: Job, alone: Price, soonest: Date }
 
-// Some crane that can lift the job is free on its soonest day, and none is free before.
-spec fn Candidate.is_dated_by(self, fleet: [Crane], diary: Diary) -> Bool {
-  (any crane in fleet { crane.can_lift(@job) and diary.offers(crane.id, @soonest) })
-    and every crane in fleet {
-      every day: Date {
-        if crane.can_lift(@job) and diary.offers(crane.id, day) { @soonest <= day }
-      }
-    }
-}
-
 fn Candidate.accepts(self, day: Date) -> Bool {
   day <= @soonest or (@job.has_hot_water and day <= @job.promised)
-}
-
-pub spec fn needs_a_day(job: Job, board: Board) -> Bool {
-  job.is_ready() and any crane in board.fleet() { crane.can_lift(job) }
-}
-
-spec fn are_distinct(candidates: [Candidate]) -> Bool {
-  every i, a in candidates {
-    every j, b in candidates { i == j or a.job.id != b.job.id }
-  }
-}
-
-spec fn are_ready_on(candidates: [Candidate], board: Board) -> Bool {
-  are_distinct(candidates) and every candidate in candidates {
-    board.unbooked.has(candidate.job) and candidate.job.is_ready()
-  }
-}
-
-spec fn has_job(candidates: [Candidate], job: Job) -> Bool {
-  any candidate in candidates { candidate.job == job }
-}
-
-spec fn has_none_of(candidates: [Candidate], jobs: [Job]) -> Bool {
-  every candidate in candidates {
-    every job in jobs { candidate.job.id != job.id }
-  }
 }
 
 // Jobs to add to a crane that's already coming. `after` is the booking once they've joined.
@@ -86,12 +52,15 @@ pub type Arrangement {
   // The groups that have been given a day.
   pub readonly placed: ProofOnly<List<Order>>,
 }
+  // The diary and each job's soonest day allow for the groups that have been placed.
   claim every crane_id: Int {
     every day: Date {
       @diary.offers(crane_id, day) == is_open(@board, @today, @placed, crane_id, day)
     }
   }
   claim every candidate in @left { candidate.is_dated_by(@board.fleet(), @diary) }
+
+  // A join leaves the operator's notice, and keeps nobody from a crane that they need sooner.
   claim every join in @joins {
     @board.settings.is_enough_notice(@today, join.before.day)
       and join.order().is_timely(@board, @today, [])
@@ -111,17 +80,6 @@ pub type Arrangement {
   claim every job in @board.unbooked {
     if needs_a_day(job, @board) { has_job(@left, job) or is_arranged(job, @placed, @joins) }
   }
-
-pub spec fn is_arranged(job: Job, placed: [Order], joins: [Join]) -> Bool {
-  (any order in placed { order.jobs.has(job) }) or any join in joins { join.jobs().has(job) }
-}
-
-// Whether the group is made of jobs that are left, under one of the board's cranes.
-pub spec fn Arrangement.can_place(self, group: Group) -> Bool {
-  @board.fleet().has(group.crane)
-    and have_own_ids(group.jobs)
-    and every job in group.jobs { has_job(@left, job) }
-}
 
 pub fn Arrangement.new(board: Board, today: Date) -> Arrangement {
   claim identical(result.board, board) and result.today == today and result.placed.size == 0

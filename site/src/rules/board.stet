@@ -249,19 +249,33 @@ pub fn Board.book(edit self, job_ids: [Int], crane_id: Int, day: Date) -> ignora
     Booking { id: @new_id(), day, group }
   }
 
-  prove have_own_ids(booking.group.jobs)
-  prove every job in @unbooked { job_ids.has(job.id) == booking.group.jobs.has(job) }
-  prove every other in @bookings {
-    if other.id == booking.id {
-      every job in other.group.jobs { booking.group.jobs.has(job) }
-    }
+  @put_booking(booking, job_ids)
+  booking
+}
+
+// Adds the booking, or puts it in place of the one that it has grown from. `job_ids` are its new
+// jobs.
+fn Board.put_booking(edit self, booking: Booking, job_ids: [Int]) {
+  proved require @can_put(booking)
+  proved require every job in @unbooked {
+    job_ids.has(job.id) == has_id(booking.group.jobs, job.id)
   }
 
-  prove every job in booking.group.jobs { has_card(@unbooked, @bookings, job.id) }
+  claim @bookings.has(booking) and identical(@cranes, old @cranes)
+  claim every job in old @unbooked { job_ids.has(job.id) or @unbooked.has(job) }
+  claim every other in @bookings { other == booking or (old @bookings).has(other) }
+
   @unbooked.retain(job => not job_ids.has(job.id))
   @bookings.retain(other => other.id != booking.id)
+  prove every i, other in @bookings {
+    every j in 0..i { share_no_id(other.group.jobs, @bookings[j].group.jobs) }
+  }
+
+  prove every other in @bookings {
+    share_no_id(other.group.jobs, @unbooked) and share_no_id(booking.group.jobs, other.group.jobs)
+  }
+
   @bookings.push(booking)
-  booking
 }
 
 // Makes a booked job ready again. A booking goes with its last job.
@@ -277,6 +291,7 @@ pub fn Board.unbook(edit self, job_id: Int) {
     @bookings[at] = booking
   }
 
+  prove every booking in @bookings { not has_id(booking.group.jobs, job_id) }
   @unbooked.append(leaving)
 }
 

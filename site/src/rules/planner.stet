@@ -1,6 +1,6 @@
 // Advises each group of ready jobs to book now or to wait.
 import time { Date }
-import ./arrangement { Arrangement, Join, are_nearby, is_arranged, is_near_all, needs_a_day }
+import ./arrangement { Arrangement, Join, are_nearby, is_near_all }
 import ./board { Board }
 import ./cranes { price_alone }
 import ./groups { Group }

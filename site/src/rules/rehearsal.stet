@@ -64,7 +64,6 @@ fn Rehearsal.agenda(self, holds: Holds) -> Agenda {
   var orders = List<Order>(), held_days = List<Date>()
   var arranged = Arrangement(@board, @day)
   while arranged.next_group() is some(group) {
-    invariant identical(arranged.board, @board)
     invariant all_fit(orders, @board) and every order in orders { arranged.placed.has(order) }
 
     held = day_held_for(group, holds, arranged.diary)

@@ -83,9 +83,7 @@ pub fn Settings.next_working_day(self, day: Date) -> Date {
     if day < other < result { not @is_working_day(other) }
   }
 
-  next = @working_day_beside(day, 1)
-  proof one_day_of_notice(self, day, next)
-  next
+  @working_day_beside(day, 1)
 }
 
 // The first day that a crane can come, if it's rung today.
@@ -95,7 +93,6 @@ pub fn Settings.first_lift_day(self, today: Date) -> Date {
     @can_come(today, other) == (other >= result and @is_working_day(other))
       and (other < result or @is_enough_notice(today, other))
   } by {
-    notice_adds_up(self, today, result, other)
     notice_adds_up(self, today, other, result)
   }
 
@@ -104,9 +101,7 @@ pub fn Settings.first_lift_day(self, today: Date) -> Date {
     invariant today <= day and @notice_given(today, day) == counted
     invariant if counted == 0 { day == today } else { @is_working_day(day) }
 
-    spec before = day
     day = @next_working_day(day)
-    proof notice_adds_up(self, today, before, day)
   }
 
   if @is_working_day(day) { day } else { @next_working_day(day) }
@@ -118,7 +113,6 @@ pub fn Settings.last_day_to_book(self, lift_day: Date) -> Date {
 
   var day = lift_day
   for counted in 0..@notice_days {
-    invariant day <= lift_day
     invariant if @is_working_day(lift_day) {
       @is_working_day(day) and @notice_given(day, lift_day) == counted
     }
@@ -126,15 +120,12 @@ pub fn Settings.last_day_to_book(self, lift_day: Date) -> Date {
     spec after = day
     day = @working_day_beside(day, -1)
     proof one_day_of_notice(self, day, after)
-    proof notice_adds_up(self, day, after, lift_day)
   }
 
   prove every later: Date {
     if @is_working_day(lift_day) and later > day and @is_working_day(later) {
       not @can_come(later, lift_day)
     }
-  } by {
-    notice_adds_up(self, day, later, lift_day)
   }
 
   day

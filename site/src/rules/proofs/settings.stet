@@ -17,14 +17,11 @@ pub proof fn last_call_is_ahead(
   claim today < rung
 
   notice_adds_up(settings, today, sooner, lift_day)
-  notice_adds_up(settings, rung, today, lift_day)
 }
 
 proof fn one_day_of_notice(settings: Settings, from: Date, to: Date) {
   require from < to and settings.is_off_between(from, to)
   claim if settings.is_working_day(to) { settings.notice_given(from, to) == 1 }
-
-  count_range(range_list(from.day_number() + 1, to.day_number()), day => settings.works_on(day))
 }
 
 proof fn notice_adds_up(settings: Settings, first: Date, middle: Date, last: Date) {
@@ -39,9 +36,5 @@ proof fn notice_adds_up(settings: Settings, first: Date, middle: Date, last: Dat
 
   claim if first < middle and settings.is_working_day(middle) {
     settings.notice_given(first, middle) >= 1
-  }
-
-  if first <= middle <= last {
-    range_list_join(first.day_number() + 1, middle.day_number() + 1, last.day_number() + 1)
   }
 }
