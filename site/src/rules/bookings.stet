@@ -23,6 +23,7 @@ pub fn Booking.shares(self) -> List<Share> {
   // Each job has one share, and they add up to the cost exactly.
   claim result.map(share => share.job) == @group.jobs
   claim result.sum(share => share.amount.units) == @cost().units
+  claim every share in result { share.amount >= 0 }
 
   @group.split(@cost())
 }
