@@ -1,4 +1,5 @@
-import ./fixtures { board_with, march, ready_job }
+import ./cranes { Crane }
+import ./fixtures { big_crane, board_with, march, ready_job }
 import ./promises { make_plan }
 import ./towns { Town }
 
@@ -136,4 +137,32 @@ test "any plan can be followed as it's given, and places every job once" (sketch
   expect board.unbooked == plan.unliftable
   expect board.unbooked.size + board.bookings.sum(booking => booking.group.jobs.size)
     == sketches.size
+}
+
+// A second lift costs €200 more under this big crane, and the small one costs €180 alone.
+fn dear_board(jobs: [Job]) -> Board {
+  var board = board_with((copy jobs) + [ready_job(9, town: :paphos)])
+  board.save_crane(Crane { ..big_crane(), lift_price: 300 })
+  board.book([9], small, march(2))
+  board
+}
+
+fn pressed_job(id: Int) -> Job {
+  each(ready_job(id, has_hot_water: false), ready_job(id, promised: 2))
+}
+
+test "a home that can't wait joins tomorrow's crane, though a cheaper one is free later" {
+  var board = dear_board([ready_job(1), pressed_job(2)])
+  board.book([1], big_crane().id, march(2))
+  expect make_plan(board, march(1)).joins.map(it => it.jobs()[0].id) == [2]
+}
+
+test "or shares it with a neighbour who can't wait either" {
+  board = dear_board([ready_job(1, promised: 2, has_hot_water: false), pressed_job(2)])
+  expect outline(board) == [("Big", [1, 2], 2)]
+}
+
+test "a home that can wait for the cheaper crane does" {
+  board = dear_board([ready_job(1, has_hot_water: false), ready_job(2, promised: 3)])
+  expect outline(board) == [("Big", [1], 2), ("Small", [2], 3)]
 }
