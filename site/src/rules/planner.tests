@@ -1,5 +1,5 @@
 import ./cranes { Crane }
-import ./fixtures { big_crane, board_with, march, ready_job }
+import ./fixtures { big_crane, board_with, march, ready_job, small_crane }
 import ./promises { make_plan }
 import ./towns { Town }
 
@@ -165,4 +165,47 @@ test "or shares it with a neighbour who can't wait either" {
 test "a home that can wait for the cheaper crane does" {
   board = dear_board([ready_job(1, has_hot_water: false), ready_job(2, promised: 3)])
   expect outline(board) == [("Big", [1], 2), ("Small", [2], 3)]
+}
+
+type Fee = Int where 1 <= it <= 9
+type Soon = Int where 2 <= it <= 5
+type Few = Int where 1 <= it <= 3
+
+data Tariff { minimum_fee: Fee, lift_price: Fee }
+
+fn Tariff.of(self, crane: Crane) -> Crane {
+  Crane { ..crane, minimum_fee: Euros(100) * @minimum_fee, lift_price: Euros(100) * @lift_price }
+}
+
+// A booking of one job, in Limassol if it's near.
+data Hire { is_small: Bool, day: Soon, is_near: Bool }
+
+test "whatever cranes charge, no home is late or cold past the first that could take it" (
+  tariffs: (Tariff, Tariff),
+  hires: List<Hire>,
+  homes: Few,
+  promised: Soon,
+  has_hot_water: Bool,
+) {
+  var board = board_with([])
+  board.save_crane(tariffs.0.of(small_crane()))
+  board.save_crane(tariffs.1.of(big_crane()))
+  for hire in hires {
+    crane_id = if hire.is_small { small } else { big_crane().id }
+    if not board.is_free(crane_id, march(hire.day)) { continue }
+    job = ready_job(board.new_id(), town: if hire.is_near { :limassol } else { :paphos })
+    board.save_job(job)
+    board.book([job.id], crane_id, march(hire.day))
+  }
+
+  for id in 0..homes {
+    board.save_job(ready_job(id, promised: promised, has_hot_water: has_hot_water))
+  }
+
+  away = board.bookings.filter(booking => booking.group.jobs[0].town == :paphos)
+  first = march(2).through(march(6)).filter(day => away.count(it => it.day == day) < 2)[0]
+  latest = if has_hot_water { max(first, march(promised)) } else { first }
+  plan = make_plan(board, march(1))
+  days = plan.joins.map(it => it.before.day) + plan.proposals.map(it => it.advice.day())
+  expect days.max() is some(last) and last <= latest
 }
