@@ -18,6 +18,14 @@ fn Candidate.accepts(self, day: Date) -> Bool {
   day <= @soonest or (@job.has_hot_water and day <= @job.promised)
 }
 
+// Whether a crane of its own would cost less than `price`, and could come by `day` or else without
+// making the job late or leaving it cold.
+fn Candidate.has_cheaper_way(self, price: Euros, day: Date, fleet: [Crane], diary: Diary) -> Bool {
+  latest = if @job.has_hot_water { max(day, @job.promised) } else { day }
+  cheaper = fleet.filter(crane => crane.price_for_one() < price)
+  cheaper.any(crane => crane.can_lift(@job) and diary.first_free(crane) <= latest)
+}
+
 // Jobs to add to a crane that's already coming. `after` is the booking once they've joined.
 pub type Join {
   pub readonly joiners: List<Candidate>,
@@ -87,7 +95,7 @@ pub fn Arrangement.new(board: Board, today: Date) -> Arrangement {
   ready = by_urgency(board.unbooked.filter(job => job.is_ready()))
   diary = Diary(board, today)
   var left = candidates(ready, board.fleet(), diary)
-  joins = join_bookings(edit left, board, today)
+  joins = join_bookings(edit left, diary, board, today)
   Arrangement { board, joins, diary, left, today, placed: proof_only([]) }
 }
 
@@ -135,7 +143,12 @@ fn candidates(jobs: [Job], fleet: [Crane], diary: Diary) -> List<Candidate> {
   })
 }
 
-fn join_bookings(edit left: List<Candidate>, board: Board, today: Date) -> List<Join> {
+fn join_bookings(
+  edit left: List<Candidate>,
+  diary: Diary,
+  board: Board,
+  today: Date,
+) -> List<Join> {
   proved require are_ready_on(left, board)
   claim are_distinct(left) and all_fit(result.map(Join.order), board)
   claim every join in result {
@@ -175,7 +188,7 @@ fn join_bookings(edit left: List<Candidate>, board: Board, today: Date) -> List<
     }
 
     if booking.day < first_day or booking.is_finished() or booking.invoice is not none { continue }
-    join = fill(booking, left, board)
+    join = fill(booking, left, diary, board)
     prove has_none_of(left, booking.group.jobs)
     prove every candidate in left {
       join.after.group.has(candidate.job.id) == join.jobs().has(candidate.job)
@@ -188,7 +201,7 @@ fn join_bookings(edit left: List<Candidate>, board: Board, today: Date) -> List<
   joins
 }
 
-fn fill(before: Booking, left: [Candidate], board: Board) -> Join {
+fn fill(before: Booking, left: [Candidate], diary: Diary, board: Board) -> Join {
   proved require are_distinct(left)
   claim have_own_ids(result.jobs())
   claim result.before == before and every joiner in result.joiners { left.has(joiner) }
@@ -205,7 +218,8 @@ fn fill(before: Booking, left: [Candidate], board: Board) -> Join {
     }
 
     larger = Group.of(group.crane, (copy group.jobs) + [candidate.job], board.fleet()) else continue
-    if larger.cost() - group.cost() > candidate.alone { continue }
+    extra = larger.cost() - group.cost()
+    if candidate.has_cheaper_way(extra, before.day, board.fleet(), diary) { continue }
     group = larger
     joiners.push(candidate)
   }
@@ -213,8 +227,8 @@ fn fill(before: Booking, left: [Candidate], board: Board) -> Join {
   Join { joiners, before, after: before.with_group(group) }
 }
 
-// Begins with the most urgent job, and adds each neighbour that costs no more to bring along than
-// to lift alone.
+// Begins with the most urgent job, and adds each neighbour, unless it would be cheaper to lift it
+// alone and a crane is free in time for that.
 fn gather(left: [Candidate], diary: Diary, board: Board) -> Group {
   proved require are_distinct(left)
   claim board.fleet().has(result.crane)
@@ -239,7 +253,14 @@ fn gather(left: [Candidate], diary: Diary, board: Board) -> Group {
 
     if not is_near_all(candidate.job, group.jobs, board) { continue }
     larger = cheapest_group((copy members) + [candidate], fleet, diary) else continue
-    if larger.cost() - group.cost() > candidate.alone { continue }
+    extra = larger.cost() - group.cost()
+    if extra > candidate.alone {
+      // The job can't count on the day that the group would take without it.
+      var rest = copy diary
+      rest.reserve(group.crane, diary.first_free(group.crane))
+      if candidate.has_cheaper_way(extra, diary.first_free(larger.crane), fleet, rest) { continue }
+    }
+
     group = larger
     members.push(candidate)
   }
