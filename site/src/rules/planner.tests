@@ -209,3 +209,12 @@ test "whatever cranes charge, no home is late or cold past the first that could 
   days = plan.joins.map(it => it.before.day) + plan.proposals.map(it => it.advice.day())
   expect days.max() is some(last) and last <= latest
 }
+
+// Home 2 will be lifted on the 4th, the day after it's ready, and home 3 isn't ready until the 8th.
+test "a wait doesn't count on a neighbour without hot water for days after it's ready" {
+  cold = surveyed(ready_job(2, has_hot_water: false), 3)
+  plan = make_plan(board_with([ready_job(1), cold, surveyed(ready_job(3), 8)]), march(1))
+  advice = plan.proposals[0].advice
+  counted = advice.outlooks.filter(outlook => outlook.joiners.any(lead => lead.job == cold))
+  expect counted.map(outlook => outlook.day) == [march(4)]
+}
