@@ -36,7 +36,7 @@ spec fn Proposal.waits_safely(self, board: Board, today: Date) -> Bool {
   :wait(outlook) = @advice.verdict else return true
   today < outlook.ring_by
     and board.settings.is_last_call(outlook.ring_by, outlook.day)
-    and outlook.suits_joiners(@group)
+    and outlook.suits_joiners(@group, board.settings)
     and every lead in outlook.joiners {
       is_expected(lead, board, today) and @group.crane.can_lift(lead.job)
     }

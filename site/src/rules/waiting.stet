@@ -21,10 +21,17 @@ pub data Outlook {
 pub fn Outlook.gain(self) -> Euros { @saving - @waiting_cost }
 
 // Each surveyed job that's counted on is due by the day to ring, keeps its promise, and has a
-// place.
-pub spec fn Outlook.suits_joiners(self, group: Group) -> Bool {
+// place. One without hot water isn't left ready for a working day before the crane is rung.
+pub spec fn Outlook.suits_joiners(self, group: Group, settings: Settings) -> Bool {
   group.jobs.size + @joiners.size <= group.crane.lifts_per_day
-    and every lead in @joiners { lead.expected <= @ring_by and @day <= lead.job.promised }
+    and (every lead in @joiners { lead.expected <= @ring_by and @day <= lead.job.promised })
+    and every lead in @joiners {
+      every day: Date {
+        if lead.expected <= day < @ring_by and settings.is_working_day(day) {
+          lead.job.has_hot_water
+        }
+      }
+    }
 }
 
 pub type Reason = no_hot_water | promise_due | fee_used_up | not_worth_it
@@ -71,9 +78,9 @@ pub fn advise(
     group.jobs.all(job => chosen.day <= job.promised and job.has_hot_water)
   }
 
-  // Nor is a surveyed job waited for past its own promise.
+  // Nor is a surveyed job waited for past its own promise, or kept without hot water.
   claim every outlook in result.outlooks {
-    outlook.suits_joiners(group) and every lead in outlook.joiners { leads.has(lead) }
+    outlook.suits_joiners(group, settings) and every lead in outlook.joiners { leads.has(lead) }
   }
 
   // Nor is a day that clashes ever shown or advised.
@@ -119,7 +126,7 @@ fn outlook_for(
 ) -> Outlook {
   claim result.day == day
   claim if settings.is_working_day(day) { settings.is_last_call(result.ring_by, day) }
-  claim result.suits_joiners(group) and every lead in result.joiners { leads.has(lead) }
+  claim result.suits_joiners(group, settings) and every lead in result.joiners { leads.has(lead) }
 
   ring_by = settings.last_day_to_book(day)
   joiners = joiners_by(day, ring_by, group, leads)
