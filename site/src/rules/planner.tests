@@ -218,3 +218,9 @@ test "a wait doesn't count on a neighbour without hot water for days after it's 
   counted = advice.outlooks.filter(outlook => outlook.joiners.any(lead => lead.job == cold))
   expect counted.map(outlook => outlook.day) == [march(4)]
 }
+
+test "one that's due on a Sunday is counted on for the crane that's rung on Monday" {
+  cold = surveyed(ready_job(2, has_hot_water: false), 7)
+  advice = make_plan(board_with([ready_job(1), cold]), march(1)).proposals[0].advice
+  expect advice.outlooks.filter(it => not it.joiners.is_empty()).map(it => it.day) == [march(9)]
+}

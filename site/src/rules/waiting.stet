@@ -129,7 +129,7 @@ fn outlook_for(
   claim result.suits_joiners(group, settings) and every lead in result.joiners { leads.has(lead) }
 
   ring_by = settings.last_day_to_book(day)
-  joiners = joiners_by(day, ring_by, group, leads)
+  joiners = joiners_by(day, ring_by, group, leads, settings)
   days = time.days_between(soonest, day)
   Outlook {
     day,
@@ -141,16 +141,27 @@ fn outlook_for(
   }
 }
 
-// The leads that will be ready in time to book for `day`, and whose own promises allow it. Once the
-// minimum fee is used up, more of them would save nothing.
-fn joiners_by(day: Date, ring_by: Date, group: Group, leads: [Lead]) -> List<Lead> {
+// The leads that will be ready in time to book for `day`, and can wait for it. Once the minimum fee
+// is used up, more of them would save nothing.
+fn joiners_by(
+  day: Date,
+  ring_by: Date,
+  group: Group,
+  leads: [Lead],
+  settings: Settings,
+) -> List<Lead> {
   var joiners = List<Lead>()
   for lead in leads {
     if not group.crane.has_fee_to_spare(group.jobs.size + joiners.size) { break }
-    if lead.expected <= ring_by and day <= lead.job.promised { joiners.push(lead) }
+    if lead.expected > ring_by or day > lead.job.promised { continue }
+    if lead.job.has_hot_water or ring_by <= lead.first_day_to_book(settings) { joiners.push(lead) }
   }
 
   joiners
+}
+
+fn Lead.first_day_to_book(self, settings: Settings) -> Date {
+  if settings.is_working_day(@expected) { @expected } else { settings.next_working_day(@expected) }
 }
 
 // The joiners count in full. One unknown customer counts in part: if one turns up every ten days,
