@@ -96,6 +96,17 @@ test "a form that's left open can't overwrite another tab's change" {
   expect first.has_text(css(".form-error"), "changed or removed in the meantime")
 }
 
+test "nor can it delete a card that another tab has changed" {
+  (first, second) = (open_tab("/jobs"), open_tab("/jobs"))
+  first.click("Edit Irina Orlova")
+  second.click("Mark ready: Irina Orlova")
+  wait(1s)
+  first.click("Delete")
+  wait(1s)
+  expect second.is_visible("Book a crane: Irina Orlova")
+  expect first.has_text(css("body"), "changed or removed in the meantime")
+}
+
 // The other tab's dialog knows its jobs by their ids.
 test "an id isn't given out again after Undo, so another tab can't book the wrong customer" {
   tab = filled_form()
