@@ -181,16 +181,18 @@ pub fn Board.set_readiness(edit self, job_id: Int, readiness: Readiness) {
   @unbooked[at].readiness = readiness
 }
 
-pub fn Board.remove_job(edit self, job_id: Int) {
+// Takes the card as the fitter last saw it, and refuses if it has changed since.
+pub fn Board.remove_job(edit self, seen: Job) {
+  claim succeeds == (old @unbooked).has(seen)
   claim if fails { identical(self, old self) }
   claim if succeeds {
     every id: Int {
       has_card(@unbooked, @bookings, id)
-        == (has_card(old @unbooked, old @bookings, id) and id != job_id)
+        == (has_card(old @unbooked, old @bookings, id) and id != seen.id)
     }
   }
 
-  at = @unbooked.find_where(job => job.id == job_id) else fail Refusal.gone
+  at = @unbooked.find(seen) else fail Refusal.gone
   _ = @unbooked.remove(at)
 }
 
@@ -380,11 +382,16 @@ pub fn Board.save_crane(edit self, crane: Crane) {
   @last_id = max(@last_id, crane.id)
 }
 
-pub fn Board.remove_crane(edit self, crane_id: Int) {
-  crane = @cranes.get(crane_id) else fail Refusal.gone
-  if @bookings.any(booking => booking.group.crane.id == crane_id and not booking.is_finished()) {
-    fail Refusal.crane_in_use(crane)
+// Takes the crane as the fitter last saw it, and refuses if it has changed since.
+pub fn Board.remove_crane(edit self, seen: Crane) {
+  claim if succeeds {
+    (old @cranes).get(seen.id) == seen and not @cranes.has(seen.id)
   }
 
-  @cranes.retain((id, _) => id != crane_id)
+  if @cranes.get(seen.id) != seen { fail Refusal.gone }
+  if @bookings.any(booking => booking.group.crane.id == seen.id and not booking.is_finished()) {
+    fail Refusal.crane_in_use(seen)
+  }
+
+  @cranes.retain((id, _) => id != seen.id)
 }

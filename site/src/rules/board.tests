@@ -35,7 +35,7 @@ test "neither a booked job nor its crane can be edited into an overload" {
   var board = booked_board()
   expect board.save_job(ready_job(1, weight: 401)) fails :cannot_lift(_, _)
   expect board.save_crane(weakened_crane()) fails :cannot_lift(_, _)
-  expect board.remove_crane(small) fails :crane_in_use(_)
+  expect board.remove_crane(small_crane()) fails :crane_in_use(_)
   expect board == booked_board()
 }
 
@@ -104,7 +104,7 @@ test "a finished booking keeps its price, and can't be reopened under a weaker t
   expect board.bookings[0].group.jobs[0].customer == "Renamed"
   expect board.bookings[0].cost() == 180
   expect board.uninstall(1) fails :cannot_lift(_, _)
-  board.remove_crane(small)
+  board.remove_crane(board.cranes[small])
   expect board.fleet() == [big_crane()]
 }
 

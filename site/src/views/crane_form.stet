@@ -74,7 +74,7 @@ fn save(original: Crane?, entry: Entry) {
 }
 
 fn remove(crane: Crane) {
-  state.change(board => board.remove_crane(crane.id)) catch reason {
+  state.change(board => board.remove_crane(crane)) catch reason {
     fail calls.invalid(words.refusal(reason))
   }
 }

@@ -81,7 +81,7 @@ fn save(entry: Entry) {
 }
 
 fn delete(job: Job) {
-  state.change(board => board.remove_job(job.id)) catch reason {
+  state.change(board => board.remove_job(job)) catch reason {
     fail calls.invalid(words.refusal(reason))
   }
 
