@@ -1,5 +1,5 @@
 // Two tabs at once. Whatever one does, it mustn't undo what the other has saved.
-import test_tabs { BrowserTab, open_tab, wait }
+import test_tabs { BrowserTab, css, open_tab, wait }
 
 with test_tabs
 
@@ -25,4 +25,22 @@ test "no button in a form that was left open loses another tab's edit" {
   stale.click(each(form.save, "Delete", "Cancel"))
   other.reload()
   expect other.is_visible("Edit Renamed")
+}
+
+// Another tab renames a customer, and this one isn't told, as when the browser has frozen it.
+fn miss_a_save(tab: BrowserTab) {
+  saved = tab.stored(:local, "crane-board") else panic("the board should have been saved")
+  tab.store(:local, "crane-board", saved.replace("Sofia Demetriou", "Renamed"), is_heard: false)
+}
+
+test "a tab that has missed a save catches up, and its change can be made again" {
+  tab = open_tab("/jobs")
+  tab.click("Mark ready: Irina Orlova")
+  miss_a_save(tab)
+  tab.click("Mark ready: Kostas Michael")
+  expect tab.is_visible("Edit Renamed") and tab.is_disabled("Undo")
+  expect tab.has_text(css(".toast"), "changed in another tab")
+  tab.click("Mark ready: Kostas Michael")
+  tab.reload()
+  expect tab.texts(css("[data-stage=surveyed] h3")) == ["Renamed"]
 }
