@@ -44,3 +44,32 @@ test "a tab that has missed a save catches up, and its change can be made again"
   tab.reload()
   expect tab.texts(css("[data-stage=surveyed] h3")) == ["Renamed"]
 }
+
+test "nothing that such a tab does loses the save that it missed" {
+  set_time_limit(240s)
+  clicks: List<Text> = each(
+    ["Undo"],
+    ["Redo"],
+    ["Edit Joan Whitfield", "The home has no hot water", "Save job"],
+    ["Edit Joan Whitfield", "Delete"],
+    ["Book a crane: Joan Whitfield", "Book the crane"],
+    ["Lift lists", "The operator has confirmed this list"],
+    ["Lift lists", "Cancel booking", "Cancel it"],
+    ["Cranes", "Edit Long boom", "Remove row 6", "Save crane"],
+    ["Settings", "Lifts can be on Saturdays", "Save settings"],
+    ["Start your own", "Replace the board"],
+  )
+
+  tab = open_tab("/jobs")
+  for label in ["Mark ready: Irina Orlova", "Mark ready: Kostas Michael", "Undo"] {
+    tab.click(label)
+  }
+
+  for at, label in clicks {
+    if at == clicks.size - 1 { miss_a_save(tab) }
+    tab.click(label)
+  }
+
+  expect tab.stored(:local, "crane-board") is some(saved) and saved.contains("Renamed")
+  expect tab.has_text(css("body"), "changed in another tab")
+}
