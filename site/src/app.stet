@@ -11,6 +11,7 @@ import ./views/cranes_screen { CranesScreen }
 import ./views/job_form { JobDialog }
 import ./views/jobs_screen { JobsScreen }
 import ./views/lifts_screen { LiftsScreen }
+import ./views/moves { show_refusal }
 import ./views/plan_screen { PlanScreen }
 import ./views/settings_screen { SampleNotice, SettingsScreen }
 
@@ -54,7 +55,7 @@ view Layout(children: view()) {
           aria-label="Undo"
           data-tip="Undo"
           disabled={not state.can_undo}
-          on.click={state.undo_change()}
+          on.click={state.undo_change() catch reason { show_refusal(reason) }}
         >
           <Icon name={icons.undo_2}/>
         </button>
@@ -63,7 +64,7 @@ view Layout(children: view()) {
           aria-label="Redo"
           data-tip="Redo"
           disabled={not state.can_redo}
-          on.click={state.redo_change()}
+          on.click={state.redo_change() catch reason { show_refusal(reason) }}
         >
           <Icon name={icons.redo_2}/>
         </button>

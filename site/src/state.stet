@@ -50,15 +50,21 @@ pub fn change(make_change: fn(edit Board) fails Refusal) fails Refusal {
 }
 
 fn save(changed: Saved) {
-  if changed == @store.value { return }
-  @history.record(@store.value)
+  before = copy @store.value
+  if changed == before { return }
   put(changed)
+  @history.record(before)
 }
 
-// The count of ids never goes back, even when the rest of the board does.
+// Replaces only the board that this tab has shown, since the fitter hasn't seen any other. The
+// count of ids never goes back, even when the rest of the board does.
 fn put(take saved: Saved) {
-  saved.board.skip_ids_of(@current)
-  @store.set(saved)
+  shown = copy @store.value
+  saved.board.skip_ids_of(shown.board)
+  @store.change(newest => {
+    if newest != shown { fail Refusal.out_of_date }
+    newest = copy saved
+  })
 }
 
 pub fn undo_change() {

@@ -73,3 +73,15 @@ test "nothing that such a tab does loses the save that it missed" {
   expect tab.stored(:local, "crane-board") is some(saved) and saved.contains("Renamed")
   expect tab.has_text(css("body"), "changed in another tab")
 }
+
+test "changes that can't be stored still add up on the page, and are saved with the next" {
+  tab = open_tab("/jobs")
+  tab.click("Mark ready: Irina Orlova")
+  tab.set_storage_full(true)
+  for name in ["Kostas Michael", "Sofia Demetriou"] { tab.click("Mark ready: {name}") }
+  expect tab.has_text(css("#notices"), "couldn't be saved")
+  tab.set_storage_full(false)
+  tab.click("Undo")
+  tab.reload()
+  expect tab.texts(css("[data-stage=surveyed] h3")) == ["Sofia Demetriou"]
+}

@@ -71,8 +71,10 @@ pub type Board {
 pub Board is Json
 
 // `gone` means that the job, crane or booking isn't where it was, as after a change in another tab.
+// `out_of_date` means that another tab has saved a board which this one hadn't yet shown.
 pub type Refusal =
   | gone
+  | out_of_date
   | no_jobs
   | not_ready(Job)
   | cannot_lift(Crane, Job)

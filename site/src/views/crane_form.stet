@@ -69,7 +69,8 @@ fn save(original: Crane?, entry: Entry) {
     id = original?.id else board.new_id()
     board.save_crane(entry.crane(id, checked))
   }) catch reason {
-    fail calls.invalid("{words.refusal(reason)} Change that booking first.")
+    remedy = if reason == :out_of_date { "" } else { " Change that booking first." }
+    fail calls.invalid(words.refusal(reason) + remedy)
   }
 }
 

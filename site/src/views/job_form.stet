@@ -74,7 +74,8 @@ fn save(entry: Entry) {
     job = entry.job(id else board.new_id(), readiness)
     board.save_job(job)
   }) catch reason {
-    fail calls.invalid("{words.refusal(reason)} Take the job off its booking first.")
+    remedy = if reason == :out_of_date { "" } else { " Take the job off its booking first." }
+    fail calls.invalid(words.refusal(reason) + remedy)
   }
 
   @is_open = false

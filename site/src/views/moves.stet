@@ -9,8 +9,10 @@ import ./words
 
 // For a change that has no form in which to show its refusal.
 pub fn attempt(make_change: fn(edit Board) fails Refusal) {
-  state.change(make_change) catch reason { toasts.show(words.refusal(reason), kind: :error) }
+  state.change(make_change) catch reason { show_refusal(reason) }
 }
+
+pub fn show_refusal(reason: Refusal) { toasts.show(words.refusal(reason), kind: :error) }
 
 pub fn move_card(card: Card, to: Stage) {
   id = card.job.id

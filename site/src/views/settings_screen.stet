@@ -1,11 +1,13 @@
 // The numbers behind the advice, and looking after the board's data.
 import browser
+import calls
 import uploads
 import widgets/dialog
 import widgets/toasts
 import ../rules/settings { Settings }
 import ../state
-import ./moves { attempt }
+import ./moves { show_refusal }
+import ./words
 
 pub view SettingsScreen() {
   <title>"Settings · Crane Day Board"</title>
@@ -19,7 +21,10 @@ pub view SettingsScreen() {
 }
 
 fn save(settings: Settings) {
-  attempt(board => board.settings = settings)
+  state.change(board => board.settings = settings) catch reason {
+    fail calls.invalid(words.refusal(reason))
+  }
+
   toasts.show("Saved. The plan has been worked out again.", kind: :success)
 }
 
@@ -90,20 +95,27 @@ fn agrees_to_replace(question: Str) -> Bool {
 action start_empty() {
   skip if running
 
-  if await agrees_to_replace("Start an empty board?") { state.start_empty() }
+  if not await agrees_to_replace("Start an empty board?") { return }
+  state.start_empty() catch reason { show_refusal(reason) }
 }
 
 action show_sample() {
   skip if running
 
-  if await agrees_to_replace("Show the sample?") { state.show_sample() }
+  if not await agrees_to_replace("Show the sample?") { return }
+  state.show_sample() catch reason { show_refusal(reason) }
 }
 
 action restore(file: File) {
   skip if running
 
   if not await agrees_to_replace("Restore this backup?") { return }
-  if await Files.read_text(file) is some(text) and state.restore(text) {
+  text = await Files.read_text(file)
+  is_restored = (text is some(backup) and state.restore(backup)) catch reason {
+    return show_refusal(reason)
+  }
+
+  if is_restored {
     toasts.show("The backup has been restored.", kind: :success)
   } else {
     toasts.show("That file isn't a sound backup, so nothing was changed.", kind: :error)

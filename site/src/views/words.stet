@@ -51,6 +51,7 @@ pub fn shortfall(crane: Crane, job: Job) -> Text {
 pub fn refusal(reason: Refusal) -> Text {
   match reason {
     :gone => "That has been changed or removed in the meantime."
+    :out_of_date => "The board was changed in another tab. Check it, and try again."
     :no_jobs => "Choose at least one job."
     :not_ready(job) => "{job.customer} isn't ready yet."
     :cannot_lift(crane, job) => shortfall(crane, job)
