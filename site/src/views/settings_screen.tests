@@ -74,3 +74,19 @@ test "a saved board that has a card twice is reported, and so is such a backup" 
   expect tab.texts(css(".verdict")) == ["Add to Wed 3 Mar"] and tab.count(css(".alert.danger")) == 0
   expect tab.stored(:local, "crane-board.unread") == broken
 }
+
+// A newer version of the page might have saved it.
+const unreadable = `{"board":"Zoe, Zygi"}`
+
+fn unreadable_board() -> BrowserTab {
+  tab = open_tab("/settings")
+  tab.store(:local, "crane-board", unreadable)
+  tab.reload()
+  tab
+}
+
+test "a backup of a board that can't be read has that board, and not the sample" {
+  tab = unreadable_board()
+  tab.click("Download a backup")
+  expect tab.downloads()[0].text() == unreadable
+}
