@@ -90,3 +90,23 @@ test "a backup of a board that can't be read has that board, and not the sample"
   tab.click("Download a backup")
   expect tab.downloads()[0].text() == unreadable
 }
+
+test "whatever replaces a board that can't be read, it can still be downloaded" {
+  set_time_limit(120s)
+  clicks: List<Text> = each(
+    ["Lifts can be on Saturdays", "Save settings"],
+    ["Lifts can be on Saturdays", "Save settings", "Undo"],
+    ["Empty the board", "Replace the board"],
+    ["Jobs", "Mark ready: Irina Orlova", "Settings"],
+  )
+
+  tab = unreadable_board()
+  for label in clicks { tab.click(label) }
+  if each(false, true) { tab.reload() }
+  tab.click("Download the board that couldn't be read")
+  expect tab.downloads()[0].text() == unreadable
+}
+
+test "that isn't offered where every board could be read" {
+  expect not open_tab("/settings").is_visible("Download the board that couldn't be read")
+}
