@@ -11,12 +11,17 @@ import ./rules/sample { sample_board }
 
 data Saved is Json { board: Board, is_sample: Bool }
 
+const storage_key = "crane-board"
+
 pub var today = local_today()
+
+// The text of the last board that couldn't be read, even if another has taken its place since.
+pub var unread_text: Text? = none
 
 var history = undo.History<Saved>.new(max_steps: 50)
 
 live store = storage.slot(
-  "crane-board",
+  storage_key,
   Saved { board: sample_board(@today), is_sample: true },
   on.outside_change: @history.clear(),
 )
@@ -40,6 +45,14 @@ task follow_the_date {
     await sleep(1m)
     @today = local_today()
   }
+}
+
+// The slot moves such text to a key of its own at the next save.
+task find_unread_text {
+  restart on @is_unreadable
+
+  @unread_text =
+    Storage.get(:local, if @is_unreadable { storage_key } else { "{storage_key}.unread" })
 }
 
 // A change that's refused leaves the board as it was.
@@ -81,7 +94,10 @@ pub fn start_empty() { save(Saved { board: Board(), is_sample: false }) }
 
 pub fn show_sample() { save(Saved { board: sample_board(@today), is_sample: true }) }
 
-pub fn backup() -> Text { json.encode(@store.value) }
+// The sample that stands in for an unreadable board is no backup of it.
+pub fn backup() -> Text {
+  if @is_unreadable and @unread_text is some(text) { text } else { json.encode(@store.value) }
+}
 
 // Returns false if the text isn't a backup, or breaks one of the board's rules.
 pub fn restore(text: Str) -> Bool {

@@ -139,6 +139,11 @@ view Backups() {
       </uploads.FileButton>
       <button on.click={start_empty()}>"Empty the board"</button>
       <button on.click={show_sample()}>"Show the sample"</button>
+      if state.unread_text is some(text) {
+        <button on.click={Files.download(File([text], "crane-board-unreadable.json"))}>
+          "Download the board that couldn't be read"
+        </button>
+      }
     </div>
   </div>
 }
@@ -146,7 +151,7 @@ view Backups() {
 pub view SampleNotice() {
   if state.is_unreadable {
     <p class="alert danger">
-      "The board that this browser saved can't be read. Restore a backup in Settings."
+      "The board that this browser saved can't be read. In Settings, you can download it and restore a backup."
     </p>
   }
   if state.is_sample {
