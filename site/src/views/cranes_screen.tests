@@ -44,3 +44,14 @@ test "a slip in the table, an overload and the loss of a booked crane are all re
   tab.click("Delete")
   expect tab.has_text(css("body"), "Lorry crane still has lifts booked.")
 }
+
+// A test's tab answers no when it's asked whether to leave.
+test "Back asks before it loses a half-typed lifting table" {
+  tab = open_tab("/")
+  tab.click("Cranes")
+  tab.click("New crane")
+  tab.click("Add a row")
+  tab.type("Reach 1", "13.5")
+  tab.back()
+  expect tab.address() == "/cranes" and tab.value("Reach 1") == "13.5"
+}
