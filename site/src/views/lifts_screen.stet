@@ -11,7 +11,10 @@ import ./booking_form { Cautions }
 import ./lift_table { LiftTable, operator_message }
 import ./moves { attempt }
 import ./shares_table { SharesTable }
+import ./unsaved { LeavingGuard, agrees_to_discard }
 import ./words
+
+const costs_form = "costs-form"
 
 // Those with lifts to come are first, soonest first, and then the finished ones, latest first.
 fn in_order(bookings: [Booking]) -> List<Booking> {
@@ -23,6 +26,12 @@ pub view LiftsScreen() {
   live days = in_order(state.current.bookings)
   var chosen_id = in_order(state.current.bookings).first()?.id
   live shown = @days.get(@days.find_where(booking => booking.id == @chosen_id) else 0)
+
+  action choose(booking_id: Int) {
+    skip if running
+
+    if booking_id == @shown?.id or await agrees_to_discard(costs_form) { @chosen_id = booking_id }
+  }
 
   <title>"Lift lists · Crane Day Board"</title>
   <header class="screen-only">
@@ -38,7 +47,7 @@ pub view LiftsScreen() {
           <button
             class="plain day"
             aria-pressed={booking.id == shown.id}
-            on.click={@chosen_id = booking.id}
+            on.click={choose(booking.id)}
           >
             <strong>{words.short_day(booking.day)}</strong>
             <small>
@@ -140,7 +149,9 @@ view Costs(booking: Booking) {
     <Cautions booking={booking}/>
     <SharesTable shares={booking.shares()}/>
     <p class="total">"In all " <strong>{words.euros(booking.cost())}</strong></p>
+    <LeavingGuard form_id={costs_form}/>
     <form
+      id={costs_form}
       on.submit={
         amend(booking.id, form)
         form.reset()

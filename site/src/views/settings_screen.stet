@@ -7,6 +7,7 @@ import widgets/toasts
 import ../rules/settings { Settings }
 import ../state
 import ./moves { show_refusal }
+import ./unsaved { LeavingGuard }
 import ./words
 
 pub view SettingsScreen() {
@@ -29,7 +30,9 @@ fn save(settings: Settings) {
 }
 
 view SettingsForm(settings: Settings) {
+  <LeavingGuard form_id="settings-form"/>
   <form
+    id="settings-form"
     class="card"
     on.submit={
       save(form)
