@@ -18,3 +18,10 @@ test "every bar is a loss once waiting is no longer worthwhile" {
   expect tab.texts(css("#group-2 .loss")) == ["4", "5", "6", "8", "9", "10"]
   expect tab.count(css("#group-2 .wait-chart li")) == 6
 }
+
+test "each day's figure can be read with the keyboard alone" {
+  tab = open_tab("/")
+  expect not tab.is_visible("Fri 5 Mar: €91.00")
+  tab.press_in(css("#group-3 .wait-chart summary"), "enter")
+  expect tab.is_visible("Fri 5 Mar: €91.00") and tab.is_visible("Wed 10 Mar: €103.00")
+}
