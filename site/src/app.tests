@@ -34,3 +34,17 @@ test "random use never breaks the page" {
   set_time_limit(240s)
   open_tab(each("/", "/jobs", "/lifts", "/cranes")).run_random_steps(30)
 }
+
+// A dot's tooltip only repeats its job's card, and a button shows its own when it has the focus.
+test "no screen keeps a figure in a tooltip that only a mouse can reach" {
+  set_time_limit(120s)
+  tab = open_tab(each("/", "/jobs", "/lifts", "/cranes", "/settings"))
+  for card in 1..=tab.count(css(".plan-card")) {
+    fold = css("#group-{card} summary")
+    if tab.count(fold) > 0 { tab.press_in(fold, "enter") }
+  }
+
+  var unread = "[data-tip]:not(button, circle)"
+  for line in tab.texts(css("details li")) { unread.add(":not([data-tip='{line}'])") }
+  expect tab.count(css(unread)) == 0
+}
