@@ -1,7 +1,7 @@
 figure { margin: 0; }
 figcaption { margin-bottom: 0.4rem; color: var(--muted-foreground); font-size: 0.8rem; }
 ol { display: flex; margin: 0; padding: 0; list-style: none; }
-li { flex: 1; min-width: 0; margin: 0; font-size: 0.7rem; text-align: center; }
+ol li { flex: 1; min-width: 0; margin: 0; font-size: 0.7rem; text-align: center; }
 
 .track { position: relative; height: 3.75rem; margin-bottom: 0.2rem; }
 .zero { position: absolute; inset-inline: 0; border-top: 1px solid var(--input); }
@@ -16,3 +16,8 @@ li { flex: 1; min-width: 0; margin: 0; font-size: 0.7rem; text-align: center; }
 .loss .bar { border-radius: 0 0 3px 3px; background: var(--input); opacity: 0.45; }
 .best { font-weight: 700; }
 .best .bar { background: var(--warning-mark); }
+
+details { margin: 0; font-size: 0.8rem; }
+summary { color: var(--muted-foreground); }
+ul { columns: 10rem; margin: 0.4rem 0 0; padding: 0; list-style: none; }
+ul li { margin: 0; }

@@ -1,5 +1,5 @@
 // A bar for each day that a group could wait until, showing how far ahead or behind that leaves it.
-import ../rules/waiting { Advice }
+import ../rules/waiting { Advice, Outlook }
 import ./words
 
 pub view WaitChart(advice: Advice) {
@@ -16,7 +16,7 @@ pub view WaitChart(advice: Advice) {
     <ol>
       for outlook in advice.outlooks key outlook.day {
         gain = outlook.gain().units
-        label = "{words.short_day(outlook.day)}: {words.euros(outlook.gain())}"
+        label = figure(outlook)
         <li
           class.best={outlook.day == advice.day()}
           class.loss={gain < 0}
@@ -36,4 +36,14 @@ pub view WaitChart(advice: Advice) {
       }
     </ol>
   </figure>
+  <details>
+    <summary>"Each day's figure"</summary>
+    <ul>
+      for outlook in advice.outlooks key outlook.day { <li>{figure(outlook)}</li> }
+    </ul>
+  </details>
+}
+
+fn figure(outlook: Outlook) -> Text {
+  "{words.short_day(outlook.day)}: {words.euros(outlook.gain())}"
 }

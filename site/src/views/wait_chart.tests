@@ -21,7 +21,8 @@ test "every bar is a loss once waiting is no longer worthwhile" {
 
 test "each day's figure can be read with the keyboard alone" {
   tab = open_tab("/")
-  expect not tab.is_visible("Fri 5 Mar: €91.00")
-  tab.press_in(css("#group-3 .wait-chart summary"), "enter")
-  expect tab.is_visible("Fri 5 Mar: €91.00") and tab.is_visible("Wed 10 Mar: €103.00")
+  expect not tab.is_visible(css("#group-3 details ul"))
+  tab.press_in(css("#group-3 summary"), "enter")
+  expect tab.is_visible(css("#group-3 details ul"))
+  expect tab.texts(css("#group-3 details li"))[..2] == ["Fri 5 Mar: €91.00", "Sat 6 Mar: €92.00"]
 }
