@@ -128,3 +128,17 @@ test "the chart skips the days that clash, and a wait may go past them" {
   expect tab.texts(css(".wait-chart li")).join(" ") == "3 4 5 6 8 9 10 13 15 16"
   expect tab.has_text(css(".why"), "€58.00 ahead. The wait has been made longer: Nicosia home")
 }
+
+// Each wait is rehearsed in this order. Booking a lower card first can lose a promise.
+test "where there's more than one card to book, the plan says to begin at the top" {
+  tab = open_tab("/")
+  expect tab.texts(css(".order"))
+    == ["Book from the top card down. A booking can change the advice on the other cards."]
+  for _ in 0..2 {
+    tab.click(css("#group-1 footer button"))
+    tab.click("Book the crane")
+  }
+
+  expect tab.texts(css(".verdict")) == ["Wait until Tue 9 Mar", "Add to Wed 3 Mar"]
+  expect tab.count(css(".order")) == 0
+}
