@@ -8,6 +8,7 @@ import ./words
 
 pub view PlanScreen() {
   plan = state.plan
+  cards_to_book = plan.proposals.count(proposal => not proposal.is_waiting()) + plan.joins.size
 
   <title>"Crane Day Board"</title>
   <header>
@@ -26,6 +27,11 @@ pub view PlanScreen() {
             "No crane covers {job.customer}: {words.load(job)}. "
             <a href="/cranes">"Add one that does."</a>
           </span>
+        </p>
+      }
+      if cards_to_book > 1 {
+        <p class="order muted">
+          "Book from the top card down. A booking can change the advice on the other cards."
         </p>
       }
       for i, proposal in plan.proposals key proposal.group.jobs[0].id {
