@@ -1,6 +1,7 @@
 import json
 import test_tabs { BrowserTab, css, open_tab, wait }
-import ../rules/fixtures { home, lorry_board }
+import ../rules/board { Board }
+import ../rules/fixtures { home, lorry_board, march }
 import ../rules/jobs { Job }
 import ../rules/settings { Settings }
 
@@ -85,6 +86,10 @@ test "once every group is booked there's nothing to book" {
 fn plan_for(homes: [Job], settings: Settings = Settings {}) -> BrowserTab {
   var board = lorry_board(homes)
   board.settings = settings
+  plan_of(board)
+}
+
+fn plan_of(board: Board) -> BrowserTab {
   tab = open_tab("/")
   saved = `{"is_sample":false,"board":` + json.encode(board) + `}`
   tab.store(:local, "crane-board", saved)
@@ -141,4 +146,18 @@ test "where there's more than one card to book, the plan says to begin at the to
 
   expect tab.texts(css(".verdict")) == ["Wait until Tue 9 Mar", "Add to Wed 3 Mar"]
   expect tab.count(css(".order")) == 0
+}
+
+test "a crane with no later day free isn't blamed on a distant promise" {
+  var board = lorry_board([home(:paphos, 31)])
+  for day in march(3).through(march(23)) {
+    job = Job { ..home(:larnaca, 31), id: board.new_id() }
+    board.save_job(job)
+    board.book([job.id], board.fleet()[0].id, day)
+  }
+
+  expect plan_of(board).texts(css(".why, .option:not(.advised) small")) == [
+    "This crane has no other free day in the three weeks after Tue 2 Mar.",
+    "No later day is free.",
+  ]
 }
