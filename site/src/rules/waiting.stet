@@ -96,6 +96,13 @@ pub fn advise(
     result.outlooks.all(other => other.gain() <= chosen.gain())
   }
 
+  // A promise is given as the reason only if it leaves no later day, or rules out one that's free.
+  claim if result.verdict == :book_now(:promise_due) and result.clash is none {
+    any job in group.jobs {
+      job.promised <= soonest or later_days.any(day => job.promised < day)
+    }
+  }
+
   in_time = later_days
     .filter(day => group.jobs.all(job => day <= job.promised))
     .map(day => outlook_for(group, leads, soonest, day, settings))
