@@ -34,7 +34,7 @@ pub spec fn Outlook.suits_joiners(self, group: Group, settings: Settings) -> Boo
     }
 }
 
-pub type Reason = no_hot_water | promise_due | fee_used_up | not_worth_it
+pub type Reason = no_hot_water | promise_due | no_free_day | fee_used_up | not_worth_it
 pub type Verdict = book_now(Reason) | wait(Outlook)
 
 // Waiting for a lift on `day` would lose a promise, because `rival` needs the crane too.
@@ -108,6 +108,12 @@ pub fn advise(
     .map(day => outlook_for(group, leads, soonest, day, settings))
   outlooks = in_time.filter(outlook => clashes.all(clash => clash.day != outlook.day))
   preferred = verdict_on(group, in_time)
+  if preferred == :book_now(:promise_due)
+      and later_days.is_empty()
+      and group.jobs.all(job => soonest < job.promised) {
+    return Advice { soonest, outlooks, verdict: :book_now(:no_free_day), clash: none }
+  }
+
   if preferred is :wait(best) and clashes.first_where(it => it.day == best.day) is some(clash) {
     return Advice { soonest, outlooks, verdict: verdict_on(group, outlooks), clash }
   }

@@ -49,7 +49,12 @@ pub view ProposalCard(number: Int, proposal: Proposal) {
         </Choice>
       } else {
         <div class="option">
-          <span>"Wait"</span><small>"No later day keeps every promise."</small>
+          <span>"Wait"</span>
+          if advice.verdict == :book_now(:no_free_day) {
+            <small>"No later day is free."</small>
+          } else {
+            <small>"No later day keeps every promise."</small>
+          }
         </div>
       }
     </div>
