@@ -168,6 +168,11 @@ pub fn Board.save_job(edit self, job: Job) {
       == (has_card(old @unbooked, old @bookings, id) or id == job.id)
   }
 
+  // The card has what was entered, so a booking can't go by a tank's earlier weight.
+  claim if succeeds {
+    @unbooked.has(job) or any booking in @bookings { booking.group.jobs.has(job) }
+  }
+
   if @position_holding(job.id) is some(at) {
     @bookings[at] = with_edited_job(@bookings[at], job, @cranes)
   } else if @unbooked.find_where(other => other.id == job.id) is some(at) {
@@ -361,6 +366,17 @@ pub fn Board.uninstall(edit self, job_id: Int) {
 // for.
 pub fn Board.save_crane(edit self, crane: Crane) {
   claim if fails { identical(self, old self) } else { @cranes.get(crane.id) == crane }
+
+  // Each tank that the crane has still to lift is within the new table, even on a day that's begun.
+  claim if succeeds {
+    every booking in @bookings {
+      every job in booking.group.jobs {
+        if booking.group.crane.id == crane.id and not booking.installed_ids.has(job.id) {
+          crane.lifting.allows(job.weight, job.reach)
+        }
+      }
+    }
+  }
 
   var cranes = @cranes
   cranes[crane.id] = crane

@@ -18,7 +18,11 @@ pub data Crane is Json {
   lifts_per_day: LiftsPerDay,
 }
 
-pub fn Crane.can_lift(self, job: Job) -> Bool { @lifting.allows(job.weight, job.reach) }
+pub fn Crane.can_lift(self, job: Job) -> Bool {
+  claim result == @lifting.rows.any(row => row.reach >= job.reach and row.capacity >= job.weight)
+
+  @lifting.allows(job.weight, job.reach)
+}
 
 // Each lift is charged for, but a day never costs less than the minimum fee.
 pub fn Crane.cost(self, lifts: Int) -> Euros {

@@ -8,9 +8,15 @@ pub data Lift { job: Job, row: Row }
 
 // Homes without hot water are first, in case the day is cut short. Otherwise it runs west to east.
 pub fn lift_list(group: Group) -> List<Lift> {
-  claim result.size == group.jobs.size
+  claim is_permutation(result.map(lift => lift.job), group.jobs)
   claim every lift in result {
-    lift.row.reach >= lift.job.reach and lift.row.capacity >= lift.job.weight
+    group.crane.lifting.rows.has(lift.row)
+      and lift.row.reach >= lift.job.reach
+      and lift.row.capacity >= lift.job.weight
+  }
+
+  claim every i in 1..result.size {
+    result[i].job.has_hot_water or not result[i - 1].job.has_hot_water
   }
 
   in_order = group.jobs.sorted_by(job => (job.has_hot_water, job.town.longitude))
