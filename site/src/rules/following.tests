@@ -3,7 +3,9 @@ import time { Date }
 import ./board { Board }
 import ./cards { cards_on }
 import ./cranes { Crane, price_alone }
-import ./fixtures { board_with, busy_board, home, lorry_board, march, small_crane, varied_board }
+import ./fixtures {
+  big_crane, board_with, busy_board, home, lorry_board, march, small_crane, varied_board,
+}
 import ./jobs { Job }
 import ./promises { make_plan }
 import ./settings { Settings, days_after }
@@ -31,20 +33,25 @@ fn is_to_come(job: Job, start: Date) -> Bool {
   job.is_ready() or (job.readiness is :surveyed(some(expected)) and expected >= start)
 }
 
+fn mark_ready(edit board: Board, start: Date, today: Date) {
+  for job in copy board.unbooked {
+    if job.readiness is :surveyed(some(expected)) and start <= expected <= today {
+      board.set_readiness(job.id, :ready(today))
+    }
+  }
+}
+
+fn has_work_to_come(board: Board, start: Date) -> Bool {
+  board.unbooked.any(job => is_to_come(job, start) and price_alone(job, board.fleet()) is not none)
+}
+
 // He doesn't open the page on a day off, so a card that's due then is marked on the next working
 // day.
 fn followed(take board: Board, habit: Habit = :card_by_card, start: Date = march(1)) -> Board {
   var today = start
-  while board.unbooked.any(
-    job => is_to_come(job, start) and price_alone(job, board.fleet()) is not none
-  ) {
+  while has_work_to_come(board, start) {
     if board.settings.is_working_day(today) {
-      for job in copy board.unbooked {
-        if job.readiness is :surveyed(some(expected)) and start <= expected <= today {
-          board.set_readiness(job.id, :ready(today))
-        }
-      }
-
+      mark_ready(edit board, start, today)
       do_as_planned(edit board, today, habit)
     }
 
@@ -109,7 +116,34 @@ test "nor on a larger board, from any day of the week, with any settings" (
   expect lost_by_waiting(board, habit, start: start) == []
 }
 
-// Without this, the test above would pass on boards that never wait, or never have a day to lose.
+// This needs no comparison with booking at once. Cards are marked on their expected day, even if
+// it's a day off, and a lift may cost more than another crane's minimum fee.
+test "a job that has been told to wait is lifted by its promise" (
+  seed: u64,
+  habit: Habit,
+  is_dear: Bool,
+) {
+  set_time_limit(240s)
+  (drawn, start) = varied_board(seed)
+  var board = drawn, today = start, told_to_wait = Set<Int>()
+  if is_dear { board.save_crane(Crane { ..big_crane(), lift_price: 300 }) }
+  while has_work_to_come(board, start) {
+    mark_ready(edit board, start, today)
+    if board.settings.is_working_day(today) {
+      for proposal in make_plan(board, today).proposals.filter(it => it.is_waiting()) {
+        for job in proposal.group.jobs { told_to_wait.add(job.id) }
+      }
+
+      do_as_planned(edit board, today, habit)
+    }
+
+    today = days_after(today, 1)
+  }
+
+  expect told_to_wait.difference(kept_promises(board)).into_list() == []
+}
+
+// Without this, the tests above would pass on boards that never wait, or never have a day to lose.
 test "many of those boards have a wait, and some have one that another card changes" {
   var waits = 0, clashes = 0
   for seed in 0..100 {
