@@ -39,12 +39,14 @@ test "random use never breaks the page" {
 test "no screen keeps a figure in a tooltip that only a mouse can reach" {
   set_time_limit(120s)
   tab = open_tab(each("/", "/jobs", "/lifts", "/cranes", "/settings"))
+  var unread = "[data-tip]:not(button, circle)"
   for card in 1..=tab.count(css(".plan-card")) {
-    fold = css("#group-{card} summary")
-    if tab.count(fold) > 0 { tab.press_in(fold, "enter") }
+    opener = css("#group-{card} .each-day")
+    if tab.count(opener) == 0 { continue }
+    tab.press_in(opener, "enter")
+    for line in tab.texts(css(".day-figures li")) { unread.add(":not([data-tip='{line}'])") }
+    tab.press("escape")
   }
 
-  var unread = "[data-tip]:not(button, circle)"
-  for line in tab.texts(css("details li")) { unread.add(":not([data-tip='{line}'])") }
   expect tab.count(css(unread)) == 0
 }

@@ -17,7 +17,5 @@ ol li { flex: 1; min-width: 0; margin: 0; font-size: 0.7rem; text-align: center;
 .best { font-weight: 700; }
 .best .bar { background: var(--warning-mark); }
 
-details { margin: 0; font-size: 0.8rem; }
-summary { color: var(--muted-foreground); }
-ul { columns: 10rem; margin: 0.4rem 0 0; padding: 0; list-style: none; }
-ul li { margin: 0; }
+ul { display: grid; grid-template-columns: auto auto; gap: 0 1.25rem; margin: 0; padding: 0; list-style: none; }
+ul li { margin: 0; font-size: 0.8rem; }

@@ -1,4 +1,5 @@
 // A bar for each day that a group could wait until, showing how far ahead or behind that leaves it.
+import widgets/menus
 import ../rules/waiting { Advice, Outlook }
 import ./words
 
@@ -36,12 +37,14 @@ pub view WaitChart(advice: Advice) {
       }
     </ol>
   </figure>
-  <details>
-    <summary>"Each day's figure"</summary>
-    <ul>
-      for outlook in advice.outlooks key outlook.day { <li>{figure(outlook)}</li> }
-    </ul>
-  </details>
+  <div>
+    <menus.Popover class="ghost small each-day" popup_label="What waiting gains or loses">
+      view label() { "Each day's figure" }
+      <ul class="day-figures">
+        for outlook in advice.outlooks key outlook.day { <li>{figure(outlook)}</li> }
+      </ul>
+    </menus.Popover>
+  </div>
 }
 
 fn figure(outlook: Outlook) -> Text {

@@ -21,8 +21,21 @@ test "every bar is a loss once waiting is no longer worthwhile" {
 
 test "each day's figure can be read with the keyboard alone" {
   tab = open_tab("/")
-  expect not tab.is_visible(css("#group-3 details ul"))
-  tab.press_in(css("#group-3 summary"), "enter")
-  expect tab.is_visible(css("#group-3 details ul"))
-  expect tab.texts(css("#group-3 details li"))[..2] == ["Fri 5 Mar: €91.00", "Sat 6 Mar: €92.00"]
+  expect not tab.is_visible(css(".day-figures"))
+  tab.press_in(css("#group-3 .each-day"), "enter")
+  expect tab.is_visible(css(".day-figures"))
+  expect tab.texts(css(".day-figures li"))[..2] == ["Fri 5 Mar: €91.00", "Sat 6 Mar: €92.00"]
+}
+
+// If a reload made the page shorter, it would keep trying to scroll back to where it had ended.
+test "the page stays still after a reload, though the figures had been opened" {
+  set_time_limit(120s)
+  tab = open_tab("/")
+  tab.click(css("#group-2 .each-day"))
+  tab.click("Add to the booking…")
+  tab.click("Cancel")
+  tab.reload()
+  expect tab.bounding_box("Start your own").y < 0
+  tab.click("Start your own")
+  expect tab.is_visible("Replace the board")
 }
