@@ -35,6 +35,7 @@ pub view PlanScreen() {
         </p>
       }
       for i, proposal in plan.proposals key proposal.group.jobs[0].id {
+        // allow(old-index): The number only labels the card, and no handler uses it.
         <ProposalCard number={i + 1} proposal={proposal}/>
       }
       for i, join in plan.joins key join.before.id {

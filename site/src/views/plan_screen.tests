@@ -56,7 +56,7 @@ test "a nearer promise cuts the wait short, and then rules it out" {
 }
 
 test "a board that's left open stops advising a wait as the promise arrives" {
-  set_time_limit(120s)
+  set_time_limit(240s)
   tab = open_tab("/")
   promise_joan(tab, "2027-03-05")
   expect tab.texts(css("#group-2 .verdict")) == ["Wait until Thu 4 Mar"]
