@@ -224,3 +224,11 @@ test "nor on the generated boards that once lost one in that way" {
     varied_board(each(166_637, 188_191, 237_535, 328_484, 503_896, 528_949, 575_927, 589_377))
   expect lost_by_waiting(board, :all_at_a_glance, start: start) == []
 }
+
+test "a home without hot water that rings as a wait ends makes nobody late" {
+  var board = lorry_board([home(:paphos, 8)])
+  :wait(outlook) =
+    make_plan(board, march(1)).proposals[0].advice.verdict else panic("it should wait")
+  board.save_job(Job { ..home(:larnaca, 12, has_hot_water: false), id: board.new_id() })
+  expect kept_promises(followed(board, start: outlook.ring_by)).size == 2
+}
