@@ -98,6 +98,13 @@ pub fn lorry_board(homes: [Job]) -> Board {
   board
 }
 
+// Adds a home, and books the board's first crane for it on that day in March.
+pub fn book_home(edit board: Board, town: Town, day: Int) {
+  job = Job { ..home(town, 31), id: board.new_id() }
+  board.save_job(job)
+  board.book([job.id], board.fleet()[0].id, march(day))
+}
+
 const few_towns: List<Town> = [
   :limassol, :episkopi, :parekklisia, :paphos, :geroskipou, :larnaca, :nicosia, :paralimni,
 ]

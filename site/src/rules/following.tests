@@ -4,7 +4,7 @@ import ./board { Board }
 import ./cards { cards_on }
 import ./cranes { Crane, price_alone }
 import ./fixtures {
-  big_crane, board_with, busy_board, home, lorry_board, march, small_crane, varied_board,
+  big_crane, board_with, book_home, busy_board, home, lorry_board, march, small_crane, varied_board,
 }
 import ./jobs { Job }
 import ./promises { make_plan }
@@ -231,4 +231,34 @@ test "a home without hot water that rings as a wait ends makes nobody late" {
     make_plan(board, march(1)).proposals[0].advice.verdict else panic("it should wait")
   board.save_job(Job { ..home(:larnaca, 12, has_hot_water: false), id: board.new_id() })
   expect kept_promises(followed(board, start: outlook.ring_by)).size == 2
+}
+
+type Fortnight = Int where 1 <= it <= 14
+type FewDays = Int where 0 <= it <= 3
+
+// The crane's other bookings are in Nicosia, which is too far for either home to join.
+test "whenever one new customer rings, a job that has been told to wait is still in time" (
+  promised: Fortnight,
+  rings_on: Fortnight,
+  booked_days: List<Fortnight>,
+  notice_days: FewDays,
+  works_saturdays: Bool,
+) {
+  var board = lorry_board([home(:paphos, promised)])
+  waiting_id = board.unbooked[0].id
+  board.settings = Settings { notice_days, works_saturdays }
+  for day in Set.of(booked_days[..min(4, booked_days.size)]) {
+    book_home(edit board, :nicosia, day)
+  }
+
+  if not make_plan(board, march(1)).has_wait() { return }
+  for today in march(1).through(march(21)) {
+    if today == march(rings_on) {
+      board.save_job(Job { ..home(:larnaca, 31, has_hot_water: false), id: board.new_id() })
+    }
+
+    if board.settings.is_working_day(today) { do_as_planned(edit board, today, :card_by_card) }
+  }
+
+  expect kept_promises(board).has(waiting_id)
 }

@@ -72,3 +72,12 @@ pub spec fn Order.is_timely(self, board: Board, today: Date, earlier: [Order]) -
       or has_no_sooner_crane(job, @day, board, today, earlier)
   }
 }
+
+// Whether the jobs could all be in time on a later day, if someone else took this one.
+pub spec fn Order.has_day_to_spare(self, board: Board, today: Date, earlier: [Order]) -> Bool {
+  any spare: Date {
+    spare > @day
+      and is_open(board, today, earlier, @crane.id, spare)
+      and every job in @jobs { spare <= job.promised }
+  }
+}

@@ -20,7 +20,8 @@ pub fn Proposal.is_waiting(self) -> Bool { @advice.verdict is :wait(_) }
 
 pub fn Proposal.order(self) -> Order { Order.for_group(@group, @advice.day()) }
 
-// "Book now" is for the crane's first open day, and the day that's advised is open too.
+// "Book now" is for the crane's first open day, and the day that's advised is open too. After a
+// lift that's waited for, the crane has another open day that keeps every promise.
 pub spec fn Proposal.has_right_days(self, board: Board, today: Date, earlier: [Order]) -> Bool {
   is_open(board, today, earlier, @group.crane.id, @advice.soonest)
     and (every day: Date {
@@ -28,6 +29,7 @@ pub spec fn Proposal.has_right_days(self, board: Board, today: Date, earlier: [O
     })
     and is_open(board, today, earlier, @group.crane.id, @advice.day())
     and @order().is_timely(board, today, earlier)
+    and (not @is_waiting() or @order().has_day_to_spare(board, today, earlier))
 }
 
 // The day in "Wait until" is still to come, and is the last on which the crane can be rung for the
