@@ -2,6 +2,7 @@
 import time { Date }
 import ./board { Board }
 import ./cranes { Crane }
+import ./groups { Group }
 import ./settings { Settings, days_after }
 
 // Waiting is only weighed this far ahead, however distant the promise.
@@ -56,9 +57,30 @@ pub fn Diary.first_free(self, crane: Crane) -> Date {
     if @offers(crane.id, other) { result <= other }
   }
 
-  var day = @first_day
+  @first_free_from(crane, @first_day)
+}
+
+fn Diary.first_free_from(self, crane: Crane, start: Date) -> Date {
+  proved require start >= @first_day and @settings.is_working_day(start)
+  claim result >= start and @offers(crane.id, result)
+  claim every other: Date {
+    if other >= start and @offers(crane.id, other) { result <= other }
+  }
+
+  var day = start
   while @taken.has((crane.id, day)) { day = @settings.next_working_day(day) }
   day
+}
+
+// Whether the group could still be in time if someone else took `day`. The spare day may be any
+// way ahead.
+pub fn Diary.has_day_to_spare(self, group: Group, day: Date) -> Bool {
+  claim result == any spare: Date {
+    spare > day and @offers(group.crane.id, spare) and group.jobs.all(job => spare <= job.promised)
+  }
+
+  next = @first_free_from(group.crane, max(@first_day, @settings.next_working_day(day)))
+  group.jobs.all(job => next <= job.promised)
 }
 
 pub fn Diary.free_after(self, crane: Crane, start: Date) -> List<Date> {

@@ -97,7 +97,7 @@ test "a wait leaves a day each to two surveyed homes" {
 }
 
 test "a surveyed neighbour shares the day that's waited for" {
-  [booking] = followed(lorry_board([home(:paphos, 8), home(:geroskipou, 8, expected: 6)])).bookings
+  [booking] = followed(lorry_board([home(:paphos, 9), home(:geroskipou, 9, expected: 6)])).bookings
     else panic("they should share a crane")
   expect booking.day == march(8) and booking.shares().map(share => share.amount) == [90, 90]
 }
@@ -146,14 +146,14 @@ test "a job that has been told to wait is lifted by its promise" (
 // Without this, the tests above would pass on boards that never wait, or never have a day to lose.
 test "many of those boards have a wait, and some have one that another card changes" {
   var waits = 0, clashes = 0
-  for seed in 0..100 {
+  for seed in 0..200 {
     (board, start) = varied_board(u64(seed))
     plan = make_plan(board, start)
     if plan.has_wait() { waits += 1 }
     if plan.proposals.any(it => it.advice.clash is not none) { clashes += 1 }
   }
 
-  expect waits >= 40 and clashes >= 3
+  expect waits >= 80 and clashes >= 5
 }
 
 // On these boards, every day that's advised would be safe if the fitter held to it. But the advice

@@ -131,11 +131,19 @@ pub fn plan_around(
     neighbours = leads_for(group, leads, board)
     wish = Proposal {
       group,
-      advice: advise(group, neighbours, soonest, later_days, board.settings),
+      advice: advise(group, neighbours, soonest, later_days, arranged.diary, board.settings),
     }
 
     clashes = find_clashes(wish, proposals)
-    advice = advise(group, neighbours, soonest, later_days, board.settings, clashes: clashes)
+    advice = advise(
+      group,
+      neighbours,
+      soonest,
+      later_days,
+      arranged.diary,
+      board.settings,
+      clashes: clashes,
+    )
 
     proof if advice.verdict is :wait(outlook) {
       last_call_is_ahead(board.settings, today, soonest, outlook.ring_by, outlook.day)

@@ -1,5 +1,7 @@
 import ./cranes { Crane }
-import ./fixtures { big_crane, board_with, march, ready_job, small_crane }
+import ./fixtures {
+  big_crane, board_with, book_home, home, lorry_board, march, ready_job, small_crane,
+}
 import ./promises { make_plan }
 import ./towns { Town }
 
@@ -223,4 +225,25 @@ test "one that's due on a Sunday is counted on for the crane that's rung on Mond
   cold = surveyed(ready_job(2, has_hot_water: false), 7)
   advice = make_plan(board_with([ready_job(1), cold]), march(1)).proposals[0].advice
   expect advice.outlooks.filter(it => not it.joiners.is_empty()).map(it => it.day) == [march(9)]
+}
+
+// The days in March that each card is shown, as planned on Monday the 1st.
+fn days_weighed(board: Board) -> List<Text> {
+  make_plan(board, march(1)).proposals
+    .map(it => it.advice.outlooks.map(on => "{on.day.day}").join(" "))
+}
+
+// Paphos is above, and waits for the 5th.
+test "two cards may count on the same spare day" {
+  expect days_weighed(lorry_board([home(:paphos, 6), home(:larnaca, 6)])) == ["3 4 5", "3 4"]
+}
+
+test "the spare day may be beyond the three weeks that are weighed" {
+  (promised, shown) = each((25, "23"), (24, ""))
+  var board = lorry_board([home(:paphos, promised)])
+  for day in 3..=24 {
+    if day != 23 { book_home(edit board, :nicosia, day) }
+  }
+
+  expect days_weighed(board) == [shown]
 }

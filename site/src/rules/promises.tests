@@ -1,5 +1,6 @@
 import ./fixtures { big_crane, busy_board, home, lorry_board, march, varied_board }
 import ./settings { days_after }
+import ./towns { Town }
 import ./units { Euros }
 
 // Each group's lift day in March, and the customer who changed that, as planned on Monday the 1st.
@@ -17,17 +18,22 @@ fn weighed(homes: [Job]) -> (Text, Euros?) {
   (advice.outlooks.map(it => "{it.day.day}").join(" "), gain)
 }
 
+// If Paphos waited for the 8th, Larnaca would take it, and the spare day is Parekklisia's only one.
+fn crowded(rival: Job = home(:parekklisia, 9, expected: 8)) -> List<Job> {
+  [home(:paphos, 9), home(:larnaca, 8, expected: 6), rival]
+}
+
 test "a day that another card needs is neither advised nor shown" {
-  entered: List<Job> = [home(:paphos, 8), home(:parekklisia, 8, expected: 6)]
-  homes = each(entered, entered.reversed())
+  homes = each(crowded(), crowded().reversed())
   expect outline(lorry_board(homes)) == ["wait for 6, for Parekklisia home"]
   expect weighed(homes) == ("3 4 5 6", some(28))
 }
 
-test "a home without hot water shortens a wait, or rules it out, however distant its promise" {
-  (promised, expected, verdict) = each((4, 3, "wait for 3"), (3, 2, "book 2"))
-  cold = home(:larnaca, 12, expected: expected, has_hot_water: false)
-  expect outline(lorry_board([home(:limassol, promised), cold])) == ["{verdict}, for Larnaca home"]
+test "homes without hot water shorten a wait, or rule it out, however distant their promises" {
+  (promised, expected, verdict) = each((5, 3, "wait for 3"), (4, 2, "book 2"))
+  cold =
+    [Town.nicosia, :larnaca].map(town => home(town, 12, expected: expected, has_hot_water: false))
+  expect outline(lorry_board(cold + [home(:limassol, promised)])) == ["{verdict}, for Larnaca home"]
 }
 
 test "two surveyed homes take two days off a wait" {
@@ -36,36 +42,36 @@ test "two surveyed homes take two days off a wait" {
 }
 
 test "a card with time to spare, no date, a slipped date or no crane holds no day" {
-  rival = home(:parekklisia, 8, expected: 6)
+  rival = home(:parekklisia, 9, expected: 8)
   harmless = each(
     Job { ..rival, promised: march(12) },
     Job { ..rival, readiness: :surveyed(none) },
     Job { ..rival, readiness: :surveyed(Date.of(2027, 2, 28)) },
     Job { ..rival, reach: 17 },
   )
-  expect outline(lorry_board([home(:paphos, 8), harmless])) == ["wait for 8"]
-  expect weighed([home(:paphos, 8), harmless]) == ("3 4 5 6 8", some(42))
+  expect outline(lorry_board(crowded(rival: harmless))) == ["wait for 8"]
+  expect weighed(crowded(rival: harmless)) == ("3 4 5 6 8", some(42))
 }
 
 test "a neighbour who can share the day doesn't shorten the wait" {
-  expect outline(lorry_board([home(:paphos, 8), home(:geroskipou, 8, expected: 6)]))
-    == ["wait for 8"]
+  expect outline(lorry_board(crowded(rival: home(:geroskipou, 9, expected: 6)))) == ["wait for 8"]
 }
 
 test "a home that would be late anyway doesn't shorten the wait" {
-  expect outline(lorry_board([home(:paphos, 9), home(:larnaca, 6, expected: 6)])) == ["wait for 9"]
+  expect outline(lorry_board([home(:paphos, 10), home(:larnaca, 6, expected: 6)])) == ["wait for 9"]
 }
 
 test "a second crane leaves room for both" {
-  var board = lorry_board([home(:paphos, 8), home(:parekklisia, 8, expected: 6)])
+  var board = lorry_board(crowded())
   board.save_crane(big_crane())
   expect outline(board) == ["wait for 8"]
 }
 
+// Were Nicosia to wait for the 8th, it would be booked on the 5th, a day before Larnaca is ready.
 test "two waiting groups both give way, and both say so" {
-  homes = [home(:paphos, 8), home(:nicosia, 8), home(:parekklisia, 8, expected: 6)]
+  homes = crowded() + [home(:nicosia, 9)]
   expect outline(lorry_board(homes))
-    == ["wait for 6, for Parekklisia home", "wait for 5, for Parekklisia home"]
+    == ["wait for 6, for Parekklisia home", "wait for 5, for Larnaca home"]
 }
 
 // Booking all three on Tuesday would take Larnaca's Friday, but none of them means to.
@@ -76,8 +82,8 @@ test "long waits aren't cut short for a card that will be lifted well before the
 }
 
 test "a group that wouldn't wait anyway keeps its reason when every later day clashes" {
-  cold = home(:larnaca, 12, expected: 2, has_hot_water: false)
-  var board = lorry_board([home(:limassol, 3), cold])
+  cold = [Town.nicosia, :larnaca].map(town => home(town, 12, expected: 2, has_hot_water: false))
+  var board = lorry_board(cold + [home(:limassol, 4)])
   board.settings.daily_waiting_cost = 50
   advice = make_plan(board, march(1)).proposals[0].advice
   expect advice.verdict == :book_now(:not_worth_it) and advice.clash is none

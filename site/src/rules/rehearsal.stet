@@ -48,11 +48,12 @@ fn Rehearsal.book(edit self, orders: [Order]) {
 // The lift day that each waiting job, by its id, is being held for.
 pub type Holds = Map<Int, Date>
 
-// A wait ends early if its day has been taken, or if the group has gained a job that can't wait.
+// A wait ends early if its day has been taken, if it no longer leaves a day to spare, or if the
+// group has gained a home without hot water.
 fn day_held_for(group: Group, holds: Holds, diary: Diary) -> Date? {
   day = try group.jobs.filter_map(job => holds.get(job.id)).min()
   if day <= diary.first_free(group.crane) or not diary.is_free(group.crane, day) { return none }
-  if group.jobs.all(job => job.has_hot_water and day <= job.promised) { day } else { none }
+  if diary.has_day_to_spare(group, day) and not group.lacks_hot_water() { day } else { none }
 }
 
 // The orders are in the order of the plan's cards. `next_call` is when the first wait ends.

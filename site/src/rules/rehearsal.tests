@@ -21,7 +21,11 @@ test "a held job is lifted on its day, with a neighbour that has become ready" {
 }
 
 test "a neighbour that can't wait ends the hold" {
-  neighbour = each(home(:tala, 6, expected: 3), home(:tala, 20, expected: 3, has_hot_water: false))
+  neighbour = each(
+    home(:tala, 6, expected: 3),
+    home(:tala, 8, expected: 3),
+    home(:tala, 20, expected: 3, has_hot_water: false),
+  )
   expect bookings([home(:paphos, 20), neighbour], held_for: 8) == [(4, 2)]
 }
 

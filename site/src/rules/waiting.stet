@@ -1,5 +1,6 @@
 // Compares booking a group now with waiting for another customer to share the fee.
 import time { Date }
+import ./diary { Diary }
 import ./groups { Group }
 import ./jobs { Job }
 import ./settings { Settings }
@@ -34,7 +35,14 @@ pub spec fn Outlook.suits_joiners(self, group: Group, settings: Settings) -> Boo
     }
 }
 
-pub type Reason = no_hot_water | promise_due | no_free_day | fee_used_up | not_worth_it
+pub type Reason =
+  | no_hot_water
+  | promise_due
+  | no_spare_day
+  | no_free_day
+  | fee_used_up
+  | not_worth_it
+
 pub type Verdict = book_now(Reason) | wait(Outlook)
 
 // Waiting for a lift on `day` would lose a promise, because `rival` needs the crane too.
@@ -59,6 +67,7 @@ pub fn advise(
   leads: [Lead],
   soonest: Date,
   later_days: [Date],
+  diary: Diary,
   settings: Settings,
   clashes: [Clash] = [],
 ) -> Advice {
@@ -77,6 +86,9 @@ pub fn advise(
   claim if result.verdict is :wait(chosen) {
     group.jobs.all(job => chosen.day <= job.promised and job.has_hot_water)
   }
+
+  // Nor is a day weighed if it leaves none to spare.
+  claim every outlook in result.outlooks { diary.has_day_to_spare(group, outlook.day) }
 
   // Nor is a surveyed job waited for past its own promise, or kept without hot water.
   claim every outlook in result.outlooks {
@@ -103,11 +115,22 @@ pub fn advise(
     }
   }
 
-  in_time = later_days
-    .filter(day => group.jobs.all(job => day <= job.promised))
+  // The want of a spare day is given as the reason just when it rules out every day that's in time.
+  claim (result.verdict == :book_now(:no_spare_day))
+    == (not group.lacks_hot_water()
+      and later_days.any(day => group.jobs.all(job => day <= job.promised))
+      and later_days.all(day => not diary.has_day_to_spare(group, day)))
+
+  in_time = later_days.filter(day => group.jobs.all(job => day <= job.promised))
+  weighed = in_time
+    .filter(day => diary.has_day_to_spare(group, day))
     .map(day => outlook_for(group, leads, soonest, day, settings))
-  outlooks = in_time.filter(outlook => clashes.all(clash => clash.day != outlook.day))
-  preferred = verdict_on(group, in_time)
+  outlooks = weighed.filter(outlook => clashes.all(clash => clash.day != outlook.day))
+  preferred = verdict_on(group, weighed)
+  if preferred == :book_now(:promise_due) and not in_time.is_empty() {
+    return Advice { soonest, outlooks, verdict: :book_now(:no_spare_day), clash: none }
+  }
+
   if preferred == :book_now(:promise_due)
       and later_days.is_empty()
       and group.jobs.all(job => soonest < job.promised) {

@@ -1,9 +1,10 @@
+import ./board { Board }
 import ./fixtures { big_crane, group_under, march, ready_job, small_crane }
 
 // The soonest lift is on Tuesday the 2nd.
 fn advice_on(group: Group, leads: [Lead] = [], from: Int = 2) -> Advice {
   later = march(from + 1).through(march(27)).filter(day => Settings {}.is_working_day(day))
-  advise(group, leads, march(from), later, Settings {})
+  advise(group, leads, march(from), later, Diary(Board(), march(1)), Settings {})
 }
 
 fn small_group(jobs: [Job]) -> Group { group_under(small_crane(), jobs) }
@@ -19,9 +20,9 @@ test "one home waits for as long as a new customer usually takes" {
   expect (outlook.day, outlook.saving, outlook.waiting_cost) == (march(12), 90, 28)
 }
 
-test "the wait ends at the earliest promise, or on the working day before it" {
-  expect advice_on(small_group([ready_job(1, promised: 5)])).day() == march(5)
-  expect advice_on(small_group([ready_job(1, promised: 7)])).day() == march(6)
+test "the wait leaves a working day to spare before the earliest promise is missed" {
+  expect advice_on(small_group([ready_job(1), ready_job(2, promised: 5)])).day() == march(4)
+  expect advice_on(small_group([ready_job(1, promised: 7)])).day() == march(5)
 }
 
 test "a promise that's due or already missed leaves nothing to weigh" {

@@ -41,6 +41,10 @@ pub fn explanation(proposal: Proposal) -> Text {
 
       "{job.customer} was promised {short_day(job.promised)}, and {outcome}."
     }
+    :book_now(:no_spare_day) => {
+      job = group.first_promised()
+      "{job.customer} was promised {short_day(job.promised)}, and waiting would leave no day to spare."
+    }
     :book_now(:no_free_day) => "This crane has no other free day in the three weeks after {short_day(proposal.advice.soonest)}."
     :book_now(:fee_used_up) if group.jobs.size == group.crane.lifts_per_day =>
       "The crane's day is full, so there's no room for another customer."

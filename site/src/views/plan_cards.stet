@@ -52,6 +52,8 @@ pub view ProposalCard(number: Int, proposal: Proposal) {
           <span>"Wait"</span>
           if advice.verdict == :book_now(:no_free_day) {
             <small>"No later day is free."</small>
+          } else if advice.verdict == :book_now(:no_spare_day) {
+            <small>"No later day leaves one to spare."</small>
           } else {
             <small>"No later day keeps every promise."</small>
           }

@@ -1,9 +1,9 @@
-import json
 import test_tabs { BrowserTab, css, open_tab, wait }
-import ../rules/board { Board }
-import ../rules/fixtures { home, lorry_board, march }
+import ../rules/fixtures { book_home, home, lorry_board, march }
 import ../rules/jobs { Job }
 import ../rules/settings { Settings }
+import ../rules/towns { Town }
+import ./visits { plan_of, return_on }
 
 with test_tabs
 
@@ -46,7 +46,7 @@ fn promise_joan(tab: BrowserTab, day: Str) {
 
 test "a nearer promise cuts the wait short, and then rules it out" {
   tab = open_tab("/")
-  promise_joan(tab, "2027-03-05")
+  promise_joan(tab, "2027-03-06")
   expect tab.texts(css("#group-2 .advised span")) == ["Wait, lift on Fri 5 Mar"]
   promise_joan(tab, "2027-03-02")
   expect tab.texts(css("#group-2 .advised span")) == ["Book now, lift on Tue 2 Mar"]
@@ -58,7 +58,7 @@ test "a nearer promise cuts the wait short, and then rules it out" {
 test "a board that's left open stops advising a wait as the promise arrives" {
   set_time_limit(240s)
   tab = open_tab("/")
-  promise_joan(tab, "2027-03-05")
+  promise_joan(tab, "2027-03-06")
   expect tab.texts(css("#group-2 .verdict")) == ["Wait until Thu 4 Mar"]
   wait(72h)
   expect tab.is_visible("Thursday 4 March 2027")
@@ -89,23 +89,16 @@ fn plan_for(homes: [Job], settings: Settings = Settings {}) -> BrowserTab {
   plan_of(board)
 }
 
-fn plan_of(board: Board) -> BrowserTab {
-  tab = open_tab("/")
-  saved = `{"is_sample":false,"board":` + json.encode(board) + `}`
-  tab.store(:local, "crane-board", saved)
-  tab.reload()
-  tab
-}
-
 test "the day to wait until leaves the notice in working days, across a weekend" {
-  tab = plan_for([home(:paphos, 9)], settings: Settings { notice_days: 2, works_saturdays: false })
+  tab = plan_for([home(:paphos, 10)], settings: Settings { notice_days: 2, works_saturdays: false })
   expect tab.texts(css(".verdict, .option span"))
     == ["Wait until Fri 5 Mar", "Book now, lift on Wed 3 Mar", "Wait, lift on Tue 9 Mar"]
 }
 
 test "a wait that's cut short says who needs the crane, and ends in time for both" {
   set_time_limit(120s)
-  tab = plan_for([home(:paphos, 8), home(:parekklisia, 8, expected: 6)])
+  others = [home(:larnaca, 8, expected: 6), home(:parekklisia, 9, expected: 8)]
+  tab = plan_for([home(:paphos, 9)] + others)
   expect tab.texts(css(".verdict, .advised span"))
     == ["Wait until Fri 5 Mar", "Wait, lift on Sat 6 Mar"]
   expect tab.texts(css(".why")) == [
@@ -117,7 +110,8 @@ test "a wait that's cut short says who needs the crane, and ends in time for bot
 }
 
 test "a wait that's ruled out says who needs the crane, and shows no day to wait for" {
-  tab = plan_for([home(:limassol, 3), home(:larnaca, 12, expected: 2, has_hot_water: false)])
+  cold = [Town.nicosia, :larnaca].map(town => home(town, 12, expected: 2, has_hot_water: false))
+  tab = plan_for(cold + [home(:limassol, 4)])
   expect tab.texts(css(".verdict, .advised span")) == ["Book now", "Book now, lift on Tue 2 Mar"]
   expect tab.texts(css(".why")) == [
     "Waiting is ruled out: Larnaca home needs the crane too, and a promise would otherwise be missed.",
@@ -129,7 +123,7 @@ test "a wait that's ruled out says who needs the crane, and shows no day to wait
 // 13th gains €58, and the 10th only €52.
 test "the chart skips the days that clash, and a wait may go past them" {
   others = [home(:larnaca, 11, expected: 10), home(:nicosia, 12, expected: 11)]
-  tab = plan_for([home(:paphos, 16)] + others)
+  tab = plan_for([home(:paphos, 17)] + others)
   expect tab.texts(css(".wait-chart li")).join(" ") == "3 4 5 6 8 9 10 13 15 16"
   expect tab.has_text(css(".why"), "€58.00 ahead. The wait has been made longer: Nicosia home")
 }
@@ -160,4 +154,45 @@ test "a crane with no later day free isn't blamed on a distant promise" {
     "This crane has no other free day in the three weeks after Tue 2 Mar.",
     "No later day is free.",
   ]
+}
+
+test "the spare day keeps a promise when a home without hot water takes the day that was waited for" {
+  monday = plan_for([home(:paphos, 8)])
+  expect monday.texts(css(".verdict, .advised span"))
+    == ["Wait until Fri 5 Mar", "Wait, lift on Sat 6 Mar"]
+  expect monday.has_text(css(".why"), "about €28.00 ahead")
+
+  tab = return_on(monday, 5)
+  tab.click("New job")
+  tab.type("Customer", "Zoe")
+  tab.type("Town, or the nearest", "Larnaca")
+  tab.type("Tank weight (kg)", "150")
+  tab.type("Reach (m)", "10")
+  tab.type("Promised by", "2027-03-12")
+  for label in ["The home has no hot water", "Ready for the crane", "Save job"] { tab.click(label) }
+  expect tab.texts(css(".plan-card h2, .advised span"))
+    == ["Larnaca", "Book now, lift on Sat 6 Mar", "Paphos", "Book now, lift on Mon 8 Mar"]
+}
+
+test "a card says to book now if waiting would leave no day to spare" {
+  expect plan_for([home(:paphos, 3)])
+      .texts(css(".verdict, .why, .advised span, .option:not(.advised) small"))
+    == [
+      "Book now",
+      "Paphos home was promised Wed 3 Mar, and waiting would leave no day to spare.",
+      "Book now, lift on Tue 2 Mar",
+      "No later day leaves one to spare.",
+    ]
+  expect plan_for([home(:paphos, 4)]).texts(css(".verdict, .advised span"))
+    == ["Wait until Tue 2 Mar", "Wait, lift on Wed 3 Mar"]
+}
+
+test "a day that's booked isn't spare, and joining a booking needs no spare day" {
+  (town, advice): (Town, List<Text>) = each(
+    (:nicosia, ["Wait until Thu 4 Mar", "Wait, lift on Fri 5 Mar"]),
+    (:geroskipou, ["Add to Mon 8 Mar"]),
+  )
+  var board = lorry_board([home(:paphos, 8)])
+  book_home(edit board, town, 8)
+  expect plan_of(board).texts(css(".verdict, .advised span")) == advice
 }

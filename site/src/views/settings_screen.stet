@@ -81,7 +81,7 @@ view Method() {
       "For each free day in the next three weeks, the board works out how much less the ready homes would pay. Surveyed neighbours who'll be ready by then count in full. One new customer counts in part, by how long one usually takes to turn up."
     </p>
     <p>
-      "Against that goes the cost of keeping each home waiting, which is double in its second week and treble in its third. A home without hot water never waits for a saving, and nobody waits past a promise."
+      "Against that goes the cost of keeping each home waiting, which is double in its second week and treble in its third. A home without hot water never waits for a saving, and every wait leaves the crane another free day that would keep the promise."
     </p>
   </div>
 }

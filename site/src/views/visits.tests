@@ -1,0 +1,21 @@
+// Opens the page on a test's own board, and on a day of its choosing.
+import json
+import test_tabs { BrowserTab, open_tab, wait }
+import time
+import ../rules/board { Board }
+import ../rules/fixtures { march }
+
+pub fn plan_of(board: Board) -> BrowserTab {
+  tab = open_tab("/")
+  saved = `{"is_sample":false,"board":` + json.encode(board) + `}`
+  tab.store(:local, "crane-board", saved)
+  tab.reload()
+  tab
+}
+
+// A test begins on Monday March 1st. The days pass much faster while no tab is open.
+pub fn return_on(tab: BrowserTab, day: Int, address: Str = "/") -> BrowserTab {
+  tab.close()
+  wait(24h * time.days_between(time.date(Clock.now()), march(day)))
+  open_tab(address)
+}
