@@ -1,4 +1,6 @@
 import test_tabs { BrowserTab, css, open_tab, wait }
+import ../rules/fixtures { home, lorry_board }
+import ./visits { plan_of, return_on }
 
 with test_tabs
 
@@ -42,4 +44,16 @@ test "jobs that another tab has just booked can't be booked twice" {
   first.click("Book the crane")
   wait(1s)
   expect second.is_disabled("Book the crane")
+}
+
+test "short notice on a day off is pointed out, and can be booked" {
+  tab = return_on(plan_of(lorry_board([home(:limassol, 12, has_hot_water: false)])), 7)
+  tab.click(css("#group-1 footer button"))
+  expect alerts(tab).is_empty()
+  tab.type("Lift day", "2027-03-08")
+  expect alerts(tab)
+    == ["That's short notice for the operator. The plan allows Tue 9 Mar at the soonest."]
+  tab.click("Book the crane")
+  tab.click("Lift lists")
+  expect tab.texts(css(".day strong")) == ["Mon 8 Mar"] and tab.count(css(".costs .alert")) == 0
 }

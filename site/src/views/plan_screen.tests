@@ -196,3 +196,12 @@ test "a day that's booked isn't spare, and joining a booking needs no spare day"
   book_home(edit board, town, 8)
   expect plan_of(board).texts(css(".verdict, .advised span")) == advice
 }
+
+test "on a day off, a card says to book on the next working day, and counts notice from then" {
+  (today, works_saturdays) = each((7, true), (7, false), (6, false))
+  cold = home(:limassol, 12, has_hot_water: false)
+  tab = return_on(plan_for([cold], settings: Settings { works_saturdays }), today)
+  expect tab.texts(css(".verdict, .advised span"))
+    == ["Book on Mon 8 Mar", "Book on Mon 8 Mar, lift on Tue 9 Mar"]
+  expect not tab.has_text(css("main"), "Book now")
+}
