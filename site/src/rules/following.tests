@@ -16,6 +16,7 @@ type Habit = card_by_card | all_at_a_glance
 fn do_as_planned(edit board: Board, today: Date, habit: Habit) {
   loop {
     plan = make_plan(board, today)
+    if plan.ring_day != today { return }
     due = plan.proposals.filter(it => it.advice.verdict is :book_now(_))
     cards = due.map(it => (it.group.jobs, it.group.crane, it.advice.soonest))
       + plan.joins.map(it => (it.jobs(), it.before.group.crane, it.before.day))
@@ -45,12 +46,23 @@ fn has_work_to_come(board: Board, start: Date) -> Bool {
   board.unbooked.any(job => is_to_come(job, start) and price_alone(job, board.fleet()) is not none)
 }
 
-// He doesn't open the page on a day off, so a card that's due then is marked on the next working
-// day.
-fn followed(take board: Board, habit: Habit = :card_by_card, start: Date = march(1)) -> Board {
+// The days off on which he opens the page too.
+data Weekend { saturday: Bool = false, sunday: Bool = false }
+
+fn Weekend.has(self, day: Date) -> Bool {
+  (@saturday and day.weekday() == 6) or (@sunday and day.weekday() == 7)
+}
+
+// A card is marked ready when he first opens the page after it's due.
+fn followed(
+  take board: Board,
+  habit: Habit = :card_by_card,
+  start: Date = march(1),
+  weekend: Weekend = Weekend {},
+) -> Board {
   var today = start
   while has_work_to_come(board, start) {
-    if board.settings.is_working_day(today) {
+    if board.settings.is_working_day(today) or weekend.has(today) {
       mark_ready(edit board, start, today)
       do_as_planned(edit board, today, habit)
     }
@@ -66,12 +78,18 @@ fn kept_promises(board: Board) -> Set<Int> {
   Set.of(on_time.map(card => card.job.id))
 }
 
-// The jobs that are late if the plan is followed, but wouldn't be if nothing ever waited.
-fn lost_by_waiting(board: Board, habit: Habit, start: Date = march(1)) -> List<Int> {
+// The jobs that are late if the plan is followed, but wouldn't be if each were booked at once, on
+// working days.
+fn lost_by_waiting(
+  board: Board,
+  habit: Habit,
+  start: Date = march(1),
+  weekend: Weekend = Weekend {},
+) -> List<Int> {
   var impatient = copy board
   impatient.settings.daily_waiting_cost = 1000
   expect not make_plan(impatient, start).has_wait()
-  kept = kept_promises(followed(board, habit: habit, start: start))
+  kept = kept_promises(followed(board, habit: habit, start: start, weekend: weekend))
   kept_promises(followed(impatient, habit: habit, start: start)).difference(kept).into_list()
 }
 
@@ -102,22 +120,27 @@ test "a surveyed neighbour shares the day that's waited for" {
   expect booking.day == march(8) and booking.shares().map(share => share.amount) == [90, 90]
 }
 
-test "waiting never loses a promise that booking at once would keep" (seed: u64, habit: Habit) {
+test "waiting never loses a promise that booking at once would keep" (
+  seed: u64,
+  habit: Habit,
+  weekend: Weekend,
+) {
   set_time_limit(120s)
-  expect lost_by_waiting(busy_board(seed), habit) == []
+  expect lost_by_waiting(busy_board(seed), habit, weekend: weekend) == []
 }
 
 test "nor on a larger board, from any day of the week, with any settings" (
   seed: u64,
   habit: Habit,
+  weekend: Weekend,
 ) {
   set_time_limit(240s)
   (board, start) = varied_board(seed)
-  expect lost_by_waiting(board, habit, start: start) == []
+  expect lost_by_waiting(board, habit, start: start, weekend: weekend) == []
 }
 
-// This needs no comparison with booking at once. Cards are marked on their expected day, even if
-// it's a day off, and a lift may cost more than another crane's minimum fee.
+// This needs no comparison with booking at once. The plan is read every day, and a lift may cost
+// more than another crane's minimum fee.
 test "a job that has been told to wait is lifted by its promise" (
   seed: u64,
   habit: Habit,
@@ -129,14 +152,11 @@ test "a job that has been told to wait is lifted by its promise" (
   if is_dear { board.save_crane(Crane { ..big_crane(), lift_price: 300 }) }
   while has_work_to_come(board, start) {
     mark_ready(edit board, start, today)
-    if board.settings.is_working_day(today) {
-      for proposal in make_plan(board, today).proposals.filter(it => it.is_waiting()) {
-        for job in proposal.group.jobs { told_to_wait.add(job.id) }
-      }
-
-      do_as_planned(edit board, today, habit)
+    for proposal in make_plan(board, today).proposals.filter(it => it.is_waiting()) {
+      for job in proposal.group.jobs { told_to_wait.add(job.id) }
     }
 
+    do_as_planned(edit board, today, habit)
     today = days_after(today, 1)
   }
 
@@ -257,7 +277,7 @@ test "whenever one new customer rings, a job that has been told to wait is still
       board.save_job(Job { ..home(:larnaca, 31, has_hot_water: false), id: board.new_id() })
     }
 
-    if board.settings.is_working_day(today) { do_as_planned(edit board, today, :card_by_card) }
+    do_as_planned(edit board, today, :card_by_card)
   }
 
   expect kept_promises(board).has(waiting_id)

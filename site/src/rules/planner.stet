@@ -50,12 +50,18 @@ spec fn is_expected(lead: Lead, board: Board, today: Date) -> Bool {
     and lead.expected >= today
 }
 
-// The most urgent proposal is first.
-pub data Plan { joins: List<Join>, proposals: List<Proposal>, unliftable: List<Job> }
+// The most urgent proposal is first. The cards that aren't waiting are to be booked on `ring_day`.
+pub data Plan {
+  ring_day: Date,
+  joins: List<Join>,
+  proposals: List<Proposal>,
+  unliftable: List<Job>,
+}
 
 // All that's proved of a plan.
 pub spec fn Plan.is_sound(self, board: Board, today: Date) -> Bool {
-  @can_be_booked(board)
+  board.settings.is_first_call(today, @ring_day)
+    and @can_be_booked(board)
     and @leaves_nobody_out(board)
     and @groups_neighbours(board)
     and @has_right_days(board, today)
@@ -161,6 +167,7 @@ pub fn plan_around(
 
   proof fit_together(arranged.placed, arranged.joins.map(Join.order), board)
   Plan {
+    ring_day: today,
     joins: arranged.joins,
     proposals,
     unliftable: board.unbooked.filter(job => price_alone(job, board.fleet()) is none),

@@ -16,7 +16,8 @@ fn outline(board: Board) -> List<(Text, List<Int>, Int)> {
 fn surveyed(job: Job, expected: Int) -> Job { Job { ..job, readiness: :surveyed(march(expected)) } }
 
 test "an empty board has an empty plan" {
-  expect make_plan(Board(), march(1)) == Plan { joins: [], proposals: [], unliftable: [] }
+  expect make_plan(Board(), march(1))
+    == Plan { ring_day: march(1), joins: [], proposals: [], unliftable: [] }
 }
 
 test "neighbours share the cheapest crane, and a distant job gets another day" {

@@ -122,3 +122,17 @@ test "where no promise is near, the plan is just what it would be without rehear
 
   expect make_plan(board, march(1)) == plan_around(board, march(1), (_, _) => [])
 }
+
+test "on a day off, the plan is the next working day's, unless a card is due by then" (seed: u64) {
+  set_time_limit(120s)
+  (drawn, start) = varied_board(seed)
+  (sunday, monday) = (days_after(start.monday(), -1), start.monday())
+  var board = drawn
+  for job in copy board.unbooked {
+    if job.readiness is :surveyed(some(expected)) and sunday <= expected <= monday {
+      board.remove_job(job)
+    }
+  }
+
+  expect make_plan(board, sunday) == make_plan(board, monday)
+}

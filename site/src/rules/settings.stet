@@ -43,13 +43,22 @@ pub spec fn Settings.notice_given(self, rung: Date, lift_day: Date) -> Int {
   range_list(rung.day_number() + 1, lift_day.day_number() + 1).count(day => @works_on(day))
 }
 
-pub spec fn Settings.is_enough_notice(self, rung: Date, lift_day: Date) -> Bool {
-  rung <= lift_day and @notice_given(rung, lift_day) >= @notice_days
+// No operator is rung on a day off, so the first working day after one is spent on the call.
+pub spec fn Settings.is_enough_notice(self, today: Date, lift_day: Date) -> Bool {
+  today <= lift_day
+    and @notice_given(today, lift_day) >= @notice_days + Int(not @is_working_day(today))
 }
 
-// Whether a crane that's rung on one day can come on the other.
-pub spec fn Settings.can_come(self, rung: Date, lift_day: Date) -> Bool {
-  @is_working_day(lift_day) and @is_enough_notice(rung, lift_day)
+// Whether a crane that's rung at the first chance can come on `lift_day`.
+pub spec fn Settings.can_come(self, today: Date, lift_day: Date) -> Bool {
+  @is_working_day(lift_day) and @is_enough_notice(today, lift_day)
+}
+
+// Whether `day` is today, or else the first working day after it if today is a day off.
+pub spec fn Settings.is_first_call(self, today: Date, day: Date) -> Bool {
+  today <= day and @is_working_day(day) and every other: Date {
+    if today <= other < day { not @is_working_day(other) }
+  }
 }
 
 // Whether `rung` is a working day that's in time to ring, and the last such day.
