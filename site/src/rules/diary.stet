@@ -8,7 +8,7 @@ import ./settings { Settings, days_after }
 // Waiting is only weighed this far ahead, however distant the promise.
 const days_weighed = 21
 
-// Whether the fitter could ring today and hire the crane for that day.
+// Whether the fitter could ring at the first chance and hire the crane for that day.
 pub spec fn is_for_hire(board: Board, today: Date, crane_id: Int, day: Date) -> Bool {
   board.settings.can_come(today, day)
     and every booking in board.bookings { booking.group.crane.id != crane_id or booking.day != day }

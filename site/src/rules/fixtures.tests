@@ -188,6 +188,8 @@ fn varied_job(edit rng: random.Rng, id: Int, today: Date, spread: Int, settings:
     else => :ready(days_after(today, -rng.below(15)))
   }
 
+  // The promise is made as if the crane could be rung on a day off.
+  notice_days = max(0, settings.notice_days - Int(not settings.is_working_day(due)))
   slack = [-8, 0, 0, 1, 1, 2, 2, 3, 5, 8, 15, 40][rng.below(12)]
   Job {
     ..ready_job(id, town: few_towns[rng.below(8)], has_hot_water: rng.below(7) > 0),
@@ -196,7 +198,7 @@ fn varied_job(edit rng: random.Rng, id: Int, today: Date, spread: Int, settings:
       1..=3 => 20
       else => 10
     },
-    promised: days_after(settings.first_lift_day(due), slack),
+    promised: days_after(Settings { ..settings, notice_days }.first_lift_day(due), slack),
     readiness,
   }
 }

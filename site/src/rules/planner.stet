@@ -32,11 +32,12 @@ pub spec fn Proposal.has_right_days(self, board: Board, today: Date, earlier: [O
     and (not @is_waiting() or @order().has_day_to_spare(board, today, earlier))
 }
 
-// The day in "Wait until" is still to come, and is the last on which the crane can be rung for the
-// lift. Whoever is waited for is a surveyed card that could really share that lift.
+// The day in "Wait until" is after the first on which the crane can be rung, and is the last that's
+// in time for the lift. Whoever is waited for is a surveyed card that could really share that lift.
 spec fn Proposal.waits_safely(self, board: Board, today: Date) -> Bool {
   :wait(outlook) = @advice.verdict else return true
   today < outlook.ring_by
+    and not board.settings.is_first_call(today, outlook.ring_by)
     and board.settings.is_last_call(outlook.ring_by, outlook.day)
     and outlook.suits_joiners(@group, board.settings)
     and every lead in outlook.joiners {
@@ -167,7 +168,7 @@ pub fn plan_around(
 
   proof fit_together(arranged.placed, arranged.joins.map(Join.order), board)
   Plan {
-    ring_day: today,
+    ring_day: board.settings.first_day_to_book(today),
     joins: arranged.joins,
     proposals,
     unliftable: board.unbooked.filter(job => price_alone(job, board.fleet()) is none),

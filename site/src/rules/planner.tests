@@ -248,3 +248,8 @@ test "the spare day may be beyond the three weeks that are weighed" {
 
   expect days_weighed(board) == [shown]
 }
+
+test "on a Sunday, a neighbour that's expected that day is still counted on" {
+  board = lorry_board([home(:paphos, 20), home(:tala, 20, expected: 7)])
+  expect make_plan(board, march(7)).proposals[0].advice.outlooks[0].joiners.size == 1
+}

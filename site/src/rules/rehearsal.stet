@@ -26,10 +26,7 @@ pub fn Rehearsal.new(board: Board, today: Date) -> Rehearsal {
 // Goes on to `day`, unless a card becomes ready sooner. A day off runs on to the next working day.
 fn Rehearsal.advance(edit self, day: Date) {
   next = min(day, @arrivals.first()?.expected else day)
-  if next > @day {
-    @day = @board.settings.next_working_day(days_after(next, -1))
-  }
-
+  @day = @board.settings.first_day_to_book(max(@day, next))
   while @arrivals.first() is some(lead) and lead.expected <= @day {
     @board.set_readiness(lead.job.id, :ready(@day)) catch _ {
       panic("a surveyed job is never booked")
@@ -37,6 +34,13 @@ fn Rehearsal.advance(edit self, day: Date) {
 
     _ = @arrivals.remove(0)
   }
+}
+
+// Nothing is booked on a day off. By the next working day, the cards that are due have been marked.
+fn Rehearsal.at_work(self) -> Rehearsal {
+  var now = copy self
+  if not @board.settings.is_working_day(@day) { now.advance(@day) }
+  now
 }
 
 fn Rehearsal.book(edit self, orders: [Order]) {
@@ -82,7 +86,7 @@ fn Rehearsal.agenda(self, holds: Holds) -> Agenda {
 
 // The board at the end, if each job is booked as soon as it's ready unless it's held.
 pub fn Rehearsal.play_out(self, holds: Holds) -> Board {
-  var now = copy self
+  var now = @at_work()
   loop {
     agenda = now.agenda(holds)
     now.book(agenda.orders)
@@ -93,7 +97,7 @@ pub fn Rehearsal.play_out(self, holds: Holds) -> Board {
 // The board at the end, if nothing waits, and the plan is read again after each booking as it is on
 // the page. On a crowded board that can end differently from `play_out`, which is much quicker.
 pub fn Rehearsal.book_at_once(self) -> Board {
-  var now = copy self
+  var now = @at_work()
   loop {
     if now.agenda(Holds()).orders.first() is some(order) {
       now.book([order])
@@ -108,13 +112,17 @@ pub fn Rehearsal.book_at_once(self) -> Board {
 pub fn Rehearsal.after_following(self, plan: Plan) -> List<Rehearsal> {
   proved require plan.can_be_booked(@board)
 
+  // A plan that's read on a day off gives way to a new one if a card is marked before he can ring.
+  at_work = @at_work()
+  if at_work.arrivals.size < @arrivals.size { return [at_work] }
+
   due = plan.proposals.filter(it => not it.is_waiting())
   orders = due.map(Proposal.order) + plan.joins.map(Join.order)
 
   var all_booked = copy self
   all_booked.book(orders)
   var next_day = copy all_booked
-  next_day.advance(days_after(@day, 1))
+  next_day.advance(days_after(plan.ring_day, 1))
   if orders.is_empty() { return [next_day] }
 
   var top_booked = copy self

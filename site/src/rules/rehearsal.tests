@@ -49,3 +49,8 @@ test "a card that's due on a Sunday is ready from the Monday, when the fitter ma
   ending = Rehearsal(lorry_board([home(:paphos, 20, expected: 7)]), march(1)).play_out(Holds())
   expect ending.bookings[0].group.jobs[0].readiness == :ready(march(8))
 }
+
+test "from a Sunday, nothing is booked until Monday's cards have been marked" {
+  homes = [home(:paphos, 20), home(:tala, 20, expected: each(7, 8))]
+  expect bookings(homes, today: 7) == [(9, 2)]
+}

@@ -95,7 +95,14 @@ pub fn Settings.next_working_day(self, day: Date) -> Date {
   @working_day_beside(day, 1)
 }
 
-// The first day that a crane can come, if it's rung today.
+// The first day, from `day` on, on which an operator can be rung.
+pub fn Settings.first_day_to_book(self, day: Date) -> Date {
+  claim @is_first_call(day, result)
+
+  if @is_working_day(day) { day } else { @next_working_day(day) }
+}
+
+// The first day that a crane can come, if it's rung at the first chance.
 pub fn Settings.first_lift_day(self, today: Date) -> Date {
   claim @can_come(today, result)
   claim every other: Date {
@@ -105,15 +112,15 @@ pub fn Settings.first_lift_day(self, today: Date) -> Date {
     notice_adds_up(self, today, other, result)
   }
 
-  var day = today
+  var day = @first_day_to_book(today)
   for counted in 0..@notice_days {
-    invariant today <= day and @notice_given(today, day) == counted
-    invariant if counted == 0 { day == today } else { @is_working_day(day) }
+    invariant today <= day and @is_working_day(day)
+    invariant @notice_given(today, day) == counted + Int(not @is_working_day(today))
 
     day = @next_working_day(day)
   }
 
-  if @is_working_day(day) { day } else { @next_working_day(day) }
+  day
 }
 
 // The last day to ring for a crane that's to come on `lift_day`.

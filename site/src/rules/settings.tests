@@ -11,3 +11,8 @@ test "with no notice, a crane comes today unless that's a day off" {
   expect Settings { notice_days: 0 }.first_lift_day(march(6)) == march(6)
   expect Settings { notice_days: 0 }.first_lift_day(march(7)) == march(8)
 }
+
+test "on a day off, notice is counted from the next working day" {
+  expect Settings {}.first_lift_day(march(7)) == march(9)
+  expect Settings { works_saturdays: false, notice_days: 2 }.first_lift_day(march(6)) == march(10)
+}

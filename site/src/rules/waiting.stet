@@ -190,14 +190,12 @@ fn joiners_by(
   for lead in leads {
     if not group.crane.has_fee_to_spare(group.jobs.size + joiners.size) { break }
     if lead.expected > ring_by or day > lead.job.promised { continue }
-    if lead.job.has_hot_water or ring_by <= lead.first_day_to_book(settings) { joiners.push(lead) }
+    if lead.job.has_hot_water or ring_by <= settings.first_day_to_book(lead.expected) {
+      joiners.push(lead)
+    }
   }
 
   joiners
-}
-
-fn Lead.first_day_to_book(self, settings: Settings) -> Date {
-  if settings.is_working_day(@expected) { @expected } else { settings.next_working_day(@expected) }
 }
 
 // The joiners count in full. One unknown customer counts in part: if one turns up every ten days,

@@ -1,15 +1,26 @@
 // Puts a proposal's advice into sentences.
+import ../rules/arrangement { Join }
 import ../rules/cranes { Crane }
 import ../rules/groups { Group }
 import ../rules/planner { Proposal }
 import ../rules/waiting { Clash, Outlook }
+import ../state
 import ./words { euros, short_day }
+
+// Operators aren't rung on a day off, so the plan then names the day to book on.
+pub live is_day_off = state.plan.ring_day != state.today
+pub live when_to_book = if @is_day_off { "Book on {short_day(state.plan.ring_day)}" } else { "Book now" }
 
 pub fn headline(proposal: Proposal) -> Text {
   match proposal.advice.verdict {
     :wait(outlook) => "Wait until {short_day(outlook.ring_by)}"
-    :book_now(_) => "Book now"
+    :book_now(_) => @when_to_book
   }
+}
+
+pub fn join_headline(join: Join) -> Text {
+  addition = "Add to {short_day(join.before.day)}"
+  if @is_day_off { "{@when_to_book} · {addition}" } else { addition }
 }
 
 // The class that colours a proposal's card and its place on the map.

@@ -92,8 +92,17 @@ view BookingForm() {
 }
 
 view Quote(booking: Booking) {
+  soonest = state.current.settings.first_lift_day(state.today)
+
   if booking.group.jobs.size > @job_ids.size {
     <p class="alert">"This crane is already coming that day, so this adds to its booking."</p>
+  }
+
+  // Notice matters only while a booking is being made. A day that has passed has its own caution.
+  if state.today <= booking.day < soonest {
+    <p class="alert warning">
+      "That's short notice for the operator. The plan allows {words.short_day(soonest)} at the soonest."
+    </p>
   }
   <Cautions booking={booking}/>
   <SharesTable shares={booking.shares()}/>

@@ -57,3 +57,17 @@ test "short notice on a day off is pointed out, and can be booked" {
   tab.click("Lift lists")
   expect tab.texts(css(".day strong")) == ["Mon 8 Mar"] and tab.count(css(".costs .alert")) == 0
 }
+
+test "on a working day too, but not for a day that has passed" {
+  (typed, expected) = each(
+    ("2027-02-27", "That day has passed."),
+    (
+      "2027-03-01",
+      "That's short notice for the operator. The plan allows Tue 2 Mar at the soonest.",
+    ),
+    ("2027-03-02", ""),
+  )
+  tab = limassol_booking()
+  tab.type("Lift day", typed)
+  expect alerts(tab).join(" ") == expected and not tab.is_disabled("Book the crane")
+}

@@ -74,7 +74,7 @@ pub view IslandMap() {
     </svg>
     <figcaption>
       <span class="tone-urgent">"No hot water"</span>
-      <span class="tone-go">"Book now"</span>
+      <span class="tone-go">{advice_words.when_to_book}</span>
       <span class="tone-wait">"Worth waiting"</span>
       <span class="tone-booked">"Crane coming"</span>
       <span class="surveyed">"Surveyed"</span>

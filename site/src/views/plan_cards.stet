@@ -27,7 +27,7 @@ pub view ProposalCard(number: Int, proposal: Proposal) {
     <p class="why">{advice_words.explanation(proposal)}</p>
     <div class="options">
       <Choice
-        title="Book now"
+        title={advice_words.when_to_book}
         day={advice.soonest}
         cost={group.cost()}
         is_advised={not should_wait}
@@ -65,7 +65,7 @@ pub view ProposalCard(number: Int, proposal: Proposal) {
     <footer>
       <small class="muted">{advice_words.crane_note(group, state.current.fleet()) else ""}</small>
       <button
-        class.primary={not should_wait}
+        class.primary={not should_wait and not advice_words.is_day_off}
         on.click={booking_form.open(group.jobs, group.crane, advice.soonest)}
       >
         if should_wait { "Book anyway…" } else { "Book for {short_day(advice.soonest)}…" }
@@ -82,7 +82,7 @@ pub view JoinCard(number: Int, join: Join) {
       number={number}
       jobs={join.after.group.jobs}
       crane={crane}
-      verdict="Add to {short_day(day)}"
+      verdict={advice_words.join_headline(join)}
     />
     <p class="why">
       "A crane is already coming nearby. Adding {words.customers(join.jobs())} costs "
@@ -92,7 +92,7 @@ pub view JoinCard(number: Int, join: Join) {
     <booking_form.Cautions booking={join.after}/>
     <SharesTable shares={join.after.shares()}/>
     <footer>
-      <button class="primary" on.click={booking_form.open(join.jobs(), crane, day)}>
+      <button class.primary={not advice_words.is_day_off} on.click={booking_form.open(join.jobs(), crane, day)}>
         "Add to the booking…"
       </button>
     </footer>

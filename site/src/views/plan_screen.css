@@ -5,7 +5,7 @@
   aside { position: sticky; top: 5rem; }
 }
 
-.order { max-width: none; margin: 0; }
+.order, .day-off { max-width: none; margin: 0; }
 
 .figures { display: grid; grid-template-columns: repeat(3, auto); gap: 0.75rem; margin: 0; }
 .figures div { display: grid; padding-inline-start: 0.75rem; border-inline-start: 3px solid var(--crane-yellow); }

@@ -1,6 +1,7 @@
 // What to book today, and what to wait for.
 import icons { Icon }
 import ../state
+import ./advice_words
 import ./island_map { IslandMap }
 import ./job_form
 import ./plan_cards { JoinCard, ProposalCard }
@@ -27,6 +28,11 @@ pub view PlanScreen() {
             "No crane covers {job.customer}: {words.load(job)}. "
             <a href="/cranes">"Add one that does."</a>
           </span>
+        </p>
+      }
+      if advice_words.is_day_off and not (plan.proposals.is_empty() and plan.joins.is_empty()) {
+        <p class="day-off muted">
+          "Operators aren't rung today. On {words.short_day(plan.ring_day)}, mark the cards that are due as ready, and then go by the plan."
         </p>
       }
       if cards_to_book > 1 {

@@ -205,3 +205,16 @@ test "on a day off, a card says to book on the next working day, and counts noti
     == ["Book on Mon 8 Mar", "Book on Mon 8 Mar, lift on Tue 9 Mar"]
   expect not tab.has_text(css("main"), "Book now")
 }
+
+test "so does a card for joining a booking, which needs that notice too" {
+  (booked_for, verdict) =
+    each((9, "Book on Mon 8 Mar · Add to Tue 9 Mar"), (8, "Book on Mon 8 Mar"))
+  var board = lorry_board([home(:paphos, 9)])
+  book_home(edit board, :geroskipou, booked_for)
+  tab = return_on(plan_of(board), 7)
+  expect tab.texts(css(".verdict")) == [verdict]
+  expect tab.texts(css(".day-off")) == [
+    "Operators aren't rung today. On Mon 8 Mar, mark the cards that are due as ready, and then go by the plan.",
+  ]
+  expect return_on(tab, 8).count(css(".day-off")) == 0
+}

@@ -5,7 +5,7 @@ spec fn Settings.is_off_between(self, from: Date, to: Date) -> Bool {
   every day in from.day_number() + 1..to.day_number() { not @works_on(day) }
 }
 
-// If a crane could come sooner, the last day to ring for a later lift is still to come.
+// If a crane could come sooner, the last day to ring for a later lift is after the first.
 pub proof fn last_call_is_ahead(
   settings: Settings,
   today: Date,
@@ -14,7 +14,7 @@ pub proof fn last_call_is_ahead(
   lift_day: Date,
 ) {
   require settings.can_come(today, sooner), sooner < lift_day, settings.is_last_call(rung, lift_day)
-  claim today < rung
+  claim today < rung and not settings.is_first_call(today, rung)
 
   notice_adds_up(settings, today, sooner, lift_day)
 }
