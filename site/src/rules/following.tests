@@ -282,3 +282,12 @@ test "whenever one new customer rings, a job that has been told to wait is still
 
   expect kept_promises(board).has(waiting_id)
 }
+
+// If Monday's plan said to wait until Wednesday and Thursday, it would be counting on Tuesday's to
+// bring a lift forward, and he has no reason to read that.
+test "a promise isn't lost because he doesn't look on a day when nothing is due" {
+  var board =
+    lorry_board([home(:geroskipou, 6), home(:episkopi, 7), home(:nicosia, 5, expected: 4)])
+  for day in [1, 3] { do_as_planned(edit board, march(day), :card_by_card) }
+  expect kept_promises(followed(board, start: march(4))).size == 3
+}
