@@ -13,19 +13,23 @@ import ./settings { Settings, days_after }
 // The page plans afresh after each booking, but he may ring for every crane before he looks again.
 type Habit = card_by_card | all_at_a_glance
 
-fn do_as_planned(edit board: Board, today: Date, habit: Habit) {
+// Returns the next day on which the plan that he read last has something for him to do.
+fn do_as_planned(edit board: Board, today: Date, habit: Habit) -> ignorable Date? {
   loop {
     plan = make_plan(board, today)
-    if plan.ring_day != today { return }
     due = plan.proposals.filter(it => it.advice.verdict is :book_now(_))
     cards = due.map(it => (it.group.jobs, it.group.crane, it.advice.soonest))
       + plan.joins.map(it => (it.jobs(), it.before.group.crane, it.before.day))
+    if plan.ring_day != today and not cards.is_empty() { return plan.ring_day }
     for (jobs, crane, day) in cards {
       board.book(jobs.map(job => job.id), crane.id, day)
       if habit == :card_by_card { break }
     }
 
-    if cards.is_empty() or habit == :all_at_a_glance { return }
+    if cards.is_empty() or habit == :all_at_a_glance {
+      waits = plan.proposals.map(it => it.advice.verdict)
+      return waits.filter_map(it => if it is :wait(outlook) { outlook.ring_by } else { none }).min()
+    }
   }
 }
 
@@ -46,25 +50,37 @@ fn has_work_to_come(board: Board, start: Date) -> Bool {
   board.unbooked.any(job => is_to_come(job, start) and price_alone(job, board.fleet()) is not none)
 }
 
-// The days off on which he opens the page too.
-data Weekend { saturday: Bool = false, sunday: Bool = false }
+// He opens the page on the first working day, on each that a card is due, and on a day that the
+// plan has named. These are the other days on which he does.
+type Reading = working_days | weekdays(List<Weekday>)
+type Weekday = Int where 1 <= it <= 7
 
-fn Weekend.has(self, day: Date) -> Bool {
-  (@saturday and day.weekday() == 6) or (@sunday and day.weekday() == 7)
+fn Reading.has(self, day: Date, settings: Settings) -> Bool {
+  match self {
+    :working_days => settings.is_working_day(day)
+    :weekdays(chosen) => chosen.any(weekday => weekday == day.weekday())
+  }
 }
 
-// A card is marked ready when he first opens the page after it's due.
+fn has_card_due(board: Board, start: Date, today: Date) -> Bool {
+  board.unbooked.any(
+    job => job.readiness is :surveyed(some(expected)) and start <= expected <= today
+  )
+}
+
 fn followed(
   take board: Board,
   habit: Habit = :card_by_card,
   start: Date = march(1),
-  weekend: Weekend = Weekend {},
+  reading: Reading = :working_days,
 ) -> Board {
-  var today = start
+  var today = start, named: Date? = board.settings.first_day_to_book(start)
   while has_work_to_come(board, start) {
-    if board.settings.is_working_day(today) or weekend.has(today) {
+    if named == today
+        or reading.has(today, board.settings)
+        or (board.settings.is_working_day(today) and has_card_due(board, start, today)) {
       mark_ready(edit board, start, today)
-      do_as_planned(edit board, today, habit)
+      named = do_as_planned(edit board, today, habit)
     }
 
     today = days_after(today, 1)
@@ -84,12 +100,12 @@ fn lost_by_waiting(
   board: Board,
   habit: Habit,
   start: Date = march(1),
-  weekend: Weekend = Weekend {},
+  reading: Reading = :working_days,
 ) -> List<Int> {
   var impatient = copy board
   impatient.settings.daily_waiting_cost = 1000
   expect not make_plan(impatient, start).has_wait()
-  kept = kept_promises(followed(board, habit: habit, start: start, weekend: weekend))
+  kept = kept_promises(followed(board, habit: habit, start: start, reading: reading))
   kept_promises(followed(impatient, habit: habit, start: start)).difference(kept).into_list()
 }
 
@@ -123,20 +139,20 @@ test "a surveyed neighbour shares the day that's waited for" {
 test "waiting never loses a promise that booking at once would keep" (
   seed: u64,
   habit: Habit,
-  weekend: Weekend,
+  reading: Reading,
 ) {
   set_time_limit(120s)
-  expect lost_by_waiting(busy_board(seed), habit, weekend: weekend) == []
+  expect lost_by_waiting(busy_board(seed), habit, reading: reading) == []
 }
 
 test "nor on a larger board, from any day of the week, with any settings" (
   seed: u64,
   habit: Habit,
-  weekend: Weekend,
+  reading: Reading,
 ) {
   set_time_limit(240s)
   (board, start) = varied_board(seed)
-  expect lost_by_waiting(board, habit, start: start, weekend: weekend) == []
+  expect lost_by_waiting(board, habit, start: start, reading: reading) == []
 }
 
 // This needs no comparison with booking at once. The plan is read every day, and a lift may cost
@@ -290,4 +306,10 @@ test "a promise isn't lost because he doesn't look on a day when nothing is due"
     lorry_board([home(:geroskipou, 6), home(:episkopi, 7), home(:nicosia, 5, expected: 4)])
   for day in [1, 3] { do_as_planned(edit board, march(day), :card_by_card) }
   expect kept_promises(followed(board, start: march(4))).size == 3
+}
+
+test "nor on the generated boards that once lost one when he looked only if he had to" {
+  board = busy_board(each(92, 104, 2340, 4787, 6630, 7326))
+  expect lost_by_waiting(board, each(Habit.card_by_card, :all_at_a_glance), reading: :weekdays([]))
+    == []
 }
