@@ -27,8 +27,7 @@ fn do_as_planned(edit board: Board, today: Date, habit: Habit) -> ignorable Date
     }
 
     if cards.is_empty() or habit == :all_at_a_glance {
-      waits = plan.proposals.map(it => it.advice.verdict)
-      return waits.filter_map(it => if it is :wait(outlook) { outlook.ring_by } else { none }).min()
+      return plan.proposals.filter_map(it => it.waits_until()).min()
     }
   }
 }

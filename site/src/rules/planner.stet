@@ -18,6 +18,10 @@ pub type Proposal { pub readonly group: Group, pub readonly advice: Advice }
 
 pub fn Proposal.is_waiting(self) -> Bool { @advice.verdict is :wait(_) }
 
+pub fn Proposal.waits_until(self) -> Date? {
+  if @advice.verdict is :wait(outlook) { outlook.ring_by } else { none }
+}
+
 pub fn Proposal.order(self) -> Order { Order.for_group(@group, @advice.day()) }
 
 // "Book now" is for the crane's first open day, and the day that's advised is open too. After a

@@ -108,7 +108,7 @@ pub fn Rehearsal.book_at_once(self) -> Board {
 }
 
 // Where the fitter may be when he next reads the plan. He books its top card or all that are due,
-// and looks again. Or he books them all and calls it a day.
+// and looks again. Or he books them all and comes back another day.
 pub fn Rehearsal.after_following(self, plan: Plan) -> List<Rehearsal> {
   proved require plan.can_be_booked(@board)
 
@@ -121,11 +121,21 @@ pub fn Rehearsal.after_following(self, plan: Plan) -> List<Rehearsal> {
 
   var all_booked = copy self
   all_booked.book(orders)
-  var next_day = copy all_booked
-  next_day.advance(days_after(plan.ring_day, 1))
-  if orders.is_empty() { return [next_day] }
+  first_wait_ends = plan.proposals.filter_map(Proposal.waits_until).min() else plan.ring_day
+  later = all_booked.days_to_come_back(first_wait_ends)
+  if orders.is_empty() { return later }
 
   var top_booked = copy self
   top_booked.book(orders[..1])
-  [next_day, all_booked, top_booked]
+  later + [all_booked, top_booked]
+}
+
+// He needn't look again until `last_day`, or until a card is due, so it may be any day up to then.
+fn Rehearsal.days_to_come_back(self, last_day: Date) -> List<Rehearsal> {
+  var now = @at_work(), found = List<Rehearsal>()
+  loop {
+    now.advance(days_after(now.day, 1))
+    found.push(now)
+    if now.day >= last_day or now.arrivals.size < @arrivals.size { return found }
+  }
 }
