@@ -1,4 +1,6 @@
-import test_tabs { css, open_tab, wait }
+import test_tabs { BrowserTab, css, open_tab, wait }
+import ../rules/fixtures { book_home, lorry_board, march }
+import ./visits { plan_of, return_on }
 
 with test_tabs
 
@@ -75,4 +77,46 @@ test "once a tank is up, its booking can move to an earlier day but not to a fut
   tab.type("Day", "2027-03-02")
   tab.click("Update booking")
   expect tab.texts(css(".day strong")) == ["Tue 2 Mar", "Thu 25 Feb"]
+}
+
+// On Friday the 5th, the lorry's minimum fee goes up to €300. It was booked for Tuesday, which is
+// ticked off, and for Wednesday, which isn't, and is booked for Monday.
+fn after_a_rise() -> BrowserTab {
+  var board = lorry_board([])
+  book_home(edit board, :paphos, 2)
+  book_home(edit board, :larnaca, 3)
+  book_home(edit board, :nicosia, 8)
+  board.install(board.bookings[0].group.jobs[0].id, march(2))
+  tab = return_on(plan_of(board), 5, address: "/cranes")
+  tab.click("Edit Lorry crane")
+  tab.type("Minimum fee (€)", "300")
+  tab.click("Save crane")
+  tab.click("Lift lists")
+  tab
+}
+
+fn total_on(tab: BrowserTab, day: Str) -> Text {
+  tab.click(css(".day", showing: day))
+  tab.texts(css(".total strong"))[0]
+}
+
+test "a new fee leaves the days that have passed alone, until one is moved ahead" {
+  tab = after_a_rise()
+  tab.click(css(".day", showing: "Tue 2 Mar"))
+  for _ in 0..2 { tab.click("Paphos home is installed") }
+  tab.reload()
+  expect ["Tue 2 Mar", "Mon 8 Mar", "Wed 3 Mar"].map(day => total_on(tab, day))
+    == ["€180.00", "€300.00", "€180.00"]
+  tab.type("Day", "2027-03-09")
+  tab.click("Update booking")
+  expect total_on(tab, "Tue 9 Mar") == "€300.00"
+}
+
+test "a lift that wasn't ticked off on such a day still goes by the latest table" {
+  tab = after_a_rise()
+  tab.click(css(".day", showing: "Mon 8 Mar"))
+  for label in ["Cancel booking", "Cancel it", "Cranes", "Edit Lorry crane"] { tab.click(label) }
+  for row in 3..=6 { tab.type("Capacity {row}", "100") }
+  tab.click("Save crane")
+  expect tab.has_text(css(".form-error"), "Larnaca home needs 150 kg at 10 m")
 }
