@@ -162,7 +162,7 @@ fn with_edited_job(booking: Booking, job: Job, cranes: Map<Int, Crane>) -> Booki
 }
 
 // Adds the job, or replaces the one with its id. A booked job has to stay within its crane's table.
-pub fn Board.save_job(edit self, job: Job) {
+pub fn Board.save_job(edit self, job: Job, today: Date) {
   claim every id: Int {
     has_card(@unbooked, @bookings, id)
       == (has_card(old @unbooked, old @bookings, id) or id == job.id)
@@ -225,7 +225,13 @@ spec fn Board.can_book(self, job_ids: [Int], crane_id: Int, day: Date) -> Bool {
 
 // Books ready jobs, and returns their booking. If the crane is already coming that day, they join
 // it.
-pub fn Board.book(edit self, job_ids: [Int], crane_id: Int, day: Date) -> ignorable Booking {
+pub fn Board.book(
+  edit self,
+  job_ids: [Int],
+  crane_id: Int,
+  day: Date,
+  today: Date,
+) -> ignorable Booking {
   claim if fails { identical(self, old self) }
   claim if (old self).can_book(job_ids, crane_id, day) { succeeds }
   claim if succeeds {
@@ -288,7 +294,7 @@ fn Board.put_booking(edit self, booking: Booking, job_ids: [Int]) {
 }
 
 // Makes a booked job ready again. A booking goes with its last job.
-pub fn Board.unbook(edit self, job_id: Int) {
+pub fn Board.unbook(edit self, job_id: Int, today: Date) {
   at = @position_holding(job_id) else fail Refusal.gone
   leaving = @bookings[at].group.jobs.filter(job => job.id == job_id)
   staying = @bookings[at].group.jobs.filter(job => job.id != job_id)
@@ -305,10 +311,10 @@ pub fn Board.unbook(edit self, job_id: Int) {
 }
 
 // Takes off every job that hasn't been installed.
-pub fn Board.cancel(edit self, booking_id: Int) {
+pub fn Board.cancel(edit self, booking_id: Int, today: Date) {
   booking = copy @bookings[@position_of(booking_id)]
   for job in booking.group.jobs {
-    if not booking.is_installed(job) { @unbook(job.id) }
+    if not booking.is_installed(job) { @unbook(job.id, today) }
   }
 }
 
@@ -355,7 +361,7 @@ pub fn Board.install(edit self, job_id: Int, today: Date) {
 }
 
 // The lift is to come again, so it's checked against the crane's table as that is now.
-pub fn Board.uninstall(edit self, job_id: Int) {
+pub fn Board.uninstall(edit self, job_id: Int, today: Date) {
   at = @position_holding(job_id) else fail Refusal.gone
   var booking = regrouped(@bookings[at], @bookings[at].group.jobs, @cranes)
   booking.installed_ids.retain(id => id != job_id)
@@ -364,7 +370,7 @@ pub fn Board.uninstall(edit self, job_id: Int) {
 
 // Adds the crane, or replaces the one with its id, unless it could no longer do what it's booked
 // for.
-pub fn Board.save_crane(edit self, crane: Crane) {
+pub fn Board.save_crane(edit self, crane: Crane, today: Date) {
   claim if fails { identical(self, old self) } else { @cranes.get(crane.id) == crane }
 
   // Each tank that the crane has still to lift is within the new table, even on a day that's begun.

@@ -7,7 +7,7 @@ const small = 101
 // Jobs 1 and 2 have the small crane on the 3rd, which its operator has confirmed. Job 3 is ready.
 fn booked_board() -> Board {
   var board = board_with([ready_job(1), ready_job(2), ready_job(3)])
-  board.set_confirmed(board.book([1, 2], small, march(3)).id, true)
+  board.set_confirmed(board.book([1, 2], small, march(3), march(1)).id, true)
   board
 }
 
@@ -15,40 +15,40 @@ fn weakened_crane() -> Crane { Crane { ..small_crane(), lifting: table_of([(10, 
 
 test "a job joins a crane that's already coming, and the operator has to confirm again" {
   var board = booked_board()
-  booking = board.book([3], small, march(3))
+  booking = board.book([3], small, march(3), march(1))
   expect board.bookings == [booking] and board.unbooked.is_empty() and not booking.is_confirmed
   expect booking.shares().map(share => share.amount) == [60, 60, 60]
 }
 
 test "only ready jobs are booked, once, under a crane that covers them and has the time" {
   var board = booked_board()
-  board.save_job(Job { ..ready_job(4), readiness: :surveyed(none) })
-  for job in [ready_job(5, reach: 15), ready_job(6), ready_job(7)] { board.save_job(job) }
-  expect board.book([4], small, march(4)) fails :not_ready(_)
-  expect board.book([1, 3], small, march(4)) fails :gone
-  expect board.book([], small, march(3)) fails :no_jobs
-  expect board.book([5], small, march(3)) fails :cannot_lift(_, _)
-  expect board.book([3, 6, 7], small, march(3)) fails :day_full(_)
+  board.save_job(Job { ..ready_job(4), readiness: :surveyed(none) }, march(1))
+  for job in [ready_job(5, reach: 15), ready_job(6), ready_job(7)] { board.save_job(job, march(1)) }
+  expect board.book([4], small, march(4), march(1)) fails :not_ready(_)
+  expect board.book([1, 3], small, march(4), march(1)) fails :gone
+  expect board.book([], small, march(3), march(1)) fails :no_jobs
+  expect board.book([5], small, march(3), march(1)) fails :cannot_lift(_, _)
+  expect board.book([3, 6, 7], small, march(3), march(1)) fails :day_full(_)
 }
 
 test "neither a booked job nor its crane can be edited into an overload" {
   var board = booked_board()
-  expect board.save_job(ready_job(1, weight: 401)) fails :cannot_lift(_, _)
-  expect board.save_crane(weakened_crane()) fails :cannot_lift(_, _)
+  expect board.save_job(ready_job(1, weight: 401), march(1)) fails :cannot_lift(_, _)
+  expect board.save_crane(weakened_crane(), march(1)) fails :cannot_lift(_, _)
   expect board.remove_crane(small_crane()) fails :crane_in_use(_)
   expect board == booked_board()
 }
 
 test "a confirmation outlasts only a save that changes nothing" {
   var board = booked_board()
-  board.save_job(ready_job(1))
-  board.save_crane(small_crane())
+  board.save_job(ready_job(1), march(1))
+  board.save_crane(small_crane(), march(1))
   board.move_booking(board.bookings[0].id, march(3), march(1))
   expect board.bookings[0].is_confirmed
 
   match each(0..3) {
-    0 => board.save_job(ready_job(1, weight: 400))
-    1 => board.save_crane(Crane { ..small_crane(), minimum_fee: 200 })
+    0 => board.save_job(ready_job(1, weight: 400), march(1))
+    1 => board.save_crane(Crane { ..small_crane(), minimum_fee: 200 }, march(1))
     else => board.move_booking(board.bookings[0].id, march(4), march(1))
   }
 
@@ -57,7 +57,7 @@ test "a confirmation outlasts only a save that changes nothing" {
 
 test "a booking can't move to a day when its crane is taken" {
   var board = booked_board()
-  other = board.book([3], small, march(4))
+  other = board.book([3], small, march(4), march(1))
   expect board.move_booking(other.id, march(3), march(1)) fails :crane_taken(_)
 }
 
@@ -89,21 +89,21 @@ test "canceling frees the jobs that weren't installed" {
   var board = booked_board()
   expect board.install(1, march(2)) fails :not_due(_)
   board.install(1, march(3))
-  board.cancel(board.bookings[0].id)
+  board.cancel(board.bookings[0].id, march(3))
   expect board.unbooked.map(job => job.id) == [3, 2]
   expect board.bookings[0].shares().map(share => share.amount) == [180]
-  board.unbook(1)
+  board.unbook(1, march(3))
   expect board.bookings.is_empty()
 }
 
 test "a finished booking keeps its price, and can't be reopened under a weaker table" {
   var board = booked_board()
   for id in [1, 2] { board.install(id, march(3)) }
-  board.save_crane(Crane { ..weakened_crane(), minimum_fee: 500 })
-  board.save_job(Job { ..ready_job(1), customer: "Renamed" })
+  board.save_crane(Crane { ..weakened_crane(), minimum_fee: 500 }, march(3))
+  board.save_job(Job { ..ready_job(1), customer: "Renamed" }, march(3))
   expect board.bookings[0].group.jobs[0].customer == "Renamed"
   expect board.bookings[0].cost() == 180
-  expect board.uninstall(1) fails :cannot_lift(_, _)
+  expect board.uninstall(1, march(3)) fails :cannot_lift(_, _)
   board.remove_crane(board.cranes[small])
   expect board.fleet() == [big_crane()]
 }
@@ -132,12 +132,12 @@ type Step =
 
 fn take_step(edit board: Board, edit today: Date, step: Step) {
   match step {
-    :book(id, day) => board.book([id], small, days_after(today, day - 2))
-    :unbook(id) => board.unbook(id)
+    :book(id, day) => board.book([id], small, days_after(today, day - 2), today)
+    :unbook(id) => board.unbook(id, today)
     :install(id) => board.install(id, today)
-    :uninstall(id) => board.uninstall(id)
+    :uninstall(id) => board.uninstall(id, today)
     :move(id, day) => board.move_booking(booking_of(board, id), days_after(today, day - 2), today)
-    :cancel(id) => board.cancel(booking_of(board, id))
+    :cancel(id) => board.cancel(booking_of(board, id), today)
     :sleep => today = days_after(today, 1)
   }
 }
@@ -159,8 +159,8 @@ test "whatever is done, no card says that it was lifted on a day to come" (steps
 // booking 201 on the 3rd, job 3 is in booking 202 on the 4th, and jobs 4 and 5 are ready.
 fn edited_save(part: Str, replacement: Str) -> Text {
   var board = booked_board()
-  board.book([3], small, march(4))
-  for id in [4, 5] { board.save_job(ready_job(id)) }
+  board.book([3], small, march(4), march(1))
+  for id in [4, 5] { board.save_job(ready_job(id), march(1)) }
   json.encode(board).replace(part, replacement)
 }
 
@@ -192,7 +192,7 @@ test "nor if it would give out the id of a job, a booking or a crane again" {
 test "a card that's corrected after its lift isn't confirmed when the lift is reopened" {
   var board = booked_board()
   for id in [1, 2] { board.install(id, march(3)) }
-  board.save_job(ready_job(1, weight: 400))
-  board.uninstall(1)
+  board.save_job(ready_job(1, weight: 400), march(3))
+  board.uninstall(1, march(3))
   expect not board.bookings[0].is_confirmed
 }

@@ -74,9 +74,9 @@ pub fn group_under(crane: Crane, jobs: [Job]) -> Group {
 pub fn board_with(jobs: [Job]) -> Board {
   var board = Board()
   for _ in 0..200 { _ = board.new_id() }
-  board.save_crane(small_crane())
-  board.save_crane(big_crane())
-  for job in jobs { board.save_job(job) }
+  board.save_crane(small_crane(), march(1))
+  board.save_crane(big_crane(), march(1))
+  for job in jobs { board.save_job(job, march(1)) }
   board
 }
 
@@ -93,16 +93,16 @@ pub fn home(town: Town, promised: Int, expected: Int = 1, has_hot_water: Bool = 
 // A board whose only crane is the sample's lorry. The homes are given ids as they're entered.
 pub fn lorry_board(homes: [Job]) -> Board {
   var board = Board()
-  board.save_crane(Crane { ..sample_board(march(1)).fleet()[0], id: board.new_id() })
-  for job in homes { board.save_job(Job { ..job, id: board.new_id() }) }
+  board.save_crane(Crane { ..sample_board(march(1)).fleet()[0], id: board.new_id() }, march(1))
+  for job in homes { board.save_job(Job { ..job, id: board.new_id() }, march(1)) }
   board
 }
 
 // Adds a home, and books the board's first crane for it on that day in March.
 pub fn book_home(edit board: Board, town: Town, day: Int) {
   job = Job { ..home(town, 31), id: board.new_id() }
-  board.save_job(job)
-  board.book([job.id], board.fleet()[0].id, march(day))
+  board.save_job(job, march(1))
+  board.book([job.id], board.fleet()[0].id, march(day), march(1))
 }
 
 const few_towns: List<Town> = [
@@ -113,7 +113,7 @@ const few_towns: List<Town> = [
 // compete for days.
 pub fn busy_board(seed: u64) -> Board {
   var rng = random.new(seed), board = lorry_board([])
-  if rng.below(2) == 0 { board.save_crane(big_crane()) }
+  if rng.below(2) == 0 { board.save_crane(big_crane(), march(1)) }
   board.settings.notice_days = [0, 1, 1, 1, 2, 3][rng.below(6)]
   board.settings.works_saturdays = rng.below(3) > 0
   for _ in 0..3 + rng.below(6) {
@@ -130,9 +130,11 @@ pub fn busy_board(seed: u64) -> Board {
       reach: if rng.below(6) == 0 { 20 } else { 10 },
     }
 
-    board.save_job(job)
+    board.save_job(job, march(1))
     if rng.below(8) == 0 {
-      _ = board.book([job.id], board.fleet()[0].id, march(2 + rng.below(5))) catch _ { continue }
+      _ = board.book([job.id], board.fleet()[0].id, march(2 + rng.below(5)), march(1)) catch _ {
+        continue
+      }
     }
   }
 
@@ -152,10 +154,10 @@ pub fn varied_board(seed: u64) -> (Board, Date) {
     daily_waiting_cost: Euros.units([0, 50, 200, 200, 500, 1500][rng.below(6)]),
   }
 
-  board.save_crane(Crane { ..small_crane(), lifts_per_day: [1, 2, 4, 4, 8][rng.below(5)] })
+  board.save_crane(Crane { ..small_crane(), lifts_per_day: [1, 2, 4, 4, 8][rng.below(5)] }, today)
   if rng.below(2) == 0 { board.remove_crane(big_crane()) }
   if rng.below(4) == 0 {
-    board.save_crane(Crane { ..small_crane(), id: board.new_id() })
+    board.save_crane(Crane { ..small_crane(), id: board.new_id() }, today)
   }
 
   // The more cards there are, the more days they're spread over, so that most can just be in time.
@@ -163,10 +165,10 @@ pub fn varied_board(seed: u64) -> (Board, Date) {
   spread = 3 + rng.below(cards + 4)
   for _ in 0..cards {
     job = varied_job(edit rng, board.new_id(), today, spread, board.settings)
-    board.save_job(job)
+    board.save_job(job, today)
     if rng.below(6) == 0 {
       crane_id = board.fleet()[rng.below(board.cranes.size)].id
-      _ = board.book([job.id], crane_id, days_after(today, rng.below(spread) - 2)) catch _ {
+      _ = board.book([job.id], crane_id, days_after(today, rng.below(spread) - 2), today) catch _ {
         continue
       }
 

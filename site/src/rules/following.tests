@@ -22,7 +22,7 @@ fn do_as_planned(edit board: Board, today: Date, habit: Habit) -> ignorable Date
       + plan.joins.map(it => (it.jobs(), it.before.group.crane, it.before.day))
     if plan.ring_day != today and not cards.is_empty() { return plan.ring_day }
     for (jobs, crane, day) in cards {
-      board.book(jobs.map(job => job.id), crane.id, day)
+      board.book(jobs.map(job => job.id), crane.id, day, today)
       if habit == :card_by_card { break }
     }
 
@@ -164,7 +164,10 @@ test "a job that has been told to wait is lifted by its promise" (
   set_time_limit(240s)
   (drawn, start) = varied_board(seed)
   var board = drawn, today = start, told_to_wait = Set<Int>()
-  if is_dear { board.save_crane(Crane { ..big_crane(), lift_price: 300 }) }
+  if is_dear {
+    board.save_crane(Crane { ..big_crane(), lift_price: 300 }, today)
+  }
+
   while has_work_to_come(board, start) {
     mark_ready(edit board, start, today)
     for proposal in make_plan(board, today).proposals.filter(it => it.is_waiting()) {
@@ -233,7 +236,7 @@ test "nor when booking one card changes the advice on another" {
 // is read again between bookings.
 test "nor when he rings for every crane without reading the plan again" {
   var board = board_with([])
-  board.save_crane(Crane { ..small_crane(), lifts_per_day: 1 })
+  board.save_crane(Crane { ..small_crane(), lifts_per_day: 1 }, march(1))
   board.settings = Settings {
     nearby: 45,
     notice_days: 6,
@@ -250,7 +253,7 @@ test "nor when he rings for every crane without reading the plan again" {
     Job { ..home(:paphos, 31), reach: 20, promised: days_after(march(31), 38) },
     home(:paphos, 22),
   ]
-  for job in homes { board.save_job(Job { ..job, id: board.new_id() }) }
+  for job in homes { board.save_job(Job { ..job, id: board.new_id() }, march(1)) }
   expect lost_by_waiting(board, :all_at_a_glance, start: march(5)) == []
 }
 
@@ -264,7 +267,7 @@ test "a home without hot water that rings as a wait ends makes nobody late" {
   var board = lorry_board([home(:paphos, 8)])
   :wait(outlook) =
     make_plan(board, march(1)).proposals[0].advice.verdict else panic("it should wait")
-  board.save_job(Job { ..home(:larnaca, 12, has_hot_water: false), id: board.new_id() })
+  board.save_job(Job { ..home(:larnaca, 12, has_hot_water: false), id: board.new_id() }, march(1))
   expect kept_promises(followed(board, start: outlook.ring_by)).size == 2
 }
 
@@ -289,7 +292,7 @@ test "whenever one new customer rings, a job that has been told to wait is still
   if not make_plan(board, march(1)).has_wait() { return }
   for today in march(1).through(march(21)) {
     if today == march(rings_on) {
-      board.save_job(Job { ..home(:larnaca, 31, has_hot_water: false), id: board.new_id() })
+      board.save_job(Job { ..home(:larnaca, 31, has_hot_water: false), id: board.new_id() }, today)
     }
 
     do_as_planned(edit board, today, :card_by_card)

@@ -33,14 +33,14 @@ pub spec fn all_fit(orders: [Order], board: Board) -> Bool {
   }
 }
 
-pub fn book_all(edit board: Board, orders: [Order]) {
+pub fn book_all(edit board: Board, orders: [Order], today: Date) {
   proved require all_fit(orders, board)
   claim succeeds
 
   for at, order in orders {
     invariant every i in at..orders.size { orders[i].fits(board) }
 
-    board.book(order.jobs.map(job => job.id), order.crane.id, order.day)
+    board.book(order.jobs.map(job => job.id), order.crane.id, order.day, today)
   }
 }
 

@@ -72,7 +72,7 @@ test "a booking is joined only by neighbours that it covers and that can wait fo
     ready_job(5, reach: 20),
     ready_job(6, town: :paphos),
   ])
-  board.book([1], small, march(5))
+  board.book([1], small, march(5), march(1))
   [join] = make_plan(board, march(1)).joins else panic("there should be one")
   expect join.jobs() == [ready_job(2, promised: 5)] and join.extra_cost() == 0
 }
@@ -111,9 +111,9 @@ fn sketched_board(sketches: [Sketch]) -> Board {
       promised: 1 + sketch.promised % 31,
       has_hot_water: sketch.has_hot_water,
     )
-    board.save_job(job)
+    board.save_job(job, march(1))
     if sketch.booked_on is some(day) {
-      _ = board.book([job.id], small, march(1 + day % 10)) catch _ { continue }
+      _ = board.book([job.id], small, march(1 + day % 10), march(1)) catch _ { continue }
     }
   }
 
@@ -124,8 +124,12 @@ test "any plan can be followed as it's given, and places every job once" (sketch
   var board = sketched_board(sketches)
   plan = make_plan(board, march(1))
   for join in plan.joins {
-    booking =
-      board.book(join.jobs().map(job => job.id), join.before.group.crane.id, join.before.day)
+    booking = board.book(
+      join.jobs().map(job => job.id),
+      join.before.group.crane.id,
+      join.before.day,
+      march(1),
+    )
     expect booking.cost() == join.after.cost()
   }
 
@@ -133,7 +137,7 @@ test "any plan can be followed as it's given, and places every job once" (sketch
     (group, day) = (proposal.group, proposal.advice.day())
     expect day >= march(2) and day.weekday() != 7 and board.is_free(group.crane.id, day)
     expect group.jobs.all(a => group.jobs.all(b => a.town.is_within(20, b.town)))
-    booking = board.book(group.jobs.map(job => job.id), group.crane.id, day)
+    booking = board.book(group.jobs.map(job => job.id), group.crane.id, day, march(1))
     expect booking.shares() == group.split(group.cost())
   }
 
@@ -145,8 +149,8 @@ test "any plan can be followed as it's given, and places every job once" (sketch
 // A second lift costs €200 more under this big crane, and the small one costs €180 alone.
 fn dear_board(jobs: [Job]) -> Board {
   var board = board_with((copy jobs) + [ready_job(9, town: :paphos)])
-  board.save_crane(Crane { ..big_crane(), lift_price: 300 })
-  board.book([9], small, march(2))
+  board.save_crane(Crane { ..big_crane(), lift_price: 300 }, march(1))
+  board.book([9], small, march(2), march(1))
   board
 }
 
@@ -156,7 +160,7 @@ fn pressed_job(id: Int) -> Job {
 
 test "a home that can't wait joins tomorrow's crane, though a cheaper one is free later" {
   var board = dear_board([ready_job(1), pressed_job(2)])
-  board.book([1], big_crane().id, march(2))
+  board.book([1], big_crane().id, march(2), march(1))
   expect make_plan(board, march(1)).joins.map(it => it.jobs()[0].id) == [2]
 }
 
@@ -191,18 +195,18 @@ test "whatever cranes charge, no home is late or cold past the first that could 
   has_hot_water: Bool,
 ) {
   var board = board_with([])
-  board.save_crane(tariffs.0.of(small_crane()))
-  board.save_crane(tariffs.1.of(big_crane()))
+  board.save_crane(tariffs.0.of(small_crane()), march(1))
+  board.save_crane(tariffs.1.of(big_crane()), march(1))
   for hire in hires {
     crane_id = if hire.is_small { small } else { big_crane().id }
     if not board.is_free(crane_id, march(hire.day)) { continue }
     job = ready_job(board.new_id(), town: if hire.is_near { :limassol } else { :paphos })
-    board.save_job(job)
-    board.book([job.id], crane_id, march(hire.day))
+    board.save_job(job, march(1))
+    board.book([job.id], crane_id, march(hire.day), march(1))
   }
 
   for id in 0..homes {
-    board.save_job(ready_job(id, promised: promised, has_hot_water: has_hot_water))
+    board.save_job(ready_job(id, promised: promised, has_hot_water: has_hot_water), march(1))
   }
 
   away = board.bookings.filter(booking => booking.group.jobs[0].town == :paphos)

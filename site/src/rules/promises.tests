@@ -63,7 +63,7 @@ test "a home that would be late anyway doesn't shorten the wait" {
 
 test "a second crane leaves room for both" {
   var board = lorry_board(crowded())
-  board.save_crane(big_crane())
+  board.save_crane(big_crane(), march(1))
   expect outline(board) == ["wait for 8"]
 }
 
@@ -117,7 +117,7 @@ test "a draft that's only followed advises what the one that's shown would" (see
 test "where no promise is near, the plan is just what it would be without rehearsing" (seed: u64) {
   var board = busy_board(seed)
   for job in copy board.unbooked {
-    board.save_job(Job { ..job, promised: days_after(job.promised, 60) })
+    board.save_job(Job { ..job, promised: days_after(job.promised, 60) }, march(1))
   }
 
   expect make_plan(board, march(1)) == plan_around(board, march(1), (_, _) => [])

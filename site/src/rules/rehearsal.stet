@@ -46,7 +46,9 @@ fn Rehearsal.at_work(self) -> Rehearsal {
 fn Rehearsal.book(edit self, orders: [Order]) {
   proved require all_fit(orders, @board)
 
-  book_all(edit @board, orders) catch _ { panic("orders that fit are proved never to be refused") }
+  book_all(edit @board, orders, @day) catch _ {
+    panic("orders that fit are proved never to be refused")
+  }
 }
 
 // The lift day that each waiting job, by its id, is being held for.

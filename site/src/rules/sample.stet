@@ -76,20 +76,20 @@ fn long_boom(id: Int) -> Crane {
 fn build(today: Date) -> Board {
   var board = Board(), ids = Map<Home, Int>()
   lorry = board.new_id()
-  board.save_crane(lorry_crane(lorry))
-  board.save_crane(long_boom(board.new_id()))
+  board.save_crane(lorry_crane(lorry), today)
+  board.save_crane(long_boom(board.new_id()), today)
   for home in Home.all {
     ids[home] = board.new_id()
-    board.save_job(home.job(ids[home], today))
+    board.save_job(home.job(ids[home], today), today)
   }
 
   last_week = [ids[:savva], ids[:loizou]]
-  done = board.book(last_week, lorry, days_after(today.monday(), -4))
+  done = board.book(last_week, lorry, days_after(today.monday(), -4), today)
   board.set_confirmed(done.id, true)
   for id in last_week { board.install(id, today) }
 
   coming = board.settings.next_working_day(board.settings.first_lift_day(today))
-  board.book([ids[:kyriakou], ids[:haddad]], lorry, coming)
+  board.book([ids[:kyriakou], ids[:haddad]], lorry, coming, today)
   board
 }
 

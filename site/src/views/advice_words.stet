@@ -9,7 +9,12 @@ import ./words { euros, short_day }
 
 // Operators aren't rung on a day off, so the plan then names the day to book on.
 pub live is_day_off = state.plan.ring_day != state.today
-pub live when_to_book = if @is_day_off { "Book on {short_day(state.plan.ring_day)}" } else { "Book now" }
+
+pub live when_to_book = if @is_day_off {
+  "Book on {short_day(state.plan.ring_day)}"
+} else {
+  "Book now"
+}
 
 pub fn headline(proposal: Proposal) -> Text {
   match proposal.advice.verdict {

@@ -29,7 +29,9 @@ fn choose(job_id: Int, is_chosen: Bool) {
 
 fn book() {
   lift_day = @day else return
-  state.change(board => { _ = board.book(@job_ids, @crane_id, lift_day) }) catch reason {
+  state.change(board => {
+    _ = board.book(@job_ids, @crane_id, lift_day, state.today)
+  }) catch reason {
     fail calls.invalid(words.refusal(reason))
   }
 
@@ -41,7 +43,9 @@ type Preview = allowed(Booking) | refused(Refusal)
 
 // Makes the booking on a copy of the board, so that what's shown is just what would be saved.
 fn try_booking(take trial: Board, lift_day: Date) -> Preview {
-  :allowed(trial.book(@job_ids, @crane_id, lift_day) catch reason { return :refused(reason) })
+  :allowed(trial.book(@job_ids, @crane_id, lift_day, state.today) catch reason {
+    return :refused(reason)
+  })
 }
 
 pub view BookingDialog() {

@@ -67,7 +67,7 @@ fn save(original: Crane?, entry: Entry) {
   checked = LiftingTable(rows) catch error { fail calls.invalid(explain(error)) }
   state.change(board => {
     id = original?.id else board.new_id()
-    board.save_crane(entry.crane(id, checked))
+    board.save_crane(entry.crane(id, checked), state.today)
   }) catch reason {
     remedy = if reason == :out_of_date { "" } else { " Change that booking first." }
     fail calls.invalid(words.refusal(reason) + remedy)

@@ -72,7 +72,7 @@ fn save(entry: Entry) {
   readiness = entry.readiness(@edited?.job.readiness)
   state.change(board => {
     job = entry.job(id else board.new_id(), readiness)
-    board.save_job(job)
+    board.save_job(job, state.today)
   }) catch reason {
     remedy = if reason == :out_of_date { "" } else { " Take the job off its booking first." }
     fail calls.invalid(words.refusal(reason) + remedy)

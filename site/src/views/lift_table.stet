@@ -52,7 +52,11 @@ pub fn operator_message(booking: Booking) -> Text {
 }
 
 fn set_installed(id: Int, is_installed: Bool) {
-  attempt(board => if is_installed { board.install(id, state.today) } else { board.uninstall(id) })
+  attempt(board => if is_installed {
+    board.install(id, state.today)
+  } else {
+    board.uninstall(id, state.today)
+  })
 }
 
 pub view LiftTable(booking: Booking) {
@@ -94,7 +98,7 @@ view Progress(line: Line, is_installed: Bool) {
         class="ghost small end screen-only"
         aria-label="Take off {line.customer}"
         data-tip="Send the job back to Ready"
-        on.click={attempt(board => board.unbook(line.id))}
+        on.click={attempt(board => board.unbook(line.id, state.today))}
       >
         "Take off"
       </button>

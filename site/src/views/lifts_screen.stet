@@ -129,7 +129,7 @@ action cancel(booking_id: Int) {
     decline: "Keep it",
     is_destructive: true,
   ) {
-    attempt(board => board.cancel(booking_id))
+    attempt(board => board.cancel(booking_id, state.today))
   }
 }
 

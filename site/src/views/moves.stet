@@ -21,9 +21,9 @@ pub fn move_card(card: Card, to: Stage) {
     (:surveyed, :ready) => attempt(board => board.set_readiness(id, :ready(today)))
     (:ready, :surveyed) => attempt(board => board.set_readiness(id, :surveyed(none)))
     (:ready, :booked) => offer_booking(card.job)
-    (:booked, :ready) => attempt(board => board.unbook(id))
+    (:booked, :ready) => attempt(board => board.unbook(id, today))
     (:booked, :installed) => attempt(board => board.install(id, today))
-    (:installed, :booked) => attempt(board => board.uninstall(id))
+    (:installed, :booked) => attempt(board => board.uninstall(id, today))
     else => if card.stage != to {
       toasts.show("A job moves one stage at a time.", kind: :warning)
     }

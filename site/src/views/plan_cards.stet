@@ -92,7 +92,10 @@ pub view JoinCard(number: Int, join: Join) {
     <booking_form.Cautions booking={join.after}/>
     <SharesTable shares={join.after.shares()}/>
     <footer>
-      <button class.primary={not advice_words.is_day_off} on.click={booking_form.open(join.jobs(), crane, day)}>
+      <button
+        class.primary={not advice_words.is_day_off}
+        on.click={booking_form.open(join.jobs(), crane, day)}
+      >
         "Add to the booking…"
       </button>
     </footer>

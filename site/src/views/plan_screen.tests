@@ -146,8 +146,8 @@ test "a crane with no later day free isn't blamed on a distant promise" {
   var board = lorry_board([home(:paphos, 31)])
   for day in march(3).through(march(23)) {
     job = Job { ..home(:larnaca, 31), id: board.new_id() }
-    board.save_job(job)
-    board.book([job.id], board.fleet()[0].id, day)
+    board.save_job(job, march(1))
+    board.book([job.id], board.fleet()[0].id, day, march(1))
   }
 
   expect plan_of(board).texts(css(".why, .option:not(.advised) small")) == [

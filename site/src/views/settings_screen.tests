@@ -57,7 +57,7 @@ test "a saved board that can't be read is reported" {
 
 test "a saved board that has a card twice is reported, and so is such a backup" {
   var board = board_with([ready_job(1), ready_job(2), ready_job(3)])
-  board.book([1], 101, march(3))
+  board.book([1], 101, march(3), march(1))
   sound = `{"is_sample":false,"board":` + json.encode(board) + `}`
 
   // The third card takes the id of the booked one, or of the other ready one.
