@@ -88,6 +88,13 @@ spec fn has_card(unbooked: [Job], bookings: [Booking], id: Int) -> Bool {
   has_id(unbooked, id) or any booking in bookings { has_id(booking.group.jobs, id) }
 }
 
+// Whether each day that has passed costs what it did, and is shared as it was.
+spec fn keeps_past_prices(before: [Booking], after: [Booking], today: Date) -> Bool {
+  after.size == before.size and every i, booking in before {
+    if booking.day < today { after[i].has_same_price(booking) }
+  }
+}
+
 pub fn Board.new() -> Board { Board {} }
 
 pub fn Board.new_id(edit self) -> Int {
@@ -362,6 +369,8 @@ pub fn Board.install(edit self, job_id: Int, today: Date) {
 
 // The lift is to come again, so it's checked against the crane's table as that is now.
 pub fn Board.uninstall(edit self, job_id: Int, today: Date) {
+  claim keeps_past_prices(old @bookings, @bookings, today)
+
   at = @position_holding(job_id) else fail Refusal.gone
   var booking = regrouped(@bookings[at], @bookings[at].group.jobs, @cranes)
   booking.installed_ids.retain(id => id != job_id)
@@ -372,6 +381,7 @@ pub fn Board.uninstall(edit self, job_id: Int, today: Date) {
 // for.
 pub fn Board.save_crane(edit self, crane: Crane, today: Date) {
   claim if fails { identical(self, old self) } else { @cranes.get(crane.id) == crane }
+  claim keeps_past_prices(old @bookings, @bookings, today)
 
   // Each tank that the crane has still to lift is within the new table, even on a day that's begun.
   claim if succeeds {

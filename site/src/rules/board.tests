@@ -1,6 +1,7 @@
 import ./cards { cards_on }
 import ./fixtures { big_crane, board_with, march, ready_job, small_crane, table_of }
 import ./settings { days_after }
+import ./units { Euros }
 
 const small = 101
 
@@ -195,4 +196,59 @@ test "a card that's corrected after its lift isn't confirmed when the lift is re
   board.save_job(ready_job(1, weight: 400), march(3))
   board.uninstall(1, march(3))
   expect not board.bookings[0].is_confirmed
+}
+
+type Fee = Int where 1 <= it <= 9
+
+// What's done on the 5th to the big crane's booking of the 3rd, or to either crane's fees.
+type Amendment =
+  | tick(Few)
+  | untick(Few)
+  | take_off(Few)
+  | put_on(Few)
+  | measure_again(Few, is_far: Bool)
+  | move_back
+  | charge(is_big: Bool, minimum_fee: Fee, lift_price: Fee)
+
+fn amend(edit board: Board, amendment: Amendment) {
+  (booking, today) = (copy board.bookings[0], march(5))
+  match amendment {
+    :tick(id) => board.install(id, today)
+    :untick(id) => board.uninstall(id, today)
+    :take_off(id) => board.unbook(id, today)
+    :put_on(id) => board.book([id], big_crane().id, booking.day, today)
+    :measure_again(id, is_far) =>
+      board.save_job(ready_job(id, reach: if is_far { 20 } else { 12 }), today)
+    :move_back => board.move_booking(booking.id, days_after(booking.day, -1), today)
+    :charge(is_big, minimum_fee, lift_price) => {
+      crane = if is_big { big_crane() } else { small_crane() }
+      board.save_crane(
+        Crane {
+          ..crane,
+          minimum_fee: Euros(100) * minimum_fee,
+          lift_price: Euros(50) * lift_price,
+        },
+        today,
+      )
+    }
+  }
+}
+
+// Job 4 stays on the booking throughout, and needs the big crane. The others could hire the small.
+test "whatever is done to a day that has passed, it's priced as if no fee had changed" (
+  amendments: List<Amendment>,
+  is_begun: Bool,
+) {
+  var board = board_with([ready_job(1), ready_job(2), ready_job(3), ready_job(4, reach: 20)])
+  board.book([1, 2, 4], big_crane().id, march(3), march(1))
+  if is_begun {
+    for id in [1, 4] { board.install(id, march(3)) }
+  }
+
+  var at_old_fees = copy board
+  for amendment in amendments {
+    amend(edit board, amendment) catch _ { continue }
+    if amendment is not :charge(_, _, _) { amend(edit at_old_fees, amendment) }
+    expect board.bookings[0].shares() == at_old_fees.bookings[0].shares()
+  }
 }

@@ -40,6 +40,13 @@ pub spec fn Booking.has_same_list(self, other: Booking) -> Bool {
   @day == other.day and @group.crane == other.group.crane and @group.jobs == other.group.jobs
 }
 
+// The shares are worked out from these alone.
+pub spec fn Booking.has_same_price(self, other: Booking) -> Bool {
+  @cost() == other.cost()
+    and @group.jobs == other.group.jobs
+    and @group.prices_alone == other.group.prices_alone
+}
+
 // The operator confirmed one list, so any other list has to be confirmed again.
 pub fn Booking.with_group(self, group: Group) -> Booking {
   claim if result.is_confirmed { group.jobs == @group.jobs and group.crane == @group.crane }

@@ -9,7 +9,7 @@ import ./units { Euros, Price }
 pub type Group {
   pub readonly crane: Crane,
   pub readonly jobs: List<Job>,
-  prices_alone: List<Price>,
+  pub readonly prices_alone: List<Price>,
 }
   // No job is under a crane whose capacity at its reach is too low.
   claim every job in @jobs { @crane.lifting.allows(job.weight, job.reach) }
