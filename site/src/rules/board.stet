@@ -152,20 +152,35 @@ fn group_or_refuse(crane_id: Int, jobs: [Job], cranes: Map<Int, Crane>) -> Group
   Group.of(crane, jobs, cranes.values()) else fail Refusal.no_jobs
 }
 
-// The booking with these jobs, under its crane as that stands in `cranes`.
-fn regrouped(booking: Booking, jobs: [Job], cranes: Map<Int, Crane>) -> Booking {
-  booking.with_group(group_or_refuse(booking.group.crane.id, jobs, cranes))
+// The booking with these jobs, under its crane as that stands in `cranes`. A day that has passed
+// follows the table, but keeps its fees.
+fn regrouped(booking: Booking, jobs: [Job], cranes: Map<Int, Crane>, today: Date) -> Booking {
+  group = group_or_refuse(booking.group.crane.id, jobs, cranes)
+  if booking.day < today {
+    return booking.with_group_at_own_fees(group, cranes.values())
+  }
+
+  Booking { ..booking.with_group(group), former_fees: [] }
+}
+
+// A finished booking keeps the table that it was lifted under, and its crane may have been deleted.
+fn at_latest_fees(booking: Booking, cranes: Map<Int, Crane>) -> Booking {
+  latest = cranes.get(booking.group.crane.id) else return booking
+  crane = booking.group.crane.with_fees(latest.fees())
+  group = Group.of(crane, booking.group.jobs, cranes.values() + [crane])
+    else panic("fees don't change what a crane can lift")
+  Booking { ..booking.with_group(group), former_fees: [] }
 }
 
 // Correcting a card after the work is done mustn't charge it again at today's prices.
-fn with_edited_job(booking: Booking, job: Job, cranes: Map<Int, Crane>) -> Booking {
+fn with_edited_job(booking: Booking, job: Job, cranes: Map<Int, Crane>, today: Date) -> Booking {
   if booking.is_finished() {
     group = booking.group.corrected(job) else fail Refusal.cannot_lift(booking.group.crane, job)
     return booking.with_group(group)
   }
 
   jobs = booking.group.jobs.map(other => if other.id == job.id { job } else { other })
-  regrouped(booking, jobs, cranes)
+  regrouped(booking, jobs, cranes, today)
 }
 
 // Adds the job, or replaces the one with its id. A booked job has to stay within its crane's table.
@@ -181,7 +196,7 @@ pub fn Board.save_job(edit self, job: Job, today: Date) {
   }
 
   if @position_holding(job.id) is some(at) {
-    @bookings[at] = with_edited_job(@bookings[at], job, @cranes)
+    @bookings[at] = with_edited_job(@bookings[at], job, @cranes, today)
   } else if @unbooked.find_where(other => other.id == job.id) is some(at) {
     @unbooked[at] = job
   } else {
@@ -265,7 +280,7 @@ pub fn Board.book(
   booking = if @bookings.first_where(other => other.hires(crane_id, day)) is some(earlier) {
     prove share_no_id(earlier.group.jobs, jobs)
     prove have_own_ids(earlier.group.jobs + jobs)
-    regrouped(earlier, earlier.group.jobs + jobs, @cranes)
+    regrouped(earlier, earlier.group.jobs + jobs, @cranes, today)
   } else {
     group = group_or_refuse(crane_id, jobs, @cranes)
     Booking { id: @new_id(), day, group }
@@ -308,7 +323,7 @@ pub fn Board.unbook(edit self, job_id: Int, today: Date) {
   if staying.is_empty() {
     _ = @bookings.remove(at)
   } else {
-    var booking = regrouped(@bookings[at], staying, @cranes)
+    var booking = regrouped(@bookings[at], staying, @cranes, today)
     booking.installed_ids.retain(id => id != job_id)
     @bookings[at] = booking
   }
@@ -345,6 +360,7 @@ pub fn Board.move_booking(edit self, booking_id: Int, day: Date, today: Date) {
   }
 
   if not @is_free(booking.group.crane.id, day) { fail Refusal.crane_taken(booking.group.crane) }
+  if booking.day < today <= day { @bookings[at] = at_latest_fees(booking, @cranes) }
   @bookings[at].day = day
   @bookings[at].is_confirmed = false
 }
@@ -372,7 +388,7 @@ pub fn Board.uninstall(edit self, job_id: Int, today: Date) {
   claim keeps_past_prices(old @bookings, @bookings, today)
 
   at = @position_holding(job_id) else fail Refusal.gone
-  var booking = regrouped(@bookings[at], @bookings[at].group.jobs, @cranes)
+  var booking = regrouped(@bookings[at], @bookings[at].group.jobs, @cranes, today)
   booking.installed_ids.retain(id => id != job_id)
   @bookings[at] = booking
 }
@@ -404,12 +420,16 @@ pub fn Board.save_crane(edit self, crane: Crane, today: Date) {
         and done.day == @bookings[i].day
         and done.group.jobs == @bookings[i].group.jobs
         and done.group.crane.id == @bookings[i].group.crane.id
+        and (done.day >= today or done.has_same_price(@bookings[i]))
+    }
+
+    var kept = copy booking
+    if booking.day < today and @cranes.get(crane.id) is some(before) {
+      kept.keep_fees(before, crane.fees())
     }
 
     is_affected = booking.group.crane.id == crane.id and not booking.is_finished()
-    bookings.push(
-      if is_affected { regrouped(booking, booking.group.jobs, cranes) } else { booking }
-    )
+    bookings.push(if is_affected { regrouped(kept, kept.group.jobs, cranes, today) } else { kept })
   }
 
   (@cranes, @bookings) = (cranes, bookings)

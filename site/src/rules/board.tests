@@ -252,3 +252,73 @@ test "whatever is done to a day that has passed, it's priced as if no fee had ch
     expect board.bookings[0].shares() == at_old_fees.bookings[0].shares()
   }
 }
+
+fn amounts(board: Board) -> List<Euros> { board.bookings[0].shares().map(share => share.amount) }
+
+// Jobs 1 and 2 would pay €180 alone, and job 4 €400. On the 5th those become €300 and €600.
+fn after_both_rise(day: Int = 3) -> Board {
+  var board = board_with([ready_job(1), ready_job(2), ready_job(4, reach: 20)])
+  board.book([1, 2, 4], big_crane().id, march(day), march(1))
+  board.save_crane(Crane { ..small_crane(), minimum_fee: 300 }, march(5))
+  board.save_crane(Crane { ..big_crane(), minimum_fee: 600 }, march(5))
+  board
+}
+
+test "new fees apply from today on" {
+  expect amounts(after_both_rise(day: 4)) == [94.74, 94.74, 210.52]
+  expect amounts(after_both_rise(day: each(5, 6))) == [150, 150, 300]
+}
+
+test "a job that's taken off a past day leaves the rest at its fees, unless there's an invoice" {
+  var board = after_both_rise()
+  board.unbook(2, march(5))
+  expect amounts(board) == [124.14, 275.86]
+  board.set_invoice(board.bookings[0].id, 580)
+  expect amounts(board) == [180, 400]
+}
+
+test "a past day that's moved to today takes the latest fees, even if it's ticked off" {
+  var board = after_both_rise()
+  if each(false, true) {
+    for id in [1, 2, 4] { board.install(id, march(5)) }
+  }
+
+  board.move_booking(board.bookings[0].id, march(4), march(5))
+  expect amounts(board) == [94.74, 94.74, 210.52]
+  board.move_booking(board.bookings[0].id, march(5), march(5))
+  expect amounts(board) == [150, 150, 300]
+}
+
+test "a finished day can still move to today once its crane has been weakened or deleted" {
+  var board = booked_board()
+  for id in [1, 2] { board.install(id, march(3)) }
+  board.save_crane(Crane { ..weakened_crane(), minimum_fee: 300 }, march(5))
+  (is_deleted, cost) = each((false, Euros(300)), (true, Euros(180)))
+  if is_deleted { board.remove_crane(board.cranes[small]) }
+  board.move_booking(board.bookings[0].id, march(5), march(5))
+  expect board.bookings[0].cost() == cost
+}
+
+// The version before `former_fees` saved this. Its crane has gone up to €300 since the lift.
+const older_save = """
+  \{"unbooked":[],"bookings":[\{"id":201,"day":"2027-03-02","group":\{"crane":\{"id":101,
+  "name":"Small","operator":"Sam","lifting":\{"rows":[\{"reach":10.0,"capacity":400},\{"reach":14.0,
+  "capacity":200}]},"minimum_fee":180.00,"lift_price":60.00,"lifts_per_day":4},"jobs":[\{"id":1,
+  "customer":"Home 1","town":"limassol","weight":100,"reach":10.0,"promised":"2027-03-31",
+  "readiness":\{"ready":"2027-03-01"},"has_hot_water":true,"site_notes":""}],
+  "prices_alone":[180.00]},"installed_ids":[1],"is_confirmed":false}],"cranes":[[101,\{"id":101,
+  "name":"Small","operator":"Sam","lifting":\{"rows":[\{"reach":10.0,"capacity":400},\{"reach":14.0,
+  "capacity":200}]},"minimum_fee":300.00,"lift_price":60.00,"lifts_per_day":4}]],
+  "settings":\{"nearby":20,"notice_days":1,"works_saturdays":true,"days_between_customers":10,
+  "daily_waiting_cost":2.00},"last_id":201}
+  """
+
+test "a board from before fees were kept opens, and its finished days keep their price" {
+  var board = json.try_decode<Board>(older_save) else panic("it should open")
+  if each(false, true) {
+    board.save_crane(Crane { ..small_crane(), minimum_fee: 500 }, march(5))
+  }
+
+  board.uninstall(1, march(5))
+  expect amounts(board) == [180] and json.try_decode<Board>(json.encode(board)) == board
+}

@@ -1,6 +1,7 @@
 // A crane that has been hired for a day.
 import json { Json }
 import time { Date }
+import ./cranes { Crane, Fees }
 import ./groups { Group, Share }
 import ./jobs { Job }
 import ./units { Euros, Price }
@@ -13,10 +14,27 @@ pub data Booking is Json {
   is_confirmed: Bool = false,
   // What the operator charged in the end, if that has been entered.
   invoice: Price? = none,
+  // What cranes charged on the day, for those whose fees have changed since it passed. They outrank
+  // the fees on the group's crane, which has to be the latest for the sake of its table.
+  former_fees: List<Fees> = [],
+}
+
+// The fees that this booking goes by, for its own crane or for one that a job could have hired.
+fn Booking.fees_of(self, crane: Crane) -> Fees {
+  @former_fees.first_where(it => it.crane_id == crane.id)
+    else if crane.id == @group.crane.id { @group.crane.fees() } else { crane.fees() }
+}
+
+pub fn Booking.as_charged(self, crane: Crane) -> Crane { crane.with_fees(@fees_of(crane)) }
+
+// Goes on pricing the crane as it has until now, though its fees are about to be `latest`.
+pub fn Booking.keep_fees(edit self, crane: Crane, latest: Fees) {
+  fees = @fees_of(crane)
+  if fees != latest and not @former_fees.has(fees) { @former_fees.push(fees) }
 }
 
 pub fn Booking.cost(self) -> Euros {
-  if @invoice is some(charged) { charged } else { @group.cost() }
+  if @invoice is some(charged) { charged } else { @as_charged(@group.crane).cost(@group.jobs.size) }
 }
 
 pub fn Booking.shares(self) -> List<Share> {
@@ -53,4 +71,11 @@ pub fn Booking.with_group(self, group: Group) -> Booking {
 
   is_same = group.jobs == @group.jobs and group.crane == @group.crane
   Booking { ..self, group, is_confirmed: @is_confirmed and is_same }
+}
+
+// The same, for a day that has passed. Only the jobs and the crane's table are taken from `group`.
+pub fn Booking.with_group_at_own_fees(self, group: Group, fleet: [Crane]) -> Booking {
+  var booking = copy self
+  booking.keep_fees(@group.crane, group.crane.fees())
+  booking.with_group(group.priced_as(@group, fleet.map(crane => @as_charged(crane))))
 }

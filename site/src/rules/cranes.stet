@@ -18,6 +18,14 @@ pub data Crane is Json {
   lifts_per_day: LiftsPerDay,
 }
 
+pub data Fees is Json { crane_id: Int, minimum_fee: Price, lift_price: Price }
+
+pub fn Crane.fees(self) -> Fees { Fees { crane_id: @id, minimum_fee: @minimum_fee, lift_price: @lift_price } }
+
+pub fn Crane.with_fees(self, fees: Fees) -> Crane {
+  Crane { ..self, minimum_fee: fees.minimum_fee, lift_price: fees.lift_price }
+}
+
 pub fn Crane.can_lift(self, job: Job) -> Bool {
   claim result == @lifting.rows.any(row => row.reach >= job.reach and row.capacity >= job.weight)
 

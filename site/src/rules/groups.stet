@@ -2,7 +2,7 @@
 // claims cover all the grouping that the page does.
 import json { Json }
 import ./cranes { Crane, price_alone }
-import ./jobs { Job }
+import ./jobs { Job, have_own_ids }
 import ./units { Euros, Price }
 
 // `prices_alone` has what each job would cost with a crane to itself, when the group was made.
@@ -40,6 +40,20 @@ pub fn Group.of(crane: Crane, jobs: [Job], fleet: [Crane]) -> Group? {
 pub fn Group.corrected(self, job: Job) -> Group? {
   if not @crane.can_lift(job) { return none }
   Group { ..self, jobs: @jobs.map(other => if other.id == job.id { job } else { other }) }
+}
+
+// Each lift that was in `earlier` keeps its price alone. Any other is priced among `fleet`, which
+// includes the group's crane.
+pub fn Group.priced_as(self, earlier: Group, fleet: [Crane]) -> Group {
+  claim result.crane == @crane and result.jobs == @jobs
+  claim if @jobs == earlier.jobs and have_own_ids(@jobs) { result.prices_alone == earlier.prices_alone }
+
+  prices_alone = @jobs.map(job => match earlier.jobs.find_where(it => it.is_same_lift(job)) {
+    some(at) => earlier.prices_alone[at]
+    none => price_alone(job, fleet) else panic("the group's crane covers its jobs")
+  })
+
+  Group { ..self, prices_alone }
 }
 
 pub fn Group.cost(self) -> Euros { @crane.cost(@jobs.size) }

@@ -24,6 +24,10 @@ pub data Job is Json {
 
 pub fn Job.is_ready(self) -> Bool { @readiness is :ready(_) }
 
+pub fn Job.is_same_lift(self, other: Job) -> Bool {
+  @id == other.id and @weight == other.weight and @reach == other.reach
+}
+
 pub spec fn has_id(jobs: [Job], id: Int) -> Bool {
   any job in jobs { job.id == id }
 }
