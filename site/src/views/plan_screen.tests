@@ -1,6 +1,9 @@
 import test_tabs { BrowserTab, css, open_tab, wait }
+import ../rules/board { Board }
+import ../rules/cranes { Crane }
 import ../rules/fixtures { book_home, home, lorry_board, march }
 import ../rules/jobs { Job }
+import ../rules/sample { sample_board }
 import ../rules/settings { Settings }
 import ../rules/towns { Town }
 import ./visits { plan_of, return_on }
@@ -217,4 +220,21 @@ test "so does a card for joining a booking, which needs that notice too" {
     "Operators aren't rung today. On Mon 8 Mar, mark the cards that are due as ready, and then go by the plan.",
   ]
   expect return_on(tab, 8).count(css(".day-off")) == 0
+}
+
+// The lorry is taken on Tuesday, and a €400 crane is free. Limassol has no hot water.
+fn dear_board(others: [Job]) -> Board {
+  var board = lorry_board([home(:limassol, 12, has_hot_water: false)] + others)
+  book_home(edit board, :nicosia, 2)
+  long_boom = sample_board(march(1)).fleet()[1]
+  board.save_crane(Crane { ..long_boom, id: board.new_id(), minimum_fee: 400 }, march(1))
+  board
+}
+
+test "a card that costs more than its jobs would alone says what being in time costs, and saves nothing" {
+  tab = plan_of(dear_board([home(:ypsonas, 12)]))
+  expect tab.texts(css(".advised > *"))
+    == ["Book now, lift on Tue 2 Mar", "€400.00", "being in time costs €40.00 more"]
+  expect tab.texts(css(".share")) == ["€200.00", "€200.00"]
+  expect tab.texts(css(".figures dd"))[2] == "€0.00"
 }
