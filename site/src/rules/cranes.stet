@@ -20,7 +20,9 @@ pub data Crane is Json {
 
 pub data Fees is Json { crane_id: Int, minimum_fee: Price, lift_price: Price }
 
-pub fn Crane.fees(self) -> Fees { Fees { crane_id: @id, minimum_fee: @minimum_fee, lift_price: @lift_price } }
+pub fn Crane.fees(self) -> Fees {
+  Fees { crane_id: @id, minimum_fee: @minimum_fee, lift_price: @lift_price }
+}
 
 pub fn Crane.with_fees(self, fees: Fees) -> Crane {
   Crane { ..self, minimum_fee: fees.minimum_fee, lift_price: fees.lift_price }

@@ -46,7 +46,9 @@ pub fn Group.corrected(self, job: Job) -> Group? {
 // includes the group's crane.
 pub fn Group.priced_as(self, earlier: Group, fleet: [Crane]) -> Group {
   claim result.crane == @crane and result.jobs == @jobs
-  claim if @jobs == earlier.jobs and have_own_ids(@jobs) { result.prices_alone == earlier.prices_alone }
+  claim if @jobs == earlier.jobs and have_own_ids(@jobs) {
+    result.prices_alone == earlier.prices_alone
+  }
 
   prices_alone = @jobs.map(job => match earlier.jobs.find_where(it => it.is_same_lift(job)) {
     some(at) => earlier.prices_alone[at]

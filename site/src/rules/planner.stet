@@ -112,6 +112,16 @@ pub fn Plan.has_wait(self) -> Bool { @proposals.any(proposal => proposal.is_wait
 
 // What booking it all now would save, beside a crane for each job.
 pub fn Plan.saving(self) -> Euros {
+  // It's never below nothing, and a dear card takes nothing from what another saves.
+  claim result >= 0
+  claim every join in @joins {
+    result.units >= join.cost_apart().units - join.extra_cost().units
+  }
+
+  claim every proposal in @proposals {
+    result.units >= proposal.group.cost_apart().units - proposal.group.cost().units
+  }
+
   by_joining = @joins.sum(join => join.cost_apart() - join.extra_cost())
   by_joining + @proposals.sum(proposal => proposal.group.cost_apart() - proposal.group.cost())
 }
