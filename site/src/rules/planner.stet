@@ -122,8 +122,8 @@ pub fn Plan.saving(self) -> Euros {
     result.units >= proposal.group.cost_apart().units - proposal.group.cost().units
   }
 
-  by_joining = @joins.sum(join => join.cost_apart() - join.extra_cost())
-  by_joining + @proposals.sum(proposal => proposal.group.cost_apart() - proposal.group.cost())
+  by_joining = @joins.sum(join => max(0, join.cost_apart() - join.extra_cost()))
+  by_joining + @proposals.sum(it => max(0, it.group.cost_apart() - it.group.cost()))
 }
 
 // `find_clashes` is given what a group would be told if no day clashed, and the proposals before

@@ -3,6 +3,7 @@ import ../rules/arrangement { Join }
 import ../rules/cranes { Crane }
 import ../rules/groups { Group }
 import ../rules/planner { Proposal }
+import ../rules/units { Euros }
 import ../rules/waiting { Clash, Outlook }
 import ../state
 import ./words { euros, short_day }
@@ -85,6 +86,18 @@ fn why_wait(outlook: Outlook, clash: Clash?) -> Text {
 
 fn who_needs_it(clash: Clash) -> Text {
   "{clash.rival.customer} needs the crane too, and a promise would otherwise be missed"
+}
+
+// How the group's cost compares with a crane for each job.
+pub fn comparison(group: Group) -> Text {
+  extra = cost_of_time(group.cost(), group.cost_apart())
+  if group.jobs.size > 1 { return extra else "against {euros(group.cost_apart())} one by one" }
+  if extra is some(text) { "all on one customer, and {text}" } else { "all on one customer" }
+}
+
+// A card costs more than its jobs would alone only when no cheaper crane can come in time.
+pub fn cost_of_time(cost: Euros, apart: Euros) -> Text? {
+  if cost > apart { "being in time costs {euros(cost - apart)} more" } else { none }
 }
 
 // Says so if a cheaper crane covers the group, since the planner passes one over only for time.

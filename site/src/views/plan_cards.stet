@@ -32,11 +32,7 @@ pub view ProposalCard(number: Int, proposal: Proposal) {
         cost={group.cost()}
         is_advised={not should_wait}
       >
-        if group.jobs.size == 1 {
-          "all on one customer"
-        } else {
-          "against {euros(group.cost_apart())} one by one"
-        }
+        {advice_words.comparison(group)}
       </Choice>
       if best_outlook(advice.outlooks) is some(best) {
         <Choice
@@ -87,7 +83,11 @@ pub view JoinCard(number: Int, join: Join) {
     <p class="why">
       "A crane is already coming nearby. Adding {words.customers(join.jobs())} costs "
       if join.extra_cost() == 0 { "nothing" } else { {euros(join.extra_cost())} }
-      " more, against {euros(join.cost_apart())} alone."
+      if advice_words.cost_of_time(join.extra_cost(), join.cost_apart()) is some(extra) {
+        " more, so {extra} than alone."
+      } else {
+        " more, against {euros(join.cost_apart())} alone."
+      }
     </p>
     <booking_form.Cautions booking={join.after}/>
     <SharesTable shares={join.after.shares()}/>

@@ -238,3 +238,23 @@ test "a card that costs more than its jobs would alone says what being in time c
   expect tab.texts(css(".share")) == ["€200.00", "€200.00"]
   expect tab.texts(css(".figures dd"))[2] == "€0.00"
 }
+
+test "so does a card with one job, and the other cards' savings still count in full" {
+  tab = plan_of(dear_board([home(:paphos, 12), home(:tala, 12)]))
+  expect tab.texts(css(".option:first-child small"))
+    == ["all on one customer, and being in time costs €220.00 more", "against €360.00 one by one"]
+  expect tab.texts(css(".figures dd"))[2] == "€180.00"
+}
+
+// A second lift under this crane takes it from €400 to €600.
+test "and so does a card for joining a dear booking" {
+  var board = dear_board([home(:ypsonas, 12)])
+  dear = Crane { ..board.fleet()[1], lift_price: 300 }
+  board.save_crane(dear, march(1))
+  board.book([board.unbooked[1].id], dear.id, march(2), march(1))
+  tab = plan_of(board)
+  expect tab.texts(css(".why")) == [
+    "A crane is already coming nearby. Adding Limassol home costs €200.00 more, so being in time costs €20.00 more than alone.",
+  ]
+  expect tab.texts(css(".figures dd"))[2] == "€0.00"
+}
