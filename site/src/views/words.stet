@@ -5,6 +5,7 @@ import ../rules/board { Refusal }
 import ../rules/cranes { Crane }
 import ../rules/jobs { Job }
 import ../rules/units { Euros, Metres }
+import ../state
 
 pub fn euros(amount: Euros) -> Text {
   sign = if amount < 0 { "−" } else { "" }
@@ -33,7 +34,10 @@ pub fn places(jobs: [Job]) -> Text {
   listed(names)
 }
 
-pub fn short_day(day: Date) -> Text { zone.format("%a %-d %b", day.start_of_day()) }
+pub fn short_day(day: Date) -> Text {
+  shown = zone.format("%a %-d %b", day.start_of_day())
+  if day.year == state.today.year { shown } else { "{shown} {day.year}" }
+}
 
 pub fn long_day(day: Date) -> Text { zone.format("%A %-d %B %Y", day.start_of_day()) }
 
