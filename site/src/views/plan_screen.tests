@@ -258,3 +258,9 @@ test "and so does a card for joining a dear booking" {
   ]
   expect tab.texts(css(".figures dd"))[2] == "€0.00"
 }
+
+test "a card with a home without hot water shows no price for waiting" {
+  tab = plan_for([home(:limassol, 12, has_hot_water: false), home(:paphos, 12)])
+  expect tab.texts(css("#group-1 .option span")) == ["Book now, lift on Tue 2 Mar"]
+  expect tab.count(css("#group-2 .option b")) == 2
+}
