@@ -99,6 +99,9 @@ pub fn advise(
   claim every outlook in result.outlooks { clashes.all(clash => clash.day != outlook.day) }
   claim if result.verdict is :wait(chosen) { clashes.all(clash => clash.day != chosen.day) }
 
+  // A wait that would never be taken isn't priced, so no screen can offer it.
+  claim if group.jobs.any(job => not job.has_hot_water) { result.outlooks.is_empty() }
+
   // Otherwise the advice is to wait just when that gains something, and for the day that gains
   // most.
   claim (result.verdict is :wait(_))

@@ -91,7 +91,10 @@ fn who_needs_it(clash: Clash) -> Text {
 // How the group's cost compares with a crane for each job.
 pub fn comparison(group: Group) -> Text {
   extra = cost_of_time(group.cost(), group.cost_apart())
-  if group.jobs.size > 1 { return extra else "against {euros(group.cost_apart())} one by one" }
+  if group.jobs.size > 1 {
+    return extra else "against {euros(group.cost_apart())} one by one"
+  }
+
   if extra is some(text) { "all on one customer, and {text}" } else { "all on one customer" }
 }
 
