@@ -52,6 +52,11 @@ pub data Clash { day: Date, rival: Job }
 // weighed. `clash` is there if one ruled out the day that would otherwise have been advised.
 pub data Advice { soonest: Date, outlooks: List<Outlook>, verdict: Verdict, clash: Clash? }
 
+// For a group that has no later day to weigh.
+fn Advice.to_book(soonest: Date, reason: Reason) -> Advice {
+  Advice { soonest, outlooks: [], verdict: :book_now(reason), clash: none }
+}
+
 pub fn Advice.day(self) -> Date {
   if @verdict is :wait(outlook) { outlook.day } else { @soonest }
 }
@@ -124,22 +129,20 @@ pub fn advise(
       and later_days.any(day => group.jobs.all(job => day <= job.promised))
       and later_days.all(day => not diary.has_day_to_spare(group, day)))
 
+  if group.lacks_hot_water() { return Advice.to_book(soonest, :no_hot_water) }
+  if later_days.is_empty() and group.jobs.all(job => soonest < job.promised) {
+    return Advice.to_book(soonest, :no_free_day)
+  }
+
   in_time = later_days.filter(day => group.jobs.all(job => day <= job.promised))
-  weighed = in_time
-    .filter(day => diary.has_day_to_spare(group, day))
-    .map(day => outlook_for(group, leads, soonest, day, settings))
+  with_spare = in_time.filter(day => diary.has_day_to_spare(group, day))
+  if with_spare.is_empty() and not in_time.is_empty() {
+    return Advice.to_book(soonest, :no_spare_day)
+  }
+
+  weighed = with_spare.map(day => outlook_for(group, leads, soonest, day, settings))
   outlooks = weighed.filter(outlook => clashes.all(clash => clash.day != outlook.day))
   preferred = verdict_on(group, weighed)
-  if preferred == :book_now(:promise_due) and not in_time.is_empty() {
-    return Advice { soonest, outlooks, verdict: :book_now(:no_spare_day), clash: none }
-  }
-
-  if preferred == :book_now(:promise_due)
-      and later_days.is_empty()
-      and group.jobs.all(job => soonest < job.promised) {
-    return Advice { soonest, outlooks, verdict: :book_now(:no_free_day), clash: none }
-  }
-
   if preferred is :wait(best) and clashes.first_where(it => it.day == best.day) is some(clash) {
     return Advice { soonest, outlooks, verdict: verdict_on(group, outlooks), clash }
   }
@@ -148,7 +151,6 @@ pub fn advise(
 }
 
 fn verdict_on(group: Group, outlooks: [Outlook]) -> Verdict {
-  if group.lacks_hot_water() { return :book_now(:no_hot_water) }
   best = best_outlook(outlooks) else return :book_now(:promise_due)
   if best.gain() > 0 { return :wait(best) }
   :book_now(

@@ -30,7 +30,7 @@ h2 { margin: 0; font-size: 1.15rem; }
   color: var(--advice);
 }
 
-.options { display: grid; grid-template-columns: 1fr 1fr; gap: 0.6rem; }
+.options { display: grid; grid-auto-flow: column; grid-auto-columns: 1fr; gap: 0.6rem; }
 
 .option {
   display: grid;

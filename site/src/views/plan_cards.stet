@@ -43,7 +43,7 @@ pub view ProposalCard(number: Int, proposal: Proposal) {
         >
           "likely, and the delay counts as {euros(best.waiting_cost)} more"
         </Choice>
-      } else {
+      } else if not group.lacks_hot_water() {
         <div class="option">
           <span>"Wait"</span>
           if advice.verdict == :book_now(:no_free_day) {
@@ -56,7 +56,7 @@ pub view ProposalCard(number: Int, proposal: Proposal) {
         </div>
       }
     </div>
-    if not group.lacks_hot_water() { <WaitChart advice={advice}/> }
+    <WaitChart advice={advice}/>
     <SharesTable shares={group.split(group.cost())}/>
     <footer>
       <small class="muted">{advice_words.crane_note(group, state.current.fleet()) else ""}</small>
