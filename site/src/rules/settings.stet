@@ -56,9 +56,9 @@ pub spec fn Settings.can_come(self, today: Date, lift_day: Date) -> Bool {
 
 // Whether `day` is today, or else the first working day after it if today is a day off.
 pub spec fn Settings.is_first_call(self, today: Date, day: Date) -> Bool {
-  today <= day and @is_working_day(day) and every other: Date {
-    if today <= other < day { not @is_working_day(other) }
-  }
+  today <= day
+    and @is_working_day(day)
+    and every earlier in today.day_number()..day.day_number() { not @works_on(earlier) }
 }
 
 // Whether `rung` is a working day that's in time to ring, and the last such day.
@@ -99,7 +99,7 @@ pub fn Settings.next_working_day(self, day: Date) -> Date {
 pub fn Settings.first_day_to_book(self, day: Date) -> Date {
   claim @is_first_call(day, result)
 
-  if @is_working_day(day) { day } else { @next_working_day(day) }
+  if @is_working_day(day) { day } else { @working_day_beside(day, 1) }
 }
 
 // The first day that a crane can come, if it's rung at the first chance.
