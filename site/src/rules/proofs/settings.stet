@@ -17,7 +17,6 @@ pub proof fn last_call_is_ahead(
   claim today < rung and not settings.is_first_call(today, rung)
 
   notice_adds_up(settings, today, sooner, lift_day)
-  notice_adds_up(settings, today, rung, lift_day)
   if settings.is_first_call(today, rung) and today < rung {
     one_day_of_notice(settings, today, rung)
   }
