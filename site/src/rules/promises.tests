@@ -136,3 +136,11 @@ test "on a day off, the plan is the next working day's, unless a card is due by 
 
   expect make_plan(board, sunday) == make_plan(board, monday)
 }
+
+// They take Tuesday, Wednesday and Thursday, so Paphos is late even if it's booked on Monday.
+test "on a Sunday, a job isn't told to wait for days that Monday's cards will take" {
+  cold = [Town.nicosia, :larnaca, :limassol].map(
+    town => home(town, 20, expected: 8, has_hot_water: false)
+  )
+  expect not make_plan(lorry_board(cold + [home(:paphos, 11)]), march(7)).has_wait()
+}
