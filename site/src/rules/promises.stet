@@ -139,8 +139,10 @@ fn clashes(
     if not group.has(id) and not earlier.any(it => it.group.has(id)) { hoped[id] = day }
   }
 
-  // A promise that the other groups' waits would save is worth keeping too.
-  excused = late_anyway.intersection(late_ids(now.play_out(hoped)))
+  // A promise that the other groups' waits would save is worth keeping too. And a group isn't told
+  // to wait if one of its own jobs would be late, even one that would be anyway.
+  var excused = late_anyway.intersection(late_ids(now.play_out(hoped)))
+  for job in group.jobs { _ = excused.swap_remove(job.id) }
   var found = List<Clash>()
   for outlook in wish.advice.outlooks.sorted_by(it => -it.gain().units) {
     day = outlook.day
