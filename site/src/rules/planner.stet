@@ -169,6 +169,8 @@ pub fn plan_around(
     proof if advice.verdict is :wait(outlook) {
       last_call_is_ahead(board.settings, today, soonest, outlook.ring_by, outlook.day)
       prove every lead in outlook.joiners { neighbours.has(lead) }
+      prove Order.for_group(group, outlook.day).has_day_to_spare(board, today, arranged.placed)
+      prove Order.for_group(group, outlook.day).is_timely(board, today, arranged.placed)
     }
 
     prove Proposal { group, advice }.waits_safely(board, today)
