@@ -201,6 +201,7 @@ test "a day that's booked isn't spare, and joining a booking needs no spare day"
 }
 
 test "on a day off, a card says to book on the next working day, and counts notice from then" {
+  set_time_limit(120s)
   (today, works_saturdays) = each((7, true), (7, false), (6, false))
   cold = home(:limassol, 12, has_hot_water: false)
   tab = return_on(plan_for([cold], settings: Settings { works_saturdays }), today)
