@@ -70,7 +70,7 @@ pub type Arrangement {
 
   // A join leaves the operator's notice, and keeps nobody from a crane that they need sooner.
   claim every join in @joins {
-    @board.settings.is_enough_notice(@today, join.before.day)
+    @board.calendar().is_enough_notice(@today, join.before.day)
       and join.order().is_timely(@board, @today, [])
   }
 
@@ -161,11 +161,11 @@ fn join_bookings(
 
   claim every candidate in left { (old left).has(candidate) }
   claim every join in result {
-    board.settings.is_enough_notice(today, join.before.day)
+    board.calendar().is_enough_notice(today, join.before.day)
       and every joiner in join.joiners { (old left).has(joiner) }
   }
 
-  first_day = board.settings.first_lift_day(today)
+  first_day = board.calendar().first_lift_day(today)
   var joins = List<Join>()
   bookings = board.bookings.sorted_by(it => it.day)
   prove every i, a in bookings {

@@ -2,6 +2,8 @@
 import json { Json }
 import time { Date }
 import ./bookings { Booking }
+import ./calendar { Calendar }
+import ./closures { Closures }
 import ./cranes { Crane }
 import ./groups { Group }
 import ./jobs { Job, Readiness, by_urgency, has_id, have_own_ids, share_no_id }
@@ -10,12 +12,15 @@ import ./units { Price }
 
 part proofs/board
 
+pub const most_days_in_range = 366
+
 // A job is either among the unbooked ones or inside a booking, so its stage can't disagree with
 // where it is. A finished booking is history, and keeps its crane as it was on the day.
 pub type Board {
   pub readonly unbooked: List<Job> = [],
   pub readonly bookings: List<Booking> = [],
   pub readonly cranes: Map<Int, Crane> = Map(),
+  pub readonly closures: Closures = Closures(),
   pub settings: Settings = Settings {},
   last_id: Int = 0,
 }
@@ -83,6 +88,8 @@ pub type Refusal =
   | crane_in_use(Crane)
   | not_due(Date)
   | already_installed(Job)
+  | ends_before_start
+  | too_many_days
 
 spec fn has_card(unbooked: [Job], bookings: [Booking], id: Int) -> Bool {
   has_id(unbooked, id) or any booking in bookings { has_id(booking.group.jobs, id) }
@@ -113,14 +120,18 @@ pub fn Board.skip_ids_of(edit self, other: Board) {
 
 pub fn Board.fleet(self) -> List<Crane> { @cranes.values() }
 
+pub fn Board.calendar(self) -> Calendar { Calendar { settings: @settings, closures: @closures } }
+
 pub fn Board.is_free(self, crane_id: Int, day: Date) -> Bool {
   not @bookings.any(booking => booking.hires(crane_id, day))
 }
 
-// Whether the two have the same cards to book, cranes and settings, and bookings from `day` on.
+// Whether the two have the same cards to book, cranes, diary and settings, and bookings from `day`
+// on.
 pub spec fn Board.is_same_from(self, day: Date, other: Board) -> Bool {
   @unbooked == other.unbooked
     and identical(@cranes, other.cranes)
+    and identical(@closures, other.closures)
     and @settings == other.settings
     and (every booking in @bookings { booking.day < day or other.bookings.has(booking) })
     and every booking in other.bookings { booking.day < day or @bookings.has(booking) }
@@ -457,4 +468,34 @@ pub fn Board.remove_crane(edit self, seen: Crane) {
   }
 
   @cranes.retain((id, _) => id != seen.id)
+}
+
+// A range includes both of its ends.
+fn days_in_range(first: Date, last: Date) -> List<Date> {
+  if last < first { fail Refusal.ends_before_start }
+  if time.days_between(first, last) >= most_days_in_range { fail Refusal.too_many_days }
+  first.through(last)
+}
+
+// Like each change to the diary, it leaves every booking's day, jobs and price alone.
+pub fn Board.close_days(edit self, first: Date, last: Date, note: Str) {
+  claim identical(self, Board { ..old self, closures: @closures })
+  claim succeeds == (0 <= time.days_between(first, last) <= 365)
+  claim if fails { identical(self, old self) }
+  claim if succeeds {
+    every day: Date {
+      @closures.has(day) == ((old @closures).has(day) or first <= day <= last)
+    }
+  }
+
+  @closures.close(days_in_range(first, last), note)
+}
+
+pub fn Board.reopen_day(edit self, day: Date) {
+  claim identical(self, Board { ..old self, closures: @closures })
+  claim every other: Date {
+    @closures.has(other) == ((old @closures).has(other) and other != day)
+  }
+
+  @closures.reopen(day)
 }

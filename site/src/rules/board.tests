@@ -115,6 +115,18 @@ test "an invoice is shared in place of the tariff" {
   expect board.bookings[0].shares().map(share => share.amount) == [100.01, 100]
 }
 
+test "a range has from 1 to 366 days, and any other changes nothing" {
+  var board = booked_board()
+  expect board.close_days(march(12), march(each(10, 11)), "") fails :ends_before_start
+  expect board.close_days(march(2), days_after(march(2), 366), "") fails :too_many_days
+  expect board == booked_board()
+  board.close_days(march(2), days_after(march(2), 365), "")
+  expect [-1, 0, 365, 366].map(later => board.closures.has(days_after(march(2), later)))
+    == [false, true, true, false]
+  expect board.bookings == booked_board().bookings
+  expect json.try_decode<Board>(json.encode(board)) == board
+}
+
 test "a board reads back as it was saved" {
   expect json.try_decode<Board>(json.encode(booked_board())) == booked_board()
 }

@@ -1,25 +1,26 @@
 // The days on which each crane could still come.
 import time { Date }
 import ./board { Board }
+import ./calendar { Calendar }
 import ./cranes { Crane }
 import ./groups { Group }
-import ./settings { Settings, days_after }
+import ./settings { days_after }
 
 // Waiting is only weighed this far ahead, however distant the promise.
 const days_weighed = 21
 
 // Whether the fitter could ring at the first chance and hire the crane for that day.
 pub spec fn is_for_hire(board: Board, today: Date, crane_id: Int, day: Date) -> Bool {
-  board.settings.can_come(today, day)
+  board.calendar().can_come(today, day)
     and every booking in board.bookings { booking.group.crane.id != crane_id or booking.day != day }
 }
 
-pub type Diary { taken: Set<(Int, Date)>, first_day: Date, settings: Settings }
-  claim @settings.is_working_day(@first_day)
+pub type Diary { taken: Set<(Int, Date)>, first_day: Date, calendar: Calendar }
+  claim @calendar.is_working_day(@first_day)
 
 // A diary offers the days that are for hire, less those that have been reserved since.
 pub spec fn Diary.offers(self, crane_id: Int, day: Date) -> Bool {
-  day >= @first_day and @settings.is_working_day(day) and not @taken.has((crane_id, day))
+  day >= @first_day and @calendar.is_working_day(day) and not @taken.has((crane_id, day))
 }
 
 pub fn Diary.new(board: Board, today: Date) -> Diary {
@@ -31,8 +32,8 @@ pub fn Diary.new(board: Board, today: Date) -> Diary {
 
   Diary {
     taken: Set.of(board.bookings.map(booking => (booking.group.crane.id, booking.day))),
-    first_day: board.settings.first_lift_day(today),
-    settings: board.settings,
+    first_day: board.calendar().first_lift_day(today),
+    calendar: board.calendar(),
   }
 }
 
@@ -48,7 +49,7 @@ pub fn Diary.reserve(edit self, crane: Crane, day: Date) {
 }
 
 pub fn Diary.is_free(self, crane: Crane, day: Date) -> Bool {
-  @settings.is_working_day(day) and not @taken.has((crane.id, day))
+  @calendar.is_working_day(day) and not @taken.has((crane.id, day))
 }
 
 pub fn Diary.first_free(self, crane: Crane) -> Date {
@@ -61,14 +62,14 @@ pub fn Diary.first_free(self, crane: Crane) -> Date {
 }
 
 fn Diary.first_free_from(self, crane: Crane, start: Date) -> Date {
-  proved require start >= @first_day and @settings.is_working_day(start)
+  proved require start >= @first_day and @calendar.is_working_day(start)
   claim result >= start and @offers(crane.id, result)
   claim every other: Date {
     if other >= start and @offers(crane.id, other) { result <= other }
   }
 
   var day = start
-  while @taken.has((crane.id, day)) { day = @settings.next_working_day(day) }
+  while @taken.has((crane.id, day)) { day = @calendar.next_working_day(day) }
   day
 }
 
@@ -79,7 +80,7 @@ pub fn Diary.has_day_to_spare(self, group: Group, day: Date) -> Bool {
     spare > day and @offers(group.crane.id, spare) and group.jobs.all(job => spare <= job.promised)
   }
 
-  next = @first_free_from(group.crane, max(@first_day, @settings.next_working_day(day)))
+  next = @first_free_from(group.crane, max(@first_day, @calendar.next_working_day(day)))
   group.jobs.all(job => next <= job.promised)
 }
 

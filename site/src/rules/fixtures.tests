@@ -2,8 +2,10 @@
 import random
 import time { Date }
 import ./board { Board }
+import ./calendar { Calendar }
 import ./cranes { Crane }
 import ./groups { Group }
+import ./holidays { is_holiday }
 import ./jobs { Job, Readiness }
 import ./lifting { LiftingTable, Row }
 import ./sample { sample_board }
@@ -109,13 +111,34 @@ const few_towns: List<Town> = [
   :limassol, :episkopi, :parekklisia, :paphos, :geroskipou, :larnaca, :nicosia, :paralimni,
 ]
 
+// Closes a few of the `spread` days from today on, or else leaves nothing in the plan's way, not
+// even a holiday. It has its own random numbers, so a seed draws the same homes either way.
+fn draw_diary(edit board: Board, seed: u64, has_diary: Bool, today: Date, spread: Int) {
+  var rng = random.new(~seed)
+  for day in days_after(today, -15).through(days_after(today, 120)) {
+    if is_holiday(day) and (not has_diary or rng.below(5) == 0) { board.reopen_day(day) }
+  }
+
+  if not has_diary { return }
+  for _ in 0..rng.below(3) {
+    (first, last) = drawn_range(edit rng, today, spread)
+    board.close_days(first, last, "")
+  }
+}
+
+fn drawn_range(edit rng: random.Rng, today: Date, spread: Int) -> (Date, Date) {
+  first = days_after(today, rng.below(spread + 3))
+  (first, days_after(first, [0, 0, 0, 0, 1, 1, 3, 9][rng.below(8)]))
+}
+
 // Half of the homes are ready, and the rest soon will be. Their promises are close, so that they
 // compete for days.
-pub fn busy_board(seed: u64) -> Board {
+pub fn busy_board(seed: u64, has_diary: Bool = true) -> Board {
   var rng = random.new(seed), board = lorry_board([])
   if rng.below(2) == 0 { board.save_crane(big_crane(), march(1)) }
   board.settings.notice_days = [0, 1, 1, 1, 2, 3][rng.below(6)]
   board.settings.works_saturdays = rng.below(3) > 0
+  draw_diary(edit board, seed, has_diary, march(1), 10)
   for _ in 0..3 + rng.below(6) {
     expected = if rng.below(2) == 0 { 1 } else { 2 + rng.below(7) }
     promised = if rng.below(5) == 0 { 20 } else { max(expected + 1, 5) + rng.below(4) }
@@ -143,7 +166,7 @@ pub fn busy_board(seed: u64) -> Board {
 
 // A board of up to 24 cards, and the day that it's read on, which may be any in 2027 or 2028. Every
 // setting varies, and some cards are undated, slipped, overdue, booked or beyond any crane.
-pub fn varied_board(seed: u64) -> (Board, Date) {
+pub fn varied_board(seed: u64, has_diary: Bool = true) -> (Board, Date) {
   var rng = random.new(seed), board = board_with([])
   today = days_after(march(1), rng.below(731) - 59)
   board.settings = Settings {
@@ -163,8 +186,9 @@ pub fn varied_board(seed: u64) -> (Board, Date) {
   // The more cards there are, the more days they're spread over, so that most can just be in time.
   cards = 2 + rng.below(23)
   spread = 3 + rng.below(cards + 4)
+  draw_diary(edit board, seed, has_diary, today, spread)
   for _ in 0..cards {
-    job = varied_job(edit rng, board.new_id(), today, spread, board.settings)
+    job = varied_job(edit rng, board.new_id(), today, spread, board.calendar())
     board.save_job(job, today)
     if rng.below(6) == 0 {
       crane_id = board.fleet()[rng.below(board.cranes.size)].id
@@ -181,7 +205,7 @@ pub fn varied_board(seed: u64) -> (Board, Date) {
   (board, today)
 }
 
-fn varied_job(edit rng: random.Rng, id: Int, today: Date, spread: Int, settings: Settings) -> Job {
+fn varied_job(edit rng: random.Rng, id: Int, today: Date, spread: Int, calendar: Calendar) -> Job {
   due = days_after(today, rng.below(spread))
   readiness: Readiness = match rng.below(12) {
     0 => :surveyed(none)
@@ -191,7 +215,8 @@ fn varied_job(edit rng: random.Rng, id: Int, today: Date, spread: Int, settings:
   }
 
   // The promise is made as if the crane could be rung on a day off.
-  notice_days = max(0, settings.notice_days - Int(not settings.is_working_day(due)))
+  notice_days = max(0, calendar.settings.notice_days - Int(not calendar.is_working_day(due)))
+  hopeful = Calendar { ..calendar, settings: Settings { ..calendar.settings, notice_days } }
   slack = [-8, 0, 0, 1, 1, 2, 2, 3, 5, 8, 15, 40][rng.below(12)]
   Job {
     ..ready_job(id, town: few_towns[rng.below(8)], has_hot_water: rng.below(7) > 0),
@@ -200,7 +225,7 @@ fn varied_job(edit rng: random.Rng, id: Int, today: Date, spread: Int, settings:
       1..=3 => 20
       else => 10
     },
-    promised: days_after(Settings { ..settings, notice_days }.first_lift_day(due), slack),
+    promised: days_after(hopeful.first_lift_day(due), slack),
     readiness,
   }
 }

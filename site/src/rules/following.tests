@@ -1,6 +1,7 @@
 // Follows the plan day by day, as the fitter would, and sees how it ends.
 import time { Date }
 import ./board { Board }
+import ./calendar { Calendar }
 import ./cards { cards_on }
 import ./cranes { Crane, price_alone }
 import ./fixtures {
@@ -54,9 +55,9 @@ fn has_work_to_come(board: Board, start: Date) -> Bool {
 type Reading = working_days | weekdays(List<Weekday>)
 type Weekday = Int where 1 <= it <= 7
 
-fn Reading.has(self, day: Date, settings: Settings) -> Bool {
+fn Reading.has(self, day: Date, calendar: Calendar) -> Bool {
   match self {
-    :working_days => settings.is_working_day(day)
+    :working_days => calendar.is_working_day(day)
     :weekdays(chosen) => chosen.any(weekday => weekday == day.weekday())
   }
 }
@@ -73,11 +74,11 @@ fn followed(
   start: Date = march(1),
   reading: Reading = :working_days,
 ) -> Board {
-  var today = start, named: Date? = board.settings.first_day_to_book(start)
+  var today = start, named: Date? = board.calendar().first_day_to_book(start)
   while has_work_to_come(board, start) {
     if named == today
-        or reading.has(today, board.settings)
-        or (board.settings.is_working_day(today) and has_card_due(board, start, today)) {
+        or reading.has(today, board.calendar())
+        or (board.calendar().is_working_day(today) and has_card_due(board, start, today)) {
       mark_ready(edit board, start, today)
       named = do_as_planned(edit board, today, habit)
     }
@@ -139,18 +140,20 @@ test "waiting never loses a promise that booking at once would keep" (
   seed: u64,
   habit: Habit,
   reading: Reading,
+  has_diary: Bool,
 ) {
   set_time_limit(120s)
-  expect lost_by_waiting(busy_board(seed), habit, reading: reading) == []
+  expect lost_by_waiting(busy_board(seed, has_diary: has_diary), habit, reading: reading) == []
 }
 
 test "nor on a larger board, from any day of the week, with any settings" (
   seed: u64,
   habit: Habit,
   reading: Reading,
+  has_diary: Bool,
 ) {
   set_time_limit(240s)
-  (board, start) = varied_board(seed)
+  (board, start) = varied_board(seed, has_diary: has_diary)
   expect lost_by_waiting(board, habit, start: start, reading: reading) == []
 }
 
@@ -160,9 +163,10 @@ test "a job that has been told to wait is lifted by its promise" (
   seed: u64,
   habit: Habit,
   is_dear: Bool,
+  has_diary: Bool,
 ) {
   set_time_limit(240s)
-  (drawn, start) = varied_board(seed)
+  (drawn, start) = varied_board(seed, has_diary: has_diary)
   var board = drawn, today = start, told_to_wait = Set<Int>()
   if is_dear {
     board.save_crane(Crane { ..big_crane(), lift_price: 300 }, today)
@@ -185,7 +189,7 @@ test "a job that has been told to wait is lifted by its promise" (
 test "many of those boards have a wait, and some have one that another card changes" {
   var waits = 0, clashes = 0
   for seed in 0..200 {
-    (board, start) = varied_board(u64(seed))
+    (board, start) = varied_board(u64(seed), has_diary: false)
     plan = make_plan(board, start)
     if plan.has_wait() { waits += 1 }
     if plan.proposals.any(it => it.advice.clash is not none) { clashes += 1 }
@@ -258,8 +262,10 @@ test "nor when he rings for every crane without reading the plan again" {
 }
 
 test "nor on the generated boards that once lost one in that way" {
-  (board, start) =
-    varied_board(each(166_637, 188_191, 237_535, 328_484, 503_896, 528_949, 575_927, 589_377))
+  (board, start) = varied_board(
+    each(166_637, 188_191, 237_535, 328_484, 503_896, 528_949, 575_927, 589_377),
+    has_diary: false,
+  )
   expect lost_by_waiting(board, :all_at_a_glance, start: start) == []
 }
 
@@ -311,7 +317,7 @@ test "a promise isn't lost because he doesn't look on a day when nothing is due"
 }
 
 test "nor on the generated boards that once lost one when he looked only if he had to" {
-  board = busy_board(each(92, 104, 2340, 4787, 6630, 7326))
+  board = busy_board(each(92, 104, 2340, 4787, 6630, 7326), has_diary: false)
   expect lost_by_waiting(board, each(Habit.card_by_card, :all_at_a_glance), reading: :weekdays([]))
     == []
 }

@@ -2,11 +2,11 @@
 import time { Date }
 import ./arrangement { Arrangement, Join, are_nearby, is_near_all }
 import ./board { Board }
+import ./calendar { last_call_is_ahead }
 import ./cranes { price_alone }
 import ./groups { Group }
 import ./jobs { Job }
 import ./orders { Order, all_fit, fit_together, is_open }
-import ./settings { last_call_is_ahead }
 import ./units { Euros }
 import ./waiting { Advice, Clash, Lead, advise }
 
@@ -41,9 +41,9 @@ pub spec fn Proposal.has_right_days(self, board: Board, today: Date, earlier: [O
 spec fn Proposal.waits_safely(self, board: Board, today: Date) -> Bool {
   :wait(outlook) = @advice.verdict else return true
   today < outlook.ring_by
-    and not board.settings.is_first_call(today, outlook.ring_by)
-    and board.settings.is_last_call(outlook.ring_by, outlook.day)
-    and outlook.suits_joiners(@group, board.settings)
+    and not board.calendar().is_first_call(today, outlook.ring_by)
+    and board.calendar().is_last_call(outlook.ring_by, outlook.day)
+    and outlook.suits_joiners(@group, board.calendar())
     and every lead in outlook.joiners {
       is_expected(lead, board, today) and @group.crane.can_lift(lead.job)
     }
@@ -65,7 +65,7 @@ pub data Plan {
 
 // All that's proved of a plan.
 pub spec fn Plan.is_sound(self, board: Board, today: Date) -> Bool {
-  board.settings.is_first_call(today, @ring_day)
+  board.calendar().is_first_call(today, @ring_day)
     and @can_be_booked(board)
     and @leaves_nobody_out(board)
     and @groups_neighbours(board)
@@ -95,7 +95,7 @@ spec fn Plan.has_right_days(self, board: Board, today: Date) -> Bool {
     proposal.has_right_days(board, today, @proposals.map(Proposal.order)[..i])
   })
     and every join in @joins {
-      board.settings.is_enough_notice(today, join.before.day)
+      board.calendar().is_enough_notice(today, join.before.day)
         and join.order().is_timely(board, today, [])
     }
 }
@@ -152,7 +152,7 @@ pub fn plan_around(
     neighbours = leads_for(group, leads, board)
     wish = Proposal {
       group,
-      advice: advise(group, neighbours, soonest, later_days, arranged.diary, board.settings),
+      advice: advise(group, neighbours, soonest, later_days, arranged.diary, board.calendar()),
     }
 
     clashes = find_clashes(wish, proposals)
@@ -162,12 +162,12 @@ pub fn plan_around(
       soonest,
       later_days,
       arranged.diary,
-      board.settings,
+      board.calendar(),
       clashes: clashes,
     )
 
     proof if advice.verdict is :wait(outlook) {
-      last_call_is_ahead(board.settings, today, soonest, outlook.ring_by, outlook.day)
+      last_call_is_ahead(board.calendar(), today, soonest, outlook.ring_by, outlook.day)
       prove every lead in outlook.joiners { neighbours.has(lead) }
       prove Order.for_group(group, outlook.day).has_day_to_spare(board, today, arranged.placed)
       prove Order.for_group(group, outlook.day).is_timely(board, today, arranged.placed)
@@ -184,7 +184,7 @@ pub fn plan_around(
 
   proof fit_together(arranged.placed, arranged.joins.map(Join.order), board)
   Plan {
-    ring_day: board.settings.first_day_to_book(today),
+    ring_day: board.calendar().first_day_to_book(today),
     joins: arranged.joins,
     proposals,
     unliftable: board.unbooked.filter(job => price_alone(job, board.fleet()) is none),

@@ -246,6 +246,7 @@ test "two cards may count on the same spare day" {
 test "the spare day may be beyond the three weeks that are weighed" {
   (promised, shown) = each((25, "23"), (24, ""))
   var board = lorry_board([home(:paphos, promised)])
+  board.reopen_day(march(25))
   for day in 3..=24 {
     if day != 23 { book_home(edit board, :nicosia, day) }
   }

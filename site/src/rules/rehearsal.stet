@@ -26,7 +26,7 @@ pub fn Rehearsal.new(board: Board, today: Date) -> Rehearsal {
 // Goes on to `day`, unless a card becomes ready sooner. A day off runs on to the next working day.
 fn Rehearsal.advance(edit self, day: Date) {
   next = min(day, @arrivals.first()?.expected else day)
-  @day = @board.settings.first_day_to_book(max(@day, next))
+  @day = @board.calendar().first_day_to_book(max(@day, next))
   while @arrivals.first() is some(lead) and lead.expected <= @day {
     @board.set_readiness(lead.job.id, :ready(@day)) catch _ {
       panic("a surveyed job is never booked")
@@ -39,7 +39,7 @@ fn Rehearsal.advance(edit self, day: Date) {
 // Nothing is booked on a day off. By the next working day, the cards that are due have been marked.
 fn Rehearsal.at_work(self) -> Rehearsal {
   var now = copy self
-  if not @board.settings.is_working_day(@day) { now.advance(@day) }
+  if not @board.calendar().is_working_day(@day) { now.advance(@day) }
   now
 }
 
@@ -82,7 +82,7 @@ fn Rehearsal.agenda(self, holds: Holds) -> Agenda {
   proof fit_together(orders, arranged.joins.map(Join.order), @board)
   Agenda {
     orders: orders + arranged.joins.map(Join.order),
-    next_call: held_days.min().map(day => @board.settings.last_day_to_book(day)),
+    next_call: held_days.min().map(day => @board.calendar().last_day_to_book(day)),
   }
 }
 

@@ -88,7 +88,7 @@ fn build(today: Date) -> Board {
   board.set_confirmed(done.id, true)
   for id in last_week { board.install(id, today) }
 
-  coming = board.settings.next_working_day(board.settings.first_lift_day(today))
+  coming = board.calendar().next_working_day(board.calendar().first_lift_day(today))
   board.book([ids[:kyriakou], ids[:haddad]], lorry, coming, today)
   board
 }

@@ -1,5 +1,6 @@
 // Compares booking a group now with waiting for another customer to share the fee.
 import time { Date }
+import ./calendar { Calendar }
 import ./diary { Diary }
 import ./groups { Group }
 import ./jobs { Job }
@@ -23,12 +24,12 @@ pub fn Outlook.gain(self) -> Euros { @saving - @waiting_cost }
 
 // Each surveyed job that's counted on is due by the day to ring, keeps its promise, and has a
 // place. One without hot water isn't left ready for a working day before the crane is rung.
-pub spec fn Outlook.suits_joiners(self, group: Group, settings: Settings) -> Bool {
+pub spec fn Outlook.suits_joiners(self, group: Group, calendar: Calendar) -> Bool {
   group.jobs.size + @joiners.size <= group.crane.lifts_per_day
     and (every lead in @joiners { lead.expected <= @ring_by and @day <= lead.job.promised })
     and every lead in @joiners {
       every day: Date {
-        if lead.expected <= day < @ring_by and settings.is_working_day(day) {
+        if lead.expected <= day < @ring_by and calendar.is_working_day(day) {
           lead.job.has_hot_water
         }
       }
@@ -73,7 +74,7 @@ pub fn advise(
   soonest: Date,
   later_days: [Date],
   diary: Diary,
-  settings: Settings,
+  calendar: Calendar,
   clashes: [Clash] = [],
 ) -> Advice {
   claim result.soonest == soonest
@@ -83,7 +84,7 @@ pub fn advise(
   }
 
   claim every outlook in result.outlooks {
-    if settings.is_working_day(outlook.day) { settings.is_last_call(outlook.ring_by, outlook.day) }
+    if calendar.is_working_day(outlook.day) { calendar.is_last_call(outlook.ring_by, outlook.day) }
   }
 
   // No day past a promise is even weighed, and a home without hot water is never kept waiting.
@@ -97,7 +98,7 @@ pub fn advise(
 
   // Nor is a surveyed job waited for past its own promise, or kept without hot water.
   claim every outlook in result.outlooks {
-    outlook.suits_joiners(group, settings) and every lead in outlook.joiners { leads.has(lead) }
+    outlook.suits_joiners(group, calendar) and every lead in outlook.joiners { leads.has(lead) }
   }
 
   // Nor is a day that clashes ever shown or advised.
@@ -140,7 +141,7 @@ pub fn advise(
     return Advice.to_book(soonest, :no_spare_day)
   }
 
-  weighed = with_spare.map(day => outlook_for(group, leads, soonest, day, settings))
+  weighed = with_spare.map(day => outlook_for(group, leads, soonest, day, calendar))
   outlooks = weighed.filter(outlook => clashes.all(clash => clash.day != outlook.day))
   preferred = verdict_on(group, weighed)
   if preferred is :wait(best) and clashes.first_where(it => it.day == best.day) is some(clash) {
@@ -163,21 +164,21 @@ fn outlook_for(
   leads: [Lead],
   soonest: Date,
   day: Date,
-  settings: Settings,
+  calendar: Calendar,
 ) -> Outlook {
   claim result.day == day
-  claim if settings.is_working_day(day) { settings.is_last_call(result.ring_by, day) }
-  claim result.suits_joiners(group, settings) and every lead in result.joiners { leads.has(lead) }
+  claim if calendar.is_working_day(day) { calendar.is_last_call(result.ring_by, day) }
+  claim result.suits_joiners(group, calendar) and every lead in result.joiners { leads.has(lead) }
 
-  ring_by = settings.last_day_to_book(day)
-  joiners = joiners_by(day, ring_by, group, leads, settings)
+  ring_by = calendar.last_day_to_book(day)
+  joiners = joiners_by(day, ring_by, group, leads, calendar)
   days = time.days_between(soonest, day)
   Outlook {
     day,
     ring_by,
     joiners,
-    saving: likely_saving(group, joiners, days, settings),
-    waiting_cost: settings.daily_waiting_cost
+    saving: likely_saving(group, joiners, days, calendar.settings),
+    waiting_cost: calendar.settings.daily_waiting_cost
       * group.jobs.sum(job => weighted_days(job, soonest, days)),
   }
 }
@@ -189,13 +190,13 @@ fn joiners_by(
   ring_by: Date,
   group: Group,
   leads: [Lead],
-  settings: Settings,
+  calendar: Calendar,
 ) -> List<Lead> {
   var joiners = List<Lead>()
   for lead in leads {
     if not group.crane.has_fee_to_spare(group.jobs.size + joiners.size) { break }
     if lead.expected > ring_by or day > lead.job.promised { continue }
-    if lead.job.has_hot_water or ring_by <= settings.first_day_to_book(lead.expected) {
+    if lead.job.has_hot_water or ring_by <= calendar.first_day_to_book(lead.expected) {
       joiners.push(lead)
     }
   }

@@ -3,8 +3,9 @@ import ./fixtures { big_crane, group_under, march, ready_job, small_crane }
 
 // The soonest lift is on Tuesday the 2nd.
 fn advice_on(group: Group, leads: [Lead] = [], from: Int = 2) -> Advice {
-  later = march(from + 1).through(march(27)).filter(day => Settings {}.is_working_day(day))
-  advise(group, leads, march(from), later, Diary(Board(), march(1)), Settings {})
+  board = Board()
+  later = march(from + 1).through(march(27)).filter(day => board.calendar().is_working_day(day))
+  advise(group, leads, march(from), later, Diary(board, march(1)), board.calendar())
 }
 
 fn small_group(jobs: [Job]) -> Group { group_under(small_crane(), jobs) }

@@ -96,7 +96,7 @@ view BookingForm() {
 }
 
 view Quote(booking: Booking) {
-  soonest = state.current.settings.first_lift_day(state.today)
+  soonest = state.current.calendar().first_lift_day(state.today)
 
   if booking.group.jobs.size > @job_ids.size {
     <p class="alert">"This crane is already coming that day, so this adds to its booking."</p>
@@ -127,9 +127,7 @@ fn cautions(booking: Booking) -> List<Text> {
     job => "{job.customer} was promised {words.short_day(job.promised)}, which is earlier."
   )
   if booking.day < state.today { found.push("That day has passed.") }
-  if not state.current.settings.is_working_day(booking.day) {
-    found.push("That isn't a working day.")
-  }
+  if state.current.settings.is_weekend(booking.day) { found.push("That isn't a working day.") }
 
   if not jobs.all(job => is_near_all(job, jobs, state.current)) {
     found.push("Some of these jobs are more than {state.current.settings.nearby} km apart.")

@@ -127,7 +127,7 @@ test "a wait that's ruled out says who needs the crane, and shows no day to wait
 test "the chart skips the days that clash, and a wait may go past them" {
   others = [home(:larnaca, 11, expected: 10), home(:nicosia, 12, expected: 11)]
   tab = plan_for([home(:paphos, 17)] + others)
-  expect tab.texts(css(".wait-chart li")).join(" ") == "3 4 5 6 8 9 10 13 15 16"
+  expect tab.texts(css(".wait-chart li")).join(" ") == "3 4 5 6 8 9 10 13 16"
   expect tab.has_text(css(".why"), "€58.00 ahead. The wait has been made longer: Nicosia home")
 }
 
@@ -264,4 +264,25 @@ test "a card with a home without hot water shows no price for waiting" {
   tab = plan_for([home(:limassol, 12, has_hot_water: false), home(:paphos, 12)])
   expect tab.texts(css("#group-1 .option span")) == ["Book now, lift on Tue 2 Mar"]
   expect tab.count(css("#group-2 .option b")) == 2
+}
+
+fn advice_on(tab: BrowserTab) -> List<Text> { tab.texts(css(".verdict, .advised span")) }
+
+test "Green Monday has no lift and no ringing, unless it's reopened" {
+  (today, is_reopened, advice): (Int, Bool, List<Text>) = each(
+    (13, false, ["Book now", "Book now, lift on Tue 16 Mar"]),
+    (15, false, ["Book on Tue 16 Mar", "Book on Tue 16 Mar, lift on Wed 17 Mar"]),
+    (13, true, ["Book now", "Book now, lift on Mon 15 Mar"]),
+  )
+  var board = lorry_board([home(:limassol, 19, has_hot_water: false)])
+  if is_reopened { board.reopen_day(march(15)) }
+  expect advice_on(return_on(plan_of(board), today)) == advice
+}
+
+test "a wait ends before the days that are closed, whose delay still counts" {
+  var board = lorry_board([home(:paphos, 8)])
+  board.close_days(march(4), march(5), "")
+  tab = plan_of(board)
+  expect advice_on(tab) == ["Wait until Wed 3 Mar", "Wait, lift on Sat 6 Mar"]
+  expect tab.has_text(css(".why"), "about €28.00 ahead")
 }

@@ -5,7 +5,7 @@ with test_tabs
 // By the 5th, one neighbour saves Joan €90, a tenth of another saves €3, and the day costs €2.
 test "there's a bar for each working day before the promise, scaled to the best" {
   tab = open_tab("/")
-  expect tab.texts(css("#group-3 .wait-chart li")).join(" ") == "5 6 8 9 10 11 12 13 15 16"
+  expect tab.texts(css("#group-3 .wait-chart li")).join(" ") == "5 6 8 9 10 11 12 13 16"
   expect tab.attribute(css("#group-3 .best"), "aria-label") == "Wed 10 Mar: €103.00"
   expect tab.attribute(css("#group-3 .wait-chart li:first-child"), "aria-label")
     == "Fri 5 Mar: €91.00"

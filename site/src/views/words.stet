@@ -1,7 +1,7 @@
 // How the page writes its figures, days and refusals.
 import time { Date }
 import zone
-import ../rules/board { Refusal }
+import ../rules/board { Refusal, most_days_in_range }
 import ../rules/cranes { Crane }
 import ../rules/jobs { Job }
 import ../rules/units { Euros, Metres }
@@ -66,6 +66,8 @@ pub fn refusal(reason: Refusal) -> Text {
     :not_due(day) =>
       "The crane isn't due until {short_day(day)}. If it came early, change the booking's day."
     :already_installed(job) => "{job.customer} is already installed, so this booking can't move to a day after today. Take the remaining jobs off, and book them again."
+    :ends_before_start => "The last day is before the first."
+    :too_many_days => "A range can have at most {most_days_in_range} days."
   }
 }
 
