@@ -21,6 +21,8 @@ pub type Board {
   pub readonly bookings: List<Booking> = [],
   pub readonly cranes: Map<Int, Crane> = Map(),
   pub readonly closures: Closures = Closures(),
+  // Each crane's id, with a day on which its operator is taken.
+  pub readonly busy_days: Set<(Int, Date)> = Set(),
   pub settings: Settings = Settings {},
   last_id: Int = 0,
 }
@@ -126,12 +128,15 @@ pub fn Board.is_free(self, crane_id: Int, day: Date) -> Bool {
   not @bookings.any(booking => booking.hires(crane_id, day))
 }
 
+pub fn Board.is_busy(self, crane_id: Int, day: Date) -> Bool { @busy_days.has((crane_id, day)) }
+
 // Whether the two have the same cards to book, cranes, diary and settings, and bookings from `day`
 // on.
 pub spec fn Board.is_same_from(self, day: Date, other: Board) -> Bool {
   @unbooked == other.unbooked
     and identical(@cranes, other.cranes)
     and identical(@closures, other.closures)
+    and identical(@busy_days, other.busy_days)
     and @settings == other.settings
     and (every booking in @bookings { booking.day < day or other.bookings.has(booking) })
     and every booking in other.bookings { booking.day < day or @bookings.has(booking) }
@@ -468,6 +473,7 @@ pub fn Board.remove_crane(edit self, seen: Crane) {
   }
 
   @cranes.retain((id, _) => id != seen.id)
+  @busy_days.retain(((id, _)) => id != seen.id)
 }
 
 // A range includes both of its ends.
@@ -498,4 +504,32 @@ pub fn Board.reopen_day(edit self, day: Date) {
   }
 
   @closures.reopen(day)
+}
+
+pub fn Board.mark_busy(edit self, crane_id: Int, first: Date, last: Date) {
+  claim identical(self, Board { ..old self, busy_days: @busy_days })
+  claim succeeds == (@cranes.has(crane_id) and 0 <= time.days_between(first, last) <= 365)
+  claim if fails { identical(self, old self) }
+  claim if succeeds {
+    every id: Int {
+      every day: Date {
+        @is_busy(id, day)
+          == ((old self).is_busy(id, day) or (id == crane_id and first <= day <= last))
+      }
+    }
+  }
+
+  if not @cranes.has(crane_id) { fail Refusal.gone }
+  @busy_days.extend(days_in_range(first, last).map(day => (crane_id, day)))
+}
+
+pub fn Board.clear_busy(edit self, crane_id: Int, day: Date) {
+  claim identical(self, Board { ..old self, busy_days: @busy_days })
+  claim every id: Int {
+    every other: Date {
+      @is_busy(id, other) == ((old self).is_busy(id, other) and (id != crane_id or other != day))
+    }
+  }
+
+  @busy_days.swap_remove((crane_id, day))
 }

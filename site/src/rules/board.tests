@@ -127,6 +127,28 @@ test "a range has from 1 to 366 days, and any other changes nothing" {
   expect json.try_decode<Board>(json.encode(board)) == board
 }
 
+test "so has a crane's busy range, of which one day can be cleared" {
+  var board = booked_board()
+  expect board.mark_busy(small, march(12), march(11)) fails :ends_before_start
+  expect board.mark_busy(small, march(2), days_after(march(2), 366)) fails :too_many_days
+  expect board.mark_busy(999, march(2), march(2)) fails :gone
+  expect board == booked_board()
+  board.mark_busy(small, march(2), march(4))
+  board.mark_busy(small, march(4), march(5))
+  board.clear_busy(small, march(4))
+  expect march(1).through(march(6)).filter(day => board.is_busy(small, day)).map(day => day.day)
+    == [2, 3, 5]
+  expect not board.is_busy(big_crane().id, march(3)) and board.bookings == booked_board().bookings
+  expect json.try_decode<Board>(json.encode(board)) == board
+}
+
+test "a deleted crane takes its busy days with it" {
+  var board = board_with([])
+  for crane in board.fleet() { board.mark_busy(crane.id, march(2), march(2)) }
+  board.remove_crane(big_crane())
+  expect board.busy_days.keys() == [(small, march(2))]
+}
+
 test "a board reads back as it was saved" {
   expect json.try_decode<Board>(json.encode(booked_board())) == booked_board()
 }

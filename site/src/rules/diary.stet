@@ -12,15 +12,21 @@ const days_weighed = 21
 // Whether the fitter could ring at the first chance and hire the crane for that day.
 pub spec fn is_for_hire(board: Board, today: Date, crane_id: Int, day: Date) -> Bool {
   board.calendar().can_come(today, day)
+    and not board.is_busy(crane_id, day)
     and every booking in board.bookings { booking.group.crane.id != crane_id or booking.day != day }
 }
 
-pub type Diary { taken: Set<(Int, Date)>, first_day: Date, calendar: Calendar }
+pub type Diary {
+  taken: Set<(Int, Date)>,
+  busy_days: read Set<(Int, Date)>,
+  first_day: Date,
+  calendar: Calendar,
+}
   claim @calendar.is_working_day(@first_day)
 
 // A diary offers the days that are for hire, less those that have been reserved since.
 pub spec fn Diary.offers(self, crane_id: Int, day: Date) -> Bool {
-  day >= @first_day and @calendar.is_working_day(day) and not @taken.has((crane_id, day))
+  day >= @first_day and @calendar.is_working_day(day) and not @is_taken(crane_id, day)
 }
 
 pub fn Diary.new(board: Board, today: Date) -> Diary {
@@ -32,6 +38,7 @@ pub fn Diary.new(board: Board, today: Date) -> Diary {
 
   Diary {
     taken: Set.of(board.bookings.map(booking => (booking.group.crane.id, booking.day))),
+    busy_days: board.busy_days,
     first_day: board.calendar().first_lift_day(today),
     calendar: board.calendar(),
   }
@@ -48,8 +55,12 @@ pub fn Diary.reserve(edit self, crane: Crane, day: Date) {
   @taken.add((crane.id, day))
 }
 
+fn Diary.is_taken(self, crane_id: Int, day: Date) -> Bool {
+  @taken.has((crane_id, day)) or @busy_days.has((crane_id, day))
+}
+
 pub fn Diary.is_free(self, crane: Crane, day: Date) -> Bool {
-  @calendar.is_working_day(day) and not @taken.has((crane.id, day))
+  @calendar.is_working_day(day) and not @is_taken(crane.id, day)
 }
 
 pub fn Diary.first_free(self, crane: Crane) -> Date {
@@ -69,7 +80,7 @@ fn Diary.first_free_from(self, crane: Crane, start: Date) -> Date {
   }
 
   var day = start
-  while @taken.has((crane.id, day)) { day = @calendar.next_working_day(day) }
+  while @is_taken(crane.id, day) { day = @calendar.next_working_day(day) }
   day
 }
 

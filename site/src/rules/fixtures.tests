@@ -100,6 +100,13 @@ pub fn lorry_board(homes: [Job]) -> Board {
   board
 }
 
+// The same, with the sample's long boom as its second crane.
+pub fn two_crane_board(homes: [Job]) -> Board {
+  var board = lorry_board(homes)
+  board.save_crane(Crane { ..sample_board(march(1)).fleet()[1], id: board.new_id() }, march(1))
+  board
+}
+
 // Adds a home, and books the board's first crane for it on that day in March.
 pub fn book_home(edit board: Board, town: Town, day: Int) {
   job = Job { ..home(town, 31), id: board.new_id() }
@@ -111,8 +118,8 @@ const few_towns: List<Town> = [
   :limassol, :episkopi, :parekklisia, :paphos, :geroskipou, :larnaca, :nicosia, :paralimni,
 ]
 
-// Closes a few of the `spread` days from today on, or else leaves nothing in the plan's way, not
-// even a holiday. It has its own random numbers, so a seed draws the same homes either way.
+// Fills in the diary for the `spread` days from today on, or else leaves nothing in the plan's way,
+// not even a holiday. It has its own random numbers, so a seed draws the same homes either way.
 fn draw_diary(edit board: Board, seed: u64, has_diary: Bool, today: Date, spread: Int) {
   var rng = random.new(~seed)
   for day in days_after(today, -15).through(days_after(today, 120)) {
@@ -123,6 +130,11 @@ fn draw_diary(edit board: Board, seed: u64, has_diary: Bool, today: Date, spread
   for _ in 0..rng.below(3) {
     (first, last) = drawn_range(edit rng, today, spread)
     board.close_days(first, last, "")
+  }
+
+  for _ in 0..rng.below(4) {
+    (first, last) = drawn_range(edit rng, today, spread)
+    board.mark_busy(board.fleet()[rng.below(board.cranes.size)].id, first, last)
   }
 }
 

@@ -48,7 +48,7 @@ test "jobs that another tab has just booked can't be booked twice" {
 
 test "short notice on a day off is pointed out, and can be booked" {
   tab = return_on(plan_of(lorry_board([home(:limassol, 12, has_hot_water: false)])), 7)
-  tab.click(css("#group-1 footer button"))
+  tab.click(css("#group-1 .book"))
   expect alerts(tab).is_empty()
   tab.type("Lift day", "2027-03-08")
   expect alerts(tab)

@@ -19,7 +19,7 @@ test "each lift is shown and copied with the row that it was checked against" {
 
 test "the home without hot water is lifted first" {
   tab = open_tab("/")
-  tab.click(css("#group-1 footer button"))
+  tab.click(css("#group-1 .book"))
   tab.click("Book the crane")
   tab.click("Lift lists")
   expect tab.texts(css(".lifts strong"))[..2]

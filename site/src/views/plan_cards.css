@@ -7,7 +7,8 @@
 }
 
 header, footer { display: flex; flex-wrap: wrap; align-items: center; gap: 0.5rem 0.75rem; }
-footer button { margin-inline-start: auto; }
+footer { justify-content: end; }
+footer small { flex: 1 1 auto; }
 .titles { flex: 1 1 11rem; }
 h2 { margin: 0; font-size: 1.15rem; }
 .why { margin: 0; }

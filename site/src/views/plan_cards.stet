@@ -9,6 +9,7 @@ import ../rules/waiting { best_outlook }
 import ../state
 import ./advice_words
 import ./booking_form
+import ./moves { attempt }
 import ./shares_table { SharesTable }
 import ./wait_chart { WaitChart }
 import ./words { euros, short_day }
@@ -61,6 +62,13 @@ pub view ProposalCard(number: Int, proposal: Proposal) {
     <footer>
       <small class="muted">{advice_words.crane_note(group, state.current.fleet()) else ""}</small>
       <button
+        class="ghost"
+        on.click={attempt(board => board.mark_busy(group.crane.id, advice.day(), advice.day()))}
+      >
+        "Crane is busy on {short_day(advice.day())}"
+      </button>
+      <button
+        class="book"
         class.primary={not should_wait and not advice_words.is_day_off}
         on.click={booking_form.open(group.jobs, group.crane, advice.soonest)}
       >
@@ -93,6 +101,7 @@ pub view JoinCard(number: Int, join: Join) {
     <SharesTable shares={join.after.shares()}/>
     <footer>
       <button
+        class="book"
         class.primary={not advice_words.is_day_off}
         on.click={booking_form.open(join.jobs(), crane, day)}
       >

@@ -1,7 +1,7 @@
 import test_tabs { BrowserTab, css, open_tab, wait }
 import ../rules/board { Board }
 import ../rules/cranes { Crane }
-import ../rules/fixtures { book_home, home, lorry_board, march }
+import ../rules/fixtures { book_home, home, lorry_board, march, two_crane_board }
 import ../rules/jobs { Job }
 import ../rules/sample { sample_board }
 import ../rules/settings { Settings }
@@ -79,7 +79,7 @@ test "adding a job to a crane that's coming makes each share smaller" {
 test "once every group is booked there's nothing to book" {
   tab = open_tab("/")
   for _ in 0..4 {
-    tab.click(css("#group-1 footer button"))
+    tab.click(css("#group-1 .book"))
     tab.click("Book the crane")
   }
 
@@ -137,7 +137,7 @@ test "where there's more than one card to book, the plan says to begin at the to
   expect tab.texts(css(".order"))
     == ["Book from the top card down. A booking can change the advice on the other cards."]
   for _ in 0..2 {
-    tab.click(css("#group-1 footer button"))
+    tab.click(css("#group-1 .book"))
     tab.click("Book the crane")
   }
 
@@ -285,4 +285,37 @@ test "a wait ends before the days that are closed, whose delay still counts" {
   tab = plan_of(board)
   expect advice_on(tab) == ["Wait until Wed 3 Mar", "Wait, lift on Sat 6 Mar"]
   expect tab.has_text(css(".why"), "about €28.00 ahead")
+}
+
+test "a busy crane's operator can still be rung, but its day isn't spare" {
+  (first, last, advice, gain): (Int, Int, List<Text>, Text) = each(
+    (4, 5, ["Wait until Fri 5 Mar", "Wait, lift on Sat 6 Mar"], "€28.00"),
+    (8, 8, ["Wait until Thu 4 Mar", "Wait, lift on Fri 5 Mar"], "€21.00"),
+  )
+  var board = lorry_board([home(:paphos, 8)])
+  board.mark_busy(board.fleet()[0].id, march(first), march(last))
+  tab = plan_of(board)
+  expect advice_on(tab) == advice and tab.has_text(css(".why"), "about {gain} ahead")
+}
+
+fn crane_on(tab: BrowserTab) -> List<Text> {
+  tab.texts(css(".titles small, .advised span, .advised b"))
+}
+
+test "a card's button marks its crane busy, and Undo brings the card back" {
+  tab = plan_of(two_crane_board([home(:limassol, 12, has_hot_water: false)]))
+  first_card: List<Text> = ["Lorry crane · 1 lift", "Book now, lift on Tue 2 Mar", "€180.00"]
+  expect crane_on(tab) == first_card
+  tab.click("Crane is busy on Tue 2 Mar")
+  expect crane_on(tab) == ["Long boom · 1 lift", "Book now, lift on Tue 2 Mar", "€340.00"]
+  tab.click("Undo")
+  expect crane_on(tab) == first_card
+}
+
+test "with one crane it gives the next day, and on a waiting card it marks the day waited for" {
+  tab = plan_for([home(:limassol, 12, has_hot_water: false), home(:paphos, 8)])
+  tab.click("Crane is busy on Tue 2 Mar")
+  tab.click("Crane is busy on Sat 6 Mar")
+  expect tab.texts(css(".advised span"))
+    == ["Book now, lift on Wed 3 Mar", "Wait, lift on Fri 5 Mar"]
 }
