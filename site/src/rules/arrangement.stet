@@ -6,7 +6,7 @@ import ./cranes { Crane, price_alone }
 import ./diary { Diary }
 import ./groups { Group }
 import ./jobs { Job, by_urgency, have_own_ids }
-import ./orders { Order, all_fit, is_open }
+import ./orders { Order, all_fit, crews_left_after, is_open }
 import ./units { Euros, Price }
 
 part proofs/arrangement
@@ -66,6 +66,9 @@ pub type Arrangement {
       @diary.offers(crane_id, day) == is_open(@board, @today, @placed, crane_id, day)
     }
   }
+  claim every day: Date {
+    @diary.crews_left(day) == crews_left_after(@placed, @board, day)
+  }
   claim every candidate in @left { candidate.is_dated_by(@board.fleet(), @diary) }
 
   // A join leaves the operator's notice, and keeps nobody from a crane that they need sooner.
@@ -114,7 +117,7 @@ pub fn Arrangement.next_group(self) -> Group? {
   if @left.is_empty() { none } else { gather(@left, @diary, @board) }
 }
 
-// Reserves the group's crane for the day, so that all the groups can be booked.
+// Reserves the group's crane and a crew for the day, so that all the groups can be booked.
 pub fn Arrangement.place(edit self, group: Group, day: Date) {
   proved require @can_place(group) and @diary.offers(group.crane.id, day)
   claim identical(@board, old @board) and @today == old @today and @joins == old @joins

@@ -130,6 +130,11 @@ pub fn Board.is_free(self, crane_id: Int, day: Date) -> Bool {
 
 pub fn Board.is_busy(self, crane_id: Int, day: Date) -> Bool { @busy_days.has((crane_id, day)) }
 
+// Every booking takes a crew. It's below zero if the day has more bookings than crews.
+pub fn Board.crews_left(self, day: Date) -> Int {
+  @settings.crews - @bookings.count(booking => booking.day == day)
+}
+
 // Whether the two have the same cards to book, cranes, diary and settings, and bookings from `day`
 // on.
 pub spec fn Board.is_same_from(self, day: Date, other: Board) -> Bool {
@@ -138,6 +143,7 @@ pub spec fn Board.is_same_from(self, day: Date, other: Board) -> Bool {
     and identical(@closures, other.closures)
     and identical(@busy_days, other.busy_days)
     and @settings == other.settings
+    and (every later: Date { later < day or @crews_left(later) == other.crews_left(later) })
     and (every booking in @bookings { booking.day < day or other.bookings.has(booking) })
     and every booking in other.bookings { booking.day < day or @bookings.has(booking) }
 }

@@ -13,12 +13,14 @@ const days_weighed = 21
 pub spec fn is_for_hire(board: Board, today: Date, crane_id: Int, day: Date) -> Bool {
   board.calendar().can_come(today, day)
     and not board.is_busy(crane_id, day)
+    and board.crews_left(day) > 0
     and every booking in board.bookings { booking.group.crane.id != crane_id or booking.day != day }
 }
 
 pub type Diary {
   taken: Set<(Int, Date)>,
   busy_days: read Set<(Int, Date)>,
+  crews_out: Map<Date, Int>,
   first_day: Date,
   calendar: Calendar,
 }
@@ -29,34 +31,57 @@ pub spec fn Diary.offers(self, crane_id: Int, day: Date) -> Bool {
   day >= @first_day and @calendar.is_working_day(day) and not @is_taken(crane_id, day)
 }
 
+pub fn Diary.crews_left(self, day: Date) -> Int {
+  @calendar.settings.crews - (@crews_out.get(day) else 0)
+}
+
 pub fn Diary.new(board: Board, today: Date) -> Diary {
+  claim every day: Date { result.crews_left(day) == board.crews_left(day) }
   claim every crane_id: Int {
     every day: Date {
       result.offers(crane_id, day) == is_for_hire(board, today, crane_id, day)
     }
   }
 
+  var crews_out = Map<Date, Int>()
+  for at, booking in board.bookings {
+    invariant every day: Date {
+      (crews_out.get(day) else 0) == board.bookings[..at].count(it => it.day == day)
+    }
+
+    crews_out.increment(booking.day)
+  }
+
   Diary {
     taken: Set.of(board.bookings.map(booking => (booking.group.crane.id, booking.day))),
     busy_days: board.busy_days,
+    crews_out,
     first_day: board.calendar().first_lift_day(today),
     calendar: board.calendar(),
   }
 }
 
+// Takes the crane, and a crew to meet it.
 pub fn Diary.reserve(edit self, crane: Crane, day: Date) {
+  claim every other: Date {
+    @crews_left(other) == (old self).crews_left(other) - Int(other == day)
+  }
+
   claim every crane_id: Int {
     every other: Date {
       @offers(crane_id, other)
-        == ((old self).offers(crane_id, other) and (crane_id != crane.id or other != day))
+        == ((old self).offers(crane_id, other)
+          and (crane_id != crane.id or other != day)
+          and @crews_left(other) > 0)
     }
   }
 
   @taken.add((crane.id, day))
+  @crews_out.increment(day)
 }
 
 fn Diary.is_taken(self, crane_id: Int, day: Date) -> Bool {
-  @taken.has((crane_id, day)) or @busy_days.has((crane_id, day))
+  @crews_left(day) <= 0 or @taken.has((crane_id, day)) or @busy_days.has((crane_id, day))
 }
 
 pub fn Diary.is_free(self, crane: Crane, day: Date) -> Bool {

@@ -107,11 +107,11 @@ pub fn two_crane_board(homes: [Job]) -> Board {
   board
 }
 
-// Adds a home, and books the board's first crane for it on that day in March.
-pub fn book_home(edit board: Board, town: Town, day: Int) {
-  job = Job { ..home(town, 31), id: board.new_id() }
+// Adds a home, and books one of the board's cranes for it on that day in March.
+pub fn book_home(edit board: Board, town: Town, day: Int, crane: Size = 0, promised: Int = 31) {
+  job = Job { ..home(town, promised), id: board.new_id() }
   board.save_job(job, march(1))
-  board.book([job.id], board.fleet()[0].id, march(day), march(1))
+  board.book([job.id], board.fleet()[crane].id, march(day), march(1))
 }
 
 const few_towns: List<Town> = [
@@ -126,6 +126,7 @@ fn draw_diary(edit board: Board, seed: u64, has_diary: Bool, today: Date, spread
     if is_holiday(day) and (not has_diary or rng.below(5) == 0) { board.reopen_day(day) }
   }
 
+  board.settings.crews = if has_diary { [1, 1, 1, 2, 2, 3][rng.below(6)] } else { 5 }
   if not has_diary { return }
   for _ in 0..rng.below(3) {
     (first, last) = drawn_range(edit rng, today, spread)

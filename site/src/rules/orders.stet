@@ -44,9 +44,15 @@ pub fn book_all(edit board: Board, orders: [Order], today: Date) {
   }
 }
 
-// Whether the crane is for hire that day, and none of the earlier orders has taken it.
+// The crews that a day still has, once each of these new bookings has taken one.
+pub spec fn crews_left_after(orders: [Order], board: Board, day: Date) -> Int {
+  board.crews_left(day) - orders.count(order => order.day == day)
+}
+
+// Whether the crane is for hire that day, and the earlier orders have left it and a crew.
 pub spec fn is_open(board: Board, today: Date, earlier: [Order], crane_id: Int, day: Date) -> Bool {
   is_for_hire(board, today, crane_id, day)
+    and crews_left_after(earlier, board, day) > 0
     and every order in earlier { order.crane.id != crane_id or order.day != day }
 }
 

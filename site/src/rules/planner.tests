@@ -53,8 +53,11 @@ test "a fifth job isn't worth moving four to the big crane" {
   expect outline(board) == [("Small", [0, 1, 2, 3], 2), ("Small", [4], 3)]
 }
 
-test "a home without hot water gets the first day, and a promise that's due gets another crane" {
-  board = board_with([ready_job(1, promised: 2), ready_job(2, town: :paphos, has_hot_water: false)])
+test "a home without hot water gets the first day, and a promise that's due gets another crane if it has a crew" {
+  var board =
+    board_with([ready_job(1, promised: 2), ready_job(2, town: :paphos, has_hot_water: false)])
+  expect outline(board) == [("Small", [2], 2), ("Small", [1], 3)]
+  board.settings.crews = 2
   expect outline(board) == [("Small", [2], 2), ("Big", [1], 2)]
 }
 
@@ -150,6 +153,7 @@ test "any plan can be followed as it's given, and places every job once" (sketch
 fn dear_board(jobs: [Job]) -> Board {
   var board = board_with((copy jobs) + [ready_job(9, town: :paphos)])
   board.save_crane(Crane { ..big_crane(), lift_price: 300 }, march(1))
+  board.settings.crews = 2
   board.book([9], small, march(2), march(1))
   board
 }
@@ -193,8 +197,11 @@ test "whatever cranes charge, no home is late or cold past the first that could 
   homes: Few,
   promised: Soon,
   has_hot_water: Bool,
+  crews: Few,
 ) {
+  set_time_limit(120s)
   var board = board_with([])
+  board.settings.crews = crews
   board.save_crane(tariffs.0.of(small_crane()), march(1))
   board.save_crane(tariffs.1.of(big_crane()), march(1))
   for hire in hires {
@@ -209,8 +216,14 @@ test "whatever cranes charge, no home is late or cold past the first that could 
     board.save_job(ready_job(id, promised: promised, has_hot_water: has_hot_water), march(1))
   }
 
-  away = board.bookings.filter(booking => booking.group.jobs[0].town == :paphos)
-  first = march(2).through(march(6)).filter(day => away.count(it => it.day == day) < 2)[0]
+  first = march(2)
+    .through(march(6))
+    .filter(day => {
+      hired = board.bookings.filter(booking => booking.day == day)
+      is_near = hired.any(booking => booking.group.jobs[0].town == :limassol)
+      hired.size < min(2, crews) or (is_near and hired.size <= crews)
+    })[0]
+
   latest = if has_hot_water { max(first, march(promised)) } else { first }
   plan = make_plan(board, march(1))
   days = plan.joins.map(it => it.before.day) + plan.proposals.map(it => it.advice.day())

@@ -187,14 +187,16 @@ fn loss_in(take ending: Board, excused: Set<Int>) -> Loss? {
   if jobs.is_empty() { none } else { Loss { jobs, ending } }
 }
 
-// Who needs the crane that a group is waiting for. That's a customer who'd be late, or if only the
-// group's own would be, whoever takes the last free day that would have done.
+// Who needs the crane or the crew that a group is waiting for. That's a customer who'd be late, or
+// if only the group's own would be, whoever takes the last free day that would have done.
 fn Loss.rival_of(self, group: Group, board: Board) -> Job {
   if @jobs.first_where(job => not group.has(job.id)) is some(other) { return other }
 
   (own, crane_id) = (@jobs[0], group.crane.id)
   takers = @ending.bookings
-    .filter(it => it.group.crane.id == crane_id and board.is_free(crane_id, it.day))
+    .filter(it => it.group.crane.id == crane_id or @ending.crews_left(it.day) <= 0)
+    .filter(it => board.is_free(it.group.crane.id, it.day))
+    .filter(it => board.is_free(crane_id, it.day) and not board.is_busy(crane_id, it.day))
     .filter(it => it.day <= own.promised)
     .sorted_by(it => it.day)
     .flat_map(it => it.group.jobs)

@@ -61,9 +61,11 @@ test "a home that would be late anyway doesn't shorten the wait" {
   expect outline(lorry_board([home(:paphos, 10), home(:larnaca, 6, expected: 6)])) == ["wait for 9"]
 }
 
-test "a second crane leaves room for both" {
+test "a second crane leaves room for both, if there's a second crew" {
   var board = lorry_board(crowded())
   board.save_crane(big_crane(), march(1))
+  expect outline(board) == ["wait for 6, for Parekklisia home"]
+  board.settings.crews = 2
   expect outline(board) == ["wait for 8"]
 }
 

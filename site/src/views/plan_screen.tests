@@ -23,20 +23,24 @@ test "the sample's groups come most urgent first, each with its verdict" {
   expect tab.has_text(css("#group-1 .why"), "Eleni Georgiou has no hot water")
   expect tab.has_text(css("#group-2 .why"), "no longer worthwhile")
 
+  // With one crew, each has a day to itself, and Wednesday is Larnaca's.
+  expect tab.texts(css(".advised span"))
+    == ["Book now, lift on Tue 2 Mar", "Book now, lift on Thu 4 Mar", "Wait, lift on Wed 10 Mar"]
+
   // Sharing saves €360 in Limassol, €180 in Strovolos and €180 in Oroklini.
   expect tab.texts(css(".figures dd")) == ["7", "1", "€720.00"]
 }
 
 // With two neighbours, Joan pays a third of €180, and a fourth customer would save her €5 more, of
-// which six tenths count. The lorry is first free on the 4th, when she'll
-// have been ready for five days. Two more cost €2 each, and the next four €4 each.
+// which five tenths count. A crew is first free on the 5th, when she'll have been ready for six
+// days. One more costs €2, and the next four €4 each.
 test "booking now is compared with the best day to wait for" {
   tab = open_tab("/")
   expect tab.texts(css("#group-3 .option:not(.advised) > *"))
-    == ["Book now, lift on Thu 4 Mar", "€180.00", "all on one customer"]
+    == ["Book now, lift on Fri 5 Mar", "€180.00", "all on one customer"]
   expect tab.texts(css("#group-3 .advised > *"))
-    == ["Wait, lift on Wed 10 Mar", "€57.00", "likely, and the delay counts as €20.00 more"]
-  expect tab.has_text(css("#group-3 .why"), "about €103.00 ahead")
+    == ["Wait, lift on Wed 10 Mar", "€57.50", "likely, and the delay counts as €18.00 more"]
+  expect tab.has_text(css("#group-3 .why"), "about €104.50 ahead")
 }
 
 fn promise_joan(tab: BrowserTab, day: Str) {
@@ -51,8 +55,8 @@ test "a nearer promise cuts the wait short, and then rules it out" {
   tab = open_tab("/")
   promise_joan(tab, "2027-03-06")
   expect tab.texts(css("#group-2 .advised span")) == ["Wait, lift on Fri 5 Mar"]
-  promise_joan(tab, "2027-03-02")
-  expect tab.texts(css("#group-2 .advised span")) == ["Book now, lift on Tue 2 Mar"]
+  promise_joan(tab, "2027-03-04")
+  expect tab.texts(css("#group-2 .advised span")) == ["Book now, lift on Thu 4 Mar"]
   expect tab.is_visible("No later day keeps every promise.")
   promise_joan(tab, "2027-03-01")
   expect tab.has_text(css("#group-2 .why"), "even the first free crane is late")
@@ -223,9 +227,11 @@ test "so does a card for joining a booking, which needs that notice too" {
   expect return_on(tab, 8).count(css(".day-off")) == 0
 }
 
-// The lorry is taken on Tuesday, and a €400 crane is free. Limassol has no hot water.
+// The lorry is taken on Tuesday, and a €400 crane and a second crew are free. Limassol has no hot
+// water.
 fn dear_board(others: [Job]) -> Board {
   var board = lorry_board([home(:limassol, 12, has_hot_water: false)] + others)
+  board.settings.crews = 2
   book_home(edit board, :nicosia, 2)
   long_boom = sample_board(march(1)).fleet()[1]
   board.save_crane(Crane { ..long_boom, id: board.new_id(), minimum_fee: 400 }, march(1))
@@ -318,4 +324,38 @@ test "with one crane it gives the next day, and on a waiting card it marks the d
   tab.click("Crane is busy on Sat 6 Mar")
   expect tab.texts(css(".advised span"))
     == ["Book now, lift on Wed 3 Mar", "Wait, lift on Fri 5 Mar"]
+}
+
+fn with_crews(tab: BrowserTab, crews: Int) -> BrowserTab {
+  tab.click("Settings")
+  tab.type("Crews (bookings you can attend in a day)", "{crews}")
+  tab.click("Save settings")
+  tab.click("Plan")
+  tab
+}
+
+test "a card above takes a crew, whichever crane it has" {
+  far = Job { ..home(:limassol, 12, has_hot_water: false), reach: 20 }
+  tab = plan_of(two_crane_board([far, home(:nicosia, 3)]))
+  shown = css(".titles small, .advised span")
+  expect tab.texts(shown) == [
+    "Long boom · 1 lift", "Book now, lift on Tue 2 Mar",
+    "Lorry crane · 1 lift", "Book now, lift on Wed 3 Mar",
+  ]
+  expect with_crews(tab, 2).texts(shown) == [
+    "Long boom · 1 lift", "Book now, lift on Tue 2 Mar",
+    "Lorry crane · 1 lift", "Book now, lift on Tue 2 Mar",
+  ]
+}
+
+test "a day with no crew left isn't spare, but joining its booking needs no crew" {
+  (town, crews, advice): (Town, Int, List<Text>) = each(
+    (:nicosia, 1, ["Wait until Thu 4 Mar", "Wait, lift on Fri 5 Mar"]),
+    (:nicosia, 2, ["Wait until Fri 5 Mar", "Wait, lift on Sat 6 Mar"]),
+    (:geroskipou, 1, ["Add to Mon 8 Mar"]),
+  )
+  var board = two_crane_board([home(:paphos, 8)])
+  board.settings.crews = crews
+  book_home(edit board, town, 8, crane: 1)
+  expect advice_on(plan_of(board)) == advice
 }

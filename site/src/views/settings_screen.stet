@@ -49,6 +49,10 @@ view SettingsForm(settings: Settings) {
       <input name="notice_days" inputmode="numeric" value={settings.notice_days} required/>
     </label>
     <label>
+      "Crews (bookings you can attend in a day)"
+      <input name="crews" inputmode="numeric" value={settings.crews} required/>
+    </label>
+    <label>
       "Days between new customers in one area"
       <input
         name="days_between_customers"

@@ -13,6 +13,15 @@ test "a dearer day of waiting turns Wait into Book now, and a shorter distance s
   expect tab.texts(css(".verdict")) == List.filled(7, "Book now")
 }
 
+test "there's one crew at first, and from one to five can be set" {
+  tab = open_tab("/settings")
+  field = "Crews (bookings you can attend in a day)"
+  expect tab.value(field) == "1"
+  tab.type(field, each("0", "6"))
+  tab.click("Save settings")
+  expect tab.texts(css(".field-error")) == ["Enter from 1 to 5 crews."] and tab.is_disabled("Undo")
+}
+
 fn restore_from(tab: BrowserTab, name: Str, text: Str) {
   tab.add_file(name, "application/json", text.bytes)
   tab.type(css("input[type=file]"), name)

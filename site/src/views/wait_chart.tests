@@ -2,21 +2,21 @@ import test_tabs { css, open_tab }
 
 with test_tabs
 
-// By the 5th, one neighbour saves Joan €90, a tenth of another saves €3, and the day costs €2.
+// By the 6th, one neighbour saves Joan €90, a tenth of another saves €3, and the day costs €2.
 test "there's a bar for each working day before the promise, scaled to the best" {
   tab = open_tab("/")
-  expect tab.texts(css("#group-3 .wait-chart li")).join(" ") == "5 6 8 9 10 11 12 13 16"
-  expect tab.attribute(css("#group-3 .best"), "aria-label") == "Wed 10 Mar: €103.00"
+  expect tab.texts(css("#group-3 .wait-chart li")).join(" ") == "6 8 9 10 11 12 13 16"
+  expect tab.attribute(css("#group-3 .best"), "aria-label") == "Wed 10 Mar: €104.50"
   expect tab.attribute(css("#group-3 .wait-chart li:first-child"), "aria-label")
-    == "Fri 5 Mar: €91.00"
+    == "Sat 6 Mar: €91.00"
   style = tab.attribute(css("#group-3 .wait-chart li:first-child .bar"), "style") else ""
-  expect style.contains("top: 11%") and style.contains("bottom: 0%")
+  expect style.contains("top: 12%") and style.contains("bottom: 0%")
 }
 
 test "every bar is a loss once waiting is no longer worthwhile" {
   tab = open_tab("/")
-  expect tab.texts(css("#group-2 .loss")) == ["4", "5", "6", "8", "9"]
-  expect tab.count(css("#group-2 .wait-chart li")) == 5
+  expect tab.texts(css("#group-2 .loss")) == ["5", "6", "8", "9"]
+  expect tab.count(css("#group-2 .wait-chart li")) == 4
 }
 
 test "each day's figure can be read with the keyboard alone" {
@@ -24,7 +24,7 @@ test "each day's figure can be read with the keyboard alone" {
   expect not tab.is_visible(css(".day-figures"))
   tab.press_in(css("#group-3 .each-day"), "enter")
   expect tab.is_visible(css(".day-figures"))
-  expect tab.texts(css(".day-figures li"))[..2] == ["Fri 5 Mar: €91.00", "Sat 6 Mar: €92.00"]
+  expect tab.texts(css(".day-figures li"))[..2] == ["Sat 6 Mar: €91.00", "Mon 8 Mar: €89.00"]
 }
 
 // If a reload made the page shorter, it would keep trying to scroll back to where it had ended.
