@@ -17,7 +17,7 @@ import ./views/settings_screen { SampleNotice, SettingsScreen }
 
 view Home() at "/" in Layout { <PlanScreen/> }
 view Jobs() at "/jobs" in Layout { <JobsScreen/> }
-view Lifts() at "/lifts" in Layout { <LiftsScreen/> }
+view Lifts(booking: Int? = none) at "/lifts" in Layout { <LiftsScreen first_shown={booking}/> }
 view Cranes() at "/cranes" in Layout { <CranesScreen/> }
 view Settings() at "/settings" in Layout { <SettingsScreen/> }
 

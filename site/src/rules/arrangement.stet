@@ -77,6 +77,10 @@ pub type Arrangement {
       and join.order().is_timely(@board, @today, [])
   }
 
+  // No job is added to a booking that clashes, and no group makes one clash.
+  claim every join in @joins { @board.has_clear_day(join.before) }
+  claim every order in @placed { order.suits_diary(@board, @placed) }
+
   // What has been arranged can all be booked.
   claim all_fit(@placed, @board) and all_fit(@joins.map(Join.order), @board)
   claim every order in @placed {
@@ -165,6 +169,7 @@ fn join_bookings(
   claim every candidate in left { (old left).has(candidate) }
   claim every join in result {
     board.calendar().is_enough_notice(today, join.before.day)
+      and board.has_clear_day(join.before)
       and every joiner in join.joiners { (old left).has(joiner) }
   }
 
@@ -183,7 +188,9 @@ fn join_bookings(
     }
 
     invariant every join in joins {
-      first_day <= join.before.day and every joiner in join.joiners { (old left).has(joiner) }
+      first_day <= join.before.day
+        and board.has_clear_day(join.before)
+        and every joiner in join.joiners { (old left).has(joiner) }
     }
 
     invariant every candidate in old left {
@@ -191,6 +198,7 @@ fn join_bookings(
     }
 
     if booking.day < first_day or booking.is_finished() or booking.invoice is not none { continue }
+    if not board.has_clear_day(booking) { continue }
     join = fill(booking, left, diary, board)
     prove has_none_of(left, booking.group.jobs)
     prove every candidate in left {

@@ -135,6 +135,14 @@ pub fn Board.crews_left(self, day: Date) -> Int {
   @settings.crews - @bookings.count(booking => booking.day == day)
 }
 
+// Whether the fitter is open on the booking's day, its crane isn't busy, and each booking of that
+// day has a crew.
+pub fn Board.has_clear_day(self, booking: Booking) -> Bool {
+  not @closures.has(booking.day)
+    and not @is_busy(booking.group.crane.id, booking.day)
+    and @crews_left(booking.day) >= 0
+}
+
 // Whether the two have the same cards to book, cranes, diary and settings, and bookings from `day`
 // on.
 pub spec fn Board.is_same_from(self, day: Date, other: Board) -> Bool {

@@ -48,6 +48,8 @@ pub fn Booking.shares(self) -> List<Share> {
 
 pub fn Booking.is_installed(self, job: Job) -> Bool { @installed_ids.has(job.id) }
 
+pub fn Booking.is_begun(self) -> Bool { @group.jobs.any(job => @is_installed(job)) }
+
 pub fn Booking.is_finished(self) -> Bool { @group.jobs.all(job => @is_installed(job)) }
 
 pub fn Booking.hires(self, crane_id: Int, day: Date) -> Bool {

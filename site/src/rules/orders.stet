@@ -56,6 +56,14 @@ pub spec fn is_open(board: Board, today: Date, earlier: [Order], crane_id: Int, 
     and every order in earlier { order.crane.id != crane_id or order.day != day }
 }
 
+// Whether the fitter is open that day, the crane isn't busy, and there are crews for all of that
+// day's bookings, even once each of the new ones has been made.
+pub spec fn Order.suits_diary(self, board: Board, new_bookings: [Order]) -> Bool {
+  not board.closures.has(@day)
+    and not board.is_busy(@crane.id, @day)
+    and crews_left_after(new_bookings, board, @day) >= 0
+}
+
 // Whether no crane that can lift the job is open before `day`.
 pub spec fn has_no_sooner_crane(
   job: Job,

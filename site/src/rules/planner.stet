@@ -69,6 +69,7 @@ pub spec fn Plan.is_sound(self, board: Board, today: Date) -> Bool {
     and @can_be_booked(board)
     and @leaves_nobody_out(board)
     and @groups_neighbours(board)
+    and @suits_diary(board)
     and @has_right_days(board, today)
     and @waits_safely(board, today)
 }
@@ -87,6 +88,11 @@ spec fn Plan.leaves_nobody_out(self, board: Board) -> Bool {
         or @unliftable.has(job)
         or any order in @orders() { order.jobs.has(job) })
   }
+}
+
+// Booking every card leaves no lift on a closed day, under a busy crane or without a crew.
+spec fn Plan.suits_diary(self, board: Board) -> Bool {
+  every order in @orders() { order.suits_diary(board, @proposals.map(Proposal.order)) }
 }
 
 // A proposal has the days that those above it have left. A join is weighed against every free day.

@@ -5,6 +5,7 @@ import time { Date }
 import widgets/dialog
 import widgets/toasts
 import ../rules/bookings { Booking }
+import ../rules/clashes { has_clash }
 import ../rules/units { Price }
 import ../state
 import ./booking_form { Cautions }
@@ -22,9 +23,9 @@ fn in_order(bookings: [Booking]) -> List<Booking> {
   by_day.filter(it => not it.is_finished()) + by_day.filter(it => it.is_finished()).reversed()
 }
 
-pub view LiftsScreen() {
+pub view LiftsScreen(first_shown: Int?) {
   live days = in_order(state.current.bookings)
-  var chosen_id = in_order(state.current.bookings).first()?.id
+  var chosen_id = first_shown else in_order(state.current.bookings).first()?.id
   live shown = @days.get(@days.find_where(booking => booking.id == @chosen_id) else 0)
 
   action choose(booking_id: Int) {
@@ -55,6 +56,8 @@ pub view LiftsScreen() {
             </small>
             if booking.is_finished() {
               <span class="badge">"Done"</span>
+            } else if has_clash(booking, state.current, state.today) {
+              <span class="badge danger">"Clash"</span>
             } else if booking.is_confirmed {
               <span class="badge success">"Confirmed"</span>
             } else {
@@ -101,6 +104,11 @@ view Sheet(booking: Booking) {
         <button on.click={Window.print()}><Icon name={icons.printer}/>"Print"</button>
       </div>
     </div>
+    if has_clash(booking, state.current, state.today) {
+      <p class="alert danger screen-only">
+        "This booking clashes. {words.obstacles(booking, state.current)}"
+      </p>
+    }
     <LiftTable booking={booking}/>
     <small class="muted">
       "These limits are from the table as it was entered. The operator has the last word on each lift."

@@ -2,6 +2,7 @@
 import icons { Icon }
 import ../state
 import ./advice_words
+import ./clash_notices { ClashNotices }
 import ./island_map { IslandMap }
 import ./job_form
 import ./plan_cards { JoinCard, ProposalCard }
@@ -22,6 +23,7 @@ pub view PlanScreen() {
       <Figures/>
     </aside>
     <div class="suggestions">
+      <ClashNotices/>
       for job in plan.unliftable {
         <p class="alert warning">
           <span>

@@ -6,7 +6,7 @@ import ../rules/jobs { Job }
 import ../rules/sample { sample_board }
 import ../rules/settings { Settings }
 import ../rules/towns { Town }
-import ./visits { plan_of, return_on }
+import ./visits { plan_of, return_on, with_crews }
 
 with test_tabs
 
@@ -324,14 +324,6 @@ test "with one crane it gives the next day, and on a waiting card it marks the d
   tab.click("Crane is busy on Sat 6 Mar")
   expect tab.texts(css(".advised span"))
     == ["Book now, lift on Wed 3 Mar", "Wait, lift on Fri 5 Mar"]
-}
-
-fn with_crews(tab: BrowserTab, crews: Int) -> BrowserTab {
-  tab.click("Settings")
-  tab.type("Crews (bookings you can attend in a day)", "{crews}")
-  tab.click("Save settings")
-  tab.click("Plan")
-  tab
 }
 
 test "a card above takes a crew, whichever crane it has" {

@@ -1,6 +1,7 @@
 import json
 import test_tabs { BrowserTab, css, open_tab }
 import ../rules/fixtures { board_with, march, ready_job }
+import ./visits { restore_from }
 
 with test_tabs
 
@@ -20,12 +21,6 @@ test "there's one crew at first, and from one to five can be set" {
   tab.type(field, each("0", "6"))
   tab.click("Save settings")
   expect tab.texts(css(".field-error")) == ["Enter from 1 to 5 crews."] and tab.is_disabled("Undo")
-}
-
-fn restore_from(tab: BrowserTab, name: Str, text: Str) {
-  tab.add_file(name, "application/json", text.bytes)
-  tab.type(css("input[type=file]"), name)
-  tab.click("Replace the board")
 }
 
 test "a backup brings the board back, unless it has been edited into an overload" {

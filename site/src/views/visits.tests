@@ -1,6 +1,6 @@
 // Opens the page on a test's own board, and on a day of its choosing.
 import json
-import test_tabs { BrowserTab, open_tab, wait }
+import test_tabs { BrowserTab, css, open_tab, wait }
 import time
 import ../rules/board { Board }
 import ../rules/fixtures { march }
@@ -18,4 +18,18 @@ pub fn return_on(tab: BrowserTab, day: Int, address: Str = "/") -> BrowserTab {
   tab.close()
   wait(24h * time.days_between(time.date(Clock.now()), march(day)))
   open_tab(address)
+}
+
+pub fn restore_from(tab: BrowserTab, name: Str, text: Str) {
+  tab.add_file(name, "application/json", text.bytes)
+  tab.type(css("input[type=file]"), name)
+  tab.click("Replace the board")
+}
+
+pub fn with_crews(tab: BrowserTab, crews: Int) -> BrowserTab {
+  tab.click("Settings")
+  tab.type("Crews (bookings you can attend in a day)", "{crews}")
+  tab.click("Save settings")
+  tab.click("Plan")
+  tab
 }

@@ -1,7 +1,9 @@
 // How the page writes its figures, days and refusals.
 import time { Date }
 import zone
-import ../rules/board { Refusal, most_days_in_range }
+import ../rules/board { Board, Refusal, most_days_in_range }
+import ../rules/bookings { Booking }
+import ../rules/clashes { obstacles_to }
 import ../rules/cranes { Crane }
 import ../rules/jobs { Job }
 import ../rules/units { Euros, Metres }
@@ -50,6 +52,23 @@ pub fn shortfall(crane: Crane, job: Job) -> Text {
   }
 
   "{job.customer} needs {load(job)}, and {crane.name} {limit}."
+}
+
+// Says why a booking clashes.
+pub fn obstacles(booking: Booking, board: Board) -> Text {
+  sentences = obstacles_to(booking, board, state.today).map(obstacle => match obstacle {
+    :closed => match board.closures.reasons(booking.day) {
+      [] => "You're closed that day."
+      reasons => "You're closed that day ({reasons.join(", ")})."
+    }
+    :crane_busy => "{booking.group.crane.name} is busy that day."
+    :too_few_crews => {
+      count = board.bookings.count(other => other.day == booking.day)
+      "That day has {count} bookings and only {board.settings.crews.with_noun("crew", "crews")}."
+    }
+  })
+
+  sentences.join(" ")
 }
 
 pub fn refusal(reason: Refusal) -> Text {

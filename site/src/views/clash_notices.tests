@@ -1,0 +1,78 @@
+import test_tabs { BrowserTab, css, open_tab }
+import ../rules/fixtures { book_home, home, lorry_board, march }
+import ./visits { plan_of, restore_from, return_on, with_crews }
+
+with test_tabs
+
+fn clashes(tab: BrowserTab) -> List<Text> { tab.texts(css(".clash > *")) }
+
+test "a booking whose crane is busy stays put and takes no job, until the offer is taken" {
+  var board = lorry_board([home(:strovolos, 12)])
+  book_home(edit board, :nicosia, 3, promised: 4)
+  expect plan_of(board).texts(css(".verdict")) == ["Add to Wed 3 Mar"]
+
+  board.mark_busy(board.fleet()[0].id, march(2), march(4))
+  tab = plan_of(board)
+  expect clashes(tab) == [
+    "Clash on Wed 3 Mar: Lorry crane at Nicosia",
+    "Lorry crane is busy that day.",
+    "Nicosia home would be late on Fri 5 Mar.",
+    "Move to Fri 5 Mar",
+  ]
+  expect tab.texts(css(".verdict")) == ["Wait until Wed 10 Mar"]
+
+  tab.click("Lift lists")
+  expect tab.texts(css(".day strong, .day .badge, .sheet .alert, .total")) == [
+    "Wed 3 Mar",
+    "Clash",
+    "This booking clashes. Lorry crane is busy that day.",
+    "In all €180.00",
+  ]
+
+  tab.click("Plan")
+  tab.click("Move to Fri 5 Mar")
+  expect clashes(tab).is_empty() and tab.texts(css(".verdict")) == ["Add to Fri 5 Mar"]
+  tab.click("Lift lists")
+  expect tab.texts(css(".day .badge, .sheet .alert")) == ["To confirm"]
+}
+
+// The version before the diary saved this.
+const older_backup: [u8] = embed "backup_before_diary.json"
+
+test "an older backup opens with one crew, so its two cranes on one day clash" {
+  set_time_limit(120s)
+  tab = open_tab("/")
+  tab.click("Settings")
+  restore_from(tab, "older.json", older_backup.utf8_lossy())
+  tab.click("Plan")
+  expect clashes(tab) == [
+    "Clash on Tue 2 Mar: Lorry crane at Paphos",
+    "That day has 2 bookings and only 1 crew.",
+    "Move to Wed 3 Mar",
+    "Clash on Tue 2 Mar: Long boom at Nicosia",
+    "That day has 2 bookings and only 1 crew.",
+    "Move to Wed 3 Mar",
+  ]
+
+  match each(0..3) {
+    0 => tab.click(css(".clash:nth-of-type(1) button"))
+    1 => tab.click(css(".clash:nth-of-type(2) button"))
+    else => _ = with_crews(tab, 2)
+  }
+
+  expect clashes(tab).is_empty()
+  expect tab.texts(css(".unticked"))
+    == ["Not ticked off: Larnaca home, on Fri 26 Feb. Go to its lift list."]
+}
+
+test "a past booking that isn't ticked off leads to its own lift list, and goes once it is" {
+  var board = lorry_board([])
+  book_home(edit board, :paphos, 2)
+  book_home(edit board, :larnaca, 3)
+  tab = return_on(plan_of(board), 4)
+  tab.click(css(".unticked:nth-of-type(2) a"))
+  tab.click("Larnaca home is installed")
+  tab.click("Plan")
+  expect tab.texts(css(".unticked"))
+    == ["Not ticked off: Paphos home, on Tue 2 Mar. Go to its lift list."]
+}
