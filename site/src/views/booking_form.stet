@@ -39,13 +39,36 @@ fn book() {
   @is_open = false
 }
 
-type Preview = allowed(Booking) | refused(Refusal)
+type Preview = allowed(Booking, warnings: List<Text>) | refused(Refusal)
 
 // Makes the booking on a copy of the board, so that what's shown is just what would be saved.
 fn try_booking(take trial: Board, lift_day: Date) -> Preview {
-  :allowed(trial.book(@job_ids, @crane_id, lift_day, state.today) catch reason {
+  booking = trial.book(@job_ids, @crane_id, lift_day, state.today) catch reason {
     return :refused(reason)
-  })
+  }
+
+  :allowed(booking, day_warnings(booking, trial))
+}
+
+// What to know before a booking is made or moved. `trial` is the board once that has been done. A
+// day that has passed has its own caution.
+pub fn day_warnings(booking: Booking, trial: Board) -> List<Text> {
+  var warnings = List<Text>()
+  obstacles = words.obstacles(booking, trial)
+  if not obstacles.is_empty() { warnings.push("That would clash. {obstacles}") }
+
+  soonest = trial.calendar().first_lift_day(state.today)
+  if state.today <= booking.day < soonest {
+    warnings.push(
+      "That's short notice for the operator. The plan allows {words.short_day(soonest)} at the soonest."
+    )
+  }
+
+  warnings
+}
+
+pub view Warnings(warnings: [Text]) {
+  for i, warning in warnings key i { <p class="alert warning">{warning}</p> }
 }
 
 pub view BookingDialog() {
@@ -84,30 +107,25 @@ view BookingForm() {
       }
     </fieldset>
     match @preview {
-      some(:allowed(booking)) => <Quote booking={booking}/>
+      some(:allowed(booking, warnings)) => <Quote booking={booking} warnings={warnings}/>
       some(:refused(reason)) => <p class="alert danger" role="alert">{words.refusal(reason)}</p>
       none => <p class="alert danger" role="alert">"Choose a day."</p>
     }
     <footer>
       <button type="button" on.click={@is_open = false}>"Cancel"</button>
-      <button class="primary" disabled={@preview is not some(:allowed(_))}>"Book the crane"</button>
+      <button class="primary" disabled={@preview is not some(:allowed(_, _))}>
+        "Book the crane"
+      </button>
     </footer>
   </form>
 }
 
-view Quote(booking: Booking) {
-  soonest = state.current.calendar().first_lift_day(state.today)
-
+view Quote(booking: Booking, warnings: [Text]) {
   if booking.group.jobs.size > @job_ids.size {
     <p class="alert">"This crane is already coming that day, so this adds to its booking."</p>
   }
 
-  // Notice matters only while a booking is being made. A day that has passed has its own caution.
-  if state.today <= booking.day < soonest {
-    <p class="alert warning">
-      "That's short notice for the operator. The plan allows {words.short_day(soonest)} at the soonest."
-    </p>
-  }
+  <Warnings warnings={warnings}/>
   <Cautions booking={booking}/>
   <SharesTable shares={booking.shares()}/>
   <p class="total">"In all " <strong>{words.euros(booking.cost())}</strong></p>
@@ -115,7 +133,7 @@ view Quote(booking: Booking) {
 
 // What's unwise about a booking. The fitter may have his reasons, so none of these stops it.
 pub view Cautions(booking: Booking) {
-  for i, caution in cautions(booking) key i { <p class="alert warning">{caution}</p> }
+  <Warnings warnings={cautions(booking)}/>
 }
 
 fn cautions(booking: Booking) -> List<Text> {

@@ -1,5 +1,5 @@
 import test_tabs { BrowserTab, css, open_tab, wait }
-import ../rules/fixtures { home, lorry_board }
+import ../rules/fixtures { book_home, home, lorry_board, march, two_crane_board }
 import ./visits { plan_of, return_on }
 
 with test_tabs
@@ -70,4 +70,22 @@ test "on a working day too, but not for a day that has passed" {
   tab = limassol_booking()
   tab.type("Lift day", typed)
   expect alerts(tab).join(" ") == expected and not tab.is_disabled("Book the crane")
+}
+
+test "a closed day, a busy crane and a want of crews are each warned of, and can be booked" {
+  (chosen, reason) = each(
+    (25, "You're closed that day (Greek Independence Day)."),
+    (4, "Lorry crane is busy that day."),
+    (5, "That day has 2 bookings and only 1 crew."),
+  )
+  var board = two_crane_board([home(:paphos, 31)])
+  board.mark_busy(board.fleet()[0].id, march(4), march(4))
+  book_home(edit board, :nicosia, 5, crane: 1)
+  tab = plan_of(board)
+  tab.click("Book anyway…")
+  expect alerts(tab).is_empty()
+  tab.type("Lift day", "{march(chosen)}")
+  expect alerts(tab) == ["That would clash. {reason}"]
+  tab.click("Book the crane")
+  expect tab.texts(css(".clash p"))[0] == reason
 }

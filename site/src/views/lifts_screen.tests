@@ -1,5 +1,5 @@
 import test_tabs { BrowserTab, css, open_tab, wait }
-import ../rules/fixtures { book_home, lorry_board, march }
+import ../rules/fixtures { book_home, lorry_board, march, two_crane_board }
 import ./visits { plan_of, return_on }
 
 with test_tabs
@@ -119,4 +119,29 @@ test "a lift that wasn't ticked off on such a day still goes by the latest table
   for row in 3..=6 { tab.type("Capacity {row}", "100") }
   tab.click("Save crane")
   expect tab.has_text(css(".form-error"), "Larnaca home needs 150 kg at 10 m")
+}
+
+test "a move is warned of a clash or of short notice before it's made, and is allowed" {
+  (day, shown, warning) = each(
+    (
+      1,
+      "Mon 1 Mar",
+      "That's short notice for the operator. The plan allows Tue 2 Mar at the soonest.",
+    ),
+    (15, "Mon 15 Mar", "That would clash. You're closed that day (Green Monday)."),
+    (26, "Fri 26 Mar", "That would clash. That day has 2 bookings and only 1 crew."),
+    (24, "Wed 24 Mar", ""),
+  )
+  var board = two_crane_board([])
+  book_home(edit board, :paphos, 25)
+  book_home(edit board, :nicosia, 26, crane: 1)
+  tab = plan_of(board)
+  tab.click("Lift lists")
+  tab.type("Day", "{march(day)}")
+  expect tab.texts(css("form .alert")).join(" ") == warning
+  expect tab.texts(css(".day strong"))[0] == "Thu 25 Mar"
+  tab.click("Update booking")
+  expect tab.texts(css(".day[aria-pressed=true] strong, form .alert")) == [shown]
+  tab.click("Undo")
+  expect tab.value("Day") == "2027-03-25" and tab.count(css("form .alert")) == 0
 }
