@@ -8,6 +8,7 @@ import widgets/tooltips
 import ./state
 import ./views/booking_form { BookingDialog }
 import ./views/cranes_screen { CranesScreen }
+import ./views/diary_screen { DiaryScreen }
 import ./views/job_form { JobDialog }
 import ./views/jobs_screen { JobsScreen }
 import ./views/lifts_screen { LiftsScreen }
@@ -17,6 +18,7 @@ import ./views/settings_screen { SampleNotice, SettingsScreen }
 
 view Home() at "/" in Layout { <PlanScreen/> }
 view Jobs() at "/jobs" in Layout { <JobsScreen/> }
+view Diary() at "/diary" in Layout { <DiaryScreen/> }
 view Lifts(booking: Int? = none) at "/lifts" in Layout { <LiftsScreen first_shown={booking}/> }
 view Cranes() at "/cranes" in Layout { <CranesScreen/> }
 view Settings() at "/settings" in Layout { <SettingsScreen/> }
@@ -38,6 +40,9 @@ view Layout(children: view()) {
         </a>
         <a href="/jobs" aria-current={if is_at("jobs") { "page" }}>
           <Icon name={icons.square_kanban}/>"Jobs"
+        </a>
+        <a href="/diary" aria-current={if is_at("diary") { "page" }}>
+          <Icon name={icons.calendar_days}/>"Diary"
         </a>
         <a href="/lifts" aria-current={if is_at("lifts") { "page" }}>
           <Icon name={icons.clipboard_check}/>"Lift lists"

@@ -16,7 +16,7 @@ test "every screen fits a phone" {
   set_time_limit(120s)
   tab = open_tab("/")
   tab.resize(390, 800)
-  for screen in ["Plan", "Jobs", "Lift lists", "Cranes", "Settings"] {
+  for screen in ["Plan", "Jobs", "Diary", "Lift lists", "Cranes", "Settings"] {
     tab.click(css("nav a", text: screen))
     expect not tab.overflows_horizontally(css("html"))
   }
@@ -32,13 +32,13 @@ test "the operator's printout has a line to sign, and none of the customers' sha
 
 test "random use never breaks the page" {
   set_time_limit(240s)
-  open_tab(each("/", "/jobs", "/lifts", "/cranes")).run_random_steps(30)
+  open_tab(each("/", "/jobs", "/diary", "/lifts", "/cranes")).run_random_steps(30)
 }
 
 // A dot's tooltip only repeats its job's card, and a button shows its own when it has the focus.
 test "no screen keeps a figure in a tooltip that only a mouse can reach" {
   set_time_limit(120s)
-  tab = open_tab(each("/", "/jobs", "/lifts", "/cranes", "/settings"))
+  tab = open_tab(each("/", "/jobs", "/diary", "/lifts", "/cranes", "/settings"))
   var unread = "[data-tip]:not(button, circle)"
   for card in 1..=tab.count(css(".plan-card")) {
     opener = css("#group-{card} .each-day")
