@@ -53,6 +53,9 @@ test "nothing that such a tab does loses the save that it missed" {
     ["Edit Joan Whitfield", "The home has no hot water", "Save job"],
     ["Edit Joan Whitfield", "Delete"],
     ["Book a crane: Joan Whitfield", "Book the crane"],
+    ["Plan", "Mark crane busy on Tue 2 Mar"],
+    ["Diary", "Close days", "Save to the diary"],
+    ["Diary", "Reopen Mon 15 Mar"],
     ["Lift lists", "The operator has confirmed this list"],
     ["Lift lists", "Cancel booking", "Cancel it"],
     ["Cranes", "Edit Long boom", "Remove row 6", "Save crane"],

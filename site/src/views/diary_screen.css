@@ -12,7 +12,7 @@
 
 li {
   display: grid;
-  grid-template-columns: 5rem minmax(0, 1fr);
+  grid-template-columns: 6rem minmax(0, 1fr);
   align-content: start;
   align-items: start;
   gap: 0.25rem;
@@ -24,7 +24,8 @@ li {
 }
 
 li.off { background: var(--well); }
-.date { justify-self: start; }
+.date { justify-content: space-between; font-weight: 600; }
+.date :global(svg) { opacity: 0.45; }
 li.off .date { color: var(--muted-foreground); }
 li[aria-current] .date { background: var(--crane-yellow); color: var(--navy); }
 .entries { display: grid; grid-template-columns: minmax(0, 1fr); gap: 0.25rem; }
@@ -46,6 +47,7 @@ li[aria-current] .date { background: var(--crane-yellow); color: var(--navy); }
   text-decoration: none;
 }
 
+.entry button { min-height: 1.5rem; font-size: inherit; }
 .closed { border-color: var(--input); }
 .busy { background: var(--warning-soft); }
 .booked { background: var(--selected); }

@@ -5,16 +5,28 @@ import zone
 import ../rules/bookings { Booking }
 import ../rules/clashes { has_clash }
 import ../state
-import ./words
+import ./diary_form { DiaryDialog, Start }
+import ./moves { attempt }
+import ./words { short_day }
 
 pub view DiaryScreen() {
   var month = state.today.year_month()
+  var adding: Start? = none
+  live first_day = if @month == state.today.year_month() { state.today } else { @month.first_day() }
 
   <title>"Diary · Crane Day Board"</title>
   <header>
     <hgroup>
       <h1>"Diary"</h1><p>"The plan keeps off your closed days and a crane's busy ones."</p>
     </hgroup>
+    if state.current.fleet().first() is some(crane) {
+      <button on.click={@adding = Start { crane_id: crane.id, day: @first_day }}>
+        "Mark a crane busy"
+      </button>
+    }
+    <button class="primary" on.click={@adding = Start { crane_id: none, day: @first_day }}>
+      "Close days"
+    </button>
   </header>
   <div class="row months">
     <h2 aria-live="polite">{zone.format("%B %Y", @month.first_day().start_of_day())}</h2>
@@ -27,8 +39,17 @@ pub view DiaryScreen() {
     </MonthButton>
   </div>
   <ol class="month">
-    for day in @month.first_day().through(@month.last_day()) key day { <DiaryDay day={day}/> }
+    for day in @month.first_day().through(@month.last_day()) key day {
+      <DiaryDay day={day} on.add={@adding = Start { crane_id: none, day }}/>
+    }
   </ol>
+  if @adding is some(start) {
+    <DiaryDialog
+      start={start}
+      on.save={(@month, @adding) = (value.year_month(), none)}
+      on.close={@adding = none}
+    />
+  }
 }
 
 view MonthButton(edit month: YearMonth, step: Int, label: Str, children: view()) {
@@ -42,7 +63,7 @@ view MonthButton(edit month: YearMonth, step: Int, label: Str, children: view())
   </button>
 }
 
-view DiaryDay(day: Date) {
+view DiaryDay(day: Date, on.add) {
   (board, plan) = (state.current, state.plan)
 
   <li
@@ -51,7 +72,9 @@ view DiaryDay(day: Date) {
     style.--weekday="{day.weekday()}"
     aria-current={if day == state.today { "date" }}
   >
-    <strong class="date">{zone.format("%a %-d", day.start_of_day())}</strong>
+    <button class="ghost small date" aria-label="Add to {short_day(day)}" on.click={on.add()}>
+      {zone.format("%a %-d", day.start_of_day())} <Icon name={icons.plus}/>
+    </button>
     <div class="entries">
       if board.closures.has(day) {
         reasons = board.closures.reasons(day)
@@ -59,10 +82,26 @@ view DiaryDay(day: Date) {
           <span>
             <b>"Closed"</b> if not reasons.is_empty() { ": {reasons.join(", ")}" }
           </span>
+          <button
+            class="link"
+            aria-label="Reopen {short_day(day)}"
+            on.click={attempt(edited => edited.reopen_day(day))}
+          >
+            "Reopen"
+          </button>
         </p>
       }
       for crane in board.fleet() if board.is_busy(crane.id, day) {
-        <p class="entry busy"><span><b>"Busy"</b> ": {crane.name}"</span></p>
+        <p class="entry busy">
+          <span><b>"Busy"</b> ": {crane.name}"</span>
+          <button
+            class="link"
+            aria-label="Clear {crane.name} on {short_day(day)}"
+            on.click={attempt(edited => edited.clear_busy(crane.id, day))}
+          >
+            "Clear"
+          </button>
+        </p>
       }
       for booking in board.bookings if booking.day == day { <BookingEntry booking={booking}/> }
       for i, proposal in plan.proposals if proposal.advice.day() == day key i {

@@ -62,10 +62,9 @@ pub view ProposalCard(number: Int, proposal: Proposal) {
     <footer>
       <small class="muted">{advice_words.crane_note(group, state.current.fleet()) else ""}</small>
       <button
-        class="ghost"
         on.click={attempt(board => board.mark_busy(group.crane.id, advice.day(), advice.day()))}
       >
-        "Crane is busy on {short_day(advice.day())}"
+        "Mark crane busy on {short_day(advice.day())}"
       </button>
       <button
         class="book"

@@ -312,7 +312,7 @@ test "a card's button marks its crane busy, and Undo brings the card back" {
   tab = plan_of(two_crane_board([home(:limassol, 12, has_hot_water: false)]))
   first_card: List<Text> = ["Lorry crane · 1 lift", "Book now, lift on Tue 2 Mar", "€180.00"]
   expect crane_on(tab) == first_card
-  tab.click("Crane is busy on Tue 2 Mar")
+  tab.click("Mark crane busy on Tue 2 Mar")
   expect crane_on(tab) == ["Long boom · 1 lift", "Book now, lift on Tue 2 Mar", "€340.00"]
   tab.click("Undo")
   expect crane_on(tab) == first_card
@@ -320,8 +320,8 @@ test "a card's button marks its crane busy, and Undo brings the card back" {
 
 test "with one crane it gives the next day, and on a waiting card it marks the day waited for" {
   tab = plan_for([home(:limassol, 12, has_hot_water: false), home(:paphos, 8)])
-  tab.click("Crane is busy on Tue 2 Mar")
-  tab.click("Crane is busy on Sat 6 Mar")
+  tab.click("Mark crane busy on Tue 2 Mar")
+  tab.click("Mark crane busy on Sat 6 Mar")
   expect tab.texts(css(".advised span"))
     == ["Book now, lift on Wed 3 Mar", "Wait, lift on Fri 5 Mar"]
 }

@@ -93,7 +93,7 @@ view Method() {
 fn agrees_to_replace(question: Str) -> Bool {
   await dialog.confirm(
     question,
-    detail: "It replaces every job, crane and booking that's here now.",
+    detail: "It replaces every job, crane and booking that's here now, and the diary.",
     accept: "Replace the board",
     is_destructive: true,
   )

@@ -6,6 +6,7 @@ with test_tabs
 table Form | screen: Str  | opener: Str?        | field: Str                           | save: Str {
   job      | "Jobs"       | "Edit Irina Orlova" | "Tank weight (kg)"                   | "Save job"
   crane    | "Cranes"     | "Edit Long boom"    | "Most lifts in a day"                | "Save crane"
+  diary    | "Diary"      | "Close days"        | "Note, if you like"                  | "Save to the diary"
   booking  | "Lift lists" | none                | "Invoice, if it differs (€)"         | "Update booking"
   settings | "Settings"   | none                | "Working days of notice for a crane" | "Save settings"
 }
