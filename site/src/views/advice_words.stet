@@ -1,7 +1,9 @@
 // Puts a proposal's advice into sentences.
+import time { Date }
 import ../rules/arrangement { Join }
 import ../rules/cranes { Crane }
 import ../rules/groups { Group }
+import ../rules/jobs { Job }
 import ../rules/planner { Proposal }
 import ../rules/units { Euros }
 import ../rules/waiting { Clash, Outlook }
@@ -89,8 +91,8 @@ fn who_needs_it(clash: Clash) -> Text {
 }
 
 // How the group's cost compares with a crane for each job.
-pub fn comparison(group: Group) -> Text {
-  extra = cost_of_time(group.cost(), group.cost_apart())
+pub fn comparison(group: Group, day: Date) -> Text {
+  extra = cost_of_time(group.cost(), group.cost_apart(), group.jobs, day)
   if group.jobs.size > 1 {
     return extra else "against {euros(group.cost_apart())} one by one"
   }
@@ -98,9 +100,12 @@ pub fn comparison(group: Group) -> Text {
   if extra is some(text) { "all on one customer, and {text}" } else { "all on one customer" }
 }
 
-// A card costs more than its jobs would alone only when no cheaper crane can come in time.
-pub fn cost_of_time(cost: Euros, apart: Euros) -> Text? {
-  if cost > apart { "being in time costs {euros(cost - apart)} more" } else { none }
+// A card costs more than its jobs would alone only when no cheaper crane can come as soon.
+pub fn cost_of_time(cost: Euros, apart: Euros, jobs: [Job], day: Date) -> Text? {
+  if cost <= apart { return none }
+
+  gain = if jobs.any(job => job.promised < day) { "coming sooner" } else { "being in time" }
+  "{gain} costs {euros(cost - apart)} more"
 }
 
 // Says so if a cheaper crane covers the group, since the planner passes one over only for time.

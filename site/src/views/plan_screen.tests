@@ -229,8 +229,8 @@ test "so does a card for joining a booking, which needs that notice too" {
 
 // The lorry is taken on Tuesday, and a €400 crane and a second crew are free. Limassol has no hot
 // water.
-fn dear_board(others: [Job]) -> Board {
-  var board = lorry_board([home(:limassol, 12, has_hot_water: false)] + others)
+fn dear_board(others: [Job], promised: Int = 12) -> Board {
+  var board = lorry_board([home(:limassol, promised, has_hot_water: false)] + others)
   board.settings.crews = 2
   book_home(edit board, :nicosia, 2)
   long_boom = sample_board(march(1)).fleet()[1]
@@ -253,15 +253,25 @@ test "so does a card with one job, and the other cards' savings still count in f
   expect tab.texts(css(".figures dd"))[2] == "€180.00"
 }
 
+test "a dear card that's late anyway says that coming sooner costs more" {
+  (others, promised, note): (List<Job>, Int, Text) = each(
+    ([], 1, "all on one customer, and coming sooner costs €220.00 more"),
+    ([], 2, "all on one customer, and being in time costs €220.00 more"),
+    ([home(:ypsonas, 12)], 1, "coming sooner costs €40.00 more"),
+  )
+  expect plan_of(dear_board(others, promised: promised)).texts(css(".advised small")) == [note]
+}
+
 // A second lift under this crane takes it from €400 to €600.
 test "and so does a card for joining a dear booking" {
-  var board = dear_board([home(:ypsonas, 12)])
+  (promised, gain) = each((12, "being in time"), (2, "being in time"), (1, "coming sooner"))
+  var board = dear_board([home(:ypsonas, 12)], promised: promised)
   dear = Crane { ..board.fleet()[1], lift_price: 300 }
   board.save_crane(dear, march(1))
   board.book([board.unbooked[1].id], dear.id, march(2), march(1))
   tab = plan_of(board)
   expect tab.texts(css(".why")) == [
-    "A crane is already coming nearby. Adding Limassol home costs €200.00 more, so being in time costs €20.00 more than alone.",
+    "A crane is already coming nearby. Adding Limassol home costs €200.00 more, so {gain} costs €20.00 more than alone.",
   ]
   expect tab.texts(css(".figures dd"))[2] == "€0.00"
 }
