@@ -23,8 +23,15 @@ pub type Diary {
   crews_out: Map<Date, Int>,
   first_day: Date,
   calendar: Calendar,
+  // Where to begin looking for each crane's first free day, since it may be busy for a year.
+  starts: Map<Int, Date> = Map(),
 }
   claim @calendar.is_working_day(@first_day)
+  claim every crane_id, start in @starts {
+    start >= @first_day and @calendar.is_working_day(start) and every day: Date {
+      if @offers(crane_id, day) { start <= day }
+    }
+  }
 
 // A diary offers the days that are for hire, less those that have been reserved since.
 pub spec fn Diary.offers(self, crane_id: Int, day: Date) -> Bool {
@@ -52,14 +59,25 @@ pub fn Diary.new(board: Board, today: Date) -> Diary {
     crews_out.increment(booking.day)
   }
 
-  Diary {
+  var diary = Diary {
     taken: Set.of(board.bookings.map(booking => (booking.group.crane.id, booking.day))),
     busy_days: board.busy_days,
     crews_out,
     first_day: board.calendar().first_lift_day(today),
     calendar: board.calendar(),
   }
+
+  diary.skip_taken_days(board.cranes.keys())
+  diary
 }
+
+fn Diary.skip_taken_days(edit self, crane_ids: [Int]) {
+  claim identical(self, Diary { ..old self, starts: @starts })
+
+  for id in crane_ids { @starts[id] = @first_free_from(id, @start_for(id)) }
+}
+
+fn Diary.start_for(self, crane_id: Int) -> Date { @starts.get(crane_id) else @first_day }
 
 // Takes the crane, and a crew to meet it.
 pub fn Diary.reserve(edit self, crane: Crane, day: Date) {
@@ -78,6 +96,7 @@ pub fn Diary.reserve(edit self, crane: Crane, day: Date) {
 
   @taken.add((crane.id, day))
   @crews_out.increment(day)
+  @skip_taken_days(@starts.keys())
 }
 
 fn Diary.is_taken(self, crane_id: Int, day: Date) -> Bool {
@@ -94,18 +113,18 @@ pub fn Diary.first_free(self, crane: Crane) -> Date {
     if @offers(crane.id, other) { result <= other }
   }
 
-  @first_free_from(crane, @first_day)
+  @first_free_from(crane.id, @start_for(crane.id))
 }
 
-fn Diary.first_free_from(self, crane: Crane, start: Date) -> Date {
+fn Diary.first_free_from(self, crane_id: Int, start: Date) -> Date {
   proved require start >= @first_day and @calendar.is_working_day(start)
-  claim result >= start and @offers(crane.id, result)
+  claim result >= start and @offers(crane_id, result)
   claim every other: Date {
-    if other >= start and @offers(crane.id, other) { result <= other }
+    if other >= start and @offers(crane_id, other) { result <= other }
   }
 
   var day = start
-  while @is_taken(crane.id, day) { day = @calendar.next_working_day(day) }
+  while @is_taken(crane_id, day) { day = @calendar.next_working_day(day) }
   day
 }
 
@@ -116,7 +135,7 @@ pub fn Diary.has_day_to_spare(self, group: Group, day: Date) -> Bool {
     spare > day and @offers(group.crane.id, spare) and group.jobs.all(job => spare <= job.promised)
   }
 
-  next = @first_free_from(group.crane, max(@first_day, @calendar.next_working_day(day)))
+  next = @first_free_from(group.crane.id, max(@first_day, @calendar.next_working_day(day)))
   group.jobs.all(job => next <= job.promised)
 }
 

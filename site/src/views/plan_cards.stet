@@ -90,7 +90,8 @@ pub view JoinCard(number: Int, join: Join) {
     <p class="why">
       "A crane is already coming nearby. Adding {words.customers(join.jobs())} costs "
       if join.extra_cost() == 0 { "nothing" } else { {euros(join.extra_cost())} }
-      if advice_words.cost_of_time(join.extra_cost(), join.cost_apart(), join.jobs(), day) is some(extra) {
+      if advice_words.cost_of_time(join.extra_cost(), join.cost_apart(), join.jobs(), day)
+          is some(extra) {
         " more, so {extra} than alone."
       } else {
         " more, against {euros(join.cost_apart())} alone."
