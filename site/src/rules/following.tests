@@ -198,6 +198,18 @@ test "many of those boards have a wait, and some have one that another card chan
   expect waits >= 80 and clashes >= 5
 }
 
+test "and so it is with a diary" {
+  set_time_limit(120s)
+  plans = List.filled_by(200, seed => make_plan(busy_board(u64(seed)), march(1)))
+    + List.filled_by(200, seed => {
+      (board, start) = varied_board(u64(seed))
+      make_plan(board, start)
+    })
+
+  expect plans.count(plan => plan.has_wait()) >= 160
+  expect plans.count(plan => plan.proposals.any(it => it.advice.clash is not none)) >= 5
+}
+
 // On these boards, every day that's advised would be safe if the fitter held to it. But the advice
 // is worked out afresh each day, and a wait that ends early takes a day too.
 test "a promise isn't lost when later advice departs from today's" {
@@ -285,6 +297,8 @@ test "whenever one new customer rings, a job that has been told to wait is still
   promised: Fortnight,
   rings_on: Fortnight,
   booked_days: List<Fortnight>,
+  closed_day: Fortnight?,
+  busy_day: Fortnight?,
   notice_days: FewDays,
   works_saturdays: Bool,
 ) {
@@ -295,6 +309,8 @@ test "whenever one new customer rings, a job that has been told to wait is still
     book_home(edit board, :nicosia, day)
   }
 
+  if closed_day is some(day) { board.close_days(march(day), march(day), "") }
+  if busy_day is some(day) { board.mark_busy(board.fleet()[0].id, march(day), march(day)) }
   if not make_plan(board, march(1)).has_wait() { return }
   for today in march(1).through(march(21)) {
     if today == march(rings_on) {

@@ -87,7 +87,9 @@ fn why_wait(outlook: Outlook, clash: Clash?) -> Text {
 }
 
 fn who_needs_it(clash: Clash) -> Text {
-  "{clash.rival.customer} needs the crane too, and a promise would otherwise be missed"
+  is_crew_scarce = state.current.settings.crews < state.current.cranes.size
+  wanted = if is_crew_scarce { "the crane or the crew" } else { "the crane" }
+  "{clash.rival.customer} needs {wanted} too, and a promise would otherwise be missed"
 }
 
 // How the group's cost compares with a crane for each job.

@@ -361,3 +361,14 @@ test "a day with no crew left isn't spare, but joining its booking needs no crew
   book_home(edit board, town, 8, crane: 1)
   expect advice_on(plan_of(board)) == advice
 }
+
+// The two homes without hot water need the long boom, and would take Thursday and Friday.
+test "a wait is cut short for another crane's customers, if they need the only crew" {
+  cold = [Town.nicosia, :larnaca].map(
+    town => Job { ..home(town, 12, expected: 3, has_hot_water: false), reach: 20 }
+  )
+  tab = plan_of(two_crane_board(cold + [home(:limassol, 5)]))
+  expect advice_on(tab) == ["Wait until Tue 2 Mar", "Wait, lift on Wed 3 Mar"]
+  expect tab.has_text(css(".why"), "cut short: Larnaca home needs the crane or the crew too")
+  expect advice_on(with_crews(tab, 2)) == ["Wait until Wed 3 Mar", "Wait, lift on Thu 4 Mar"]
+}
