@@ -15,6 +15,8 @@ pub fn Closures.has(self, day: Date) -> Bool {
   @notes.has(day) or (is_holiday(day) and not @reopened.has(day))
 }
 
+pub fn Closures.days_entered(self) -> Size { @notes.size }
+
 // Why a day is closed: its holidays' names, and then its note.
 pub fn Closures.reasons(self, day: Date) -> List<Text> {
   var reasons: List<Text> = if @reopened.has(day) { [] } else { holiday_names(day) }

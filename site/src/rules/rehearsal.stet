@@ -14,12 +14,14 @@ import ./waiting { Lead }
 pub type Rehearsal { pub readonly board: Board, pub readonly day: Date, arrivals: List<Lead> }
 
 // Past bookings can't affect a plan, and would slow every step. A card that's expected in the
-// calendar's last year is left out, since there may be no day left to lift it on.
+// calendar's last year is left out, since there may be no day left to lift it on. Each day
+// in the diary may put that lift off by another, and by a share of a weekend.
 pub fn Rehearsal.new(board: Board, today: Date) -> Rehearsal {
+  room = 365 + 2 * (board.closures.days_entered() + board.busy_days.size)
   Rehearsal {
     board: board.without_bookings_before(today),
     day: today,
-    arrivals: leads_on(board, today).filter(lead => lead.expected.plus_days(365) is not none),
+    arrivals: leads_on(board, today).filter(lead => lead.expected.plus_days(room) is not none),
   }
 }
 

@@ -45,6 +45,18 @@ test "a card may be expected centuries ahead, or on the calendar's last day" {
   expect bookings([far_off]).size == count
 }
 
+test "or the year before, when the diary leaves no day after it" {
+  (expected, last) =
+    (Date { year: 9998, month: 12, day: 31 }, Date { year: 9999, month: 12, day: 31 })
+  var board = lorry_board([Job { ..home(:paphos, 20), readiness: :surveyed(expected) }])
+  match each(0..2) {
+    0 => board.close_days(expected, last, "")
+    else => board.mark_busy(board.fleet()[0].id, expected, last)
+  }
+
+  expect Rehearsal(board, march(1)).play_out(Holds()).bookings.is_empty()
+}
+
 test "a card that's due on a Sunday is ready from the Monday, when the fitter marks it" {
   ending = Rehearsal(lorry_board([home(:paphos, 20, expected: 7)]), march(1)).play_out(Holds())
   expect ending.bookings[0].group.jobs[0].readiness == :ready(march(8))
