@@ -6,7 +6,7 @@ import ./cranes { Crane, price_alone }
 import ./diary { Diary }
 import ./groups { Group }
 import ./jobs { Job, by_urgency, have_own_ids }
-import ./orders { Order, all_fit, crews_left_after, is_open }
+import ./orders { Order, all_fit, crews_left_after, is_open, open_day_suits_diary }
 import ./units { Euros, Price }
 
 part proofs/arrangement
@@ -127,9 +127,11 @@ pub fn Arrangement.place(edit self, group: Group, day: Date) {
   claim identical(@board, old @board) and @today == old @today and @joins == old @joins
   claim @placed == old @placed + [Order.for_group(group, day)]
 
+  proof open_day_suits_diary(Order.for_group(group, day), @placed, @board, @today)
   @placed = proof_only(@placed + [Order.for_group(group, day)])
   @diary.reserve(group.crane, day)
   others = @left.map(candidate => candidate.job).filter(job => not group.has(job.id))
+  prove have_own_ids(others)
   @left = candidates(others, @board.fleet(), @diary)
 }
 

@@ -20,7 +20,7 @@ pub spec fn is_for_hire(board: Board, today: Date, crane_id: Int, day: Date) -> 
 pub type Diary {
   taken: Set<(Int, Date)>,
   busy_days: read Set<(Int, Date)>,
-  crews_out: Map<Date, Int>,
+  crews_out: Map<Date, Size>,
   first_day: Date,
   calendar: Calendar,
   // Where to begin looking for each crane's first free day, since it may be busy for a year.
@@ -50,13 +50,13 @@ pub fn Diary.new(board: Board, today: Date) -> Diary {
     }
   }
 
-  var crews_out = Map<Date, Int>()
+  var crews_out = Map<Date, Size>()
   for at, booking in board.bookings {
     invariant every day: Date {
       (crews_out.get(day) else 0) == board.bookings[..at].count(it => it.day == day)
     }
 
-    crews_out.increment(booking.day)
+    crews_out.get_or_insert(booking.day, 0) += 1
   }
 
   var diary = Diary {
@@ -95,7 +95,7 @@ pub fn Diary.reserve(edit self, crane: Crane, day: Date) {
   }
 
   @taken.add((crane.id, day))
-  @crews_out.increment(day)
+  @crews_out.get_or_insert(day, 0) += 1
   @skip_taken_days(@starts.keys())
 }
 

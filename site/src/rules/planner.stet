@@ -1,12 +1,12 @@
 // Advises each group of ready jobs to book now or to wait.
 import time { Date }
-import ./arrangement { Arrangement, Join, are_nearby, is_near_all }
+import ./arrangement { Arrangement, Join, are_nearby, is_near_all, spare_day_is_open }
 import ./board { Board }
 import ./calendar { last_call_is_ahead }
 import ./cranes { price_alone }
 import ./groups { Group }
 import ./jobs { Job }
-import ./orders { Order, all_fit, fit_together, is_open }
+import ./orders { Order, all_fit, fit_together, is_open, joins_suit_diary }
 import ./units { Euros }
 import ./waiting { Advice, Clash, Lead, advise }
 
@@ -175,6 +175,7 @@ pub fn plan_around(
     proof if advice.verdict is :wait(outlook) {
       last_call_is_ahead(board.calendar(), today, soonest, outlook.ring_by, outlook.day)
       prove every lead in outlook.joiners { neighbours.has(lead) }
+      spare_day_is_open(arranged, group, outlook.day)
       prove Order.for_group(group, outlook.day).has_day_to_spare(board, today, arranged.placed)
       prove Order.for_group(group, outlook.day).is_timely(board, today, arranged.placed)
     }
@@ -188,6 +189,7 @@ pub fn plan_around(
     proposals.push(Proposal { group, advice })
   }
 
+  proof joins_suit_diary(arranged.joins.map(Join.order), arranged.placed, board)
   proof fit_together(arranged.placed, arranged.joins.map(Join.order), board)
   Plan {
     ring_day: board.calendar().first_day_to_book(today),

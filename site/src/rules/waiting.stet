@@ -46,7 +46,8 @@ pub type Reason =
 
 pub type Verdict = book_now(Reason) | wait(Outlook)
 
-// Waiting for a lift on `day` would lose a promise, because `rival` needs the crane or the crew too.
+// Waiting for a lift on `day` would lose a promise, because `rival` needs the crane or the crew
+// too.
 pub data Clash { day: Date, rival: Job }
 
 // `soonest` is the lift's day if it's booked now. The outlooks are the later days that were

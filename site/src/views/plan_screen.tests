@@ -364,9 +364,11 @@ test "a day with no crew left isn't spare, but joining its booking needs no crew
 
 // The two homes without hot water need the long boom, and would take Thursday and Friday.
 test "a wait is cut short for another crane's customers, if they need the only crew" {
-  cold = [Town.nicosia, :larnaca].map(
-    town => Job { ..home(town, 12, expected: 3, has_hot_water: false), reach: 20 }
-  )
+  cold = [Town.nicosia, :larnaca].map(town => Job {
+    ..home(town, 12, expected: 3, has_hot_water: false),
+    reach: 20,
+  })
+
   tab = plan_of(two_crane_board(cold + [home(:limassol, 5)]))
   expect advice_on(tab) == ["Wait until Tue 2 Mar", "Wait, lift on Wed 3 Mar"]
   expect tab.has_text(css(".why"), "cut short: Larnaca home needs the crane or the crew too")

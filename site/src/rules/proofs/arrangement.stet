@@ -47,3 +47,14 @@ spec fn Arrangement.can_place(self, group: Group) -> Bool {
     and have_own_ids(group.jobs)
     and every job in group.jobs { has_job(@left, job) }
 }
+
+pub proof fn spare_day_is_open(arranged: Arrangement, group: Group, day: Date) {
+  require any spare: Date {
+    spare > day
+      and arranged.diary.offers(group.crane.id, spare)
+      and group.jobs.all(job => spare <= job.promised)
+  }
+
+  claim Order.for_group(group, day)
+    .has_day_to_spare(arranged.board, arranged.today, arranged.placed)
+}
