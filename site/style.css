@@ -40,6 +40,9 @@ h1 { font-size: 1.75rem; letter-spacing: -0.02em; }
 /* The cards' buttons are on the right, so toasts keep to the left, and clear of a phone's nav. */
 .toasts { --toasts-inset: auto auto 5rem 1rem; }
 
+/* A warning can quote a closed day's note, which may have a word of any length. */
+.alert { overflow-wrap: anywhere; }
+
 /* Forms */
 dialog.form-dialog { width: min(38rem, 100vw - 1.5rem); max-width: none; }
 form footer .apart { margin-inline-end: auto; }

@@ -1,5 +1,6 @@
+import json
 import test_tabs { BrowserTab, css, open_tab }
-import ../rules/fixtures { book_home, home, lorry_board, march }
+import ../rules/fixtures { book_home, home, lorry_board, march, two_crane_board }
 import ./visits { plan_of, restore_from, return_on, with_crews }
 
 with test_tabs
@@ -75,4 +76,28 @@ test "a past booking that isn't ticked off leads to its own lift list, and goes 
   tab.click("Plan")
   expect tab.texts(css(".unticked"))
     == ["Not ticked off: Paphos home, on Tue 2 Mar. Go to its lift list."]
+}
+
+test "fewer crews make a clash, but leave each booking's day, price and confirmation" {
+  var board = two_crane_board([])
+  board.settings.crews = 2
+  for crane in 0..2 { book_home(edit board, :nicosia, 3, crane: crane) }
+  board.set_confirmed(board.bookings[0].id, true)
+  tab = with_crews(plan_of(board), 1)
+  expect tab.count(css(".clash")) == 2
+  saved = tab.stored(:local, "crane-board") else ""
+  expect saved.contains(`"crews":1`) and saved.contains(json.encode(board.bookings))
+}
+
+test "a long note fits a phone, wherever its clash is shown" {
+  set_time_limit(120s)
+  var board = lorry_board([])
+  book_home(edit board, :paphos, 3)
+  board.close_days(march(3), march(4), "Athens".repeat(30))
+  tab = plan_of(board)
+  tab.resize(360, 800)
+  for screen in ["Plan", "Diary", "Lift lists"] {
+    tab.click(css("nav a", text: screen))
+    expect tab.has_text(css("main"), "AthensAthens") and not tab.overflows_horizontally(css("html"))
+  }
 }
