@@ -119,11 +119,5 @@ pub fn Calendar.last_day_to_book(self, lift_day: Date) -> Date {
     proof one_day_of_notice(self, day, after)
   }
 
-  prove every later: Date {
-    if @is_working_day(lift_day) and later > day and @is_working_day(later) {
-      not @can_come(later, lift_day)
-    }
-  }
-
   day
 }

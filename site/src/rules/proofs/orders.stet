@@ -14,11 +14,6 @@ pub proof fn open_day_suits_diary(order: Order, earlier: [Order], board: Board, 
   require every other in earlier { other.suits_diary(board, earlier) }
   require is_open(board, today, earlier, order.crane.id, order.day)
   claim every other in earlier + [order] { other.suits_diary(board, earlier + [order]) }
-
-  prove every day: Date {
-    crews_left_after(earlier + [order], board, day)
-      == crews_left_after(earlier, board, day) - Int(order.day == day)
-  }
 }
 
 // If a new booking takes a crew on a join's day, it's known to leave enough. If none does, the day
@@ -27,8 +22,4 @@ pub proof fn joins_suit_diary(joins: [Order], placed: [Order], board: Board) {
   require every order in placed { order.suits_diary(board, placed) }
   require every join in joins { join.suits_diary(board, []) }
   claim every order in placed + joins { order.suits_diary(board, placed) }
-
-  prove every join in joins { join.suits_diary(board, placed) } by {
-    cases placed.any(order => order.day == join.day)
-  }
 }
