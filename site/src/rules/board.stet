@@ -443,7 +443,7 @@ pub fn Board.save_crane(edit self, crane: Crane, today: Date) {
     every booking in @bookings {
       every job in booking.group.jobs {
         if booking.group.crane.id == crane.id and not booking.installed_ids.has(job.id) {
-          crane.lifting.allows(job.weight, job.reach)
+          crane.lifting.allows(job.heaviest(), job.reach)
         }
       }
     }

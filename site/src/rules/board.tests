@@ -1,7 +1,7 @@
 import ./cards { cards_on }
 import ./fixtures { big_crane, board_with, march, ready_job, small_crane, table_of }
 import ./settings { days_after }
-import ./units { Euros }
+import ./units { Euros, Kilograms }
 
 const small = 101
 
@@ -38,6 +38,29 @@ test "neither a booked job nor its crane can be edited into an overload" {
   expect board.save_crane(weakened_crane(), march(1)) fails :cannot_lift(_, _)
   expect board.remove_crane(small_crane()) fails :crane_in_use(_)
   expect board == booked_board()
+}
+
+test "an old tank can be added, changed or cleared at any stage, unless it's an overload" {
+  var board = booked_board()
+  for id in 1..=each(0..3) { board.install(id, march(3)) }
+  for old_tank in [some(Kilograms(120)), some(400), none] {
+    board.set_confirmed(board.bookings[0].id, true)
+    before = copy board
+    expect board.save_job(ready_job(1, old_tank: 401), march(3)) fails :cannot_lift(_, _)
+    expect board == before
+    board.save_job(ready_job(1, old_tank: old_tank), march(3))
+    expect board.bookings[0].group.jobs[0].old_tank == old_tank
+    expect amounts(board) == [90, 90] and not board.bookings[0].is_confirmed
+  }
+}
+
+test "a crane's table can't be cut below an old tank that it's booked for" {
+  var board = booked_board()
+  board.save_job(ready_job(1, old_tank: 300), march(1))
+  expect board.save_crane(
+    Crane { ..small_crane(), lifting: table_of([(10, 299)]) },
+    march(1),
+  ) fails :cannot_lift(_, _)
 }
 
 test "a confirmation outlasts only a save that changes nothing" {
@@ -309,6 +332,17 @@ test "a job that's taken off a past day leaves the rest at its fees, unless ther
   expect amounts(board) == [124.14, 275.86]
   board.set_invoice(board.bookings[0].id, 580)
   expect amounts(board) == [180, 400]
+}
+
+test "on a past day, an old tank changes a share only if it's the heavier, and at the old fees" {
+  var board = after_both_rise()
+  board.save_job(ready_job(1, old_tank: 401), march(5))
+  expect amounts(board) == [163.27, 73.47, 163.26]
+
+  // Job 2 keeps its price alone, though the small crane no longer covers it.
+  board.save_crane(weakened_crane(), march(5))
+  board.save_job(ready_job(2, old_tank: 100), march(5))
+  expect amounts(board) == [163.27, 73.47, 163.26]
 }
 
 test "a past day that's moved to today takes the latest fees, even if it's ticked off" {

@@ -29,9 +29,10 @@ pub fn Crane.with_fees(self, fees: Fees) -> Crane {
 }
 
 pub fn Crane.can_lift(self, job: Job) -> Bool {
-  claim result == @lifting.rows.any(row => row.reach >= job.reach and row.capacity >= job.weight)
+  claim result
+    == @lifting.rows.any(row => row.reach >= job.reach and row.capacity >= job.heaviest())
 
-  @lifting.allows(job.weight, job.reach)
+  @lifting.allows(job.heaviest(), job.reach)
 }
 
 // Each lift is charged for, but a day never costs less than the minimum fee.

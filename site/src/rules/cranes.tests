@@ -10,3 +10,10 @@ test "a job alone takes the cheapest crane that can lift it" {
   expect price_alone(ready_job(1, reach: 20), cranes) == 400
   expect price_alone(ready_job(1, weight: 301, reach: 20), cranes) is none
 }
+
+test "a crane has to cover the heavier of a job's two tanks, and not their sum" {
+  expect small_crane().can_lift(ready_job(1, weight: 400, old_tank: 400))
+  expect not small_crane().can_lift(ready_job(1, weight: 100, old_tank: 401))
+  expect not small_crane().can_lift(ready_job(1, weight: 401, old_tank: 100))
+  expect price_alone(ready_job(1, old_tank: 401), [small_crane(), big_crane()]) == 400
+}

@@ -55,6 +55,7 @@ pub fn ready_job(
   reach: Reach = 10,
   promised: Int = 31,
   has_hot_water: Bool = true,
+  old_tank: Kilograms? = none,
 ) -> Job {
   Job {
     id,
@@ -65,6 +66,7 @@ pub fn ready_job(
     promised: march(promised),
     readiness: :ready(march(1)),
     has_hot_water,
+    old_tank,
   }
 }
 

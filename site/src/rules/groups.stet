@@ -11,8 +11,11 @@ pub type Group {
   pub readonly jobs: List<Job>,
   pub readonly prices_alone: List<Price>,
 }
-  // No job is under a crane whose capacity at its reach is too low.
+  // No job is under a crane whose capacity at its reach is too low, for either of its tanks.
   claim every job in @jobs { @crane.lifting.allows(job.weight, job.reach) }
+  claim every job in @jobs {
+    if job.old_tank is some(weight) { @crane.lifting.allows(weight, job.reach) }
+  }
   claim 1 <= @jobs.size <= @crane.lifts_per_day
   claim @prices_alone.size == @jobs.size
 

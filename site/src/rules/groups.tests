@@ -28,8 +28,9 @@ test "an odd cent goes to someone" {
   expect amounts(group, 0.01) == [0.01, 0, 0]
 }
 
-test "a saved group whose tank has been made too heavy isn't read" {
-  saved = json.encode(group_under(small_crane(), [ready_job(1, weight: 399)]))
+test "a saved group whose new or old tank has been made too heavy isn't read" {
+  job = each(ready_job(1, weight: 399), ready_job(1, old_tank: 399))
+  saved = json.encode(group_under(small_crane(), [job]))
   expect json.try_decode<Group>(saved) is not none
   expect json.try_decode<Group>(saved.replace("399", "401")) is none
 }

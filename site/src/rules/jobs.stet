@@ -20,12 +20,22 @@ pub data Job is Json {
   has_hot_water: Bool = true,
   // The address, and anything else that the crane's operator should know.
   site_notes: Text = "",
+  // The weight of the tank that comes down from the same spot, as part of the same lift.
+  old_tank: Kilograms? = none,
 }
 
 pub fn Job.is_ready(self) -> Bool { @readiness is :ready(_) }
 
+// What the crane has to bear. The two tanks are never on the hook together.
+pub fn Job.heaviest(self) -> Kilograms {
+  claim result >= @weight and (result == @weight or @old_tank == result)
+  claim if @old_tank is some(weight) { result >= weight }
+
+  if @old_tank is some(weight) { max(@weight, weight) } else { @weight }
+}
+
 pub fn Job.is_same_lift(self, other: Job) -> Bool {
-  @id == other.id and @weight == other.weight and @reach == other.reach
+  @id == other.id and @heaviest() == other.heaviest() and @reach == other.reach
 }
 
 pub spec fn has_id(jobs: [Job], id: Int) -> Bool {

@@ -12,7 +12,7 @@ pub fn lift_list(group: Group) -> List<Lift> {
   claim every lift in result {
     group.crane.lifting.rows.has(lift.row)
       and lift.row.reach >= lift.job.reach
-      and lift.row.capacity >= lift.job.weight
+      and lift.row.capacity >= lift.job.heaviest()
   }
 
   claim every i in 1..result.size {

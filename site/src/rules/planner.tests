@@ -1,3 +1,4 @@
+import ./cards { cards_on }
 import ./cranes { Crane }
 import ./fixtures {
   big_crane, board_with, book_home, home, lorry_board, march, ready_job, small_crane,
@@ -147,6 +148,34 @@ test "any plan can be followed as it's given, and places every job once" (sketch
   expect board.unbooked == plan.unliftable
   expect board.unbooked.size + board.bookings.sum(booking => booking.group.jobs.size)
     == sketches.size
+}
+
+test "a job with an old tank is planned and priced as one lift of its heavier tank" (
+  sketches: List<(Sketch, u8?)>,
+) {
+  var with_old = sketched_board(sketches.map(it => it.0)), with_one = copy with_old
+  for i, card in cards_on(copy with_old) {
+    old_tank = 1 + 2 * Int(sketches[i].1 else continue)
+    heavier = Job { ..card.job, weight: max(card.job.weight, old_tank) }
+    with_one.save_job(heavier, march(1)) catch _ {
+      expect with_old.save_job(Job { ..card.job, old_tank }, march(1)) fails :cannot_lift(_, _)
+      continue
+    }
+
+    with_old.save_job(Job { ..card.job, old_tank }, march(1))
+  }
+
+  expect days_and_shares(with_old) == days_and_shares(with_one)
+}
+
+// The crane, the day and each job's share, for every card of the plan.
+fn days_and_shares(board: Board) -> List<(Int, Date, List<(Int, Euros)>)> {
+  plan = make_plan(board, march(1))
+  cards = plan.proposals.map(it => (it.group, it.advice.day()))
+    + plan.joins.map(it => (it.after.group, it.after.day))
+  cards.map(((group, day)) => {
+    (group.crane.id, day, group.split(group.cost()).map(share => (share.job.id, share.amount)))
+  })
 }
 
 // A second lift costs €200 more under this big crane, and the small one costs €180 alone.
