@@ -27,12 +27,14 @@ pub data Job is Json {
 pub fn Job.is_ready(self) -> Bool { @readiness is :ready(_) }
 
 // What the crane has to bear. The two tanks are never on the hook together.
-pub fn Job.heaviest(self) -> Kilograms {
-  claim result >= @weight and (result == @weight or @old_tank == result)
-  claim if @old_tank is some(weight) { result >= weight }
+pub fn heavier_tank(new_tank: Kilograms, old_tank: Kilograms?) -> Kilograms {
+  claim result >= new_tank and (result == new_tank or old_tank == result)
+  claim if old_tank is some(weight) { result >= weight }
 
-  if @old_tank is some(weight) { max(@weight, weight) } else { @weight }
+  if old_tank is some(weight) { max(new_tank, weight) } else { new_tank }
 }
+
+pub fn Job.heaviest(self) -> Kilograms { heavier_tank(@weight, @old_tank) }
 
 pub fn Job.is_same_lift(self, other: Job) -> Bool {
   @id == other.id and @heaviest() == other.heaviest() and @reach == other.reach

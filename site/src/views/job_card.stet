@@ -30,6 +30,7 @@ pub view JobCard(card: Card) {
       </button>
     </div>
     <p>"{job.town.label} · {words.load(job)}"</p>
+    if words.old_tank(job) is some(old_tank) { <p class="old-tank">{old_tank}</p> }
     <p class="muted">"Promised by {words.short_day(job.promised)}"</p>
     <p class="muted">{progress(card)}</p>
     if card.stage != :installed { <Warnings card={card}/> }

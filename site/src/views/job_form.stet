@@ -4,7 +4,7 @@ import editing { Draft }
 import time { Date }
 import widgets/toasts
 import ../rules/cards { Card }
-import ../rules/jobs { Job, Readiness }
+import ../rules/jobs { Job, Readiness, heavier_tank }
 import ../rules/towns { Town }
 import ../rules/units { Kilograms, Name, Reach }
 import ../state
@@ -16,6 +16,7 @@ data Entry {
   town: Town,
   weight: Kilograms,
   reach: Reach,
+  old_tank: Kilograms? = none,
   promised: Date,
   lacks_hot_water: Bool = false,
   is_ready: Bool = false,
@@ -29,6 +30,7 @@ fn Entry.of(job: Job) -> Entry {
     town: job.town,
     weight: job.weight,
     reach: job.reach,
+    old_tank: job.old_tank,
     promised: job.promised,
     lacks_hot_water: not job.has_hot_water,
     is_ready: job.is_ready(),
@@ -54,6 +56,7 @@ fn Entry.job(self, id: Int, readiness: Readiness) -> Job {
     readiness,
     has_hot_water: not @lacks_hot_water,
     site_notes: @site_notes.trim(),
+    old_tank: @old_tank,
   }
 }
 
@@ -129,9 +132,20 @@ view JobForm(card: Card?) {
         <input inputmode="decimal" aria-label="Reach (m)" value={edit @draft.reach}/>
         <small>"From where the crane stands to the tank's place."</small>
       </label>
+      <label>
+        "Old tank to bring down (kg)"
+        <input
+          inputmode="numeric"
+          aria-label="Old tank to bring down (kg)"
+          value={edit @draft.old_tank}
+        />
+        <small>"Optional. The crane has to cover it too."</small>
+      </label>
     </div>
-    if @draft.weight.value() is some(weight) and @draft.reach.value() is some(reach) {
-      <Coverage weight={weight} reach={reach}/>
+    if @draft.weight.value() is some(weight)
+        and @draft.reach.value() is some(reach)
+        and (@draft.old_tank.value() is not none or @draft.old_tank.text().is_blank()) {
+      <Coverage weight={heavier_tank(weight, @draft.old_tank.value())} reach={reach}/>
     }
     <div class="field-pair">
       <label>"Promised by" <input type="date" value={edit @draft.promised}/></label>

@@ -122,3 +122,52 @@ test "an id isn't given out again after Undo, so another tab can't book the wron
   tab.click("Save job")
   expect not other.is_checked("Yiannis, Zygi") and other.is_disabled("Book the crane")
 }
+
+const old_tank = "Old tank to bring down (kg)"
+
+test "an old tank is refused as a new one's weight is, and the card isn't saved" {
+  set_time_limit(120s)
+  typed = each("0", "-5", "12.5", "heavy", "1000001")
+  errors = ["Tank weight (kg)", old_tank].map(field => {
+    tab = filled_form()
+    tab.type(field, typed)
+    tab.click("Save job")
+    expect tab.is_visible("Save job") and tab.stored(:local, "crane-board") is none
+    tab.texts(css(".field-error"))
+  })
+
+  expect errors[1].size == 1 and errors[1] == errors[0]
+}
+
+test "an old tank is shown on its card, kept by another edit, and cleared by a blank" {
+  set_time_limit(120s)
+  (typed, shown) = each(("1", "Old tank down: 1 kg"), ("1000000", "Old tank down: 1,000,000 kg"))
+  tab = filled_form()
+  expect tab.count(css(".old-tank")) == 0
+  tab.type(old_tank, typed)
+  tab.click("Save job")
+  tab.reload()
+  tab.click("Edit Zoe")
+  tab.type("Reach (m)", "9")
+  tab.click("Save job")
+  expect tab.texts(css(".old-tank")) == [shown]
+  tab.click("Edit Zoe")
+  tab.type(old_tank, each("", " "))
+  tab.click("Save job")
+  expect tab.count(css(".old-tank")) == 0
+}
+
+test "the form says which cranes cover both tanks" {
+  tab = filled_form()
+  tab.type("Tank weight (kg)", "150")
+  for (typed, coverage) in [
+    ("210", "Covered by Lorry crane, Long boom."),
+    ("211", "Covered by Long boom."),
+    ("621", "None of your cranes can lift this."),
+    ("heavy", ""),
+    ("", "Covered by Lorry crane, Long boom."),
+  ] {
+    tab.type(old_tank, typed)
+    expect tab.texts(css(".coverage")).join(" ") == coverage
+  }
+}

@@ -23,6 +23,8 @@ pub fn metres(length: Metres) -> Text {
 
 pub fn load(job: Job) -> Text { "{kilograms(job.weight)} at {metres(job.reach)}" }
 
+pub fn old_tank(job: Job) -> Text? { "Old tank down: {kilograms(try job.old_tank)}" }
+
 fn listed(names: [Text]) -> Text {
   if names.size < 2 { return names.join("") }
   "{names[..names.size - 1].join(", ")} and {names[names.size - 1]}"
