@@ -1,4 +1,6 @@
 import test_tabs { css, open_tab }
+import ../rules/fixtures { home, lorry_board }
+import ./visits { plan_of }
 
 with test_tabs
 
@@ -12,6 +14,14 @@ test "a crane's chart follows its table, and marks the jobs beyond it" {
   expect tab.texts(css(".terms"))[0]
     == "€55.00 a lift, with a minimum fee of €180.00. Up to 5 a day."
   expect tab.texts(css(".crane td"))[..4] == ["6 m", "900 kg", "8 m", "620 kg"]
+}
+
+// The chart grows to 1,800 kg, so the old tank is at its top.
+test "a job's dot is at its heavier tank" {
+  tab = plan_of(lorry_board([Job { ..home(:paphos, 8), old_tank: 1800 }]))
+  tab.click("Cranes")
+  expect ["cy", "data-tip"].map(name => tab.attribute(css(".beyond"), name) else "")
+    == ["20", "Paphos home: 1,800 kg at 10 m for the old tank"]
 }
 
 test "a new crane needs a table, and the plan then uses it" {

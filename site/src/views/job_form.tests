@@ -171,3 +171,15 @@ test "the form says which cranes cover both tanks" {
     expect tab.texts(css(".coverage")).join(" ") == coverage
   }
 }
+
+test "nor can a booked or installed job be given an old tank that's too heavy for its crane" {
+  (customer, weight, reach, limit) =
+    each(("Rami Haddad", 211, 14, 210), ("Anna Loizou", 301, 12, 300))
+  tab = open_tab("/jobs")
+  tab.click("Edit {customer}")
+  tab.type(old_tank, "{weight}")
+  tab.click("Save job")
+  expect tab.texts(css(".form-error")) == [
+    "{customer} needs {weight} kg at {reach} m for the old tank, and Lorry crane lifts only {limit} kg there. Take the job off its booking first.",
+  ]
+}

@@ -14,7 +14,7 @@ pub type Scale { reach: Metres, weight: Int }
 
 pub fn Scale.fitting(fleet: [Crane], jobs: [Job]) -> Scale {
   reaches = fleet.map(crane => crane.lifting.longest_reach()) + jobs.map(job => job.reach)
-  weights = fleet.map(crane => crane.lifting.rows[0].capacity) + jobs.map(job => job.weight)
+  weights = fleet.map(crane => crane.lifting.rows[0].capacity) + jobs.map(job => job.heaviest())
   Scale { reach: reaches.max() else 1, weight: weights.max() else 1 }
 }
 
@@ -40,9 +40,9 @@ pub view LoadChart(crane: Crane, jobs: [Job], scale: Scale) {
       <circle
         class.beyond={not crane.can_lift(job)}
         cx={scale.x(job.reach)}
-        cy={scale.y(job.weight)}
+        cy={scale.y(job.heaviest())}
         r="4"
-        data-tip="{job.customer}: {words.load(job)}"
+        data-tip="{job.customer}: {words.heaviest_load(job)}"
       />
     }
   </svg>

@@ -37,6 +37,6 @@ fn offer_booking(job: Job) {
   } else if state.plan.proposals.first_where(it => it.group.has(job.id)) is some(proposal) {
     booking_form.open(proposal.group.jobs, proposal.group.crane, proposal.advice.soonest)
   } else {
-    toasts.show("None of your cranes can lift {words.load(job)}.", kind: :error)
+    toasts.show("None of your cranes can lift {words.heaviest_load(job)}.", kind: :error)
   }
 }

@@ -27,7 +27,7 @@ pub view PlanScreen() {
       for job in plan.unliftable {
         <p class="alert warning">
           <span>
-            "No crane covers {job.customer}: {words.load(job)}. "
+            "No crane covers {job.customer}: {words.heaviest_load(job)}. "
             <a href="/cranes">"Add one that does."</a>
           </span>
         </p>

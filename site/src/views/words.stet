@@ -23,6 +23,12 @@ pub fn metres(length: Metres) -> Text {
 
 pub fn load(job: Job) -> Text { "{kilograms(job.weight)} at {metres(job.reach)}" }
 
+// The load that a crane's table is checked against.
+pub fn heaviest_load(job: Job) -> Text {
+  if job.heaviest() == job.weight { return load(job) }
+  "{kilograms(job.heaviest())} at {metres(job.reach)} for the old tank"
+}
+
 pub fn old_tank(job: Job) -> Text? { "Old tank down: {kilograms(try job.old_tank)}" }
 
 fn listed(names: [Text]) -> Text {
@@ -53,7 +59,7 @@ pub fn shortfall(crane: Crane, job: Job) -> Text {
     "reaches only {metres(crane.lifting.longest_reach())}"
   }
 
-  "{job.customer} needs {load(job)}, and {crane.name} {limit}."
+  "{job.customer} needs {heaviest_load(job)}, and {crane.name} {limit}."
 }
 
 // Says why a booking clashes.

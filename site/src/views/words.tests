@@ -27,3 +27,15 @@ test "no screen shows a date in another year without its year" {
     expect shown.contains(" Jun {year}") and not shown.replace(" Jun {year}", "").contains(" Jun")
   }
 }
+
+test "where no crane covers a job, the old tank is named if it's the heavier" {
+  (weight, old_tank, load) =
+    each((150, 431, "431 kg at 10 m for the old tank"), (431, 150, "431 kg at 10 m"))
+  tab = plan_of(lorry_board([Job { ..home(:paphos, 8), weight, old_tank }]))
+  expect tab.texts(css(".suggestions .alert"))
+    == ["No crane covers Paphos home: {load}. Add one that does."]
+  tab.click("Jobs")
+  expect tab.is_visible("No crane covers it")
+  tab.click("Book a crane: Paphos home")
+  expect tab.has_text(css(".toast"), "None of your cranes can lift {load}.")
+}
