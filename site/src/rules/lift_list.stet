@@ -25,3 +25,18 @@ pub fn lift_list(group: Group) -> List<Lift> {
     Lift { job, row }
   })
 }
+
+// What the fitter has to cart away. The weight is in kilograms.
+pub data OldTanks { count: Int, weight: Int }
+
+// Those of all the group's jobs, or none if it has no old tank.
+pub fn old_tanks(group: Group) -> OldTanks? {
+  claim (result is none) == group.jobs.all(job => job.old_tank is none)
+  claim if result is some(total) {
+    total.count == group.jobs.count(job => job.old_tank is not none)
+      and total.weight == group.jobs.sum(job => job.old_tank else 0)
+  }
+
+  weights = group.jobs.filter_map(job => job.old_tank)
+  if weights.is_empty() { none } else { OldTanks { count: weights.size, weight: weights.sum() } }
+}

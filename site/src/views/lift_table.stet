@@ -2,7 +2,7 @@
 import fields
 import extra/data_table
 import ../rules/bookings { Booking }
-import ../rules/lift_list { Lift, lift_list }
+import ../rules/lift_list { Lift, lift_list, old_tanks }
 import ../state
 import ./job_card { NoHotWater }
 import ./moves { attempt }
@@ -16,6 +16,7 @@ data Line {
   notes: Text,
   has_hot_water: Bool,
   load: Text,
+  old_tank: Text?,
   limit: Text,
   spare: Text,
 }
@@ -31,8 +32,9 @@ fn Line.of(number: Int, lift: Lift) -> Line {
     notes: job.site_notes,
     has_hot_water: job.has_hot_water,
     load: words.load(job),
+    old_tank: words.old_tank(job),
     limit: "{words.kilograms(lift.row.capacity)} at {words.metres(lift.row.reach)}",
-    spare: words.kilograms(lift.row.capacity - job.weight),
+    spare: words.kilograms(lift.row.capacity - job.heaviest()),
   }
 }
 
@@ -44,10 +46,12 @@ fn lines_of(booking: Booking) -> List<Line> {
 pub fn operator_message(booking: Booking) -> Text {
   var message = "{booking.group.crane.name}, {words.long_day(booking.day)}\n"
   for line in lines_of(booking) {
-    message.add("{line.title}: {line.load} (table: {line.limit}). {line.notes}".trim())
+    old_tank = line.old_tank.map(it => "{it}. ") else ""
+    message.add("{line.title}: {line.load} (table: {line.limit}). {old_tank}{line.notes}".trim())
     message.add("\n")
   }
 
+  if old_tanks(booking.group) is some(total) { message.add("{words.take_away(total)}\n") }
   message + "Please confirm that you can do these lifts."
 }
 
@@ -76,6 +80,7 @@ pub view LiftTable(booking: Booking) {
           <span>
             <strong>{line.title}</strong> if not line.has_hot_water { " " <NoHotWater/> }
           </span>
+          if line.old_tank is some(old_tank) { <span class="old-tank">{old_tank}</span> }
           <small class="muted">{line.notes}</small>
         </div>
         "installed" => <Progress line={line} is_installed={booking.installed_ids.has(line.id)}/>
@@ -83,6 +88,9 @@ pub view LiftTable(booking: Booking) {
       }
     }
   </data_table.Table>
+  if old_tanks(booking.group) is some(total) {
+    <p class="take-away">{words.take_away(total)}</p>
+  }
 }
 
 view Progress(line: Line, is_installed: Bool) {

@@ -6,6 +6,7 @@ import ../rules/bookings { Booking }
 import ../rules/clashes { obstacles_to }
 import ../rules/cranes { Crane }
 import ../rules/jobs { Job }
+import ../rules/lift_list { OldTanks }
 import ../rules/units { Euros, Metres }
 import ../state
 
@@ -30,6 +31,11 @@ pub fn heaviest_load(job: Job) -> Text {
 }
 
 pub fn old_tank(job: Job) -> Text? { "Old tank down: {kilograms(try job.old_tank)}" }
+
+pub fn take_away(total: OldTanks) -> Text {
+  tanks = total.count.with_noun("old tank", "old tanks")
+  "{tanks} to take away, {kilograms(total.weight)}{if total.count > 1 { " in all" } else { "" }}"
+}
 
 fn listed(names: [Text]) -> Text {
   if names.size < 2 { return names.join("") }

@@ -1,0 +1,1 @@
+.take-away { margin: 0; font-weight: 600; }
