@@ -1,8 +1,9 @@
 // Old tanks, from the plan to the operator's list.
-import test_tabs { BrowserTab, css }
-import ../rules/fixtures { home, lorry_board, march }
+import test_tabs { BrowserTab, css, open_tab }
+import ../rules/cranes { Crane }
+import ../rules/fixtures { big_crane, board_with, home, lorry_board, march, ready_job, table_of }
 import ../rules/jobs { Job }
-import ./visits { plan_of, return_on }
+import ./visits { plan_of, restore_from, return_on }
 
 with test_tabs
 
@@ -124,4 +125,56 @@ test "the message has an old tank before its job's notes" {
   job = Job { ..home(:limassol, 12, has_hot_water: false), old_tank: 90, site_notes: "5 Omirou" }
   expect message(booked(plan_of(lorry_board([job])))).lines()[1]
     == "1. Limassol home, Limassol: 150 kg at 10 m (table: 430 kg at 10 m). Old tank down: 90 kg. 5 Omirou"
+}
+
+test "a backup keeps an old tank, whether or not its job is booked" {
+  set_time_limit(120s)
+  tab = if each(false, true) { booked(two_homes()) } else { two_homes() }
+  tab.click("Settings")
+  tab.click("Download a backup")
+  text = tab.downloads()[0].body.utf8_lossy()
+  tab.click("Empty the board")
+  tab.click("Replace the board")
+  restore_from(tab, "backup.json", text)
+  tab.click("Jobs")
+  expect tab.texts(css(".job-card h3, .old-tank"))
+    == ["Limassol home", "Old tank down: 120 kg", "Ypsonas home"]
+}
+
+// The version before old tanks saved this, and wrote the message below.
+const older_backup: [u8] = embed "backup_before_old_tanks.json"
+
+test "an older backup opens with no old tanks, and its message is word for word as it was" {
+  set_time_limit(120s)
+  tab = open_tab("/settings")
+  tab.click("Restore a backup")
+  restore_from(tab, "older.json", older_backup.utf8_lossy())
+  tab.click("Jobs")
+  expect tab.count(css(".job-card")) == 3 and tab.count(css(".old-tank")) == 0
+  tab.click("Lift lists")
+  expect list(tab) == ["1. Limassol home, Limassol", "2. Ypsonas home, Ypsonas"]
+  expect tab.is_checked(confirmation)
+  expect message(tab) == """
+    Lorry crane, Tuesday 2 March 2027
+    1. Limassol home, Limassol: 150 kg at 10 m (table: 430 kg at 10 m). Old tank 120 kg. Bring the trailer.
+    2. Ypsonas home, Ypsonas: 150 kg at 10 m (table: 430 kg at 10 m).
+    Please confirm that you can do these lifts.
+    """
+}
+
+test "the longest list shows each old tank once, and its total can pass any one tank's limit" {
+  set_time_limit(120s)
+  jobs = List.filled_by(50, i => ready_job(i + 1, old_tank: 1_000_000 - i))
+  var board = board_with(jobs)
+  crane = Crane { ..big_crane(), lifting: table_of([(10, 1_000_000)]), lifts_per_day: 50 }
+  board.save_crane(crane, march(1))
+  board.book(jobs.map(job => job.id), crane.id, march(2), march(1))
+  tab = plan_of(board)
+  tab.click("Lift lists")
+  shown = List.filled_by(50, i => "Old tank down: {(1_000_000 - i).with_commas()} kg")
+  total = "50 old tanks to take away, 49,998,775 kg in all"
+  expect tab.texts(css(".old-tank, .take-away")) == shown + [total]
+  lines = message(tab).lines()
+  expect lines.size == 53 and lines[51] == total
+  for i, old_tank in shown { expect lines[i + 1].ends_with("m). {old_tank}.") }
 }
