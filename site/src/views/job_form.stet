@@ -132,16 +132,16 @@ view JobForm(card: Card?) {
         <input inputmode="decimal" aria-label="Reach (m)" value={edit @draft.reach}/>
         <small>"From where the crane stands to the tank's place."</small>
       </label>
-      <label>
-        "Old tank to bring down (kg)"
-        <input
-          inputmode="numeric"
-          aria-label="Old tank to bring down (kg)"
-          value={edit @draft.old_tank}
-        />
-        <small>"Optional. The crane has to cover it too."</small>
-      </label>
     </div>
+    <label>
+      "Old tank to bring down (kg)"
+      <input
+        inputmode="numeric"
+        aria-label="Old tank to bring down (kg)"
+        value={edit @draft.old_tank}
+      />
+      <small>"Optional. The crane has to cover it too."</small>
+    </label>
     if @draft.weight.value() is some(weight)
         and @draft.reach.value() is some(reach)
         and (@draft.old_tank.value() is not none or @draft.old_tank.text().is_blank()) {
