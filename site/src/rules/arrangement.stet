@@ -207,6 +207,8 @@ fn join_bookings(
       join.after.group.has(candidate.job.id) == join.jobs().has(candidate.job)
     }
 
+    prove join.joiners.is_empty() or join.order().fits(board)
+    prove every earlier in joins { join.order().is_apart_from(earlier.order()) }
     left.retain(candidate => not join.after.group.has(candidate.job.id))
     if not join.joiners.is_empty() { joins.push(join) }
   }
@@ -217,6 +219,7 @@ fn join_bookings(
 fn fill(before: Booking, left: [Candidate], diary: Diary, board: Board) -> Join {
   proved require are_distinct(left)
   claim have_own_ids(result.jobs())
+  claim every job in result.jobs() { before.group.crane.can_lift(job) }
   claim result.before == before and every joiner in result.joiners { left.has(joiner) }
 
   var group = before.group, joiners = List<Candidate>()
