@@ -49,3 +49,44 @@ I saw each of these, with the lorry crane alone unless it says otherwise. README
 - **Two new customers use up the day to spare.** Paphos, promised Mon 8, waits until Fri 5. If two distant homes without hot water ring that day, it gets Tue 9.
 - **An invoice stays when jobs are taken off.** Take two of five off a booking that's invoiced at €290, and the other three pay all of it.
 - **A rare board freezes the page.** One of the 626, with 60 cards and both cranes, took 10 seconds to plan. The rest took under 4.
+
+## 9 January 2027, second review, of commit bf85f2d
+
+The program is the same as above, and I looked where that review didn't. In Chromium, I tried two crews, following the plan day by day, printouts of several pages, dragging cards, editing a table's rows, deleting a crane, Undo and Back with a form half filled, midnight, three time zones, blocked storage and a year of closed days. I timed 751 drawn boards of 30 to 80 cards with other settings than the defaults. One took 12 seconds, and the rest under 5. In tests that I didn't commit, I followed the plan to its end on 10,000 new boards, and no wait lost a promise that booking at once kept. I followed 21,354 more to see who else a wait affects.
+
+The day, the settings and the jobs are as in the review above, and the lorry crane is the only one unless it says otherwise. The bugs' numbers go on from there.
+
+### Bugs, worst first
+
+**7. A home with hot water takes the crane that a home without it needs, and makes it late.**
+- Input: both cranes, and two crews. Limassol, and Nicosia at 20 m, have no hot water and are promised Tue 2. Both get Tue 2, Limassol under the lorry crane and Nicosia under the long boom. Now add Ypsonas at 20 m, which has hot water and is promised Wed 31.
+- Right: both still get Tue 2, and Ypsonas comes later. That's the plan once Limassol's lorry crane is booked by hand. SPEC.md gives "priority to homes without hot water". README.md lets greedy grouping miss a promise, but puts those homes "ahead of all others".
+- Seen: Limassol and Ypsonas share the long boom on Tue 2, to save €180.00. Nicosia gets Wed 3, past its promise, while the lorry crane and a crew are idle on Tuesday. Its card says that it "doesn't wait for any saving". Booking from the top card down doesn't mend it.
+
+**8. A printed lift list whose lifts run onto a second page has no total of old tanks.**
+- Input: let the lorry crane do 9 lifts a day, and book 9 jobs in Limassol. Each has an old tank of 100 kg, and the note "14 Agias Zonis, behind the bakery. Wires over the gate." Print the list on A4.
+- Right: "9 old tanks to take away, 900 kg in all" under the lifts. TICKET.md says "The printout has it". With 8 such jobs, it does.
+- Seen: the PDF's second page has the ninth lift, and then the line for the signature. The total is on neither page, and nor is "The operator has the last word on each lift". It's the same with 10 jobs. With 24, the line for the signature is missing too.
+
+**9. Entering an invoice before the day stops neighbours from joining that crane.**
+- Input: Limassol is booked for Tue 2. Ypsonas has no hot water and is promised Tue 2, and is told "Add to Tue 2 Mar", at €90.00. On Limassol's lift list, enter an agreed price of 170 as the invoice.
+- Right: still "Add to Tue 2 Mar". README.md says that "a neighbour joins a crane that covers it and has room, unless a crane of its own would cost less and is free in time". It makes no exception for an invoice, though the code seems to mean one.
+- Seen: Ypsonas is told to book its own crane for Wed 3, at €180.00, which is past its promise. The plan doesn't mention Tuesday's crane, or why it's passed over.
+
+**10. Once a crane is deleted, its lifts can't be unticked, and the reason that's given is false.**
+- Input: both cranes. Limassol is booked under the lorry crane for Mon 1, and is ticked off by mistake. Delete the lorry crane, which asks nothing. Reload, so that Undo is gone, and untick the lift.
+- Right: the job can go back to Ready, or at least the page says that its crane has been deleted.
+- Seen: "That has been changed or removed in the meantime", though nothing has changed since the list was opened. The card stays installed, and has no "Take off" or "Delete". Correcting its reach to 20 m is refused with "Take the job off its booking first", which can't be done.
+
+### For the owner to decide
+
+I saw each of these on the page. README.md allows them or is silent, but they could hurt.
+
+- **A wait can keep another home without hot water for longer.** Paphos is promised Mon 8. Nicosia and Larnaca have no hot water, are expected on Thu 4 and Fri 5, and are promised Fri 12. Paphos is told to wait, "about €28.00 ahead", and ends up with Sat 6, so Larnaca gets Mon 8. If Paphos is booked at once, Larnaca gets Sat 6. All three cards were on the board from the start. A home without hot water was lifted later in 355 of those 21,354 boards. Should a wait protect these homes, as it does promises?
+- **The plan can wait for a neighbour whom it then sends to another crane.** Kolossi is booked for Tue 16. Parekklisia is ready, Limassol is expected on Fri 5, and both are promised Sat 20. Parekklisia is told to wait for Limassol, "about €96.00 ahead". On Fri 5, Limassol is told to join Kolossi. Followed to the end, Parekklisia is lifted alone on Fri 19, for the €180.00 that it would have paid on Tue 2.
+- **A booked home that loses its hot water gets no advice.** Limassol is booked for Wed 24. Tick "The home has no hot water". The plan counts it, but says "Nothing to book", though the crane is free tomorrow.
+- **Joining can raise the shares of customers who are already booked.** Four jobs in Limassol at 20 m have the long boom for Fri 5, at €85.00 each. With both cranes on the board, Ypsonas is told to join, and they then pay €93.83 each. The card shows the new shares, but doesn't say that they've risen.
+- **"Take off" on a booking's last job deletes the booking without a word,** even if it's confirmed and invoiced. "Cancel booking" asks first, and says to tell the operator.
+- **A new price withdraws the operator's confirmation, without a word.** Change the lorry crane's price of a lift from €55 to €56, and Friday's confirmed list is unconfirmed, though nothing on it has changed.
+- **The sample's message to the operator doesn't say that its table is made up,** as the screen does. That matters if real jobs are added to the sample.
+- **"Start your own" resets the settings too.** Two crews go back to one. Its question names only the jobs, cranes, bookings and diary.
