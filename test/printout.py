@@ -1,6 +1,7 @@
 #!/usr/bin/env python3
 """Checks that a lift list on A4 has all that it should, in order, with nothing cut off or covered."""
 import os
+import random
 import shutil
 import sys
 
@@ -79,11 +80,38 @@ def faults_in(printer, booked):
         yield f"{rest[:50]!r} comes after the line to sign"
 
 
+def typed(rng, longest):
+    """Words of any length, in wide letters, narrow ones or Greek."""
+    size, text = rng.randint(1, longest), ""
+    while len(text) < size:
+        letters = rng.choice(["abcdeghkmnoprstu", "WM", "il.", "αβγδεζηθ", "0123456789%=&/"])
+        text += "".join(rng.choices(letters, k=rng.choice([2, 4, 5, 7, 9, 12, 40, 300]))) + " "
+    return text[:size].strip()
+
+
+def drawn_booking(seed):
+    """A day of any length, with any text in each field. A name or a note may outrun a sheet."""
+    rng = random.Random(seed)
+    sizes = [10, 30, 30, 100, 400]
+    homes = [
+        home(typed(rng, rng.choice(sizes)), notes=typed(rng, rng.choice(sizes)))
+        for _ in range(rng.randint(1, rng.choice([4, 12, 50])))
+    ]
+    rng.choice(homes)[rng.choice(["customer", "site_notes"])] = typed(rng, rng.choice([400, 9000]))
+    return booking(homes, typed(rng, rng.choice(sizes)), typed(rng, rng.choice(sizes + [9000])))
+
+
 def cases():
     yield "a map link", booking([home(town="Ypsonas"), home(notes=LINK)])
     yield "five long notes", booking([home(notes=f"{LINK} {(ADDRESS * 8)[:400]}")] * 5)
-    for count in (9, 24):
+    for count in (9, 24, 50):
         yield f"{count} short notes", booking([home(notes=ADDRESS.strip())] * count)
+
+    # The last lift ends at each height in turn, around the foot of the first sheet.
+    for words in range(0, 60, 5):
+        yield f"{words} words last", booking([home()] * 8 + [home(notes="Approach " * words)])
+    for seed in range(30):
+        yield f"drawn list {seed}", drawn_booking(seed)
 
 
 def main():
