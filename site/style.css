@@ -40,8 +40,8 @@ h1 { font-size: 1.75rem; letter-spacing: -0.02em; }
 /* The cards' buttons are on the right, so toasts keep to the left, and clear of a phone's nav. */
 .toasts { --toasts-inset: auto auto 5rem 1rem; }
 
-/* A warning can quote a closed day's note, which may have a word of any length. */
-.alert { overflow-wrap: anywhere; }
+/* A name or a note may have a word of any length, such as a link. */
+.alert, .two-lines, hgroup { overflow-wrap: anywhere; }
 
 /* Forms */
 dialog.form-dialog { width: min(38rem, 100vw - 1.5rem); max-width: none; }
@@ -75,4 +75,8 @@ fieldset.choices {
 
 @media print {
   .screen-only, .shell > header { display: none !important; }
+
+  /* A lift's name and notes get the room that its figures leave. */
+  .lifts { margin-block: 1rem; }
+  .lifts th, .lifts .figure { white-space: nowrap; }
 }

@@ -49,7 +49,7 @@ def wording(crane, jobs):
     yield "Confirmed by the operator (signature and date)"
 
 
-def faults_in(printer, booked):
+def faults_in(printer, booked, each_lift=FIGURES):
     crane, jobs = booked["group"]["crane"], booked["group"]["jobs"]
     printer.show_lifts({"cranes": [[1, crane]], "bookings": [booked], "last_id": 99})
     sheets = list(read_sheets(printer.pdf()))
@@ -60,9 +60,10 @@ def faults_in(printer, booked):
     if "Installed" not in columns:
         return
 
-    lines = [line for line in lines if line.text not in HEADINGS]
-    figures = [line.text for line in lines if line.left > columns["Tank"] - 1]
-    if figures != FIGURES * len(jobs):
+    table_start = [line.text for line in lines].index("Lift")
+    title, below = lines[:table_start], [it for it in lines[table_start:] if it.text not in HEADINGS]
+    figures = [line.text for line in below if line.left > columns["Tank"] - 1]
+    if figures != each_lift * len(jobs):
         yield f"the figures are {figures[:9]}, {len(figures)} in all"
 
     boxes = [it for _, outlines in sheets for it in outlines if it.left > columns["Installed"] - 1]
@@ -70,7 +71,8 @@ def faults_in(printer, booked):
         yield f"there are {len(boxes)} boxes to tick"
 
     # A line may break anywhere, so spaces are left out.
-    rest = "".join(line.text for line in lines if line.left <= columns["Tank"] - 1).replace(" ", "")
+    at_left = title + [line for line in below if line.left <= columns["Tank"] - 1]
+    rest = "".join(line.text for line in at_left).replace(" ", "")
     for piece in wording(crane, jobs):
         if not rest.startswith(piece.replace(" ", "")):
             yield f"{piece[:50]!r} should come next, but there's {rest[:50]!r}"
@@ -101,7 +103,14 @@ def drawn_booking(seed):
     return booking(homes, typed(rng, rng.choice(sizes)), typed(rng, rng.choice(sizes + [9000])))
 
 
+def heaviest_booking():
+    booked = booking([{**home(notes=LINK), "weight": 100_000, "reach": 199.9}] * 50)
+    booked["group"]["crane"]["lifting"]["rows"] = [{"reach": 199.9, "capacity": 1_000_000}]
+    return booked, ["100,000 kg at 199.9 m", "1,000,000 kg at 199.9 m", "900,000 kg"]
+
+
 def cases():
+    yield "the widest figures", *heaviest_booking()
     yield "a map link", booking([home(town="Ypsonas"), home(notes=LINK)])
     yield "five long notes", booking([home(notes=f"{LINK} {(ADDRESS * 8)[:400]}")] * 5)
     for count in (9, 24, 50):
@@ -122,7 +131,7 @@ def main():
         return
 
     with open_printer(chromium) as printer:
-        faults = [f"{name}: {it}" for name, booked in cases() for it in faults_in(printer, booked)]
+        faults = [f"{name}: {it}" for name, *case in cases() for it in faults_in(printer, *case)]
     if faults:
         sys.exit("\n".join(faults))
 

@@ -1,4 +1,3 @@
-.lift-days, .papers, .sheet, .costs { display: grid; grid-template-columns: minmax(0, 1fr); gap: 1rem; }
 .days { display: flex; gap: 0.5rem; overflow-x: auto; }
 h2 { margin: 0; font-size: 1.2rem; }
 
@@ -18,6 +17,8 @@ h2 { margin: 0; font-size: 1.2rem; }
 .signature { margin-top: 4rem; border-top: 1px solid; }
 
 @media screen {
+  /* On paper, a table that runs onto another sheet outgrows its row of a grid, and covers the next. */
+  .lift-days, .papers, .sheet, .costs { display: grid; grid-template-columns: minmax(0, 1fr); gap: 1rem; }
   .signature { display: none; }
 
   .sheet {
