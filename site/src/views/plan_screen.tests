@@ -374,3 +374,28 @@ test "a wait is cut short for another crane's customers, if they need the only c
   expect tab.has_text(css(".why"), "cut short: Larnaca home needs the crane or the crew too")
   expect advice_on(with_crews(tab, 2)) == ["Wait until Wed 3 Mar", "Wait, lift on Thu 4 Mar"]
 }
+
+test "a card names each customer who will be late, and a lift on the promised day isn't" {
+  both = "Limassol home (promised Wed 3 Mar) and Ypsonas home"
+  (has_hot_water, promised, named): (Bool, Int, Text) = each(
+    (false, 3, "{both} (promised Wed 3 Mar)"),
+    (true, 4, "{both} (promised Thu 4 Mar)"),
+    (false, 5, "Limassol home (promised Wed 3 Mar)"),
+    (true, 5, "Limassol home (promised Wed 3 Mar)"),
+  )
+  var board =
+    lorry_board([home(:limassol, 3, has_hot_water: has_hot_water), home(:ypsonas, promised)])
+  board.mark_busy(board.fleet()[0].id, march(2), march(4))
+  expect plan_of(board).texts(css(".plan-card h2, .plan-card .alert, .advised span"))
+    == ["Limassol and Ypsonas", "{named} will be late.", "Book now, lift on Fri 5 Mar"]
+}
+
+test "so does a card for joining a booking, whether or not they're booked already" {
+  var board = lorry_board([home(:ypsonas, 4), home(:kolossi, 5)])
+  board.mark_busy(board.fleet()[0].id, march(2), march(4))
+  book_home(edit board, :limassol, 5, promised: 3)
+  expect plan_of(board).texts(css(".verdict, .plan-card .alert")) == [
+    "Add to Fri 5 Mar",
+    "Limassol home (promised Wed 3 Mar) and Ypsonas home (promised Thu 4 Mar) will be late.",
+  ]
+}
