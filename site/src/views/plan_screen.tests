@@ -1,10 +1,12 @@
 import test_tabs { BrowserTab, css, open_tab, wait }
 import ../rules/board { Board }
+import ../rules/cards { cards_on }
 import ../rules/cranes { Crane }
-import ../rules/fixtures { book_home, home, lorry_board, march, two_crane_board }
+import ../rules/fixtures { book_home, busy_board, home, lorry_board, march, two_crane_board }
 import ../rules/jobs { Job }
+import ../rules/promises { make_plan }
 import ../rules/sample { sample_board }
-import ../rules/settings { Settings }
+import ../rules/settings { Settings, days_after }
 import ../rules/towns { Town }
 import ./visits { plan_of, return_on, with_crews }
 
@@ -398,4 +400,31 @@ test "so does a card for joining a booking, whether or not they're booked alread
     "Add to Fri 5 Mar",
     "Limassol home (promised Wed 3 Mar) and Ypsonas home (promised Thu 4 Mar) will be late.",
   ]
+}
+
+// Each home has its own name, and a promise that's brought forward so that many are missed.
+fn overdue_board(seed: u64) -> Board {
+  var board = busy_board(seed)
+  for card in cards_on(copy board) {
+    job = card.job
+    promised = days_after(job.promised, -(job.id * 3 % 7))
+    board.save_job(Job { ..job, customer: "Home {job.id}.", promised }, march(1))
+  }
+
+  board
+}
+
+test "whatever its advice, a card names as late just those whose lift is after their promise" (
+  seed: u64,
+) {
+  set_time_limit(120s)
+  board = overdue_board(seed)
+  (plan, tab) = (make_plan(board, march(1)), plan_of(board))
+  cards = plan.proposals.map(it => (it.group.jobs, it.advice.day()))
+    + plan.joins.map(it => (it.after.group.jobs, it.after.day))
+  expect tab.count(css(".plan-card")) == cards.size
+  for i, (jobs, day) in cards {
+    said = tab.texts(css("#group-{i + 1} .alert")).filter(text => text.contains("late")).join("")
+    for job in jobs { expect said.contains(job.customer) == (day > job.promised) }
+  }
 }
