@@ -3,7 +3,7 @@ import time { Date }
 import ./board { Board }
 import ./bookings { Booking }
 import ./diary { Diary, is_for_hire }
-import ./jobs { Job }
+import ./jobs { Job, late_on }
 
 pub type Obstacle = closed | crane_busy | too_few_crews
 
@@ -31,9 +31,7 @@ pub fn has_clash(booking: Booking, board: Board, today: Date) -> Bool {
 // A booking that clashes, and the day that it could move to.
 pub data Rebooking { booking: Booking, day: Date }
 
-pub fn Rebooking.late_jobs(self) -> List<Job> {
-  @booking.group.jobs.filter(job => job.promised < @day)
-}
+pub fn Rebooking.late_jobs(self) -> List<Job> { late_on(@day, @booking.group.jobs) }
 
 // The soonest clash is first. Each day is found as if nothing else were moved or booked.
 pub fn rebookings(board: Board, today: Date) -> List<Rebooking> {

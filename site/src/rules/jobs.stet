@@ -40,6 +40,9 @@ pub fn Job.is_same_lift(self, other: Job) -> Bool {
   @id == other.id and @heaviest() == other.heaviest() and @reach == other.reach
 }
 
+// A lift on the promised day isn't late.
+pub fn late_on(day: Date, jobs: [Job]) -> List<Job> { jobs.filter(job => job.promised < day) }
+
 pub spec fn has_id(jobs: [Job], id: Int) -> Bool {
   any job in jobs { job.id == id }
 }

@@ -8,7 +8,7 @@ import ../rules/board { Board, Refusal }
 import ../rules/bookings { Booking }
 import ../rules/cards { column }
 import ../rules/cranes { Crane }
-import ../rules/jobs { Job }
+import ../rules/jobs { Job, late_on }
 import ../state
 import ./shares_table { SharesTable }
 import ./words
@@ -133,17 +133,19 @@ view Quote(booking: Booking, warnings: [Text]) {
 
 // What's unwise about a booking. The fitter may have his reasons, so none of these stops it.
 pub view Cautions(booking: Booking) {
-  <Warnings warnings={cautions(booking)}/>
+  <Warnings warnings={missed_promises(booking) + other_cautions(booking)}/>
 }
 
-fn cautions(booking: Booking) -> List<Text> {
+fn missed_promises(booking: Booking) -> List<Text> {
+  late = late_on(booking.day, booking.group.jobs).filter(job => not booking.is_installed(job))
+  late.map(job => "{job.customer} was promised {words.short_day(job.promised)}, which is earlier.")
+}
+
+pub fn other_cautions(booking: Booking) -> List<Text> {
   jobs = booking.group.jobs.filter(job => not booking.is_installed(job))
   if jobs.is_empty() { return [] }
 
-  late = jobs.filter(job => job.promised < booking.day)
-  var found = late.map(
-    job => "{job.customer} was promised {words.short_day(job.promised)}, which is earlier."
-  )
+  var found = List<Text>()
   if booking.day < state.today { found.push("That day has passed.") }
   if state.current.settings.is_weekend(booking.day) { found.push("That isn't a working day.") }
 

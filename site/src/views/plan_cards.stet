@@ -2,7 +2,7 @@
 import time { Date }
 import ../rules/arrangement { Join }
 import ../rules/cranes { Crane }
-import ../rules/jobs { Job }
+import ../rules/jobs { Job, late_on }
 import ../rules/planner { Proposal }
 import ../rules/units { Euros }
 import ../rules/waiting { best_outlook }
@@ -23,6 +23,7 @@ pub view ProposalCard(number: Int, proposal: Proposal) {
       number={number}
       jobs={group.jobs}
       crane={group.crane}
+      day={advice.day()}
       verdict={advice_words.headline(proposal)}
     />
     <p class="why">{advice_words.explanation(proposal)}</p>
@@ -85,6 +86,7 @@ pub view JoinCard(number: Int, join: Join) {
       number={number}
       jobs={join.after.group.jobs}
       crane={crane}
+      day={day}
       verdict={advice_words.join_headline(join)}
     />
     <p class="why">
@@ -97,7 +99,7 @@ pub view JoinCard(number: Int, join: Join) {
         " more, against {euros(join.cost_apart())} alone."
       }
     </p>
-    <booking_form.Cautions booking={join.after}/>
+    <booking_form.Warnings warnings={booking_form.other_cautions(join.after)}/>
     <SharesTable shares={join.after.shares()}/>
     <footer>
       <button
@@ -111,7 +113,10 @@ pub view JoinCard(number: Int, join: Join) {
   </article>
 }
 
-view Heading(number: Int, jobs: [Job], crane: Crane, verdict: Str) {
+// Every card begins with this, so none can advise a late lift without naming the customer.
+view Heading(number: Int, jobs: [Job], crane: Crane, day: Date, verdict: Str) {
+  late = late_on(day, jobs)
+
   <header>
     <span class="pin">"{number}"</span>
     <div class="titles">
@@ -120,6 +125,7 @@ view Heading(number: Int, jobs: [Job], crane: Crane, verdict: Str) {
     </div>
     <strong class="verdict">{verdict}</strong>
   </header>
+  if not late.is_empty() { <p class="alert danger">{words.will_be_late(late)}</p> }
 }
 
 view Choice(title: Str, day: Date, cost: Euros, is_advised: Bool, children: view()) {

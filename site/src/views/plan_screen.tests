@@ -2,6 +2,7 @@ import test_tabs { BrowserTab, css, open_tab, wait }
 import ../rules/board { Board }
 import ../rules/cards { cards_on }
 import ../rules/cranes { Crane }
+import ../rules/diary { Diary }
 import ../rules/fixtures { book_home, busy_board, home, lorry_board, march, two_crane_board }
 import ../rules/jobs { Job }
 import ../rules/promises { make_plan }
@@ -402,9 +403,11 @@ test "so does a card for joining a booking, whether or not they're booked alread
   ]
 }
 
-// Each home has its own name, and a promise that's brought forward so that many are missed.
+// There's a crane to join. Each home has its own name, and a promise that's brought forward.
 fn overdue_board(seed: u64) -> Board {
   var board = busy_board(seed)
+  first_free = Diary(board, march(1)).first_free(board.fleet()[0])
+  book_home(edit board, :limassol, first_free.day)
   for card in cards_on(copy board) {
     job = card.job
     promised = days_after(job.promised, -(job.id * 3 % 7))
@@ -414,11 +417,9 @@ fn overdue_board(seed: u64) -> Board {
   board
 }
 
-test "whatever its advice, a card names as late just those whose lift is after their promise" (
-  seed: u64,
-) {
+test "whatever its advice, a card names as late just those whose lift is after their promise" {
   set_time_limit(120s)
-  board = overdue_board(seed)
+  board = overdue_board(u64(each(0..30)))
   (plan, tab) = (make_plan(board, march(1)), plan_of(board))
   cards = plan.proposals.map(it => (it.group.jobs, it.advice.day()))
     + plan.joins.map(it => (it.after.group.jobs, it.after.day))

@@ -44,6 +44,10 @@ fn listed(names: [Text]) -> Text {
 
 pub fn customers(jobs: [Job]) -> Text { listed(jobs.map(job => "{job.customer}")) }
 
+pub fn will_be_late(jobs: [Job]) -> Text {
+  "{listed(jobs.map(job => "{job.customer} (promised {short_day(job.promised)})"))} will be late."
+}
+
 pub fn places(jobs: [Job]) -> Text {
   var names = List<Text>()
   for town in Set.of(jobs.map(job => job.town)) { names.push(town.label) }
