@@ -429,3 +429,35 @@ test "whatever its advice, a card names as late just those whose lift is after t
     for job in jobs { expect said.contains(job.customer) == (day > job.promised) }
   }
 }
+
+fn far_home(town: Town, promised: Int, has_hot_water: Bool = true) -> Job {
+  Job { ..home(town, promised, has_hot_water: has_hot_water), reach: 20 }
+}
+
+// Ypsonas could share a crane with Limassol, but only the long boom reaches it.
+fn plan_with_ypsonas(promised: Int, others: [Job]) -> BrowserTab {
+  limassol = home(:limassol, promised, has_hot_water: false)
+  var board = two_crane_board([limassol] + others + [far_home(:ypsonas, 31)])
+  board.settings.crews = 2
+  plan_of(board)
+}
+
+test "a home with hot water doesn't take the crane from a home without it" {
+  promised = each(2, 31)
+  tab = plan_with_ypsonas(promised, [far_home(:nicosia, promised, has_hot_water: false)])
+  expect tab.texts(css(".plan-card h2")) == ["Limassol", "Nicosia", "Ypsonas"]
+  expect crane_on(tab)[..6] == [
+    "Lorry crane · 1 lift", "Book now, lift on Tue 2 Mar", "€180.00",
+    "Long boom · 1 lift", "Book now, lift on Tue 2 Mar", "€340.00",
+  ]
+  expect tab.texts(css("#group-3 .option:first-child span")) == ["Book now, lift on Wed 3 Mar"]
+}
+
+test "but it shares their crane if that delays none of them" {
+  others: List<Job> = each([], [home(:nicosia, 2, has_hot_water: false)])
+  tab = plan_with_ypsonas(2, others)
+  expect tab.texts(css("#group-1 h2, #group-1 .titles small, #group-1 .share"))
+    == ["Limassol and Ypsonas", "Long boom · 2 lifts", "€117.69", "€222.31"]
+  expect tab.texts(css(".advised span"))
+    == List<Text>.filled(1 + others.size, "Book now, lift on Tue 2 Mar")
+}
