@@ -179,6 +179,46 @@ pub fn busy_board(seed: u64, has_diary: Bool = true) -> Board {
   board
 }
 
+// Half of the homes have no hot water, and all are ready. They compete for up to four cranes, of
+// which the longer are mostly dearer, and for several crews.
+pub fn cold_board(seed: u64) -> Board {
+  var rng = random.new(seed), board = Board()
+  reaches: List<Reach> = [10, 20, 30]
+  for number in 0..2 + rng.below(3) {
+    size = number % 3
+    crane = Crane {
+      ..small_crane(),
+      id: board.new_id(),
+      lifting: table_of([(reaches[size], 400)]),
+      minimum_fee: Euros(60) * (2 + 2 * size + rng.below(4)),
+      lift_price: Euros(40) * (1 + rng.below(5)),
+      lifts_per_day: [1, 2, 3, 5, 5, 5][rng.below(6)],
+    }
+
+    board.save_crane(crane, march(1))
+  }
+
+  draw_diary(edit board, seed, rng.below(2) == 0, march(1), 4)
+  board.settings.crews = 2 + rng.below(3)
+  for _ in 0..5 + rng.below(12) {
+    job = ready_job(
+      board.new_id(),
+      town: few_towns[rng.below(8)],
+      reach: reaches[[0, 0, 1, 1, 2][rng.below(5)]],
+      promised: [2, 3, 5, 31][rng.below(4)],
+      has_hot_water: rng.below(2) == 0,
+    )
+    board.save_job(job, march(1))
+    if rng.below(10) == 0 {
+      _ = board.book([job.id], board.fleet()[0].id, march(2 + rng.below(3)), march(1)) catch _ {
+        continue
+      }
+    }
+  }
+
+  board
+}
+
 // A board of up to 24 cards, and the day that it's read on, which may be any in 2027 or 2028. Every
 // setting varies, and some cards are undated, slipped, overdue, booked or beyond any crane.
 pub fn varied_board(seed: u64, has_diary: Bool = true) -> (Board, Date) {

@@ -1,7 +1,8 @@
 import ./cards { cards_on }
 import ./cranes { Crane }
 import ./fixtures {
-  big_crane, board_with, book_home, home, lorry_board, march, ready_job, small_crane,
+  big_crane, board_with, book_home, cold_board, home, lorry_board, march, ready_job, small_crane,
+  varied_board,
 }
 import ./promises { make_plan }
 import ./towns { Town }
@@ -299,4 +300,30 @@ test "the spare day may be beyond the three weeks that are weighed" {
 test "on a Sunday, a neighbour that's expected that day is still counted on" {
   board = lorry_board([home(:paphos, 20), home(:tala, 20, expected: 7)])
   expect make_plan(board, march(7)).proposals[0].advice.outlooks[0].joiners.size == 1
+}
+
+// The lift day that the plan gives each ready home without hot water, by its id.
+fn days_of_cold_homes(board: Board, today: Date) -> Map<Int, Date> {
+  plan = make_plan(board, today)
+  var days = Map<Int, Date>()
+  for order in plan.proposals.map(Proposal.order) + plan.joins.map(Join.order) {
+    for job in order.jobs.filter(job => not job.has_hot_water) { days[job.id] = order.day }
+  }
+
+  days
+}
+
+// The homes without hot water whose day is later than if no other home were left to book.
+fn delayed_by_others(board: Board, today: Date) -> List<Int> {
+  var only_cold = copy board
+  for job in board.unbooked.filter(job => job.has_hot_water) { only_cold.remove_job(job) }
+  (days, at_best) = (days_of_cold_homes(board, today), days_of_cold_homes(only_cold, today))
+  expect days.size == at_best.size
+  days.keys().filter(id => days[id] > at_best[id])
+}
+
+test "no home without hot water gets a later day because of the homes that have it" (seed: u64) {
+  set_time_limit(120s)
+  (board, today) = each((cold_board(seed), march(1)), varied_board(seed))
+  expect delayed_by_others(board, today) == []
 }
