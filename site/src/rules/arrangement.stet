@@ -244,7 +244,8 @@ fn fill(before: Booking, left: [Candidate], diary: Diary, board: Board) -> Join 
 }
 
 // Begins with the most urgent job, and adds each neighbour, unless it would be cheaper to lift it
-// alone and a crane is free in time for that.
+// alone and a crane is free in time for that. A neighbour with hot water never moves the group to a
+// crane if that would delay a home without it.
 fn gather(left: [Candidate], diary: Diary, board: Board) -> Group {
   proved require are_distinct(left)
   claim board.fleet().has(result.crane)
@@ -258,8 +259,8 @@ fn gather(left: [Candidate], diary: Diary, board: Board) -> Group {
 
   fleet = board.fleet()
   var members: List<Candidate> = [left[0]]
-  var group =
-    cheapest_group(members, fleet, diary) else panic("a candidate has a crane on its soonest day")
+  var group = cheapest_group(members, fleet, diary, _ => true)
+    else panic("a candidate has a crane on its soonest day")
   for at, candidate in left[1..] {
     invariant fleet.has(group.crane) and are_distinct(members) and are_nearby(group.jobs, board)
     invariant group.jobs == members.map(member => member.job)
@@ -268,7 +269,10 @@ fn gather(left: [Candidate], diary: Diary, board: Board) -> Group {
     }
 
     if not is_near_all(candidate.job, group.jobs, board) { continue }
-    larger = cheapest_group((copy members) + [candidate], fleet, diary) else continue
+    larger = cheapest_group((copy members) + [candidate], fleet, diary, crane => {
+      not (candidate.job.has_hot_water and delays_cold_home(group, crane, left, diary, board))
+    }) else continue
+
     extra = larger.cost() - group.cost()
     if extra > candidate.alone {
       // The job can't count on the day that the group would take without it.
@@ -284,8 +288,49 @@ fn gather(left: [Candidate], diary: Diary, board: Board) -> Group {
   group
 }
 
-// The cheapest crane that covers them all, among those that are free soon enough for each.
-fn cheapest_group(members: [Candidate], fleet: [Crane], diary: Diary) -> Group? {
+// Whether any other home without hot water would get a later day, if the group took `crane` in
+// place of its own. Those homes are arranged first, so a group that has none can't delay one.
+fn delays_cold_home(
+  group: Group,
+  crane: Crane,
+  left: [Candidate],
+  diary: Diary,
+  board: Board,
+) -> Bool {
+  // The day's last crew takes the whole day, whichever crane it meets.
+  day = diary.first_free(group.crane)
+  if crane.id == group.crane.id or not group.lacks_hot_water() or diary.crews_left(day) == 1 {
+    return false
+  }
+
+  cold = left.map(it => it.job).filter(job => not job.has_hot_water and not group.has(job.id))
+  before = days_given(cold, group.crane, diary, board)
+  days_given(cold, crane, diary, board).any((id, after) => after > before[id])
+}
+
+// Each job's day, by its id, if these are arranged by themselves once `taken` has been given its
+// first free day.
+fn days_given(jobs: [Job], taken: Crane, diary: Diary, board: Board) -> Map<Int, Date> {
+  var rest = copy diary, days = Map<Int, Date>()
+  rest.reserve(taken, rest.first_free(taken))
+  loop {
+    left = candidates(jobs.filter(job => not days.has(job.id)), board.fleet(), rest)
+    if left.is_empty() { return days }
+    group = gather(left, rest, board)
+    day = rest.first_free(group.crane)
+    for job in group.jobs { days[job.id] = day }
+    rest.reserve(group.crane, day)
+  }
+}
+
+// The cheapest crane that covers them all, among those that are allowed and are free soon enough
+// for each.
+fn cheapest_group(
+  members: [Candidate],
+  fleet: [Crane],
+  diary: Diary,
+  is_allowed: fn(Crane) -> Bool,
+) -> Group? {
   claim if result is some(group) {
     fleet.has(group.crane)
       and group.jobs == members.map(member => member.job)
@@ -294,8 +339,9 @@ fn cheapest_group(members: [Candidate], fleet: [Crane], diary: Diary) -> Group? 
 
   jobs = members.map(member => member.job)
   in_time = fleet.filter(crane => members.all(member => member.accepts(diary.first_free(crane))))
-  groups = in_time.filter_map(crane => Group.of(crane, jobs, fleet))
-  groups.min_by(group => (group.cost(), diary.first_free(group.crane)))
+  var groups = in_time.filter_map(crane => Group.of(crane, jobs, fleet))
+  groups.sort_by(group => (group.cost(), diary.first_free(group.crane)))
+  groups.first_where(group => is_allowed(group.crane))
 }
 
 // Every two of the jobs are within the distance in the settings.

@@ -2,7 +2,7 @@ import ./cards { cards_on }
 import ./cranes { Crane }
 import ./fixtures {
   big_crane, board_with, book_home, cold_board, home, lorry_board, march, ready_job, small_crane,
-  varied_board,
+  table_of, varied_board,
 }
 import ./promises { make_plan }
 import ./towns { Town }
@@ -326,4 +326,31 @@ test "no home without hot water gets a later day because of the homes that have 
   set_time_limit(120s)
   (board, today) = each((cold_board(seed), march(1)), varied_board(seed))
   expect delayed_by_others(board, today) == []
+}
+
+// Home 3 can only be lifted by the big crane. A third covers homes 1 and 2, for €20 more than that.
+test "a neighbour with hot water shares a dearer crane, if the cheapest is needed elsewhere" {
+  var board = board_with([
+    ready_job(1, has_hot_water: false),
+    ready_job(2, reach: 20),
+    ready_job(3, town: :paphos, reach: 30, has_hot_water: false),
+  ])
+  board.settings.crews = 2
+  third = Crane { ..big_crane(), id: 103, name: "Third", lifting: table_of([(20, 300)]) }
+  board.save_crane(Crane { ..third, minimum_fee: 420 }, march(1))
+  expect outline(board) == [("Third", [1, 2], 2), ("Big", [3], 2)]
+}
+
+test "it shares the crane that they have, though one that's needed elsewhere would cost less" {
+  var board = board_with([
+    ready_job(1, has_hot_water: false),
+    ready_job(2),
+    ready_job(3, town: :paphos, reach: 30, has_hot_water: false),
+  ])
+  board.settings.crews = 2
+  board.save_crane(Crane { ..small_crane(), lift_price: 150 }, march(1))
+  board.save_crane(Crane { ..big_crane(), minimum_fee: 200 }, march(1))
+  expect outline(board) == [("Small", [1, 2], 2), ("Big", [3], 2)]
+  board.remove_job(board.unbooked[2])
+  expect outline(board) == [("Big", [1, 2], 2)]
 }
