@@ -1,5 +1,6 @@
 import test_tabs { BrowserTab, css, open_tab, wait }
-import ../rules/fixtures { book_home, lorry_board, march, two_crane_board }
+import ../rules/fixtures { book_home, home, lorry_board, march, two_crane_board }
+import ../rules/jobs { Job }
 import ./visits { plan_of, return_on }
 
 with test_tabs
@@ -144,4 +145,60 @@ test "a move is warned of a clash or of short notice before it's made, and is al
   expect tab.texts(css(".day[aria-pressed=true] strong, form .alert")) == [shown]
   tab.click("Undo")
   expect tab.value("Day") == "2027-03-25" and tab.count(css("form .alert")) == 0
+}
+
+// Limassol and Ypsonas have the long boom on that day, and its operator has confirmed it.
+fn pair_booked_for(day: Int) -> BrowserTab {
+  var board = two_crane_board([home(:limassol, 12), Job { ..home(:ypsonas, 12), reach: 20 }])
+  booking = board.book(board.unbooked.map(job => job.id), board.fleet()[1].id, march(day), march(1))
+  board.set_confirmed(booking.id, true)
+  plan_of(board)
+}
+
+type CraneChange = raise_fee | delete | add
+
+fn change_cranes(tab: BrowserTab, change: CraneChange) {
+  tab.click("Cranes")
+  tab.click(if change == :add { "New crane" } else { "Edit Lorry crane" })
+  match change {
+    :raise_fee => tab.type("Minimum fee (€)", "300")
+    :delete => {}
+    :add => {
+      tab.type("Name", "Spider")
+      tab.type("Minimum fee (€)", "100")
+      tab.type("Price of each lift (€)", "50")
+      tab.type("Most lifts in a day", "3")
+      tab.click("Add a row")
+      tab.type("Reach 1", "12")
+      tab.type("Capacity 1", "200")
+    }
+  }
+
+  tab.click(if change == :delete { "Delete" } else { "Save crane" })
+  tab.click("Lift lists")
+}
+
+fn badge_and_shares(tab: BrowserTab) -> Text { tab.texts(css(".day .badge, .share")).join(" ") }
+
+test "a coming booking's shares follow the other cranes at once, and it stays confirmed" {
+  set_time_limit(120s)
+  (change, shares) = each(
+    (CraneChange.raise_fee, "€159.38 €180.62"),
+    (:delete, "€170.00 €170.00"),
+    (:add, "€77.27 €262.73"),
+  )
+  tab = pair_booked_for(5)
+  change_cranes(tab, change)
+  expect badge_and_shares(tab) == "Confirmed {shares}"
+  for label in ["Jobs", "Edit Limassol home", "Save job", "Lift lists"] { tab.click(label) }
+  expect badge_and_shares(tab) == "Confirmed {shares}"
+  tab.click("Undo")
+  expect badge_and_shares(tab) == "Confirmed €117.69 €222.31"
+}
+
+test "a past day's shares stay as they are, whatever happens to the other cranes" {
+  set_time_limit(120s)
+  tab = return_on(pair_booked_for(2), 4)
+  change_cranes(tab, each(CraneChange.all))
+  expect badge_and_shares(tab) == "Confirmed €117.69 €222.31" and not tab.is_disabled("Undo")
 }
