@@ -4,7 +4,7 @@ import time { Date }
 import ./bookings { Booking }
 import ./calendar { Calendar }
 import ./closures { Closures }
-import ./cranes { Crane }
+import ./cranes { Crane, price_alone }
 import ./groups { Group }
 import ./jobs { Job, Readiness, by_urgency, has_id, have_own_ids, share_no_id }
 import ./settings { Settings }
@@ -66,6 +66,9 @@ pub type Board {
     }
   }
 
+  // Only these change the cranes, and each claims that the shares follow.
+  claim every method except [save_crane, remove_crane] { identical(@cranes, old @cranes) }
+
   // A confirmation stands only for the jobs, the crane and the day that the operator confirmed.
   claim every method except [set_confirmed] {
     every booking in @bookings {
@@ -101,6 +104,24 @@ spec fn has_card(unbooked: [Job], bookings: [Booking], id: Int) -> Bool {
 spec fn keeps_past_prices(before: [Booking], after: [Booking], today: Date) -> Bool {
   after.size == before.size and every i, booking in before {
     if booking.day < today { after[i].has_same_price(booking) }
+  }
+}
+
+// Whether each booking from today on that has a lift to tick off is shared by these cranes' prices.
+spec fn are_shared_by(bookings: [Booking], fleet: [Crane], today: Date) -> Bool {
+  every booking in bookings {
+    if booking.day >= today and not booking.is_finished() {
+      every i, job in booking.group.jobs {
+        price_alone(job, fleet) == booking.group.prices_alone[i]
+      }
+    }
+  }
+}
+
+// Whether each booking of any other crane is confirmed just if it was.
+spec fn keeps_confirmations(before: [Booking], after: [Booking], crane_id: Int) -> Bool {
+  after.size == before.size and every i, booking in before {
+    booking.group.crane.id == crane_id or after[i].is_confirmed == booking.is_confirmed
   }
 }
 
@@ -437,6 +458,8 @@ pub fn Board.uninstall(edit self, job_id: Int, today: Date) {
 pub fn Board.save_crane(edit self, crane: Crane, today: Date) {
   claim if fails { identical(self, old self) } else { @cranes.get(crane.id) == crane }
   claim keeps_past_prices(old @bookings, @bookings, today)
+  claim keeps_confirmations(old @bookings, @bookings, crane.id)
+  claim if succeeds { are_shared_by(@bookings, @fleet(), today) }
 
   // Each tank that the crane has still to lift is within the new table, even on a day that's begun.
   claim if succeeds {
@@ -476,10 +499,14 @@ pub fn Board.save_crane(edit self, crane: Crane, today: Date) {
 }
 
 // Takes the crane as the fitter last saw it, and refuses if it has changed since.
-pub fn Board.remove_crane(edit self, seen: Crane) {
+pub fn Board.remove_crane(edit self, seen: Crane, today: Date) {
   claim if succeeds {
     (old @cranes).get(seen.id) == seen and not @cranes.has(seen.id)
   }
+
+  claim keeps_past_prices(old @bookings, @bookings, today)
+  claim keeps_confirmations(old @bookings, @bookings, seen.id)
+  claim if succeeds { are_shared_by(@bookings, @fleet(), today) }
 
   if @cranes.get(seen.id) != seen { fail Refusal.gone }
   if @bookings.any(booking => booking.group.crane.id == seen.id and not booking.is_finished()) {

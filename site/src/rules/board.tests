@@ -36,7 +36,7 @@ test "neither a booked job nor its crane can be edited into an overload" {
   var board = booked_board()
   expect board.save_job(ready_job(1, weight: 401), march(1)) fails :cannot_lift(_, _)
   expect board.save_crane(weakened_crane(), march(1)) fails :cannot_lift(_, _)
-  expect board.remove_crane(small_crane()) fails :crane_in_use(_)
+  expect board.remove_crane(small_crane(), march(1)) fails :crane_in_use(_)
   expect board == booked_board()
 }
 
@@ -128,7 +128,7 @@ test "a finished booking keeps its price, and can't be reopened under a weaker t
   expect board.bookings[0].group.jobs[0].customer == "Renamed"
   expect board.bookings[0].cost() == 180
   expect board.uninstall(1, march(3)) fails :cannot_lift(_, _)
-  board.remove_crane(board.cranes[small])
+  board.remove_crane(board.cranes[small], march(3))
   expect board.fleet() == [big_crane()]
 }
 
@@ -168,7 +168,7 @@ test "so has a crane's busy range, of which one day can be cleared" {
 test "a deleted crane takes its busy days with it" {
   var board = board_with([])
   for crane in board.fleet() { board.mark_busy(crane.id, march(2), march(2)) }
-  board.remove_crane(big_crane())
+  board.remove_crane(big_crane(), march(1))
   expect board.busy_days.keys() == [(small, march(2))]
 }
 
@@ -362,7 +362,7 @@ test "a finished day can still move to today once its crane has been weakened or
   for id in [1, 2] { board.install(id, march(3)) }
   board.save_crane(Crane { ..weakened_crane(), minimum_fee: 300 }, march(5))
   (is_deleted, cost) = each((false, Euros(300)), (true, Euros(180)))
-  if is_deleted { board.remove_crane(board.cranes[small]) }
+  if is_deleted { board.remove_crane(board.cranes[small], march(5)) }
   board.move_booking(board.bookings[0].id, march(5), march(5))
   expect board.bookings[0].cost() == cost
 }
@@ -389,4 +389,48 @@ test "a board from before fees were kept opens, and its finished days keep their
 
   board.uninstall(1, march(5))
   expect amounts(board) == [180] and json.try_decode<Board>(json.encode(board)) == board
+}
+
+// Cranes 1 to 3 are others than the small one, which is the one that's booked.
+type Event =
+  | step(Step)
+  | save_card(Few)
+  | save_crane(Few, minimum_fee: Fee, can_lift: Bool)
+  | remove_crane(Few)
+
+fn happen(edit board: Board, edit today: Date, event: Event) {
+  match event {
+    :step(step) => take_step(edit board, edit today, step)
+    :save_card(id) => board.save_job(ready_job(id, weight: 50 + 50 * id), today)
+    :save_crane(id, minimum_fee, can_lift) => {
+      lifting = table_of([(10, if can_lift { 150 } else { 99 })])
+      board.save_crane(
+        Crane { ..small_crane(), id, lifting, minimum_fee: Euros(30) * minimum_fee },
+        today,
+      )
+    }
+    :remove_crane(id) => board.remove_crane(board.cranes.get(id) else fail Refusal.gone, today)
+  }
+}
+
+test "whatever is done, a booking that's still to come is shared by the cranes as they are now" (
+  events: List<Event>,
+) {
+  var board = booked_board(), today = march(3)
+  for event in events {
+    before = copy board
+    happen(edit board, edit today, event) catch _ { continue }
+    for i, booking in board.bookings {
+      is_to_come = booking.day >= today and not booking.is_finished()
+      for share in booking.shares().filter(_ => is_to_come) {
+        able = board.fleet().filter(crane => crane.can_lift(share.job))
+        expect able.map(crane => crane.cost(1)).min() == share.alone
+      }
+
+      if event is :save_crane(_, _, _) | :remove_crane(_) {
+        expect booking.is_confirmed == before.bookings[i].is_confirmed
+        expect is_to_come or booking.shares() == before.bookings[i].shares()
+      }
+    }
+  }
 }

@@ -233,7 +233,7 @@ pub fn varied_board(seed: u64, has_diary: Bool = true) -> (Board, Date) {
   }
 
   board.save_crane(Crane { ..small_crane(), lifts_per_day: [1, 2, 4, 4, 8][rng.below(5)] }, today)
-  if rng.below(2) == 0 { board.remove_crane(big_crane()) }
+  if rng.below(2) == 0 { board.remove_crane(big_crane(), today) }
   if rng.below(4) == 0 {
     board.save_crane(Crane { ..small_crane(), id: board.new_id() }, today)
   }

@@ -75,7 +75,7 @@ fn save(original: Crane?, entry: Entry) {
 }
 
 fn remove(crane: Crane) {
-  state.change(board => board.remove_crane(crane)) catch reason {
+  state.change(board => board.remove_crane(crane, state.today)) catch reason {
     fail calls.invalid(words.refusal(reason))
   }
 }
