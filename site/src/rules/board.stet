@@ -453,6 +453,18 @@ pub fn Board.uninstall(edit self, job_id: Int, today: Date) {
   @bookings[at] = booking
 }
 
+// What a job would pay alone depends on every crane, so a change to any of them can change shares.
+fn Board.reprice_coming_bookings(edit self, today: Date) {
+  claim are_shared_by(@bookings, @fleet(), today)
+
+  fleet = @fleet()
+  @bookings = @bookings.map(booking => if booking.day < today or booking.is_finished() {
+    booking
+  } else {
+    booking.with_group(booking.group.priced_among(fleet))
+  })
+}
+
 // Adds the crane, or replaces the one with its id, unless it could no longer do what it's booked
 // for.
 pub fn Board.save_crane(edit self, crane: Crane, today: Date) {
@@ -496,6 +508,7 @@ pub fn Board.save_crane(edit self, crane: Crane, today: Date) {
 
   (@cranes, @bookings) = (cranes, bookings)
   @last_id = max(@last_id, crane.id)
+  @reprice_coming_bookings(today)
 }
 
 // Takes the crane as the fitter last saw it, and refuses if it has changed since.
@@ -515,6 +528,7 @@ pub fn Board.remove_crane(edit self, seen: Crane, today: Date) {
 
   @cranes.retain((id, _) => id != seen.id)
   @busy_days.retain(((id, _)) => id != seen.id)
+  @reprice_coming_bookings(today)
 }
 
 // A range includes both of its ends.

@@ -434,3 +434,14 @@ test "whatever is done, a booking that's still to come is shared by the cranes a
     }
   }
 }
+
+test "a day that's all ticked off keeps its table and its shares when a tank is corrected" {
+  var board = board_with([ready_job(1), ready_job(4, reach: 20)])
+  board.book([1, 4], big_crane().id, march(3), march(1))
+  for id in [1, 4] { board.install(id, march(3)) }
+  today = march(each(3, 5))
+  board.save_crane(Crane { ..big_crane(), lifting: table_of([(30, 400)]) }, today)
+  board.save_job(ready_job(1, old_tank: 500), today)
+  expect amounts(board) == [124.14, 275.86]
+  expect board.save_job(ready_job(4, weight: 350, reach: 20), today) fails :cannot_lift(_, _)
+}

@@ -39,6 +39,11 @@ pub fn Group.of(crane: Crane, jobs: [Job], fleet: [Crane]) -> Group? {
   }
 }
 
+// The same jobs under the same crane, with what each would cost alone among `fleet`.
+pub fn Group.priced_among(self, fleet: [Crane]) -> Group {
+  Group.of(@crane, @jobs, fleet) else panic("a group's crane covers its jobs")
+}
+
 // Replaces one job's card, and leaves the crane and every share as they were.
 pub fn Group.corrected(self, job: Job) -> Group? {
   if not @crane.can_lift(job) { return none }
