@@ -461,3 +461,28 @@ test "but it shares their crane if that delays none of them" {
   expect tab.texts(css(".advised span"))
     == List<Text>.filled(1 + others.size, "Book now, lift on Tue 2 Mar")
 }
+
+test "a neighbour joins a booking with an invoice, which stays as it is and has to be checked" {
+  set_time_limit(120s)
+  (booked, extra, share) = each((1, "nothing", "€85.00"), (3, "€40.00", "€42.50"))
+  var board = lorry_board([home(:ypsonas, 2, has_hot_water: false)])
+  for _ in 0..booked { book_home(edit board, :limassol, 2, promised: 12) }
+  tab = plan_of(board)
+  advice: List<Text> = [
+    "Add to Tue 2 Mar",
+    "A crane is already coming nearby. Adding Ypsonas home costs {extra} more, against €180.00 alone.",
+  ]
+  expect tab.texts(css(".verdict, .why, .plan-card .alert")) == advice
+
+  tab.click("Lift lists")
+  tab.type("Invoice, if it differs (€)", "170")
+  for label in ["Update booking", "Plan"] { tab.click(label) }
+  reminder: Text = "The shares are of the invoice that you entered, €170.00, which stays as it is. Check it with the operator."
+  expect tab.texts(css(".verdict, .why, .plan-card .alert")) == advice + [reminder]
+  shares = List<Text>.filled(booked + 1, share)
+  expect tab.texts(css(".share")) == shares
+
+  for label in ["Add to the booking…", "Book the crane", "Lift lists"] { tab.click(label) }
+  expect tab.texts(css(".share, .total")) == shares + ["In all €170.00"]
+  expect tab.value("Invoice, if it differs (€)") == "170.00"
+}
