@@ -6,6 +6,7 @@ import ./fixtures {
 }
 import ./promises { make_plan }
 import ./towns { Town }
+import ./units { Price }
 
 const small = 101
 
@@ -353,4 +354,21 @@ test "it shares the crane that they have, though one that's needed elsewhere wou
   expect outline(board) == [("Small", [1, 2], 2), ("Big", [3], 2)]
   board.remove_job(board.unbooked[2])
   expect outline(board) == [("Big", [1, 2], 2)]
+}
+
+test "invoices change nothing in a plan but the shares of the bookings that are joined" (
+  seed: u64,
+  invoice: Price,
+) {
+  set_time_limit(120s)
+  (board, today) = varied_board(seed)
+  var invoiced = copy board
+  for booking in board.bookings { invoiced.set_invoice(booking.id, invoice) }
+  (by_tariff, plan) = (make_plan(board, today), make_plan(invoiced, today))
+  expect plan.joins.map(it => (it.order(), it.extra_cost()))
+    == by_tariff.joins.map(it => (it.order(), it.extra_cost()))
+  expect plan.proposals == by_tariff.proposals and plan.saving() == by_tariff.saving()
+  for join in plan.joins {
+    expect join.after.shares().sum(share => share.amount) == invoice
+  }
 }
