@@ -42,8 +42,10 @@ pub type Join {
     and @after.group.jobs == @before.group.jobs + @joiners.map(joiner => joiner.job)
 
 pub fn Join.jobs(self) -> List<Job> { @joiners.map(joiner => joiner.job) }
-pub fn Join.extra_cost(self) -> Euros { @after.cost() - @before.cost() }
 pub fn Join.cost_apart(self) -> Euros { @joiners.sum(joiner => joiner.alone) }
+
+// It goes by the tariff, even if the booking has an invoice.
+pub fn Join.extra_cost(self) -> Euros { @after.group.cost() - @before.group.cost() }
 
 pub fn Join.order(self) -> Order {
   Order { jobs: @jobs(), crane: @before.group.crane, day: @before.day }
@@ -199,7 +201,7 @@ fn join_bookings(
       left.has(candidate) or any join in joins { join.jobs().has(candidate.job) }
     }
 
-    if booking.day < first_day or booking.is_finished() or booking.invoice is not none { continue }
+    if booking.day < first_day or booking.is_finished() { continue }
     if not board.has_clear_day(booking) { continue }
     join = fill(booking, left, diary, board)
     prove has_none_of(left, booking.group.jobs)

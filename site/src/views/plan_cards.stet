@@ -99,6 +99,11 @@ pub view JoinCard(number: Int, join: Join) {
         " more, against {euros(join.cost_apart())} alone."
       }
     </p>
+    if join.before.invoice is some(invoice) {
+      <p class="alert warning">
+        "The shares are of the invoice that you entered, {euros(invoice)}, which stays as it is. Check it with the operator."
+      </p>
+    }
     <booking_form.Warnings warnings={booking_form.other_cautions(join.after)}/>
     <SharesTable shares={join.after.shares()}/>
     <footer>
