@@ -299,6 +299,8 @@ fn delays_cold_home(
   diary: Diary,
   board: Board,
 ) -> Bool {
+  proved require are_distinct(left)
+
   // The day's last crew takes the whole day, whichever crane it meets.
   day = diary.first_free(group.crane)
   if crane.id == group.crane.id or not group.lacks_hot_water() or diary.crews_left(day) == 1 {
@@ -313,6 +315,8 @@ fn delays_cold_home(
 // Each job's day, by its id, if these are arranged by themselves once `taken` has been given its
 // first free day.
 fn days_given(jobs: [Job], taken: Crane, diary: Diary, board: Board) -> Map<Int, Date> {
+  proved require have_own_ids(jobs)
+
   var rest = copy diary, days = Map<Int, Date>()
   rest.reserve(taken, rest.first_free(taken))
   loop {
