@@ -14,7 +14,7 @@ import ./shares_table { SharesTable }
 import ./wait_chart { WaitChart }
 import ./words { euros, short_day }
 
-pub view ProposalCard(number: Int, proposal: Proposal) {
+pub view ProposalCard(number: Int, proposal: Proposal, above: [Proposal]) {
   (group, advice) = (proposal.group, proposal.advice)
   should_wait = advice.verdict is :wait(_)
 
@@ -61,7 +61,7 @@ pub view ProposalCard(number: Int, proposal: Proposal) {
     <WaitChart advice={advice}/>
     <SharesTable shares={group.split(group.cost())}/>
     <footer>
-      <small class="muted">{advice_words.crane_note(group, state.current.fleet()) else ""}</small>
+      <small class="muted">{advice_words.crane_note(proposal, above, state.current) else ""}</small>
       <button
         on.click={attempt(board => board.mark_busy(group.crane.id, advice.day(), advice.day()))}
       >

@@ -462,6 +462,29 @@ test "but it shares their crane if that delays none of them" {
     == List<Text>.filled(1 + others.size, "Book now, lift on Tue 2 Mar")
 }
 
+// A second lift takes the lorry to €360, so the long boom would be cheaper for Limassol and
+// Ypsonas. Nicosia needs it, and is below them, above them or booked.
+test "a card says why it passes over a cheaper crane" {
+  (promised, is_booked, why) = each(
+    (12, false, "taking it would delay a home without hot water"),
+    (2, false, "isn't free soon enough"),
+    (12, true, "isn't free soon enough"),
+  )
+  var board = two_crane_board([
+    far_home(:nicosia, promised, has_hot_water: false),
+    home(:limassol, 5, has_hot_water: false),
+    home(:ypsonas, 12),
+  ])
+  board.settings.crews = 2
+  board.save_crane(Crane { ..board.fleet()[0], lift_price: 180 }, march(1))
+  if is_booked {
+    board.book([board.unbooked[0].id], board.fleet()[1].id, march(2), march(1))
+  }
+
+  expect plan_of(board).texts(css(".plan-card footer small")).join("")
+    == "Long boom would cost €340.00, but {why}."
+}
+
 test "a neighbour joins a booking with an invoice, which stays as it is and has to be checked" {
   set_time_limit(120s)
   (booked, extra, share) = each((1, "nothing", "€85.00"), (3, "€40.00", "€42.50"))
