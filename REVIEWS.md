@@ -1,5 +1,7 @@
 # Reviews
 
+Bugs 5, 6 and 10 are open. Bugs 1, 2, 3, 7, 8 and 9 have been fixed. The owner has chosen to keep what 4 describes, and README.md now gives that as the rule.
+
 ## 9 January 2027, of commit 0a83ddd
 
 I read the rules and the views, and drove the built page in Chromium. I tried odd numbers and dates in an English and a Greek browser, two tabs, double clicks, Undo, cut and overloaded backups, full storage, printing, a phone's width and 1,000 past bookings. I timed the plan on 626 drawn boards of 20 to 80 cards. On 100 more, with tanks at the edges of the tables, I checked the screens against my own sums: capacity, waits, shares, invoices and old tanks' totals. None of the spec's three rules failed there, and no total of old tanks was wrong.
