@@ -89,3 +89,23 @@ test "a closed day, a busy crane and a want of crews are each warned of, and can
   tab.click("Book the crane")
   expect tab.texts(css(".clash p"))[0] == reason
 }
+
+test "joining a late booking on a Sunday is warned of on its card, and again in the form" {
+  var board = lorry_board([home(:ypsonas, 12)])
+  book_home(edit board, :limassol, 7, promised: 6)
+  tab = plan_of(board)
+  expect tab.texts(css(".verdict, .plan-card .alert, .share")) == [
+    "Add to Sun 7 Mar",
+    "Limassol home (promised Sat 6 Mar) will be late.",
+    "That isn't a working day.",
+    "€90.00",
+    "€90.00",
+  ]
+
+  tab.click("Add to the booking…")
+  expect alerts(tab) == [
+    "This crane is already coming that day, so this adds to its booking.",
+    "Limassol home was promised Sat 6 Mar, which is earlier.",
+    "That isn't a working day.",
+  ]
+}

@@ -1,6 +1,7 @@
 import json
 import test_tabs { BrowserTab, css, open_tab }
 import ../rules/fixtures { book_home, home, lorry_board, march, two_crane_board }
+import ../rules/towns { Town }
 import ./visits { plan_of, restore_from, return_on, with_crews }
 
 with test_tabs
@@ -100,4 +101,25 @@ test "a long note fits a phone, wherever its clash is shown" {
     tab.click(css("nav a", text: screen))
     expect tab.has_text(css("main"), "AthensAthens") and not tab.overflows_horizontally(css("html"))
   }
+}
+
+test "those whom a clash's offer makes late are named before the move, and marked after it" {
+  var board = lorry_board([])
+  for (town, promised) in [(Town.limassol, 3), (:ypsonas, 4), (:kolossi, 5)] {
+    book_home(edit board, town, 3, promised: promised)
+  }
+
+  board.mark_busy(board.fleet()[0].id, march(2), march(4))
+  tab = plan_of(board)
+  expect tab.texts(css(".clash .danger"))
+    == ["Limassol home and Ypsonas home would be late on Fri 5 Mar."]
+
+  for label in ["Move to Fri 5 Mar", "Jobs"] { tab.click(label) }
+  expect tab.texts(css(".job-card h3, .job-card .badge"))
+    == ["Limassol home", "Past its promise", "Ypsonas home", "Past its promise", "Kolossi home"]
+  tab.click("Lift lists")
+  expect tab.texts(css(".costs .alert")) == [
+    "Limassol home was promised Wed 3 Mar, which is earlier.",
+    "Ypsonas home was promised Thu 4 Mar, which is earlier.",
+  ]
 }

@@ -1,5 +1,6 @@
 import test_tabs { css, open_tab }
-import ../rules/fixtures { home, lorry_board }
+import ../rules/fixtures { book_home, home, lorry_board }
+import ../rules/towns { Town }
 import ./visits { plan_of }
 
 with test_tabs
@@ -64,4 +65,15 @@ test "Back asks before it loses a half-typed lifting table" {
   tab.type("Reach 1", "13.5")
   tab.back()
   expect tab.address() == "/cranes" and tab.value("Reach 1") == "13.5"
+}
+
+test "a crane's day can't be cut below the lifts that it's booked for" {
+  var board = lorry_board([])
+  for town in [Town.limassol, :ypsonas] { book_home(edit board, town, 5, promised: 12) }
+  tab = plan_of(board)
+  for label in ["Cranes", "Edit Lorry crane"] { tab.click(label) }
+  tab.type("Most lifts in a day", "1")
+  tab.click("Save crane")
+  expect tab.texts(css(".form-error"))
+    == ["Lorry crane does at most 1 lift a day. Change that booking first."]
 }

@@ -202,3 +202,37 @@ test "a past day's shares stay as they are, whatever happens to the other cranes
   change_cranes(tab, each(CraneChange.all))
   expect badge_and_shares(tab) == "Confirmed €117.69 €222.31" and not tab.is_disabled("Undo")
 }
+
+test "today's shares follow the other cranes while a lift is left to tick off" {
+  set_time_limit(120s)
+  tab = pair_booked_for(1)
+  for label in ["Lift lists", "Limassol home is installed"] { tab.click(label) }
+  change_cranes(tab, :raise_fee)
+  expect badge_and_shares(tab) == "Confirmed €159.38 €180.62"
+}
+
+test "today's shares stay once every lift is ticked off, until one is unticked" {
+  set_time_limit(120s)
+  tab = pair_booked_for(1)
+  for label in ["Lift lists", "Limassol home is installed", "Ypsonas home is installed"] {
+    tab.click(label)
+  }
+
+  change_cranes(tab, :raise_fee)
+  expect badge_and_shares(tab) == "Done €117.69 €222.31"
+  tab.click("Limassol home is installed")
+  expect badge_and_shares(tab) == "Confirmed €159.38 €180.62"
+}
+
+test "a move to a day that its crane is booked for is refused, and so is the invoice with it" {
+  var board = lorry_board([])
+  book_home(edit board, :limassol, 4, promised: 12)
+  book_home(edit board, :ypsonas, 5, promised: 12)
+  tab = plan_of(board)
+  tab.click("Lift lists")
+  tab.type("Day", "2027-03-05")
+  tab.type("Invoice, if it differs (€)", "200")
+  tab.click("Update booking")
+  expect tab.texts(css(".form-error")) == ["Lorry crane already has a booking that day."]
+  expect tab.texts(css(".day[aria-pressed=true] strong, .total")) == ["Thu 4 Mar", "In all €180.00"]
+}

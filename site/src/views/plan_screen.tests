@@ -509,3 +509,44 @@ test "a neighbour joins a booking with an invoice, which stays as it is and has 
   expect tab.texts(css(".share, .total")) == shares + ["In all €170.00"]
   expect tab.value("Invoice, if it differs (€)") == "170.00"
 }
+
+test "a neighbour with hot water is left late for the sake of a home without it, and is named" {
+  var board = two_crane_board([
+    home(:limassol, 2, has_hot_water: false),
+    far_home(:nicosia, 2, has_hot_water: false),
+    far_home(:ypsonas, 2),
+  ])
+  board.settings.crews = 2
+  tab = plan_of(board)
+  expect tab.texts(css(".plan-card h2")) == ["Limassol", "Nicosia", "Ypsonas"]
+  expect crane_on(tab) == [
+    "Lorry crane · 1 lift", "Book now, lift on Tue 2 Mar", "€180.00",
+    "Long boom · 1 lift", "Book now, lift on Tue 2 Mar", "€340.00",
+    "Long boom · 1 lift", "Book now, lift on Wed 3 Mar", "€340.00",
+  ]
+  expect tab.texts(css("#group-3 .alert")) == ["Ypsonas home (promised Tue 2 Mar) will be late."]
+}
+
+test "a card says to book now if its lifts use up the minimum fee, or fill the crane's day" {
+  (homes, cost, why): (Size, Text, Text) = each(
+    (4, "€220.00", "These lifts use up the minimum fee, so another customer would save nothing."),
+    (5, "€275.00", "The crane's day is full, so there's no room for another customer."),
+  )
+  tab = plan_for(List.filled(homes, home(:limassol, 12)))
+  expect tab.texts(css(".why, .advised span, .advised b"))
+    == [why, "Book now, lift on Tue 2 Mar", cost]
+}
+
+test "two homes without hot water take the dearer crane while the cheaper is busy, and say why" {
+  cold = [Town.limassol, :ypsonas].map(town => home(town, 12, has_hot_water: false))
+  var board = two_crane_board(cold)
+  board.mark_busy(board.fleet()[0].id, march(2), march(2))
+  tab = plan_of(board)
+  expect crane_on(tab) == ["Long boom · 2 lifts", "Book now, lift on Tue 2 Mar", "€340.00"]
+  expect tab.texts(css(".why, .share, .plan-card footer small")) == [
+    "Limassol home and Ypsonas home have no hot water, so this doesn't wait for any saving.",
+    "€170.00",
+    "€170.00",
+    "Lorry crane would cost €180.00, but isn't free soon enough.",
+  ]
+}
