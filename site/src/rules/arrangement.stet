@@ -3,7 +3,7 @@ import time { Date }
 import ./board { Board }
 import ./bookings { Booking }
 import ./cranes { Crane, price_alone }
-import ./diary { Diary }
+import ./free_days { FreeDays }
 import ./groups { Group }
 import ./jobs { Job, by_urgency, have_own_ids }
 import ./orders { Order, all_fit, crews_left_after, is_open, open_day_suits_diary }
@@ -20,10 +20,16 @@ fn Candidate.accepts(self, day: Date) -> Bool {
 
 // Whether a crane of its own would cost less than `price`, and could come by `day` or else without
 // making the job late or leaving it cold.
-fn Candidate.has_cheaper_way(self, price: Euros, day: Date, fleet: [Crane], diary: Diary) -> Bool {
+fn Candidate.has_cheaper_way(
+  self,
+  price: Euros,
+  day: Date,
+  fleet: [Crane],
+  free_days: FreeDays,
+) -> Bool {
   latest = if @job.has_hot_water { max(day, @job.promised) } else { day }
   cheaper = fleet.filter(crane => crane.price_for_one() < price)
-  cheaper.any(crane => crane.can_lift(@job) and diary.first_free(crane) <= latest)
+  cheaper.any(crane => crane.can_lift(@job) and free_days.first_free(crane) <= latest)
 }
 
 // Jobs to add to a crane that's already coming. `after` is the booking once they've joined.
@@ -56,22 +62,22 @@ pub fn Join.order(self) -> Order {
 pub type Arrangement {
   pub readonly board: read Board,
   pub readonly joins: List<Join>,
-  pub readonly diary: Diary,
+  pub readonly free_days: FreeDays,
   left: List<Candidate>,
   pub readonly today: Date,
   // The groups that have been given a day.
   pub readonly placed: ProofOnly<List<Order>>,
 }
-  // The diary and each job's soonest day allow for the groups that have been placed.
+  // The free days and each job's soonest day allow for the groups that have been placed.
   claim every crane_id: Int {
     every day: Date {
-      @diary.offers(crane_id, day) == is_open(@board, @today, @placed, crane_id, day)
+      @free_days.offers(crane_id, day) == is_open(@board, @today, @placed, crane_id, day)
     }
   }
   claim every day: Date {
-    @diary.crews_left(day) == crews_left_after(@placed, @board, day)
+    @free_days.crews_left(day) == crews_left_after(@placed, @board, day)
   }
-  claim every candidate in @left { candidate.is_dated_by(@board.fleet(), @diary) }
+  claim every candidate in @left { candidate.is_dated_by(@board.fleet(), @free_days) }
 
   // A join leaves the operator's notice, and keeps nobody from a crane that they need sooner.
   claim every join in @joins {
@@ -102,10 +108,10 @@ pub fn Arrangement.new(board: Board, today: Date) -> Arrangement {
   claim identical(result.board, board) and result.today == today and result.placed.size == 0
 
   ready = by_urgency(board.unbooked.filter(job => job.is_ready()))
-  diary = Diary(board, today)
-  var left = candidates(ready, board.fleet(), diary)
-  joins = join_bookings(edit left, diary, board, today)
-  Arrangement { board, joins, diary, left, today, placed: proof_only([]) }
+  free_days = FreeDays(board, today)
+  var left = candidates(ready, board.fleet(), free_days)
+  joins = join_bookings(edit left, free_days, board, today)
+  Arrangement { board, joins, free_days, left, today, placed: proof_only([]) }
 }
 
 pub fn Arrangement.next_group(self) -> Group? {
@@ -117,46 +123,46 @@ pub fn Arrangement.next_group(self) -> Group? {
 
   claim if result is some(group) { @can_place(group) and are_nearby(group.jobs, @board) }
   claim if result is some(group) {
-    Order.for_group(group, @diary.first_free(group.crane)).is_timely(@board, @today, @placed)
+    Order.for_group(group, @free_days.first_free(group.crane)).is_timely(@board, @today, @placed)
   }
 
-  if @left.is_empty() { none } else { gather(@left, @diary, @board) }
+  if @left.is_empty() { none } else { gather(@left, @free_days, @board) }
 }
 
 // Reserves the group's crane and a crew for the day, so that all the groups can be booked.
 pub fn Arrangement.place(edit self, group: Group, day: Date) {
-  proved require @can_place(group) and @diary.offers(group.crane.id, day)
+  proved require @can_place(group) and @free_days.offers(group.crane.id, day)
   claim identical(@board, old @board) and @today == old @today and @joins == old @joins
   claim @placed == old @placed + [Order.for_group(group, day)]
 
   proof open_day_suits_diary(Order.for_group(group, day), @placed, @board, @today)
   @placed = proof_only(@placed + [Order.for_group(group, day)])
-  @diary.reserve(group.crane, day)
+  @free_days.reserve(group.crane, day)
   others = @left.map(candidate => candidate.job).filter(job => not group.has(job.id))
   prove have_own_ids(others)
-  @left = candidates(others, @board.fleet(), @diary)
+  @left = candidates(others, @board.fleet(), @free_days)
 }
 
 // Leaves out the jobs that no crane can lift.
-fn candidates(jobs: [Job], fleet: [Crane], diary: Diary) -> List<Candidate> {
+fn candidates(jobs: [Job], fleet: [Crane], free_days: FreeDays) -> List<Candidate> {
   claim if have_own_ids(jobs) { are_distinct(result) }
   claim every candidate in result { jobs.has(candidate.job) }
   claim every job in jobs {
     if fleet.any(crane => crane.can_lift(job)) { has_job(result, job) }
   }
 
-  claim every candidate in result { candidate.is_dated_by(fleet, diary) }
+  claim every candidate in result { candidate.is_dated_by(fleet, free_days) }
 
   jobs.filter_map(job => {
     able = fleet.filter(crane => crane.can_lift(job))
-    soonest = try able.map(crane => diary.first_free(crane)).min()
+    soonest = try able.map(crane => free_days.first_free(crane)).min()
     Candidate { job, alone: try price_alone(job, able), soonest }
   })
 }
 
 fn join_bookings(
   edit left: List<Candidate>,
-  diary: Diary,
+  free_days: FreeDays,
   board: Board,
   today: Date,
 ) -> List<Join> {
@@ -203,7 +209,7 @@ fn join_bookings(
 
     if booking.day < first_day or booking.is_finished() { continue }
     if not board.has_clear_day(booking) { continue }
-    join = fill(booking, left, diary, board)
+    join = fill(booking, left, free_days, board)
     prove has_none_of(left, booking.group.jobs)
     prove every candidate in left {
       join.after.group.has(candidate.job.id) == join.jobs().has(candidate.job)
@@ -218,7 +224,7 @@ fn join_bookings(
   joins
 }
 
-fn fill(before: Booking, left: [Candidate], diary: Diary, board: Board) -> Join {
+fn fill(before: Booking, left: [Candidate], free_days: FreeDays, board: Board) -> Join {
   proved require are_distinct(left)
   claim have_own_ids(result.jobs())
   claim every job in result.jobs() { before.group.crane.can_lift(job) }
@@ -237,7 +243,7 @@ fn fill(before: Booking, left: [Candidate], diary: Diary, board: Board) -> Join 
 
     larger = Group.of(group.crane, (copy group.jobs) + [candidate.job], board.fleet()) else continue
     extra = larger.cost() - group.cost()
-    if candidate.has_cheaper_way(extra, before.day, board.fleet(), diary) { continue }
+    if candidate.has_cheaper_way(extra, before.day, board.fleet(), free_days) { continue }
     group = larger
     joiners.push(candidate)
   }
@@ -248,39 +254,41 @@ fn fill(before: Booking, left: [Candidate], diary: Diary, board: Board) -> Join 
 // Begins with the most urgent job, and adds each neighbour, unless it would be cheaper to lift it
 // alone and a crane is free in time for that. A neighbour with hot water never moves the group to a
 // crane if that would delay a home without it.
-fn gather(left: [Candidate], diary: Diary, board: Board) -> Group {
+fn gather(left: [Candidate], free_days: FreeDays, board: Board) -> Group {
   proved require are_distinct(left)
   claim board.fleet().has(result.crane)
     and have_own_ids(result.jobs)
     and are_nearby(result.jobs, board)
   claim every job in result.jobs {
     any candidate in left {
-      candidate.job == job and candidate.accepts(diary.first_free(result.crane))
+      candidate.job == job and candidate.accepts(free_days.first_free(result.crane))
     }
   }
 
   fleet = board.fleet()
   var members: List<Candidate> = [left[0]]
-  var group = cheapest_group(members, fleet, diary, _ => true)
+  var group = cheapest_group(members, fleet, free_days, _ => true)
     else panic("a candidate has a crane on its soonest day")
   for at, candidate in left[1..] {
     invariant fleet.has(group.crane) and are_distinct(members) and are_nearby(group.jobs, board)
     invariant group.jobs == members.map(member => member.job)
     invariant every member in members {
-      left[..at + 1].has(member) and member.accepts(diary.first_free(group.crane))
+      left[..at + 1].has(member) and member.accepts(free_days.first_free(group.crane))
     }
 
     if not is_near_all(candidate.job, group.jobs, board) { continue }
-    larger = cheapest_group((copy members) + [candidate], fleet, diary, crane => {
-      not (candidate.job.has_hot_water and delays_cold_home(group, crane, left, diary, board))
+    larger = cheapest_group((copy members) + [candidate], fleet, free_days, crane => {
+      not (candidate.job.has_hot_water and delays_cold_home(group, crane, left, free_days, board))
     }) else continue
 
     extra = larger.cost() - group.cost()
     if extra > candidate.alone {
       // The job can't count on the day that the group would take without it.
-      var rest = copy diary
-      rest.reserve(group.crane, diary.first_free(group.crane))
-      if candidate.has_cheaper_way(extra, diary.first_free(larger.crane), fleet, rest) { continue }
+      var rest = copy free_days
+      rest.reserve(group.crane, free_days.first_free(group.crane))
+      if candidate.has_cheaper_way(extra, free_days.first_free(larger.crane), fleet, rest) {
+        continue
+      }
     }
 
     group = larger
@@ -296,28 +304,28 @@ fn delays_cold_home(
   group: Group,
   crane: Crane,
   left: [Candidate],
-  diary: Diary,
+  free_days: FreeDays,
   board: Board,
 ) -> Bool {
   proved require are_distinct(left)
 
   // The day's last crew takes the whole day, whichever crane it meets.
-  day = diary.first_free(group.crane)
-  if crane.id == group.crane.id or not group.lacks_hot_water() or diary.crews_left(day) == 1 {
+  day = free_days.first_free(group.crane)
+  if crane.id == group.crane.id or not group.lacks_hot_water() or free_days.crews_left(day) == 1 {
     return false
   }
 
   cold = left.map(it => it.job).filter(job => not job.has_hot_water and not group.has(job.id))
-  before = days_given(cold, group.crane, diary, board)
-  days_given(cold, crane, diary, board).any((id, after) => after > before[id])
+  before = days_given(cold, group.crane, free_days, board)
+  days_given(cold, crane, free_days, board).any((id, after) => after > before[id])
 }
 
 // Each job's day, by its id, if these are arranged by themselves once `taken` has been given its
 // first free day.
-fn days_given(jobs: [Job], taken: Crane, diary: Diary, board: Board) -> Map<Int, Date> {
+fn days_given(jobs: [Job], taken: Crane, free_days: FreeDays, board: Board) -> Map<Int, Date> {
   proved require have_own_ids(jobs)
 
-  var rest = copy diary, days = Map<Int, Date>()
+  var rest = copy free_days, days = Map<Int, Date>()
   rest.reserve(taken, rest.first_free(taken))
   loop {
     left = candidates(jobs.filter(job => not days.has(job.id)), board.fleet(), rest)
@@ -334,19 +342,20 @@ fn days_given(jobs: [Job], taken: Crane, diary: Diary, board: Board) -> Map<Int,
 fn cheapest_group(
   members: [Candidate],
   fleet: [Crane],
-  diary: Diary,
+  free_days: FreeDays,
   is_allowed: fn(Crane) -> Bool,
 ) -> Group? {
   claim if result is some(group) {
     fleet.has(group.crane)
       and group.jobs == members.map(member => member.job)
-      and every member in members { member.accepts(diary.first_free(group.crane)) }
+      and every member in members { member.accepts(free_days.first_free(group.crane)) }
   }
 
   jobs = members.map(member => member.job)
-  in_time = fleet.filter(crane => members.all(member => member.accepts(diary.first_free(crane))))
+  in_time =
+    fleet.filter(crane => members.all(member => member.accepts(free_days.first_free(crane))))
   var groups = in_time.filter_map(crane => Group.of(crane, jobs, fleet))
-  groups.sort_by(group => (group.cost(), diary.first_free(group.crane)))
+  groups.sort_by(group => (group.cost(), free_days.first_free(group.crane)))
   groups.first_where(group => is_allowed(group.crane))
 }
 

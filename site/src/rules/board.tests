@@ -1,6 +1,6 @@
+import ./calendar { days_after }
 import ./cards { cards_on }
 import ./fixtures { big_crane, board_with, march, ready_job, small_crane, table_of }
-import ./settings { days_after }
 import ./units { Euros, Kilograms }
 
 const small = 101

@@ -1,9 +1,16 @@
 // The fitter's working days, and the notice that's counted in them.
 import time { Date, DayNumber }
 import ./closures { Closures }
-import ./settings { Settings, days_after }
+import ./settings { Settings }
 
 part proofs/calendar
+
+// The calendar only steps as far as the next free days, so it can't run out of years.
+pub fn days_after(day: Date, count: Int) -> Date {
+  claim result.day_number() == day.day_number() + count
+
+  day.plus_days(count) else panic("the day is outside the calendar")
+}
 
 pub data Calendar { settings: Settings, closures: read Closures }
 

@@ -2,7 +2,7 @@
 import time { Date }
 import ./board { Board }
 import ./bookings { Booking }
-import ./diary { Diary, is_for_hire }
+import ./free_days { FreeDays, is_for_hire }
 import ./jobs { Job, late_on }
 
 pub type Obstacle = closed | crane_busy | too_few_crews
@@ -52,11 +52,11 @@ pub fn rebookings(board: Board, today: Date) -> List<Rebooking> {
     }
   }
 
-  diary = Diary(board, today)
+  free_days = FreeDays(board, today)
   clashing = board.bookings.filter(booking => has_clash(booking, board, today))
   clashing
     .sorted_by(booking => booking.day)
-    .map(booking => Rebooking { booking, day: diary.first_free(booking.group.crane) })
+    .map(booking => Rebooking { booking, day: free_days.first_free(booking.group.crane) })
 }
 
 // The days that have passed with a lift that isn't ticked off, oldest first.

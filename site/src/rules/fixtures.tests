@@ -2,14 +2,14 @@
 import random
 import time { Date }
 import ./board { Board }
-import ./calendar { Calendar }
+import ./calendar { Calendar, days_after }
 import ./cranes { Crane }
 import ./groups { Group }
 import ./holidays { is_holiday }
 import ./jobs { Job, Readiness }
 import ./lifting { LiftingTable, Row }
 import ./sample { sample_board }
-import ./settings { Settings, days_after }
+import ./settings { Settings }
 import ./towns { Town }
 import ./units { Euros, Kilograms, Reach }
 

@@ -1,7 +1,7 @@
 // Follows the plan day by day, as the fitter would, and sees how it ends.
 import time { Date }
 import ./board { Board }
-import ./calendar { Calendar }
+import ./calendar { Calendar, days_after }
 import ./cards { cards_on }
 import ./cranes { Crane, price_alone }
 import ./fixtures {
@@ -9,7 +9,7 @@ import ./fixtures {
 }
 import ./jobs { Job }
 import ./promises { make_plan }
-import ./settings { Settings, days_after }
+import ./settings { Settings }
 
 // The page plans afresh after each booking, but he may ring for every crane before he looks again.
 type Habit = card_by_card | all_at_a_glance

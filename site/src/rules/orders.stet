@@ -2,7 +2,7 @@
 import time { Date }
 import ./board { Board }
 import ./cranes { Crane }
-import ./diary { is_for_hire }
+import ./free_days { is_for_hire }
 import ./groups { Group }
 import ./jobs { Job, have_own_ids, share_no_id }
 

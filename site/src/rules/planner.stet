@@ -153,12 +153,12 @@ pub fn plan_around(
       proposal.has_right_days(board, today, arranged.placed[..i])
     }
 
-    soonest = arranged.diary.first_free(group.crane)
-    later_days = arranged.diary.free_after(group.crane, soonest)
+    soonest = arranged.free_days.first_free(group.crane)
+    later_days = arranged.free_days.free_after(group.crane, soonest)
     neighbours = leads_for(group, leads, board)
     wish = Proposal {
       group,
-      advice: advise(group, neighbours, soonest, later_days, arranged.diary, board.calendar()),
+      advice: advise(group, neighbours, soonest, later_days, arranged.free_days, board.calendar()),
     }
 
     clashes = find_clashes(wish, proposals)
@@ -167,7 +167,7 @@ pub fn plan_around(
       neighbours,
       soonest,
       later_days,
-      arranged.diary,
+      arranged.free_days,
       board.calendar(),
       clashes: clashes,
     )

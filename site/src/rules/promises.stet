@@ -2,7 +2,7 @@
 // gets which day depends on the planner's grouping and priorities, so each wait is rehearsed.
 import time { Date }
 import ./board { Board }
-import ./diary { is_for_hire }
+import ./free_days { is_for_hire }
 import ./groups { Group }
 import ./jobs { Job }
 import ./orders { Order }

@@ -1,5 +1,5 @@
+import ./calendar { days_after }
 import ./fixtures { big_crane, busy_board, home, lorry_board, march, varied_board }
-import ./settings { days_after }
 import ./towns { Town }
 import ./units { Euros }
 

@@ -3,11 +3,11 @@
 import time { Date }
 import ./arrangement { Arrangement, Join }
 import ./board { Board }
-import ./diary { Diary }
+import ./calendar { days_after }
+import ./free_days { FreeDays }
 import ./groups { Group }
 import ./orders { Order, all_fit, book_all, fit_together }
 import ./planner { Plan, Proposal, leads_on }
-import ./settings { days_after }
 import ./waiting { Lead }
 
 // `arrivals` are the cards that are still to become ready, soonest first.
@@ -58,10 +58,13 @@ pub type Holds = Map<Int, Date>
 
 // A wait ends early if its day has been taken, if it no longer leaves a day to spare, or if the
 // group has gained a home without hot water.
-fn day_held_for(group: Group, holds: Holds, diary: Diary) -> Date? {
+fn day_held_for(group: Group, holds: Holds, free_days: FreeDays) -> Date? {
   day = try group.jobs.filter_map(job => holds.get(job.id)).min()
-  if day <= diary.first_free(group.crane) or not diary.is_free(group.crane, day) { return none }
-  if diary.has_day_to_spare(group, day) and not group.lacks_hot_water() { day } else { none }
+  if day <= free_days.first_free(group.crane) or not free_days.is_free(group.crane, day) {
+    return none
+  }
+
+  if free_days.has_day_to_spare(group, day) and not group.lacks_hot_water() { day } else { none }
 }
 
 // The orders are in the order of the plan's cards. `next_call` is when the first wait ends.
@@ -75,8 +78,8 @@ fn Rehearsal.agenda(self, holds: Holds) -> Agenda {
   while arranged.next_group() is some(group) {
     invariant all_fit(orders, @board) and every order in orders { arranged.placed.has(order) }
 
-    held = day_held_for(group, holds, arranged.diary)
-    day = held else arranged.diary.first_free(group.crane)
+    held = day_held_for(group, holds, arranged.free_days)
+    day = held else arranged.free_days.first_free(group.crane)
     if held is none { orders.push(Order.for_group(group, day)) } else { held_days.push(day) }
     arranged.place(group, day)
   }

@@ -1,10 +1,10 @@
 // The board that a first visit shows. Its people, cranes and tables are all made up.
 import time { Date }
 import ./board { Board }
+import ./calendar { days_after }
 import ./cranes { Crane }
 import ./jobs { Job, Readiness }
 import ./lifting { LiftingTable, Row }
-import ./settings { days_after }
 import ./towns { Town }
 import ./units { Kilograms, Name, Reach }
 

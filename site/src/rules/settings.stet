@@ -21,13 +21,6 @@ pub data Settings is Json {
   daily_waiting_cost: DailyCost = 2,
 }
 
-// The calendar only steps as far as the next free days, so it can't run out of years.
-pub fn days_after(day: Date, count: Int) -> Date {
-  claim result.day_number() == day.day_number() + count
-
-  day.plus_days(count) else panic("the day is outside the calendar")
-}
-
 pub fn Settings.is_weekend(self, day: Date) -> Bool {
   // Days are numbered from January 1st 1970, so day 2 was a Saturday and day 3 a Sunday.
   claim result

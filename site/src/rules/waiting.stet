@@ -1,7 +1,7 @@
 // Compares booking a group now with waiting for another customer to share the fee.
 import time { Date }
 import ./calendar { Calendar }
-import ./diary { Diary }
+import ./free_days { FreeDays }
 import ./groups { Group }
 import ./jobs { Job }
 import ./settings { Settings }
@@ -74,7 +74,7 @@ pub fn advise(
   leads: [Lead],
   soonest: Date,
   later_days: [Date],
-  diary: Diary,
+  free_days: FreeDays,
   calendar: Calendar,
   clashes: [Clash] = [],
 ) -> Advice {
@@ -95,7 +95,7 @@ pub fn advise(
   }
 
   // Nor is a day weighed if it leaves none to spare.
-  claim every outlook in result.outlooks { diary.has_day_to_spare(group, outlook.day) }
+  claim every outlook in result.outlooks { free_days.has_day_to_spare(group, outlook.day) }
 
   // Nor is a surveyed job waited for past its own promise, or kept without hot water.
   claim every outlook in result.outlooks {
@@ -129,7 +129,7 @@ pub fn advise(
   claim (result.verdict == :book_now(:no_spare_day))
     == (not group.lacks_hot_water()
       and later_days.any(day => group.jobs.all(job => day <= job.promised))
-      and later_days.all(day => not diary.has_day_to_spare(group, day)))
+      and later_days.all(day => not free_days.has_day_to_spare(group, day)))
 
   if group.lacks_hot_water() { return Advice.to_book(soonest, :no_hot_water) }
   if later_days.is_empty() and group.jobs.all(job => soonest < job.promised) {
@@ -137,7 +137,7 @@ pub fn advise(
   }
 
   in_time = later_days.filter(day => group.jobs.all(job => day <= job.promised))
-  with_spare = in_time.filter(day => diary.has_day_to_spare(group, day))
+  with_spare = in_time.filter(day => free_days.has_day_to_spare(group, day))
   if with_spare.is_empty() and not in_time.is_empty() {
     return Advice.to_book(soonest, :no_spare_day)
   }

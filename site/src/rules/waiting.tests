@@ -5,7 +5,7 @@ import ./fixtures { big_crane, group_under, march, ready_job, small_crane }
 fn advice_on(group: Group, leads: [Lead] = [], from: Int = 2) -> Advice {
   board = Board()
   later = march(from + 1).through(march(27)).filter(day => board.calendar().is_working_day(day))
-  advise(group, leads, march(from), later, Diary(board, march(1)), board.calendar())
+  advise(group, leads, march(from), later, FreeDays(board, march(1)), board.calendar())
 }
 
 fn small_group(jobs: [Job]) -> Group { group_under(small_crane(), jobs) }

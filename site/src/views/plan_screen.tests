@@ -1,13 +1,14 @@
 import test_tabs { BrowserTab, css, open_tab, wait }
 import ../rules/board { Board }
+import ../rules/calendar { days_after }
 import ../rules/cards { cards_on }
 import ../rules/cranes { Crane }
-import ../rules/diary { Diary }
 import ../rules/fixtures { book_home, busy_board, home, lorry_board, march, two_crane_board }
+import ../rules/free_days { FreeDays }
 import ../rules/jobs { Job }
 import ../rules/promises { make_plan }
 import ../rules/sample { sample_board }
-import ../rules/settings { Settings, days_after }
+import ../rules/settings { Settings }
 import ../rules/towns { Town }
 import ./visits { plan_of, return_on, with_crews }
 
@@ -406,7 +407,7 @@ test "so does a card for joining a booking, whether or not they're booked alread
 // There's a crane to join. Each home has its own name, and a promise that's brought forward.
 fn overdue_board(seed: u64) -> Board {
   var board = busy_board(seed)
-  first_free = Diary(board, march(1)).first_free(board.fleet()[0])
+  first_free = FreeDays(board, march(1)).first_free(board.fleet()[0])
   book_home(edit board, :limassol, first_free.day)
   for card in cards_on(copy board) {
     job = card.job

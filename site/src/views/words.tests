@@ -1,7 +1,7 @@
 import test_tabs { css }
+import ../rules/calendar { days_after }
 import ../rules/fixtures { home, lorry_board, march }
 import ../rules/sample { sample_board }
-import ../rules/settings { days_after }
 import ./visits { plan_of }
 
 with test_tabs

@@ -2,11 +2,13 @@
 part of arrangement
 
 // Some crane that can lift the job is free on its soonest day, and none is free before.
-spec fn Candidate.is_dated_by(self, fleet: [Crane], diary: Diary) -> Bool {
-  (any crane in fleet { crane.can_lift(@job) and diary.offers(crane.id, @soonest) })
+spec fn Candidate.is_dated_by(self, fleet: [Crane], free_days: FreeDays) -> Bool {
+  (any crane in fleet {
+    crane.can_lift(@job) and free_days.offers(crane.id, @soonest)
+  })
     and every crane in fleet {
       every day: Date {
-        if crane.can_lift(@job) and diary.offers(crane.id, day) { @soonest <= day }
+        if crane.can_lift(@job) and free_days.offers(crane.id, day) { @soonest <= day }
       }
     }
 }
@@ -51,7 +53,7 @@ spec fn Arrangement.can_place(self, group: Group) -> Bool {
 pub proof fn spare_day_is_open(arranged: Arrangement, group: Group, day: Date) {
   require any spare: Date {
     spare > day
-      and arranged.diary.offers(group.crane.id, spare)
+      and arranged.free_days.offers(group.crane.id, spare)
       and group.jobs.all(job => spare <= job.promised)
   }
 

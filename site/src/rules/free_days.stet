@@ -1,10 +1,10 @@
-// The days on which each crane could still come.
+// The planner's record of the days on which each crane could still come. It begins with those that
+// the fitter's diary and his bookings leave, and loses one with each group that's given a day.
 import time { Date }
 import ./board { Board }
-import ./calendar { Calendar }
+import ./calendar { Calendar, days_after }
 import ./cranes { Crane }
 import ./groups { Group }
-import ./settings { days_after }
 
 // Waiting is only weighed this far ahead, however distant the promise.
 const days_weighed = 21
@@ -17,7 +17,7 @@ pub spec fn is_for_hire(board: Board, today: Date, crane_id: Int, day: Date) -> 
     and every booking in board.bookings { booking.group.crane.id != crane_id or booking.day != day }
 }
 
-pub type Diary {
+pub type FreeDays {
   taken: Set<(Int, Date)>,
   busy_days: read Set<(Int, Date)>,
   crews_out: Map<Date, Size>,
@@ -33,16 +33,16 @@ pub type Diary {
     }
   }
 
-// A diary offers the days that are for hire, less those that have been reserved since.
-pub spec fn Diary.offers(self, crane_id: Int, day: Date) -> Bool {
+// It offers the days that are for hire, less those that have been reserved since.
+pub spec fn FreeDays.offers(self, crane_id: Int, day: Date) -> Bool {
   day >= @first_day and @calendar.is_working_day(day) and not @is_taken(crane_id, day)
 }
 
-pub fn Diary.crews_left(self, day: Date) -> Int {
+pub fn FreeDays.crews_left(self, day: Date) -> Int {
   @calendar.settings.crews - (@crews_out.get(day) else 0)
 }
 
-pub fn Diary.new(board: Board, today: Date) -> Diary {
+pub fn FreeDays.new(board: Board, today: Date) -> FreeDays {
   claim every day: Date { result.crews_left(day) == board.crews_left(day) }
   claim every crane_id: Int {
     every day: Date {
@@ -59,7 +59,7 @@ pub fn Diary.new(board: Board, today: Date) -> Diary {
     crews_out.get_or_insert(booking.day, 0) += 1
   }
 
-  var diary = Diary {
+  var free_days = FreeDays {
     taken: Set.of(board.bookings.map(booking => (booking.group.crane.id, booking.day))),
     busy_days: board.busy_days,
     crews_out,
@@ -67,20 +67,20 @@ pub fn Diary.new(board: Board, today: Date) -> Diary {
     calendar: board.calendar(),
   }
 
-  diary.skip_taken_days(board.cranes.keys())
-  diary
+  free_days.skip_taken_days(board.cranes.keys())
+  free_days
 }
 
-fn Diary.skip_taken_days(edit self, crane_ids: [Int]) {
-  claim identical(self, Diary { ..old self, starts: @starts })
+fn FreeDays.skip_taken_days(edit self, crane_ids: [Int]) {
+  claim identical(self, FreeDays { ..old self, starts: @starts })
 
   for id in crane_ids { @starts[id] = @first_free_from(id, @start_for(id)) }
 }
 
-fn Diary.start_for(self, crane_id: Int) -> Date { @starts.get(crane_id) else @first_day }
+fn FreeDays.start_for(self, crane_id: Int) -> Date { @starts.get(crane_id) else @first_day }
 
 // Takes the crane, and a crew to meet it.
-pub fn Diary.reserve(edit self, crane: Crane, day: Date) {
+pub fn FreeDays.reserve(edit self, crane: Crane, day: Date) {
   claim every other: Date {
     @crews_left(other) == (old self).crews_left(other) - Int(other == day)
   }
@@ -99,15 +99,15 @@ pub fn Diary.reserve(edit self, crane: Crane, day: Date) {
   @skip_taken_days(@starts.keys())
 }
 
-fn Diary.is_taken(self, crane_id: Int, day: Date) -> Bool {
+fn FreeDays.is_taken(self, crane_id: Int, day: Date) -> Bool {
   @crews_left(day) <= 0 or @taken.has((crane_id, day)) or @busy_days.has((crane_id, day))
 }
 
-pub fn Diary.is_free(self, crane: Crane, day: Date) -> Bool {
+pub fn FreeDays.is_free(self, crane: Crane, day: Date) -> Bool {
   @calendar.is_working_day(day) and not @is_taken(crane.id, day)
 }
 
-pub fn Diary.first_free(self, crane: Crane) -> Date {
+pub fn FreeDays.first_free(self, crane: Crane) -> Date {
   claim @offers(crane.id, result)
   claim every other: Date {
     if @offers(crane.id, other) { result <= other }
@@ -116,7 +116,7 @@ pub fn Diary.first_free(self, crane: Crane) -> Date {
   @first_free_from(crane.id, @start_for(crane.id))
 }
 
-fn Diary.first_free_from(self, crane_id: Int, start: Date) -> Date {
+fn FreeDays.first_free_from(self, crane_id: Int, start: Date) -> Date {
   proved require start >= @first_day and @calendar.is_working_day(start)
   claim result >= start and @offers(crane_id, result)
   claim every other: Date {
@@ -130,7 +130,7 @@ fn Diary.first_free_from(self, crane_id: Int, start: Date) -> Date {
 
 // Whether the group could still be in time if someone else took `day`. The spare day may be any
 // way ahead.
-pub fn Diary.has_day_to_spare(self, group: Group, day: Date) -> Bool {
+pub fn FreeDays.has_day_to_spare(self, group: Group, day: Date) -> Bool {
   claim result == any spare: Date {
     spare > day and @offers(group.crane.id, spare) and group.jobs.all(job => spare <= job.promised)
   }
@@ -139,7 +139,7 @@ pub fn Diary.has_day_to_spare(self, group: Group, day: Date) -> Bool {
   group.jobs.all(job => next <= job.promised)
 }
 
-pub fn Diary.free_after(self, crane: Crane, start: Date) -> List<Date> {
+pub fn FreeDays.free_after(self, crane: Crane, start: Date) -> List<Date> {
   proved require @offers(crane.id, start)
   claim every day: Date {
     result.has(day) == (@offers(crane.id, day) and 0 < time.days_between(start, day) <= 21)
