@@ -223,16 +223,16 @@ fn edited_save(part: Str, replacement: Str) -> Text {
 }
 
 test "a saved board isn't read if a job is in two places, or two cards share an id" {
-  (id, clashing) = each((5, 4), (5, 1), (3, 1), (2, 1))
+  (id, repeated) = each((5, 4), (5, 1), (3, 1), (2, 1))
   expect json.try_decode<Board>(edited_save("\"id\":{id},", "\"id\":9,")) is not none
-  expect json.try_decode<Board>(edited_save("\"id\":{id},", "\"id\":{clashing},")) is none
+  expect json.try_decode<Board>(edited_save("\"id\":{id},", "\"id\":{repeated},")) is none
 }
 
 test "nor if two bookings share an id, or a crane and a day" {
-  (part, harmless, clashing) =
+  (part, harmless, repeated) =
     each((`"id":202`, `"id":200`, `"id":201`), ("03-04", "03-05", "03-03"))
   expect json.try_decode<Board>(edited_save(part, harmless)) is not none
-  expect json.try_decode<Board>(edited_save(part, clashing)) is none
+  expect json.try_decode<Board>(edited_save(part, repeated)) is none
 }
 
 test "nor if it would give out the id of a job, a booking or a crane again" {

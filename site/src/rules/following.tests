@@ -187,15 +187,15 @@ test "a job that has been told to wait is lifted by its promise" (
 
 // Without this, the tests above would pass on boards that never wait, or never have a day to lose.
 test "many of those boards have a wait, and some have one that another card changes" {
-  var waits = 0, clashes = 0
+  var waits = 0, changed = 0
   for seed in 0..200 {
     (board, start) = varied_board(u64(seed), has_diary: false)
     plan = make_plan(board, start)
     if plan.has_wait() { waits += 1 }
-    if plan.proposals.any(it => it.advice.clash is not none) { clashes += 1 }
+    if plan.proposals.any(it => it.advice.ruled_out is not none) { changed += 1 }
   }
 
-  expect waits >= 80 and clashes >= 5
+  expect waits >= 80 and changed >= 5
 }
 
 test "and so it is with a diary" {
@@ -207,7 +207,7 @@ test "and so it is with a diary" {
     })
 
   expect plans.count(plan => plan.has_wait()) >= 160
-  expect plans.count(plan => plan.proposals.any(it => it.advice.clash is not none)) >= 5
+  expect plans.count(plan => plan.proposals.any(it => it.advice.ruled_out is not none)) >= 5
 }
 
 // On these boards, every day that's advised would be safe if the fitter held to it. But the advice

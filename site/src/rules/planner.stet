@@ -8,7 +8,7 @@ import ./groups { Group }
 import ./jobs { Job }
 import ./orders { Order, all_fit, fit_together, is_open, joins_suit_diary }
 import ./units { Euros }
-import ./waiting { Advice, Clash, Lead, advise }
+import ./waiting { Advice, Lead, RuledOutDay, advise }
 
 // A new booking to make, now or after a wait.
 pub type Proposal { pub readonly group: Group, pub readonly advice: Advice }
@@ -132,12 +132,12 @@ pub fn Plan.saving(self) -> Euros {
   by_joining + @proposals.sum(it => max(0, it.group.cost_apart() - it.group.cost()))
 }
 
-// `find_clashes` is given what a group would be told if no day clashed, and the proposals before
-// it.
+// `rule_out` is given what a group would be told if it could have any free day, and the proposals
+// before it.
 pub fn plan_around(
   board: Board,
   today: Date,
-  find_clashes: fn(Proposal, [Proposal]) -> List<Clash>,
+  rule_out: fn(Proposal, [Proposal]) -> List<RuledOutDay>,
 ) -> Plan {
   claim result.is_sound(board, today)
 
@@ -161,7 +161,7 @@ pub fn plan_around(
       advice: advise(group, neighbours, soonest, later_days, arranged.free_days, board.calendar()),
     }
 
-    clashes = find_clashes(wish, proposals)
+    days_ruled_out = rule_out(wish, proposals)
     advice = advise(
       group,
       neighbours,
@@ -169,7 +169,7 @@ pub fn plan_around(
       later_days,
       arranged.free_days,
       board.calendar(),
-      clashes: clashes,
+      days_ruled_out: days_ruled_out,
     )
 
     proof if advice.verdict is :wait(outlook) {

@@ -8,7 +8,7 @@ import ./jobs { Job }
 import ./orders { Order }
 import ./planner { Plan, Proposal, plan_around }
 import ./rehearsal { Holds, Rehearsal }
-import ./waiting { Clash }
+import ./waiting { RuledOutDay }
 
 part proofs/promises
 
@@ -40,23 +40,24 @@ fn safe_plan(now: Rehearsal) -> Plan {
 // A plan that's shown has every day checked. One that's only followed needs just its advised days.
 type Checking = every_day | advised_days
 
-// A plan without the days that clash. If `gives_way_to` names a job for a group, every day does.
+// A plan without the days that are ruled out. If `gives_way_to` names a job for a group, all of its
+// later days are.
 fn draft(now: Rehearsal, checking: Checking, gives_way_to: fn(Group) -> Job?) -> Plan {
   claim result.is_sound(now.board, now.day)
 
   late_anyway = late_ids(now.play_out(Holds()))
   wished = holds_of(plan_around(now.board, now.day, (_, _) => []).proposals)
   plan_around(now.board, now.day, (wish, earlier) => match gives_way_to(wish.group) {
-    some(rival) => wish.advice.outlooks.map(outlook => Clash { day: outlook.day, rival })
-    none => clashes(now, checking, wish, earlier, wished, late_anyway)
+    some(rival) => wish.advice.outlooks.map(outlook => RuledOutDay { day: outlook.day, rival })
+    none => days_ruled_out(now, checking, wish, earlier, wished, late_anyway)
   })
 }
 
-// A day that doesn't clash is safe to hold to, but later plans may not hold to it. So this follows
-// the plan, and the drafts after it, to a point where booking at once still keeps all that it would
-// have kept at any point on the way. Each of those drafts will pass this same check when its turn
-// comes, so they're the plans that the fitter will really see. From there on, no plan does worse
-// than booking at once. The point is usually one step away.
+// A day that isn't ruled out is safe to hold to, but later plans may not hold to it. So this
+// follows the plan, and the drafts after it, to a point where booking at once still keeps all that
+// it would have kept at any point on the way. Each of those drafts will pass this same check when
+// its turn comes, so they're the plans that the fitter will really see. From there on, no plan does
+// worse than booking at once. The point is usually one step away.
 fn loss_in_following(start: Rehearsal, plan: Plan) -> Loss? {
   proved require plan.can_be_booked(start.board)
 
@@ -121,16 +122,16 @@ fn Late.intersection(self, other: Late) -> Late {
 }
 
 // The days on which this group's lift would lose a promise, given the advice to the groups before
-// it. Those after it may wait as they'd wish to, or may give way and book at once, so a day only
-// clashes if it loses a promise both ways.
-fn clashes(
+// it. Those after it may wait as they'd wish to, or may give way and book at once, so a day is
+// ruled out only if it loses a promise both ways.
+fn days_ruled_out(
   now: Rehearsal,
   checking: Checking,
   wish: Proposal,
   earlier: [Proposal],
   wished: Holds,
   late_anyway: Set<Int>,
-) -> List<Clash> {
+) -> List<RuledOutDay> {
   if checking == :advised_days and not wish.is_waiting() { return [] }
 
   (group, settled) = (wish.group, holds_of(earlier))
@@ -143,12 +144,12 @@ fn clashes(
   // to wait if one of its own jobs would be late, even one that would be anyway.
   var excused = late_anyway.intersection(late_ids(now.play_out(hoped)))
   for job in group.jobs { _ = excused.swap_remove(job.id) }
-  var found = List<Clash>()
+  var found = List<RuledOutDay>()
   for outlook in wish.advice.outlooks.sorted_by(it => -it.gain().units) {
     day = outlook.day
     if loss_in(now.play_out(holding(copy hoped, group, day)), excused) is not none
         and loss_in(now.play_out(holding(copy settled, group, day)), excused) is some(loss) {
-      found.push(Clash { day, rival: loss.rival_of(group, now.board) })
+      found.push(RuledOutDay { day, rival: loss.rival_of(group, now.board) })
     } else if checking == :advised_days {
       break
     }

@@ -7,7 +7,7 @@ import ./units { Euros }
 fn outline(board: Board) -> List<Text> {
   make_plan(board, march(1)).proposals.map(it => {
     verdict = "{if it.is_waiting() { "wait for" } else { "book" }} {it.advice.day().day}"
-    if it.advice.clash is some(clash) { "{verdict}, for {clash.rival.customer}" } else { verdict }
+    if it.advice.ruled_out is some(lost) { "{verdict}, for {lost.rival.customer}" } else { verdict }
   })
 }
 
@@ -83,12 +83,12 @@ test "long waits aren't cut short for a card that will be lifted well before the
     == outline(lorry_board(waiting))
 }
 
-test "a group that wouldn't wait anyway keeps its reason when every later day clashes" {
+test "a group that wouldn't wait anyway keeps its reason when every later day is ruled out" {
   cold = [Town.nicosia, :larnaca].map(town => home(town, 12, expected: 2, has_hot_water: false))
   var board = lorry_board(cold + [home(:limassol, 4)])
   board.settings.daily_waiting_cost = 50
   advice = make_plan(board, march(1)).proposals[0].advice
-  expect advice.verdict == :book_now(:not_worth_it) and advice.clash is none
+  expect advice.verdict == :book_now(:not_worth_it) and advice.ruled_out is none
   expect advice.outlooks.is_empty()
 }
 

@@ -48,15 +48,20 @@ pub type Verdict = book_now(Reason) | wait(Outlook)
 
 // Waiting for a lift on `day` would lose a promise, because `rival` needs the crane or the crew
 // too.
-pub data Clash { day: Date, rival: Job }
+pub data RuledOutDay { day: Date, rival: Job }
 
 // `soonest` is the lift's day if it's booked now. The outlooks are the later days that were
-// weighed. `clash` is there if one ruled out the day that would otherwise have been advised.
-pub data Advice { soonest: Date, outlooks: List<Outlook>, verdict: Verdict, clash: Clash? }
+// weighed. `ruled_out` is the day that would have been advised, if it had to be given up.
+pub data Advice {
+  soonest: Date,
+  outlooks: List<Outlook>,
+  verdict: Verdict,
+  ruled_out: RuledOutDay?,
+}
 
 // For a group that has no later day to weigh.
 fn Advice.to_book(soonest: Date, reason: Reason) -> Advice {
-  Advice { soonest, outlooks: [], verdict: :book_now(reason), clash: none }
+  Advice { soonest, outlooks: [], verdict: :book_now(reason), ruled_out: none }
 }
 
 pub fn Advice.day(self) -> Date {
@@ -76,7 +81,7 @@ pub fn advise(
   later_days: [Date],
   free_days: FreeDays,
   calendar: Calendar,
-  clashes: [Clash] = [],
+  days_ruled_out: [RuledOutDay] = [],
 ) -> Advice {
   claim result.soonest == soonest
   claim every outlook in result.outlooks { later_days.has(outlook.day) }
@@ -102,9 +107,9 @@ pub fn advise(
     outlook.suits_joiners(group, calendar) and every lead in outlook.joiners { leads.has(lead) }
   }
 
-  // Nor is a day that clashes ever shown or advised.
-  claim every outlook in result.outlooks { clashes.all(clash => clash.day != outlook.day) }
-  claim if result.verdict is :wait(chosen) { clashes.all(clash => clash.day != chosen.day) }
+  // Nor is a day that's ruled out ever shown or advised.
+  claim every outlook in result.outlooks { days_ruled_out.all(it => it.day != outlook.day) }
+  claim if result.verdict is :wait(chosen) { days_ruled_out.all(it => it.day != chosen.day) }
 
   // A wait that would never be taken isn't priced, so no screen can offer it.
   claim if group.jobs.any(job => not job.has_hot_water) { result.outlooks.is_empty() }
@@ -119,7 +124,7 @@ pub fn advise(
   }
 
   // A promise is given as the reason only if it leaves no later day, or rules out one that's free.
-  claim if result.verdict == :book_now(:promise_due) and result.clash is none {
+  claim if result.verdict == :book_now(:promise_due) and result.ruled_out is none {
     any job in group.jobs {
       job.promised <= soonest or later_days.any(day => job.promised < day)
     }
@@ -143,13 +148,14 @@ pub fn advise(
   }
 
   weighed = with_spare.map(day => outlook_for(group, leads, soonest, day, calendar))
-  outlooks = weighed.filter(outlook => clashes.all(clash => clash.day != outlook.day))
+  outlooks = weighed.filter(outlook => days_ruled_out.all(it => it.day != outlook.day))
   preferred = verdict_on(group, weighed)
-  if preferred is :wait(best) and clashes.first_where(it => it.day == best.day) is some(clash) {
-    return Advice { soonest, outlooks, verdict: verdict_on(group, outlooks), clash }
+  if preferred is :wait(best)
+      and days_ruled_out.first_where(it => it.day == best.day) is some(ruled_out) {
+    return Advice { soonest, outlooks, verdict: verdict_on(group, outlooks), ruled_out }
   }
 
-  Advice { soonest, outlooks, verdict: preferred, clash: none }
+  Advice { soonest, outlooks, verdict: preferred, ruled_out: none }
 }
 
 fn verdict_on(group: Group, outlooks: [Outlook]) -> Verdict {

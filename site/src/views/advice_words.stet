@@ -6,7 +6,7 @@ import ../rules/groups { Group }
 import ../rules/jobs { Job }
 import ../rules/planner { Proposal }
 import ../rules/units { Euros }
-import ../rules/waiting { Clash, Outlook }
+import ../rules/waiting { Outlook, RuledOutDay }
 import ../state
 import ./words { euros, short_day }
 
@@ -43,9 +43,9 @@ pub fn tone(proposal: Proposal) -> Literal {
 pub fn explanation(proposal: Proposal) -> Text {
   group = proposal.group
   match proposal.advice.verdict {
-    :wait(outlook) => why_wait(outlook, proposal.advice.clash)
-    :book_now(_) if proposal.advice.clash is some(clash) =>
-      "Waiting is ruled out: {who_needs_it(clash)}."
+    :wait(outlook) => why_wait(outlook, proposal.advice.ruled_out)
+    :book_now(_) if proposal.advice.ruled_out is some(ruled_out) =>
+      "Waiting is ruled out: {who_needs_it(ruled_out)}."
     :book_now(:no_hot_water) => {
       cold = group.jobs.filter(job => not job.has_hot_water)
       "{words.customers(cold)} {if cold.size == 1 { "has" } else { "have" }} no hot water, so this doesn't wait for any saving."
@@ -73,7 +73,7 @@ pub fn explanation(proposal: Proposal) -> Text {
   }
 }
 
-fn why_wait(outlook: Outlook, clash: Clash?) -> Text {
+fn why_wait(outlook: Outlook, ruled_out: RuledOutDay?) -> Text {
   hope = if outlook.joiners.last() is some(last) {
     "{words.customers(outlook.joiners.map(lead => lead.job))} should be ready by {short_day(last.expected)}, and could share the fee."
   } else {
@@ -81,15 +81,15 @@ fn why_wait(outlook: Outlook, clash: Clash?) -> Text {
   }
 
   gain = "Waiting comes out about {euros(outlook.gain())} ahead"
-  found = clash else return "{hope} {gain}, and waiting longer gains no more."
+  found = ruled_out else return "{hope} {gain}, and waiting longer gains no more."
   change = if outlook.day < found.day { "cut short" } else { "made longer" }
   "{hope} {gain}. The wait has been {change}: {who_needs_it(found)}."
 }
 
-fn who_needs_it(clash: Clash) -> Text {
+fn who_needs_it(ruled_out: RuledOutDay) -> Text {
   is_crew_scarce = state.current.settings.crews < state.current.cranes.size
   wanted = if is_crew_scarce { "the crane or the crew" } else { "the crane" }
-  "{clash.rival.customer} needs {wanted} too, and a promise would otherwise be missed"
+  "{ruled_out.rival.customer} needs {wanted} too, and a promise would otherwise be missed"
 }
 
 // How the group's cost compares with a crane for each job.

@@ -132,7 +132,7 @@ test "a wait that's ruled out says who needs the crane, and shows no day to wait
 
 // Paphos would like the 12th, but would then be booked for it a day before Nicosia is ready. The
 // 13th gains €58, and the 10th only €52.
-test "the chart skips the days that clash, and a wait may go past them" {
+test "the chart skips the days that are ruled out, and a wait may go past them" {
   others = [home(:larnaca, 11, expected: 10), home(:nicosia, 12, expected: 11)]
   tab = plan_for([home(:paphos, 17)] + others)
   expect tab.texts(css(".wait-chart li")).join(" ") == "3 4 5 6 8 9 10 13 16"

@@ -1,8 +1,8 @@
 // What the proof of `Board.book` needs.
 part of board
 
-// Its jobs are on the board. It has all those of the booking with its id, and clashes with no
-// other.
+// Its jobs are on the board. It has all those of the booking with its id, and shares neither a job
+// nor its crane's day with any other.
 spec fn Board.can_put(self, booking: Booking) -> Bool {
   (crane, jobs) = (booking.group.crane, booking.group.jobs)
   @cranes.get(crane.id) == crane
