@@ -6,7 +6,7 @@ import time { Date }
 import extra/undo
 import ./rules/board { Board, Refusal }
 import ./rules/cards { cards_on }
-import ./rules/promises { make_plan }
+import ./rules/planner { make_plan }
 import ./rules/sample { sample_board }
 
 data Saved is Json { board: Board, is_sample: Bool }

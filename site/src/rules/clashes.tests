@@ -1,5 +1,5 @@
 import ./fixtures { book_home, home, lorry_board, march, two_crane_board, varied_board }
-import ./promises { make_plan }
+import ./planner { make_plan }
 
 // Each clashing booking's day in March, and the day that it's offered.
 fn offers(board: Board, today: Int = 1) -> List<(Int, Int)> {

@@ -8,7 +8,7 @@ import ./fixtures {
   big_crane, board_with, book_home, busy_board, home, lorry_board, march, small_crane, varied_board,
 }
 import ./jobs { Job }
-import ./promises { make_plan }
+import ./planner { make_plan }
 import ./settings { Settings }
 
 // The page plans afresh after each booking, but he may ring for every crane before he looks again.

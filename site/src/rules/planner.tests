@@ -1,12 +1,13 @@
+import ./arrangement { Join }
 import ./cards { cards_on }
 import ./cranes { Crane }
 import ./fixtures {
   big_crane, board_with, book_home, cold_board, home, lorry_board, march, ready_job, small_crane,
   table_of, varied_board,
 }
-import ./promises { make_plan }
+import ./jobs { Job }
 import ./towns { Town }
-import ./units { Price }
+import ./units { Euros, Price }
 
 const small = 101
 

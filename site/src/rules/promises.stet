@@ -1,28 +1,15 @@
-// Makes the plan, and keeps its waits from losing a promise that booking at once would keep. Who
-// gets which day depends on the planner's grouping and priorities, so each wait is rehearsed.
+// Keeps a plan's waits from losing a promise that booking at once would keep. Who gets which day
+// depends on the planner's grouping and priorities, so each wait is rehearsed.
 import time { Date }
 import ./board { Board }
-import ./free_days { is_for_hire }
 import ./groups { Group }
 import ./jobs { Job }
-import ./orders { Order }
-import ./planner { Plan, Proposal, plan_around }
+import ./plans { Plan, Proposal, plan_around }
 import ./rehearsal { Holds, Rehearsal }
 import ./waiting { RuledOutDay }
 
-part proofs/promises
-
-pub fn make_plan(board: Board, today: Date) -> Plan {
-  claim result.is_sound(board, today)
-
-  now = Rehearsal(board, today)
-  plan = safe_plan(now)
-  proof past_bookings_are_harmless(plan, board, now)
-  plan
-}
-
 // If the draft is unsafe to follow, one group gives up its wait, or failing that they all do.
-fn safe_plan(now: Rehearsal) -> Plan {
+pub fn safe_plan(now: Rehearsal) -> Plan {
   claim result.is_sound(now.board, now.day)
 
   plan = draft(now, :every_day, _ => none)

@@ -1,5 +1,6 @@
 import ./calendar { days_after }
 import ./fixtures { big_crane, busy_board, home, lorry_board, march, varied_board }
+import ./planner { make_plan }
 import ./towns { Town }
 import ./units { Euros }
 

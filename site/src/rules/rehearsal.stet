@@ -7,7 +7,7 @@ import ./calendar { days_after }
 import ./free_days { FreeDays }
 import ./groups { Group }
 import ./orders { Order, all_fit, book_all, fit_together }
-import ./planner { Plan, Proposal, leads_on }
+import ./plans { Plan, Proposal, leads_on }
 import ./waiting { Lead }
 
 // `arrivals` are the cards that are still to become ready, soonest first.

@@ -4,7 +4,7 @@ import ../rules/arrangement { Join }
 import ../rules/board { Board }
 import ../rules/groups { Group }
 import ../rules/jobs { Job }
-import ../rules/planner { Proposal }
+import ../rules/plans { Proposal }
 import ../rules/units { Euros }
 import ../rules/waiting { Outlook, RuledOutDay }
 import ../state

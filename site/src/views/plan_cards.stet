@@ -3,7 +3,7 @@ import time { Date }
 import ../rules/arrangement { Join }
 import ../rules/cranes { Crane }
 import ../rules/jobs { Job, late_on }
-import ../rules/planner { Proposal }
+import ../rules/plans { Proposal }
 import ../rules/units { Euros }
 import ../rules/waiting { best_outlook }
 import ../state

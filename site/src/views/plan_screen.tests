@@ -6,7 +6,7 @@ import ../rules/cranes { Crane }
 import ../rules/fixtures { book_home, busy_board, home, lorry_board, march, two_crane_board }
 import ../rules/free_days { FreeDays }
 import ../rules/jobs { Job }
-import ../rules/promises { make_plan }
+import ../rules/planner { make_plan }
 import ../rules/sample { sample_board }
 import ../rules/settings { Settings }
 import ../rules/towns { Town }

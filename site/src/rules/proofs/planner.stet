@@ -1,5 +1,5 @@
 // A plan is made for the board without its past bookings. These lemmas carry it over to the whole.
-part of promises
+part of planner
 
 proof fn past_bookings_are_harmless(plan: Plan, board: Board, now: Rehearsal) {
   require now.board.is_same_from(now.day, board)
