@@ -156,21 +156,8 @@ pub fn plan_around(
     soonest = arranged.free_days.first_free(group.crane)
     later_days = arranged.free_days.free_after(group.crane, soonest)
     neighbours = leads_for(group, leads, board)
-    wish = Proposal {
-      group,
-      advice: advise(group, neighbours, soonest, later_days, arranged.free_days, board.calendar()),
-    }
-
-    days_ruled_out = rule_out(wish, proposals)
-    advice = advise(
-      group,
-      neighbours,
-      soonest,
-      later_days,
-      arranged.free_days,
-      board.calendar(),
-      days_ruled_out: days_ruled_out,
-    )
+    wish = advise(group, neighbours, soonest, later_days, arranged.free_days, board.calendar())
+    advice = wish.without(rule_out(Proposal { group, advice: wish }, proposals), group)
 
     proof if advice.verdict is :wait(outlook) {
       last_call_is_ahead(board.calendar(), today, soonest, outlook.ring_by, outlook.day)

@@ -68,6 +68,15 @@ pub fn Advice.day(self) -> Date {
   if @verdict is :wait(outlook) { outlook.day } else { @soonest }
 }
 
+// A group with hot water is told to wait just when that gains something, and for the day that gains
+// most.
+pub spec fn Advice.takes_best_wait(self, group: Group) -> Bool {
+  is_worthwhile = group.jobs.all(job => job.has_hot_water)
+    and @outlooks.any(outlook => outlook.saving > outlook.waiting_cost)
+  :wait(chosen) = @verdict else return not is_worthwhile
+  is_worthwhile and @outlooks.has(chosen) and @outlooks.all(other => other.gain() <= chosen.gain())
+}
+
 // Of two days that gain the same, the earlier is better.
 pub fn best_outlook(outlooks: [Outlook]) -> Outlook? {
   outlooks.min_by(outlook => -outlook.gain().units)
@@ -81,9 +90,8 @@ pub fn advise(
   later_days: [Date],
   free_days: FreeDays,
   calendar: Calendar,
-  days_ruled_out: [RuledOutDay] = [],
 ) -> Advice {
-  claim result.soonest == soonest
+  claim result.soonest == soonest and result.ruled_out is none
   claim every outlook in result.outlooks { later_days.has(outlook.day) }
   claim if result.verdict is :wait(chosen) {
     result.outlooks.has(chosen) and every lead in chosen.joiners { leads.has(lead) }
@@ -107,24 +115,12 @@ pub fn advise(
     outlook.suits_joiners(group, calendar) and every lead in outlook.joiners { leads.has(lead) }
   }
 
-  // Nor is a day that's ruled out ever shown or advised.
-  claim every outlook in result.outlooks { days_ruled_out.all(it => it.day != outlook.day) }
-  claim if result.verdict is :wait(chosen) { days_ruled_out.all(it => it.day != chosen.day) }
-
   // A wait that would never be taken isn't priced, so no screen can offer it.
   claim if group.jobs.any(job => not job.has_hot_water) { result.outlooks.is_empty() }
-
-  // Otherwise the advice is to wait just when that gains something, and for the day that gains
-  // most.
-  claim (result.verdict is :wait(_))
-    == (group.jobs.all(job => job.has_hot_water)
-      and result.outlooks.any(outlook => outlook.saving > outlook.waiting_cost))
-  claim if result.verdict is :wait(chosen) {
-    result.outlooks.all(other => other.gain() <= chosen.gain())
-  }
+  claim result.takes_best_wait(group)
 
   // A promise is given as the reason only if it leaves no later day, or rules out one that's free.
-  claim if result.verdict == :book_now(:promise_due) and result.ruled_out is none {
+  claim if result.verdict == :book_now(:promise_due) {
     any job in group.jobs {
       job.promised <= soonest or later_days.any(day => job.promised < day)
     }
@@ -147,15 +143,32 @@ pub fn advise(
     return Advice.to_book(soonest, :no_spare_day)
   }
 
-  weighed = with_spare.map(day => outlook_for(group, leads, soonest, day, calendar))
-  outlooks = weighed.filter(outlook => days_ruled_out.all(it => it.day != outlook.day))
-  preferred = verdict_on(group, weighed)
-  if preferred is :wait(best)
-      and days_ruled_out.first_where(it => it.day == best.day) is some(ruled_out) {
-    return Advice { soonest, outlooks, verdict: verdict_on(group, outlooks), ruled_out }
+  outlooks = with_spare.map(day => outlook_for(group, leads, soonest, day, calendar))
+  Advice { soonest, outlooks, verdict: verdict_on(group, outlooks), ruled_out: none }
+}
+
+// The advice once these days are ruled out. If the day to wait for is one, the others are weighed.
+pub fn Advice.without(self, days: [RuledOutDay], group: Group) -> Advice {
+  proved require @takes_best_wait(group)
+
+  // No day is added, so all that `advise` claims of its days still holds.
+  claim result.soonest == @soonest and every outlook in result.outlooks { @outlooks.has(outlook) }
+  claim result.takes_best_wait(group)
+
+  // A day that's ruled out is never shown or advised.
+  claim every outlook in result.outlooks { days.all(it => it.day != outlook.day) }
+  claim if result.verdict is :wait(chosen) { days.all(it => it.day != chosen.day) }
+
+  // The verdict changes only for a day that's named, and the want of a spare day is no new reason.
+  claim result.ruled_out is not none or result.verdict == @verdict
+  claim (result.verdict == :book_now(:no_spare_day)) == (@verdict == :book_now(:no_spare_day))
+
+  outlooks = @outlooks.filter(outlook => days.all(it => it.day != outlook.day))
+  if @verdict is :wait(best) and days.first_where(it => it.day == best.day) is some(ruled_out) {
+    return Advice { soonest: @soonest, outlooks, verdict: verdict_on(group, outlooks), ruled_out }
   }
 
-  Advice { soonest, outlooks, verdict: preferred, ruled_out: none }
+  Advice { ..self, outlooks }
 }
 
 fn verdict_on(group: Group, outlooks: [Outlook]) -> Verdict {
