@@ -126,7 +126,12 @@ pub fn Arrangement.next_group(self) -> Group? {
     Order.for_group(group, @free_days.first_free(group.crane)).is_timely(@board, @today, @placed)
   }
 
-  if @left.is_empty() { none } else { gather(@left, @free_days, @board) }
+  if @left.is_empty() { return none }
+
+  // A neighbour with hot water never moves the group to a crane that would delay a home without it.
+  gather(@left, @free_days, @board, (group, neighbour, crane) => {
+    not (neighbour.has_hot_water and delays_cold_home(group, crane, @left, @free_days, @board))
+  })
 }
 
 // Reserves the group's crane and a crew for the day, so that all the groups can be booked.
@@ -252,9 +257,14 @@ fn fill(before: Booking, left: [Candidate], free_days: FreeDays, board: Board) -
 }
 
 // Begins with the most urgent job, and adds each neighbour, unless it would be cheaper to lift it
-// alone and a crane is free in time for that. A neighbour with hot water never moves the group to a
-// crane if that would delay a home without it.
-fn gather(left: [Candidate], free_days: FreeDays, board: Board) -> Group {
+// alone and a crane is free in time for that. `may_take` says whether the group so far may take a
+// crane in order to bring that neighbour along.
+fn gather(
+  left: [Candidate],
+  free_days: FreeDays,
+  board: Board,
+  may_take: fn(Group, Job, Crane) -> Bool,
+) -> Group {
   proved require are_distinct(left)
   claim board.fleet().has(result.crane)
     and have_own_ids(result.jobs)
@@ -278,7 +288,7 @@ fn gather(left: [Candidate], free_days: FreeDays, board: Board) -> Group {
 
     if not is_near_all(candidate.job, group.jobs, board) { continue }
     larger = cheapest_group((copy members) + [candidate], fleet, free_days, crane => {
-      not (candidate.job.has_hot_water and delays_cold_home(group, crane, left, free_days, board))
+      may_take(group, candidate.job, crane)
     }) else continue
 
     extra = larger.cost() - group.cost()
@@ -316,13 +326,19 @@ fn delays_cold_home(
   }
 
   cold = left.map(it => it.job).filter(job => not job.has_hot_water and not group.has(job.id))
-  before = days_given(cold, group.crane, free_days, board)
-  days_given(cold, crane, free_days, board).any((id, after) => after > before[id])
+  before = days_of_cold_homes(cold, group.crane, free_days, board)
+  days_of_cold_homes(cold, crane, free_days, board).any((id, after) => after > before[id])
 }
 
-// Each job's day, by its id, if these are arranged by themselves once `taken` has been given its
-// first free day.
-fn days_given(jobs: [Job], taken: Crane, free_days: FreeDays, board: Board) -> Map<Int, Date> {
+// Each home's day, by its id, if these are arranged by themselves once `taken` has been given its
+// first free day. None has hot water, so any group may take any crane. Each pass gives a day to at
+// least one of them, so the loop ends.
+fn days_of_cold_homes(
+  jobs: [Job],
+  taken: Crane,
+  free_days: FreeDays,
+  board: Board,
+) -> Map<Int, Date> {
   proved require have_own_ids(jobs)
 
   var rest = copy free_days, days = Map<Int, Date>()
@@ -330,7 +346,7 @@ fn days_given(jobs: [Job], taken: Crane, free_days: FreeDays, board: Board) -> M
   loop {
     left = candidates(jobs.filter(job => not days.has(job.id)), board.fleet(), rest)
     if left.is_empty() { return days }
-    group = gather(left, rest, board)
+    group = gather(left, rest, board, (_, _, _) => true)
     day = rest.first_free(group.crane)
     for job in group.jobs { days[job.id] = day }
     rest.reserve(group.crane, day)
