@@ -134,6 +134,25 @@ pub fn Arrangement.next_group(self) -> Group? {
   })
 }
 
+// The cheapest crane that covers a group, where the group was given a dearer one.
+pub data PassedOver { crane: Crane, cost: Euros, reason: WhyPassedOver }
+
+pub type WhyPassedOver = not_free_in_time | left_to_cold_home
+
+// Takes the group that `next_group` has just given. That has the cheapest crane which is free soon
+// enough and delays no home without hot water, so any cheaper one fails one of those two tests.
+pub fn Arrangement.passed_over(self, group: Group) -> PassedOver? {
+  fleet = @board.fleet()
+  cheaper = fleet.filter(crane => crane.cost(group.jobs.size) < group.cost())
+  cheapest = try cheaper.filter_map(crane => Group.of(crane, group.jobs, fleet)).min_by(Group.cost)
+  is_free = @free_days.is_free(cheapest.crane, @free_days.first_free(group.crane))
+  PassedOver {
+    crane: cheapest.crane,
+    cost: cheapest.cost(),
+    reason: if is_free { :left_to_cold_home } else { :not_free_in_time },
+  }
+}
+
 // Reserves the group's crane and a crew for the day, so that all the groups can be booked.
 pub fn Arrangement.place(edit self, group: Group, day: Date) {
   proved require @can_place(group) and @free_days.offers(group.crane.id, day)

@@ -1,6 +1,6 @@
 // What a plan is, what's proved of one, and how each of its groups is told to book now or to wait.
 import time { Date }
-import ./arrangement { Arrangement, Join, are_nearby, is_near_all, spare_day_is_open }
+import ./arrangement { Arrangement, Join, PassedOver, are_nearby, is_near_all, spare_day_is_open }
 import ./board { Board }
 import ./calendar { last_call_is_ahead }
 import ./cranes { price_alone }
@@ -11,7 +11,11 @@ import ./units { Euros }
 import ./waiting { Advice, Lead, RuledOutDay, advise }
 
 // A new booking to make, now or after a wait.
-pub type Proposal { pub readonly group: Group, pub readonly advice: Advice }
+pub type Proposal {
+  pub readonly group: Group,
+  pub readonly advice: Advice,
+  pub readonly passed_over: PassedOver?,
+}
   claim if @advice.verdict is :wait(outlook) {
     every job in @group.jobs { outlook.day <= job.promised and job.has_hot_water }
   }
@@ -156,8 +160,13 @@ pub fn plan_around(
     soonest = arranged.free_days.first_free(group.crane)
     later_days = arranged.free_days.free_after(group.crane, soonest)
     neighbours = leads_for(group, leads, board)
-    wish = advise(group, neighbours, soonest, later_days, arranged.free_days, board.calendar())
-    advice = wish.without(rule_out(Proposal { group, advice: wish }, proposals), group)
+    wish = Proposal {
+      group,
+      advice: advise(group, neighbours, soonest, later_days, arranged.free_days, board.calendar()),
+      passed_over: arranged.passed_over(group),
+    }
+
+    advice = wish.advice.without(rule_out(wish, proposals), group)
 
     proof if advice.verdict is :wait(outlook) {
       last_call_is_ahead(board.calendar(), today, soonest, outlook.ring_by, outlook.day)
@@ -167,13 +176,13 @@ pub fn plan_around(
       prove Order.for_group(group, outlook.day).is_timely(board, today, arranged.placed)
     }
 
-    prove Proposal { group, advice }.waits_safely(board, today)
+    prove Proposal { ..wish, advice }.waits_safely(board, today)
 
     // A lead is waited for by one group only.
     if advice.verdict is :wait(outlook) { leads.retain(lead => not outlook.joiners.has(lead)) }
-    prove Proposal { group, advice }.has_right_days(board, today, arranged.placed)
+    prove Proposal { ..wish, advice }.has_right_days(board, today, arranged.placed)
     arranged.place(group, advice.day())
-    proposals.push(Proposal { group, advice })
+    proposals.push(Proposal { ..wish, advice })
   }
 
   proof joins_suit_diary(arranged.joins.map(Join.order), arranged.placed, board)

@@ -1,7 +1,6 @@
 // Puts a proposal's advice into sentences.
 import time { Date }
-import ../rules/arrangement { Join }
-import ../rules/board { Board }
+import ../rules/arrangement { Join, PassedOver }
 import ../rules/groups { Group }
 import ../rules/jobs { Job }
 import ../rules/plans { Proposal }
@@ -110,23 +109,11 @@ pub fn cost_of_time(cost: Euros, apart: Euros, jobs: [Job], day: Date) -> Text? 
   "{gain} costs {euros(cost - apart)} more"
 }
 
-// Says so if a cheaper crane covers the group. The planner passes one over only for time, or to
-// leave it to a home without hot water.
-pub fn crane_note(proposal: Proposal, above: [Proposal], board: Board) -> Text? {
-  (group, day, fleet) = (proposal.group, proposal.advice.soonest, board.fleet())
-  cheapest =
-    try fleet.filter_map(crane => Group.of(crane, group.jobs, fleet)).min_by(it => it.cost())
-  if cheapest.cost() >= group.cost() { return none }
-
-  id = cheapest.crane.id
-  is_free = board.is_free(id, day)
-    and not board.is_busy(id, day)
-    and not above.any(it => it.group.crane.id == id and it.advice.day() == day)
-  why = if is_free {
-    "taking it would delay a home without hot water"
-  } else {
-    "isn't free soon enough"
+pub fn crane_note(cheaper: PassedOver) -> Text {
+  why = match cheaper.reason {
+    :not_free_in_time => "isn't free soon enough"
+    :left_to_cold_home => "taking it would delay a home without hot water"
   }
 
-  "{cheapest.crane.name} would cost {euros(cheapest.cost())}, but {why}."
+  "{cheaper.crane.name} would cost {euros(cheaper.cost)}, but {why}."
 }

@@ -6,7 +6,6 @@ import ../rules/jobs { Job, late_on }
 import ../rules/plans { Proposal }
 import ../rules/units { Euros }
 import ../rules/waiting { best_outlook }
-import ../state
 import ./advice_words
 import ./booking_form
 import ./moves { attempt }
@@ -14,7 +13,7 @@ import ./shares_table { SharesTable }
 import ./wait_chart { WaitChart }
 import ./words { euros, short_day }
 
-pub view ProposalCard(number: Int, proposal: Proposal, above: [Proposal]) {
+pub view ProposalCard(number: Int, proposal: Proposal) {
   (group, advice) = (proposal.group, proposal.advice)
   should_wait = advice.verdict is :wait(_)
 
@@ -61,7 +60,7 @@ pub view ProposalCard(number: Int, proposal: Proposal, above: [Proposal]) {
     <WaitChart advice={advice}/>
     <SharesTable shares={group.split(group.cost())}/>
     <footer>
-      <small class="muted">{advice_words.crane_note(proposal, above, state.current) else ""}</small>
+      <small class="muted">{proposal.passed_over.map(advice_words.crane_note) else ""}</small>
       <button
         on.click={attempt(board => board.mark_busy(group.crane.id, advice.day(), advice.day()))}
       >

@@ -44,7 +44,7 @@ pub view PlanScreen() {
       }
       for i, proposal in plan.proposals key proposal.group.jobs[0].id {
         // allow(old-index): The number only labels the card, and no handler uses it.
-        <ProposalCard number={i + 1} proposal={proposal} above={plan.proposals[..i]}/>
+        <ProposalCard number={i + 1} proposal={proposal}/>
       }
       for i, join in plan.joins key join.before.id {
         <JoinCard number={plan.proposals.size + i + 1} join={join}/>
