@@ -37,6 +37,5 @@ pub fn column(cards: [Card], stage: Stage) -> List<Card> {
 }
 
 pub fn Card.is_late(self, today: Date) -> Bool {
-  lift_day = @lift_day else today
-  lift_day > @job.promised or (@stage != :installed and today > @job.promised)
+  @job.is_late_on(@lift_day else today) or (@stage != :installed and @job.is_late_on(today))
 }

@@ -41,7 +41,9 @@ pub fn Job.is_same_lift(self, other: Job) -> Bool {
 }
 
 // A lift on the promised day isn't late.
-pub fn late_on(day: Date, jobs: [Job]) -> List<Job> { jobs.filter(job => job.promised < day) }
+pub fn Job.is_late_on(self, day: Date) -> Bool { @promised < day }
+
+pub fn late_on(day: Date, jobs: [Job]) -> List<Job> { jobs.filter(job => job.is_late_on(day)) }
 
 pub spec fn has_id(jobs: [Job], id: Int) -> Bool {
   any job in jobs { job.id == id }

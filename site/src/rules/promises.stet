@@ -3,7 +3,7 @@
 import time { Date }
 import ./board { Board }
 import ./groups { Group }
-import ./jobs { Job }
+import ./jobs { Job, late_on }
 import ./plans { Plan, Proposal, plan_around }
 import ./rehearsal { Holds, Rehearsal }
 import ./waiting { RuledOutDay }
@@ -162,7 +162,7 @@ fn holding(take holds: Holds, group: Group, day: Date) -> Holds {
 }
 
 fn late_jobs(board: Board) -> List<Job> {
-  board.bookings.flat_map(booking => booking.group.jobs.filter(job => job.promised < booking.day))
+  board.bookings.flat_map(booking => late_on(booking.day, booking.group.jobs))
 }
 
 fn late_ids(board: Board) -> Set<Int> { Set.of(late_jobs(board).map(job => job.id)) }

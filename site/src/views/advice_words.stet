@@ -51,7 +51,7 @@ pub fn explanation(proposal: Proposal) -> Text {
     }
     :book_now(:promise_due) => {
       job = group.first_promised()
-      outcome = if job.promised < proposal.advice.soonest {
+      outcome = if job.is_late_on(proposal.advice.soonest) {
         "even the first free crane is late"
       } else {
         "there's no later day that keeps the promise"
@@ -105,7 +105,7 @@ pub fn comparison(group: Group, day: Date) -> Text {
 pub fn cost_of_time(cost: Euros, apart: Euros, jobs: [Job], day: Date) -> Text? {
   if cost <= apart { return none }
 
-  gain = if jobs.any(job => job.promised < day) { "coming sooner" } else { "being in time" }
+  gain = if jobs.any(job => job.is_late_on(day)) { "coming sooner" } else { "being in time" }
   "{gain} costs {euros(cost - apart)} more"
 }
 
