@@ -3,6 +3,7 @@ import ../rules/jobs { Job }
 import ../rules/towns { Town, metres_east, metres_north }
 import ../state
 import ./advice_words
+import ./card_numbers
 import ./coast { coast_points }
 import ./words
 
@@ -62,11 +63,15 @@ pub view IslandMap() {
         <g class="tone-booked"><Site job={card.job}/></g>
       }
       for i, proposal in plan.proposals key i {
-        <Cluster number={i + 1} jobs={proposal.group.jobs} tone={advice_words.tone(proposal)}/>
+        <Cluster
+          number={card_numbers.of_proposal(i)}
+          jobs={proposal.group.jobs}
+          tone={advice_words.tone(proposal)}
+        />
       }
       for i, join in plan.joins key i {
         <Cluster
-          number={plan.proposals.size + i + 1}
+          number={card_numbers.of_join(i, plan)}
           jobs={join.after.group.jobs}
           tone="tone-booked"
         />

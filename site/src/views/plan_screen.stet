@@ -2,6 +2,7 @@
 import icons { Icon }
 import ../state
 import ./advice_words
+import ./card_numbers
 import ./clash_notices { ClashNotices }
 import ./island_map { IslandMap }
 import ./job_form
@@ -44,10 +45,10 @@ pub view PlanScreen() {
       }
       for i, proposal in plan.proposals key proposal.group.jobs[0].id {
         // allow(old-index): The number only labels the card, and no handler uses it.
-        <ProposalCard number={i + 1} proposal={proposal}/>
+        <ProposalCard number={card_numbers.of_proposal(i)} proposal={proposal}/>
       }
       for i, join in plan.joins key join.before.id {
-        <JoinCard number={plan.proposals.size + i + 1} join={join}/>
+        <JoinCard number={card_numbers.of_join(i, plan)} join={join}/>
       }
       if plan.proposals.is_empty() and plan.joins.is_empty() { <NothingToBook/> }
     </div>
