@@ -3,13 +3,13 @@ import calls
 import time { Date }
 import widgets/dialog
 import widgets/toasts
-import ../rules/arrangement { is_near_all }
 import ../rules/board { Board, Refusal }
 import ../rules/bookings { Booking }
 import ../rules/cards { column }
 import ../rules/cranes { Crane }
-import ../rules/jobs { Job, late_on }
+import ../rules/jobs { Job }
 import ../state
+import ./booking_warnings { Warnings }
 import ./shares_table { SharesTable }
 import ./words
 
@@ -47,28 +47,7 @@ fn try_booking(take trial: Board, lift_day: Date) -> Preview {
     return :refused(reason)
   }
 
-  :allowed(booking, day_warnings(booking, trial))
-}
-
-// What to know before a booking is made or moved. `trial` is the board once that has been done. A
-// day that has passed has its own caution.
-pub fn day_warnings(booking: Booking, trial: Board) -> List<Text> {
-  var warnings = List<Text>()
-  obstacles = words.obstacles(booking, trial)
-  if not obstacles.is_empty() { warnings.push("That would clash. {obstacles}") }
-
-  soonest = trial.calendar().first_lift_day(state.today)
-  if state.today <= booking.day < soonest {
-    warnings.push(
-      "That's short notice for the operator. The plan allows {words.short_day(soonest)} at the soonest."
-    )
-  }
-
-  warnings
-}
-
-pub view Warnings(warnings: [Text]) {
-  for i, warning in warnings key i { <p class="alert warning">{warning}</p> }
+  :allowed(booking, booking_warnings.in_booking_form(booking, trial))
 }
 
 pub view BookingDialog() {
@@ -126,32 +105,6 @@ view Quote(booking: Booking, warnings: [Text]) {
   }
 
   <Warnings warnings={warnings}/>
-  <Cautions booking={booking}/>
   <SharesTable shares={booking.shares()}/>
   <p class="total">"In all " <strong>{words.euros(booking.cost())}</strong></p>
-}
-
-// What's unwise about a booking. The fitter may have his reasons, so none of these stops it.
-pub view Cautions(booking: Booking) {
-  <Warnings warnings={missed_promises(booking) + other_cautions(booking)}/>
-}
-
-fn missed_promises(booking: Booking) -> List<Text> {
-  late = late_on(booking.day, booking.group.jobs).filter(job => not booking.is_installed(job))
-  late.map(job => "{job.customer} was promised {words.short_day(job.promised)}, which is earlier.")
-}
-
-pub fn other_cautions(booking: Booking) -> List<Text> {
-  jobs = booking.group.jobs.filter(job => not booking.is_installed(job))
-  if jobs.is_empty() { return [] }
-
-  var found = List<Text>()
-  if booking.day < state.today { found.push("That day has passed.") }
-  if state.current.settings.is_weekend(booking.day) { found.push("That isn't a working day.") }
-
-  if not jobs.all(job => is_near_all(job, jobs, state.current)) {
-    found.push("Some of these jobs are more than {state.current.settings.nearby} km apart.")
-  }
-
-  found
 }

@@ -3,5 +3,5 @@
 .top { display: flex; align-items: center; justify-content: space-between; }
 h3 { margin: 0; font-size: 1rem; }
 p { margin: 0; font-size: 0.85rem; }
-.warnings { display: flex; flex-wrap: wrap; gap: 0.25rem; }
+.badges { display: flex; flex-wrap: wrap; gap: 0.25rem; }
 .job-card > .next { justify-self: start; margin-block: 0.4rem 0.3rem; }

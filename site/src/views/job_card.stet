@@ -33,7 +33,7 @@ pub view JobCard(card: Card) {
     if words.old_tank(job) is some(old_tank) { <p class="old-tank">{old_tank}</p> }
     <p class="muted">"Promised by {words.short_day(job.promised)}"</p>
     <p class="muted">{progress(card)}</p>
-    if card.stage != :installed { <Warnings card={card}/> }
+    if card.stage != :installed { <Badges card={card}/> }
     if next_step(card.stage) is some((stage, label)) {
       <button
         class="next small"
@@ -59,8 +59,8 @@ fn progress(card: Card) -> Text {
   }
 }
 
-view Warnings(card: Card) {
-  <div class="warnings">
+view Badges(card: Card) {
+  <div class="badges">
     if not card.job.has_hot_water { <NoHotWater/> }
     if card.is_late(state.today) { <span class="badge warning">"Past its promise"</span> }
     if price_alone(card.job, state.current.fleet()) is none {

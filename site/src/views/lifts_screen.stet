@@ -8,7 +8,7 @@ import ../rules/bookings { Booking }
 import ../rules/clashes { has_clash }
 import ../rules/units { Price }
 import ../state
-import ./booking_form { Cautions, Warnings, day_warnings }
+import ./booking_warnings { Warnings }
 import ./lift_table { LiftTable, operator_message }
 import ./moves { attempt }
 import ./shares_table { SharesTable }
@@ -150,22 +150,13 @@ fn amend(booking_id: Int, day: Date, invoice: Price?) {
   }
 }
 
-// Tries the move on a copy of the board. One that's refused is explained when the form is sent.
-fn move_warnings(booking: Booking, day: Date) -> List<Text> {
-  if day == booking.day { return [] }
-
-  var trial = copy state.current
-  trial.move_booking(booking.id, day, state.today) catch _ { return [] }
-  day_warnings(Booking { ..booking, day }, trial)
-}
-
 // The customers' shares are the fitter's business, so they're left off the operator's printout.
 view Costs(booking: Booking) {
   var typed_day: Date? = none
 
   <div class="card costs screen-only">
     <h2>"Who pays what"</h2>
-    <Cautions booking={booking}/>
+    <Warnings warnings={booking_warnings.in_who_pays_what(booking)}/>
     <SharesTable shares={booking.shares()}/>
     <p class="total">"In all " <strong>{words.euros(booking.cost())}</strong></p>
     <LeavingGuard form_id={costs_form}/>
@@ -186,7 +177,9 @@ view Costs(booking: Booking) {
           <input name="invoice" inputmode="decimal" value={booking.invoice}/>
         </label>
       </div>
-      if @typed_day is some(day) { <Warnings warnings={move_warnings(booking, day)}/> }
+      if @typed_day is some(day) {
+        <Warnings warnings={booking_warnings.in_move_form(booking, day)}/>
+      }
       <footer>
         if not booking.is_finished() {
           <button type="button" class="ghost apart" on.click={cancel(booking.id)}>

@@ -8,6 +8,7 @@ import ../rules/units { Euros }
 import ../rules/waiting { best_outlook }
 import ./advice_words
 import ./booking_form
+import ./booking_warnings { Warnings }
 import ./moves { attempt }
 import ./shares_table { SharesTable }
 import ./wait_chart { WaitChart }
@@ -103,7 +104,7 @@ pub view JoinCard(number: Int, join: Join) {
         "The shares are of the invoice that you entered, {euros(invoice)}, which stays as it is. Check it with the operator."
       </p>
     }
-    <booking_form.Warnings warnings={booking_form.other_cautions(join.after)}/>
+    <Warnings warnings={booking_warnings.on_join_card(join)}/>
     <SharesTable shares={join.after.shares()}/>
     <footer>
       <button
