@@ -7,12 +7,12 @@ import widgets/toasts
 import widgets/tooltips
 import ./state
 import ./views/booking_form { BookingDialog }
+import ./views/changes { show_refusal }
 import ./views/cranes_screen { CranesScreen }
 import ./views/diary_screen { DiaryScreen }
 import ./views/job_form { JobDialog }
 import ./views/jobs_screen { JobsScreen }
 import ./views/lifts_screen { LiftsScreen }
-import ./views/moves { show_refusal }
 import ./views/plan_screen { PlanScreen }
 import ./views/settings_screen { SampleNotice, SettingsScreen }
 

@@ -1,5 +1,4 @@
 // The dialog that books a crane. It starts from a suggestion, any part of which can be changed.
-import calls
 import time { Date }
 import widgets/dialog
 import widgets/toasts
@@ -10,6 +9,7 @@ import ../rules/cranes { Crane }
 import ../rules/jobs { Job }
 import ../state
 import ./booking_warnings { Warnings }
+import ./changes { attempt_in_form }
 import ./shares_table { SharesTable }
 import ./words
 
@@ -29,12 +29,7 @@ fn choose(job_id: Int, is_chosen: Bool) {
 
 fn book() {
   lift_day = @day else return
-  state.change(board => {
-    _ = board.book(@job_ids, @crane_id, lift_day, state.today)
-  }) catch reason {
-    fail calls.invalid(words.refusal(reason))
-  }
-
+  attempt_in_form(board => { _ = board.book(@job_ids, @crane_id, lift_day, state.today) })
   toasts.show("Booked for {words.short_day(lift_day)}. Its lift list is ready.", kind: :success)
   @is_open = false
 }

@@ -2,7 +2,7 @@
 import widgets/toasts
 import ../rules/clashes { Rebooking, rebookings, unticked_bookings }
 import ../state
-import ./moves { show_refusal }
+import ./changes { show_refusal }
 import ./words { short_day }
 
 pub view ClashNotices() {

@@ -6,6 +6,7 @@ import ../rules/cranes { Crane, LiftsPerDay }
 import ../rules/lifting { LiftingTable, Row, TableError }
 import ../rules/units { Kilograms, Name, Price, Reach }
 import ../state
+import ./changes { attempt_in_form, form_error }
 import ./form_dialog { FormDialog }
 import ./words
 
@@ -60,24 +61,19 @@ fn explain(error: TableError) -> Text {
 
 fn save(original: Crane?, entry: Entry) {
   if original is some(crane) and state.current.cranes.get(crane.id) != crane {
-    fail calls.invalid(words.refusal(:gone))
+    fail form_error(:gone)
   }
 
   rows = entry.rows.map(row => Row { reach: row.reach, capacity: row.capacity })
   checked = LiftingTable(rows) catch error { fail calls.invalid(explain(error)) }
-  state.change(board => {
+  attempt_in_form(board => {
     id = original?.id else board.new_id()
     board.save_crane(entry.crane(id, checked), state.today)
-  }) catch reason {
-    remedy = if reason == :out_of_date { "" } else { " Change that booking first." }
-    fail calls.invalid(words.refusal(reason) + remedy)
-  }
+  }, remedy: "Change that booking first.")
 }
 
 fn remove(crane: Crane) {
-  state.change(board => board.remove_crane(crane, state.today)) catch reason {
-    fail calls.invalid(words.refusal(reason))
-  }
+  attempt_in_form(board => board.remove_crane(crane, state.today))
 }
 
 // The form is blank if there's no crane.

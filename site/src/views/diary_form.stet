@@ -1,20 +1,17 @@
 // The dialog that closes some days, or marks a crane busy on them.
-import calls
 import time { Date }
 import ../state
+import ./changes { attempt_in_form }
 import ./form_dialog { FormDialog }
-import ./words
 
 // What the form begins with. With no crane, it's the fitter who is closed.
 pub data Start { crane_id: Int?, day: Date }
 
 fn save(crane_id: Int?, first: Date, last: Date, note: Str) {
-  state.change(board => match crane_id {
+  attempt_in_form(board => match crane_id {
     some(id) => board.mark_busy(id, first, last)
     none => board.close_days(first, last, note)
-  }) catch reason {
-    fail calls.invalid(words.refusal(reason))
-  }
+  })
 }
 
 // `on.save` is given the first day that was marked.

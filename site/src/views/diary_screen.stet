@@ -5,8 +5,8 @@ import zone
 import ../rules/bookings { Booking }
 import ../rules/clashes { has_clash }
 import ../state
+import ./changes { attempt }
 import ./diary_form { DiaryDialog, Start }
-import ./moves { attempt }
 import ./words { short_day }
 
 pub view DiaryScreen() {

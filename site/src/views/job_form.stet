@@ -1,5 +1,4 @@
 // The dialog that adds a job card or edits one.
-import calls
 import editing { Draft }
 import time { Date }
 import widgets/toasts
@@ -8,8 +7,8 @@ import ../rules/jobs { Job, Readiness, heavier_tank }
 import ../rules/towns { Town }
 import ../rules/units { Kilograms, Name, Reach }
 import ../state
+import ./changes { attempt_in_form, form_error }
 import ./form_dialog { FormDialog }
-import ./words
 
 data Entry {
   customer: Name,
@@ -67,28 +66,23 @@ var edited: Card? = none
 pub fn open(card: Card?) { (@is_open, @edited) = (true, card) }
 
 fn save(entry: Entry) {
-  if @edited is some(card) and not state.job_cards.has(card) {
-    fail calls.invalid(words.refusal(:gone))
-  }
+  if @edited is some(card) and not state.job_cards.has(card) { fail form_error(:gone) }
 
   id = @edited?.job.id
   readiness = entry.readiness(@edited?.job.readiness)
-  state.change(board => {
-    job = entry.job(id else board.new_id(), readiness)
-    board.save_job(job, state.today)
-  }) catch reason {
-    remedy = if reason == :out_of_date { "" } else { " Take the job off its booking first." }
-    fail calls.invalid(words.refusal(reason) + remedy)
-  }
+  attempt_in_form(
+    board => {
+      job = entry.job(id else board.new_id(), readiness)
+      board.save_job(job, state.today)
+    },
+    remedy: "Take the job off its booking first.",
+  )
 
   @is_open = false
 }
 
 fn delete(job: Job) {
-  state.change(board => board.remove_job(job)) catch reason {
-    fail calls.invalid(words.refusal(reason))
-  }
-
+  attempt_in_form(board => board.remove_job(job))
   toasts.show("Deleted {job.customer}. Undo brings the card back.")
   @is_open = false
 }

@@ -4,8 +4,8 @@ import extra/data_table
 import ../rules/bookings { Booking }
 import ../rules/lift_list { Lift, lift_list, old_tanks }
 import ../state
+import ./changes { attempt }
 import ./job_card { NoHotWater }
-import ./moves { attempt }
 import ./shares_table { whole_day }
 import ./words
 

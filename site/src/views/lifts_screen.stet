@@ -1,5 +1,4 @@
 // Each crane day's lift list, for the operator to confirm.
-import calls
 import icons { Icon }
 import time { Date }
 import widgets/dialog
@@ -9,8 +8,8 @@ import ../rules/clashes { has_clash }
 import ../rules/units { Price }
 import ../state
 import ./booking_warnings { Warnings }
+import ./changes { attempt, attempt_in_form }
 import ./lift_table { LiftTable, operator_message }
-import ./moves { attempt }
 import ./shares_table { SharesTable }
 import ./unsaved { LeavingGuard, agrees_to_discard }
 import ./words
@@ -142,12 +141,10 @@ action cancel(booking_id: Int) {
 }
 
 fn amend(booking_id: Int, day: Date, invoice: Price?) {
-  state.change(board => {
+  attempt_in_form(board => {
     board.move_booking(booking_id, day, state.today)
     board.set_invoice(booking_id, invoice)
-  }) catch reason {
-    fail calls.invalid(words.refusal(reason))
-  }
+  })
 }
 
 // The customers' shares are the fitter's business, so they're left off the operator's printout.

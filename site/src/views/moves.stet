@@ -1,18 +1,11 @@
 // Moving a job from one stage to another, whether by its button or by dragging its card.
 import widgets/toasts
-import ../rules/board { Board, Refusal }
 import ../rules/cards { Card, Stage }
 import ../rules/jobs { Job }
 import ../state
 import ./booking_form
+import ./changes { attempt }
 import ./words
-
-// For a change that has no form in which to show its refusal.
-pub fn attempt(make_change: fn(edit Board) fails Refusal) {
-  state.change(make_change) catch reason { show_refusal(reason) }
-}
-
-pub fn show_refusal(reason: Refusal) { toasts.show(words.refusal(reason), kind: :error) }
 
 pub fn move_card(card: Card, to: Stage) {
   id = card.job.id

@@ -9,7 +9,7 @@ import ../rules/waiting { best_outlook }
 import ./advice_words
 import ./booking_form
 import ./booking_warnings { Warnings }
-import ./moves { attempt }
+import ./changes { attempt }
 import ./shares_table { SharesTable }
 import ./wait_chart { WaitChart }
 import ./words { euros, short_day }

@@ -1,14 +1,12 @@
 // The numbers behind the advice, and looking after the board's data.
 import browser
-import calls
 import uploads
 import widgets/dialog
 import widgets/toasts
 import ../rules/settings { Settings }
 import ../state
-import ./moves { show_refusal }
+import ./changes { attempt_in_form, show_refusal }
 import ./unsaved { LeavingGuard }
-import ./words
 
 pub view SettingsScreen() {
   <title>"Settings · Crane Day Board"</title>
@@ -22,10 +20,7 @@ pub view SettingsScreen() {
 }
 
 fn save(settings: Settings) {
-  state.change(board => board.settings = settings) catch reason {
-    fail calls.invalid(words.refusal(reason))
-  }
-
+  attempt_in_form(board => board.settings = settings)
   toasts.show("Saved. The plan has been worked out again.", kind: :success)
 }
 
