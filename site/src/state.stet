@@ -4,9 +4,10 @@ import locale
 import storage
 import time { Date }
 import extra/undo
-import ./rules/board { Board, Refusal }
+import ./rules/board { Board }
 import ./rules/cards { cards_on }
 import ./rules/planner { make_plan }
+import ./rules/refusals { Refusal }
 import ./rules/sample { sample_board }
 
 data Saved is Json { board: Board, is_sample: Bool }

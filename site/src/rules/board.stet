@@ -5,8 +5,9 @@ import ./bookings { Booking }
 import ./calendar { Calendar }
 import ./closures { Closures }
 import ./cranes { Crane, price_alone }
-import ./groups { Group }
 import ./jobs { Job, Readiness, by_urgency, has_id, have_own_ids, share_no_id }
+import ./pricing
+import ./refusals { Refusal }
 import ./settings { Settings }
 import ./units { Price }
 
@@ -79,22 +80,6 @@ pub type Board {
   }
 
 pub Board is Json
-
-// `gone` means that the job, crane or booking isn't where it was, as after a change in another tab.
-// `out_of_date` means that another tab has saved a board which this one hadn't yet shown.
-pub type Refusal =
-  | gone
-  | out_of_date
-  | no_jobs
-  | not_ready(Job)
-  | cannot_lift(Crane, Job)
-  | day_full(Crane)
-  | crane_taken(Crane)
-  | crane_in_use(Crane)
-  | not_due(Date)
-  | already_installed(Job)
-  | ends_before_start
-  | too_many_days
 
 spec fn has_card(unbooked: [Job], bookings: [Booking], id: Int) -> Bool {
   has_id(unbooked, id) or any booking in bookings { has_id(booking.group.jobs, id) }
@@ -191,52 +176,6 @@ fn Board.position_holding(self, job_id: Int) -> Size? {
   @bookings.find_where(booking => booking.group.has(job_id))
 }
 
-fn group_or_refuse(crane_id: Int, jobs: [Job], cranes: Map<Int, Crane>) -> Group {
-  claim if succeeds { cranes.get(crane_id) == result.crane and result.jobs == jobs }
-  claim if cranes.get(crane_id) is some(crane) {
-    succeeds == (1 <= jobs.size <= crane.lifts_per_day and jobs.all(job => crane.can_lift(job)))
-  }
-
-  crane = cranes.get(crane_id) else fail Refusal.gone
-  if jobs.first_where(job => not crane.can_lift(job)) is some(job) {
-    fail Refusal.cannot_lift(crane, job)
-  }
-
-  if jobs.size > crane.lifts_per_day { fail Refusal.day_full(crane) }
-  Group.of(crane, jobs, cranes.values()) else fail Refusal.no_jobs
-}
-
-// The booking with these jobs, under its crane as that stands in `cranes`. A day that has passed
-// follows the table, but keeps its fees.
-fn regrouped(booking: Booking, jobs: [Job], cranes: Map<Int, Crane>, today: Date) -> Booking {
-  group = group_or_refuse(booking.group.crane.id, jobs, cranes)
-  if booking.day < today {
-    return booking.with_group_at_own_fees(group, cranes.values())
-  }
-
-  Booking { ..booking.with_group(group), former_fees: [] }
-}
-
-// A finished booking keeps the table that it was lifted under, and its crane may have been deleted.
-fn at_latest_fees(booking: Booking, cranes: Map<Int, Crane>) -> Booking {
-  latest = cranes.get(booking.group.crane.id) else return booking
-  crane = booking.group.crane.with_fees(latest.fees())
-  group = Group.of(crane, booking.group.jobs, cranes.values() + [crane])
-    else panic("fees don't change what a crane can lift")
-  Booking { ..booking.with_group(group), former_fees: [] }
-}
-
-// Correcting a card after the work is done mustn't charge it again at today's prices.
-fn with_edited_job(booking: Booking, job: Job, cranes: Map<Int, Crane>, today: Date) -> Booking {
-  if booking.is_finished() {
-    group = booking.group.corrected(job) else fail Refusal.cannot_lift(booking.group.crane, job)
-    return booking.with_group(group)
-  }
-
-  jobs = booking.group.jobs.map(other => if other.id == job.id { job } else { other })
-  regrouped(booking, jobs, cranes, today)
-}
-
 // Adds the job, or replaces the one with its id. A booked job has to stay within its crane's table.
 pub fn Board.save_job(edit self, job: Job, today: Date) {
   claim every id: Int {
@@ -250,7 +189,7 @@ pub fn Board.save_job(edit self, job: Job, today: Date) {
   }
 
   if @position_holding(job.id) is some(at) {
-    @bookings[at] = with_edited_job(@bookings[at], job, @cranes, today)
+    @bookings[at] = pricing.with_corrected_job(@bookings[at], job, @cranes, today)
   } else if @unbooked.find_where(other => other.id == job.id) is some(at) {
     @unbooked[at] = job
   } else {
@@ -340,9 +279,9 @@ pub fn Board.book(
   booking = if @bookings.first_where(other => other.hires(crane_id, day)) is some(earlier) {
     prove share_no_id(earlier.group.jobs, jobs)
     prove have_own_ids(earlier.group.jobs + jobs)
-    regrouped(earlier, earlier.group.jobs + jobs, @cranes, today)
+    pricing.with_jobs(earlier, earlier.group.jobs + jobs, @cranes, today)
   } else {
-    group = group_or_refuse(crane_id, jobs, @cranes)
+    group = pricing.latest_group(crane_id, jobs, @cranes)
     Booking { id: @new_id(), day, group }
   }
 
@@ -383,7 +322,7 @@ pub fn Board.unbook(edit self, job_id: Int, today: Date) {
   if staying.is_empty() {
     _ = @bookings.remove(at)
   } else {
-    var booking = regrouped(@bookings[at], staying, @cranes, today)
+    var booking = pricing.with_jobs(@bookings[at], staying, @cranes, today)
     booking.installed_ids.retain(id => id != job_id)
     @bookings[at] = booking
   }
@@ -420,8 +359,7 @@ pub fn Board.move_booking(edit self, booking_id: Int, day: Date, today: Date) {
   }
 
   if not @is_free(booking.group.crane.id, day) { fail Refusal.crane_taken(booking.group.crane) }
-  if booking.day < today <= day { @bookings[at] = at_latest_fees(booking, @cranes) }
-  @bookings[at].day = day
+  @bookings[at] = pricing.moved_to(booking, day, @cranes, today)
   @bookings[at].is_confirmed = false
 }
 
@@ -448,21 +386,9 @@ pub fn Board.uninstall(edit self, job_id: Int, today: Date) {
   claim keeps_past_prices(old @bookings, @bookings, today)
 
   at = @position_holding(job_id) else fail Refusal.gone
-  var booking = regrouped(@bookings[at], @bookings[at].group.jobs, @cranes, today)
+  var booking = pricing.with_jobs(@bookings[at], @bookings[at].group.jobs, @cranes, today)
   booking.installed_ids.retain(id => id != job_id)
   @bookings[at] = booking
-}
-
-// What a job would pay alone depends on every crane, so a change to any of them can change shares.
-fn Board.reprice_coming_bookings(edit self, today: Date) {
-  claim are_shared_by(@bookings, @fleet(), today)
-
-  fleet = @fleet()
-  @bookings = @bookings.map(booking => if booking.day < today or booking.is_finished() {
-    booking
-  } else {
-    booking.with_group(booking.group.priced_among(fleet))
-  })
 }
 
 // Adds the crane, or replaces the one with its id, unless it could no longer do what it's booked
@@ -486,6 +412,7 @@ pub fn Board.save_crane(edit self, crane: Crane, today: Date) {
 
   var cranes = @cranes
   cranes[crane.id] = crane
+  before: read Crane? = @cranes.get(crane.id)
   var bookings = List<Booking>()
   for at, booking in @bookings {
     invariant bookings.size == at
@@ -497,18 +424,11 @@ pub fn Board.save_crane(edit self, crane: Crane, today: Date) {
         and (done.day >= today or done.has_same_price(@bookings[i]))
     }
 
-    var kept = copy booking
-    if booking.day < today and @cranes.get(crane.id) is some(before) {
-      kept.keep_fees(before, crane.fees())
-    }
-
-    is_affected = booking.group.crane.id == crane.id and not booking.is_finished()
-    bookings.push(if is_affected { regrouped(kept, kept.group.jobs, cranes, today) } else { kept })
+    bookings.push(pricing.after_saving_crane(booking, crane, before, cranes, today))
   }
 
   (@cranes, @bookings) = (cranes, bookings)
   @last_id = max(@last_id, crane.id)
-  @reprice_coming_bookings(today)
 }
 
 // Takes the crane as the fitter last saw it, and refuses if it has changed since.
@@ -528,7 +448,7 @@ pub fn Board.remove_crane(edit self, seen: Crane, today: Date) {
 
   @cranes.retain((id, _) => id != seen.id)
   @busy_days.retain(((id, _)) => id != seen.id)
-  @reprice_coming_bookings(today)
+  @bookings = @bookings.map(booking => pricing.among_cranes(booking, @cranes, today))
 }
 
 // A range includes both of its ends.

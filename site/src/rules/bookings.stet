@@ -20,18 +20,12 @@ pub data Booking is Json {
 }
 
 // The fees that this booking goes by, for its own crane or for one that a job could have hired.
-fn Booking.fees_of(self, crane: Crane) -> Fees {
+pub fn Booking.fees_of(self, crane: Crane) -> Fees {
   @former_fees.first_where(it => it.crane_id == crane.id)
     else if crane.id == @group.crane.id { @group.crane.fees() } else { crane.fees() }
 }
 
 pub fn Booking.as_charged(self, crane: Crane) -> Crane { crane.with_fees(@fees_of(crane)) }
-
-// Goes on pricing the crane as it has until now, though its fees are about to be `latest`.
-pub fn Booking.keep_fees(edit self, crane: Crane, latest: Fees) {
-  fees = @fees_of(crane)
-  if fees != latest and not @former_fees.has(fees) { @former_fees.push(fees) }
-}
 
 pub fn Booking.cost(self) -> Euros {
   if @invoice is some(charged) { charged } else { @as_charged(@group.crane).cost(@group.jobs.size) }
@@ -73,11 +67,4 @@ pub fn Booking.with_group(self, group: Group) -> Booking {
 
   is_same = group.jobs == @group.jobs and group.crane == @group.crane
   Booking { ..self, group, is_confirmed: @is_confirmed and is_same }
-}
-
-// The same, for a day that has passed. Only the jobs and the crane's table are taken from `group`.
-pub fn Booking.with_group_at_own_fees(self, group: Group, fleet: [Crane]) -> Booking {
-  var booking = copy self
-  booking.keep_fees(@group.crane, group.crane.fees())
-  booking.with_group(group.priced_as(@group, fleet.map(crane => @as_charged(crane))))
 }

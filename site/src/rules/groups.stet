@@ -2,10 +2,12 @@
 // claims cover all the grouping that the page does.
 import json { Json }
 import ./cranes { Crane, price_alone }
-import ./jobs { Job, have_own_ids }
+import ./jobs { Job }
 import ./units { Euros, Price }
 
-// `prices_alone` has what each job would cost with a crane to itself, when the group was made.
+// `prices_alone` has what each job would cost with a crane to itself, and the shares go by it. On a
+// coming day's booking, it's worked out again at each change to its jobs or to any crane. On a past
+// day's, only a lift that's added or altered is priced, and a finished day's stays (pricing.stet).
 pub type Group {
   pub readonly crane: Crane,
   pub readonly jobs: List<Job>,
@@ -39,29 +41,8 @@ pub fn Group.of(crane: Crane, jobs: [Job], fleet: [Crane]) -> Group? {
   }
 }
 
-// The same jobs under the same crane, with what each would cost alone among `fleet`.
-pub fn Group.priced_among(self, fleet: [Crane]) -> Group {
-  Group.of(@crane, @jobs, fleet) else panic("a group's crane covers its jobs")
-}
-
-// Replaces one job's card, and leaves the crane and every share as they were.
-pub fn Group.corrected(self, job: Job) -> Group? {
-  if not @crane.can_lift(job) { return none }
-  Group { ..self, jobs: @jobs.map(other => if other.id == job.id { job } else { other }) }
-}
-
-// Each lift that was in `earlier` keeps its price alone. Any other is priced among `fleet`, which
-// includes the group's crane.
-pub fn Group.priced_as(self, earlier: Group, fleet: [Crane]) -> Group {
-  claim result.crane == @crane and result.jobs == @jobs
-  claim if @jobs == earlier.jobs and have_own_ids(@jobs) {
-    result.prices_alone == earlier.prices_alone
-  }
-
-  prices_alone = @jobs.map(job => match earlier.jobs.find_where(it => it.is_same_lift(job)) {
-    some(at) => earlier.prices_alone[at]
-    none => price_alone(job, fleet) else panic("the group's crane covers its jobs")
-  })
+pub fn Group.with_prices_alone(self, prices_alone: [Price]) -> Group {
+  proved require prices_alone.size == @jobs.size
 
   Group { ..self, prices_alone }
 }

@@ -2,11 +2,12 @@
 import time { Date }
 import widgets/dialog
 import widgets/toasts
-import ../rules/board { Board, Refusal }
+import ../rules/board { Board }
 import ../rules/bookings { Booking }
 import ../rules/cards { column }
 import ../rules/cranes { Crane }
 import ../rules/jobs { Job }
+import ../rules/refusals { Refusal }
 import ../state
 import ./booking_warnings { Warnings }
 import ./changes { attempt_in_form }

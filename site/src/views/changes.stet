@@ -1,7 +1,8 @@
 // How a screen changes the board, and tells the fitter if the change is refused.
 import calls
 import widgets/toasts
-import ../rules/board { Board, Refusal }
+import ../rules/board { Board }
+import ../rules/refusals { Refusal }
 import ../state
 import ./words
 

@@ -1,12 +1,13 @@
 // How the page writes its figures, days and refusals.
 import time { Date }
 import zone
-import ../rules/board { Board, Refusal, most_days_in_range }
+import ../rules/board { Board, most_days_in_range }
 import ../rules/bookings { Booking }
 import ../rules/clashes { obstacles_to }
 import ../rules/cranes { Crane }
 import ../rules/jobs { Job }
 import ../rules/lift_list { OldTanks }
+import ../rules/refusals { Refusal }
 import ../rules/units { Euros, Metres }
 import ../state
 
