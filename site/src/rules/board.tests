@@ -1,9 +1,9 @@
 import ./calendar { days_after }
 import ./cards { cards_on }
-import ./fixtures { big_crane, board_with, march, ready_job, small_crane, table_of }
+import ./drawn { Fee, Few }
+import ./fixtures { big_crane, board_with, march, ready_job, small, small_crane }
+import ./lifting { table_of }
 import ./units { Euros, Kilograms }
-
-const small = 101
 
 // Jobs 1 and 2 have the small crane on the 3rd, which its operator has confirmed. Job 3 is ready.
 fn booked_board() -> Board {
@@ -176,8 +176,6 @@ test "a board reads back as it was saved" {
   expect json.try_decode<Board>(json.encode(booked_board())) == booked_board()
 }
 
-type Few = Int where 1 <= it <= 3
-
 // A step names a job by its id, and a day by 1, 2 or 3 for yesterday, today or tomorrow.
 type Step =
   | book(Few, Few)
@@ -254,8 +252,6 @@ test "a card that's corrected after its lift isn't confirmed when the lift is re
   board.uninstall(1, march(3))
   expect not board.bookings[0].is_confirmed
 }
-
-type Fee = Int where 1 <= it <= 9
 
 // What's done on the 5th to the big crane's booking of the 3rd, or to either crane's fees.
 type Amendment =

@@ -1,4 +1,5 @@
-import ./fixtures { book_home, home, lorry_board, march, two_crane_board, varied_board }
+import ./drawn { varied_board }
+import ./fixtures { book_card, book_home, cards_of, home, lorry_board, march, two_crane_board }
 import ./planner { make_plan }
 
 // Each clashing booking's day in March, and the day that it's offered.
@@ -69,10 +70,6 @@ test "taking the top offer each time clears every clash, and booking the plan th
     expect rebookings(board, today).size < before
   }
 
-  plan = make_plan(board, today)
-  for order in plan.proposals.map(it => it.order()) + plan.joins.map(it => it.order()) {
-    board.book(order.jobs.map(job => job.id), order.crane.id, order.day, today)
-  }
-
+  for card in cards_of(make_plan(board, today)) { book_card(edit board, card, today) }
   expect rebookings(board, today) == []
 }

@@ -4,8 +4,9 @@ import ./board { Board }
 import ./calendar { Calendar, days_after }
 import ./cards { cards_on }
 import ./cranes { Crane, price_alone }
+import ./drawn { busy_board, varied_board }
 import ./fixtures {
-  big_crane, board_with, book_home, busy_board, home, lorry_board, march, small_crane, varied_board,
+  big_crane, board_with, book_card, book_home, cards_of, home, lorry_board, march, small_crane,
 }
 import ./jobs { Job }
 import ./planner { make_plan }
@@ -18,12 +19,10 @@ type Habit = card_by_card | all_at_a_glance
 fn do_as_planned(edit board: Board, today: Date, habit: Habit) -> ignorable Date? {
   loop {
     plan = make_plan(board, today)
-    due = plan.proposals.filter(it => it.advice.verdict is :book_now(_))
-    cards = due.map(it => (it.group.jobs, it.group.crane, it.advice.soonest))
-      + plan.joins.map(it => (it.jobs(), it.before.group.crane, it.before.day))
+    cards = cards_of(plan).filter(card => not card.is_waiting)
     if plan.ring_day != today and not cards.is_empty() { return plan.ring_day }
-    for (jobs, crane, day) in cards {
-      board.book(jobs.map(job => job.id), crane.id, day, today)
+    for card in cards {
+      book_card(edit board, card, today)
       if habit == :card_by_card { break }
     }
 

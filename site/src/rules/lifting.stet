@@ -35,6 +35,11 @@ pub fn LiftingTable.new(entered: [Row]) -> LiftingTable {
   LiftingTable { rows }
 }
 
+// A table that's written out, as each row's reach and capacity.
+pub fn table_of(rows: [(Reach, Kilograms)]) -> LiftingTable {
+  LiftingTable(rows.map(((reach, capacity)) => Row { reach, capacity }))
+}
+
 // The row that an operator goes by. A reach between two rows takes the further one, and is never
 // interpolated. Beyond the last row there's none.
 pub fn LiftingTable.row_for(self, reach: Reach) -> Row? {

@@ -1,18 +1,17 @@
-import ./arrangement { Join }
 import ./cards { cards_on }
 import ./cranes { Crane }
+import ./drawn { Fee, Few, cold_board, varied_board }
 import ./fixtures {
-  big_crane, board_with, book_home, cold_board, home, lorry_board, march, ready_job, small_crane,
-  table_of, varied_board,
+  big_crane, board_with, book_home, cards_of, home, lorry_board, march, ready_job, small,
+  small_crane,
 }
 import ./jobs { Job }
+import ./lifting { table_of }
 import ./towns { Town }
 import ./units { Euros, Price }
 
-const small = 101
-
 // Each proposal's crane, jobs and soonest day in March, as planned on Monday the 1st.
-fn outline(board: Board) -> List<(Text, List<Int>, Int)> {
+fn groups_on(board: Board) -> List<(Text, List<Int>, Int)> {
   make_plan(board, march(1)).proposals
     .map(it => (it.group.crane.name, it.group.jobs.map(job => job.id), it.advice.soonest.day))
 }
@@ -30,13 +29,13 @@ test "neighbours share the cheapest crane, and a distant job gets another day" {
     ready_job(2, town: :paphos),
     ready_job(3, town: :ypsonas),
   ])
-  expect outline(board) == [("Small", [1, 3], 2), ("Small", [2], 3)]
+  expect groups_on(board) == [("Small", [1, 3], 2), ("Small", [2], 3)]
   expect make_plan(board, march(1)).saving() == 180
 }
 
 test "a group that waits leaves the first day to the next" {
   board = board_with([ready_job(1), ready_job(2, town: :paphos)])
-  expect outline(board) == [("Small", [1], 2), ("Small", [2], 2)]
+  expect groups_on(board) == [("Small", [1], 2), ("Small", [2], 2)]
 }
 
 test "a chain of neighbours isn't a group, since every two have to be near" {
@@ -45,24 +44,24 @@ test "a chain of neighbours isn't a group, since every two have to be near" {
     ready_job(2, town: :episkopi),
     ready_job(3, town: :parekklisia),
   ])
-  expect outline(board) == [("Small", [1, 2], 2), ("Small", [3], 3)]
+  expect groups_on(board) == [("Small", [1, 2], 2), ("Small", [3], 3)]
 }
 
 test "one long reach moves the group to a crane that covers them all" {
-  expect outline(board_with([ready_job(1), ready_job(2, reach: 14.1)])) == [("Big", [1, 2], 2)]
+  expect groups_on(board_with([ready_job(1), ready_job(2, reach: 14.1)])) == [("Big", [1, 2], 2)]
 }
 
 test "a fifth job isn't worth moving four to the big crane" {
   board = board_with(List.filled_by(5, id => ready_job(id)))
-  expect outline(board) == [("Small", [0, 1, 2, 3], 2), ("Small", [4], 3)]
+  expect groups_on(board) == [("Small", [0, 1, 2, 3], 2), ("Small", [4], 3)]
 }
 
 test "a home without hot water gets the first day, and a promise that's due gets another crane if it has a crew" {
   var board =
     board_with([ready_job(1, promised: 2), ready_job(2, town: :paphos, has_hot_water: false)])
-  expect outline(board) == [("Small", [2], 2), ("Small", [1], 3)]
+  expect groups_on(board) == [("Small", [2], 2), ("Small", [1], 3)]
   board.settings.crews = 2
-  expect outline(board) == [("Small", [2], 2), ("Big", [1], 2)]
+  expect groups_on(board) == [("Small", [2], 2), ("Big", [1], 2)]
 }
 
 test "a job that no crane covers is set aside" {
@@ -100,10 +99,10 @@ test "a lead is waited for by one group, and not once its date has slipped" {
 
 test "a promise at either end of the calendar is planned for" {
   promised = Date.of(each(0, 9999), 12, 31) else panic("that's a date")
-  expect outline(board_with([Job { ..ready_job(1), promised }])) == [("Small", [1], 2)]
+  expect groups_on(board_with([Job { ..ready_job(1), promised }])) == [("Small", [1], 2)]
 }
 
-const few_towns: List<Town> = [:limassol, :ypsonas, :episkopi, :parekklisia, :paphos]
+const sketched_towns: List<Town> = [:limassol, :ypsonas, :episkopi, :parekklisia, :paphos]
 
 data Sketch { town: u8, weight: u8, reach: u8, promised: u8, has_hot_water: Bool, booked_on: u8? }
 
@@ -112,7 +111,7 @@ fn sketched_board(sketches: [Sketch]) -> Board {
   for sketch in sketches {
     job = ready_job(
       board.new_id(),
-      town: few_towns[sketch.town % 5],
+      town: sketched_towns[sketch.town % 5],
       weight: 100 + Int(sketch.weight),
       reach: if sketch.reach % 3 == 0 { 20 } else { 12 },
       promised: 1 + sketch.promised % 31,
@@ -173,16 +172,14 @@ test "a job with an old tank is planned and priced as one lift of its heavier ta
 
 // The crane, the day and each job's share, for every card of the plan.
 fn days_and_shares(board: Board) -> List<(Int, Date, List<(Int, Euros)>)> {
-  plan = make_plan(board, march(1))
-  cards = plan.proposals.map(it => (it.group, it.advice.day()))
-    + plan.joins.map(it => (it.after.group, it.after.day))
-  cards.map(((group, day)) => {
-    (group.crane.id, day, group.split(group.cost()).map(share => (share.job.id, share.amount)))
+  cards_of(make_plan(board, march(1))).map(card => {
+    shares = card.group.split(card.group.cost())
+    (card.group.crane.id, card.day, shares.map(share => (share.job.id, share.amount)))
   })
 }
 
 // A second lift costs €200 more under this big crane, and the small one costs €180 alone.
-fn dear_board(jobs: [Job]) -> Board {
+fn board_with_dear_lifts(jobs: [Job]) -> Board {
   var board = board_with((copy jobs) + [ready_job(9, town: :paphos)])
   board.save_crane(Crane { ..big_crane(), lift_price: 300 }, march(1))
   board.settings.crews = 2
@@ -195,24 +192,22 @@ fn pressed_job(id: Int) -> Job {
 }
 
 test "a home that can't wait joins tomorrow's crane, though a cheaper one is free later" {
-  var board = dear_board([ready_job(1), pressed_job(2)])
+  var board = board_with_dear_lifts([ready_job(1), pressed_job(2)])
   board.book([1], big_crane().id, march(2), march(1))
   expect make_plan(board, march(1)).joins.map(it => it.jobs()[0].id) == [2]
 }
 
 test "or shares it with a neighbour who can't wait either" {
-  board = dear_board([ready_job(1, promised: 2, has_hot_water: false), pressed_job(2)])
-  expect outline(board) == [("Big", [1, 2], 2)]
+  board = board_with_dear_lifts([ready_job(1, promised: 2, has_hot_water: false), pressed_job(2)])
+  expect groups_on(board) == [("Big", [1, 2], 2)]
 }
 
 test "a home that can wait for the cheaper crane does" {
-  board = dear_board([ready_job(1, has_hot_water: false), ready_job(2, promised: 3)])
-  expect outline(board) == [("Big", [1], 2), ("Small", [2], 3)]
+  board = board_with_dear_lifts([ready_job(1, has_hot_water: false), ready_job(2, promised: 3)])
+  expect groups_on(board) == [("Big", [1], 2), ("Small", [2], 3)]
 }
 
-type Fee = Int where 1 <= it <= 9
 type Soon = Int where 2 <= it <= 5
-type Few = Int where 1 <= it <= 3
 
 data Tariff { minimum_fee: Fee, lift_price: Fee }
 
@@ -257,8 +252,7 @@ test "whatever cranes charge, no home is late or cold past the first that could 
     })[0]
 
   latest = if has_hot_water { max(first, march(promised)) } else { first }
-  plan = make_plan(board, march(1))
-  days = plan.joins.map(it => it.before.day) + plan.proposals.map(it => it.advice.day())
+  days = cards_of(make_plan(board, march(1))).map(card => card.day)
   expect days.max() is some(last) and last <= latest
 }
 
@@ -306,10 +300,9 @@ test "on a Sunday, a neighbour that's expected that day is still counted on" {
 
 // The lift day that the plan gives each ready home without hot water, by its id.
 fn days_of_cold_homes(board: Board, today: Date) -> Map<Int, Date> {
-  plan = make_plan(board, today)
   var days = Map<Int, Date>()
-  for order in plan.proposals.map(Proposal.order) + plan.joins.map(Join.order) {
-    for job in order.jobs.filter(job => not job.has_hot_water) { days[job.id] = order.day }
+  for card in cards_of(make_plan(board, today)) {
+    for job in card.to_book.filter(job => not job.has_hot_water) { days[job.id] = card.day }
   }
 
   days
@@ -340,7 +333,7 @@ test "a neighbour with hot water shares a dearer crane, if the cheapest is neede
   board.settings.crews = 2
   third = Crane { ..big_crane(), id: 103, name: "Third", lifting: table_of([(20, 300)]) }
   board.save_crane(Crane { ..third, minimum_fee: 420 }, march(1))
-  expect outline(board) == [("Third", [1, 2], 2), ("Big", [3], 2)]
+  expect groups_on(board) == [("Third", [1, 2], 2), ("Big", [3], 2)]
 }
 
 test "it shares the crane that they have, though one that's needed elsewhere would cost less" {
@@ -352,9 +345,9 @@ test "it shares the crane that they have, though one that's needed elsewhere wou
   board.settings.crews = 2
   board.save_crane(Crane { ..small_crane(), lift_price: 150 }, march(1))
   board.save_crane(Crane { ..big_crane(), minimum_fee: 200 }, march(1))
-  expect outline(board) == [("Small", [1, 2], 2), ("Big", [3], 2)]
+  expect groups_on(board) == [("Small", [1, 2], 2), ("Big", [3], 2)]
   board.remove_job(board.unbooked[2])
-  expect outline(board) == [("Big", [1, 2], 2)]
+  expect groups_on(board) == [("Big", [1, 2], 2)]
 }
 
 test "invoices change nothing in a plan but the shares of the bookings that are joined" (

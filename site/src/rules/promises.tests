@@ -1,11 +1,12 @@
 import ./calendar { days_after }
-import ./fixtures { big_crane, busy_board, home, lorry_board, march, varied_board }
+import ./drawn { busy_board, varied_board }
+import ./fixtures { big_crane, home, lorry_board, march }
 import ./planner { make_plan }
 import ./towns { Town }
 import ./units { Euros }
 
 // Each group's lift day in March, and the customer who changed that, as planned on Monday the 1st.
-fn outline(board: Board) -> List<Text> {
+fn verdicts(board: Board) -> List<Text> {
   make_plan(board, march(1)).proposals.map(it => {
     verdict = "{if it.is_waiting() { "wait for" } else { "book" }} {it.advice.day().day}"
     if it.advice.ruled_out is some(lost) { "{verdict}, for {lost.rival.customer}" } else { verdict }
@@ -26,7 +27,7 @@ fn crowded(rival: Job = home(:parekklisia, 9, expected: 8)) -> List<Job> {
 
 test "a day that another card needs is neither advised nor shown" {
   homes = each(crowded(), crowded().reversed())
-  expect outline(lorry_board(homes)) == ["wait for 6, for Parekklisia home"]
+  expect verdicts(lorry_board(homes)) == ["wait for 6, for Parekklisia home"]
   expect weighed(homes) == ("3 4 5 6", some(28))
 }
 
@@ -34,12 +35,13 @@ test "homes without hot water shorten a wait, or rule it out, however distant th
   (promised, expected, verdict) = each((5, 3, "wait for 3"), (4, 2, "book 2"))
   cold =
     [Town.nicosia, :larnaca].map(town => home(town, 12, expected: expected, has_hot_water: false))
-  expect outline(lorry_board(cold + [home(:limassol, promised)])) == ["{verdict}, for Larnaca home"]
+  expect verdicts(lorry_board(cold + [home(:limassol, promised)]))
+    == ["{verdict}, for Larnaca home"]
 }
 
 test "two surveyed homes take two days off a wait" {
   homes = [home(:paphos, 8), home(:parekklisia, 8, expected: 6), home(:larnaca, 8, expected: 5)]
-  expect outline(lorry_board(homes)) == ["wait for 5, for Parekklisia home"]
+  expect verdicts(lorry_board(homes)) == ["wait for 5, for Parekklisia home"]
 }
 
 test "a card with time to spare, no date, a slipped date or no crane holds no day" {
@@ -50,38 +52,39 @@ test "a card with time to spare, no date, a slipped date or no crane holds no da
     Job { ..rival, readiness: :surveyed(Date.of(2027, 2, 28)) },
     Job { ..rival, reach: 17 },
   )
-  expect outline(lorry_board(crowded(rival: harmless))) == ["wait for 8"]
+  expect verdicts(lorry_board(crowded(rival: harmless))) == ["wait for 8"]
   expect weighed(crowded(rival: harmless)) == ("3 4 5 6 8", some(42))
 }
 
 test "a neighbour who can share the day doesn't shorten the wait" {
-  expect outline(lorry_board(crowded(rival: home(:geroskipou, 9, expected: 6)))) == ["wait for 8"]
+  expect verdicts(lorry_board(crowded(rival: home(:geroskipou, 9, expected: 6)))) == ["wait for 8"]
 }
 
 test "a home that would be late anyway doesn't shorten the wait" {
-  expect outline(lorry_board([home(:paphos, 10), home(:larnaca, 6, expected: 6)])) == ["wait for 9"]
+  expect verdicts(lorry_board([home(:paphos, 10), home(:larnaca, 6, expected: 6)]))
+    == ["wait for 9"]
 }
 
 test "a second crane leaves room for both, if there's a second crew" {
   var board = lorry_board(crowded())
   board.save_crane(big_crane(), march(1))
-  expect outline(board) == ["wait for 6, for Parekklisia home"]
+  expect verdicts(board) == ["wait for 6, for Parekklisia home"]
   board.settings.crews = 2
-  expect outline(board) == ["wait for 8"]
+  expect verdicts(board) == ["wait for 8"]
 }
 
 // Were Nicosia to wait for the 8th, it would be booked on the 5th, a day before Larnaca is ready.
 test "two waiting groups both give way, and both say so" {
   homes = crowded() + [home(:nicosia, 9)]
-  expect outline(lorry_board(homes))
+  expect verdicts(lorry_board(homes))
     == ["wait for 6, for Parekklisia home", "wait for 5, for Larnaca home"]
 }
 
 // Booking all three on Tuesday would take Larnaca's Friday, but none of them means to.
 test "long waits aren't cut short for a card that will be lifted well before they end" {
   waiting = [home(:paphos, 31), home(:nicosia, 31), home(:limassol, 31)]
-  expect outline(lorry_board(waiting + [home(:larnaca, 5, expected: 4)]))
-    == outline(lorry_board(waiting))
+  expect verdicts(lorry_board(waiting + [home(:larnaca, 5, expected: 4)]))
+    == verdicts(lorry_board(waiting))
 }
 
 test "a group that wouldn't wait anyway keeps its reason when every later day is ruled out" {
@@ -102,7 +105,7 @@ test "when the plan as a whole is unsafe, a group that isn't the cause goes on w
     home(:larnaca, 5, expected: 4),
     home(:nicosia, 31),
   ]
-  expect outline(lorry_board(homes)) == ["book 2, for Paphos home", "wait for 13"]
+  expect verdicts(lorry_board(homes)) == ["book 2, for Paphos home", "wait for 13"]
 }
 
 fn advised_days(plan: Plan) -> List<(Group, Date)> {

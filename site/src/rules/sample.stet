@@ -4,7 +4,7 @@ import ./board { Board }
 import ./calendar { days_after }
 import ./cranes { Crane }
 import ./jobs { Job, Readiness }
-import ./lifting { LiftingTable, Row }
+import ./lifting { table_of }
 import ./towns { Town }
 import ./units { Kilograms, Name, Reach }
 
@@ -41,10 +41,6 @@ fn Home.job(self, id: Int, today: Date) -> Job {
     has_hot_water: self != :georgiou,
     site_notes: @notes,
   }
-}
-
-fn table_of(rows: [(Reach, Kilograms)]) -> LiftingTable {
-  LiftingTable(rows.map(((reach, capacity)) => Row { reach, capacity }))
 }
 
 fn lorry_crane(id: Int) -> Crane {

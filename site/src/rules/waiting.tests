@@ -2,7 +2,7 @@ import ./board { Board }
 import ./fixtures { big_crane, group_under, march, ready_job, small_crane }
 
 // The soonest lift is on Tuesday the 2nd.
-fn advice_on(group: Group, leads: [Lead] = [], from: Int = 2) -> Advice {
+fn advice_for(group: Group, leads: [Lead] = [], from: Int = 2) -> Advice {
   board = Board()
   later = march(from + 1).through(march(27)).filter(day => board.calendar().is_working_day(day))
   advise(group, leads, march(from), later, FreeDays(board, march(1)), board.calendar())
@@ -17,22 +17,22 @@ fn lead(expected: Int, promised: Int = 31) -> Lead {
 // A second customer would save €90, which is €9 a day for ten days. The home has waited one day, so
 // six more cost €2 each, and the next four €4 each.
 test "one home waits for as long as a new customer usually takes" {
-  :wait(outlook) = advice_on(small_group([ready_job(1)])).verdict else panic("it should wait")
+  :wait(outlook) = advice_for(small_group([ready_job(1)])).verdict else panic("it should wait")
   expect (outlook.day, outlook.saving, outlook.waiting_cost) == (march(12), 90, 28)
 }
 
 test "the wait leaves a working day to spare before the earliest promise is missed" {
-  expect advice_on(small_group([ready_job(1), ready_job(2, promised: 5)])).day() == march(4)
-  expect advice_on(small_group([ready_job(1, promised: 7)])).day() == march(5)
+  expect advice_for(small_group([ready_job(1), ready_job(2, promised: 5)])).day() == march(4)
+  expect advice_for(small_group([ready_job(1, promised: 7)])).day() == march(5)
 }
 
 test "a promise that's due or already missed leaves nothing to weigh" {
-  advice = advice_on(small_group([ready_job(1), ready_job(2, promised: each(1, 2))]), [lead(2)])
+  advice = advice_for(small_group([ready_job(1), ready_job(2, promised: each(1, 2))]), [lead(2)])
   expect advice.verdict == :book_now(:promise_due) and advice.outlooks.is_empty()
 }
 
 test "a home without hot water doesn't wait, whatever that would save" {
-  advice = advice_on(small_group([ready_job(1, has_hot_water: false)]), [lead(2)])
+  advice = advice_for(small_group([ready_job(1, has_hot_water: false)]), [lead(2)])
   expect advice.verdict == :book_now(:no_hot_water) and advice.day() == march(2)
 }
 
@@ -40,13 +40,13 @@ test "a home without hot water doesn't wait, whatever that would save" {
 // €8 a day after that.
 test "the day to stop waiting stays put as it draws near" {
   pair = small_group([ready_job(1), ready_job(2)])
-  expect advice_on(pair, from: each(2..=6)).day() == march(8)
-  expect advice_on(pair, from: 8).verdict == :book_now(:not_worth_it)
+  expect advice_for(pair, from: each(2..=6)).day() == march(8)
+  expect advice_for(pair, from: 8).verdict == :book_now(:not_worth_it)
 }
 
 test "a surveyed neighbour is waited for, with notice for the crane" {
   pair = small_group([ready_job(1), ready_job(2)])
-  :wait(outlook) = advice_on(pair, [lead(4)]).verdict else panic("it should wait")
+  :wait(outlook) = advice_for(pair, [lead(4)]).verdict else panic("it should wait")
   expect outlook == Outlook {
     day: march(5),
     ring_by: march(4),
@@ -57,7 +57,7 @@ test "a surveyed neighbour is waited for, with notice for the crane" {
 }
 
 test "a neighbour isn't counted on for a day past its own promise" {
-  advice = advice_on(small_group([ready_job(1)]), [lead(3, promised: 5)])
+  advice = advice_for(small_group([ready_job(1)]), [lead(3, promised: 5)])
   counted = advice.outlooks.filter(outlook => not outlook.joiners.is_empty())
   expect counted.map(outlook => outlook.day) == [march(4), march(5)]
 }
@@ -65,10 +65,10 @@ test "a neighbour isn't counted on for a day past its own promise" {
 // The three would pay 1200 / 1380 of €400.
 test "a light neighbour saves only the share that it would pay" {
   heavy = group_under(big_crane(), List.filled_by(3, id => ready_job(id, reach: 20)))
-  expect advice_on(heavy, [lead(2)]).outlooks[0].saving == 52.17
+  expect advice_for(heavy, [lead(2)]).outlooks[0].saving == 52.17
 }
 
 test "there's nothing to wait for once the minimum fee is used up" {
   three = small_group(List.filled_by(3, id => ready_job(id)))
-  expect advice_on(three, [lead(2)]).verdict == :book_now(:fee_used_up)
+  expect advice_for(three, [lead(2)]).verdict == :book_now(:fee_used_up)
 }

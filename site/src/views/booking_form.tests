@@ -1,6 +1,6 @@
 import test_tabs { BrowserTab, css, open_tab, wait }
 import ../rules/fixtures { book_home, home, lorry_board, march, two_crane_board }
-import ./visits { plan_of, return_on }
+import ./visits { open_board, return_on }
 
 with test_tabs
 
@@ -47,7 +47,7 @@ test "jobs that another tab has just booked can't be booked twice" {
 }
 
 test "short notice on a day off is pointed out, and can be booked" {
-  tab = return_on(plan_of(lorry_board([home(:limassol, 12, has_hot_water: false)])), 7)
+  tab = return_on(open_board(lorry_board([home(:limassol, 12, has_hot_water: false)])), 7)
   tab.click(css("#group-1 .book"))
   expect alerts(tab).is_empty()
   tab.type("Lift day", "2027-03-08")
@@ -81,7 +81,7 @@ test "a closed day, a busy crane and a want of crews are each warned of, and can
   var board = two_crane_board([home(:paphos, 31)])
   board.mark_busy(board.fleet()[0].id, march(4), march(4))
   book_home(edit board, :nicosia, 5, crane: 1)
-  tab = plan_of(board)
+  tab = open_board(board)
   tab.click("Book anyway…")
   expect alerts(tab).is_empty()
   tab.type("Lift day", "{march(chosen)}")
@@ -93,7 +93,7 @@ test "a closed day, a busy crane and a want of crews are each warned of, and can
 test "joining a late booking on a Sunday is warned of on its card, and again in the form" {
   var board = lorry_board([home(:ypsonas, 12)])
   book_home(edit board, :limassol, 7, promised: 6)
-  tab = plan_of(board)
+  tab = open_board(board)
   expect tab.texts(css(".verdict, .plan-card .alert, .share")) == [
     "Add to Sun 7 Mar",
     "Limassol home (promised Sat 6 Mar) will be late.",

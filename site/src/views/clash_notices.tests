@@ -2,7 +2,7 @@ import json
 import test_tabs { BrowserTab, css, open_tab }
 import ../rules/fixtures { book_home, home, lorry_board, march, two_crane_board }
 import ../rules/towns { Town }
-import ./visits { plan_of, restore_from, return_on, with_crews }
+import ./visits { open_board, restore_from, return_on, with_crews }
 
 with test_tabs
 
@@ -11,10 +11,10 @@ fn clashes(tab: BrowserTab) -> List<Text> { tab.texts(css(".clash > *")) }
 test "a booking whose crane is busy stays put and takes no job, until the offer is taken" {
   var board = lorry_board([home(:strovolos, 12)])
   book_home(edit board, :nicosia, 3, promised: 4)
-  expect plan_of(board).texts(css(".verdict")) == ["Add to Wed 3 Mar"]
+  expect open_board(board).texts(css(".verdict")) == ["Add to Wed 3 Mar"]
 
   board.mark_busy(board.fleet()[0].id, march(2), march(4))
-  tab = plan_of(board)
+  tab = open_board(board)
   expect clashes(tab) == [
     "Clash on Wed 3 Mar: Lorry crane at Nicosia",
     "Lorry crane is busy that day.",
@@ -71,7 +71,7 @@ test "a past booking that isn't ticked off leads to its own lift list, and goes 
   var board = lorry_board([])
   book_home(edit board, :paphos, 2)
   book_home(edit board, :larnaca, 3)
-  tab = return_on(plan_of(board), 4)
+  tab = return_on(open_board(board), 4)
   tab.click(css(".unticked:nth-of-type(2) a"))
   tab.click("Larnaca home is installed")
   tab.click("Plan")
@@ -84,7 +84,7 @@ test "fewer crews make a clash, but leave each booking's day, price and confirma
   board.settings.crews = 2
   for crane in 0..2 { book_home(edit board, :nicosia, 3, crane: crane) }
   board.set_confirmed(board.bookings[0].id, true)
-  tab = with_crews(plan_of(board), 1)
+  tab = with_crews(open_board(board), 1)
   expect tab.count(css(".clash")) == 2
   saved = tab.stored(:local, "crane-board") else ""
   expect saved.contains(`"crews":1`) and saved.contains(json.encode(board.bookings))
@@ -95,7 +95,7 @@ test "a long note fits a phone, wherever its clash is shown" {
   var board = lorry_board([])
   book_home(edit board, :paphos, 3)
   board.close_days(march(3), march(4), "Athens".repeat(30))
-  tab = plan_of(board)
+  tab = open_board(board)
   tab.resize(360, 800)
   for screen in ["Plan", "Diary", "Lift lists"] {
     tab.click(css("nav a", text: screen))
@@ -110,7 +110,7 @@ test "those whom a clash's offer makes late are named before the move, and marke
   }
 
   board.mark_busy(board.fleet()[0].id, march(2), march(4))
-  tab = plan_of(board)
+  tab = open_board(board)
   expect tab.texts(css(".clash .danger"))
     == ["Limassol home and Ypsonas home would be late on Fri 5 Mar."]
 

@@ -1,7 +1,7 @@
 import test_tabs { css, open_tab }
 import ../rules/fixtures { book_home, home, lorry_board }
 import ../rules/towns { Town }
-import ./visits { plan_of }
+import ./visits { open_board }
 
 with test_tabs
 
@@ -19,7 +19,7 @@ test "a crane's chart follows its table, and marks the jobs beyond it" {
 
 // The chart grows to 1,800 kg, so the old tank is at its top.
 test "a job's dot is at its heavier tank" {
-  tab = plan_of(lorry_board([Job { ..home(:paphos, 8), old_tank: 1800 }]))
+  tab = open_board(lorry_board([Job { ..home(:paphos, 8), old_tank: 1800 }]))
   tab.click("Cranes")
   expect ["cy", "data-tip"].map(name => tab.attribute(css(".beyond"), name) else "")
     == ["20", "Paphos home: 1,800 kg at 10 m for the old tank"]
@@ -70,7 +70,7 @@ test "Back asks before it loses a half-typed lifting table" {
 test "a crane's day can't be cut below the lifts that it's booked for" {
   var board = lorry_board([])
   for town in [Town.limassol, :ypsonas] { book_home(edit board, town, 5, promised: 12) }
-  tab = plan_of(board)
+  tab = open_board(board)
   for label in ["Cranes", "Edit Lorry crane"] { tab.click(label) }
   tab.type("Most lifts in a day", "1")
   tab.click("Save crane")

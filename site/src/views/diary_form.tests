@@ -1,6 +1,6 @@
 import test_tabs { BrowserTab, css, open_tab, wait }
 import ../rules/fixtures { book_home, lorry_board }
-import ./visits { plan_of, restore_from }
+import ./visits { open_board, restore_from }
 
 with test_tabs
 
@@ -71,7 +71,7 @@ test "the longest range is taken, and the diary turns to its first month" {
 test "a booking on a holiday clashes until the day is reopened" {
   var board = lorry_board([])
   book_home(edit board, :paphos, 25)
-  tab = plan_of(board)
+  tab = open_board(board)
   expect tab.count(css(".clash")) == 1
   diary_of(tab).click("Reopen Thu 25 Mar")
   tab.click("Plan")
@@ -80,7 +80,7 @@ test "a booking on a holiday clashes until the day is reopened" {
 
 test "a backup has the diary" {
   set_time_limit(120s)
-  tab = diary_of(plan_of(lorry_board([])))
+  tab = diary_of(open_board(lorry_board([])))
   enter_range(tab, "Close days", "2027-03-04", "")
   enter_range(tab, "Mark a crane busy", "2027-03-05", "")
   for label in [

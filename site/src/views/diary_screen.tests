@@ -1,6 +1,6 @@
 import test_tabs { BrowserTab, css, open_tab }
 import ../rules/fixtures { book_home, lorry_board, march }
-import ./visits { plan_of }
+import ./visits { open_board }
 
 with test_tabs
 
@@ -41,7 +41,7 @@ test "it shows closed days with their notes, busy cranes and clashes" {
   board.mark_busy(board.fleet()[0].id, march(3), march(3))
   board.close_days(march(5), march(5), "")
   board.close_days(march(15), march(15), "Athens")
-  tab = plan_of(board)
+  tab = open_board(board)
   tab.click("Diary")
   expect entries(tab) == [
     "Wed 3",
@@ -59,7 +59,7 @@ test "it shows closed days with their notes, busy cranes and clashes" {
 test "next year's holidays stay closed when this year's Green Monday is reopened" {
   var board = lorry_board([])
   board.reopen_day(march(15))
-  tab = plan_of(board)
+  tab = open_board(board)
   tab.click("Diary")
   expect entries(tab) == ["Thu 25", "Closed: Greek Independence Day"]
   for _ in 0..11 { tab.click("Next month") }

@@ -1,9 +1,10 @@
 // Old tanks, from the plan to the operator's list.
 import test_tabs { BrowserTab, css, open_tab }
 import ../rules/cranes { Crane }
-import ../rules/fixtures { big_crane, board_with, home, lorry_board, march, ready_job, table_of }
+import ../rules/fixtures { big_crane, board_with, home, lorry_board, march, ready_job }
 import ../rules/jobs { Job }
-import ./visits { plan_of, restore_from, return_on }
+import ../rules/lifting { table_of }
+import ./visits { open_board, restore_from, return_on }
 
 with test_tabs
 
@@ -12,7 +13,7 @@ const confirmation = "The operator has confirmed this list"
 // Limassol has no hot water, and an old tank of 120 kg. Ypsonas has no old tank.
 fn two_homes() -> BrowserTab {
   limassol = Job { ..home(:limassol, 12, has_hot_water: false), old_tank: 120 }
-  plan_of(lorry_board([limassol, home(:ypsonas, 12)]))
+  open_board(lorry_board([limassol, home(:ypsonas, 12)]))
 }
 
 fn booked(tab: BrowserTab) -> BrowserTab {
@@ -109,7 +110,7 @@ test "the total counts a job that's ticked off, but not one that's taken off" {
 }
 
 test "five old tanks fit in a day of five lifts, and each is counted though they weigh the same" {
-  tab = plan_of(lorry_board(List.filled_by(5, i => Job {
+  tab = open_board(lorry_board(List.filled_by(5, i => Job {
     ..home(:limassol, 12, has_hot_water: i > 0),
     old_tank: 100,
   })))
@@ -123,7 +124,7 @@ test "five old tanks fit in a day of five lifts, and each is counted though they
 
 test "the message has an old tank before its job's notes" {
   job = Job { ..home(:limassol, 12, has_hot_water: false), old_tank: 90, site_notes: "5 Omirou" }
-  expect message(booked(plan_of(lorry_board([job])))).lines()[1]
+  expect message(booked(open_board(lorry_board([job])))).lines()[1]
     == "1. Limassol home, Limassol: 150 kg at 10 m (table: 430 kg at 10 m). Old tank down: 90 kg. 5 Omirou"
 }
 
@@ -169,7 +170,7 @@ test "the longest list shows each old tank once, and its total can pass any one 
   crane = Crane { ..big_crane(), lifting: table_of([(10, 1_000_000)]), lifts_per_day: 50 }
   board.save_crane(crane, march(1))
   board.book(jobs.map(job => job.id), crane.id, march(2), march(1))
-  tab = plan_of(board)
+  tab = open_board(board)
   tab.click("Lift lists")
   shown = List.filled_by(50, i => "Old tank down: {(1_000_000 - i).with_commas()} kg")
   total = "50 old tanks to take away, 49,998,775 kg in all"

@@ -1,7 +1,7 @@
 import test_tabs { BrowserTab, css, open_tab, wait }
 import ../rules/fixtures { book_home, home, lorry_board, march, two_crane_board }
 import ../rules/jobs { Job }
-import ./visits { plan_of, return_on }
+import ./visits { open_board, return_on }
 
 with test_tabs
 
@@ -88,7 +88,7 @@ fn after_a_rise() -> BrowserTab {
   book_home(edit board, :larnaca, 3)
   book_home(edit board, :nicosia, 8)
   board.install(board.bookings[0].group.jobs[0].id, march(2))
-  tab = return_on(plan_of(board), 5, address: "/cranes")
+  tab = return_on(open_board(board), 5, address: "/cranes")
   tab.click("Edit Lorry crane")
   tab.type("Minimum fee (€)", "300")
   tab.click("Save crane")
@@ -136,7 +136,7 @@ test "a move is warned of a clash or of short notice before it's made, and is al
   var board = two_crane_board([])
   book_home(edit board, :paphos, 25)
   book_home(edit board, :nicosia, 26, crane: 1)
-  tab = plan_of(board)
+  tab = open_board(board)
   tab.click("Lift lists")
   tab.type("Day", "{march(day)}")
   expect tab.texts(css("form .alert")).join(" ") == warning
@@ -152,7 +152,7 @@ fn pair_booked_for(day: Int) -> BrowserTab {
   var board = two_crane_board([home(:limassol, 12), Job { ..home(:ypsonas, 12), reach: 20 }])
   booking = board.book(board.unbooked.map(job => job.id), board.fleet()[1].id, march(day), march(1))
   board.set_confirmed(booking.id, true)
-  plan_of(board)
+  open_board(board)
 }
 
 type CraneChange = raise_fee | delete | add
@@ -228,7 +228,7 @@ test "a move to a day that its crane is booked for is refused, and so is the inv
   var board = lorry_board([])
   book_home(edit board, :limassol, 4, promised: 12)
   book_home(edit board, :ypsonas, 5, promised: 12)
-  tab = plan_of(board)
+  tab = open_board(board)
   tab.click("Lift lists")
   tab.type("Day", "2027-03-05")
   tab.type("Invoice, if it differs (€)", "200")

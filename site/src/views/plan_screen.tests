@@ -3,14 +3,15 @@ import ../rules/board { Board }
 import ../rules/calendar { days_after }
 import ../rules/cards { cards_on }
 import ../rules/cranes { Crane }
-import ../rules/fixtures { book_home, busy_board, home, lorry_board, march, two_crane_board }
+import ../rules/drawn { busy_board }
+import ../rules/fixtures { book_home, cards_of, home, lorry_board, march, two_crane_board }
 import ../rules/free_days { FreeDays }
 import ../rules/jobs { Job }
 import ../rules/planner { make_plan }
 import ../rules/sample { sample_board }
 import ../rules/settings { Settings }
 import ../rules/towns { Town }
-import ./visits { plan_of, return_on, with_crews }
+import ./visits { open_board, return_on, with_crews }
 
 with test_tabs
 
@@ -94,14 +95,18 @@ test "once every group is booked there's nothing to book" {
   expect tab.is_visible("Nothing to book")
 }
 
-fn plan_for(homes: [Job], settings: Settings = Settings {}) -> BrowserTab {
+fn open_homes(homes: [Job], settings: Settings = Settings {}) -> BrowserTab {
   var board = lorry_board(homes)
   board.settings = settings
-  plan_of(board)
+  open_board(board)
 }
 
 test "the day to wait until leaves the notice in working days, across a weekend" {
-  tab = plan_for([home(:paphos, 10)], settings: Settings { notice_days: 2, works_saturdays: false })
+  tab = open_homes([home(:paphos, 10)], settings: Settings {
+    notice_days: 2,
+    works_saturdays: false,
+  })
+
   expect tab.texts(css(".verdict, .option span"))
     == ["Wait until Fri 5 Mar", "Book now, lift on Wed 3 Mar", "Wait, lift on Tue 9 Mar"]
 }
@@ -109,7 +114,7 @@ test "the day to wait until leaves the notice in working days, across a weekend"
 test "a wait that's cut short says who needs the crane, and ends in time for both" {
   set_time_limit(120s)
   others = [home(:larnaca, 8, expected: 6), home(:parekklisia, 9, expected: 8)]
-  tab = plan_for([home(:paphos, 9)] + others)
+  tab = open_homes([home(:paphos, 9)] + others)
   expect tab.texts(css(".verdict, .advised span"))
     == ["Wait until Fri 5 Mar", "Wait, lift on Sat 6 Mar"]
   expect tab.texts(css(".why")) == [
@@ -122,7 +127,7 @@ test "a wait that's cut short says who needs the crane, and ends in time for bot
 
 test "a wait that's ruled out says who needs the crane, and shows no day to wait for" {
   cold = [Town.nicosia, :larnaca].map(town => home(town, 12, expected: 2, has_hot_water: false))
-  tab = plan_for(cold + [home(:limassol, 4)])
+  tab = open_homes(cold + [home(:limassol, 4)])
   expect tab.texts(css(".verdict, .advised span")) == ["Book now", "Book now, lift on Tue 2 Mar"]
   expect tab.texts(css(".why")) == [
     "Waiting is ruled out: Larnaca home needs the crane too, and a promise would otherwise be missed.",
@@ -134,7 +139,7 @@ test "a wait that's ruled out says who needs the crane, and shows no day to wait
 // 13th gains €58, and the 10th only €52.
 test "the chart skips the days that are ruled out, and a wait may go past them" {
   others = [home(:larnaca, 11, expected: 10), home(:nicosia, 12, expected: 11)]
-  tab = plan_for([home(:paphos, 17)] + others)
+  tab = open_homes([home(:paphos, 17)] + others)
   expect tab.texts(css(".wait-chart li")).join(" ") == "3 4 5 6 8 9 10 13 16"
   expect tab.has_text(css(".why"), "€58.00 ahead. The wait has been made longer: Nicosia home")
 }
@@ -161,14 +166,14 @@ test "a crane with no later day free isn't blamed on a distant promise" {
     board.book([job.id], board.fleet()[0].id, day, march(1))
   }
 
-  expect plan_of(board).texts(css(".why, .option:not(.advised) small")) == [
+  expect open_board(board).texts(css(".why, .option:not(.advised) small")) == [
     "This crane has no other free day in the three weeks after Tue 2 Mar.",
     "No later day is free.",
   ]
 }
 
 test "the spare day keeps a promise when a home without hot water takes the day that was waited for" {
-  monday = plan_for([home(:paphos, 8)])
+  monday = open_homes([home(:paphos, 8)])
   expect monday.texts(css(".verdict, .advised span"))
     == ["Wait until Fri 5 Mar", "Wait, lift on Sat 6 Mar"]
   expect monday.has_text(css(".why"), "about €28.00 ahead")
@@ -186,7 +191,7 @@ test "the spare day keeps a promise when a home without hot water takes the day 
 }
 
 test "a card says to book now if waiting would leave no day to spare" {
-  expect plan_for([home(:paphos, 3)])
+  expect open_homes([home(:paphos, 3)])
       .texts(css(".verdict, .why, .advised span, .option:not(.advised) small"))
     == [
       "Book now",
@@ -194,7 +199,7 @@ test "a card says to book now if waiting would leave no day to spare" {
       "Book now, lift on Tue 2 Mar",
       "No later day leaves one to spare.",
     ]
-  expect plan_for([home(:paphos, 4)]).texts(css(".verdict, .advised span"))
+  expect open_homes([home(:paphos, 4)]).texts(css(".verdict, .advised span"))
     == ["Wait until Tue 2 Mar", "Wait, lift on Wed 3 Mar"]
 }
 
@@ -205,14 +210,14 @@ test "a day that's booked isn't spare, and joining a booking needs no spare day"
   )
   var board = lorry_board([home(:paphos, 8)])
   book_home(edit board, town, 8)
-  expect plan_of(board).texts(css(".verdict, .advised span")) == advice
+  expect open_board(board).texts(css(".verdict, .advised span")) == advice
 }
 
 test "on a day off, a card says to book on the next working day, and counts notice from then" {
   set_time_limit(120s)
   (today, works_saturdays) = each((7, true), (7, false), (6, false))
   cold = home(:limassol, 12, has_hot_water: false)
-  tab = return_on(plan_for([cold], settings: Settings { works_saturdays }), today)
+  tab = return_on(open_homes([cold], settings: Settings { works_saturdays }), today)
   expect tab.texts(css(".verdict, .advised span"))
     == ["Book on Mon 8 Mar", "Book on Mon 8 Mar, lift on Tue 9 Mar"]
   expect not tab.has_text(css("main"), "Book now")
@@ -223,7 +228,7 @@ test "so does a card for joining a booking, which needs that notice too" {
     each((9, "Book on Mon 8 Mar · Add to Tue 9 Mar"), (8, "Book on Mon 8 Mar"))
   var board = lorry_board([home(:paphos, 9)])
   book_home(edit board, :geroskipou, booked_for)
-  tab = return_on(plan_of(board), 7)
+  tab = return_on(open_board(board), 7)
   expect tab.texts(css(".verdict")) == [verdict]
   expect tab.texts(css(".day-off")) == [
     "Operators aren't rung today. On Mon 8 Mar, mark the cards that are due as ready, and then go by the plan.",
@@ -233,7 +238,7 @@ test "so does a card for joining a booking, which needs that notice too" {
 
 // The lorry is taken on Tuesday, and a €400 crane and a second crew are free. Limassol has no hot
 // water.
-fn dear_board(others: [Job], promised: Int = 12) -> Board {
+fn board_with_lorry_taken(others: [Job], promised: Int = 12) -> Board {
   var board = lorry_board([home(:limassol, promised, has_hot_water: false)] + others)
   board.settings.crews = 2
   book_home(edit board, :nicosia, 2)
@@ -243,7 +248,7 @@ fn dear_board(others: [Job], promised: Int = 12) -> Board {
 }
 
 test "a card that costs more than its jobs would alone says what being in time costs, and saves nothing" {
-  tab = plan_of(dear_board([home(:ypsonas, 12)]))
+  tab = open_board(board_with_lorry_taken([home(:ypsonas, 12)]))
   expect tab.texts(css(".advised > *"))
     == ["Book now, lift on Tue 2 Mar", "€400.00", "being in time costs €40.00 more"]
   expect tab.texts(css(".share")) == ["€200.00", "€200.00"]
@@ -251,7 +256,7 @@ test "a card that costs more than its jobs would alone says what being in time c
 }
 
 test "so does a card with one job, and the other cards' savings still count in full" {
-  tab = plan_of(dear_board([home(:paphos, 12), home(:tala, 12)]))
+  tab = open_board(board_with_lorry_taken([home(:paphos, 12), home(:tala, 12)]))
   expect tab.texts(css(".option:first-child small"))
     == ["all on one customer, and being in time costs €220.00 more", "against €360.00 one by one"]
   expect tab.texts(css(".figures dd"))[2] == "€180.00"
@@ -263,17 +268,18 @@ test "a dear card that's late anyway says that coming sooner costs more" {
     ([], 2, "all on one customer, and being in time costs €220.00 more"),
     ([home(:ypsonas, 12)], 1, "coming sooner costs €40.00 more"),
   )
-  expect plan_of(dear_board(others, promised: promised)).texts(css(".advised small")) == [note]
+  expect open_board(board_with_lorry_taken(others, promised: promised)).texts(css(".advised small"))
+    == [note]
 }
 
 // A second lift under this crane takes it from €400 to €600.
 test "and so does a card for joining a dear booking" {
   (promised, gain) = each((12, "being in time"), (2, "being in time"), (1, "coming sooner"))
-  var board = dear_board([home(:ypsonas, 12)], promised: promised)
+  var board = board_with_lorry_taken([home(:ypsonas, 12)], promised: promised)
   dear = Crane { ..board.fleet()[1], lift_price: 300 }
   board.save_crane(dear, march(1))
   board.book([board.unbooked[1].id], dear.id, march(2), march(1))
-  tab = plan_of(board)
+  tab = open_board(board)
   expect tab.texts(css(".why")) == [
     "A crane is already coming nearby. Adding Limassol home costs €200.00 more, so {gain} costs €20.00 more than alone.",
   ]
@@ -281,7 +287,7 @@ test "and so does a card for joining a dear booking" {
 }
 
 test "a card with a home without hot water shows no price for waiting" {
-  tab = plan_for([home(:limassol, 12, has_hot_water: false), home(:paphos, 12)])
+  tab = open_homes([home(:limassol, 12, has_hot_water: false), home(:paphos, 12)])
   expect tab.texts(css("#group-1 .option span")) == ["Book now, lift on Tue 2 Mar"]
   expect tab.count(css("#group-2 .option b")) == 2
 }
@@ -296,13 +302,13 @@ test "Green Monday has no lift and no ringing, unless it's reopened" {
   )
   var board = lorry_board([home(:limassol, 19, has_hot_water: false)])
   if is_reopened { board.reopen_day(march(15)) }
-  expect advice_on(return_on(plan_of(board), today)) == advice
+  expect advice_on(return_on(open_board(board), today)) == advice
 }
 
 test "a wait ends before the days that are closed, whose delay still counts" {
   var board = lorry_board([home(:paphos, 8)])
   board.close_days(march(4), march(5), "")
-  tab = plan_of(board)
+  tab = open_board(board)
   expect advice_on(tab) == ["Wait until Wed 3 Mar", "Wait, lift on Sat 6 Mar"]
   expect tab.has_text(css(".why"), "about €28.00 ahead")
 }
@@ -314,7 +320,7 @@ test "a busy crane's operator can still be rung, but its day isn't spare" {
   )
   var board = lorry_board([home(:paphos, 8)])
   board.mark_busy(board.fleet()[0].id, march(first), march(last))
-  tab = plan_of(board)
+  tab = open_board(board)
   expect advice_on(tab) == advice and tab.has_text(css(".why"), "about {gain} ahead")
 }
 
@@ -323,7 +329,7 @@ fn crane_on(tab: BrowserTab) -> List<Text> {
 }
 
 test "a card's button marks its crane busy, and Undo brings the card back" {
-  tab = plan_of(two_crane_board([home(:limassol, 12, has_hot_water: false)]))
+  tab = open_board(two_crane_board([home(:limassol, 12, has_hot_water: false)]))
   first_card: List<Text> = ["Lorry crane · 1 lift", "Book now, lift on Tue 2 Mar", "€180.00"]
   expect crane_on(tab) == first_card
   tab.click("Mark crane busy on Tue 2 Mar")
@@ -333,7 +339,7 @@ test "a card's button marks its crane busy, and Undo brings the card back" {
 }
 
 test "with one crane it gives the next day, and on a waiting card it marks the day waited for" {
-  tab = plan_for([home(:limassol, 12, has_hot_water: false), home(:paphos, 8)])
+  tab = open_homes([home(:limassol, 12, has_hot_water: false), home(:paphos, 8)])
   tab.click("Mark crane busy on Tue 2 Mar")
   tab.click("Mark crane busy on Sat 6 Mar")
   expect tab.texts(css(".advised span"))
@@ -342,7 +348,7 @@ test "with one crane it gives the next day, and on a waiting card it marks the d
 
 test "a card above takes a crew, whichever crane it has" {
   far = Job { ..home(:limassol, 12, has_hot_water: false), reach: 20 }
-  tab = plan_of(two_crane_board([far, home(:nicosia, 3)]))
+  tab = open_board(two_crane_board([far, home(:nicosia, 3)]))
   shown = css(".titles small, .advised span")
   expect tab.texts(shown) == [
     "Long boom · 1 lift", "Book now, lift on Tue 2 Mar",
@@ -363,7 +369,7 @@ test "a day with no crew left isn't spare, but joining its booking needs no crew
   var board = two_crane_board([home(:paphos, 8)])
   board.settings.crews = crews
   book_home(edit board, town, 8, crane: 1)
-  expect advice_on(plan_of(board)) == advice
+  expect advice_on(open_board(board)) == advice
 }
 
 // The two homes without hot water need the long boom, and would take Thursday and Friday.
@@ -373,7 +379,7 @@ test "a wait is cut short for another crane's customers, if they need the only c
     reach: 20,
   })
 
-  tab = plan_of(two_crane_board(cold + [home(:limassol, 5)]))
+  tab = open_board(two_crane_board(cold + [home(:limassol, 5)]))
   expect advice_on(tab) == ["Wait until Tue 2 Mar", "Wait, lift on Wed 3 Mar"]
   expect tab.has_text(css(".why"), "cut short: Larnaca home needs the crane or the crew too")
   expect advice_on(with_crews(tab, 2)) == ["Wait until Wed 3 Mar", "Wait, lift on Thu 4 Mar"]
@@ -390,7 +396,7 @@ test "a card names each customer who will be late, and a lift on the promised da
   var board =
     lorry_board([home(:limassol, 3, has_hot_water: has_hot_water), home(:ypsonas, promised)])
   board.mark_busy(board.fleet()[0].id, march(2), march(4))
-  expect plan_of(board).texts(css(".plan-card h2, .plan-card .alert, .advised span"))
+  expect open_board(board).texts(css(".plan-card h2, .plan-card .alert, .advised span"))
     == ["Limassol and Ypsonas", "{named} will be late.", "Book now, lift on Fri 5 Mar"]
 }
 
@@ -398,7 +404,7 @@ test "so does a card for joining a booking, whether or not they're booked alread
   var board = lorry_board([home(:ypsonas, 4), home(:kolossi, 5)])
   board.mark_busy(board.fleet()[0].id, march(2), march(4))
   book_home(edit board, :limassol, 5, promised: 3)
-  expect plan_of(board).texts(css(".verdict, .plan-card .alert")) == [
+  expect open_board(board).texts(css(".verdict, .plan-card .alert")) == [
     "Add to Fri 5 Mar",
     "Limassol home (promised Wed 3 Mar) and Ypsonas home (promised Thu 4 Mar) will be late.",
   ]
@@ -421,13 +427,13 @@ fn overdue_board(seed: u64) -> Board {
 test "whatever its advice, a card names as late just those whose lift is after their promise" {
   set_time_limit(120s)
   board = overdue_board(u64(each(0..30)))
-  (plan, tab) = (make_plan(board, march(1)), plan_of(board))
-  cards = plan.proposals.map(it => (it.group.jobs, it.advice.day()))
-    + plan.joins.map(it => (it.after.group.jobs, it.after.day))
+  (cards, tab) = (cards_of(make_plan(board, march(1))), open_board(board))
   expect tab.count(css(".plan-card")) == cards.size
-  for i, (jobs, day) in cards {
+  for i, card in cards {
     said = tab.texts(css("#group-{i + 1} .alert")).filter(text => text.contains("late")).join("")
-    for job in jobs { expect said.contains(job.customer) == (day > job.promised) }
+    for job in card.group.jobs {
+      expect said.contains(job.customer) == (card.day > job.promised)
+    }
   }
 }
 
@@ -436,16 +442,16 @@ fn far_home(town: Town, promised: Int, has_hot_water: Bool = true) -> Job {
 }
 
 // Ypsonas could share a crane with Limassol, but only the long boom reaches it.
-fn plan_with_ypsonas(promised: Int, others: [Job]) -> BrowserTab {
+fn open_with_ypsonas(promised: Int, others: [Job]) -> BrowserTab {
   limassol = home(:limassol, promised, has_hot_water: false)
   var board = two_crane_board([limassol] + others + [far_home(:ypsonas, 31)])
   board.settings.crews = 2
-  plan_of(board)
+  open_board(board)
 }
 
 test "a home with hot water doesn't take the crane from a home without it" {
   promised = each(2, 31)
-  tab = plan_with_ypsonas(promised, [far_home(:nicosia, promised, has_hot_water: false)])
+  tab = open_with_ypsonas(promised, [far_home(:nicosia, promised, has_hot_water: false)])
   expect tab.texts(css(".plan-card h2")) == ["Limassol", "Nicosia", "Ypsonas"]
   expect crane_on(tab)[..6] == [
     "Lorry crane · 1 lift", "Book now, lift on Tue 2 Mar", "€180.00",
@@ -456,7 +462,7 @@ test "a home with hot water doesn't take the crane from a home without it" {
 
 test "but it shares their crane if that delays none of them" {
   others: List<Job> = each([], [home(:nicosia, 2, has_hot_water: false)])
-  tab = plan_with_ypsonas(2, others)
+  tab = open_with_ypsonas(2, others)
   expect tab.texts(css("#group-1 h2, #group-1 .titles small, #group-1 .share"))
     == ["Limassol and Ypsonas", "Long boom · 2 lifts", "€117.69", "€222.31"]
   expect tab.texts(css(".advised span"))
@@ -482,7 +488,7 @@ test "a card says why it passes over a cheaper crane" {
     board.book([board.unbooked[0].id], board.fleet()[1].id, march(2), march(1))
   }
 
-  expect plan_of(board).texts(css(".plan-card footer small")).join("")
+  expect open_board(board).texts(css(".plan-card footer small")).join("")
     == "Long boom would cost €340.00, but {why}."
 }
 
@@ -491,7 +497,7 @@ test "a neighbour joins a booking with an invoice, which stays as it is and has 
   (booked, extra, share) = each((1, "nothing", "€85.00"), (3, "€40.00", "€42.50"))
   var board = lorry_board([home(:ypsonas, 2, has_hot_water: false)])
   for _ in 0..booked { book_home(edit board, :limassol, 2, promised: 12) }
-  tab = plan_of(board)
+  tab = open_board(board)
   advice: List<Text> = [
     "Add to Tue 2 Mar",
     "A crane is already coming nearby. Adding Ypsonas home costs {extra} more, against €180.00 alone.",
@@ -518,7 +524,7 @@ test "a neighbour with hot water is left late for the sake of a home without it,
     far_home(:ypsonas, 2),
   ])
   board.settings.crews = 2
-  tab = plan_of(board)
+  tab = open_board(board)
   expect tab.texts(css(".plan-card h2")) == ["Limassol", "Nicosia", "Ypsonas"]
   expect crane_on(tab) == [
     "Lorry crane · 1 lift", "Book now, lift on Tue 2 Mar", "€180.00",
@@ -533,7 +539,7 @@ test "a card says to book now if its lifts use up the minimum fee, or fill the c
     (4, "€220.00", "These lifts use up the minimum fee, so another customer would save nothing."),
     (5, "€275.00", "The crane's day is full, so there's no room for another customer."),
   )
-  tab = plan_for(List.filled(homes, home(:limassol, 12)))
+  tab = open_homes(List.filled(homes, home(:limassol, 12)))
   expect tab.texts(css(".why, .advised span, .advised b"))
     == [why, "Book now, lift on Tue 2 Mar", cost]
 }
@@ -542,7 +548,7 @@ test "two homes without hot water take the dearer crane while the cheaper is bus
   cold = [Town.limassol, :ypsonas].map(town => home(town, 12, has_hot_water: false))
   var board = two_crane_board(cold)
   board.mark_busy(board.fleet()[0].id, march(2), march(2))
-  tab = plan_of(board)
+  tab = open_board(board)
   expect crane_on(tab) == ["Long boom · 2 lifts", "Book now, lift on Tue 2 Mar", "€340.00"]
   expect tab.texts(css(".why, .share, .plan-card footer small")) == [
     "Limassol home and Ypsonas home have no hot water, so this doesn't wait for any saving.",

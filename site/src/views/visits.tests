@@ -5,7 +5,8 @@ import time
 import ../rules/board { Board }
 import ../rules/fixtures { march }
 
-pub fn plan_of(board: Board) -> BrowserTab {
+// Opens the Plan screen, with this as the board that the browser has saved.
+pub fn open_board(board: Board) -> BrowserTab {
   tab = open_tab("/")
   saved = `{"is_sample":false,"board":` + json.encode(board) + `}`
   tab.store(:local, "crane-board", saved)

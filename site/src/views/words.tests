@@ -2,13 +2,13 @@ import test_tabs { css }
 import ../rules/calendar { days_after }
 import ../rules/fixtures { home, lorry_board, march }
 import ../rules/sample { sample_board }
-import ./visits { plan_of }
+import ./visits { open_board }
 
 with test_tabs
 
 test "a promise for another year shows the year, on the plan and on its card" {
   (days_later, shown) = each((366, "Wed 8 Mar 2028"), (0, "Mon 8 Mar"))
-  tab = plan_of(lorry_board([
+  tab = open_board(lorry_board([
     Job { ..home(:paphos, 8), promised: days_after(march(8), days_later) },
   ]))
   expect tab.texts(css(".shares td"))[1] == shown
@@ -20,7 +20,7 @@ test "a promise for another year shows the year, on the plan and on its card" {
 test "no screen shows a date in another year without its year" {
   set_time_limit(120s)
   year = each(2026, 2028)
-  tab = plan_of(sample_board(Date.of(year, 6, 15) else panic("that's a date")))
+  tab = open_board(sample_board(Date.of(year, 6, 15) else panic("that's a date")))
   for screen in ["Plan", "Jobs", "Lift lists"] {
     tab.click(css("nav a", text: screen))
     shown = tab.screen().replace("June", "Jun")
@@ -31,7 +31,7 @@ test "no screen shows a date in another year without its year" {
 test "where no crane covers a job, the old tank is named if it's the heavier" {
   (weight, old_tank, load) =
     each((150, 431, "431 kg at 10 m for the old tank"), (431, 150, "431 kg at 10 m"))
-  tab = plan_of(lorry_board([Job { ..home(:paphos, 8), weight, old_tank }]))
+  tab = open_board(lorry_board([Job { ..home(:paphos, 8), weight, old_tank }]))
   expect tab.texts(css(".suggestions .alert"))
     == ["No crane covers Paphos home: {load}. Add one that does."]
   tab.click("Jobs")
