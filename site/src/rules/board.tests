@@ -1,6 +1,6 @@
 import ./calendar { days_after }
 import ./cards { cards_on }
-import ./drawn { Fee, Few }
+import ./edits { Edit }
 import ./fixtures { big_crane, board_with, march, ready_job, small, small_crane }
 import ./lifting { table_of }
 import ./units { Euros, Kilograms }
@@ -176,36 +176,10 @@ test "a board reads back as it was saved" {
   expect json.try_decode<Board>(json.encode(booked_board())) == booked_board()
 }
 
-// A step names a job by its id, and a day by 1, 2 or 3 for yesterday, today or tomorrow.
-type Step =
-  | book(Few, Few)
-  | unbook(Few)
-  | install(Few)
-  | uninstall(Few)
-  | move(Few, Few)
-  | cancel(Few)
-  | sleep
-
-fn take_step(edit board: Board, edit today: Date, step: Step) {
-  match step {
-    :book(id, day) => board.book([id], small, days_after(today, day - 2), today)
-    :unbook(id) => board.unbook(id, today)
-    :install(id) => board.install(id, today)
-    :uninstall(id) => board.uninstall(id, today)
-    :move(id, day) => board.move_booking(booking_of(board, id), days_after(today, day - 2), today)
-    :cancel(id) => board.cancel(booking_of(board, id), today)
-    :sleep => today = days_after(today, 1)
-  }
-}
-
-fn booking_of(board: Board, job_id: Int) -> Int {
-  board.bookings.first_where(booking => booking.group.has(job_id))?.id else fail Refusal.gone
-}
-
-test "whatever is done, no card says that it was lifted on a day to come" (steps: List<Step>) {
+test "whatever is done, no card says that it was lifted on a day to come" (edits: List<Edit>) {
   var board = booked_board(), today = march(3)
-  for step in steps {
-    take_step(edit board, edit today, step) catch _ { continue }
+  for next in edits {
+    next.make(edit board, edit today) catch _ { continue }
     lifted_on = cards_on(board).filter(it => it.stage == :installed).filter_map(it => it.lift_day)
     expect lifted_on.all(day => day <= today)
   }
@@ -253,43 +227,21 @@ test "a card that's corrected after its lift isn't confirmed when the lift is re
   expect not board.bookings[0].is_confirmed
 }
 
-// What's done on the 5th to the big crane's booking of the 3rd, or to either crane's fees.
-type Amendment =
-  | tick(Few)
-  | untick(Few)
-  | take_off(Few)
-  | put_on(Few)
-  | measure_again(Few, is_far: Bool)
-  | move_back
-  | charge(is_big: Bool, minimum_fee: Fee, lift_price: Fee)
-
-fn amend(edit board: Board, amendment: Amendment) {
-  (booking, today) = (copy board.bookings[0], march(5))
-  match amendment {
-    :tick(id) => board.install(id, today)
-    :untick(id) => board.uninstall(id, today)
-    :take_off(id) => board.unbook(id, today)
-    :put_on(id) => board.book([id], big_crane().id, booking.day, today)
-    :measure_again(id, is_far) =>
-      board.save_job(ready_job(id, reach: if is_far { 20 } else { 12 }), today)
-    :move_back => board.move_booking(booking.id, days_after(booking.day, -1), today)
-    :charge(is_big, minimum_fee, lift_price) => {
-      crane = if is_big { big_crane() } else { small_crane() }
-      board.save_crane(
-        Crane {
-          ..crane,
-          minimum_fee: Euros(100) * minimum_fee,
-          lift_price: Euros(50) * lift_price,
-        },
-        today,
-      )
-    }
-  }
+// The other edits could end the booking, bring it up to today, or add or delete a crane. README.md
+// has the last among its known limits.
+fn is_to_past_day_or_fees(drawn: Edit) -> Bool {
+  drawn is :join(_)
+    | :unbook(_)
+    | :install(_)
+    | :uninstall(_)
+    | :move_back
+    | :correct(_, _)
+    | :charge(_, _, _)
 }
 
 // Job 4 stays on the booking throughout, and needs the big crane. The others could hire the small.
 test "whatever is done to a day that has passed, it's priced as if no fee had changed" (
-  amendments: List<Amendment>,
+  edits: List<Edit>,
   is_begun: Bool,
 ) {
   var board = board_with([ready_job(1), ready_job(2), ready_job(3), ready_job(4, reach: 20)])
@@ -298,10 +250,10 @@ test "whatever is done to a day that has passed, it's priced as if no fee had ch
     for id in [1, 4] { board.install(id, march(3)) }
   }
 
-  var at_old_fees = copy board
-  for amendment in amendments {
-    amend(edit board, amendment) catch _ { continue }
-    if amendment is not :charge(_, _, _) { amend(edit at_old_fees, amendment) }
+  var at_old_fees = copy board, today = march(5)
+  for next in edits.filter(is_to_past_day_or_fees) {
+    next.make(edit board, edit today) catch _ { continue }
+    if next is not :charge(_, _, _) { next.make(edit at_old_fees, edit today) }
     expect board.bookings[0].shares() == at_old_fees.bookings[0].shares()
   }
 }
@@ -387,35 +339,13 @@ test "a board from before fees were kept opens, and its finished days keep their
   expect amounts(board) == [180] and json.try_decode<Board>(json.encode(board)) == board
 }
 
-// Cranes 1 to 3 are others than the small one, which is the one that's booked.
-type Event =
-  | step(Step)
-  | save_card(Few)
-  | save_crane(Few, minimum_fee: Fee, can_lift: Bool)
-  | remove_crane(Few)
-
-fn happen(edit board: Board, edit today: Date, event: Event) {
-  match event {
-    :step(step) => take_step(edit board, edit today, step)
-    :save_card(id) => board.save_job(ready_job(id, weight: 50 + 50 * id), today)
-    :save_crane(id, minimum_fee, can_lift) => {
-      lifting = table_of([(10, if can_lift { 150 } else { 99 })])
-      board.save_crane(
-        Crane { ..small_crane(), id, lifting, minimum_fee: Euros(30) * minimum_fee },
-        today,
-      )
-    }
-    :remove_crane(id) => board.remove_crane(board.cranes.get(id) else fail Refusal.gone, today)
-  }
-}
-
 test "whatever is done, a booking that's still to come is shared by the cranes as they are now" (
-  events: List<Event>,
+  edits: List<Edit>,
 ) {
   var board = booked_board(), today = march(3)
-  for event in events {
+  for next in edits {
     before = copy board
-    happen(edit board, edit today, event) catch _ { continue }
+    next.make(edit board, edit today) catch _ { continue }
     for i, booking in board.bookings {
       is_to_come = booking.day >= today and not booking.is_finished()
       for share in booking.shares().filter(_ => is_to_come) {
@@ -423,7 +353,7 @@ test "whatever is done, a booking that's still to come is shared by the cranes a
         expect able.map(crane => crane.cost(1)).min() == share.alone
       }
 
-      if event is :save_crane(_, _, _) | :remove_crane(_) {
+      if next is :save_other_crane(_, _, _) | :remove_other_crane(_) {
         expect booking.is_confirmed == before.bookings[i].is_confirmed
         expect is_to_come or booking.shares() == before.bookings[i].shares()
       }
