@@ -30,11 +30,11 @@ pub type Edit =
 
 // The other cranes lift no more than a middling load, and only the big one reaches the farthest.
 pub table Load | weight: Kilograms | reach: Reach {
-  light | 100 | 10
-  middling | 150 | 10
-  heavy | 200 | 10
-  far | 100 | 12
-  farthest | 100 | 20
+  light        | 100               | 10
+  middling     | 150               | 10
+  heavy        | 200               | 10
+  far          | 100               | 12
+  farthest     | 100               | 20
 }
 
 // Fails if the board refuses the edit.
@@ -54,7 +54,8 @@ pub fn Edit.make(self, edit board: Board, edit today: Date) {
       board.move_booking(booking.id, days_after(booking.day, -1), today)
     }
     :cancel(id) => board.cancel(booking_of(board, id), today)
-    :correct(id, load) => board.save_job(ready_job(id, weight: load.weight, reach: load.reach), today)
+    :correct(id, load) =>
+      board.save_job(ready_job(id, weight: load.weight, reach: load.reach), today)
     :charge(is_big, minimum_fee, lift_price) => {
       crane = Crane {
         ..if is_big { big_crane() } else { small_crane() },
@@ -69,7 +70,8 @@ pub fn Edit.make(self, edit board: Board, edit today: Date) {
       crane = Crane { ..small_crane(), id, lifting, minimum_fee: Euros(30) * minimum_fee }
       board.save_crane(crane, today)
     }
-    :remove_other_crane(id) => board.remove_crane(board.cranes.get(id) else fail Refusal.gone, today)
+    :remove_other_crane(id) =>
+      board.remove_crane(board.cranes.get(id) else fail Refusal.gone, today)
     :sleep => today = days_after(today, 1)
   }
 }

@@ -8,7 +8,7 @@ import ./lifting { table_of }
 import ./plans { Plan }
 import ./sample { sample_board }
 import ./towns { Town }
-import ./units { Kilograms, Reach }
+import ./units { Euros, Kilograms, Reach }
 
 // In March 2027 the 1st is a Monday, and the 7th, 14th, 21st and 28th are Sundays.
 pub fn march(day: Int) -> Date { Date.of(2027, 3, day) else panic("March has 31 days") }
@@ -40,6 +40,8 @@ pub fn big_crane() -> Crane {
     lifts_per_day: 5,
   }
 }
+
+pub fn weakened_crane() -> Crane { Crane { ..small_crane(), lifting: table_of([(10, 99)]) } }
 
 // A job that has been ready since March 1st. By default, either crane can lift it.
 pub fn ready_job(
@@ -76,6 +78,18 @@ pub fn board_with(jobs: [Job]) -> Board {
   board.save_crane(big_crane(), march(1))
   for job in jobs { board.save_job(job, march(1)) }
   board
+}
+
+// Jobs 1 and 2 have the small crane on the 3rd, which its operator has confirmed. Job 3 is ready.
+pub fn booked_board() -> Board {
+  var board = board_with([ready_job(1), ready_job(2), ready_job(3)])
+  board.set_confirmed(board.book([1, 2], small, march(3), march(1)).id, true)
+  board
+}
+
+// The shares of the board's first booking.
+pub fn first_shares(board: Board) -> List<Euros> {
+  board.bookings[0].shares().map(share => share.amount)
 }
 
 // A home with a 150 kg tank at 10 m, which is ready on March 1st unless it's `expected` later.
