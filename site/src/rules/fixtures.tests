@@ -5,6 +5,7 @@ import ./cranes { Crane }
 import ./groups { Group }
 import ./jobs { Job }
 import ./lifting { table_of }
+import ./planner { make_plan }
 import ./plans { Plan }
 import ./sample { sample_board }
 import ./towns { Town }
@@ -147,4 +148,10 @@ pub fn cards_of(plan: Plan) -> List<PlanCard> {
 
 pub fn book_card(edit board: Board, card: PlanCard, today: Date) {
   board.book(card.to_book.map(job => job.id), card.group.crane.id, card.day, today)
+}
+
+// Each proposal's crane, jobs and soonest day in March, as planned on Monday the 1st.
+pub fn groups_on(board: Board) -> List<(Text, List<Int>, Int)> {
+  make_plan(board, march(1)).proposals
+    .map(it => (it.group.crane.name, it.group.jobs.map(job => job.id), it.advice.soonest.day))
 }

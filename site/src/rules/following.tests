@@ -145,7 +145,7 @@ test "waiting never loses a promise that booking at once would keep" (
   expect lost_by_waiting(busy_board(seed, has_diary: has_diary), habit, reading: reading) == []
 }
 
-test "nor on a larger board, from any day of the week, with any settings" (
+test "waiting loses no promise on a larger board, from any day of the week, with any settings" (
   seed: u64,
   habit: Habit,
   reading: Reading,
@@ -185,7 +185,7 @@ test "a job that has been told to wait is lifted by its promise" (
 }
 
 // Without this, the tests above would pass on boards that never wait, or never have a day to lose.
-test "many of those boards have a wait, and some have one that another card changes" {
+test "many drawn boards have a wait, and some have one that another card changes" {
   var waits = 0, changed = 0
   for seed in 0..200 {
     (board, start) = varied_board(u64(seed), has_diary: false)
@@ -197,7 +197,7 @@ test "many of those boards have a wait, and some have one that another card chan
   expect waits >= 80 and changed >= 5
 }
 
-test "and so it is with a diary" {
+test "many drawn boards with a diary have a wait, and some have one that another card changes" {
   set_time_limit(120s)
   plans = List.filled_by(200, seed => make_plan(busy_board(u64(seed)), march(1)))
     + List.filled_by(200, seed => {
@@ -236,7 +236,7 @@ test "a promise isn't lost when later advice departs from today's" {
   expect lost_by_waiting(lorry_board(homes), each(Habit.card_by_card, :all_at_a_glance)) == []
 }
 
-test "nor when booking one card changes the advice on another" {
+test "a promise isn't lost when booking one card changes the advice on another" {
   var board = lorry_board([
     home(:larnaca, 7),
     home(:limassol, 5),
@@ -249,7 +249,7 @@ test "nor when booking one card changes the advice on another" {
 
 // Booked at once, either way, Parekklisia is in time. After a wait, it's in time only if the plan
 // is read again between bookings.
-test "nor when he rings for every crane without reading the plan again" {
+test "a promise isn't lost when the fitter rings for every crane without reading the plan again" {
   var board = board_with([])
   board.save_crane(Crane { ..small_crane(), lifts_per_day: 1 }, march(1))
   board.settings = Settings {
@@ -272,7 +272,7 @@ test "nor when he rings for every crane without reading the plan again" {
   expect lost_by_waiting(board, :all_at_a_glance, start: march(5)) == []
 }
 
-test "nor on the generated boards that once lost one in that way" {
+test "no promise is lost on the drawn boards where ringing for every crane together once lost one" {
   (board, start) = varied_board(
     each(166_637, 188_191, 237_535, 328_484, 503_896, 528_949, 575_927, 589_377),
     has_diary: false,
@@ -324,14 +324,14 @@ test "whenever one new customer rings, a job that has been told to wait is still
 
 // If Monday's plan said to wait until Wednesday and Thursday, it would be counting on Tuesday's to
 // bring a lift forward, and he has no reason to read that.
-test "a promise isn't lost because he doesn't look on a day when nothing is due" {
+test "a promise isn't lost because the fitter doesn't look on a day when nothing is due" {
   var board =
     lorry_board([home(:geroskipou, 6), home(:episkopi, 7), home(:nicosia, 5, expected: 4)])
   for day in [1, 3] { do_as_planned(edit board, march(day), :card_by_card) }
   expect kept_promises(followed(board, start: march(4))).size == 3
 }
 
-test "nor on the generated boards that once lost one when he looked only if he had to" {
+test "no promise is lost on the drawn boards where seldom reading the plan once lost one" {
   board = busy_board(each(92, 104, 2340, 4787, 6630, 7326), has_diary: false)
   expect lost_by_waiting(board, each(Habit.card_by_card, :all_at_a_glance), reading: :weekdays([]))
     == []

@@ -9,7 +9,7 @@ test "2027 has fourteen holidays, and those on a weekend stay there" {
     == "1/1 6/1 15/3 25/3 1/4 30/4 1/5 3/5 21/6 15/8 1/10 28/10 25/12 26/12"
 }
 
-test "four of them follow Easter into 2028" {
+test "four holidays follow Easter into 2028" {
   days = [date(2028, 2, 28), date(2028, 4, 14), date(2028, 4, 17), date(2028, 6, 5)]
   expect days.flat_map(day => holiday_names(day))
     == ["Green Monday", "Good Friday", "Easter Monday", "Kataklysmos Monday"]

@@ -45,7 +45,7 @@ test "a card may be expected centuries ahead, or on the calendar's last day" {
   expect bookings([far_off]).size == count
 }
 
-test "or the year before, when the diary leaves no day after it" {
+test "a card that's expected in 9998 is left out if the diary leaves no day after it" {
   (expected, last) =
     (Date { year: 9998, month: 12, day: 31 }, Date { year: 9999, month: 12, day: 31 })
   var board = lorry_board([Job { ..home(:paphos, 20), readiness: :surveyed(expected) }])
