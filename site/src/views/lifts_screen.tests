@@ -1,6 +1,6 @@
 import test_tabs { BrowserTab, css, open_tab, wait }
 import ../rules/fixtures { book_home, home, lorry_board, march, two_crane_board }
-import ../rules/jobs { Job }
+import ../rules/lift_list { Lift }
 import ./visits { open_board, return_on }
 
 with test_tabs
@@ -149,7 +149,7 @@ test "a move is warned of a clash or of short notice before it's made, and is al
 
 // Limassol and Ypsonas have the long boom on that day, and its operator has confirmed it.
 fn pair_booked_for(day: Int) -> BrowserTab {
-  var board = two_crane_board([home(:limassol, 12), Job { ..home(:ypsonas, 12), reach: 20 }])
+  var board = two_crane_board([home(:limassol, 12), home(:ypsonas, 12, reach: 20)])
   booking = board.book(board.unbooked.map(job => job.id), board.fleet()[1].id, march(day), march(1))
   board.set_confirmed(booking.id, true)
   open_board(board)

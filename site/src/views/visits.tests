@@ -1,9 +1,11 @@
-// Opens the page on a test's own board, and on a day of its choosing.
+// Opens the page on a test's own board, and on a day of its choosing, and reads its plan.
 import json
 import test_tabs { BrowserTab, css, open_tab, wait }
 import time
 import ../rules/board { Board }
-import ../rules/fixtures { march }
+import ../rules/fixtures { lorry_board, march }
+import ../rules/jobs { Job }
+import ../rules/settings { Settings }
 
 // Opens the Plan screen, with this as the board that the browser has saved.
 pub fn open_board(board: Board) -> BrowserTab {
@@ -12,6 +14,13 @@ pub fn open_board(board: Board) -> BrowserTab {
   tab.store(:local, "crane-board", saved)
   tab.reload()
   tab
+}
+
+// The same, for a board with these homes and the lorry crane.
+pub fn open_homes(homes: [Job], settings: Settings = Settings {}) -> BrowserTab {
+  var board = lorry_board(homes)
+  board.settings = settings
+  open_board(board)
 }
 
 // A test begins on Monday March 1st. The days pass much faster while no tab is open.
@@ -33,4 +42,12 @@ pub fn with_crews(tab: BrowserTab, crews: Int) -> BrowserTab {
   tab.click("Save settings")
   tab.click("Plan")
   tab
+}
+
+// Each card's verdict, and the lift that it advises.
+pub fn advice_on(tab: BrowserTab) -> List<Text> { tab.texts(css(".verdict, .advised span")) }
+
+// Each card's crane, the lift that it advises and what that costs.
+pub fn crane_on(tab: BrowserTab) -> List<Text> {
+  tab.texts(css(".titles small, .advised span, .advised b"))
 }
