@@ -4,12 +4,12 @@ import test_tabs { BrowserTab, css, open_tab, wait }
 with test_tabs
 
 // A form that can be left open, with the field that the other tab changes and its own two buttons.
-table Form | address: Str | opener: Str         | field: Str | save: Str {
-  job      | "/jobs"      | "Edit Irina Orlova" | "Customer" | "Save job"
-  crane    | "/cranes"    | "Edit Long boom"    | "Name"     | "Save crane"
+table RecordForm | address: Str | opener: Str         | field: Str | save: Str {
+  job            | "/jobs"      | "Edit Irina Orlova" | "Customer" | "Save job"
+  crane          | "/cranes"    | "Edit Long boom"    | "Name"     | "Save crane"
 }
 
-fn Form.open(self) -> BrowserTab {
+fn RecordForm.open(self) -> BrowserTab {
   tab = open_tab(@address)
   tab.click(@opener)
   tab
@@ -17,7 +17,7 @@ fn Form.open(self) -> BrowserTab {
 
 test "no button in a form that was left open loses another tab's edit" {
   set_time_limit(240s)
-  form = Form.all[each(0..Form.all.size)]
+  form = RecordForm.all[each(0..RecordForm.all.size)]
   (stale, other) = (form.open(), form.open())
   other.type(form.field, "Renamed")
   other.click(form.save)
@@ -45,7 +45,7 @@ test "a tab that has missed a save catches up, and its change can be made again"
   expect tab.texts(css("[data-stage=surveyed] h3")) == ["Renamed"]
 }
 
-test "nothing that such a tab does loses the save that it missed" {
+test "nothing that a tab does after missing another's save loses that save" {
   set_time_limit(240s)
   clicks: List<Text> = each(
     ["Undo"],

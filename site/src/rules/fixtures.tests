@@ -94,8 +94,21 @@ pub fn first_shares(board: Board) -> List<Euros> {
 }
 
 // A home with a 150 kg tank, which is ready on March 1st unless it's `expected` later.
-pub fn home(town: Town, promised: Int, expected: Int = 1, has_hot_water: Bool = true, reach: Reach = 10) -> Job {
-  job = ready_job(0, town: town, weight: 150, reach: reach, promised: promised, has_hot_water: has_hot_water)
+pub fn home(
+  town: Town,
+  promised: Int,
+  expected: Int = 1,
+  has_hot_water: Bool = true,
+  reach: Reach = 10,
+) -> Job {
+  job = ready_job(
+    0,
+    town: town,
+    weight: 150,
+    reach: reach,
+    promised: promised,
+    has_hot_water: has_hot_water,
+  )
   Job {
     ..job,
     customer: "{town.label} home",

@@ -58,7 +58,7 @@ test "short notice on a day off is pointed out, and can be booked" {
   expect tab.texts(css(".day strong")) == ["Mon 8 Mar"] and tab.count(css(".costs .alert")) == 0
 }
 
-test "on a working day too, but not for a day that has passed" {
+test "short notice on a working day is pointed out, but a day that has passed is only called past" {
   (typed, expected) = each(
     ("2027-02-27", "That day has passed."),
     (

@@ -39,13 +39,13 @@ test "a booking whose crane is busy stays put and takes no job, until the offer 
 }
 
 // The version before the diary saved this.
-const older_backup: [u8] = embed "backup_before_diary.json"
+const backup_before_diary: [u8] = embed "backup_before_diary.json"
 
 test "an older backup opens with one crew, so its two cranes on one day clash" {
   set_time_limit(120s)
   tab = open_tab("/")
   tab.click("Settings")
-  restore_from(tab, "older.json", older_backup.utf8_lossy())
+  restore_from(tab, "older.json", backup_before_diary.utf8_lossy())
   tab.click("Plan")
   expect clashes(tab) == [
     "Clash on Tue 2 Mar: Lorry crane at Paphos",

@@ -35,7 +35,7 @@ test "the sample's month has its booking, its advised lifts and two holidays" {
   expect tab.has_text(css(".sheet h2"), "25 February")
 }
 
-test "it shows closed days with their notes, busy cranes and clashes" {
+test "the diary shows closed days with their notes, busy cranes and clashes" {
   var board = lorry_board([])
   book_home(edit board, :nicosia, 3)
   board.mark_busy(board.fleet()[0].id, march(3), march(3))

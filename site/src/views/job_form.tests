@@ -79,6 +79,8 @@ test "a deletion can be undone and redone" {
   expect not tab.is_visible("Edit Irina Orlova")
 }
 
+// Two tabs.
+
 test "Undo can't erase what another tab has done since" {
   (first, second) = (filled_form(), filled_form())
   first.click("Save job")
@@ -96,7 +98,7 @@ test "a form that's left open can't overwrite another tab's change" {
   expect first.has_text(css(".form-error"), "changed or removed in the meantime")
 }
 
-test "nor can it delete a card that another tab has changed" {
+test "a form that's left open can't delete a card that another tab has changed" {
   (first, second) = (open_tab("/jobs"), open_tab("/jobs"))
   first.click("Edit Irina Orlova")
   second.click("Mark ready: Irina Orlova")
@@ -122,6 +124,8 @@ test "an id isn't given out again after Undo, so another tab can't book the wron
   tab.click("Save job")
   expect not other.is_checked("Yiannis, Zygi") and other.is_disabled("Book the crane")
 }
+
+// Old tanks.
 
 const old_tank = "Old tank to bring down (kg)"
 
@@ -172,7 +176,7 @@ test "the form says which cranes cover both tanks" {
   }
 }
 
-test "nor can a booked or installed job be given an old tank that's too heavy for its crane" {
+test "a booked or installed job can't be given an old tank that's too heavy for its crane" {
   (customer, weight, reach, limit) =
     each(("Rami Haddad", 211, 14, 210), ("Anna Loizou", 301, 12, 300))
   tab = open_tab("/jobs")

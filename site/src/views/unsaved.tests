@@ -41,7 +41,7 @@ test "once a form is saved, nothing is asked" {
   expect tab.address() == "/"
 }
 
-test "nor is an invoice lost by choosing another day's list" {
+test "a typed invoice isn't lost by choosing another day's list, unless the fitter agrees" {
   tab = Form.booking.fill_in()
   tab.click(css(".day", showing: "Thu 25 Feb"))
   expect tab.value(Form.booking.field) == "7"

@@ -143,13 +143,13 @@ test "a backup keeps an old tank, whether or not its job is booked" {
 }
 
 // The version before old tanks saved this, and wrote the message below.
-const older_backup: [u8] = embed "backup_before_old_tanks.json"
+const backup_before_old_tanks: [u8] = embed "backup_before_old_tanks.json"
 
 test "an older backup opens with no old tanks, and its message is word for word as it was" {
   set_time_limit(120s)
   tab = open_tab("/settings")
   tab.click("Restore a backup")
-  restore_from(tab, "older.json", older_backup.utf8_lossy())
+  restore_from(tab, "older.json", backup_before_old_tanks.utf8_lossy())
   tab.click("Jobs")
   expect tab.count(css(".job-card")) == 3 and tab.count(css(".old-tank")) == 0
   tab.click("Lift lists")
