@@ -3,6 +3,7 @@ import json
 import test_tabs { BrowserTab, css, open_tab, wait }
 import time
 import ../rules/board { Board }
+import ../rules/calendar { days_after }
 import ../rules/fixtures { lorry_board, march }
 import ../rules/jobs { Job }
 import ../rules/settings { Settings }
@@ -23,10 +24,11 @@ pub fn open_homes(homes: [Job], settings: Settings = Settings {}) -> BrowserTab 
   open_board(board)
 }
 
-// A test begins on Monday March 1st. The days pass much faster while no tab is open.
+// A test begins on Monday March 1st, and `day` may count on past the month's end. The days pass
+// much faster while no tab is open.
 pub fn return_on(tab: BrowserTab, day: Int, address: Str = "/") -> BrowserTab {
   tab.close()
-  wait(24h * time.days_between(time.date(Clock.now()), march(day)))
+  wait(24h * time.days_between(time.date(Clock.now()), days_after(march(1), day - 1)))
   open_tab(address)
 }
 
