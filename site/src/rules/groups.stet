@@ -43,6 +43,7 @@ pub fn Group.of(crane: Crane, jobs: [Job], fleet: [Crane]) -> Group? {
 
 pub fn Group.with_prices_alone(self, prices_alone: [Price]) -> Group {
   proved require prices_alone.size == @jobs.size
+  claim result.crane == @crane and result.jobs == @jobs and result.prices_alone == prices_alone
 
   Group { ..self, prices_alone }
 }

@@ -169,6 +169,10 @@ pub fn plan_around(
     advice = wish.advice.without(rule_out(wish, proposals), group)
 
     proof if advice.verdict is :wait(outlook) {
+      prove wish.advice.outlooks.has(outlook)
+      prove later_days.has(outlook.day)
+      prove soonest < outlook.day and arranged.free_days.offers(group.crane.id, outlook.day)
+      prove outlook.suits_joiners(group, board.calendar())
       last_call_is_ahead(board.calendar(), today, soonest, outlook.ring_by, outlook.day)
       prove every lead in outlook.joiners { neighbours.has(lead) }
       spare_day_is_open(arranged, group, outlook.day)
@@ -176,6 +180,7 @@ pub fn plan_around(
       prove Order.for_group(group, outlook.day).is_timely(board, today, arranged.placed)
     }
 
+    prove advice.soonest == soonest
     prove Proposal { ..wish, advice }.waits_safely(board, today)
 
     // A lead is waited for by one group only.

@@ -32,6 +32,16 @@ pub fn latest_group(crane_id: Int, jobs: [Job], cranes: Map<Int, Crane>) -> Grou
 
 // The booking with these jobs, as when one has been added, taken off or unticked.
 pub fn with_jobs(booking: Booking, jobs: [Job], cranes: Map<Int, Crane>, today: Date) -> Booking {
+  claim if succeeds {
+    result.day == booking.day
+      and result.group.jobs == jobs
+      and cranes.get(booking.group.crane.id) == result.group.crane
+  }
+
+  claim if cranes.get(booking.group.crane.id) is some(crane) {
+    succeeds == (1 <= jobs.size <= crane.lifts_per_day and jobs.all(job => crane.can_lift(job)))
+  }
+
   group = latest_group(booking.group.crane.id, jobs, cranes)
   if booking.day < today {
     past_day_with(booking, group, cranes.values())
@@ -95,6 +105,8 @@ fn coming_day_with(booking: Booking, group: Group) -> Booking {
 }
 
 fn coming_day_shared_by(booking: Booking, fleet: [Crane]) -> Booking {
+  claim result.group.crane == booking.group.crane and result.group.jobs == booking.group.jobs
+
   group = Group.of(booking.group.crane, booking.group.jobs, fleet)
     else panic("a group's crane covers its jobs")
   booking.with_group(group)

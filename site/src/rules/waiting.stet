@@ -74,7 +74,10 @@ pub spec fn Advice.takes_best_wait(self, group: Group) -> Bool {
   is_worthwhile = group.jobs.all(job => job.has_hot_water)
     and @outlooks.any(outlook => outlook.saving > outlook.waiting_cost)
   :wait(chosen) = @verdict else return not is_worthwhile
-  is_worthwhile and @outlooks.has(chosen) and @outlooks.all(other => other.gain() <= chosen.gain())
+  best_gain = chosen.saving.units - chosen.waiting_cost.units
+  is_worthwhile
+    and @outlooks.has(chosen)
+    and @outlooks.all(other => other.saving.units - other.waiting_cost.units <= best_gain)
 }
 
 // Of two days that gain the same, the earlier is better.

@@ -52,6 +52,8 @@ pub fn Board.save_crane(edit self, crane: Crane, today: Date) {
         and (done.day >= today or done.has_same_price(@bookings[i]))
     }
 
+    invariant are_shared_by(bookings, cranes.values(), today)
+
     bookings.push(pricing.after_saving_crane(booking, crane, before, cranes, today))
   }
 
