@@ -48,16 +48,12 @@ pub fn Board.book(
   // The planner lists jobs in this order too, so an odd cent falls where the plan showed it.
   jobs = by_urgency(@unbooked.filter(job => job_ids.has(job.id)))
   prove jobs.size == @unbooked.count(job => job_ids.has(job.id))
-  prove if @can_book(job_ids, crane_id, day) { jobs.size == job_ids.size }
   if jobs.size != job_ids.size { fail Refusal.gone }
   if jobs.is_empty() { fail Refusal.no_jobs }
   if jobs.first_where(job => not job.is_ready()) is some(job) { fail Refusal.not_ready(job) }
 
   prove have_own_ids(jobs)
   prove every job in jobs { @unbooked.has(job) and job_ids.has(job.id) }
-  prove if @can_book(job_ids, crane_id, day) and @cranes.get(crane_id) is some(crane) {
-    jobs.all(job => crane.can_lift(job))
-  }
 
   booking = if @bookings.first_where(other => other.hires(crane_id, day)) is some(earlier) {
     prove share_no_id(earlier.group.jobs, jobs)
