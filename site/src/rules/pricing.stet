@@ -87,13 +87,17 @@ pub fn after_saving_crane(
   if booking.group.crane.id == saved.id and not booking.is_finished() {
     with_jobs(kept, kept.group.jobs, cranes, today)
   } else {
-    among_cranes(kept, cranes, today)
+    after_other_crane_changes(kept, cranes, today)
   }
 }
 
 // The booking once another crane has been added, changed or deleted. What a job would pay alone
 // depends on every crane, so that can change a coming day's shares.
-pub fn among_cranes(take booking: Booking, cranes: Map<Int, Crane>, today: Date) -> Booking {
+pub fn after_other_crane_changes(
+  take booking: Booking,
+  cranes: Map<Int, Crane>,
+  today: Date,
+) -> Booking {
   if booking.day < today or booking.is_finished() { return booking }
   coming_day_shared_by(booking, cranes.values())
 }

@@ -78,5 +78,5 @@ pub fn Board.remove_crane(edit self, seen: Crane, today: Date) {
 
   @cranes.retain((id, _) => id != seen.id)
   @busy_days.retain(((id, _)) => id != seen.id)
-  @bookings = @bookings.map(booking => pricing.among_cranes(booking, @cranes, today))
+  @bookings = @bookings.map(booking => pricing.after_other_crane_changes(booking, @cranes, today))
 }
